@@ -1,0 +1,37 @@
+fn words_of(text: Str) -> List<Text> {
+  var found = List<Text>(), at: Size = 0
+  while next_word(text, at) is some(word) {
+    found.push(text[word.start..word.end])
+    at = word.end
+  }
+
+  found
+}
+
+test "punctuation and spaces separate words" {
+  expect words_of("") == [] and words_of(" … ") == []
+  expect words_of("A well-known fact—in 1850!") == ["A", "well", "known", "fact", "in", "1850"]
+  expect words_of("\u{feff}один\u{a0}два") == ["один", "два"]
+}
+
+test "an apostrophe belongs to a word only between its letters" {
+  expect words_of("'Don't,' l’été dogs' a''b") == ["Don't", "l’été", "dogs", "a", "b"]
+}
+
+test "accents and vowel signs stay with their word" {
+  expect words_of("cafe\u{301}s हिन्दी \u{301}x") == ["cafe\u{301}s", "हिन्दी", "x"]
+}
+
+test "case and typography don't make a new word" {
+  expect normal_form("The") == "the"
+  expect normal_form("CAFE\u{301}") == "café"
+  expect normal_form("Don’t") == "don't"
+  expect normal_form("ﬁrſt") == "first"
+  expect normal_form("broad\u{ad}cast") == "broadcast"
+  expect normal_form("Maße") != normal_form("Masse")
+}
+
+test "no letter is lost or repeated" (text: Text) {
+  letters = text.char_list().filter(c => unicode.is_letter(c))
+  expect words_of(text).join("").char_list().filter(c => unicode.is_letter(c)) == letters
+}
