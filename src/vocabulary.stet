@@ -1,0 +1,35 @@
+// Chooses the words that are common enough to compare.
+import ./period { Period, WordId }
+
+// A value for each of the two periods.
+pub data Both<T> { earlier: T, later: T }
+
+pub data Word { text: Text, ids: Both<WordId>, counts: Both<Size> }
+
+pub type MinCount = Int where it >= 1
+
+pub spec fn is_common(word: Word, periods: Both<Period>, min_count: Int) -> Bool {
+  word.counts.earlier == periods.earlier.count(word.text)
+    and word.counts.earlier >= min_count
+    and word.counts.later == periods.later.count(word.text)
+    and word.counts.later >= min_count
+}
+
+// The words that each period uses at least `min_count` times, commonest first. Only these are
+// ranked, and only these can be neighbors, so a word that merely came into fashion displaces
+// nobody.
+pub fn common_words(periods: Both<Period>, min_count: MinCount) -> List<Word> {
+  claim every word in result { is_common(word, periods, min_count) }
+
+  var common = List<Word>()
+  for text, earlier in periods.earlier.ids {
+    later = periods.later.ids.get(text) else continue
+    counts = Both { earlier: periods.earlier.count(text), later: periods.later.count(text) }
+    if min(counts.earlier, counts.later) >= min_count {
+      common.push(Word { text, ids: Both { earlier, later }, counts })
+    }
+  }
+
+  common.sort_by(word => (-(word.counts.earlier + word.counts.later), word.text[..]))
+  common
+}
