@@ -13,6 +13,23 @@ pub fn Sample.whole() -> Sample {
 
 pub fn Sample.has(self, position: Size) -> Bool { @has_passage[position / @passage_size] }
 
+// How many words the sample has without a break before and after `position`, counting up to `limit`
+// on each side, in a period of `size` words.
+pub inline fn Sample.room_around(self, position: Size, limit: Int, size: Size) -> (Int, Int) {
+  var first = position / @passage_size, end = first + 1
+  while position - first * @passage_size < limit and first > 0 and @has_passage[first - 1] {
+    first -= 1
+  }
+
+  while end * @passage_size - position <= limit and end < @has_passage.size and @has_passage[end] {
+    end += 1
+  }
+
+  before = position - first * @passage_size
+  after = min(end * @passage_size, size) - position - 1
+  (min(before, limit), min(after, limit))
+}
+
 // Deals a period of `size` words into two halves.
 pub fn halves(size: Size, passage_size: PassageSize, edit rng: random.Rng) -> (Sample, Sample) {
   // Each word is in exactly one half.

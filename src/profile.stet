@@ -1,0 +1,77 @@
+// Describes each word by the words that appear near it unusually often.
+import ./concordance { Concordance, Context }
+import ./sample { Sample }
+
+pub data Weight { context: Context, value: F32 }
+
+// A sparse vector of length 1, so the dot product of two is their cosine. No context is listed
+// twice. It's empty if the sample shows nothing unusual near the word.
+pub type Profile = List<Weight>
+
+// A word's uses are far apart in memory, so each is fetched this many uses ahead.
+const prefetch_distance = 8
+
+// Counts the contexts near one word. Clearing it only visits those that were seen.
+type Tally { counts: List<Int>, seen: List<Context> = [] }
+
+fn Tally.add(edit self, context: Context) {
+  if @counts[context] == 0 { @seen.push(context) }
+  @counts[context] += 1
+}
+
+// Weighs each context by its positive pointwise mutual information, and clears the tally.
+fn Tally.take_profile(edit self, overall: Overall) -> Profile {
+  total = F64(@seen.sum(context => @counts[context]))
+  var profile = Profile(), squares = 0.0
+  for context in @seen {
+    observed = F64(replace(edit @counts[context], 0))
+
+    // With a single division, a context that's exactly as common as chance gives exactly 1.
+    ratio = (observed * F64(overall.total)) / (total * F64(overall.counts[context]))
+    if ratio <= 1.0 { continue }
+    value = ratio.ln()
+    profile.push(Weight { context, value: F32(value) })
+    squares += value * value
+  }
+
+  @seen.clear()
+  length = F32(squares.sqrt())
+  for edit weight in profile { weight.value /= length }
+  profile
+}
+
+// How often each context occurs anywhere in a sample, which says what to expect by chance.
+type Overall { counts: List<Int>, total: Int }
+
+fn Overall.new(concordance: Concordance, sample: Sample) -> Overall {
+  var counts = List.filled(concordance.context_count, 0)
+  for position in 0..concordance.tokens.size {
+    if sample.has(position) and concordance.context_at(position) is some(context) {
+      counts[context] += 1
+    }
+  }
+
+  total = counts.sum()
+  Overall { counts, total }
+}
+
+// The profile of each compared word, as if the period had only the sample's words.
+pub fn profiles(concordance: Concordance, sample: Sample) -> List<Profile> {
+  overall = Overall(concordance, sample)
+  var tally = Tally { counts: List.filled(concordance.context_count, 0) }
+  var found = List<Profile>()
+  for positions in concordance.positions {
+    for index, position in positions {
+      if positions.get(index + prefetch_distance) is some(ahead) {
+        concordance.tokens.prefetch(ahead)
+      }
+
+      if not sample.has(position) { continue }
+      concordance.each_context(position, sample, context => tally.add(context))
+    }
+
+    found.push(tally.take_profile(overall))
+  }
+
+  found
+}
