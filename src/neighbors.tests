@@ -1,0 +1,55 @@
+import random
+import ./plain
+
+fn to_profile(vector: [F64]) -> Profile {
+  length = plain.dot(vector, vector).sqrt()
+  var profile = Profile()
+  for context, value in vector {
+    if value > 0.0 {
+      profile.push(Weight { context: u32(context), value: F32(value / length) })
+    }
+  }
+
+  profile
+}
+
+fn expect_plain_answers(words: Size, contexts: Size, limit: NeighborCount, seed: Int) {
+  var rng = random.new(seed)
+  vectors = List.filled_by(words, _ => {
+    List.filled_by(contexts, _ => if rng.chance(0.4) { 0.01 + rng.float() } else { 0.0 })
+  })
+
+  found = nearest(vectors.map(vector => to_profile(vector)), contexts, limit)
+  expect found.size == words
+  for word, list in found {
+    var cosines = vectors.map(other => plain.cosine(vectors[word], other))
+    cosines[word] = 0.0  // A word isn't its own neighbor.
+    best = cosines.filter(cosine => cosine > 0.0).sorted_by(cosine => -cosine)
+    expect list.size == min(limit, best.size)
+    expect Set.of(list.map(neighbor => neighbor.word)).size == list.size
+    for place, neighbor in list {
+      expect F64(neighbor.similarity).is_near(cosines[neighbor.word], plain.tolerance)
+      expect F64(neighbor.similarity).is_near(best[place], plain.tolerance)
+    }
+  }
+}
+
+type Few = Int where 1 <= it <= 40
+
+test "neighbors match the plain version" (words: Few, contexts: Few, limit: Few, seed: Int) {
+  expect_plain_answers(words, contexts, limit, seed)
+}
+
+test "every pair is compared, at each edge of a panel" {
+  expect_plain_answers(each(0, 1, 2, 31, 32, 33, 63, 64, 65, 130), 9, each(3, Int.max_value()), 1)
+}
+
+test "rounding stays within the tolerance for very long profiles" {
+  expect_plain_answers(3, 100_000, 2, 1)
+}
+
+test "a tie goes to the earlier word" {
+  found = nearest(List.filled(70, to_profile([1.0, 2.0])), 2, 2)
+  expect [0, 1, 69].map(word => found[word].map(neighbor => neighbor.word))
+    == [[1, 2], [0, 2], [0, 1]]
+}
