@@ -1,4 +1,5 @@
 // Corpora that several modules' tests use.
+import random
 import ./period { Document, Period }
 
 pub fn period_of(text: Str, name: Str = "text") -> Period {
@@ -10,4 +11,20 @@ pub type Animal = ant | bee | cat | dog | eel
 
 pub fn prose(sentences: [List<Animal>]) -> Text {
   sentences.map(sentence => "{sentence.map(word => word.name).join(" ")}.\n").join("")
+}
+
+const farm: List<Text> = ["barn", "hay", "cat", "owl", "grain", "field"]
+const office: List<Text> = ["screen", "cable", "click", "desk", "file", "key"]
+const sea: List<Text> = ["ship", "sail", "wave", "salt", "mast", "tide"]
+
+// Sentences on three topics, with "mouse" in those about the farm or else those about the office.
+pub fn mouse_text(is_on_farm: Bool, seed: Int) -> Text {
+  var rng = random.new(seed), text = ""
+  var topics = [farm, office, sea]
+  topics[if is_on_farm { 0 } else { 1 }].push("mouse")
+  for sentence in 0..240 {
+    text.add("{rng.sample(topics[sentence % 3], 5).join(" ")}.\n")
+  }
+
+  text
 }
