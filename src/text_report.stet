@@ -1,0 +1,51 @@
+// Lays out a report for a terminal.
+import unicode
+import unicode/wrapping
+import ./report { Entry, Report, Totals, Usage }
+import ./vocabulary { Both }
+
+const indent = "       "
+const list_width = 72.0
+
+fn counted(count: Int, noun: Str) -> Text {
+  "{count.with_commas()} {noun}{if count == 1 { "" } else { "s" }}"
+}
+
+fn describe(totals: Totals) -> Text {
+  Totals { files, sentences, words } = totals
+  "{counted(words, "word")}, {counted(sentences, "sentence")}, {counted(files, "file")}"
+}
+
+fn add_usage(edit out: Text, label: Str, usage: Usage) {
+  names = usage.neighbors.map(each => if each.shared { "({each.word})" } else { each.word })
+  list = if names.is_empty() { "[no neighbors]" } else { names.join(", ") }
+  lines = wrapping.at_spaces(list, list_width, text => F64(unicode.display_width(text)))
+  out.add("  {label}: {lines.join("\n{indent}")}\n")
+}
+
+fn add_entry(edit out: Text, entry: Entry) {
+  Both { earlier, later } = entry.usage
+  places = max(earlier.neighbors.size, later.neighbors.size)
+  out.add(
+    "\n{entry.rank}. {entry.word}{if entry.within_noise { "  [within noise]" } else { "" }}\n"
+  )
+  out.add("  {entry.change} of {counted(places, "neighbor")} changed, noise {entry.noise}; ")
+  out.add("uses: {earlier.count.with_commas()} old, {later.count.with_commas()} new\n")
+  add_usage(edit out, "old", earlier)
+  add_usage(edit out, "new", later)
+}
+
+pub fn render(report: Report) -> Text {
+  var out = """
+    Old period: {describe(report.totals.earlier)}
+    New period: {describe(report.totals.later)}
+    Ranked: {counted(report.ranked, "word")} with {report.method.min_count} or more uses in each period
+    Beyond noise: {counted(report.beyond_noise, "word")}
+
+    Noise is the most neighbors that changed between random halves of one period.
+    A neighbor in (parentheses) is one in both periods.
+
+    """
+  for entry in report.entries { add_entry(edit out, entry) }
+  out
+}
