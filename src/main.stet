@@ -6,7 +6,7 @@ import system
 import ./concordance { Window }
 import ./neighbors { NeighborCount }
 import ./period { Document, Period }
-import ./report { Report }
+import ./report { Report, Selection }
 import ./sample { PassageSize }
 import ./sentences { Layout }
 import ./study { Method, SplitCount, TooFewWords }
@@ -19,6 +19,7 @@ data Options {
   later: cli.File,                // the later period
   lines: Bool,                    // end a sentence at every line break
   top: Size = 20,                 // words to show
+  examples: Size = 2,             // sentences to quote for each word, from each period
   min_count: MinCount = 100,      // uses that a word needs in each period
   window: Window = 4,             // words on each side that count as near
   neighbors: NeighborCount = 25,  // neighbors to compare for each word
@@ -73,8 +74,9 @@ fn read_periods(options: Options) -> Both<Period> {
 fn run(options: Options) {
   Options { min_count, window, neighbors, splits, passage, seed, .. } = options
   method = Method { min_count, window, neighbors, splits, passage, seed }
+  selection = Selection { top: options.top, examples: options.examples }
   periods = read_periods(options)
-  found = Report(periods, method, options.top)
+  found = Report(periods, method, selection)
   io.with_stdout(add => add(text_report.render(found)))
 }
 

@@ -39,8 +39,25 @@ test "the report" with scenarios {
 
     """
   with_corpus(() => {
-    expect run_command("old new {small} --top 2") == CommandResult { stdout: expected }
+    expect run_command("old new {small} --top 2 --examples 0") == CommandResult { stdout: expected }
     expect run_command("old new {small}").stdout.contains("\n6. clicks  [within noise]\n")
+  })
+}
+
+test "examples are quoted under their own period, with their line breaks" with scenarios {
+  expected = """
+      old: cat, owl
+           old:1
+           > Mouse eats.
+      new: key, pen
+           wrapped:2
+           > MOUSE
+           >   clicks!
+
+    """
+  with_corpus(() => {
+    write_file("wrapped", new_text.replace("MOUSE ", "MOUSE\n  ").repeat(4))
+    expect run_command("old wrapped {small} --top 1").stdout.ends_with(expected)
   })
 }
 

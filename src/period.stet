@@ -81,3 +81,8 @@ pub fn Period.new(take documents: List<Document>, layout: Layout) -> Period {
 pub fn Period.count(self, word: Str) -> Size {
   if @ids.get(word) is some(id) { @stream.counts[id] } else { 0 }
 }
+
+// The index of the sentence that has the token at `position`.
+pub fn Period.sentence_at(self, position: Size) -> Size {
+  @sentences.partition_point(sentence => sentence.first_token <= position) - 1
+}

@@ -1,4 +1,5 @@
 // Lays out a report for a terminal.
+import printf
 import unicode
 import unicode/wrapping
 import ./report { Entry, Report, Totals, Usage }
@@ -21,6 +22,10 @@ fn add_usage(edit out: Text, label: Str, usage: Usage) {
   list = if names.is_empty() { "[no neighbors]" } else { names.join(", ") }
   lines = wrapping.at_spaces(list, list_width, text => F64(unicode.display_width(text)))
   out.add("  {label}: {lines.join("\n{indent}")}\n")
+  for example in usage.examples {
+    out.add("{indent}{printf.replace_control_chars(example.file)}:{example.line}\n")
+    for line in example.text.split('\n') { out.add("{indent}> {line}\n") }
+  }
 }
 
 fn add_entry(edit out: Text, entry: Entry) {

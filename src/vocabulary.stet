@@ -1,8 +1,18 @@
 // Chooses the words that are common enough to compare.
 import ./period { Period, WordId }
 
+pub type Era = earlier | later
+
+pub fn Era.other(self) -> Era {
+  if self is :earlier { :later } else { :earlier }
+}
+
 // A value for each of the two periods.
 pub data Both<T> { earlier: T, later: T }
+
+pub fn Both.get(self, era: Era) -> read T {
+  if era is :earlier { @earlier } else { @later }
+}
 
 pub data Word { text: Text, ids: Both<WordId>, counts: Both<Size> }
 
