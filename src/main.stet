@@ -6,12 +6,13 @@ import system
 import ./concordance { Window }
 import ./neighbors { NeighborCount }
 import ./period { Document, Period }
-import ./report { Report, Selection }
+import ./report { Report, Selection, TooRare }
 import ./sample { PassageSize }
 import ./sentences { Layout }
 import ./study { Method, SplitCount, TooFewWords }
 import ./text_report
 import ./vocabulary { Both, MinCount }
+import ./words { normal_form }
 
 // Shows which words changed their nearest neighbors between two periods of a corpus.
 data Options {
@@ -19,6 +20,8 @@ data Options {
   later: cli.File,                // the later period
   lines: Bool,                    // end a sentence at every line break
   top: Size = 20,                 // words to show
+  word: List<Text>,               // show this word in place of the top ones
+  hide_noise: Bool,               // leave out changes that are within the noise
   examples: Size = 2,             // sentences to quote for each word, from each period
   min_count: MinCount = 100,      // uses that a word needs in each period
   window: Window = 4,             // words on each side that count as near
@@ -74,7 +77,13 @@ fn read_periods(options: Options) -> Both<Period> {
 fn run(options: Options) {
   Options { min_count, window, neighbors, splits, passage, seed, .. } = options
   method = Method { min_count, window, neighbors, splits, passage, seed }
-  selection = Selection { top: options.top, examples: options.examples }
+  selection = Selection {
+    top: options.top,
+    words: options.word.map(word => normal_form(word)),
+    hide_noise: options.hide_noise,
+    examples: options.examples,
+  }
+
   periods = read_periods(options)
   found = Report(periods, method, selection)
   io.with_stdout(add => add(text_report.render(found)))
@@ -91,6 +100,10 @@ fn main() -> u8 {
       TooFewWords(few) => complain(
         1,
         "too few words to compare: {few.found} with {options.min_count} or more uses in each period. Add text, or lower --min-count or --neighbors",
+      )
+      TooRare(rare) => complain(
+        1,
+        "\"{rare.word}\" is too rare to rank: {rare.counts.earlier} old and {rare.counts.later} new uses, and --min-count is {options.min_count}",
       )
       Overlap(_) => complain(2, "OLD and NEW overlap, so some text would be in both periods")
       io.Error(problem) => complain(2, "{problem}")

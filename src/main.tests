@@ -61,6 +61,31 @@ test "examples are quoted under their own period, with their line breaks" with s
   })
 }
 
+fn headings(options: Str) -> List<Text> {
+  printed = run_command("old new {small} {options}").stdout
+  var found = List<Text>()
+  for line in printed.lines() {
+    if line.get(0) is some('0'..='9') { found.push(line) }
+  }
+
+  found
+}
+
+test "--word looks words up, wherever they're ranked" with scenarios {
+  with_corpus(() => {
+    expect headings("--top 1 --word Clicks --word cat") == ["2. cat", "6. clicks  [within noise]"]
+    expect run_command("old new --min-count 3 --word cat")
+      == refusal(1, `"cat" is too rare to rank: 2 old and 4 new uses, and --min-count is 3`)
+  })
+}
+
+test "--hide-noise leaves out the marked words" with scenarios {
+  with_corpus(() => {
+    expect headings("").size == 7
+    expect headings("--hide-noise") == ["1. mouse", "2. cat", "3. key", "4. owl", "5. pen"]
+  })
+}
+
 test "a period may be a tree of files, and hidden ones are left out" with scenarios {
   with_corpus(() => {
     for name in ["a", "deep/b", ".notes", "deep/.c", ".git/d"] {

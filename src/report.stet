@@ -1,9 +1,10 @@
 // What the linguist is told, apart from how it's laid out.
+import parallel
 import ./examples { Example, choose, evidence }
 import ./period { Period }
 import ./ranking { Shift, has_word }
 import ./study { Method, Study, compare }
-import ./vocabulary { Both, Era }
+import ./vocabulary { Both, Era, count_uses, is_enough }
 
 pub data Totals { files: Size, sentences: Size, words: Size }
 
@@ -83,16 +84,42 @@ fn Entry.new(periods: Both<Period>, study: Study, place: Size, example_count: Si
 }
 
 // Which part of the ranking to show, and with how many examples from each period.
-pub data Selection { top: Size, examples: Size }
+pub data Selection {
+  top: Size,
+  words: List<Text>,  // Normal forms. If there are any, they're shown in place of the top ones.
+  hide_noise: Bool,
+  examples: Size,
+}
 
-pub fn Report.new(periods: Both<Period>, method: Method, selection: Selection) -> Report {
-  study = compare(periods, method)
-  var entries = List<Entry>()
-  for place in 0..study.ranking.size {
-    if entries.size == selection.top { break }
-    entries.push(Entry(periods, study, place, selection.examples))
+// The places in the ranking that are shown, in order.
+fn Selection.places(self, study: Study) -> List<Size> {
+  var places = List<Size>()
+  for place, shift in study.ranking {
+    if @hide_noise and shift.is_within_noise() { continue }
+    is_wanted = if @words.is_empty() {
+      places.size < @top
+    } else {
+      @words.has(study.words[shift.word].text)
+    }
+
+    if is_wanted { places.push(place) }
   }
 
+  places
+}
+
+// A word that was asked for by name can't be ranked.
+pub data TooRare { word: Text, counts: Both<Size> }
+
+pub fn Report.new(periods: Both<Period>, method: Method, selection: Selection) -> Report {
+  for word in selection.words {
+    counts = count_uses(periods, word)
+    if not is_enough(counts, method.min_count) { fail TooRare { word, counts } }
+  }
+
+  study = compare(periods, method)
+  entries =
+    parallel.map(selection.places(study), place => Entry(periods, study, place, selection.examples))
   Report {
     method,
     totals: Both { earlier: Totals(periods.earlier), later: Totals(periods.later) },

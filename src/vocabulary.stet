@@ -18,6 +18,14 @@ pub data Word { text: Text, ids: Both<WordId>, counts: Both<Size> }
 
 pub type MinCount = Int where it >= 1
 
+pub fn count_uses(periods: Both<Period>, word: Str) -> Both<Size> {
+  Both { earlier: periods.earlier.count(word), later: periods.later.count(word) }
+}
+
+pub fn is_enough(counts: Both<Size>, min_count: MinCount) -> Bool {
+  min(counts.earlier, counts.later) >= min_count
+}
+
 pub spec fn is_common(word: Word, periods: Both<Period>, min_count: Int) -> Bool {
   word.counts.earlier == periods.earlier.count(word.text)
     and word.counts.earlier >= min_count
@@ -34,8 +42,8 @@ pub fn common_words(periods: Both<Period>, min_count: MinCount) -> List<Word> {
   var common = List<Word>()
   for text, earlier in periods.earlier.ids {
     later = periods.later.ids.get(text) else continue
-    counts = Both { earlier: periods.earlier.count(text), later: periods.later.count(text) }
-    if min(counts.earlier, counts.later) >= min_count {
+    counts = count_uses(periods, text)
+    if is_enough(counts, min_count) {
       common.push(Word { text, ids: Both { earlier, later }, counts })
     }
   }
