@@ -1,6 +1,7 @@
 // company OLD NEW: shows which words changed their nearest neighbors between two periods.
 import cli
 import io
+import json
 import parallel
 import system
 import ./concordance { Window }
@@ -23,6 +24,7 @@ data Options {
   word: List<Text>,               // show this word in place of the top ones
   hide_noise: Bool,               // leave out changes that are within the noise
   examples: Size = 2,             // sentences to quote for each word, from each period
+  json: Bool,                     // print JSON, with similarities and byte offsets
   min_count: MinCount = 100,      // uses that a word needs in each period
   window: Window = 4,             // words on each side that count as near
   neighbors: NeighborCount = 25,  // neighbors to compare for each word
@@ -86,7 +88,8 @@ fn run(options: Options) {
 
   periods = read_periods(options)
   found = Report(periods, method, selection)
-  io.with_stdout(add => add(text_report.render(found)))
+  output = if options.json { "{json.encode(found)}\n" } else { text_report.render(found) }
+  io.with_stdout(add => add(output))
 }
 
 fn complain(exit_code: u8, message: Str) -> u8 {

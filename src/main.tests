@@ -86,6 +86,19 @@ test "--hide-noise leaves out the marked words" with scenarios {
   })
 }
 
+test "--json has the same findings, with similarities and offsets" with scenarios {
+  with_corpus(() => {
+    document = json.parse(run_command("old new {small} --json").stdout)
+    entry = document.at("entries").item(0)
+    expect entry.at("word").text() == "mouse" and not entry.at("within_noise").bool()
+    later = entry.at("usage").at("later")
+    expect later.at("count").int() == 4
+    expect later.at("neighbors").item(0).json() == `{"word":"key","similarity":1,"shared":false}`
+    expect later.at("examples").json()
+      == `[{"file":"new","line":2,"offset":44,"text":"MOUSE clicks!"}]`
+  })
+}
+
 test "a period may be a tree of files, and hidden ones are left out" with scenarios {
   with_corpus(() => {
     for name in ["a", "deep/b", ".notes", "deep/.c", ".git/d"] {

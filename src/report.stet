@@ -1,4 +1,5 @@
 // What the linguist is told, apart from how it's laid out.
+import json { Json }
 import parallel
 import ./examples { Example, choose, evidence }
 import ./period { Period }
@@ -30,6 +31,8 @@ pub data Report {
   beyond_noise: Size,
   entries: List<Entry>,
 }
+
+Report is Json
 
 fn Totals.new(period: Period) -> Totals {
   Totals {
