@@ -38,10 +38,16 @@ pub fn Shift.is_within_noise(self) -> Bool {
   @change <= @noise()
 }
 
+pub spec fn is_ranked(shifts: [Shift]) -> Bool {
+  every j in 0..shifts.size {
+    every i in 0..j { shifts[i].change >= shifts[j].change }
+  }
+}
+
 // Puts the largest change first. Among equal changes, the one with less noise is the better lead.
 pub fn rank(edit shifts: List<Shift>) {
   claim is_permutation(shifts, old shifts)
-  claim every i in 1..shifts.size { shifts[i - 1].change >= shifts[i].change }
+  claim is_ranked(shifts)
 
   shifts.sort_by_int(shift => shift.noise())
   shifts.sort_by_int(shift => -shift.change)

@@ -1,7 +1,7 @@
 // What the linguist is told, apart from how it's laid out.
 import json { Json }
 import parallel
-import ./examples { Example, choose, evidence }
+import ./examples { Example, choose, evidence, is_quoted_from }
 import ./period { Period }
 import ./ranking { Shift, has_word }
 import ./study { Method, Study, compare }
@@ -49,6 +49,9 @@ fn Usage.new(
   word: Size,
   example_count: Size,
 ) -> Usage {
+  claim result.count == study.words[word].counts.get(era)
+  claim every example in result.examples { is_quoted_from(example, periods.get(era)) }
+
   company = study.company.get(era)
   list = company.neighbors[word]
   other = study.company.get(era.other()).neighbors[word]
@@ -96,6 +99,8 @@ pub data Selection {
 
 // The places in the ranking that are shown, in order.
 fn Selection.places(self, study: Study) -> List<Size> {
+  claim every i in 1..result.size { result[i - 1] < result[i] }
+
   var places = List<Size>()
   for place, shift in study.ranking {
     if @hide_noise and shift.is_within_noise() { continue }
@@ -114,7 +119,26 @@ fn Selection.places(self, study: Study) -> List<Size> {
 // A word that was asked for by name can't be ranked.
 pub data TooRare { word: Text, counts: Both<Size> }
 
+// The count is the period's own and is high enough, and each example is quoted unchanged from it.
+spec fn is_true_of(usage: Usage, word: Str, period: Period, min_count: Int) -> Bool {
+  usage.count == period.count(word)
+    and usage.count >= min_count
+    and every example in usage.examples { is_quoted_from(example, period) }
+}
+
 pub fn Report.new(periods: Both<Period>, method: Method, selection: Selection) -> Report {
+  claim if succeeds {
+    every entry in result.entries {
+      is_true_of(entry.usage.earlier, entry.word, periods.earlier, method.min_count)
+        and is_true_of(entry.usage.later, entry.word, periods.later, method.min_count)
+        and entry.within_noise == (entry.change <= entry.noise)
+    }
+  }
+
+  claim if succeeds {
+    every i in 1..result.entries.size { result.entries[i - 1].change >= result.entries[i].change }
+  }
+
   for word in selection.words {
     counts = count_uses(periods, word)
     if not is_enough(counts, method.min_count) { fail TooRare { word, counts } }

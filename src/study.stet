@@ -5,7 +5,7 @@ import ./concordance { Concordance, Window }
 import ./neighbors { Neighbor, NeighborCount, nearest }
 import ./period { Period }
 import ./profile { Profile, profiles }
-import ./ranking { Shift, rank, replaced }
+import ./ranking { Shift, is_ranked, rank, replaced }
 import ./sample { PassageSize, Sample, halves }
 import ./vocabulary { Both, MinCount, Word, common_words, is_common }
 
@@ -50,6 +50,14 @@ pub data Study {
 pub data TooFewWords { found: Size }
 
 pub fn compare(periods: Both<Period>, method: Method) -> Study {
+  claim if succeeds {
+    every word in result.words { is_common(word, periods, method.min_count) }
+  }
+
+  claim if succeeds {
+    result.ranking.size == result.words.size and is_ranked(result.ranking)
+  }
+
   words = common_words(periods, method.min_count)
   if words.size - 1 <= method.neighbors { fail TooFewWords { found: words.size } }
 
