@@ -5,6 +5,7 @@
 // for each word. One pass over another word's sparse profile then gives its similarity to all of
 // them.
 import masks
+import cpu/simd512
 import ./profile { Profile, Weight }
 
 // `word` is an index into the list of profiles.
@@ -12,9 +13,14 @@ pub data Neighbor { word: u32, similarity: F32 }
 
 pub type NeighborCount = Int where it >= 1
 
-const lanes = 32
+const lanes = 64
+
+// A panel covers one band of this many contexts at a time, so that its 1 MB stays in the L2 cache.
+const band_size = 4096
 
 type Row = [F32; lanes]
+
+const zeros: Row = [F32(0); lanes]
 
 // The closest neighbors that have been seen so far for each word, closest first.
 type Shortlists {
@@ -46,17 +52,7 @@ fn Shortlists.offer(edit self, word: Size, neighbor: Neighbor) {
   if list.size == @limit { @bars[word] = list[list.size - 1].similarity }
 }
 
-inline fn similarities(profile: [Weight], panel: [Row]) -> Row {
-  var sums = [F32(0); lanes]
-  for weight in profile {
-    row = panel[weight.context]
-    for k in 0..lanes { sums[k] = weight.value.mul_add(row[k], sums[k]) }
-  }
-
-  sums
-}
-
-inline fn each_lane(mask: u32, visit: fn(Size)) {
+inline fn each_lane(mask: u64, visit: fn(Size)) {
   var rest = mask
   while rest != 0 {
     visit(rest.trailing_zeros())
@@ -64,18 +60,68 @@ inline fn each_lane(mask: u32, visit: fn(Size)) {
   }
 }
 
-// Compares the panel's words, which start at `first`, with every word that comes after them. Each
-// pair is computed once, and offered to both of its words.
-simd fn Shortlists.compare_panel(edit self, profiles: [Profile], panel: [Row], first: Size) {
-  for word in first + 1..profiles.size {
-    sums = similarities(profiles[word], panel)
-    earlier_lanes = u32.max_value() >> (lanes - min(word - first, lanes))
+// `sums[i][k]` is the similarity of the words `first + i` and `first + k`. Each pair is computed
+// once, so it's offered to both of its words.
+simd fn Shortlists.offer_all(edit self, sums: [Row], first: Size) {
+  simd512.enable()
+  for i in 1..sums.size {
+    (word, row) = (first + i, sums[i])
+    earlier_lanes = u64.max_value() >> (lanes - min(i, lanes))
     bar = @bars[word]
     panel_bars = @bars[first..first + lanes]
-    for_word = masks.bitmask_x32(k => sums[k] >= bar) & earlier_lanes
-    for_panel = masks.bitmask_x32(k => sums[k] >= panel_bars[k]) & earlier_lanes
-    each_lane(for_word, k => @offer(word, Neighbor { word: u32(first + k), similarity: sums[k] }))
-    each_lane(for_panel, k => @offer(first + k, Neighbor { word: u32(word), similarity: sums[k] }))
+    for_word = masks.bitmask_x64(k => row[k] >= bar) & earlier_lanes
+    for_panel = masks.bitmask_x64(k => row[k] >= panel_bars[k]) & earlier_lanes
+    each_lane(for_word, k => @offer(word, Neighbor { word: u32(first + k), similarity: row[k] }))
+    each_lane(for_panel, k => @offer(first + k, Neighbor { word: u32(word), similarity: row[k] }))
+  }
+}
+
+// The part of every profile that's in one band, with its contexts numbered from the band's start.
+type Band { weights: List<Weight> = [], starts: List<Size> = [0] }
+
+fn Band.part(self, word: Size) -> [Weight] { @weights[@starts[word]..@starts[word + 1]] }
+
+fn split_into_bands(profiles: [Profile], context_count: Size) -> List<Band> {
+  var bands = List.filled(context_count.ceil_div(band_size), Band {})
+  for profile in profiles {
+    for weight in profile {
+      bands[weight.context / band_size].weights.push(Weight {
+        ..weight,
+        context: weight.context % band_size,
+      })
+    }
+
+    for edit band in bands { band.starts.push(band.weights.size) }
+  }
+
+  bands
+}
+
+// Nearly all of the program's arithmetic is here.
+simd fn Band.multiply(self, panel: [Row], first: Size, edit sums: [Row]) {
+  simd512.enable()
+  for i in 0..sums.size {
+    var sum = sums[i]
+    for weight in @part(first + i) {
+      row = panel[weight.context]
+      for k in 0..lanes { sum[k] = weight.value.mul_add(row[k], sum[k]) }
+    }
+
+    sums[i] = sum
+  }
+}
+
+// Adds the band's share to the similarities of the words from `first` on. `panel` is scratch space,
+// which is all zeros before and after.
+fn Band.add_similarities(self, first: Size, edit panel: [Row], edit sums: [Row]) {
+  members = min(lanes, sums.size)
+  for lane in 0..members {
+    for weight in @part(first + lane) { panel[weight.context][lane] = weight.value }
+  }
+
+  @multiply(panel, first, edit sums)
+  for lane in 0..members {
+    for weight in @part(first + lane) { panel[weight.context][lane] = 0.0 }
   }
 }
 
@@ -93,18 +139,14 @@ pub fn nearest(
     limit,
   }
 
-  var panel = List.filled(context_count, [F32(0); lanes])
+  bands = split_into_bands(profiles, context_count)
+  var panel = List.filled(min(context_count, band_size), zeros), sums = List<Row>()
   for first in 0..profiles.size by lanes {
-    members = profiles[first..].first_items(lanes)
-    for lane, profile in members {
-      for weight in profile { panel[weight.context][lane] = weight.value }
-    }
-
-    shortlists.compare_panel(profiles, panel, first)
-    for lane, profile in members {
-      for weight in profile { panel[weight.context][lane] = 0.0 }
-    }
+    sums.clear()
+    sums.grow_by(profiles.size - first, zeros)
+    for band in bands { band.add_similarities(first, edit panel, edit sums) }
+    shortlists.offer_all(sums, first)
   }
 
-  take shortlists.lists
+  shortlists.lists
 }

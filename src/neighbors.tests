@@ -35,13 +35,19 @@ fn expect_plain_answers(words: Size, contexts: Size, limit: NeighborCount, seed:
 }
 
 type Few = Int where 1 <= it <= 40
+type Several = Int where 1 <= it <= lanes + 8
 
-test "neighbors match the plain version" (words: Few, contexts: Few, limit: Few, seed: Int) {
+test "neighbors match the plain version" (words: Several, contexts: Few, limit: Few, seed: Int) {
   expect_plain_answers(words, contexts, limit, seed)
 }
 
 test "every pair is compared, at each edge of a panel" {
   expect_plain_answers(each(0, 1, 2, 31, 32, 33, 63, 64, 65, 130), 9, each(3, Int.max_value()), 1)
+}
+
+test "every context counts, at each edge of a band" {
+  expect_plain_answers(8, each(band_size - 1, band_size, band_size + 1), 3, 1)
+  expect_plain_answers(lanes + 2, band_size + 50, 3, 1)
 }
 
 test "rounding stays within the tolerance for very long profiles" {
