@@ -12,18 +12,26 @@ pub type Profile = List<Weight>
 const prefetch_distance = 8
 
 // Counts the contexts near one word. Clearing it only visits those that were seen.
-type Tally { counts: List<Int>, seen: List<Context> = [] }
+type Tally { counts: List<Int>, seen: List<Context>, seen_count: Size = 0 }
 
+fn Tally.new(context_count: Size) -> Tally {
+  Tally { counts: List.filled(context_count, 0), seen: List.filled(context_count + 1, Context(0)) }
+}
+
+// Whether a context is new is too hard to predict for a branch, so it's always written to the spare
+// place in `seen`, and only kept if it's new.
 fn Tally.add(edit self, context: Context) {
-  if @counts[context] == 0 { @seen.push(context) }
+  @seen[@seen_count] = context
+  @seen_count += Int(@counts[context] == 0)
   @counts[context] += 1
 }
 
 // Weighs each context by its positive pointwise mutual information, and clears the tally.
 fn Tally.take_profile(edit self, overall: Overall) -> Profile {
-  total = F64(@seen.sum(context => @counts[context]))
+  seen = @seen[..@seen_count]
+  total = F64(seen.sum(context => @counts[context]))
   var profile = Profile(), squares = 0.0
-  for context in @seen {
+  for context in seen {
     observed = F64(replace(edit @counts[context], 0))
 
     // With a single division, a context that's exactly as common as chance gives exactly 1.
@@ -34,7 +42,7 @@ fn Tally.take_profile(edit self, overall: Overall) -> Profile {
     squares += value * value
   }
 
-  @seen.clear()
+  @seen_count = 0
   length = F32(squares.sqrt())
   for edit weight in profile { weight.value /= length }
   profile
@@ -45,11 +53,9 @@ type Overall { counts: List<Int>, total: Int }
 
 fn Overall.new(concordance: Concordance, sample: Sample) -> Overall {
   var counts = List.filled(concordance.context_count, 0)
-  for position in 0..concordance.tokens.size {
-    if sample.has(position) and concordance.context_at(position) is some(context) {
-      counts[context] += 1
-    }
-  }
+  sample.each_position(concordance.tokens.size, position => {
+    if concordance.context_at(position) is some(context) { counts[context] += 1 }
+  })
 
   total = counts.sum()
   Overall { counts, total }
@@ -58,15 +64,15 @@ fn Overall.new(concordance: Concordance, sample: Sample) -> Overall {
 // The profile of each compared word, as if the period had only the sample's words.
 pub fn profiles(concordance: Concordance, sample: Sample) -> List<Profile> {
   overall = Overall(concordance, sample)
-  var tally = Tally { counts: List.filled(concordance.context_count, 0) }
+  var tally = Tally(concordance.context_count)
   var found = List<Profile>()
-  for positions in concordance.positions {
+  for everywhere in concordance.positions {
+    positions = everywhere.filter(position => sample.has(position))
     for index, position in positions {
       if positions.get(index + prefetch_distance) is some(ahead) {
         concordance.tokens.prefetch(ahead)
       }
 
-      if not sample.has(position) { continue }
       concordance.each_context(position, sample, context => tally.add(context))
     }
 

@@ -13,6 +13,14 @@ pub fn Sample.whole() -> Sample {
 
 pub fn Sample.has(self, position: Size) -> Bool { @has_passage[position / @passage_size] }
 
+// Visits every position that the sample has, in a period of `size` words.
+pub inline fn Sample.each_position(self, size: Size, visit: fn(Size)) {
+  for start in 0..size by @passage_size {
+    if not @has(start) { continue }
+    for position in start..min(start + @passage_size, size) { visit(position) }
+  }
+}
+
 // How many words the sample has without a break before and after `position`, counting up to `limit`
 // on each side, in a period of `size` words.
 pub inline fn Sample.room_around(self, position: Size, limit: Int, size: Size) -> (Int, Int) {
