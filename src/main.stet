@@ -20,7 +20,7 @@ data Options {
   earlier: cli.File,              // the earlier period: a UTF-8 text file, or a folder of them
   later: cli.File,                // the later period
   lines: Bool,                    // end a sentence at every line break
-  top: Size = 20,                 // words to show
+  top: Size = 20,                 // show the top N words, and the top N beyond noise
   word: List<Text>,               // show this word in place of the top ones
   hide_noise: Bool,               // leave out changes that are within the noise
   examples: Size = 2,             // sentences to quote for each word, from each period

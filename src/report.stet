@@ -5,7 +5,7 @@ import ./examples { Example, choose, evidence, is_quoted_from }
 import ./period { Period }
 import ./ranking { Shift, has_word }
 import ./study { Method, Study, compare }
-import ./vocabulary { Both, Era, count_uses, is_enough }
+import ./vocabulary { Both, Era, Word, count_uses, is_enough }
 
 pub data Totals { files: Size, sentences: Size, words: Size }
 
@@ -97,20 +97,18 @@ pub data Selection {
   examples: Size,
 }
 
-// The places in the ranking that are shown, in order.
-fn Selection.places(self, study: Study) -> List<Size> {
+// The places in the ranking that are shown, in order. A large corpus has enough erratic rare words
+// to fill the top places, so the top words beyond noise are shown wherever they are.
+fn Selection.places(self, ranking: [Shift], words: [Word]) -> List<Size> {
   claim every i in 1..result.size { result[i - 1] < result[i] }
 
-  var places = List<Size>()
-  for place, shift in study.ranking {
-    if @hide_noise and shift.is_within_noise() { continue }
-    is_wanted = if @words.is_empty() {
-      places.size < @top
-    } else {
-      @words.has(study.words[shift.word].text)
-    }
-
-    if is_wanted { places.push(place) }
+  var places = List<Size>(), leads: Size = 0
+  for place, shift in ranking {
+    is_lead = not shift.is_within_noise()
+    is_top = if is_lead { leads < @top } else { place < @top }
+    is_wanted = if @words.is_empty() { is_top } else { @words.has(words[shift.word].text) }
+    if is_wanted and (is_lead or not @hide_noise) { places.push(place) }
+    if is_lead { leads += 1 }
   }
 
   places
@@ -145,8 +143,10 @@ pub fn Report.new(periods: Both<Period>, method: Method, selection: Selection) -
   }
 
   study = compare(periods, method)
-  entries =
-    parallel.map(selection.places(study), place => Entry(periods, study, place, selection.examples))
+  entries = parallel.map(
+    selection.places(study.ranking, study.words),
+    place => Entry(periods, study, place, selection.examples),
+  )
   Report {
     method,
     totals: Both { earlier: Totals(periods.earlier), later: Totals(periods.later) },
