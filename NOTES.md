@@ -1,7 +1,8 @@
 # Notes
 
 ## Open questions
-- SPEC.md doesn't say what a corpus looks like. Each period is taken to be a plain UTF-8 text file, or a folder of them, in a language that puts spaces between its words.
+- SPEC.md doesn't say what a corpus looks like. Each period is taken to be a plain UTF-8 text file, or a folder of them, in a language that puts spaces between its words. Chinese, Japanese or Thai has to be segmented first.
+- SPEC.md ranks words by change and only marks the noise, so a marked word can outrank a real lead. Would the owner rather rank by how far the change exceeds the noise?
 
 ## Rules that must always hold
 1. Every word count is exact.
@@ -11,3 +12,19 @@
 5. Similarities match a plain version's within 0.0001, and no closer neighbor is passed over.
 6. A word whose neighbors changed more is never ranked below one whose neighbors changed less.
 7. The same texts and options give the same report, on any number of cores.
+
+## Other rules
+- A word is a run of letters, digits and combining marks. An apostrophe, a soft hyphen or a zero-width joiner may be inside it. A hyphen separates words, even at the end of a line.
+- Words are counted in lower case and Unicode's NFKC, so "ﬁrſt" is "first". ’ counts as ', and soft hyphens are dropped. Inflected forms are separate words.
+- A sentence ends at a stop (. ! ? … and their like in some other scripts) before a space, at a blank line, at the end of a file, or after 200 words. A period after a single ASCII letter other than I, or after an English title such as Mr, isn't a stop.
+- Every file below a folder is read, except where its name or a folder's begins with a dot. A file that can't be read or isn't UTF-8, or a link to a folder or out of the period's folder, fails the run.
+- OLD and NEW can't be the same, and neither can be inside the other.
+- Only ranked words can be neighbors, and there have to be at least two more of them than `--neighbors`.
+- Words whose profiles have nothing in common aren't neighbors, so a list may be short. The places that one list has and the other lacks count as changed.
+- Equal changes are ranked by less noise. Remaining ties, there and among neighbors, go to the commoner word, and then by spelling.
+- The report shows the first `--top` words, and also the first `--top` that are beyond noise, each with its rank.
+- `--word` for a word that's too rare prints its counts and exits with 1.
+- A window stops where a half breaks off. So a `--passage` of only a few words overstates the noise, as does one that's nearly as long as the period.
+- Examples of 6 to 35 words are preferred, and then those that best show what the word shares with the neighbors it has only in that period. No sentence is quoted twice for a word in one period.
+- A sentence with control characters that could take over a terminal is counted but never quoted, so a word may have fewer examples than were asked for.
+- A quote keeps its line breaks. The text report puts `> ` before each of its lines.
