@@ -79,6 +79,11 @@ pub fn Period.new(take documents: List<Document>, layout: Layout) -> Period {
 }
 
 pub fn Period.count(self, word: Str) -> Size {
+  claim result == match @ids.get(word) {
+    some(id) => @stream.tokens.count(token => token.word() == id)
+    none => 0
+  }
+
   if @ids.get(word) is some(id) { @stream.counts[id] } else { 0 }
 }
 
