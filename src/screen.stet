@@ -1,0 +1,252 @@
+// Finds a cheap upper bound on similarities, so that most pairs never need an exact one.
+//
+// A panel has a row for each context, and 128 lanes that each stand for one or more words. Adding
+// up the rows that another word's sketch names bounds its similarity to all of them. Every rounding
+// here is upward, so a pair whose bound is below a bar really is below it.
+//
+// A panel is several times slower once it outgrows the L2 cache. So only the first contexts, which
+// should be the commonest, get a fine row with four bits for each lane. The rest get a coarse row,
+// whose one bit stands for the lane's largest weight. A rare context weighs nearly that much
+// anyway.
+import masks
+import cpu/simd512
+import ./profile { Profile }
+
+pub const lane_count = 128
+
+// Lane `32 * n + k` is the nth nibble of item k.
+type FineRow = [u16; 32]
+
+// Lane `32 * n + k` is bit `k / 8` of the nth nibble of item `k % 8`.
+type CoarseRow = [u16; 8]
+
+const zeros: FineRow = [u16(0); 32]
+const max_nibble = 15
+
+// Row 0 of each kind stays empty, to pad a sketch with.
+const fine_rows = 8192
+const coarse_rows = 65_536
+
+fn is_fine(context: u32) -> Bool { context < fine_rows - 1 }
+
+// With enough contexts, some share a coarse row, which only loosens the bound.
+fn row_of(context: u32) -> u16 {
+  u16(1 + if is_fine(context) { context } else { (context - (fine_rows - 1)) % (coarse_rows - 1) })
+}
+
+// The sum of this many bits fits in a nibble, and that of this many nibbles in a byte.
+const block_size = 15
+
+// Rows whose weights are about the same, and at most `weight / 65_535`.
+type Block { rows: [u16; block_size] = [0; block_size], weight: u16 = 0 }
+
+// With at least this weight, a block that has anything in common with a lane adds to its sum.
+const min_block_weight = 256
+
+// A sketch is sorted by weight, to this many levels.
+const levels = 128
+
+// This makes up for a few roundings of an F32.
+const round_up = F32(1.000001)
+
+// No weight is negative, so their bits are in the same order as they are.
+simd fn heaviest(profile: Profile) -> F32 {
+  var most: u32 = 0
+  for weight in profile { most = max(most, weight.value.bits()) }
+  F32.from_bits(most)
+}
+
+// A profile in the form that a panel reads fastest: one multiplication serves a whole block.
+pub type Sketch { blocks: List<Block>, fine_count: Size } where fine_count <= blocks.size
+
+pub simd fn Sketch.new(profile: Profile) -> Sketch {
+  step = heaviest(profile) * round_up / F32(levels)
+  per_step = 1.0 / step
+  rows = profile.map(weight => row_of(weight.context))
+  keys = profile.map(weight => {
+    level = (weight.value * per_step).to_int_clamped(0, levels - 1)
+    u8(level) + if is_fine(weight.context) { levels } else { 0 }
+  })
+
+  // This is a counting sort, with the fine rows first, and the heaviest first of each kind.
+  var places = [0; 2 * levels], total = 0
+  for key in keys { places[key] += 1 }
+  for key in reverse levels..2 * levels { total += replace(edit places[key], total) }
+  fine_count = total.ceil_div(block_size)
+  total = fine_count * block_size
+  for key in reverse 0..levels { total += replace(edit places[key], total) }
+
+  var sorted = List.filled(total.round_up(block_size), (u16(0), u8(0)))
+  for index, key in keys {
+    sorted[places[key]] = (rows[index], key)
+    places[key] += 1
+  }
+
+  var blocks = List.filled(sorted.size / block_size, Block {})
+  for index, edit block in blocks {
+    members = sorted.chunk(index, block_size)
+    for at in 0..block_size { block.rows[at] = members[at].0 }
+
+    // A coarse bit is added as 16 and not 15, which only takes a shift.
+    scale: F32 = if index < fine_count { 65_535.0 } else { 65_535.0 * 15.0 / 16.0 }
+    top = F32(members[0].1 % levels + 1) * step * round_up
+    block.weight = u16((top * scale).ceil().to_int_clamped(min_block_weight, u16.max_value()))
+  }
+
+  Sketch { blocks, fine_count }
+}
+
+pub type Panel {
+  fine: List<FineRow>,
+  coarse: List<CoarseRow>,
+  units: [F32; lane_count] = [0.0; lane_count],  // the similarity that 1 in a lane's sum stands for
+}
+
+// Each lane is a list of words, and its bound holds for every one of them.
+pub fn Panel.new(profiles: [Profile], context_count: Size, lanes: [[u32]]) -> Panel {
+  require lanes.size <= lane_count
+
+  fine_contexts = min(context_count, fine_rows - 1)
+  var panel = Panel {
+    fine: List.filled(fine_contexts + 1, zeros),
+    coarse: List.filled(min(context_count - fine_contexts + 1, coarse_rows), [u16(0); 8]),
+  }
+
+  // An exact similarity may be rounded up once for each context.
+  slack = (F32(context_count + 16) * F32.epsilon() / 2.0).exp()
+  for lane, words in lanes {
+    var most = F32(0)
+    for word in words { most = max(most, heaviest(profiles[word])) }
+    step = most * round_up / F32(max_nibble)
+    panel.units[lane] = step * slack * (256.0 / 65_535.0)
+    for word in words { panel.raise(lane, profiles[word], 1.0 / step) }
+  }
+
+  panel
+}
+
+fn Panel.raise(edit self, lane: Size, profile: Profile, per_step: F32) {
+  require lane < lane_count
+
+  (item, shift) = (lane % 32, lane / 32 * 4)
+  others = ~(u16(max_nibble) << shift)
+  bit = u16(1) << (shift + item / 8)
+  for weight in profile {
+    row = row_of(weight.context)
+    if is_fine(weight.context) {
+      nibble = u16((weight.value * per_step).to_int_clamped(0, max_nibble - 1) + 1)
+      edit packed = @fine[row][item]
+      packed = max(packed, (packed & others) | (nibble << shift))
+    } else {
+      @coarse[row][item % 8] |= bit
+    }
+  }
+}
+
+inline fn high_half(a: u16, b: u16) -> u16 { u16((u32(a) * u32(b)) >> 16) }
+
+// The bytes of `even` are totals for nibbles 0 and 2, and those of `odd` for 1 and 3. This adds
+// each total * weight / 256 to its lane's sum, or up to 1 less. A low byte adds a little to the
+// high byte's lane too, which is cheaper than masking it off.
+inline fn add_weighted(edit sums: [FineRow; 4], even: FineRow, odd: FineRow, weight: u16) {
+  for k in 0..32 {
+    sums[0][k] = sums[0][k].saturating_add(high_half(even[k] <<% 8, weight))
+    sums[1][k] = sums[1][k].saturating_add(high_half(odd[k] <<% 8, weight))
+    sums[2][k] = sums[2][k].saturating_add(high_half(even[k], weight))
+    sums[3][k] = sums[3][k].saturating_add(high_half(odd[k], weight))
+  }
+}
+
+// None of the wrapping operations here and below can wrap, given `block_size`.
+inline fn add_fine(edit sums: [FineRow; 4], rows: [FineRow], block: Block) {
+  var even = zeros, odd = zeros
+  for at in 0..block_size {
+    row = rows[block.rows[at]]
+    for k in 0..32 {
+      even[k] = even[k] +% (row[k] & 0x0f0f)
+      odd[k] = odd[k] +% (row[k] >> 4)
+    }
+  }
+
+  // Nibble 2 is taken out of `odd` once here, instead of out of every row.
+  for k in 0..32 { odd[k] = odd[k] -% ((even[k] >> 4) & 0x0ff0) }
+  add_weighted(edit sums, even, odd, block.weight)
+}
+
+inline fn add_coarse(edit sums: [FineRow; 4], rows: [CoarseRow], block: Block) {
+  var counts = zeros, even = zeros, odd = zeros
+  for at in 0..block_size {
+    row = rows[block.rows[at]]
+    for k in 0..32 { counts[k] = counts[k] +% ((row[k % 8] >> (k / 8)) & 0x1111) }
+  }
+
+  for k in 0..32 {
+    (even[k], odd[k]) = ((counts[k] <<% 4) & 0xf0f0, counts[k] & 0xf0f0)
+  }
+
+  add_weighted(edit sums, even, odd, block.weight)
+}
+
+// A sum that doesn't fit stays at the largest u16. `next` is fetched meanwhile.
+inline fn Panel.add_up(self, sketch: Sketch, next: [Block], edit totals: [u16; lane_count]) {
+  var sums = [zeros; 4]
+  blocks = sketch.blocks[..]
+  for index in 0..sketch.fine_count {
+    next.prefetch(index)
+    add_fine(edit sums, @fine, blocks[index])
+  }
+
+  for index in sketch.fine_count..blocks.size {
+    next.prefetch(index)
+    add_coarse(edit sums, @coarse, blocks[index])
+  }
+
+  // Each block that added to a sum may have been rounded down by 1.
+  lost = u16(min(blocks.size, u16.max_value()))
+  for n in 0..4 {
+    for k in 0..32 {
+      totals[32 * n + k] = sums[n][k].saturating_add(min(sums[n][k], lost))
+    }
+  }
+}
+
+// The similarity of `word` to any word in a lane is at most `bound`.
+pub data Hit { word: u32, bound: F32 }
+
+// For each lane, those of `words` whose bound reaches their own bar or the lane's. Every bar has to
+// be above 0.
+pub simd fn Panel.scan(
+  self,
+  lane_bars: [F32],
+  words: [u32],
+  sketches: [Sketch],
+  bars: [F32],
+) -> List<List<Hit>> {
+  simd512.enable()
+  var hits = List.filled(lane_bars.size, List<Hit>())
+  var limits = [F32.infinity(); lane_count], totals = [u16(0); lane_count]
+  for lane, bar in lane_bars {
+    // A sum that didn't fit has to be a hit.
+    if @units[lane] > 0.0 { limits[lane] = min(bar, 65_535.0 * @units[lane]) }
+  }
+
+  for index, word in words {
+    @add_up(sketches[word], sketches[words[min(index + 2, words.size - 1)]].blocks, edit totals)
+    bar = bars[word]
+    for first in 0..lane_count by 64 {
+      var passed = masks.bitmask_x64(k => {
+        limit = limits[first + k]
+        F32(totals[first + k]) * @units[first + k] >= if bar < limit { bar } else { limit }
+      })
+
+      while passed != 0 {
+        lane = first + masks.first_set_bit(passed)
+        passed = masks.clear_first_set_bit(passed)
+        total = if totals[lane] == u16.max_value() { F32.infinity() } else { F32(totals[lane]) }
+        hits[lane].push(Hit { word, bound: total * @units[lane] })
+      }
+    }
+  }
+
+  hits
+}
