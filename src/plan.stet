@@ -1,0 +1,86 @@
+// Guesses which words will be close, from their neighbors in another sample. A search is faster
+// with a good plan, and finds the same neighbors with any.
+import sorted/numbers
+
+// Exact similarities are worked out for this many words at once.
+pub const group_size = 16
+
+pub data Group {
+  members: List<u32>,  // words that probably have the same neighbors, in order
+  likely: List<u32>,   // later words than the first member that may well be close to one, in order
+}
+
+// Every word is a member of one group.
+pub type Plan { pub readonly groups: List<Group> }
+
+const clustering_rounds = 4
+
+// Gives each word the label that most of its neighbors have, as in "Chinese whispers".
+fn cluster(neighbors: [List<u32>]) -> List<u32> {
+  var labels = List.filled_by(neighbors.size, word => u32(word))
+  var votes = List.filled(neighbors.size, 0)
+  for _ in 0..clustering_rounds {
+    for word, list in neighbors {
+      var winner = labels[word]
+      for other in list {
+        votes[labels[other]] += 1
+        if votes[labels[other]] > votes[winner] { winner = labels[other] }
+      }
+
+      for other in list { votes[labels[other]] = 0 }
+      labels[word] = winner
+    }
+  }
+
+  labels
+}
+
+pub fn Plan.new(neighbors: [List<u32>]) -> Plan {
+  labels = cluster(neighbors)
+  var order = List.filled_by(neighbors.size, word => u32(word))
+  order.sort_by_int(word => labels[word])
+
+  // A cluster starts a new group, unless it's so small that it should share one.
+  var groups = List<Group>(), group_of = List<Size>.filled(neighbors.size, 0), room = 0
+  for words in order.chunks_by(word => labels[word]) {
+    if words.size > room { room = 0 }
+    for word in words {
+      if room == 0 {
+        groups.push(Group { members: [], likely: [] })
+        room = group_size
+      }
+
+      group_of[word] = groups.size - 1
+      groups[groups.size - 1].members.push(word)
+      room -= 1
+    }
+  }
+
+  for word, list in neighbors {
+    for other in list {
+      groups[group_of[min(word, other)]].likely.push(max(u32(word), other))
+    }
+  }
+
+  groups.parallel_each((_, edit group) => {
+    group.members.sort()
+    numbers.sort_u32s(edit group.likely)
+    group.likely.dedup()
+    group.likely.shrink_to_fit()
+  })
+
+  // The commonest words take longest, so they should be started first.
+  groups.sort_by_int(group => group.members[0])
+  Plan { groups }
+}
+
+// With nothing to go by, the commonest words are the likeliest neighbors.
+pub fn Plan.blind(word_count: Size) -> Plan {
+  words = List.filled_by(word_count, word => u32(word))
+  Plan {
+    groups: words.chunks(group_size).map(members => Group {
+      members,
+      likely: if members[0] < 8 * group_size { words[members[0] + 1..] } else { [] },
+    }),
+  }
+}

@@ -1,0 +1,27 @@
+import random
+
+test "every word is in one group, whatever its neighbors were" (size: u8, seed: Int) {
+  var rng = random.new(seed)
+  words = List.filled_by(size, word => u32(word))
+  neighbors = words.map(word => {
+    List.filled_by(rng.below(4), _ => u32(rng.below(size))).filter(other => other != word)
+  })
+
+  for plan in [Plan(neighbors), Plan.blind(size)] {
+    expect plan.groups.flat_map(group => group.members).sorted() == words
+    for group in plan.groups {
+      expect group.members.size <= group_size and group.members.is_sorted()
+      expect group.likely.is_sorted() and group.likely.all(word => word > group.members[0])
+    }
+  }
+}
+
+test "words that were each other's neighbors are grouped together" {
+  words = List.filled_by(30, word => u32(word))
+  plan = Plan(words.map(word => words.filter(other => other != word and other % 3 == word % 3)))
+  expect plan.groups.size == 3
+  for topic, group in plan.groups {
+    expect group.members == words.filter(word => word % 3 == topic)
+    expect group.likely == group.members[1..]
+  }
+}
