@@ -2,17 +2,21 @@
 import ./period { Stream, Token, WordId }
 import ./sample { Sample }
 
-// A word that's common enough to describe others. These are numbered without gaps.
+// A word that's common enough to describe others. These are numbered without gaps, commonest first.
 pub type Context = u32
 
 // How many words on each side of a word count as near it.
 pub type Window = Int where it >= 1
 
+// Contexts are put in bands of this many, in the order that the period first uses them.
+const band_size = 4096
+
 pub type Concordance {
   pub readonly tokens: [Token],
   pub readonly positions: List<List<Size>>,  // for each compared word, in the text's order
   pub readonly context_count: Size,
-  contexts: List<Context?>,  // by WordId
+  pub readonly bands: List<u32>,  // by Context
+  contexts: List<Context?>,       // by WordId
   window: Window,
 }
 
@@ -22,11 +26,12 @@ pub fn Concordance.new(
   min_count: Int,
   window: Window,
 ) -> Concordance {
-  var contexts = List<Context?>.filled(stream.counts.size, none), context_count: Size = 0
-  for id, count in stream.counts {
-    if count < min_count { continue }
-    contexts[id] = Context(context_count)
-    context_count += 1
+  common = List.filled_by(stream.counts.size, id => id).filter(id => stream.counts[id] >= min_count)
+  context_count = common.size
+  var contexts = List<Context?>.filled(stream.counts.size, none), bands = List<u32>()
+  for met in List.filled_by(common.size, met => met).sorted_by(met => -stream.counts[common[met]]) {
+    contexts[common[met]] = Context(bands.size)
+    bands.push(u32(met / band_size))
   }
 
   var places = List<u32?>.filled(stream.counts.size, none)
@@ -40,7 +45,7 @@ pub fn Concordance.new(
     if places[token.word()] is some(place) { positions[place].push(position) }
   }
 
-  Concordance { tokens: stream.tokens, positions, context_count, contexts, window }
+  Concordance { tokens: stream.tokens, positions, context_count, bands, contexts, window }
 }
 
 pub fn Concordance.context_at(self, position: Size) -> Context? {

@@ -1,15 +1,16 @@
 // company OLD NEW: shows which words changed their nearest neighbors between two periods.
 import cli
+import cores
 import io
 import json
 import parallel
 import system
 import ./concordance { Window }
-import ./neighbors { NeighborCount }
 import ./period { Document, Period }
 import ./report { Report, Selection, TooRare }
 import ./sample { PassageSize }
 import ./sentences { Layout }
+import ./shortlists { NeighborCount }
 import ./study { Method, SplitCount, TooFewWords }
 import ./text_report
 import ./vocabulary { Both, MinCount }
@@ -86,6 +87,7 @@ fn run(options: Options) {
     examples: options.examples,
   }
 
+  cores.use_huge_pages()
   periods = read_periods(options)
   found = Report(periods, method, selection)
   output = if options.json { "{json.encode(found)}\n" } else { text_report.render(found) }

@@ -1,129 +1,135 @@
 // Compares every profile with every other, and keeps each word's closest neighbors.
 //
-// Profiles are mostly zeros, so dense dot products would waste nearly all of their work. Instead, a
-// few dozen words at a time are spread into a panel, which has a row for each context and a lane
-// for each word. One pass over another word's sparse profile then gives its similarity to all of
-// them.
-import masks
-import cpu/simd512
-import ./profile { Profile, Weight }
+// The pairs that a plan expects to be close are measured first, which sets a high bar for each
+// word. Then the screen bounds the similarity of every pair, at a small part of the cost, and the
+// few that could reach a bar are measured too. So the answer is that of measuring them all.
+import parallel
+import sorted/numbers
+import ./plan { Plan, group_size }
+import ./profile { Profile }
+import ./screen { Hit, Panel, Sketch, lane_count }
+import ./shortlists { Neighbor, NeighborCount, Shortlists }
+import ./similarity { similarities }
 
-// `word` is an index into the list of profiles.
-pub data Neighbor { word: u32, similarity: F32 }
-
-pub type NeighborCount = Int where it >= 1
-
-const lanes = 64
-
-// A panel covers one band of this many contexts at a time, so that its 1 MB stays in the L2 cache.
-const band_size = 4096
-
-type Row = [F32; lanes]
-
-const zeros: Row = [F32(0); lanes]
-
-// The closest neighbors that have been seen so far for each word, closest first.
-type Shortlists {
-  lists: List<List<Neighbor>>,
-  bars: List<F32>,  // A similarity below a word's bar can't get onto its list.
-  limit: NeighborCount,
+type Search {
+  profiles: [Profile],
+  context_count: Size,
+  plan: read Plan,
+  shortlists: Shortlists,
+  measured: List<List<u32>>,  // for each group, the words that it's been compared with, in order
 }
 
-// Ties go to the lower index, so the result doesn't depend on the order of the comparisons.
-fn is_closer(a: Neighbor, b: Neighbor) -> Bool {
-  a.similarity > b.similarity or (a.similarity == b.similarity and a.word < b.word)
+// Compares each group exactly with the words that are `wanted` for it, which have to be new to it
+// and in order.
+fn Search.measure(edit self, wanted: [List<u32>]) {
+  offers = parallel.filled_by(wanted.size, group => {
+    members = @plan.groups[group].members[..]
+    rows = similarities(@profiles, @context_count, members, wanted[group])
+    @shortlists.offer(members, wanted[group], rows)
+  })
+
+  @shortlists.accept(offers)
+  @measured.parallel_each((group, edit words) => {
+    if not wanted[group].is_empty() {
+      words.extend(wanted[group])
+      numbers.sort_u32s(edit words)
+    }
+  })
 }
 
-fn Shortlists.offer(edit self, word: Size, neighbor: Neighbor) {
-  edit list = @lists[word]
-  if list.size < @limit {
-    list.push(neighbor)
-  } else if not is_closer(neighbor, list[list.size - 1]) {
-    return
+// Members of one group that are screened together, and the later words that may be close to them.
+type Lane { group: Size, members: List<u32>, hits: List<Hit> = [] }
+
+// The lanes are in the order of their first words, so that a panel skips all the words before it.
+fn make_lanes(plan: Plan, groups: [Size], per_group: Size) -> List<Lane> {
+  var lanes = List<Lane>()
+  for group in groups {
+    members = plan.groups[group].members[..]
+    count = (members.size * per_group).ceil_div(group_size)
+    for lane in 0..count {
+      part = members[members.size * lane / count..members.size * (lane + 1) / count]
+      lanes.push(Lane { group, members: part })
+    }
   }
 
-  var at = list.size - 1
-  while at > 0 and is_closer(neighbor, list[at - 1]) {
-    list[at] = list[at - 1]
-    at -= 1
-  }
-
-  list[at] = neighbor
-  if list.size == @limit { @bars[word] = list[list.size - 1].similarity }
+  lanes.sort_by_int(lane => lane.members[0])
+  lanes
 }
 
-inline fn each_lane(mask: u64, visit: fn(Size)) {
-  var rest = mask
-  while rest != 0 {
-    visit(rest.trailing_zeros())
-    rest &= rest - 1
-  }
+fn Search.bar_of(self, lane: Lane) -> F32 {
+  var lowest = F32.infinity()
+  for member in lane.members { lowest = min(lowest, @shortlists.bars[member]) }
+  lowest
 }
 
-// `sums[i][k]` is the similarity of the words `first + i` and `first + k`. Each pair is computed
-// once, so it's offered to both of its words.
-simd fn Shortlists.offer_all(edit self, sums: [Row], first: Size) {
-  simd512.enable()
-  for i in 1..sums.size {
-    (word, row) = (first + i, sums[i])
-    earlier_lanes = u64.max_value() >> (lanes - min(i, lanes))
-    bar = @bars[word]
-    panel_bars = @bars[first..first + lanes]
-    for_word = masks.bitmask_x64(k => row[k] >= bar) & earlier_lanes
-    for_panel = masks.bitmask_x64(k => row[k] >= panel_bars[k]) & earlier_lanes
-    each_lane(for_word, k => @offer(word, Neighbor { word: u32(first + k), similarity: row[k] }))
-    each_lane(for_panel, k => @offer(first + k, Neighbor { word: u32(word), similarity: row[k] }))
-  }
+// Drops the hits that have been measured, or that the bars have risen past.
+fn Search.drop_settled(self, edit lane: Lane) {
+  (measured, bar) = (@measured[lane.group][..], @bar_of(lane))
+  var at: Size = 0
+  lane.hits.retain(hit => {
+    while at < measured.size and measured[at] < hit.word { at += 1 }
+    measured.get(at) != hit.word and hit.bound >= min(bar, @shortlists.bars[hit.word])
+  })
+
+  lane.hits.shrink_to_fit()
 }
 
-// The part of every profile that's in one band, with its contexts numbered from the band's start.
-type Band { weights: List<Weight> = [], starts: List<Size> = [0] }
+// Finds each lane's hits among `words`, which are in order.
+fn Search.screen(self, sketches: [Sketch], words: [u32], edit all_lanes: [Lane]) {
+  all_lanes.parallel_chunks(lane_count, (_, edit lanes) => {
+    panel = Panel(@profiles, @context_count, lanes.map(lane => lane.members[..]))
+    later = words[words.partition_point(word => word <= lanes[0].members[0])..]
+    found = panel.scan(lanes.map(lane => @bar_of(lane)), later, sketches, @shortlists.bars)
+    for index, hits in take found {
+      edit lane = lanes[index]
+      lane.hits = hits
+      lane.hits.remove_range(0, lane.hits.partition_point(hit => hit.word <= lane.members[0]))
+      @drop_settled(edit lane)
+    }
+  })
+}
 
-fn Band.part(self, word: Size) -> [Weight] { @weights[@starts[word]..@starts[word + 1]] }
+// For each group, the words of the hits that still reach a bar with their bounds cut to `share`.
+fn Search.wanted(self, lanes: [Lane], share: F32) -> List<List<u32>> {
+  var lanes_of = List.filled(@measured.size, List<Size>())
+  for index, lane in lanes {
+    if not lane.hits.is_empty() { lanes_of[lane.group].push(index) }
+  }
 
-fn split_into_bands(profiles: [Profile], context_count: Size) -> List<Band> {
-  var bands = List.filled(context_count.ceil_div(band_size), Band {})
-  for profile in profiles {
-    for weight in profile {
-      bands[weight.context / band_size].weights.push(Weight {
-        ..weight,
-        context: weight.context % band_size,
-      })
+  parallel.map(lanes_of, indexes => {
+    var words = List<u32>()
+    for index in indexes {
+      bar = @bar_of(lanes[index])
+      for hit in lanes[index].hits {
+        if hit.bound * share >= min(bar, @shortlists.bars[hit.word]) { words.push(hit.word) }
+      }
     }
 
-    for edit band in bands { band.starts.push(band.weights.size) }
-  }
-
-  bands
+    numbers.sort_u32s(edit words)
+    words.dedup()
+    words.shrink_to_fit()
+    words
+  })
 }
 
-// Nearly all of the program's arithmetic is here.
-simd fn Band.multiply(self, panel: [Row], first: Size, edit sums: [Row]) {
-  simd512.enable()
-  for i in 0..sums.size {
-    var sum = sums[i]
-    for weight in @part(first + i) {
-      row = panel[weight.context]
-      for k in 0..lanes { sum[k] = weight.value.mul_add(row[k], sum[k]) }
-    }
+fn count_hits(lanes: [Lane]) -> Int { lanes.sum(lane => lane.hits.size) }
 
-    sums[i] = sum
+// Measuring the highest bounds first raises the bars, which settles many of the rest for free. Each
+// step is a share, as in `wanted`, and the hits for each word that make it worth a pass.
+const steps_between_batches: [(F32, Int)] = [(0.6, 64), (0.8, 64), (1.0, 64)]
+const last_steps: [(F32, Int)] = [(0.6, 32), (0.8, 16), (1.0, 0)]
+
+fn Search.settle(edit self, edit lanes: [Lane], steps: [(F32, Int)]) {
+  for (share, hits_per_word) in steps {
+    if count_hits(lanes) <= hits_per_word * @profiles.size { continue }
+    @measure(@wanted(lanes, share))
+    lanes.parallel_each((_, edit lane) => @drop_settled(edit lane))
   }
 }
 
-// Adds the band's share to the similarities of the words from `first` on. `panel` is scratch space,
-// which is all zeros before and after.
-fn Band.add_similarities(self, first: Size, edit panel: [Row], edit sums: [Row]) {
-  members = min(lanes, sums.size)
-  for lane in 0..members {
-    for weight in @part(first + lane) { panel[weight.context][lane] = weight.value }
-  }
-
-  @multiply(panel, first, edit sums)
-  for lane in 0..members {
-    for weight in @part(first + lane) { panel[weight.context][lane] = 0.0 }
-  }
-}
+// The screen goes through a batch of lanes with the bars as they were when it began.
+const first_batch = 4 * lane_count
+const largest_batch = 64 * lane_count
 
 // Each word's `limit` closest neighbors, closest first. Words that share no context aren't
 // neighbors, so a list may be shorter. It's fastest if the longest profiles come first, because a
@@ -132,21 +138,30 @@ pub fn nearest(
   profiles: [Profile],
   context_count: Size,
   limit: NeighborCount,
+  plan: Plan,
 ) -> List<List<Neighbor>> {
-  var shortlists = Shortlists {
-    lists: List.filled(profiles.size, List<Neighbor>()),
-    bars: List.filled(profiles.size.round_up(lanes), F32.smallest_normal()),
-    limit,
+  var search = Search {
+    profiles,
+    context_count,
+    plan,
+    shortlists: Shortlists(profiles.size, limit),
+    measured: List.filled(plan.groups.size, List<u32>()),
   }
 
-  bands = split_into_bands(profiles, context_count)
-  var panel = List.filled(min(context_count, band_size), zeros), sums = List<Row>()
-  for first in 0..profiles.size by lanes {
-    sums.clear()
-    sums.grow_by(profiles.size - first, zeros)
-    for band in bands { band.add_similarities(first, edit panel, edit sums) }
-    shortlists.offer_all(sums, first)
+  search.measure(plan.groups.map(group => group.likely))
+  sketches = parallel.map(profiles, profile => Sketch(profile))
+  words = List.filled_by(profiles.size, word => u32(word))
+  var lanes = make_lanes(plan, List<Size>.filled_by(plan.groups.size, group => group), group_size)
+  var done: Size = 0, batch = first_batch
+  while done < lanes.size {
+    end = min(done + batch, lanes.size)
+    search.screen(sketches, words, edit lanes[done..end])
+    is_quiet = count_hits(lanes[done..end]) < 8 * profiles.size
+    batch = min(batch * if is_quiet { 8 } else { 2 }, largest_batch)
+    done = end
+    search.settle(edit lanes, steps_between_batches)
   }
 
-  shortlists.lists
+  search.settle(edit lanes, last_steps)
+  search.shortlists.lists()
 }

@@ -1,5 +1,6 @@
 import random
 import ./plain
+import ./profile { Weight }
 
 fn to_profile(vector: [F64]) -> Profile {
   length = plain.dot(vector, vector).sqrt()
@@ -19,7 +20,17 @@ fn expect_plain_answers(words: Size, contexts: Size, limit: NeighborCount, seed:
     List.filled_by(contexts, _ => if rng.chance(0.4) { 0.01 + rng.float() } else { 0.0 })
   })
 
-  found = nearest(vectors.map(vector => to_profile(vector)), contexts, limit)
+  profiles = vectors.map(vector => to_profile(vector))
+  found = nearest(profiles, contexts, limit, Plan.blind(words))
+
+  // The answers are exactly the same with a perfect plan, a poor one or an empty one.
+  guesses = match rng.below(3) {
+    0 => found.map(list => list.map(neighbor => neighbor.word))
+    1 => List.filled_by(words, word => List.filled_by(min(word, 5), _ => u32(rng.below(word))))
+    else => List.filled(words, List<u32>())
+  }
+
+  expect nearest(profiles, contexts, limit, Plan(guesses)) == found
   expect found.size == words
   for word, list in found {
     var cosines = vectors.map(other => plain.cosine(vectors[word], other))
@@ -35,19 +46,24 @@ fn expect_plain_answers(words: Size, contexts: Size, limit: NeighborCount, seed:
 }
 
 type Few = Int where 1 <= it <= 40
-type Several = Int where 1 <= it <= lanes + 8
+type Several = Int where 1 <= it <= 72
 
 test "neighbors match the plain version" (words: Several, contexts: Few, limit: Few, seed: Int) {
   expect_plain_answers(words, contexts, limit, seed)
 }
 
 test "every pair is compared, at each edge of a panel" {
-  expect_plain_answers(each(0, 1, 2, 31, 32, 33, 63, 64, 65, 130), 9, each(3, Int.max_value()), 1)
+  expect_plain_answers(
+    each(0, 1, 2, 31, 32, 33, 63, 64, 65, 128, 129, 130),
+    9,
+    each(3, Int.max_value()),
+    1,
+  )
 }
 
-test "every context counts, at each edge of a band" {
-  expect_plain_answers(8, each(band_size - 1, band_size, band_size + 1), 3, 1)
-  expect_plain_answers(lanes + 2, band_size + 50, 3, 1)
+test "every context counts, at each edge of a band and of the fine rows" {
+  expect_plain_answers(8, each(4095, 4096, 4097, 8190, 8191, 8192, 8193), 3, 1)
+  expect_plain_answers(66, 8192 + 50, 3, 1)
 }
 
 test "rounding stays within the tolerance for very long profiles" {
@@ -55,7 +71,7 @@ test "rounding stays within the tolerance for very long profiles" {
 }
 
 test "a tie goes to the earlier word" {
-  found = nearest(List.filled(70, to_profile([1.0, 2.0])), 2, 2)
+  found = nearest(List.filled(70, to_profile([1.0, 2.0])), 2, 2, Plan.blind(70))
   expect [0, 1, 69].map(word => found[word].map(neighbor => neighbor.word))
     == [[1, 2], [0, 2], [0, 1]]
 }

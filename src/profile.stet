@@ -6,6 +6,9 @@ pub data Weight { context: Context, value: F32 }
 
 // A sparse vector of length 1, so the dot product of two is their cosine. No context is listed
 // twice. It's empty if the sample shows nothing unusual near the word.
+//
+// Contexts are listed by band, and then in the order that they're met near the word. Similarities
+// are added up in that order, so any other would change their last digits, and turn some near ties.
 pub type Profile = List<Weight>
 
 // A word's uses are far apart in memory, so each is fetched this many uses ahead.
@@ -64,20 +67,23 @@ fn Overall.new(concordance: Concordance, sample: Sample) -> Overall {
 // The profile of each compared word, as if the period had only the sample's words.
 pub fn profiles(concordance: Concordance, sample: Sample) -> List<Profile> {
   overall = Overall(concordance, sample)
-  var tally = Tally(concordance.context_count)
-  var found = List<Profile>()
-  for everywhere in concordance.positions {
-    positions = everywhere.filter(position => sample.has(position))
-    for index, position in positions {
-      if positions.get(index + prefetch_distance) is some(ahead) {
-        concordance.tokens.prefetch(ahead)
+  var found = List.filled(concordance.positions.size, Profile())
+  found.parallel_chunks(16, (first, edit batch) => {
+    var tally = Tally(concordance.context_count)
+    for word, edit profile in batch {
+      positions = concordance.positions[first + word].filter(position => sample.has(position))
+      for index, position in positions {
+        if positions.get(index + prefetch_distance) is some(ahead) {
+          concordance.tokens.prefetch(ahead)
+        }
+
+        concordance.each_context(position, sample, context => tally.add(context))
       }
 
-      concordance.each_context(position, sample, context => tally.add(context))
+      profile = tally.take_profile(overall)
+      profile.sort_by_int(weight => concordance.bands[weight.context])
     }
-
-    found.push(tally.take_profile(overall))
-  }
+  })
 
   found
 }

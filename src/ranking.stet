@@ -1,5 +1,5 @@
 // Measures how much a word's neighbors changed, and sets that against the noise.
-import ./neighbors { Neighbor }
+import ./shortlists { Neighbor }
 
 // How many of a word's neighbors were replaced between two lists. If one list is shorter, its
 // missing places count as replaced too.

@@ -2,11 +2,13 @@
 import parallel
 import random
 import ./concordance { Concordance, Window }
-import ./neighbors { Neighbor, NeighborCount, nearest }
+import ./neighbors { nearest }
 import ./period { Period }
+import ./plan { Plan }
 import ./profile { Profile, profiles }
 import ./ranking { Shift, is_ranked, rank, replaced }
 import ./sample { PassageSize, Sample, halves }
+import ./shortlists { Neighbor, NeighborCount }
 import ./vocabulary { Both, MinCount, Word, common_words, is_common }
 
 pub type SplitCount = u32 where it >= 1
@@ -23,20 +25,29 @@ pub data Method {
 // The company that each compared word keeps in one sample.
 pub data Company { profiles: List<Profile>, neighbors: List<List<Neighbor>> }
 
-fn Company.new(concordance: Concordance, sample: Sample, limit: NeighborCount) -> Company {
+fn Company.new(
+  concordance: Concordance,
+  sample: Sample,
+  limit: NeighborCount,
+  plan: Plan,
+) -> Company {
   found = profiles(concordance, sample)
-  closest = nearest(found, concordance.context_count, limit)
+  closest = nearest(found, concordance.context_count, limit, plan)
   Company { profiles: found, neighbors: closest }
 }
 
+fn Company.plan(self) -> Plan {
+  Plan(@neighbors.map(list => list.map(neighbor => neighbor.word)))
+}
+
 // How many of each word's neighbors differ between two random halves of one period. Each trial has
-// its own stream of random numbers, so it doesn't matter which core runs it, or when.
-fn noise_trial(concordance: Concordance, method: Method, trial: Int) -> List<Size> {
+// its own stream of random numbers, so it doesn't matter when it's run.
+fn noise_trial(concordance: Concordance, method: Method, plan: Plan, trial: Int) -> List<Size> {
   var rng = random.stream(method.seed, trial)
   (first, second) = halves(concordance.tokens.size, method.passage, edit rng)
-  before = Company(concordance, first, method.neighbors).neighbors
-  after = Company(concordance, second, method.neighbors).neighbors
-  List.filled_by(before.size, word => replaced(before[word], after[word]))
+  before = Company(concordance, first, method.neighbors, plan).neighbors
+  after = Company(concordance, second, method.neighbors, plan).neighbors
+  parallel.filled_by(before.size, word => replaced(before[word], after[word]))
 }
 
 pub data Study {
@@ -73,15 +84,15 @@ pub fn compare(periods: Both<Period>, method: Method) -> Study {
     method.min_count,
     method.window,
   )
-  ((before, after), trials) = parallel.both_complete(
-    () => parallel.both_complete(
-      () => Company(earlier, Sample.whole(), method.neighbors),
-      () => Company(later, Sample.whole(), method.neighbors),
-    ),
-    () => parallel.filled_by(2 * Int(method.splits), trial => {
-      noise_trial(if trial % 2 == 0 { earlier } else { later }, method, trial)
-    }),
-  )
+  before = Company(earlier, Sample.whole(), method.neighbors, Plan.blind(words.size))
+  earlier_plan = before.plan()
+  after = Company(later, Sample.whole(), method.neighbors, earlier_plan)
+  later_plan = after.plan()
+  var trials = List<List<Size>>()
+  for split in 0..Int(method.splits) {
+    trials.push(noise_trial(earlier, method, earlier_plan, 2 * split))
+    trials.push(noise_trial(later, method, later_plan, 2 * split + 1))
+  }
 
   var shifts = List.filled_by(words.size, word => Shift {
     word,
