@@ -15,20 +15,29 @@ pub type Plan { pub readonly groups: List<Group> }
 
 const clustering_rounds = 4
 
+// A label loses this many times the votes that its size would get it by chance. Otherwise that of
+// the commonest words, which are near everything, would take over.
+const size_penalty = 8.0
+
 // Gives each word the label that most of its neighbors have, as in "Chinese whispers".
 fn cluster(neighbors: [List<u32>]) -> List<u32> {
   var labels = List.filled_by(neighbors.size, word => u32(word))
-  var votes = List.filled(neighbors.size, 0)
+  var sizes = List.filled(neighbors.size, 1), votes = List.filled(neighbors.size, 0)
   for _ in 0..clustering_rounds {
     for word, list in neighbors {
-      var winner = labels[word]
+      sizes[labels[word]] -= 1
+      penalty = size_penalty * F64(list.size) / F64(neighbors.size)
+      var winner = labels[word], best = -F64.infinity()
       for other in list {
-        votes[labels[other]] += 1
-        if votes[labels[other]] > votes[winner] { winner = labels[other] }
+        label = labels[other]
+        votes[label] += 1
+        score = F64(votes[label]) - penalty * F64(sizes[label])
+        if score > best { (winner, best) = (label, score) }
       }
 
       for other in list { votes[labels[other]] = 0 }
       labels[word] = winner
+      sizes[winner] += 1
     }
   }
 

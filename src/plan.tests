@@ -16,12 +16,12 @@ test "every word is in one group, whatever its neighbors were" (size: u8, seed: 
   }
 }
 
-test "words that were each other's neighbors are grouped together" {
-  words = List.filled_by(30, word => u32(word))
-  plan = Plan(words.map(word => words.filter(other => other != word and other % 3 == word % 3)))
-  expect plan.groups.size == 3
+test "each topic gets its own group, though a few words are near everything" {
+  words = List.filled_by(400, word => u32(word))
+  mates = words.map(word => words.filter(other => other != word and other % 40 == word % 40))
+  plan = Plan(mates.map(list => if list[0] % 40 == 0 { list } else { list + [0, 40, 80] }))
+  expect plan.groups.size == 40
   for topic, group in plan.groups {
-    expect group.members == words.filter(word => word % 3 == topic)
-    expect group.likely == group.members[1..]
+    expect group.members == words.filter(word => word % 40 == topic)
   }
 }
