@@ -5,9 +5,10 @@
 // few that could reach a bar are measured too. So the answer is that of measuring them all.
 import parallel
 import sorted/numbers
-import ./plan { Plan, group_size }
+import ./packing { Lane, loosest, packings, spread }
+import ./plan { Plan }
 import ./profile { Profile }
-import ./screen { Hit, Panel, Sketch, lane_count }
+import ./screen { Detail, Panel, Sketch, lane_count }
 import ./shortlists { Neighbor, NeighborCount, Shortlists }
 import ./similarity { similarities }
 
@@ -37,25 +38,6 @@ fn Search.measure(edit self, wanted: [List<u32>]) {
   })
 }
 
-// Members of one group that are screened together, and the later words that may be close to them.
-type Lane { group: Size, members: List<u32>, hits: List<Hit> = [] }
-
-// The lanes are in the order of their first words, so that a panel skips all the words before it.
-fn make_lanes(plan: Plan, groups: [Size], per_group: Size) -> List<Lane> {
-  var lanes = List<Lane>()
-  for group in groups {
-    members = plan.groups[group].members[..]
-    count = (members.size * per_group).ceil_div(group_size)
-    for lane in 0..count {
-      part = members[members.size * lane / count..members.size * (lane + 1) / count]
-      lanes.push(Lane { group, members: part })
-    }
-  }
-
-  lanes.sort_by_int(lane => lane.members[0])
-  lanes
-}
-
 fn Search.bar_of(self, lane: Lane) -> F32 {
   var lowest = F32.infinity()
   for member in lane.members { lowest = min(lowest, @shortlists.bars[member]) }
@@ -77,7 +59,8 @@ fn Search.drop_settled(self, edit lane: Lane) {
 // Finds each lane's hits among `words`, which are in order.
 fn Search.screen(self, sketches: [Sketch], words: [u32], edit all_lanes: [Lane]) {
   all_lanes.parallel_chunks(lane_count, (_, edit lanes) => {
-    panel = Panel(@profiles, @context_count, lanes.map(lane => lane.members[..]))
+    detail: Detail = if lanes.any(lane => lane.detail is :fine) { :fine } else { :coarse }
+    panel = Panel(@profiles, @context_count, lanes.map(lane => lane.members[..]), detail)
     later = words[words.partition_point(word => word <= lanes[0].members[0])..]
     found = panel.scan(lanes.map(lane => @bar_of(lane)), later, sketches, @shortlists.bars)
     for index, hits in take found {
@@ -114,6 +97,48 @@ fn Search.wanted(self, lanes: [Lane], share: F32) -> List<List<u32>> {
 
 fn count_hits(lanes: [Lane]) -> Int { lanes.sum(lane => lane.hits.size) }
 
+// These are in the time that it takes to screen one weight against one lane.
+const measuring_cost = 300.0
+
+fn screening_cost(detail: Detail, context_count: Size) -> F64 {
+  if detail is :coarse { 1.0 } else { (F64(context_count) / 20_000.0).clamp(1.0, 2.0) }
+}
+
+// Estimates what each word of `lanes` would cost, by screening a few of them against a few words.
+fn Search.cost_per_word(self, sketches: [Sketch], lanes: [Lane]) -> F64 {
+  words = spread(@profiles.size, @profiles.size / 32)
+  count = min(96 * lanes.size / lanes.sum(lane => lane.members.size), 48)
+  var tried = spread(lanes.size, count).map(index => lanes[index])
+  @screen(sketches, words, edit tried)
+  cost = tried.sum(lane => {
+    screened = words.sum(word => if word > lane.members[0] { @profiles[word].size } else { 0 })
+    measured = lane.hits.sum(hit => @profiles[hit.word].size)
+    screening_cost(lane.detail, @context_count) * F64(screened) + measuring_cost * F64(measured)
+  })
+
+  cost / F64(tried.sum(lane => lane.members.size))
+}
+
+// This many of the commonest words are too close to everything to gain from a tighter packing.
+const unpacked_words = 512
+
+// The best packing depends on how far neighbors stand out from other words, which varies with the
+// corpus and with a word's frequency. So each range of words gets the one that's cheapest in a
+// trial.
+fn Search.choose_lanes(self, sketches: [Sketch]) -> List<Lane> {
+  var first = min(unpacked_words, @profiles.size)
+  var lanes = loosest.lanes(@plan, 0, first)
+  while first < @profiles.size {
+    end = min(2 * first, @profiles.size)
+    choices = parallel.map(packings, packing => packing.lanes(@plan, first, end))
+    costs = parallel.map(choices, choice => @cost_per_word(sketches, choice))
+    lanes.extend(choices[costs.find_min_by(cost => cost) else panic("there are packings")])
+    first = end
+  }
+
+  lanes
+}
+
 // Measuring the highest bounds first raises the bars, which settles many of the rest for free. Each
 // step is a share, as in `wanted`, and the hits for each word that make it worth a pass.
 const steps_between_batches: [(F32, Int)] = [(0.6, 64), (0.8, 64), (1.0, 64)]
@@ -131,27 +156,29 @@ fn Search.settle(edit self, edit lanes: [Lane], steps: [(F32, Int)]) {
 const first_batch = 4 * lane_count
 const largest_batch = 64 * lane_count
 
+// Finds neighbors in samples that are much alike. The first one decides the lanes for them all.
+pub type Finder { plan: Plan, limit: NeighborCount, lanes: List<Lane> = [] }
+
+pub fn Finder.new(take plan: Plan, limit: NeighborCount) -> Finder { Finder { plan, limit } }
+
 // Each word's `limit` closest neighbors, closest first. Words that share no context aren't
 // neighbors, so a list may be shorter. It's fastest if the longest profiles come first, because a
 // pair costs as much as its later profile is long.
-pub fn nearest(
-  profiles: [Profile],
-  context_count: Size,
-  limit: NeighborCount,
-  plan: Plan,
-) -> List<List<Neighbor>> {
+pub fn Finder.nearest(edit self, profiles: [Profile], context_count: Size) -> List<List<Neighbor>> {
   var search = Search {
     profiles,
     context_count,
-    plan,
-    shortlists: Shortlists(profiles.size, limit),
-    measured: List.filled(plan.groups.size, List<u32>()),
+    plan: @plan,
+    shortlists: Shortlists(profiles.size, @limit),
+    measured: List.filled(@plan.groups.size, List<u32>()),
   }
 
-  search.measure(plan.groups.map(group => group.likely))
+  search.measure(@plan.groups.map(group => group.likely))
   sketches = parallel.map(profiles, profile => Sketch(profile))
+  if @lanes.is_empty() { @lanes = search.choose_lanes(sketches) }
+
   words = List.filled_by(profiles.size, word => u32(word))
-  var lanes = make_lanes(plan, List<Size>.filled_by(plan.groups.size, group => group), group_size)
+  var lanes = copy @lanes
   var done: Size = 0, batch = first_batch
   while done < lanes.size {
     end = min(done + batch, lanes.size)

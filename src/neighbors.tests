@@ -14,6 +14,11 @@ fn to_profile(vector: [F64]) -> Profile {
   profile
 }
 
+fn nearest(profiles: [Profile], contexts: Size, limit: NeighborCount) -> List<List<Neighbor>> {
+  var finder = Finder(Plan.blind(profiles.size), limit)
+  finder.nearest(profiles, contexts)
+}
+
 fn expect_plain_answers(words: Size, contexts: Size, limit: NeighborCount, seed: Int) {
   var rng = random.new(seed)
   vectors = List.filled_by(words, _ => {
@@ -21,16 +26,19 @@ fn expect_plain_answers(words: Size, contexts: Size, limit: NeighborCount, seed:
   })
 
   profiles = vectors.map(vector => to_profile(vector))
-  found = nearest(profiles, contexts, limit, Plan.blind(words))
+  found = nearest(profiles, contexts, limit)
 
-  // The answers are exactly the same with a perfect plan, a poor one or an empty one.
+  // The answers are exactly the same with a perfect plan, a poor one or an empty one, and
+  // with any packing.
   guesses = match rng.below(3) {
     0 => found.map(list => list.map(neighbor => neighbor.word))
     1 => List.filled_by(words, word => List.filled_by(min(word, 5), _ => u32(rng.below(word))))
     else => List.filled(words, List<u32>())
   }
 
-  expect nearest(profiles, contexts, limit, Plan(guesses)) == found
+  var finder = Finder(Plan(guesses), limit)
+  finder.lanes = packings[rng.below(packings.size)].lanes(finder.plan, 0, words)
+  expect finder.nearest(profiles, contexts) == found
   expect found.size == words
   for word, list in found {
     var cosines = vectors.map(other => plain.cosine(vectors[word], other))
@@ -71,7 +79,7 @@ test "rounding stays within the tolerance for very long profiles" {
 }
 
 test "a tie goes to the earlier word" {
-  found = nearest(List.filled(70, to_profile([1.0, 2.0])), 2, 2, Plan.blind(70))
+  found = nearest(List.filled(70, to_profile([1.0, 2.0])), 2, 2)
   expect [0, 1, 69].map(word => found[word].map(neighbor => neighbor.word))
     == [[1, 2], [0, 2], [0, 1]]
 }

@@ -3,16 +3,16 @@
 // A panel has a row for each context, and 128 lanes that each stand for one or more words. Adding
 // up the rows that another word's sketch names bounds its similarity to all of them. Every rounding
 // here is upward, so a pair whose bound is below a bar really is below it.
-//
-// A panel is several times slower once it outgrows the L2 cache. So only the first contexts, which
-// should be the commonest, get a fine row with four bits for each lane. The rest get a coarse row,
-// whose one bit stands for the lane's largest weight. A rare context weighs nearly that much
-// anyway.
 import masks
 import cpu/simd512
 import ./profile { Profile }
 
 pub const lane_count = 128
+
+// A fine row has four bits for each lane. A coarse row has one, which stands for the lane's largest
+// weight. For a rare word, a rare context weighs nearly that much anyway. So a panel may give rare
+// contexts coarse rows, since it's several times slower once it outgrows the L2 cache.
+pub type Detail = fine | coarse
 
 // Lane `32 * n + k` is the nth nibble of item k.
 type FineRow = [u16; 32]
@@ -24,14 +24,17 @@ const zeros: FineRow = [u16(0); 32]
 const max_nibble = 15
 
 // Row 0 of each kind stays empty, to pad a sketch with.
-const fine_rows = 8192
-const coarse_rows = 65_536
+const common_rows = 8192
+const rare_rows = 65_536
 
-fn is_fine(context: u32) -> Bool { context < fine_rows - 1 }
+// Contexts are numbered commonest first.
+fn is_common(context: u32) -> Bool { context < common_rows - 1 }
 
-// With enough contexts, some share a coarse row, which only loosens the bound.
+// With enough contexts, some share a row, which only loosens the bound.
 fn row_of(context: u32) -> u16 {
-  u16(1 + if is_fine(context) { context } else { (context - (fine_rows - 1)) % (coarse_rows - 1) })
+  u16(
+    1 + if is_common(context) { context } else { (context - (common_rows - 1)) % (rare_rows - 1) }
+  )
 }
 
 // The sum of this many bits fits in a nibble, and that of this many nibbles in a byte.
@@ -57,7 +60,7 @@ simd fn heaviest(profile: Profile) -> F32 {
 }
 
 // A profile in the form that a panel reads fastest: one multiplication serves a whole block.
-pub type Sketch { blocks: List<Block>, fine_count: Size } where fine_count <= blocks.size
+pub type Sketch { blocks: List<Block>, common_count: Size } where common_count <= blocks.size
 
 pub simd fn Sketch.new(profile: Profile) -> Sketch {
   step = heaviest(profile) * round_up / F32(levels)
@@ -65,15 +68,15 @@ pub simd fn Sketch.new(profile: Profile) -> Sketch {
   rows = profile.map(weight => row_of(weight.context))
   keys = profile.map(weight => {
     level = (weight.value * per_step).to_int_clamped(0, levels - 1)
-    u8(level) + if is_fine(weight.context) { levels } else { 0 }
+    u8(level) + if is_common(weight.context) { levels } else { 0 }
   })
 
-  // This is a counting sort, with the fine rows first, and the heaviest first of each kind.
+  // This is a counting sort, with the common contexts first, and the heaviest first of each kind.
   var places = [0; 2 * levels], total = 0
   for key in keys { places[key] += 1 }
   for key in reverse levels..2 * levels { total += replace(edit places[key], total) }
-  fine_count = total.ceil_div(block_size)
-  total = fine_count * block_size
+  common_count = total.ceil_div(block_size)
+  total = common_count * block_size
   for key in reverse 0..levels { total += replace(edit places[key], total) }
 
   var sorted = List.filled(total.round_up(block_size), (u16(0), u8(0)))
@@ -87,29 +90,38 @@ pub simd fn Sketch.new(profile: Profile) -> Sketch {
     members = sorted.chunk(index, block_size)
     for at in 0..block_size { block.rows[at] = members[at].0 }
 
-    // A coarse bit is added as 16 and not 15, which only takes a shift.
-    scale: F32 = if index < fine_count { 65_535.0 } else { 65_535.0 * 15.0 / 16.0 }
     top = F32(members[0].1 % levels + 1) * step * round_up
-    block.weight = u16((top * scale).ceil().to_int_clamped(min_block_weight, u16.max_value()))
+    block.weight = u16((top * 65_535.0).ceil().to_int_clamped(min_block_weight, u16.max_value()))
   }
 
-  Sketch { blocks, fine_count }
+  Sketch { blocks, common_count }
 }
 
+type RareRows = fine(List<FineRow>) | coarse(List<CoarseRow>)
+
 pub type Panel {
-  fine: List<FineRow>,
-  coarse: List<CoarseRow>,
+  common: List<FineRow>,
+  rare: RareRows,
   units: [F32; lane_count] = [0.0; lane_count],  // the similarity that 1 in a lane's sum stands for
 }
 
 // Each lane is a list of words, and its bound holds for every one of them.
-pub fn Panel.new(profiles: [Profile], context_count: Size, lanes: [[u32]]) -> Panel {
+pub fn Panel.new(
+  profiles: [Profile],
+  context_count: Size,
+  lanes: [[u32]],
+  detail: Detail,
+) -> Panel {
   require lanes.size <= lane_count
 
-  fine_contexts = min(context_count, fine_rows - 1)
+  common_contexts = min(context_count, common_rows - 1)
+  rare_size = min(context_count - common_contexts + 1, rare_rows)
   var panel = Panel {
-    fine: List.filled(fine_contexts + 1, zeros),
-    coarse: List.filled(min(context_count - fine_contexts + 1, coarse_rows), [u16(0); 8]),
+    common: List.filled(common_contexts + 1, zeros),
+    rare: match detail {
+      :fine => :fine(List.filled(rare_size, zeros))
+      :coarse => :coarse(List.filled(rare_size, [u16(0); 8]))
+    },
   }
 
   // An exact similarity may be rounded up once for each context.
@@ -129,18 +141,23 @@ fn Panel.raise(edit self, lane: Size, profile: Profile, per_step: F32) {
   require lane < lane_count
 
   (item, shift) = (lane % 32, lane / 32 * 4)
-  others = ~(u16(max_nibble) << shift)
-  bit = u16(1) << (shift + item / 8)
   for weight in profile {
     row = row_of(weight.context)
-    if is_fine(weight.context) {
-      nibble = u16((weight.value * per_step).to_int_clamped(0, max_nibble - 1) + 1)
-      edit packed = @fine[row][item]
-      packed = max(packed, (packed & others) | (nibble << shift))
-    } else {
-      @coarse[row][item % 8] |= bit
+    nibble = u16((weight.value * per_step).to_int_clamped(0, max_nibble - 1) + 1)
+    if is_common(weight.context) {
+      raise_nibble(edit @common[row][item], shift, nibble)
+      continue
+    }
+
+    match edit @rare {
+      :fine(rows) => raise_nibble(edit rows[row][item], shift, nibble)
+      :coarse(rows) => rows[row][item % 8] |= u16(1) << (shift + item / 8)
     }
   }
+}
+
+inline fn raise_nibble(edit packed: u16, shift: Size, nibble: u16) {
+  packed = max(packed, (packed & ~(u16(max_nibble) << shift)) | (nibble << shift))
 }
 
 inline fn high_half(a: u16, b: u16) -> u16 { u16((u32(a) * u32(b)) >> 16) }
@@ -180,25 +197,33 @@ inline fn add_coarse(edit sums: [FineRow; 4], rows: [CoarseRow], block: Block) {
     for k in 0..32 { counts[k] = counts[k] +% ((row[k % 8] >> (k / 8)) & 0x1111) }
   }
 
+  // A bit is added as 16 and not 15, which only takes a shift, and the weight makes up for it.
   for k in 0..32 {
-    (even[k], odd[k]) = ((counts[k] <<% 4) & 0xf0f0, counts[k] & 0xf0f0)
+    even[k] = (counts[k] <<% 4) & 0xf0f0
+    odd[k] = counts[k] & 0xf0f0
   }
 
-  add_weighted(edit sums, even, odd, block.weight)
+  add_weighted(edit sums, even, odd, block.weight - block.weight / 16)
 }
 
 // A sum that doesn't fit stays at the largest u16. `next` is fetched meanwhile.
 inline fn Panel.add_up(self, sketch: Sketch, next: [Block], edit totals: [u16; lane_count]) {
   var sums = [zeros; 4]
   blocks = sketch.blocks[..]
-  for index in 0..sketch.fine_count {
+  for index in 0..sketch.common_count {
     next.prefetch(index)
-    add_fine(edit sums, @fine, blocks[index])
+    add_fine(edit sums, @common, blocks[index])
   }
 
-  for index in sketch.fine_count..blocks.size {
-    next.prefetch(index)
-    add_coarse(edit sums, @coarse, blocks[index])
+  match @rare {
+    :fine(rows) => for index in sketch.common_count..blocks.size {
+      next.prefetch(index)
+      add_fine(edit sums, rows, blocks[index])
+    }
+    :coarse(rows) => for index in sketch.common_count..blocks.size {
+      next.prefetch(index)
+      add_coarse(edit sums, rows, blocks[index])
+    }
   }
 
   // Each block that added to a sum may have been rounded down by 1.

@@ -28,7 +28,7 @@ fn scan_all(
   lane_bar: F32,
   word_bar: F32,
 ) -> List<List<Hit>> {
-  Panel(profiles, context_count, lanes).scan(
+  Panel(profiles, context_count, lanes, each(Detail.all)).scan(
     List.filled(lanes.size, lane_bar),
     List.filled_by(profiles.size, word => u32(word)),
     profiles.map(profile => Sketch(profile)),
@@ -41,7 +41,7 @@ const first_word: [u32] = [0]
 
 test "no similarity is above its bound" (seed: Int) {
   var rng = random.new(seed)
-  first = [0, fine_rows - 40, fine_rows + coarse_rows - 40][rng.below(3)]
+  first = [0, common_rows - 40, common_rows + rare_rows - 40][rng.below(3)]
   skew = [0, 1, 12][rng.below(3)]
   profiles = List.filled_by(6, _ => {
     var values = Map<u32, F64>()
@@ -63,7 +63,7 @@ test "no similarity is above its bound" (seed: Int) {
 }
 
 test "full rows don't spill into other lanes, and their bound is close" {
-  first = each(0, fine_rows)
+  first = each(0, common_rows)
   profiles = [even_profile(first, first + 60), even_profile(first + 30, first + 90)]
   for hits in scan_all(profiles, first + 90, List.filled(lane_count, first_word), 0.1, 0.1) {
     expect 1.0 <= hits[0].bound <= 1.01 and 0.5 <= hits[1].bound <= 0.51

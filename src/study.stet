@@ -2,7 +2,7 @@
 import parallel
 import random
 import ./concordance { Concordance, Window }
-import ./neighbors { nearest }
+import ./neighbors { Finder }
 import ./period { Period }
 import ./plan { Plan }
 import ./profile { Profile, profiles }
@@ -25,14 +25,9 @@ pub data Method {
 // The company that each compared word keeps in one sample.
 pub data Company { profiles: List<Profile>, neighbors: List<List<Neighbor>> }
 
-fn Company.new(
-  concordance: Concordance,
-  sample: Sample,
-  limit: NeighborCount,
-  plan: Plan,
-) -> Company {
+fn Company.new(concordance: Concordance, sample: Sample, edit finder: Finder) -> Company {
   found = profiles(concordance, sample)
-  closest = nearest(found, concordance.context_count, limit, plan)
+  closest = finder.nearest(found, concordance.context_count)
   Company { profiles: found, neighbors: closest }
 }
 
@@ -42,11 +37,16 @@ fn Company.plan(self) -> Plan {
 
 // How many of each word's neighbors differ between two random halves of one period. Each trial has
 // its own stream of random numbers, so it doesn't matter when it's run.
-fn noise_trial(concordance: Concordance, method: Method, plan: Plan, trial: Int) -> List<Size> {
+fn noise_trial(
+  concordance: Concordance,
+  method: Method,
+  edit finder: Finder,
+  trial: Int,
+) -> List<Size> {
   var rng = random.stream(method.seed, trial)
   (first, second) = halves(concordance.tokens.size, method.passage, edit rng)
-  before = Company(concordance, first, method.neighbors, plan).neighbors
-  after = Company(concordance, second, method.neighbors, plan).neighbors
+  before = Company(concordance, first, edit finder).neighbors
+  after = Company(concordance, second, edit finder).neighbors
   parallel.filled_by(before.size, word => replaced(before[word], after[word]))
 }
 
@@ -84,14 +84,15 @@ pub fn compare(periods: Both<Period>, method: Method) -> Study {
     method.min_count,
     method.window,
   )
-  before = Company(earlier, Sample.whole(), method.neighbors, Plan.blind(words.size))
-  earlier_plan = before.plan()
-  after = Company(later, Sample.whole(), method.neighbors, earlier_plan)
-  later_plan = after.plan()
+  var blind = Finder(Plan.blind(words.size), method.neighbors)
+  before = Company(earlier, Sample.whole(), edit blind)
+  var earlier_finder = Finder(before.plan(), method.neighbors), across = copy earlier_finder
+  after = Company(later, Sample.whole(), edit across)
+  var later_finder = Finder(after.plan(), method.neighbors)
   var trials = List<List<Size>>()
   for split in 0..Int(method.splits) {
-    trials.push(noise_trial(earlier, method, earlier_plan, 2 * split))
-    trials.push(noise_trial(later, method, later_plan, 2 * split + 1))
+    trials.push(noise_trial(earlier, method, edit earlier_finder, 2 * split))
+    trials.push(noise_trial(later, method, edit later_finder, 2 * split + 1))
   }
 
   var shifts = List.filled_by(words.size, word => Shift {
