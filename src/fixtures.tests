@@ -28,3 +28,54 @@ pub fn mouse_text(is_on_farm: Bool, seed: Int) -> Text {
 
   text
 }
+
+const pieces: List<Text> = [
+  "cat",
+  "Cat",
+  "CAT",
+  "a",
+  "I",
+  "Mr",
+  "3",
+  "ﬁrſt",
+  "café",
+  "e\u{301}",
+  "один",
+  "abcdefghijklmnop",
+  " ",
+  " ",
+  " ",
+  " ",
+  "  ",
+  "'",
+  "’",
+  "\u{ad}",
+  ".",
+  ". ",
+  ", ",
+  "!” ",
+  "…",
+  "\n",
+  "\r\n",
+  "\n\n",
+  "\u{a0}",
+  "\u{feff}",
+  "\u{0}",
+  "the cat sat on the mat ",
+]
+
+// A jumble of all that matters to finding words and sentences, now and then with a very long one.
+pub fn any_text(seed: Int) -> Text {
+  var rng = random.new(seed), text = ""
+  for _ in 0..rng.below(80) {
+    text.add(
+      if rng.chance(0.004) {
+        "la ".repeat(190 + rng.below(20))
+      } else {
+        pieces[rng.below(pieces.size)]
+      }
+    )
+  }
+
+  text
+}

@@ -1,6 +1,7 @@
 // All the texts of one period, as a stream of numbered words.
+import ./lexicon { Lexicon }
 import ./sentences { Layout, each_sentence }
-import ./words { Span, normal_form }
+import ./words { Span }
 
 // Each period numbers its own words, in the order that it meets them.
 pub type WordId = u32 where it < 1 << 31
@@ -34,19 +35,6 @@ fn Stream.push(edit self, token: Token) {
   @tokens.push(token)
 }
 
-type Lexicon {
-  by_form: Map<Text, WordId> = Map(),
-  by_spelling: Map<Text, WordId> = Map(),  // Saves working out a spelling's form at each use.
-}
-
-fn Lexicon.number(edit self, spelling: Str) -> WordId {
-  if @by_spelling.get(spelling) is some(known) { return known }
-  unused = WordId(@by_form.size)
-  id = @by_form.get_or_insert(normal_form(spelling), unused)
-  @by_spelling[spelling] = id
-  id
-}
-
 pub data Document { name: Text, text: Text }
 pub data Sentence { document: Size, span: Span, line: Size, first_token: Size, word_count: Size }
 
@@ -60,7 +48,7 @@ pub type Period {
 pub fn Period.new(take documents: List<Document>, layout: Layout) -> Period {
   claim result.documents == old documents
 
-  var lexicon = Lexicon {}, stream = Stream {}, found = List<Sentence>()
+  var lexicon = Lexicon(), stream = Stream {}, found = List<Sentence>()
   for index, document in documents {
     text = document.text[..]
     var line: Size = 1, counted_to: Size = 0
@@ -69,13 +57,16 @@ pub fn Period.new(take documents: List<Document>, layout: Layout) -> Period {
       counted_to = span.start
       first_token = stream.tokens.size
       found.push(Sentence { document: index, span, line, first_token, word_count: spans.size })
-      for at, word in spans {
-        stream.push(Token(lexicon.number(text[word.start..word.end]), at == 0))
-      }
+      for at, word in lexicon.number_all(text, spans) { stream.push(Token(word.word, at == 0)) }
     })
   }
 
-  Period { documents, sentences: found, stream, ids: take lexicon.by_form }
+  Period {
+    documents,
+    sentences: found,
+    stream,
+    ids: Map.of_pairs(List.filled_by(lexicon.forms.size, id => (lexicon.forms[id], WordId(id)))),
+  }
 }
 
 pub fn Period.count(self, word: Str) -> Size {
