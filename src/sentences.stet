@@ -1,5 +1,6 @@
 // Divides a text into sentences, by looking at the gap between each word and the next.
-import ./words { Span, next_word }
+import masks
+import ./words { Span, next_word, word_end }
 
 // In prose a line break is only a space. Many prepared corpora have a sentence on each line
 // instead.
@@ -46,10 +47,38 @@ fn trimmed(text: Str, start: Size, end: Size) -> Span {
   Span { start: first, end: first + rest.trim_end().size }
 }
 
+// Starting with the word at `from`, adds ASCII words that only have one space before the next, as
+// most do. Returns where the first word that it didn't add starts.
+simd fn add_plain_words(text: [u8], from: Size, edit found: List<Span>) -> Size {
+  var start = from
+  while start + 64 <= text.size and found.size + 32 < max_sentence_words {
+    base = start
+    block = text[base..base + 64]
+    letters = masks.bitmask_x64(k => ((block[k] | 0x20) -% 'a' < 26) | (block[k] -% '0' < 10))
+    gaps = masks.bitmask_x64(k => block[k] == ' ') & (letters <<% 1) & (letters >> 1)
+    others = ~(letters | gaps)
+    var ends = gaps & (others -% 1)
+    if ends == 0 { break }
+    while ends != 0 {
+      end = base + masks.first_set_bit(ends)
+      found.push(Span { start, end })
+      start = end + 1
+      ends = masks.clear_first_set_bit(ends)
+    }
+
+    // The last byte may turn out to be a plain gap in the next block.
+    if others <<% 1 != 0 { break }
+  }
+
+  start
+}
+
 // Calls `handle` with each sentence and its words. Every word is in exactly one sentence.
 pub fn each_sentence(text: Str, layout: Layout, handle: fn(Span, [Span])) {
   var found = List<Span>(), start: Size = 0, next = next_word(text, 0)
-  while next is some(word) {
+  while next is some(first) {
+    rest = add_plain_words(text, first.start, edit found)
+    word = if rest == first.start { first } else { Span { start: rest, end: word_end(text, rest) } }
     found.push(word)
     next = next_word(text, word.end)
     gap = text[word.end..(next?.start else text.size)]

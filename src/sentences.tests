@@ -1,3 +1,5 @@
+import ./fixtures { any_text }
+
 fn split(text: Str, layout: Layout = :prose) -> List<Text> {
   var found = List<Text>()
   each_sentence(text, layout, (span, _) => found.push(text[span.start..span.end]))
@@ -40,4 +42,45 @@ test "every word is inside exactly one sentence" (text: Text, layout: Layout) {
   })
 
   expect next_word(text, at) is none
+}
+
+fn plain_each_sentence(text: Str, layout: Layout, handle: fn(Span, [Span])) {
+  var found = List<Span>(), start: Size = 0, next = next_word(text, 0)
+  while next is some(word) {
+    found.push(word)
+    next = next_word(text, word.end)
+    gap = text[word.end..(next?.start else text.size)]
+    kept = if find_break(text[word.start..word.end], gap, layout) is some(size) {
+      size
+    } else if next is none or found.size == max_sentence_words {
+      gap.size
+    } else {
+      continue
+    }
+
+    handle(trimmed(text, start, word.end + kept), found)
+    start = word.end + kept
+    found.clear()
+  }
+}
+
+fn expect_plain_sentences(text: Str, layout: Layout) {
+  var found = List<(Span, List<Span>)>(), expected = List<(Span, List<Span>)>()
+  each_sentence(text, layout, (span, spans) => found.push((span, spans)))
+  plain_each_sentence(text, layout, (span, spans) => expected.push((span, spans)))
+  expect found == expected
+}
+
+test "sentences and words match the plain version" (text: Text, seed: Int, layout: Layout) {
+  expect_plain_sentences(text + any_text(seed), layout)
+}
+
+test "anything may follow plain words, at any place in a block" {
+  for size in 1..70 {
+    for next in [" ", "  ", ". ", "'s ", "é ", " é", " \u{301}", "@", "[", "`", "\{", "/", ":"] {
+      expect_plain_sentences("A {"z".repeat(size)}{next}{"Z0 9a ".repeat(12)}", :prose)
+    }
+  }
+
+  expect_plain_sentences("a ".repeat(each(199, 200, 201, 450)), :prose)
 }

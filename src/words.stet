@@ -20,7 +20,7 @@ fn is_mark(c: Char) -> Bool {
 // Apostrophes, the soft hyphen and the zero-width joiners are part of a word only inside it.
 fn is_joiner(c: Char) -> Bool { c is '\'' | '’' | '\u{ad}' | '\u{200c}' | '\u{200d}' }
 
-fn word_end(text: Str, start: Size) -> Size {
+pub fn word_end(text: Str, start: Size) -> Size {
   var at = start
   loop {
     at = text.bytes.skip(at, ascii_word_chars)
