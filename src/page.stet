@@ -1,0 +1,146 @@
+// A few dozen sentences, kept as numbered words and what little else it takes to restore their
+// text.
+import ./lexicon { Spelled, WordId }
+import ./words { Span }
+
+// A word's code is its number, or this if its number is as large or larger.
+pub const escape: u16 = u16.max_value()
+
+// The filler is the text, with marks that are never part of UTF-8 in place of most of its words.
+const run_mark: u8 = 0xff   // The next byte counts words in normal form, with one space between.
+const skip_mark: u8 = 0xfe  // The next word is spelled out in the filler.
+const edge_mark: u8 = 0xfd  // A sentence starts or ends.
+
+pub type Page {
+  pub readonly sizes: List<u8>,   // the number of words in each sentence
+  pub readonly codes: List<u16>,  // one for each word
+  escaped: List<WordId>,
+  filler: List<u8>,
+}
+
+fn add_filler(edit filler: List<u8>, text: [u8], sentence: Span, spans: [Span], words: [Spelled]) {
+  var at = sentence.start, index: Size = 0
+  while index < spans.size {
+    filler.extend(text[at..spans[index].start])
+    first = index
+    index += 1
+    if not words[first].is_normal {
+      filler.push(skip_mark)
+      at = spans[first].start
+      continue
+    }
+
+    at = spans[first].end
+    while index < spans.size
+        and words[index].is_normal & (spans[index].start == at + 1) & (text[at] == ' ') {
+      at = spans[index].end
+      index += 1
+    }
+
+    filler.push(run_mark)
+    filler.push(u8(index - first))
+  }
+
+  filler.extend(text[at..sentence.end])
+}
+
+// `sizes` says how many of the `spans` and their `words` are in each of the `sentences`.
+pub fn Page.new(
+  text: Str,
+  sentences: [Span],
+  sizes: [u8],
+  spans: [Span],
+  words: [Spelled],
+) -> Page {
+  require sizes.all(size => size < edge_mark)
+
+  var filler = List<u8>(), first: Size = 0
+  filler.reserve(spans.size)
+  for index, sentence in sentences {
+    if index > 0 {
+      filler.extend(text.bytes[sentences[index - 1].end..sentence.start])
+    }
+
+    end = first + sizes[index]
+    filler.push(edge_mark)
+    add_filler(edit filler, text, sentence, spans[first..end], words[first..end])
+    filler.push(edge_mark)
+    first = end
+  }
+
+  filler.shrink_to_fit()
+  var page = Page { sizes, codes: List.filled(words.size, escape), escaped: [], filler }
+  page.set_words(words.map(spelled => spelled.word))
+  page
+}
+
+fn Page.set_words(edit self, take words: List<WordId>) {
+  var count: Size = 0
+  for index, edit code in @codes {
+    word = words[index]
+    code = u16(min(word, u32(escape)))
+    words[count] = word
+    count += Int(word >= escape)
+  }
+
+  @escaped = words[..count]
+}
+
+pub fn Page.words(self) -> List<WordId> {
+  var words = @codes.map(code => WordId(code)), at: Size = 0
+  for word in @escaped {
+    at += @codes[at..].find_unit_or_end(escape) + 1
+    words[at - 1] = word
+  }
+
+  words
+}
+
+pub fn Page.renumber(edit self, numbers: [WordId]) {
+  @set_words(@words().map(word => numbers[word]))
+}
+
+// The text for a piece of the filler, which starts after `skipped` words.
+fn Page.restore(self, filler: [u8], skipped: Size, forms: [Text]) -> Text {
+  var text = List<u8>(), at: Size = 0, next = skipped
+  var escapes = @codes[..skipped].count(code => code == escape)
+  while at < filler.size {
+    byte = filler[at]
+    at += 1
+    if byte == run_mark {
+      for index, code in @codes[next..next + filler[at]] {
+        if index > 0 { text.push(' ') }
+        text.extend(forms[if code == escape { @escaped[escapes] } else { WordId(code) }])
+        escapes += Int(code == escape)
+      }
+
+      next += filler[at]
+      at += 1
+    } else if byte == skip_mark {
+      escapes += Int(@codes[next] == escape)
+      next += 1
+    } else if byte != edge_mark {
+      text.push(byte)
+    }
+  }
+
+  text.into_text() else panic("a page is made from whole characters")
+}
+
+// Where a sentence starts in the filler.
+fn Page.start_of(self, sentence: Size) -> Size {
+  var at: Size = 0
+  for _ in 0..2 * sentence + 1 { at += @filler[at..].find_or_end(edge_mark) + 1 }
+  at
+}
+
+// `forms` has each word's normal form.
+pub fn Page.text_of(self, sentence: Size, forms: [Text]) -> Text {
+  (filler, _) = @filler[@start_of(sentence)..].cut(edge_mark)
+  @restore(filler, @sizes[..sentence].sum(size => Int(size)), forms)
+}
+
+// All the text from the start of the page's first sentence to the start of this one.
+pub fn Page.text_before(self, sentence: Size, forms: [Text]) -> Text {
+  @restore(@filler[..@start_of(sentence)], 0, forms)
+}
