@@ -1,68 +1,228 @@
-// Where each compared word occurs in a period, and what stands around it.
-import ./period { Stream, Token, WordId }
+// What stands around each use of a word.
+//
+// Jumping from one use of a word to the next would wait for memory every time. So the pages are
+// read in order, and each use's window is copied to the end of its word's list. The lists take
+// several times the memory of the text, so they're made for one range of words at a time.
+import masks
+import parallel
+import ./context { Context }
+import ./lexicon { WordId }
+import ./page { Page }
+import ./period { Period }
 import ./sample { Sample }
-
-// A word that's common enough to describe others. These are numbered without gaps, commonest first.
-pub type Context = u32
+import ./sentences { max_sentence_words }
 
 // How many words on each side of a word count as near it.
 pub type Window = Int where it >= 1
 
-// Contexts are put in bands of this many, in the order that the period first uses them.
-const band_size = 4096
+// A sentence of a page, or a piece of one where the sample breaks off. A window stops at its ends,
+// so two halves never share a word.
+type Stretch { start: u16, size: u8 }
 
-pub type Concordance {
-  pub readonly tokens: [Token],
-  pub readonly positions: List<List<Size>>,  // for each compared word, in the text's order
-  pub readonly context_count: Size,
-  pub readonly bands: List<u32>,  // by Context
-  contexts: List<Context?>,       // by WordId
-  window: Window,
+fn add_stretches(edit stretches: List<Stretch>, page: Page, first_word: Size, sample: Sample) {
+  var sentence: Size = 0, sentence_end: Size = 0
+  sample.each_run(first_word, first_word + page.codes.size, (from, to) => {
+    var start = from - first_word
+    while start < to - first_word {
+      while sentence_end <= start {
+        sentence_end += page.sizes[sentence]
+        sentence += 1
+      }
+
+      end = min(sentence_end, to - first_word)
+      stretches.push(Stretch { start: u16(start), size: u8(end - start) })
+      start = end
+    }
+  })
+}
+
+// How often a word is used, and the most contexts that those uses could have near them.
+type Demand { uses: Int = 0, room: Int = 0 }
+
+// Windows are copied this many words at a time, so each list has this much spare room.
+const step = 4
+
+// Words are tested this many at a time.
+const block = 32
+
+// Consecutive pages, which one core goes through.
+type Shelf<C: Context> {
+  pages: [Page],
+  stretches: List<Stretch> = [],
+  stretch_ends: List<Size> = [],  // for each page
+  demands: List<Demand>,          // by WordId, and last for all the words that aren't contexts
+  // The lists of the current range of words are parts of `near`.
+  near: List<C> = [],
+  starts: List<Int> = [],
+  ends: List<Int> = [],
+}
+
+// Visits each stretch, with its page's words. Those begin at `step`, and have padding around them.
+inline fn each_stretch<C: Context>(
+  pages: [Page],
+  stretches: [Stretch],
+  stretch_ends: [Size],
+  context_count: Size,
+  visit: fn([C], Size, Size),
+) {
+  limit = C.from_number(u32(context_count))
+  var words = List<C>(), first: Size = 0
+  for index, page in pages {
+    words.grow_to(step + page.codes.size + block, limit)
+    C.read(page, limit, edit words[step..step + page.codes.size])
+    next = pages[min(index + 1, pages.size - 1)].codes[..]
+    for at, stretch in stretches[first..stretch_ends[index]] {
+      next.prefetch(64 * at)
+      next.prefetch(64 * at + 32)
+      visit(words, step + stretch.start, step + stretch.start + stretch.size)
+    }
+
+    first = stretch_ends[index]
+  }
+}
+
+fn Shelf.new(
+  period: Period,
+  first: Size,
+  end: Size,
+  context_count: Size,
+  reach: u8,
+  sample: Sample,
+) -> Shelf<C> {
+  pages = period.pages[first..end]
+  var stretches = List<Stretch>(), stretch_ends = List<Size>()
+  for index, page in pages {
+    add_stretches(edit stretches, page, period.starts[first + index], sample)
+    stretch_ends.push(stretches.size)
+  }
+
+  var demands = List.filled(context_count + 1, Demand {})
+  each_stretch<C>(pages, stretches, stretch_ends, context_count, (words, from, to) => {
+    room = min(2 * Int(reach), to - from - 1)
+    for word in words[from..to] {
+      edit demand = demands[word.number()]
+      demand.uses += 1
+      demand.room += room
+    }
+  })
+
+  Shelf { pages, stretches, stretch_ends, demands }
+}
+
+// Copies the `before` words before `at`, nearest first, and then the `after` words after it.
+inline fn copy_window<C: Context>(words: [C], at: Size, before: Int, after: Int, edit near: [C]) {
+  var done = 0
+  loop {
+    from = words[at - done - step..at - done]
+    edit to = near[done..done + step]
+    for k in 0..step { to[k] = from[step - 1 - k] }
+    done += step
+    if done >= before { break }
+  }
+
+  done = 0
+  loop {
+    near[before + done..before + done + step].copy_from(words[at + 1 + done..at + 1 + done + step])
+    done += step
+    if done >= after { break }
+  }
+}
+
+const unwanted = -1
+
+// Makes the lists of the words from `first` on that are wanted.
+simd fn Shelf.gather(edit self, first: WordId, is_wanted: [Bool], reach: u8) {
+  var size = 0
+  @starts.clear()
+  for index, wanted in is_wanted {
+    @starts.push(if wanted { size } else { unwanted })
+    if wanted { size += @demands[first + index].room + step }
+  }
+
+  @ends = @starts
+  if size > @near.size {
+    @near = []
+    @near = List.filled(size + size / 16, C.from_number(0))
+  }
+
+  count = u32(is_wanted.size)
+  edit near = @near[..]
+  edit ends = @ends[..]
+  each_stretch<C>(@pages, @stretches, @stretch_ends, @demands.size - 1, (words, from, to) => {
+    for base in from..to by block {
+      tested = words[base..base + block]
+      in_range = masks.bitmask_x32(k => tested[k].number() -% first < count)
+      var rest = u64(in_range) & ((u64(1) << min(to - base, block)) - 1)
+      while rest != 0 {
+        at = base + masks.first_set_bit(rest)
+        rest = masks.clear_first_set_bit(rest)
+        edit end = ends[words[at].number() - first]
+        if end == unwanted { continue }
+        (before, after) = (min(at - from, Int(reach)), min(to - 1 - at, Int(reach)))
+        near.prefetch(end + 32)
+        copy_window(words, at, before, after, edit near[end..])
+        end += before + after
+      }
+    }
+  })
+}
+
+const shelf_count = 12
+
+pub type Concordance<C: Context> {
+  pub readonly uses: List<Int>,  // how often the sample has each context
+  rooms: List<Int>,
+  shelves: List<Shelf<C>>,
+  reach: u8,
+  first: WordId = 0,  // where the current range of words starts
 }
 
 pub fn Concordance.new(
-  stream: Stream,
-  words: [WordId],
-  min_count: Int,
+  period: Period,
+  context_count: Size,
   window: Window,
-) -> Concordance {
-  common = List.filled_by(stream.counts.size, id => id).filter(id => stream.counts[id] >= min_count)
-  context_count = common.size
-  var contexts = List<Context?>.filled(stream.counts.size, none), bands = List<u32>()
-  for met in List.filled_by(common.size, met => met).sorted_by(met => -stream.counts[common[met]]) {
-    contexts[common[met]] = Context(bands.size)
-    bands.push(u32(met / band_size))
-  }
+  sample: Sample,
+) -> Concordance<C> {
+  reach = u8(min(window, max_sentence_words))
+  count = min(shelf_count, period.pages.size)
+  shelves = parallel.filled_by(count, index => {
+    (first, end) = (period.pages.size * index / count, period.pages.size * (index + 1) / count)
+    Shelf<C>.new(period, first, end, context_count, reach, sample)
+  })
 
-  var places = List<u32?>.filled(stream.counts.size, none)
-  var positions = List.filled(words.size, List<Size>())
-  for place, id in words {
-    places[id] = u32(place)
-    positions[place].reserve(stream.counts[id])
-  }
-
-  for position, token in stream.tokens {
-    if places[token.word()] is some(place) { positions[place].push(position) }
-  }
-
-  Concordance { tokens: stream.tokens, positions, context_count, bands, contexts, window }
+  uses = List.filled_by(context_count, word => shelves.sum(shelf => shelf.demands[word].uses))
+  rooms = List.filled_by(context_count, word => shelves.sum(shelf => shelf.demands[word].room))
+  Concordance { uses, rooms, shelves, reach }
 }
 
-pub fn Concordance.context_at(self, position: Size) -> Context? {
-  @contexts[@tokens[position].word()]
-}
+// Divides the words from `first` on into ranges whose wanted words have up to `room` contexts near
+// them in all, or else only one word. Returns where each starts, and where the last one ends.
+pub fn Concordance.divide(self, first: Size, is_wanted: [Bool], room: Int) -> List<Int> {
+  var bounds: List<Int> = [first], filled = 0
+  for index, wanted in is_wanted {
+    if not wanted { continue }
+    if filled > 0 and filled + @rooms[first + index] > room {
+      bounds.push(first + index)
+      filled = 0
+    }
 
-// Visits the contexts within the window of `position`. The window stops at the ends of the
-// sentence, and where the sample breaks off, so two halves never share a word.
-pub inline fn Concordance.each_context(self, position: Size, sample: Sample, visit: fn(Context)) {
-  (before, after) = sample.room_around(position, @window, @tokens.size)
-  for at in reverse position - before..position {
-    if @tokens[at + 1].starts_sentence() { break }
-    if @context_at(at) is some(context) { visit(context) }
+    filled += @rooms[first + index]
   }
 
-  for at in position + 1..position + 1 + after {
-    if @tokens[at].starts_sentence() { break }
-    if @context_at(at) is some(context) { visit(context) }
+  bounds + [first + is_wanted.size]
+}
+
+// Makes the words from `first` on the current range.
+pub fn Concordance.gather(edit self, first: WordId, is_wanted: [Bool]) {
+  @first = first
+  reach = @reach
+  @shelves.parallel_each((_, edit shelf) => shelf.gather(first, is_wanted, reach))
+}
+
+// Visits what's near a wanted word of the current range, in the text's order and a piece at a time.
+// A word that isn't a context appears as the number of contexts.
+pub inline fn Concordance.each_near(self, word: Size, visit: fn([C])) {
+  for shelf in @shelves {
+    visit(shelf.near[shelf.starts[word - @first]..shelf.ends[word - @first]])
   }
 }

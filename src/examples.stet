@@ -1,29 +1,33 @@
 // Chooses sentences that show why a word has the neighbors that it has.
-import ./concordance { Concordance }
-import ./period { Period, Sentence }
-import ./profile { Profile }
+import parallel
+import ./concordance { Window }
+import ./context { Context, fits_u16 }
+import ./lexicon { WordId }
+import ./period { Period }
+import ./profile { Profile, profiles }
 import ./sample { Sample }
-
-const whole = Sample.whole()
 
 // `offset` is where the text starts in its file, in bytes.
 pub data Example { file: Text, line: Size, offset: Size, text: Text }
 
 pub spec fn is_quoted_from(example: Example, period: Period) -> Bool {
-  end = example.offset + example.text.size
-  any document in period.documents {
-    document.name == example.file
-      and end <= document.text.size
-      and document.text.bytes[example.offset..end] == example.text.bytes
-  }
+  period.files.has(example.file)
 }
 
-fn quote(period: Period, sentence: Sentence) -> Example {
+// One use of a word, which has `before` and `after` words around it in its sentence.
+type Use { page: Size, sentence: u8, at: u16, before: u8, after: u8 }
+
+fn quote(period: Period, use: Use) -> Example {
   claim is_quoted_from(result, period)
 
-  document = period.documents[sentence.document]
-  text = document.text[sentence.span.start..sentence.span.end]
-  Example { file: document.name, line: sentence.line, offset: sentence.span.start, text }
+  (page, place) = (period.pages[use.page], period.places[use.page])
+  before = page.text_before(use.sentence, period.forms)
+  Example {
+    file: period.files[place.file],
+    line: place.line + before.count("\n"),
+    offset: place.offset + before.size,
+    text: page.text_of(use.sentence, period.forms),
+  }
 }
 
 // A quote can't be cleaned up, so a sentence that could take over a terminal is passed over. Tabs,
@@ -34,42 +38,116 @@ fn is_printable(text: Str) -> Bool {
   }))
 }
 
-// How much each context adds to the similarities between a word and some of its neighbors.
-pub fn evidence(
-  profiles: [Profile],
+// A word to find examples of, which should show what it has in common with these neighbors.
+pub data Subject { word: WordId, neighbors: List<WordId> }
+
+// How much each of a subject's contexts adds to its similarities with its neighbors.
+// Profiles take too much memory to keep, so the few that are needed here are made again.
+fn gather_evidence<C: Context>(
+  period: Period,
+  subjects: [Subject],
   context_count: Size,
-  word: Size,
-  neighbors: [u32],
-) -> List<F32> {
-  var own = List.filled(context_count, F32(0)), sums = List.filled(context_count, F32(0))
-  for weight in profiles[word] { own[weight.context] = weight.value }
-  for neighbor in neighbors {
-    for weight in profiles[neighbor] { sums[weight.context] += own[weight.context] * weight.value }
+  window: Window,
+) -> List<Profile<u32>> {
+  var places = Map<WordId, Size>()
+  for subject in subjects {
+    for word in subject.neighbors + [subject.word] { _ = places.get_or_insert(word, places.size) }
   }
 
-  sums
+  found = profiles<C>(period, places.keys(), context_count, window, Sample.whole())
+  parallel.map(subjects, subject => {
+    var values = List.filled(context_count, F32(0)), sums = List.filled(context_count, F32(0))
+    own = found[places.get(subject.word) else panic("it was added above")]
+    for at, context in own.contexts { values[context.number()] = own.values[at] }
+    for word in subject.neighbors {
+      neighbor = found[places.get(word) else panic("it was added above")]
+      for at, context in neighbor.contexts {
+        sums[context.number()] += values[context.number()] * neighbor.values[at]
+      }
+    }
+
+    contexts = own.contexts.map(context => context.number())
+    Profile { values: contexts.map(context => sums[context]), contexts }
+  })
 }
 
-// One use of the word, and the index of its sentence.
-type Use { position: Size, sentence: Size }
+// Every use of each subject, in the text's order.
+fn find_uses(period: Period, subjects: [Subject]) -> List<List<Use>> {
+  var places = List<u32?>.filled(period.forms.size, none)
+  var is_subject = List.filled(period.forms.size, false)  // This is small enough to stay in cache.
+  for place, subject in subjects {
+    (places[subject.word], is_subject[subject.word]) = (u32(place), true)
+  }
+
+  by_page = parallel.filled_by(period.pages.size, page => {
+    words = period.pages[page].words()
+    var found = List<(WordId, Use)>(), start: Size = 0
+    for sentence, size in period.pages[page].sizes {
+      for before, word in words[start..start + size] {
+        if not is_subject[word] { continue }
+        at = u16(start + before)
+        found.push(
+          (
+            word,
+            Use {
+              page,
+              sentence: u8(sentence),
+              at,
+              before: u8(before),
+              after: u8(size - 1 - before),
+            },
+          )
+        )
+      }
+
+      start += size
+    }
+
+    found
+  })
+
+  var uses = List.filled(subjects.size, List<Use>())
+  for found in take by_page {
+    for (word, use) in found { uses[places[word] else panic("it's a subject")].push(use) }
+  }
+
+  uses
+}
+
+// Visits the contexts near a use, in the order that their worth is added up.
+inline fn each_context(
+  period: Period,
+  use: Use,
+  context_count: Size,
+  window: Window,
+  visit: fn(WordId),
+) {
+  page = period.pages[use.page]
+  for distance in 1..=min(Int(use.before), window) {
+    if page.word_below(use.at - distance, context_count) is some(word) { visit(word) }
+  }
+
+  for distance in 1..=min(Int(use.after), window) {
+    if page.word_below(use.at + distance, context_count) is some(word) { visit(word) }
+  }
+}
 
 // Prefers a sentence of a comfortable length, and then the most evidence near the word.
 fn best_use(
   period: Period,
-  concordance: Concordance,
   candidates: [Use],
   worth: [F32],
+  window: Window,
   chosen: [Example],
 ) -> Use? {
   var best: Use? = none, best_merit = (false, F32(-1))
   for candidate in candidates {
     var score = F32(0)
-    concordance.each_context(candidate.position, whole, context => score += worth[context])
-    sentence = period.sentences[candidate.sentence]
-    merit = (6 <= sentence.word_count <= 35, score)
+    each_context(period, candidate, worth.size, window, context => score += worth[context])
+    merit = (6 <= candidate.before + 1 + candidate.after <= 35, score)
     if merit <= best_merit { continue }
 
-    text = quote(period, sentence).text
+    text = period.pages[candidate.page].text_of(candidate.sentence, period.forms)
     if not chosen.any(example => example.text == text) and is_printable(text) {
       best = candidate
       best_merit = merit
@@ -79,29 +157,51 @@ fn best_use(
   best
 }
 
-// Up to `count` different sentences that have the word. `worth` comes from `evidence`.
-pub fn choose(
+fn choose_among(
   period: Period,
-  concordance: Concordance,
-  word: Size,
+  candidates: [Use],
   take worth: List<F32>,
+  window: Window,
   count: Size,
 ) -> List<Example> {
   claim every example in result { is_quoted_from(example, period) }
 
-  candidates = concordance.positions[word].map(position => Use {
-    position,
-    sentence: period.sentence_at(position),
-  })
-
   var chosen = List<Example>()
   for _ in 0..count {
-    best = best_use(period, concordance, candidates, worth, chosen) else break
-    chosen.push(quote(period, period.sentences[best.sentence]))
+    best = best_use(period, candidates, worth, window, chosen) else break
+    chosen.push(quote(period, best))
 
     // The next example should show something else.
-    concordance.each_context(best.position, whole, context => worth[context] = 0.0)
+    each_context(period, best, worth.size, window, context => worth[context] = 0.0)
   }
 
   chosen
+}
+
+// For each subject, up to `count` different sentences that have its word.
+pub fn choose(
+  period: Period,
+  subjects: [Subject],
+  context_count: Size,
+  window: Window,
+  count: Size,
+) -> List<List<Example>> {
+  claim every examples in result {
+    every example in examples { is_quoted_from(example, period) }
+  }
+
+  if count == 0 or subjects.is_empty() { return List.filled(subjects.size, List<Example>()) }
+
+  evidence = if fits_u16(context_count) {
+    gather_evidence<u16>(period, subjects, context_count, window)
+  } else {
+    gather_evidence<u32>(period, subjects, context_count, window)
+  }
+
+  uses = find_uses(period, subjects)
+  parallel.filled_by(subjects.size, index => {
+    var worth = List.filled(context_count, F32(0))
+    for at, context in evidence[index].contexts { worth[context] = evidence[index].values[at] }
+    choose_among(period, uses[index], worth, window, count)
+  })
 }

@@ -1,13 +1,10 @@
-import ./fixtures { Animal, period_of, prose }
-import ./period { Document }
-import ./profile { profiles }
+import ./fixtures { Animal, id_of, period_of, period_of_files, prose }
+import ./sentences { each_sentence }
 
 // Examples of "cat" that show what it has in common with "dog".
 fn cat_examples(period: Period, count: Size) -> List<Example> {
-  ids = ["cat", "dog"].map(word => period.ids.get(word) else panic("the text has both words"))
-  concordance = Concordance(period.stream, ids, 1, 2)
-  worth = evidence(profiles(concordance, whole), concordance.context_count, 0, [1])
-  choose(period, concordance, 0, worth, count)
+  subject = Subject { word: id_of(period, "cat"), neighbors: [id_of(period, "dog")] }
+  choose(period, [subject], period.common_count(1), 2, count)[0]
 }
 
 fn cat_texts(text: Str, count: Size) -> List<Text> {
@@ -32,23 +29,20 @@ test "a sentence that could take over a terminal isn't quoted" {
 test "each sentence with the word can be quoted once, with its place" (
   texts: List<List<List<Animal>>>,
 ) {
-  var documents: List<Document> = [Document { name: "0", text: "dog cat." }]
-  for text in texts {
-    documents.push(Document { name: "{documents.size}", text: prose(text) })
-  }
-
-  period = Period(documents, :prose)
+  files: List<Text> = ["dog cat."] + texts.map(text => prose(text))
   var wanted = Set<Text>()
-  for sentence in period.sentences {
-    text = documents[sentence.document].text[sentence.span.start..sentence.span.end]
-    if text.contains("cat") { wanted.add(text) }
+  for file in files {
+    each_sentence(file, :prose, (span, _) => {
+      text = file[span.start..span.end]
+      if text.contains("cat") { wanted.add(text) }
+    })
   }
 
-  found = cat_examples(period, wanted.size + 1)
+  found = cat_examples(period_of_files(files), wanted.size + 1)
   expect found.size == wanted.size and Set.of(found.map(example => example.text)) == wanted
   for example in found {
-    source = documents.first_where(each => each.name == example.file) else panic("no such file")
-    expect source.text[example.offset..].starts_with(example.text)
-    expect source.text[..example.offset].count("\n") == example.line - 1
+    source = files[example.file.to_int() else panic("no such file")]
+    expect source[example.offset..].starts_with(example.text)
+    expect source[..example.offset].count("\n") == example.line - 1
   }
 }

@@ -1,9 +1,20 @@
 // Corpora that several modules' tests use.
 import random
-import ./period { Document, Period }
+import ./lexicon { WordId }
+import ./period { Period, Volume }
+import ./sentences { Layout }
 
-pub fn period_of(text: Str, name: Str = "text") -> Period {
-  Period([Document { name, text }], :prose)
+// The files are named 0, 1, 2 and so on, and each volume has two.
+pub fn period_of_files(texts: [Text], layout: Layout = :prose) -> Period {
+  var volumes = List.filled(texts.size / 2 + 1, Volume())
+  for index, text in texts { volumes[index / 2].add("{index}", text, layout) }
+  Period(volumes)
+}
+
+pub fn period_of(text: Str) -> Period { period_of_files([text]) }
+
+pub fn id_of(period: Period, word: Str) -> WordId {
+  WordId(period.forms.find(word) else panic("the text has the word"))
 }
 
 // With so few words, generated sentences often repeat them.

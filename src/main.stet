@@ -3,10 +3,9 @@ import cli
 import cores
 import io
 import json
-import parallel
 import system
 import ./concordance { Window }
-import ./period { Document, Period }
+import ./period { Period, Volume }
 import ./report { Report, Selection, TooRare }
 import ./sample { PassageSize }
 import ./sentences { Layout }
@@ -40,21 +39,69 @@ type Overlap {}
 
 fn is_hidden(name: Str) -> Bool { name.starts_with(".") or name.contains("/.") }
 
-// A file that can't be read fails the run, since counts without it wouldn't be exact.
-fn read_documents(source: cli.File) -> List<Document> {
+type Source { name: Text, path: Path, size: Size }
+
+fn list_files(source: cli.File) -> List<Source> {
   path = source.path()
   if io.stat(path)?.kind is not some(:folder) {
-    return [Document { name: source.text(), text: io.read_text(path) }]
+    return [Source { name: source.text(), path, size: 0 }]
   }
 
-  var documents = List<Document>()
+  var files = List<Source>()
   for entry in io.walk(path, below => not is_hidden(below)) {
     if entry.stat.kind is :folder or is_hidden(entry.name) { continue }
     name = "{source.text().trim_suffix("/")}/{entry.name}"
-    documents.push(Document { name, text: io.read_text(entry.path) })
+    files.push(Source { name, path: entry.path, size: entry.stat.size })
   }
 
-  documents
+  files
+}
+
+// Less text than this isn't worth a core, or a lexicon of its own.
+const min_volume_bytes = 1_000_000
+
+// Divides the files into runs of about the same size, up to one for each core.
+fn share_out(files: [Source]) -> List<List<Source>> {
+  share = max(files.sum(file => file.size) / cores.count() + 1, min_volume_bytes)
+  var runs: List<List<Source>> = [[]], size = 0
+  for file in files {
+    if size >= share {
+      runs.push([])
+      size = 0
+    }
+
+    runs[runs.size - 1].push(file)
+    size += file.size
+  }
+
+  runs
+}
+
+// A failure is returned, so that it doesn't cancel an earlier volume, which may have one too.
+type Reading = finished(Volume) | failed(io.Error)
+
+fn read_volume(files: [Source], layout: Layout) -> Reading {
+  var volume = Volume()
+  for file in files {
+    text = io.read_text(file.path) catch e { return :failed(e) }
+    volume.add(file.name, text, layout)
+  }
+
+  :finished(volume)
+}
+
+// A file that can't be read fails the run, since counts without it wouldn't be exact.
+fn read_period(source: cli.File, layout: Layout) -> Period {
+  readings = cores.map(share_out(list_files(source)), files => read_volume(files, layout))
+  var volumes = List<Volume>()
+  for reading in take readings {
+    match take reading {
+      :finished(volume) => volumes.push(volume)
+      :failed(problem) => fail problem
+    }
+  }
+
+  Period(volumes)
 }
 
 fn is_overlapping(first: Path, second: Path) -> Bool {
@@ -68,13 +115,7 @@ fn read_periods(options: Options) -> Both<Period> {
   if is_overlapping(options.earlier.path(), options.later.path()) { fail Overlap {} }
 
   layout: Layout = if options.lines { :lines } else { :prose }
-  earlier_documents = read_documents(options.earlier)
-  later_documents = read_documents(options.later)
-  (earlier, later) = parallel.both_complete(
-    () => Period(earlier_documents, layout),
-    () => Period(later_documents, layout),
-  )
-  Both { earlier, later }
+  Both { earlier: read_period(options.earlier, layout), later: read_period(options.later, layout) }
 }
 
 fn run(options: Options) {

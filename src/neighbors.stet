@@ -5,6 +5,7 @@
 // few that could reach a bar are measured too. So the answer is that of measuring them all.
 import parallel
 import sorted/numbers
+import ./context { Context }
 import ./packing { Lane, loosest, packings, spread }
 import ./plan { Plan }
 import ./profile { Profile }
@@ -12,8 +13,8 @@ import ./screen { Detail, Panel, Sketch, lane_count }
 import ./shortlists { Neighbor, NeighborCount, Shortlists }
 import ./similarity { similarities }
 
-type Search {
-  profiles: [Profile],
+type Search<C: Context> {
+  profiles: [Profile<C>],
   context_count: Size,
   plan: read Plan,
   shortlists: Shortlists,
@@ -111,8 +112,8 @@ fn Search.cost_per_word(self, sketches: [Sketch], lanes: [Lane]) -> F64 {
   var tried = spread(lanes.size, count).map(index => lanes[index])
   @screen(sketches, words, edit tried)
   cost = tried.sum(lane => {
-    screened = words.sum(word => if word > lane.members[0] { @profiles[word].size } else { 0 })
-    measured = lane.hits.sum(hit => @profiles[hit.word].size)
+    screened = words.sum(word => if word > lane.members[0] { @profiles[word].size() } else { 0 })
+    measured = lane.hits.sum(hit => @profiles[hit.word].size())
     screening_cost(lane.detail, @context_count) * F64(screened) + measuring_cost * F64(measured)
   })
 
@@ -164,7 +165,11 @@ pub fn Finder.new(take plan: Plan, limit: NeighborCount) -> Finder { Finder { pl
 // Each word's `limit` closest neighbors, closest first. Words that share no context aren't
 // neighbors, so a list may be shorter. It's fastest if the longest profiles come first, because a
 // pair costs as much as its later profile is long.
-pub fn Finder.nearest(edit self, profiles: [Profile], context_count: Size) -> List<List<Neighbor>> {
+pub fn Finder.nearest<C: Context>(
+  edit self,
+  profiles: [Profile<C>],
+  context_count: Size,
+) -> List<List<Neighbor>> {
   var search = Search {
     profiles,
     context_count,

@@ -1,20 +1,13 @@
 import random
 import ./plain
-import ./profile { Weight }
 
-fn to_profile(vector: [F64]) -> Profile {
+fn to_profile(vector: [F64]) -> Profile<u32> {
   length = plain.dot(vector, vector).sqrt()
-  var profile = Profile()
-  for context, value in vector {
-    if value > 0.0 {
-      profile.push(Weight { context: u32(context), value: F32(value / length) })
-    }
-  }
-
-  profile
+  contexts = List.filled_by(vector.size, at => u32(at)).filter(context => vector[context] > 0.0)
+  Profile { values: contexts.map(context => F32(vector[context] / length)), contexts }
 }
 
-fn nearest(profiles: [Profile], contexts: Size, limit: NeighborCount) -> List<List<Neighbor>> {
+fn nearest(profiles: [Profile<u32>], contexts: Size, limit: NeighborCount) -> List<List<Neighbor>> {
   var finder = Finder(Plan.blind(profiles.size), limit)
   finder.nearest(profiles, contexts)
 }

@@ -96,6 +96,15 @@ pub fn Page.words(self) -> List<WordId> {
   words
 }
 
+// The word at `index`, if its number is below `limit`.
+pub fn Page.word_below(self, index: Size, limit: Size) -> WordId? {
+  code = @codes[index]
+  if code >= limit { return none }
+  if code != escape { return WordId(code) }
+  word = @escaped[@codes[..index].count(earlier => earlier == escape)]
+  if word < limit { word } else { none }
+}
+
 pub fn Page.renumber(edit self, numbers: [WordId]) {
   @set_words(@words().map(word => numbers[word]))
 }

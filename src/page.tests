@@ -16,6 +16,10 @@ fn expect_round_trip(text: Str, layout: Layout, take lexicon: Lexicon) {
   for _ in 0..2 {
     expect page.words().map(word => forms[word])
       == words.map(spelled => lexicon.forms[spelled.word])
+    for index, word in page.words() {
+      expect page.word_below(index, word) is none and page.word_below(index, word + 1) == word
+    }
+
     for index, sentence in sentences {
       expect page.text_of(index, forms) == text[sentence.start..sentence.end]
       expect page.text_before(index, forms) == text[sentences[0].start..sentence.start]

@@ -1,4 +1,4 @@
-import ./fixtures { Animal, period_of, prose }
+import ./fixtures { Animal, period_of, period_of_files, prose }
 
 test "spellings of one word are counted together" {
   period = period_of("The cat, THE Café; the cafe\u{301}’s cafe\u{301}.")
@@ -6,20 +6,31 @@ test "spellings of one word are counted together" {
 }
 
 test "counts are exact over several documents" (texts: List<List<List<Animal>>>, layout: Layout) {
-  period = Period(texts.map(text => Document { name: "text", text: prose(text) }), layout)
+  period = period_of_files(texts.map(text => prose(text)), layout)
   written = texts.flatten().flatten()
-  expect period.stream.tokens.size == written.size
+  expect period.size() == written.size
   for word in Animal.all {
     expect period.count(word.name) == written.count(each => each == word)
   }
 }
 
 test "neither a word nor a sentence runs on into the next document" {
-  documents = ["One.\n\nTwo\nthree. Fo", "ur five"].map(text => Document { name: "text", text })
-  period = Period(documents, :prose)
+  period = period_of_files(["One.\n\nTwo\nthree. Fo", "ur five", "", "\n six"])
   expect period.count("four") == 0
-  expect period.sentences.map(s => (s.document, s.line, s.first_token, s.word_count))
-    == [(0, 1, 0, 1), (0, 3, 1, 2), (0, 4, 3, 1), (1, 1, 4, 2)]
-  expect period.stream.tokens.map(token => token.starts_sentence())
-    == [true, true, false, true, true, false]
+  expect period.pages.map(page => page.sizes) == [[1, 2, 1], [2], [1]]
+  expect period.starts == [0, 4, 6, 7]
+  expect period.places.map(place => (place.file, place.offset, place.line))
+    == [(0, 0, 1), (1, 0, 1), (3, 2, 2)]
+}
+
+test "words are numbered commonest first, over all the volumes" {
+  period = period_of_files(["a b", "c", "d c D", "c"])
+  expect period.forms == ["c", "d", "a", "b"] and period.debuts == [2, 3, 0, 1]
+  expect period.pages.map(page => page.words()) == [[2, 3], [0], [1, 0, 1], [0]]
+  expect [1, 2, 3, 4].map(min_count => period.common_count(min_count)) == [4, 2, 1, 0]
+}
+
+test "a long file is divided into pages" {
+  period = period_of("Go on.\n".repeat(2 * page_sentences + 1))
+  expect period.places.map(place => (place.offset, place.line)) == [(0, 1), (448, 65), (896, 129)]
 }

@@ -1,89 +1,173 @@
 // Describes each word by the words that appear near it unusually often.
-import ./concordance { Concordance, Context }
+import parallel
+import cpu/simd512
+import ./concordance { Concordance, Window }
+import ./context { Context }
+import ./lexicon { WordId }
+import ./period { Period }
 import ./sample { Sample }
-
-pub data Weight { context: Context, value: F32 }
 
 // A sparse vector of length 1, so the dot product of two is their cosine. No context is listed
 // twice. It's empty if the sample shows nothing unusual near the word.
 //
 // Contexts are listed by band, and then in the order that they're met near the word. Similarities
 // are added up in that order, so any other would change their last digits, and turn some near ties.
-pub type Profile = List<Weight>
+pub data Profile<C: Context> { contexts: List<C> = [], values: List<F32> = [] }
+  where contexts.size == values.size
 
-// A word's uses are far apart in memory, so each is fetched this many uses ahead.
-const prefetch_distance = 8
+pub fn Profile.size(self) -> Size { @values.size }
+
+// Contexts are put in bands of this many, in the order that the period first uses them.
+const band_size = 4096
+
+fn bands_of(period: Period, context_count: Size) -> List<u32> {
+  var bands = List.filled(context_count, u32(0)), met: Size = 0
+  for word in period.debuts {
+    if met == context_count { break }
+    if word >= context_count { continue }
+    bands[word] = u32(met / band_size)
+    met += 1
+  }
+
+  bands
+}
+
+// How often each context occurs anywhere in a sample, which says what to expect by chance.
+type Overall { counts: List<F64>, total: F64, bands: List<u32> }
 
 // Counts the contexts near one word. Clearing it only visits those that were seen.
-type Tally { counts: List<Int>, seen: List<Context>, seen_count: Size = 0 }
+type Tally<C: Context> {
+  // The last is for words that aren't contexts. It starts at 1, so it's never new.
+  counts: List<Int>,
+  seen: List<C>,
+  seen_count: Size = 0,
+  added: Int = 0,
+  observed: List<F64> = [],
+  expected: List<F64> = [],
+  band_places: List<Int>,
+}
 
-fn Tally.new(context_count: Size) -> Tally {
-  Tally { counts: List.filled(context_count, 0), seen: List.filled(context_count + 1, Context(0)) }
+fn Tally.new(context_count: Size) -> Tally<C> {
+  var counts = List.filled(context_count + 1, 0)
+  counts[context_count] = 1
+  Tally {
+    counts,
+    seen: List.filled(context_count + 1, C.from_number(0)),
+    band_places: List.filled(context_count.ceil_div(band_size), 0),
+  }
 }
 
 // Whether a context is new is too hard to predict for a branch, so it's always written to the spare
 // place in `seen`, and only kept if it's new.
-fn Tally.add(edit self, context: Context) {
-  @seen[@seen_count] = context
-  @seen_count += Int(@counts[context] == 0)
-  @counts[context] += 1
+fn Tally.add(edit self, near: [C]) {
+  edit counts = @counts[..]
+  edit seen = @seen[..]
+  var seen_count = @seen_count
+  for context in near {
+    edit count = counts[context.number()]
+    seen[seen_count] = context
+    seen_count += Int(count == 0)
+    count += 1
+  }
+
+  @seen_count = seen_count
+  @added += near.size
+}
+
+// Clears the tally, and keeps the contexts that were seen more often than chance would have it.
+// Returns how many there are. They're at the start of `seen`, `observed` and `expected`.
+fn Tally.keep_unusual(edit self, overall: Overall) -> Size {
+  not_contexts = replace(edit @counts[overall.counts.size], 1) - 1
+  total = F64(replace(edit @added, 0) - not_contexts)
+  size = replace(edit @seen_count, 0)
+  @observed.grow_to(size, 0.0)
+  @expected.grow_to(size, 0.0)
+  var kept: Size = 0
+  for index in 0..size {
+    context = @seen[index]
+    observed = F64(replace(edit @counts[context.number()], 0)) * overall.total
+    expected = total * overall.counts[context.number()]
+    (@seen[kept], @observed[kept], @expected[kept]) = (context, observed, expected)
+    kept += Int(observed > expected)
+  }
+
+  kept
+}
+
+simd fn log_ratios(edit observed: [F64], expected: [F64]) {
+  require observed.size == expected.size
+
+  simd512.enable()
+  for index, edit value in observed { value = (value / expected[index]).ln() }
+}
+
+simd fn divide_all(edit values: [F32], divisor: F32) {
+  for edit value in values { value /= divisor }
 }
 
 // Weighs each context by its positive pointwise mutual information, and clears the tally.
-fn Tally.take_profile(edit self, overall: Overall) -> Profile {
-  seen = @seen[..@seen_count]
-  total = F64(seen.sum(context => @counts[context]))
-  var profile = Profile(), squares = 0.0
-  for context in seen {
-    observed = F64(replace(edit @counts[context], 0))
-
-    // With a single division, a context that's exactly as common as chance gives exactly 1.
-    ratio = (observed * F64(overall.total)) / (total * F64(overall.counts[context]))
-    if ratio <= 1.0 { continue }
-    value = ratio.ln()
-    profile.push(Weight { context, value: F32(value) })
-    squares += value * value
+fn Tally.take_profile(edit self, overall: Overall) -> Profile<C> {
+  size = @keep_unusual(overall)
+  log_ratios(edit @observed[..size], @expected[..size])
+  (seen, weights) = (@seen[..size], @observed[..size])
+  edit places = @band_places[..]
+  places.fill(0)
+  var squares = 0.0, placed = 0
+  for index, context in seen {
+    squares += weights[index] * weights[index]
+    places[overall.bands[context.number()]] += 1
   }
 
-  @seen_count = 0
-  length = F32(squares.sqrt())
-  for edit weight in profile { weight.value /= length }
-  profile
+  for edit place in places { placed += replace(edit place, placed) }
+  var contexts = List.filled(size, C.from_number(0)), values = List.filled(size, F32(0))
+  for index, context in seen {
+    edit place = places[overall.bands[context.number()]]
+    (contexts[place], values[place]) = (context, F32(weights[index]))
+    place += 1
+  }
+
+  divide_all(edit values, F32(squares.sqrt()))
+  Profile { contexts, values }
 }
 
-// How often each context occurs anywhere in a sample, which says what to expect by chance.
-type Overall { counts: List<Int>, total: Int }
+// Each pass over the pages gathers up to this many contexts. Fewer would save memory and cost time.
+const pass_room = 40_000_000
 
-fn Overall.new(concordance: Concordance, sample: Sample) -> Overall {
-  var counts = List.filled(concordance.context_count, 0)
-  sample.each_position(concordance.tokens.size, position => {
-    if concordance.context_at(position) is some(context) { counts[context] += 1 }
-  })
+// The profile of each of `words`, as if the period had only the sample's words. They have to be
+// different, and among the period's first `context_count` words, which are its contexts.
+pub fn profiles<C: Context>(
+  period: Period,
+  words: [WordId],
+  context_count: Size,
+  window: Window,
+  sample: Sample,
+  room: Int = pass_room,
+) -> List<Profile<C>> {
+  var concordance = Concordance<C>.new(period, context_count, window, sample)
+  overall = Overall {
+    counts: concordance.uses.map(uses => F64(uses)),
+    total: F64(concordance.uses.sum()),
+    bands: bands_of(period, context_count),
+  }
 
-  total = counts.sum()
-  Overall { counts, total }
-}
+  var is_wanted = List.filled(context_count, false)
+  for word in words { is_wanted[word] = true }
 
-// The profile of each compared word, as if the period had only the sample's words.
-pub fn profiles(concordance: Concordance, sample: Sample) -> List<Profile> {
-  overall = Overall(concordance, sample)
-  var found = List.filled(concordance.positions.size, Profile())
-  found.parallel_chunks(16, (first, edit batch) => {
-    var tally = Tally(concordance.context_count)
-    for word, edit profile in batch {
-      positions = concordance.positions[first + word].filter(position => sample.has(position))
-      for index, position in positions {
-        if positions.get(index + prefetch_distance) is some(ahead) {
-          concordance.tokens.prefetch(ahead)
-        }
-
-        concordance.each_context(position, sample, context => tally.add(context))
+  var by_id = List.filled(context_count, Profile<C> {})
+  passes = concordance.divide(0, is_wanted, room)
+  for pass in 1..passes.size {
+    (first, end) = (passes[pass - 1], passes[pass])
+    concordance.gather(WordId(first), is_wanted[first..end])
+    batches = concordance.divide(first, is_wanted[first..end], room / 80)
+    parallel.parts(edit by_id, batches, (batch, edit found) => {
+      var tally = Tally<C>.new(context_count)
+      for index, edit profile in found {
+        if not is_wanted[batches[batch] + index] { continue }
+        concordance.each_near(batches[batch] + index, near => tally.add(near))
+        profile = tally.take_profile(overall)
       }
+    })
+  }
 
-      profile = tally.take_profile(overall)
-      profile.sort_by_int(weight => concordance.bands[weight.context])
-    }
-  })
-
-  found
+  words.map(word => replace(edit by_id[word], Profile<C> {}))
 }

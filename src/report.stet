@@ -1,11 +1,10 @@
 // What the linguist is told, apart from how it's laid out.
 import json { Json }
-import parallel
-import ./examples { Example, choose, evidence, is_quoted_from }
+import ./examples { Example, Subject, choose, is_quoted_from }
 import ./period { Period }
 import ./ranking { Shift, has_word }
 import ./study { Method, Study, compare }
-import ./vocabulary { Both, Era, Word, count_uses, is_enough }
+import ./vocabulary { Both, Era, Word, count_uses, is_counted, is_enough }
 
 pub data Totals { files: Size, sentences: Size, words: Size }
 
@@ -36,45 +35,55 @@ Report is Json
 
 fn Totals.new(period: Period) -> Totals {
   Totals {
-    files: period.documents.size,
-    sentences: period.sentences.size,
-    words: period.stream.tokens.size,
+    files: period.files.size,
+    sentences: period.pages.sum(page => page.sizes.size),
+    words: period.size(),
   }
 }
 
-fn Usage.new(
-  periods: Both<Period>,
-  study: Study,
-  era: Era,
-  word: Size,
-  example_count: Size,
-) -> Usage {
-  claim result.count == study.words[word].counts.get(era)
-  claim every example in result.examples { is_quoted_from(example, periods.get(era)) }
-
-  company = study.company.get(era)
-  list = company.neighbors[word]
+// Examples should show what's particular to a period, if anything is.
+fn subject(study: Study, era: Era, word: Size) -> Subject {
   other = study.company.get(era.other()).neighbors[word]
-  named = list.map(neighbor => NamedNeighbor {
+  everyone = study.company.get(era).neighbors[word].map(neighbor => neighbor.word)
+  particular = everyone.filter(neighbor => not has_word(other, neighbor))
+  telling = if particular.is_empty() { everyone } else { particular }
+  Subject {
+    word: study.words[word].ids.get(era),
+    neighbors: telling.map(neighbor => study.words[neighbor].ids.get(era)),
+  }
+}
+
+// One period's examples for each of these places in the ranking.
+fn illustrate(
+  period: Period,
+  era: Era,
+  study: Study,
+  places: [Size],
+  method: Method,
+  count: Size,
+) -> List<List<Example>> {
+  claim every examples in result {
+    every example in examples { is_quoted_from(example, period) }
+  }
+
+  subjects = places.map(place => subject(study, era, study.ranking[place].word))
+  choose(period, subjects, period.common_count(method.min_count), method.window, count)
+}
+
+fn Usage.new(study: Study, era: Era, word: Size, examples: [Example]) -> Usage {
+  claim result.count == study.words[word].counts.get(era) and result.examples == examples
+
+  other = study.company.get(era.other()).neighbors[word]
+  named = study.company.get(era).neighbors[word].map(neighbor => NamedNeighbor {
     word: study.words[neighbor.word].text,
     similarity: neighbor.similarity,
     shared: has_word(other, neighbor.word),
   })
 
-  // Examples should show what's particular to this period, if anything is.
-  everyone = list.map(neighbor => neighbor.word)
-  particular = everyone.filter(neighbor => not has_word(other, neighbor))
-  telling = if particular.is_empty() { everyone } else { particular }
-  concordance = study.concordances.get(era)
-  worth = evidence(company.profiles, concordance.context_count, word, telling)
-  Usage {
-    count: study.words[word].counts.get(era),
-    neighbors: named,
-    examples: choose(periods.get(era), concordance, word, worth, example_count),
-  }
+  Usage { count: study.words[word].counts.get(era), neighbors: named, examples }
 }
 
-fn Entry.new(periods: Both<Period>, study: Study, place: Size, example_count: Size) -> Entry {
+fn Entry.new(study: Study, place: Size, earlier: [Example], later: [Example]) -> Entry {
   shift = study.ranking[place]
   Entry {
     rank: place + 1,
@@ -83,8 +92,8 @@ fn Entry.new(periods: Both<Period>, study: Study, place: Size, example_count: Si
     noise: shift.noise(),
     within_noise: shift.is_within_noise(),
     usage: Both {
-      earlier: Usage(periods, study, :earlier, shift.word, example_count),
-      later: Usage(periods, study, :later, shift.word, example_count),
+      earlier: Usage(study, :earlier, shift.word, earlier),
+      later: Usage(study, :later, shift.word, later),
     },
   }
 }
@@ -119,8 +128,7 @@ pub data TooRare { word: Text, counts: Both<Size> }
 
 // The count is the period's own and is high enough, and each example is quoted unchanged from it.
 spec fn is_true_of(usage: Usage, word: Str, period: Period, min_count: Int) -> Bool {
-  usage.count == period.count(word)
-    and usage.count >= min_count
+  is_counted(word, usage.count, period, min_count)
     and every example in usage.examples { is_quoted_from(example, period) }
 }
 
@@ -143,10 +151,10 @@ pub fn Report.new(periods: Both<Period>, method: Method, selection: Selection) -
   }
 
   study = compare(periods, method)
-  entries = parallel.map(
-    selection.places(study.ranking, study.words),
-    place => Entry(periods, study, place, selection.examples),
-  )
+  places = selection.places(study.ranking, study.words)
+  earlier = illustrate(periods.earlier, :earlier, study, places, method, selection.examples)
+  later = illustrate(periods.later, :later, study, places, method, selection.examples)
+  entries = List.filled_by(places.size, at => Entry(study, places[at], earlier[at], later[at]))
   Report {
     method,
     totals: Both { earlier: Totals(periods.earlier), later: Totals(periods.later) },

@@ -13,29 +13,15 @@ pub fn Sample.whole() -> Sample {
 
 pub fn Sample.has(self, position: Size) -> Bool { @has_passage[position / @passage_size] }
 
-// Visits every position that the sample has, in a period of `size` words.
-pub inline fn Sample.each_position(self, size: Size, visit: fn(Size)) {
-  for start in 0..size by @passage_size {
-    if not @has(start) { continue }
-    for position in start..min(start + @passage_size, size) { visit(position) }
-  }
-}
+// Visits each unbroken range of positions that the sample has between `start` and `end`.
+pub inline fn Sample.each_run(self, start: Size, end: Size, visit: fn(Size, Size)) {
+  var from = start, at = start
+  while at < end {
+    next = at + min(@passage_size - at % @passage_size, end - at)
+    if not @has(at) { from = next } else if next == end or not @has(next) { visit(from, next) }
 
-// How many words the sample has without a break before and after `position`, counting up to `limit`
-// on each side, in a period of `size` words.
-pub inline fn Sample.room_around(self, position: Size, limit: Int, size: Size) -> (Int, Int) {
-  var first = position / @passage_size, end = first + 1
-  while position - first * @passage_size < limit and first > 0 and @has_passage[first - 1] {
-    first -= 1
+    at = next
   }
-
-  while end * @passage_size - position <= limit and end < @has_passage.size and @has_passage[end] {
-    end += 1
-  }
-
-  before = position - first * @passage_size
-  after = min(end * @passage_size, size) - position - 1
-  (min(before, limit), min(after, limit))
 }
 
 // Deals a period of `size` words into two halves.

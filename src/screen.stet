@@ -5,6 +5,7 @@
 // here is upward, so a pair whose bound is below a bar really is below it.
 import masks
 import cpu/simd512
+import ./context { Context }
 import ./profile { Profile }
 
 pub const lane_count = 128
@@ -53,22 +54,22 @@ const levels = 128
 const round_up = F32(1.000001)
 
 // No weight is negative, so their bits are in the same order as they are.
-simd fn heaviest(profile: Profile) -> F32 {
+simd fn heaviest(values: [F32]) -> F32 {
   var most: u32 = 0
-  for weight in profile { most = max(most, weight.value.bits()) }
+  for value in values { most = max(most, value.bits()) }
   F32.from_bits(most)
 }
 
 // A profile in the form that a panel reads fastest: one multiplication serves a whole block.
 pub type Sketch { blocks: List<Block>, common_count: Size } where common_count <= blocks.size
 
-pub simd fn Sketch.new(profile: Profile) -> Sketch {
-  step = heaviest(profile) * round_up / F32(levels)
+pub simd fn Sketch.new<C: Context>(profile: Profile<C>) -> Sketch {
+  step = heaviest(profile.values) * round_up / F32(levels)
   per_step = 1.0 / step
-  rows = profile.map(weight => row_of(weight.context))
-  keys = profile.map(weight => {
-    level = (weight.value * per_step).to_int_clamped(0, levels - 1)
-    u8(level) + if is_common(weight.context) { levels } else { 0 }
+  rows = profile.contexts.map(context => row_of(context.number()))
+  keys = List.filled_by(profile.size(), at => {
+    level = (profile.values[at] * per_step).to_int_clamped(0, levels - 1)
+    u8(level) + if is_common(profile.contexts[at].number()) { levels } else { 0 }
   })
 
   // This is a counting sort, with the common contexts first, and the heaviest first of each kind.
@@ -106,8 +107,8 @@ pub type Panel {
 }
 
 // Each lane is a list of words, and its bound holds for every one of them.
-pub fn Panel.new(
-  profiles: [Profile],
+pub fn Panel.new<C: Context>(
+  profiles: [Profile<C>],
   context_count: Size,
   lanes: [[u32]],
   detail: Detail,
@@ -128,7 +129,7 @@ pub fn Panel.new(
   slack = (F32(context_count + 16) * F32.epsilon() / 2.0).exp()
   for lane, words in lanes {
     var most = F32(0)
-    for word in words { most = max(most, heaviest(profiles[word])) }
+    for word in words { most = max(most, heaviest(profiles[word].values)) }
     step = most * round_up / F32(max_nibble)
     panel.units[lane] = step * slack * (256.0 / 65_535.0)
     for word in words { panel.raise(lane, profiles[word], 1.0 / step) }
@@ -137,14 +138,14 @@ pub fn Panel.new(
   panel
 }
 
-fn Panel.raise(edit self, lane: Size, profile: Profile, per_step: F32) {
+fn Panel.raise<C: Context>(edit self, lane: Size, profile: Profile<C>, per_step: F32) {
   require lane < lane_count
 
   (item, shift) = (lane % 32, lane / 32 * 4)
-  for weight in profile {
-    row = row_of(weight.context)
-    nibble = u16((weight.value * per_step).to_int_clamped(0, max_nibble - 1) + 1)
-    if is_common(weight.context) {
+  for at in 0..profile.size() {
+    row = row_of(profile.contexts[at].number())
+    nibble = u16((profile.values[at] * per_step).to_int_clamped(0, max_nibble - 1) + 1)
+    if is_common(profile.contexts[at].number()) {
       raise_nibble(edit @common[row][item], shift, nibble)
       continue
     }

@@ -1,28 +1,30 @@
 import random
-import ./profile { Weight }
 
-fn unit_profile(values: Map<u32, F64>) -> Profile {
+fn unit_profile(values: Map<u32, F64>) -> Profile<u32> {
   length = values.values().sum(value => value * value).sqrt()
-  values.map((context, value) => Weight { context, value: F32(value / length) })
+  Profile { contexts: values.keys(), values: values.map((_, value) => F32(value / length)) }
 }
 
-fn even_profile(first: Size, end: Size) -> Profile {
+fn even_profile(first: Size, end: Size) -> Profile<u32> {
   value = F32(1.0 / F64(end - first).sqrt())
-  List.filled_by(end - first, at => Weight { context: u32(first + at), value })
+  Profile {
+    contexts: List.filled_by(end - first, at => u32(first + at)),
+    values: List.filled(end - first, value),
+  }
 }
 
-fn similarity(a: Profile, b: Profile) -> F32 {
-  values = Map.of(a, weight => (weight.context, weight.value))
+fn similarity(a: Profile<u32>, b: Profile<u32>) -> F32 {
+  values = Map.of_pairs(List.filled_by(a.size(), at => (a.contexts[at], a.values[at])))
   var sum = F32(0)
-  for weight in b {
-    sum = weight.value.mul_add(values.get(weight.context) else 0.0, sum)
+  for at, context in b.contexts {
+    sum = b.values[at].mul_add(values.get(context) else 0.0, sum)
   }
 
   sum
 }
 
 fn scan_all(
-  profiles: [Profile],
+  profiles: [Profile<u32>],
   context_count: Size,
   lanes: [[u32]],
   lane_bar: F32,

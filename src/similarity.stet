@@ -4,8 +4,9 @@
 // the group is spread into a table, which has a row for each context and a lane for each member.
 // One pass over another word's sparse profile then gives its similarity to all of them.
 import cpu/simd512
+import ./context { Context }
 import ./plan { group_size }
-import ./profile { Profile, Weight }
+import ./profile { Profile }
 
 pub type Row = [F32; group_size]
 
@@ -14,51 +15,60 @@ const zeros: Row = [F32(0); group_size]
 // All the contexts that no member has share row 0, which keeps the table in the L2 cache.
 type Table { row_of: List<u32>, rows: List<Row> }
 
-fn Table.new(profiles: [Profile], context_count: Size, members: [u32]) -> Table {
+fn Table.new<C: Context>(profiles: [Profile<C>], context_count: Size, members: [u32]) -> Table {
   var row_of = List.filled(context_count, u32(0)), used: u32 = 1
   for member in members {
-    for weight in profiles[member] {
-      is_new = u32(Int(row_of[weight.context] == 0))
-      row_of[weight.context] |= used * is_new
+    for context in profiles[member].contexts {
+      is_new = u32(Int(row_of[context.number()] == 0))
+      row_of[context.number()] |= used * is_new
       used += is_new
     }
   }
 
   var rows = List.filled(used, zeros)
   for lane, member in members {
-    for weight in profiles[member] { rows[row_of[weight.context]][lane] = weight.value }
+    profile = profiles[member]
+    for at, context in profile.contexts {
+      rows[row_of[context.number()]][lane] = profile.values[at]
+    }
   }
 
   Table { row_of, rows }
 }
 
-inline fn Table.add(self, weight: Weight, edit sum: Row) {
-  row = @rows[@row_of[weight.context]]
-  for k in 0..group_size { sum[k] = weight.value.mul_add(row[k], sum[k]) }
+inline fn Table.add<C: Context>(self, profile: Profile<C>, at: Size, edit sum: Row) {
+  row = @rows[@row_of[profile.contexts[at].number()]]
+  value = profile.values[at]
+  for k in 0..group_size { sum[k] = value.mul_add(row[k], sum[k]) }
+}
+
+inline fn prefetch<C: Context>(profile: Profile<C>, at: Size) {
+  profile.contexts.prefetch(at)
+  profile.values.prefetch(at)
 }
 
 // Each addition waits for the one before it, so two words are done side by side.
-simd fn Table.multiply(self, profiles: [Profile], words: [u32]) -> List<Row> {
+simd fn Table.multiply<C: Context>(self, profiles: [Profile<C>], words: [u32]) -> List<Row> {
   simd512.enable()
   var sums = List.filled(words.size, zeros)
   last = words.size - 1
   for index in 0..words.size by 2 {
-    (left, right) = (profiles[words[index]][..], profiles[words[min(index + 1, last)]][..])
-    next_left = profiles[words[min(index + 2, last)]][..]
-    next_right = profiles[words[min(index + 3, last)]][..]
-    shared = min(left.size, right.size).round_down(8)
+    (left, right) = (profiles[words[index]], profiles[words[min(index + 1, last)]])
+    next_left = profiles[words[min(index + 2, last)]]
+    next_right = profiles[words[min(index + 3, last)]]
+    shared = min(left.size(), right.size()).round_down(16)
     var left_sum = zeros, right_sum = zeros
-    for start in 0..shared by 8 {
-      next_left.prefetch(start)
-      next_right.prefetch(start)
-      for at in 0..8 {
-        @add(left[start + at], edit left_sum)
-        @add(right[start + at], edit right_sum)
+    for start in 0..shared by 16 {
+      prefetch(next_left, start)
+      prefetch(next_right, start)
+      for at in 0..16 {
+        @add(left, start + at, edit left_sum)
+        @add(right, start + at, edit right_sum)
       }
     }
 
-    for weight in left[shared..] { @add(weight, edit left_sum) }
-    for weight in right[shared..] { @add(weight, edit right_sum) }
+    for at in shared..left.size() { @add(left, at, edit left_sum) }
+    for at in shared..right.size() { @add(right, at, edit right_sum) }
     sums[index] = left_sum
     sums[min(index + 1, last)] = right_sum
   }
@@ -68,8 +78,8 @@ simd fn Table.multiply(self, profiles: [Profile], words: [u32]) -> List<Row> {
 
 // `result[i][k]` is the similarity of `words[i]` and `members[k]`. It's added up in the order of
 // the former's profile, so its rounding doesn't depend on how the words were grouped.
-pub fn similarities(
-  profiles: [Profile],
+pub fn similarities<C: Context>(
+  profiles: [Profile<C>],
   context_count: Size,
   members: [u32],
   words: [u32],

@@ -1,5 +1,6 @@
 // Chooses the words that are common enough to compare.
-import ./period { Period, WordId }
+import ./lexicon { WordId }
+import ./period { Period }
 
 pub type Era = earlier | later
 
@@ -26,11 +27,15 @@ pub fn is_enough(counts: Both<Size>, min_count: MinCount) -> Bool {
   min(counts.earlier, counts.later) >= min_count
 }
 
+// The period has recorded this count for the word, and it's high enough.
+pub spec fn is_counted(word: Str, count: Size, period: Period, min_count: Int) -> Bool {
+  count >= min_count
+    and any id, form in period.forms { form == word and period.counts.get(id) == count }
+}
+
 pub spec fn is_common(word: Word, periods: Both<Period>, min_count: Int) -> Bool {
-  word.counts.earlier == periods.earlier.count(word.text)
-    and word.counts.earlier >= min_count
-    and word.counts.later == periods.later.count(word.text)
-    and word.counts.later >= min_count
+  is_counted(word.text, word.counts.earlier, periods.earlier, min_count)
+    and is_counted(word.text, word.counts.later, periods.later, min_count)
 }
 
 // The words that each period uses at least `min_count` times, commonest first. Only these are
@@ -39,10 +44,16 @@ pub spec fn is_common(word: Word, periods: Both<Period>, min_count: Int) -> Bool
 pub fn common_words(periods: Both<Period>, min_count: MinCount) -> List<Word> {
   claim every word in result { is_common(word, periods, min_count) }
 
-  var common = List<Word>()
-  for text, earlier in periods.earlier.ids {
-    later = periods.later.ids.get(text) else continue
-    counts = count_uses(periods, text)
+  var later_ids = Map<Text, WordId>(), common = List<Word>()
+  for id in 0..periods.later.common_count(min_count) {
+    later_ids[periods.later.forms[id]] = WordId(id)
+  }
+
+  for id in 0..periods.earlier.common_count(min_count) {
+    text = periods.earlier.forms[id]
+    earlier = WordId(id)
+    later = later_ids.get(text) else continue
+    counts = Both { earlier: periods.earlier.counts[earlier], later: periods.later.counts[later] }
     if is_enough(counts, min_count) {
       common.push(Word { text, ids: Both { earlier, later }, counts })
     }

@@ -20,8 +20,8 @@ test "exactly the common words are chosen" (earlier: List<Animal>, later: List<A
     }
 
     for word in chosen {
-      expect periods.earlier.ids.get(word.text) == word.ids.earlier
-      expect periods.later.ids.get(word.text) == word.ids.later
+      expect periods.earlier.forms[word.ids.earlier] == word.text
+      expect periods.later.forms[word.ids.later] == word.text
     }
   }
 }
