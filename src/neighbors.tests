@@ -8,7 +8,7 @@ fn to_profile(vector: [F64]) -> Profile<u32> {
 }
 
 fn nearest(profiles: [Profile<u32>], contexts: Size, limit: NeighborCount) -> List<List<Neighbor>> {
-  var finder = Finder(Plan.blind(profiles.size), limit)
+  var finder = Finder(Plan.from_collocates(profiles.map(profile => profile.collocates)), limit)
   finder.nearest(profiles, contexts)
 }
 

@@ -83,13 +83,15 @@ pub fn Plan.new(neighbors: [List<u32>]) -> Plan {
   Plan { groups }
 }
 
-// With nothing to go by, the commonest words are the likeliest neighbors.
-pub fn Plan.blind(word_count: Size) -> Plan {
-  words = List.filled_by(word_count, word => u32(word))
-  Plan {
-    groups: words.chunks(group_size).map(members => Group {
-      members,
-      likely: if members[0] < 8 * group_size { words[members[0] + 1..] } else { [] },
-    }),
-  }
+// This many of the commonest words turn up everywhere, so they're most like each other.
+const function_words = 8 * group_size
+
+// Before any neighbors are known, the words that stand out near a word are the best guess at them,
+// since they share its topic.
+pub fn Plan.from_collocates(collocates: [List<u32>]) -> Plan {
+  commonest = List.filled_by(min(function_words, collocates.size), word => u32(word))
+  Plan(List.filled_by(collocates.size, word => {
+    guesses = if word < function_words { commonest[..] } else { collocates[word][..] }
+    guesses.filter(other => other != word)
+  }))
 }

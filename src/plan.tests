@@ -7,7 +7,7 @@ test "every word is in one group, whatever its neighbors were" (size: u8, seed: 
     List.filled_by(rng.below(4), _ => u32(rng.below(size))).filter(other => other != word)
   })
 
-  for plan in [Plan(neighbors), Plan.blind(size)] {
+  for plan in [Plan(neighbors), Plan.from_collocates(neighbors)] {
     expect plan.groups.flat_map(group => group.members).sorted() == words
     for group in plan.groups {
       expect group.members.size <= group_size and group.members.is_sorted()

@@ -1,6 +1,7 @@
 // Describes each word by the words that appear near it unusually often.
 import parallel
 import cpu/simd512
+import sorted/numbers
 import ./concordance { Concordance, Window }
 import ./context { Context }
 import ./lexicon { WordId }
@@ -12,8 +13,11 @@ import ./sample { Sample }
 //
 // Contexts are listed by band, and then in the order that they're met near the word. Similarities
 // are added up in that order, so any other would change their last digits, and turn some near ties.
-pub data Profile<C: Context> { contexts: List<C> = [], values: List<F32> = [] }
-  where contexts.size == values.size
+pub data Profile<C: Context> {
+  contexts: List<C> = [],
+  values: List<F32> = [],
+  collocates: List<C> = [],  // the contexts that stand out the most, if any were asked for
+} where contexts.size == values.size
 
 pub fn Profile.size(self) -> Size { @values.size }
 
@@ -94,22 +98,41 @@ fn Tally.keep_unusual(edit self, overall: Overall) -> Size {
   kept
 }
 
-simd fn log_ratios(edit observed: [F64], expected: [F64]) {
+simd fn log_ratios(observed: [F64], edit expected: [F64]) {
   require observed.size == expected.size
 
   simd512.enable()
-  for index, edit value in observed { value = (value / expected[index]).ln() }
+  for index, edit value in expected { value = (observed[index] / value).ln() }
 }
 
 simd fn divide_all(edit values: [F32], divisor: F32) {
   for edit value in values { value /= divisor }
 }
 
+// A rare context has a large weight from one chance meeting, so these have to be met three times.
+fn strongest<C: Context>(
+  seen: [C],
+  observed: [F64],
+  weights: [F64],
+  overall: Overall,
+  count: Size,
+) -> List<C> {
+  if count == 0 { return [] }
+  var keys = List.filled(seen.size, u64(0)), kept: Size = 0
+  for index, context in seen {
+    keys[kept] = (u64(F32(observed[index] * weights[index]).bits()) << 32) | u64(context.number())
+    kept += Int(observed[index] > 2.0 * overall.total)
+  }
+
+  numbers.sort_u64s(edit keys[..kept])
+  List.filled_by(min(count, kept), place => C.from_number(u32.wrap(keys[kept - 1 - place])))
+}
+
 // Weighs each context by its positive pointwise mutual information, and clears the tally.
-fn Tally.take_profile(edit self, overall: Overall) -> Profile<C> {
+fn Tally.take_profile(edit self, overall: Overall, collocate_count: Size) -> Profile<C> {
   size = @keep_unusual(overall)
-  log_ratios(edit @observed[..size], @expected[..size])
-  (seen, weights) = (@seen[..size], @observed[..size])
+  log_ratios(@observed[..size], edit @expected[..size])
+  (seen, weights) = (@seen[..size], @expected[..size])
   edit places = @band_places[..]
   places.fill(0)
   var squares = 0.0, placed = 0
@@ -127,7 +150,11 @@ fn Tally.take_profile(edit self, overall: Overall) -> Profile<C> {
   }
 
   divide_all(edit values, F32(squares.sqrt()))
-  Profile { contexts, values }
+  Profile {
+    contexts,
+    values,
+    collocates: strongest(seen, @observed, weights, overall, collocate_count),
+  }
 }
 
 // Each pass over the pages gathers up to this many contexts. Fewer would save memory and cost time.
@@ -142,6 +169,7 @@ pub fn profiles<C: Context>(
   window: Window,
   sample: Sample,
   room: Int = pass_room,
+  collocate_count: Size = 0,
 ) -> List<Profile<C>> {
   var concordance = Concordance<C>.new(period, context_count, window, sample)
   overall = Overall {
@@ -164,7 +192,7 @@ pub fn profiles<C: Context>(
       for index, edit profile in found {
         if not is_wanted[batches[batch] + index] { continue }
         concordance.each_near(batches[batch] + index, near => tally.add(near))
-        profile = tally.take_profile(overall)
+        profile = tally.take_profile(overall, collocate_count)
       }
     })
   }

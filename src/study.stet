@@ -31,17 +31,36 @@ pub data Company {
   trials: List<List<Size>>,
 }
 
+const collocate_count = 24
+
+fn whole_neighbors<C: Context>(
+  period: Period,
+  ids: [WordId],
+  method: Method,
+) -> List<List<Neighbor>> {
+  context_count = period.common_count(method.min_count)
+  found = profiles<C>(
+    period,
+    ids,
+    context_count,
+    method.window,
+    Sample.whole(),
+    collocate_count: collocate_count,
+  )
+  var places = List<u32?>.filled(context_count, none)
+  for place, id in ids { places[id] = u32(place) }
+  collocates =
+    found.map(profile => profile.collocates.filter_map(context => places[context.number()]))
+  var finder = Finder(Plan.from_collocates(collocates), method.neighbors)
+  finder.nearest(found, context_count)
+}
+
 // Each trial has its own stream of random numbers, so it doesn't matter when it's run.
 fn survey<C: Context>(period: Period, era: Era, ids: [WordId], method: Method) -> Company {
   context_count = period.common_count(method.min_count)
-  var finder = Finder(Plan.blind(ids.size), method.neighbors)
-  neighbors = finder.nearest(
-    profiles<C>(period, ids, context_count, method.window, Sample.whole()),
-    context_count,
-  )
-
-  finder =
-    Finder(Plan(neighbors.map(list => list.map(neighbor => neighbor.word))), method.neighbors)
+  neighbors = whole_neighbors<C>(period, ids, method)
+  plan = Plan(neighbors.map(list => list.map(neighbor => neighbor.word)))
+  var finder = Finder(plan, method.neighbors)
   var trials = List<List<Size>>()
   for split in 0..Int(method.splits) {
     var rng = random.stream(method.seed, 2 * split + Int(era))
