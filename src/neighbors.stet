@@ -105,18 +105,23 @@ fn screening_cost(detail: Detail, context_count: Size) -> F64 {
   if detail is :coarse { 1.0 } else { (F64(context_count) / 20_000.0).clamp(1.0, 2.0) }
 }
 
+// A trial takes whole groups, since a group's hits are measured together.
+const trial_words = 128
+
 // Estimates what each word of `lanes` would cost, by screening a few of them against a few words.
 fn Search.cost_per_word(self, sketches: [Sketch], lanes: [Lane]) -> F64 {
+  groups = Set.of(lanes.map(lane => lane.group)).keys()
+  count = (trial_words * groups.size).ceil_div(lanes.sum(lane => lane.members.size))
+  chosen = Set.of(spread(groups.size, count).map(index => groups[index]))
+  var tried = lanes.filter(lane => chosen.has(lane.group))
   words = spread(@profiles.size, @profiles.size / 32)
-  count = min(96 * lanes.size / lanes.sum(lane => lane.members.size), 48)
-  var tried = spread(lanes.size, count).map(index => lanes[index])
   @screen(sketches, words, edit tried)
-  cost = tried.sum(lane => {
-    screened = words.sum(word => if word > lane.members[0] { @profiles[word].size() } else { 0 })
-    measured = lane.hits.sum(hit => @profiles[hit.word].size())
-    screening_cost(lane.detail, @context_count) * F64(screened) + measuring_cost * F64(measured)
-  })
-
+  screened = words.sum(
+    word => @profiles[word].size() * tried.partition_point(lane => lane.members[0] < word)
+  )
+  measured = @wanted(tried, 1.0).flatten().sum(word => @profiles[word].size())
+  cost =
+    screening_cost(lanes[0].detail, @context_count) * F64(screened) + measuring_cost * F64(measured)
   cost / F64(tried.sum(lane => lane.members.size))
 }
 

@@ -13,11 +13,11 @@ pub data Group {
 // Every word is a member of one group.
 pub type Plan { pub readonly groups: List<Group> }
 
-const clustering_rounds = 4
+const clustering_rounds = 6
 
 // A label loses this many times the votes that its size would get it by chance. Otherwise that of
 // the commonest words, which are near everything, would take over.
-const size_penalty = 8.0
+const size_penalty = 16.0
 
 // Gives each word the label that most of its neighbors have, as in "Chinese whispers".
 fn cluster(neighbors: [List<u32>]) -> List<u32> {

@@ -31,10 +31,15 @@ const rare_rows = 65_536
 // Contexts are numbered commonest first.
 fn is_common(context: u32) -> Bool { context < common_rows - 1 }
 
-// With enough contexts, some share a row, which only loosens the bound.
+// A common context's row is given in units of 8 bytes, which an address can scale for free. With
+// enough contexts, some rare ones share a row, which only loosens the bound.
 fn row_of(context: u32) -> u16 {
   u16(
-    1 + if is_common(context) { context } else { (context - (common_rows - 1)) % (rare_rows - 1) }
+    if is_common(context) {
+      8 * (context + 1)
+    } else {
+      (context - (common_rows - 1)) % (rare_rows - 1) + 1
+    }
   )
 }
 
@@ -98,12 +103,17 @@ pub simd fn Sketch.new<C: Context>(profile: Profile<C>) -> Sketch {
   Sketch { blocks, common_count }
 }
 
-type RareRows = fine(List<FineRow>) | coarse(List<CoarseRow>)
+// Where the rare rows start in a panel. There's room before it for any u16 to name a common row.
+const rare_start = 32 * (common_rows + 1)
+
+fn Detail.row_size(self) -> Size {
+  if self is :fine { 32 } else { 8 }
+}
 
 pub type Panel {
-  common: List<FineRow>,
-  rare: RareRows,
-  units: [F32; lane_count] = [0.0; lane_count],  // the similarity that 1 in a lane's sum stands for
+  items: List<u16>,  // the common contexts' rows, and then the rare ones'
+  detail: Detail,
+  units: [F32; lane_count],  // the similarity that 1 in a lane's sum stands for
 }
 
 // Each lane is a list of words, and its bound holds for every one of them.
@@ -115,15 +125,9 @@ pub fn Panel.new<C: Context>(
 ) -> Panel {
   require lanes.size <= lane_count
 
-  common_contexts = min(context_count, common_rows - 1)
-  rare_size = min(context_count - common_contexts + 1, rare_rows)
-  var panel = Panel {
-    common: List.filled(common_contexts + 1, zeros),
-    rare: match detail {
-      :fine => :fine(List.filled(rare_size, zeros))
-      :coarse => :coarse(List.filled(rare_size, [u16(0); 8]))
-    },
-  }
+  rare_contexts = max(context_count - (common_rows - 1), 0)
+  size = rare_start + min(rare_contexts + 1, rare_rows) * detail.row_size()
+  var panel = Panel { items: List.filled(size, u16(0)), detail, units: [0.0; lane_count] }
 
   // An exact similarity may be rounded up once for each context.
   slack = (F32(context_count + 16) * F32.epsilon() / 2.0).exp()
@@ -138,27 +142,32 @@ pub fn Panel.new<C: Context>(
   panel
 }
 
-fn Panel.raise<C: Context>(edit self, lane: Size, profile: Profile<C>, per_step: F32) {
+// Raises a lane to at least the profile's weights. Common and rare contexts are too mixed for a
+// branch, so the changes are worked out in vectors first.
+simd fn Panel.raise<C: Context>(edit self, lane: Size, profile: Profile<C>, per_step: F32) {
   require lane < lane_count
 
   (item, shift) = (lane % 32, lane / 32 * 4)
-  for at in 0..profile.size() {
-    row = row_of(profile.contexts[at].number())
-    nibble = u16((profile.values[at] * per_step).to_int_clamped(0, max_nibble - 1) + 1)
-    if is_common(profile.contexts[at].number()) {
-      raise_nibble(edit @common[row][item], shift, nibble)
-      continue
-    }
+  row_size = u32(@detail.row_size())
+  (common_item, rare_item) = (u32(item), rare_start + u32(item) % row_size)
+  places = profile.contexts.map(context => {
+    row = u32(row_of(context.number()))
+    if is_common(context.number()) { 4 * row + common_item } else { row_size * row + rare_item }
+  })
 
-    match edit @rare {
-      :fine(rows) => raise_nibble(edit rows[row][item], shift, nibble)
-      :coarse(rows) => rows[row][item % 8] |= u16(1) << (shift + item / 8)
-    }
+  (nibble, bit) = (u16(max_nibble) << shift, u16(1) << (shift + item / 8))
+  (rare_field, rare_least) = if @detail is :fine { (nibble, u16(0)) } else { (bit, bit) }
+  var fields = List.filled(places.size, nibble), raised = List.filled(places.size, u16(0))
+  for at, context in profile.contexts {
+    level = u16((profile.values[at] * per_step).to_int_clamped(0, max_nibble - 1) + 1) << shift
+    fields[at] = if is_common(context.number()) { nibble } else { rare_field }
+    raised[at] = (level | if is_common(context.number()) { 0 } else { rare_least }) & fields[at]
   }
-}
 
-inline fn raise_nibble(edit packed: u16, shift: Size, nibble: u16) {
-  packed = max(packed, (packed & ~(u16(max_nibble) << shift)) | (nibble << shift))
+  for at, place in places {
+    edit packed = @items[place]
+    packed = max(packed, (packed & ~fields[at]) | raised[at])
+  }
 }
 
 inline fn high_half(a: u16, b: u16) -> u16 { u16((u32(a) * u32(b)) >> 16) }
@@ -176,10 +185,10 @@ inline fn add_weighted(edit sums: [FineRow; 4], even: FineRow, odd: FineRow, wei
 }
 
 // None of the wrapping operations here and below can wrap, given `block_size`.
-inline fn add_fine(edit sums: [FineRow; 4], rows: [FineRow], block: Block) {
+inline fn add_fine(edit sums: [FineRow; 4], items: [u16], scale: Size, block: Block) {
   var even = zeros, odd = zeros
   for at in 0..block_size {
-    row = rows[block.rows[at]]
+    row = items[scale * block.rows[at]..scale * block.rows[at] + 32]
     for k in 0..32 {
       even[k] = even[k] +% (row[k] & 0x0f0f)
       odd[k] = odd[k] +% (row[k] >> 4)
@@ -191,10 +200,10 @@ inline fn add_fine(edit sums: [FineRow; 4], rows: [FineRow], block: Block) {
   add_weighted(edit sums, even, odd, block.weight)
 }
 
-inline fn add_coarse(edit sums: [FineRow; 4], rows: [CoarseRow], block: Block) {
+inline fn add_coarse(edit sums: [FineRow; 4], items: [u16], block: Block) {
   var counts = zeros, even = zeros, odd = zeros
   for at in 0..block_size {
-    row = rows[block.rows[at]]
+    row = items[8 * Int(block.rows[at])..8 * Int(block.rows[at]) + 8]
     for k in 0..32 { counts[k] = counts[k] +% ((row[k % 8] >> (k / 8)) & 0x1111) }
   }
 
@@ -210,20 +219,17 @@ inline fn add_coarse(edit sums: [FineRow; 4], rows: [CoarseRow], block: Block) {
 // A sum that doesn't fit stays at the largest u16. `next` is fetched meanwhile.
 inline fn Panel.add_up(self, sketch: Sketch, next: [Block], edit totals: [u16; lane_count]) {
   var sums = [zeros; 4]
-  blocks = sketch.blocks[..]
+  (blocks, common, rare) = (sketch.blocks[..], @items[..rare_start], @items[rare_start..])
   for index in 0..sketch.common_count {
     next.prefetch(index)
-    add_fine(edit sums, @common, blocks[index])
+    add_fine(edit sums, common, 4, blocks[index])
   }
 
-  match @rare {
-    :fine(rows) => for index in sketch.common_count..blocks.size {
-      next.prefetch(index)
-      add_fine(edit sums, rows, blocks[index])
-    }
-    :coarse(rows) => for index in sketch.common_count..blocks.size {
-      next.prefetch(index)
-      add_coarse(edit sums, rows, blocks[index])
+  for index in sketch.common_count..blocks.size {
+    next.prefetch(index)
+    match @detail {
+      :fine => add_fine(edit sums, rare, 32, blocks[index])
+      :coarse => add_coarse(edit sums, rare, blocks[index])
     }
   }
 

@@ -13,14 +13,15 @@ pub type Row = [F32; group_size]
 const zeros: Row = [F32(0); group_size]
 
 // All the contexts that no member has share row 0, which keeps the table in the L2 cache.
-type Table { row_of: List<u32>, rows: List<Row> }
+type Table<C: Context> { row_of: List<C>, rows: List<Row> }
 
-fn Table.new<C: Context>(profiles: [Profile<C>], context_count: Size, members: [u32]) -> Table {
-  var row_of = List.filled(context_count, u32(0)), used: u32 = 1
+fn Table.new(profiles: [Profile<C>], context_count: Size, members: [u32]) -> Table<C> {
+  var row_of = List.filled(context_count, C.from_number(0)), used: u32 = 1
   for member in members {
     for context in profiles[member].contexts {
-      is_new = u32(Int(row_of[context.number()] == 0))
-      row_of[context.number()] |= used * is_new
+      edit row = row_of[context.number()]
+      is_new = u32(Int(row.number() == 0))
+      row = C.from_number(row.number() | (used * is_new))
       used += is_new
     }
   }
@@ -29,15 +30,15 @@ fn Table.new<C: Context>(profiles: [Profile<C>], context_count: Size, members: [
   for lane, member in members {
     profile = profiles[member]
     for at, context in profile.contexts {
-      rows[row_of[context.number()]][lane] = profile.values[at]
+      rows[row_of[context.number()].number()][lane] = profile.values[at]
     }
   }
 
   Table { row_of, rows }
 }
 
-inline fn Table.add<C: Context>(self, profile: Profile<C>, at: Size, edit sum: Row) {
-  row = @rows[@row_of[profile.contexts[at].number()]]
+inline fn Table.add(self, profile: Profile<C>, at: Size, edit sum: Row) {
+  row = @rows[@row_of[profile.contexts[at].number()].number()]
   value = profile.values[at]
   for k in 0..group_size { sum[k] = value.mul_add(row[k], sum[k]) }
 }
@@ -48,7 +49,7 @@ inline fn prefetch<C: Context>(profile: Profile<C>, at: Size) {
 }
 
 // Each addition waits for the one before it, so two words are done side by side.
-simd fn Table.multiply<C: Context>(self, profiles: [Profile<C>], words: [u32]) -> List<Row> {
+simd fn Table.multiply(self, profiles: [Profile<C>], words: [u32]) -> List<Row> {
   simd512.enable()
   var sums = List.filled(words.size, zeros)
   last = words.size - 1
