@@ -3,6 +3,7 @@
 // Jumping from one use of a word to the next would wait for memory every time. So the pages are
 // read in order, and each use's window is copied to the end of its word's list. The lists take
 // several times the memory of the text, so they're made for one range of words at a time.
+import hint
 import masks
 import parallel
 import ./context { Context }
@@ -39,7 +40,7 @@ fn add_stretches(edit stretches: List<Stretch>, page: Page, first_word: Size, sa
 // How often a word is used, and the most contexts that those uses could have near them.
 type Demand { uses: Int = 0, room: Int = 0 }
 
-// Windows are copied this many words at a time, so each list has this much spare room.
+// A short window has up to this many words on each side. Each list has spare room for one.
 const step = 4
 
 // Words are tested this many at a time.
@@ -53,8 +54,8 @@ type Shelf<C: Context> {
   demands: List<Demand>,          // by WordId, and last for all the words that aren't contexts
   // The lists of the current range of words are parts of `near`.
   near: List<C> = [],
-  starts: List<Int> = [],
-  ends: List<Int> = [],
+  starts: List<Size> = [],
+  ends: List<Size> = [],
 }
 
 // Visits each stretch, with its page's words. Those begin at `step`, and have padding around them.
@@ -110,33 +111,31 @@ fn Shelf.new(
 }
 
 // Copies the `before` words before `at`, nearest first, and then the `after` words after it.
-inline fn copy_window<C: Context>(words: [C], at: Size, before: Int, after: Int, edit near: [C]) {
-  var done = 0
-  loop {
-    from = words[at - done - step..at - done]
-    edit to = near[done..done + step]
-    for k in 0..step { to[k] = from[step - 1 - k] }
-    done += step
-    if done >= before { break }
-  }
-
-  done = 0
-  loop {
-    near[before + done..before + done + step].copy_from(words[at + 1 + done..at + 1 + done + step])
-    done += step
-    if done >= after { break }
-  }
+fn copy_window<C: Context>(words: [C], at: Size, before: Size, after: Size, edit near: [C]) {
+  hint.no_inline()
+  for k in 0..before { near[k] = words[at - 1 - k] }
+  near[before..before + after].copy_from(words[at + 1..at + 1 + after])
 }
 
-const unwanted = -1
+// The same for up to `step` words on each side. It copies that many, which takes no branch.
+inline fn copy_short_window<C: Context>(words: [C], at: Size, before: Size, edit near: [C]) {
+  require before <= step, near.size == 2 * step
+
+  around = words[at - step..at + step + 1]
+  for k in 0..step { near[k] = around[step - 1 - k] }
+  near[before..before + step].copy_from(around[step + 1..])
+}
+
+// No list starts here.
+const unwanted = 0
 
 // Makes the lists of the words from `first` on that are wanted.
 simd fn Shelf.gather(edit self, first: WordId, is_wanted: [Bool], reach: u8) {
-  var size = 0
+  var size: Size = unwanted + 1
   @starts.clear()
   for index, wanted in is_wanted {
     @starts.push(if wanted { size } else { unwanted })
-    if wanted { size += @demands[first + index].room + step }
+    if wanted { size += @demands[first + index].room + 2 * step }
   }
 
   @ends = @starts
@@ -145,7 +144,11 @@ simd fn Shelf.gather(edit self, first: WordId, is_wanted: [Bool], reach: u8) {
     @near = List.filled(size + size / 16, C.from_number(0))
   }
 
-  count = u32(is_wanted.size)
+  if reach <= step { @fill(first, reach, true) } else { @fill(first, reach, false) }
+}
+
+inline fn Shelf.fill(edit self, first: WordId, reach: u8, is_short: Bool) {
+  count = u32(@ends.size)
   edit near = @near[..]
   edit ends = @ends[..]
   each_stretch<C>(@pages, @stretches, @stretch_ends, @demands.size - 1, (words, from, to) => {
@@ -159,9 +162,14 @@ simd fn Shelf.gather(edit self, first: WordId, is_wanted: [Bool], reach: u8) {
         edit end = ends[words[at].number() - first]
         if end == unwanted { continue }
         (before, after) = (min(at - from, Int(reach)), min(to - 1 - at, Int(reach)))
-        near.prefetch(end + 32)
-        copy_window(words, at, before, after, edit near[end..])
-        end += before + after
+        start = end
+        near.prefetch(start + 32)
+        end = start + before + after
+        if is_short {
+          copy_short_window(words, at, before, edit near[start..start + 2 * step])
+        } else {
+          copy_window(words, at, before, after, edit near[start..])
+        }
       }
     }
   })

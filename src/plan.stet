@@ -44,7 +44,8 @@ fn cluster(neighbors: [List<u32>]) -> List<u32> {
   labels
 }
 
-pub fn Plan.new(neighbors: [List<u32>]) -> Plan {
+// Each word is also taken to be close to the first `leaders` words of its cluster.
+pub fn Plan.new(neighbors: [List<u32>], leaders: Size = 0) -> Plan {
   labels = cluster(neighbors)
   var order = List.filled_by(neighbors.size, word => u32(word))
   order.sort_by_int(word => labels[word])
@@ -53,7 +54,11 @@ pub fn Plan.new(neighbors: [List<u32>]) -> Plan {
   var groups = List<Group>(), group_of = List<Size>.filled(neighbors.size, 0), room = 0
   for words in order.chunks_by(word => labels[word]) {
     if words.size > room { room = 0 }
-    for word in words {
+    for index, word in words {
+      for leader in 0..min(index, leaders) by group_size {
+        groups[group_of[words[leader]]].likely.push(word)
+      }
+
       if room == 0 {
         groups.push(Group { members: [], likely: [] })
         room = group_size
@@ -90,8 +95,10 @@ const function_words = 8 * group_size
 // since they share its topic.
 pub fn Plan.from_collocates(collocates: [List<u32>]) -> Plan {
   commonest = List.filled_by(min(function_words, collocates.size), word => u32(word))
-  Plan(List.filled_by(collocates.size, word => {
+  neighbors = List.filled_by(collocates.size, word => {
     guesses = if word < function_words { commonest[..] } else { collocates[word][..] }
     guesses.filter(other => other != word)
-  }))
+  })
+
+  Plan(neighbors, leaders: 6 * group_size)
 }

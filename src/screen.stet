@@ -126,7 +126,10 @@ pub fn Panel.new<C: Context>(
   require lanes.size <= lane_count
 
   rare_contexts = max(context_count - (common_rows - 1), 0)
-  size = rare_start + min(rare_contexts + 1, rare_rows) * detail.row_size()
+
+  // With room for every coarse row, reading one needs no guard.
+  rows = if detail is :fine { min(rare_contexts + 1, rare_rows) } else { rare_rows }
+  size = rare_start + rows * detail.row_size()
   var panel = Panel { items: List.filled(size, u16(0)), detail, units: [0.0; lane_count] }
 
   // An exact similarity may be rounded up once for each context.
@@ -225,11 +228,17 @@ inline fn Panel.add_up(self, sketch: Sketch, next: [Block], edit totals: [u16; l
     add_fine(edit sums, common, 4, blocks[index])
   }
 
-  for index in sketch.common_count..blocks.size {
-    next.prefetch(index)
-    match @detail {
-      :fine => add_fine(edit sums, rare, 32, blocks[index])
-      :coarse => add_coarse(edit sums, rare, blocks[index])
+  match @detail {
+    :fine => for index in sketch.common_count..blocks.size {
+      next.prefetch(index)
+      add_fine(edit sums, rare, 32, blocks[index])
+    }
+    :coarse => {
+      rows = rare[..8 * rare_rows]
+      for index in sketch.common_count..blocks.size {
+        next.prefetch(index)
+        add_coarse(edit sums, rows, blocks[index])
+      }
     }
   }
 
