@@ -3,6 +3,7 @@
 // The pairs that a plan expects to be close are measured first, which sets a high bar for each
 // word. Then the screen bounds the similarity of every pair, at a small part of the cost, and the
 // few that could reach a bar are measured too. So the answer is that of measuring them all.
+import bitset { BitSet }
 import parallel
 import sorted/numbers
 import ./context { Context }
@@ -57,20 +58,55 @@ fn Search.drop_settled(self, edit lane: Lane) {
   lane.hits.shrink_to_fit()
 }
 
-// Finds each lane's hits among `words`, which are in order.
-fn Search.screen(self, sketches: [Sketch], words: [u32], edit all_lanes: [Lane]) {
-  all_lanes.parallel_chunks(lane_count, (_, edit lanes) => {
-    detail: Detail = if lanes.any(lane => lane.detail is :fine) { :fine } else { :coarse }
-    panel = Panel(@profiles, @context_count, lanes.map(lane => lane.members[..]), detail)
-    later = words[words.partition_point(word => word <= lanes[0].members[0])..]
-    found = panel.scan(lanes.map(lane => @bar_of(lane)), later, sketches, @shortlists.bars)
-    for index, hits in take found {
-      edit lane = lanes[index]
-      lane.hits = hits
-      lane.hits.remove_range(0, lane.hits.partition_point(hit => hit.word <= lane.members[0]))
-      @drop_settled(edit lane)
+// Finds the hits of one panel's lanes among `words`, which are in order.
+fn Search.screen_panel(self, sketches: [Sketch], words: [u32], edit lanes: [Lane]) {
+  detail: Detail = if lanes.any(lane => lane.detail is :fine) { :fine } else { :coarse }
+  panel = Panel(@profiles, @context_count, lanes.map(lane => lane.members[..]), detail)
+  later = words[words.partition_point(word => lanes.all(lane => word <= lane.members[0]))..]
+  found = panel.scan(lanes.map(lane => @bar_of(lane)), later, sketches, @shortlists.bars)
+  for index, hits in take found {
+    edit lane = lanes[index]
+    lane.hits = hits
+    lane.hits.remove_range(0, lane.hits.partition_point(hit => hit.word <= lane.members[0]))
+    @drop_settled(edit lane)
+  }
+}
+
+fn Search.screen(self, sketches: [Sketch], words: [u32], edit lanes: [Lane]) {
+  lanes.parallel_chunks(lane_count, (_, edit panel) => @screen_panel(sketches, words, edit panel))
+}
+
+// A shared lane with this many hits is worth a closer look before they're measured.
+const many_hits = 128
+
+// Gives each word of such a lane its own, which replaces the shared one's hits with fewer. Words of
+// one cluster have mostly the same hits, so they're screened together.
+fn Search.unpack(self, sketches: [Sketch], edit lanes: [Lane]) -> List<Lane> {
+  var words = List<(Size, u32)>()
+  for index, lane in lanes {
+    if lane.members.size == 1 or lane.hits.size < many_hits { continue }
+    for member in lane.members { words.push((index, member)) }
+  }
+
+  words.sort_by_int(((index, _)) => @plan.groups[lanes[index].group].cluster)
+  panels = parallel.map(words.chunks(lane_count).list(), part => {
+    var suspects = BitSet(), singles = List<Lane>()
+    for same_lane in part.chunks_by(((index, _)) => index) {
+      lane = lanes[same_lane[0].0]
+      for hit in lane.hits { suspects.add(hit.word) }
+      for (_, member) in same_lane {
+        singles.push(Lane { group: lane.group, members: [member], detail: :fine })
+      }
     }
+
+    @screen_panel(sketches, suspects.list().map(word => u32(word)), edit singles)
+    singles
   })
+
+  for (index, _) in words { lanes[index].hits = [] }
+  var unpacked = List<Lane>()
+  for panel in take panels { unpacked.append(panel) }
+  unpacked
 }
 
 // For each group, the words of the hits that still reach a bar with their bounds cut to `share`.
@@ -163,7 +199,12 @@ const first_batch = 4 * lane_count
 const largest_batch = 64 * lane_count
 
 // Finds neighbors in samples that are much alike. The first one decides the lanes for them all.
-pub type Finder { plan: Plan, limit: NeighborCount, lanes: List<Lane> = [] }
+pub type Finder {
+  plan: Plan,
+  limit: NeighborCount,
+  lanes: List<Lane> = [],
+  had_few_hits: Bool = false,  // If the last sample had, the next is screened in one batch.
+}
 
 pub fn Finder.new(take plan: Plan, limit: NeighborCount) -> Finder { Finder { plan, limit } }
 
@@ -188,17 +229,21 @@ pub fn Finder.nearest<C: Context>(
   if @lanes.is_empty() { @lanes = search.choose_lanes(sketches) }
 
   words = List.filled_by(profiles.size, word => u32(word))
-  var lanes = copy @lanes
-  var done: Size = 0, batch = first_batch
-  while done < lanes.size {
-    end = min(done + batch, lanes.size)
-    search.screen(sketches, words, edit lanes[done..end])
-    is_quiet = count_hits(lanes[done..end]) < 8 * profiles.size
-    batch = min(batch * if is_quiet { 8 } else { 2 }, largest_batch)
-    done = end
+  var lanes = List<Lane>(), done: Size = 0, hits = 0
+  var batch = if @had_few_hits { @lanes.size } else { first_batch }
+  while done < @lanes.size {
+    var screened = copy @lanes[done..].first_items(batch)
+    done += screened.size
+    search.screen(sketches, words, edit screened)
+    screened.append(search.unpack(sketches, edit screened))
+    new_hits = count_hits(screened)
+    hits += new_hits
+    batch = min(batch * if new_hits < 8 * profiles.size { 8 } else { 2 }, largest_batch)
+    lanes.append(screened)
     search.settle(edit lanes, steps_between_batches)
   }
 
+  @had_few_hits = hits <= 64 * profiles.size
   search.settle(edit lanes, last_steps)
   search.shortlists.lists()
 }

@@ -76,3 +76,53 @@ test "a tie goes to the earlier word" {
   expect [0, 1, 69].map(word => found[word].map(neighbor => neighbor.word))
     == [[1, 2], [0, 2], [0, 1]]
 }
+
+// Each word has a few contexts of its topic, and a few others.
+fn topical_profiles(words: Size, topics: Size, seed: Int) -> List<Profile<u32>> {
+  var rng = random.new(seed)
+  List.filled_by(words, word => {
+    var vector = List.filled(12 * topics, 0.0)
+    for _ in 0..6 {
+      vector[12 * (word % topics) + rng.below(12)] = F64(2 + rng.below(3))
+    }
+
+    for _ in 0..2 { vector[rng.below(vector.size)] = rng.float() }
+    to_profile(vector)
+  })
+}
+
+// The slow and obvious search, which rounds just as the real one does.
+fn plain_nearest(profiles: [Profile<u32>], contexts: Size, limit: Size) -> List<List<Neighbor>> {
+  var lists = List.filled(profiles.size, List<Neighbor>())
+  for a, earlier in profiles {
+    var dense = List.filled(contexts, F32(0))
+    for at, context in earlier.contexts { dense[context] = earlier.values[at] }
+    for b in a + 1..profiles.size {
+      var similarity = F32(0)
+      for at, context in profiles[b].contexts {
+        similarity = profiles[b].values[at].mul_add(dense[context], similarity)
+      }
+
+      if similarity == 0.0 { continue }
+      lists[a].push(Neighbor { word: u32(b), similarity })
+      lists[b].push(Neighbor { word: u32(a), similarity })
+    }
+  }
+
+  lists.map(list => list.sorted_by(neighbor => -neighbor.similarity).first_items(limit).list())
+}
+
+test "with trials, batches and unpacking, the answer is still that of measuring every pair" {
+  set_time_limit(120s)
+  (words, topics) = (unpacked_words + 200, each(2, 20))
+  samples = [1, 2].map(seed => topical_profiles(words, topics, seed))
+  expected = samples.map(profiles => plain_nearest(profiles, 12 * topics, 5))
+  planned = Finder(Plan(expected[1].map(list => list.map(neighbor => neighbor.word))), 5)
+  packed = Finder { ..planned, lanes: packings[packings.size - 1].lanes(planned.plan, 0, words) }
+  var finders = [planned, packed, Finder(Plan(List.filled(words, List<u32>())), 5)]
+  for edit finder in finders {
+    for index, profiles in samples {
+      expect finder.nearest(profiles, 12 * topics) == expected[index]
+    }
+  }
+}

@@ -6,6 +6,7 @@ import sorted/numbers
 pub const group_size = 16
 
 pub data Group {
+  cluster: u32,
   members: List<u32>,  // words that probably have the same neighbors, in order
   likely: List<u32>,   // later words than the first member that may well be close to one, in order
 }
@@ -13,17 +14,16 @@ pub data Group {
 // Every word is a member of one group.
 pub type Plan { pub readonly groups: List<Group> }
 
-const clustering_rounds = 6
-
 // A label loses this many times the votes that its size would get it by chance. Otherwise that of
-// the commonest words, which are near everything, would take over.
-const size_penalty = 16.0
+// the commonest words, which are near everything, would take over. It falls from round to round,
+// so that a large topic can come together once each has a label.
+const size_penalties: [F64] = [16.0, 16.0, 16.0, 4.0, 2.0, 2.0]
 
 // Gives each word the label that most of its neighbors have, as in "Chinese whispers".
 fn cluster(neighbors: [List<u32>]) -> List<u32> {
   var labels = List.filled_by(neighbors.size, word => u32(word))
   var sizes = List.filled(neighbors.size, 1), votes = List.filled(neighbors.size, 0)
-  for _ in 0..clustering_rounds {
+  for size_penalty in size_penalties {
     for word, list in neighbors {
       sizes[labels[word]] -= 1
       penalty = size_penalty * F64(list.size) / F64(neighbors.size)
@@ -60,7 +60,7 @@ pub fn Plan.new(neighbors: [List<u32>], leaders: Size = 0) -> Plan {
       }
 
       if room == 0 {
-        groups.push(Group { members: [], likely: [] })
+        groups.push(Group { cluster: labels[word], members: [], likely: [] })
         room = group_size
       }
 

@@ -15,11 +15,9 @@ pub const lane_count = 128
 // contexts coarse rows, since it's several times slower once it outgrows the L2 cache.
 pub type Detail = fine | coarse
 
-// Lane `32 * n + k` is the nth nibble of item k.
+// In a fine row, lane `32 * n + k` is the nth nibble of item k. A coarse row has 8 items, and there
+// it's bit `k / 8` of the nth nibble of item `k % 8`.
 type FineRow = [u16; 32]
-
-// Lane `32 * n + k` is bit `k / 8` of the nth nibble of item `k % 8`.
-type CoarseRow = [u16; 8]
 
 const zeros: FineRow = [u16(0); 32]
 const max_nibble = 15

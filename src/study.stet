@@ -31,7 +31,7 @@ pub data Company {
   trials: List<List<Size>>,
 }
 
-const collocate_count = 12
+const collocate_count = 24
 
 fn whole_neighbors<C: Context>(
   period: Period,
