@@ -2,7 +2,7 @@
 //
 // Jumping from one use of a word to the next would wait for memory every time. So the pages are
 // read in order, and each use's window is copied to the end of its word's list. The lists take
-// several times the memory of the text, so they're made for one range of words at a time.
+// several times the memory of the text, so they're made in several passes.
 import hint
 import masks
 import parallel
@@ -52,7 +52,7 @@ type Shelf<C: Context> {
   stretches: List<Stretch> = [],
   stretch_ends: List<Size> = [],  // for each page
   demands: List<Demand>,          // by WordId, and last for all the words that aren't contexts
-  // The lists of the current range of words are parts of `near`.
+  // The lists of the current pass are parts of `near`.
   near: List<C> = [],
   starts: List<Size> = [],
   ends: List<Size> = [],
@@ -126,16 +126,22 @@ inline fn copy_short_window<C: Context>(words: [C], at: Size, before: Size, edit
   near[before..before + step].copy_from(around[step + 1..])
 }
 
+// The words whose numbers leave `remainder` when they're divided by 2 to the power of `shift`. So
+// each pass has its share of the long lists, and of the many short ones.
+pub data Pass { remainder: u32, shift: u8 where it < 32 }
+
+pub inline fn Pass.has(self, word: WordId) -> Bool { word & ((u32(1) << @shift) - 1) == @remainder }
+inline fn Pass.place(self, word: WordId) -> u32 { word >> @shift }
+
 // No list starts here.
 const unwanted = 0
 
-// Makes the lists of the words from `first` on that are wanted.
-simd fn Shelf.gather(edit self, first: WordId, is_wanted: [Bool], reach: u8) {
+simd fn Shelf.gather(edit self, pass: Pass, words: [WordId], reach: u8) {
   var size: Size = unwanted + 1
-  @starts.clear()
-  for index, wanted in is_wanted {
-    @starts.push(if wanted { size } else { unwanted })
-    if wanted { size += @demands[first + index].room + 2 * step }
+  @starts = List<Size>.filled(pass.place(WordId(@demands.size)) + 1, unwanted)
+  for word in words {
+    @starts[pass.place(word)] = size
+    size += @demands[word].room + 2 * step
   }
 
   @ends = @starts
@@ -144,22 +150,22 @@ simd fn Shelf.gather(edit self, first: WordId, is_wanted: [Bool], reach: u8) {
     @near = List.filled(size + size / 16, C.from_number(0))
   }
 
-  if reach <= step { @fill(first, reach, true) } else { @fill(first, reach, false) }
+  if reach <= step { @fill(pass, reach, true) } else { @fill(pass, reach, false) }
 }
 
-inline fn Shelf.fill(edit self, first: WordId, reach: u8, is_short: Bool) {
-  count = u32(@ends.size)
+inline fn Shelf.fill(edit self, pass: Pass, reach: u8, is_short: Bool) {
+  limit = u32(@demands.size - 1)
   edit near = @near[..]
   edit ends = @ends[..]
   each_stretch<C>(@pages, @stretches, @stretch_ends, @demands.size - 1, (words, from, to) => {
     for base in from..to by block {
       tested = words[base..base + block]
-      in_range = masks.bitmask_x32(k => tested[k].number() -% first < count)
-      var rest = u64(in_range) & ((u64(1) << min(to - base, block)) - 1)
+      in_pass = masks.bitmask_x32(k => pass.has(tested[k].number()) & (tested[k].number() != limit))
+      var rest = u64(in_pass) & ((u64(1) << min(to - base, block)) - 1)
       while rest != 0 {
         at = base + masks.first_set_bit(rest)
         rest = masks.clear_first_set_bit(rest)
-        edit end = ends[words[at].number() - first]
+        edit end = ends[pass.place(words[at].number())]
         if end == unwanted { continue }
         (before, after) = (min(at - from, Int(reach)), min(to - 1 - at, Int(reach)))
         start = end
@@ -182,7 +188,7 @@ pub type Concordance<C: Context> {
   rooms: List<Int>,
   shelves: List<Shelf<C>>,
   reach: u8,
-  first: WordId = 0,  // where the current range of words starts
+  pass: Pass = Pass { remainder: 0, shift: 0 },
 }
 
 pub fn Concordance.new(
@@ -203,34 +209,45 @@ pub fn Concordance.new(
   Concordance { uses, rooms, shelves, reach }
 }
 
-// Divides the words from `first` on into ranges whose wanted words have up to `room` contexts near
-// them in all, or else only one word. Returns where each starts, and where the last one ends.
-pub fn Concordance.divide(self, first: Size, is_wanted: [Bool], room: Int) -> List<Int> {
-  var bounds: List<Int> = [first], filled = 0
-  for index, wanted in is_wanted {
-    if not wanted { continue }
-    if filled > 0 and filled + @rooms[first + index] > room {
-      bounds.push(first + index)
+// Enough passes that each has at most `room` contexts near these words, on average.
+pub fn Concordance.passes(self, words: [WordId], room: Int) -> List<Pass> {
+  total = words.sum(word => @rooms[word])
+  var shift: u8 = 0
+  while total >> shift > room and 1 << shift < @rooms.size { shift += 1 }
+  List.filled_by(1 << shift, remainder => Pass { remainder: u32(remainder), shift })
+}
+
+// Divides words into about `count` batches that have as many contexts near them.
+pub fn Concordance.batches(self, words: [WordId], count: Size) -> List<List<WordId>> {
+  share = max(words.sum(word => @rooms[word]) / count, @rooms.size)
+  var batches = List<List<WordId>>(), filled = share
+  for word in words {
+    if filled >= share {
+      batches.push([])
       filled = 0
     }
 
-    filled += @rooms[first + index]
+    batches[batches.size - 1].push(word)
+    filled += @rooms[word]
   }
 
-  bounds + [first + is_wanted.size]
+  batches
 }
 
-// Makes the words from `first` on the current range.
-pub fn Concordance.gather(edit self, first: WordId, is_wanted: [Bool]) {
-  @first = first
+// Makes the lists of `words`, which have to be in the pass, in place of the previous pass's.
+pub fn Concordance.gather(edit self, pass: Pass, words: [WordId]) {
+  @pass = pass
   reach = @reach
-  @shelves.parallel_each((_, edit shelf) => shelf.gather(first, is_wanted, reach))
+  @shelves.parallel_each((_, edit shelf) => shelf.gather(pass, words, reach))
 }
 
-// Visits what's near a wanted word of the current range, in the text's order and a piece at a time.
-// A word that isn't a context appears as the number of contexts.
-pub inline fn Concordance.each_near(self, word: Size, visit: fn([C])) {
+// Visits a word's list, in the text's order and a piece at a time. A word that isn't a context
+// appears as the number of contexts.
+pub inline fn Concordance.each_near(self, word: WordId, visit: fn([C])) {
+  place = @pass.place(word)
   for shelf in @shelves {
-    visit(shelf.near[shelf.starts[word - @first]..shelf.ends[word - @first]])
+    // The next word's list comes after this one.
+    for line in 1..=3 { shelf.near.prefetch(shelf.ends[place] + 32 * line) }
+    visit(shelf.near[shelf.starts[place]..shelf.ends[place]])
   }
 }

@@ -1,4 +1,5 @@
 // Describes each word by the words that appear near it unusually often.
+import hint
 import parallel
 import cpu/simd512
 import sorted/numbers
@@ -64,6 +65,7 @@ fn Tally.new(context_count: Size) -> Tally<C> {
 // Whether a context is new is too hard to predict for a branch, so it's always written to the spare
 // place in `seen`, and only kept if it's new.
 fn Tally.add(edit self, near: [C]) {
+  hint.no_inline()
   edit counts = @counts[..]
   edit seen = @seen[..]
   var seen_count = @seen_count
@@ -81,6 +83,7 @@ fn Tally.add(edit self, near: [C]) {
 // Clears the tally, and keeps the contexts that were seen more often than chance would have it.
 // Returns how many there are. They're at the start of `seen`, `observed` and `expected`.
 fn Tally.keep_unusual(edit self, overall: Overall) -> Size {
+  hint.no_inline()
   not_contexts = replace(edit @counts[overall.counts.size], 1) - 1
   total = F64(replace(edit @added, 0) - not_contexts)
   size = replace(edit @seen_count, 0)
@@ -157,8 +160,9 @@ fn Tally.take_profile(edit self, overall: Overall, collocate_count: Size) -> Pro
   }
 }
 
-// Each pass over the pages gathers up to this many contexts. Fewer would save memory and cost time.
-const pass_room = 40_000_000
+// Each pass over the pages gathers up to about this many contexts. Fewer would save memory and cost
+// time.
+const pass_room = 48_000_000
 
 // The profile of each of `words`, as if the period had only the sample's words. They have to be
 // different, and among the period's first `context_count` words, which are its contexts.
@@ -178,23 +182,23 @@ pub fn profiles<C: Context>(
     bands: bands_of(period, context_count),
   }
 
-  var is_wanted = List.filled(context_count, false)
-  for word in words { is_wanted[word] = true }
-
-  var by_id = List.filled(context_count, Profile<C> {})
-  passes = concordance.divide(0, is_wanted, room)
-  for pass in 1..passes.size {
-    (first, end) = (passes[pass - 1], passes[pass])
-    concordance.gather(WordId(first), is_wanted[first..end])
-    batches = concordance.divide(first, is_wanted[first..end], room / 80)
-    parallel.parts(edit by_id, batches, (batch, edit found) => {
+  var sorted = copy words, by_id = List.filled(context_count, Profile<C> {})
+  numbers.sort_u32s(edit sorted)
+  for pass in concordance.passes(sorted, room) {
+    members = sorted.filter(word => pass.has(word))
+    concordance.gather(pass, members)
+    batches = concordance.batches(members, 64)
+    found = parallel.map(batches, batch => {
       var tally = Tally<C>.new(context_count)
-      for index, edit profile in found {
-        if not is_wanted[batches[batch] + index] { continue }
-        concordance.each_near(batches[batch] + index, near => tally.add(near))
-        profile = tally.take_profile(overall, collocate_count)
-      }
+      batch.map(word => {
+        concordance.each_near(word, near => tally.add(near))
+        tally.take_profile(overall, collocate_count)
+      })
     })
+
+    for index, batch in take found {
+      for at, profile in take batch { by_id[batches[index][at]] = profile }
+    }
   }
 
   words.map(word => replace(edit by_id[word], Profile<C> {}))
