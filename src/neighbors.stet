@@ -22,16 +22,30 @@ type Search<C: Context> {
   measured: List<List<u32>>,  // for each group, the words that it's been compared with, in order
 }
 
+// Similarities wait in memory until they're accepted, so they're measured in waves of this many
+// rows.
+const wave_rows = 400_000
+
 // Compares each group exactly with the words that are `wanted` for it, which have to be new to it
 // and in order.
 fn Search.measure(edit self, wanted: [List<u32>]) {
-  offers = parallel.filled_by(wanted.size, group => {
-    members = @plan.groups[group].members[..]
-    rows = similarities(@profiles, @context_count, members, wanted[group])
-    @shortlists.offer(members, wanted[group], rows)
-  })
+  var end: Size = 0
+  while end < wanted.size {
+    first = end
+    var room = wave_rows
+    while end < wanted.size and room > 0 {
+      room -= wanted[end].size
+      end += 1
+    }
 
-  @shortlists.accept(offers)
+    offers = parallel.filled_by(end - first, index => {
+      (members, words) = (@plan.groups[first + index].members[..], wanted[first + index][..])
+      @shortlists.offer(members, words, similarities(@profiles, @context_count, members, words))
+    })
+
+    @shortlists.accept(offers)
+  }
+
   @measured.parallel_each((group, edit words) => {
     if not wanted[group].is_empty() {
       words.extend(wanted[group])
@@ -76,37 +90,46 @@ fn Search.screen(self, sketches: [Sketch], words: [u32], edit lanes: [Lane]) {
   lanes.parallel_chunks(lane_count, (_, edit panel) => @screen_panel(sketches, words, edit panel))
 }
 
-// A shared lane with this many hits is worth a closer look before they're measured.
-const many_hits = 128
+// A shared lane with many hits is worth a closer look before they're measured. But if nearly every
+// later word is a hit, it has a word that ties with them all, or has hardly any bar.
+fn Search.is_crowded(self, lane: Lane) -> Bool {
+  lane.members.size > 1 and 128 <= lane.hits.size < (@profiles.size - lane.members[0]) * 9 / 10
+}
 
-// Gives each word of such a lane its own, which replaces the shared one's hits with fewer. Words of
-// one cluster have mostly the same hits, so they're screened together.
-fn Search.unpack(self, sketches: [Sketch], edit lanes: [Lane]) -> List<Lane> {
-  var words = List<(Size, u32)>()
-  for index, lane in lanes {
-    if lane.members.size == 1 or lane.hits.size < many_hits { continue }
-    for member in lane.members { words.push((index, member)) }
+// Gives each word its own lane, unless the hits turn out to be real, and would only multiply.
+fn Search.unpack_panel(self, sketches: [Sketch], edit lanes: List<Lane>) {
+  var suspects = BitSet(), singles = List<Lane>()
+  for lane in lanes {
+    for hit in lane.hits { suspects.add(hit.word) }
+    for member in lane.members {
+      singles.push(Lane { group: lane.group, members: [member], detail: :fine })
+    }
   }
 
-  words.sort_by_int(((index, _)) => @plan.groups[lanes[index].group].cluster)
-  panels = parallel.map(words.chunks(lane_count).list(), part => {
-    var suspects = BitSet(), singles = List<Lane>()
-    for same_lane in part.chunks_by(((index, _)) => index) {
-      lane = lanes[same_lane[0].0]
-      for hit in lane.hits { suspects.add(hit.word) }
-      for (_, member) in same_lane {
-        singles.push(Lane { group: lane.group, members: [member], detail: :fine })
-      }
+  @screen_panel(sketches, suspects.list().map(word => u32(word)), edit singles)
+  if count_hits(singles) < 4 * count_hits(lanes) { lanes = singles }
+}
+
+// Words of one cluster have mostly the same hits, so they're unpacked together.
+fn Search.unpack(self, sketches: [Sketch], edit lanes: List<Lane>) {
+  var crowded = List.filled_by(lanes.size, index => index)
+  crowded.retain(index => @is_crowded(lanes[index]))
+  crowded.sort_by_int(index => @plan.groups[lanes[index].group].cluster)
+  var panels = List<List<Lane>>(), room = 0
+  for index in crowded {
+    edit lane = lanes[index]
+    if lane.members.size > room {
+      panels.push([])
+      room = lane_count
     }
 
-    @screen_panel(sketches, suspects.list().map(word => u32(word)), edit singles)
-    singles
-  })
+    room -= lane.members.size
+    hits = lane.hits.take()
+    panels[panels.size - 1].push(Lane { ..lane, hits })
+  }
 
-  for (index, _) in words { lanes[index].hits = [] }
-  var unpacked = List<Lane>()
-  for panel in take panels { unpacked.append(panel) }
-  unpacked
+  panels.parallel_each((_, edit panel) => @unpack_panel(sketches, edit panel))
+  for panel in take panels { lanes.append(panel) }
 }
 
 // For each group, the words of the hits that still reach a bar with their bounds cut to `share`.
@@ -135,7 +158,7 @@ fn Search.wanted(self, lanes: [Lane], share: F32) -> List<List<u32>> {
 fn count_hits(lanes: [Lane]) -> Int { lanes.sum(lane => lane.hits.size) }
 
 // These are in the time that it takes to screen one weight against one lane.
-const measuring_cost = 300.0
+const measuring_cost = 250.0
 
 fn screening_cost(detail: Detail, context_count: Size) -> F64 {
   if detail is :coarse { 1.0 } else { (F64(context_count) / 20_000.0).clamp(1.0, 2.0) }
@@ -235,15 +258,15 @@ pub fn Finder.nearest<C: Context>(
     var screened = copy @lanes[done..].first_items(batch)
     done += screened.size
     search.screen(sketches, words, edit screened)
-    screened.append(search.unpack(sketches, edit screened))
     new_hits = count_hits(screened)
+    search.unpack(sketches, edit screened)
     hits += new_hits
     batch = min(batch * if new_hits < 8 * profiles.size { 8 } else { 2 }, largest_batch)
     lanes.append(screened)
     search.settle(edit lanes, steps_between_batches)
   }
 
-  @had_few_hits = hits <= 64 * profiles.size
+  @had_few_hits = hits <= 128 * profiles.size
   search.settle(edit lanes, last_steps)
   search.shortlists.lists()
 }

@@ -1,5 +1,6 @@
 // A few dozen sentences, kept as numbered words and what little else it takes to restore their
 // text.
+import masks
 import ./lexicon { Spelled, WordId }
 import ./words { Span }
 
@@ -137,9 +138,17 @@ fn Page.restore(self, filler: [u8], skipped: Size, forms: [Text]) -> Text {
 }
 
 // Where a sentence starts in the filler.
-fn Page.start_of(self, sentence: Size) -> Size {
+simd fn Page.start_of(self, sentence: Size) -> Size {
   var at: Size = 0
-  for _ in 0..2 * sentence + 1 { at += @filler[at..].find_or_end(edge_mark) + 1 }
+  var marks = 2 * sentence + 1
+  while at + 64 <= @filler.size {
+    block = @filler[at..at + 64]
+    count = masks.bitmask_x64(k => block[k] == edge_mark).count_ones()
+    if count >= marks { break }
+    (at, marks) = (at + 64, marks - count)
+  }
+
+  for _ in 0..marks { at += @filler[at..].find_or_end(edge_mark) + 1 }
   at
 }
 

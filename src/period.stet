@@ -40,7 +40,11 @@ fn Volume.add_page(edit self, text: Str, edit draft: Draft, edit place: Place) {
   place.offset = start
   words = @lexicon.number_all(text, draft.spans)
   @counts.grow_to(@lexicon.forms.size, 0)
-  for spelled in words { @counts[spelled.word] += 1 }
+  for index, spelled in words {
+    @counts.prefetch(words[min(index + 32, words.size - 1)].word)
+    @counts[spelled.word] += 1
+  }
+
   @pages.push(Page(text, draft.sentences, draft.sizes, draft.spans, words))
   @places.push(place)
   draft.sentences.clear()

@@ -1,6 +1,8 @@
 // The closest neighbors that have been measured so far for each word.
 import masks
+import parallel
 import sorted/numbers
+import ./plan { group_size }
 import ./similarity { Row }
 
 // `word` is an index into the list of profiles.
@@ -22,6 +24,7 @@ const lowest_bar = F32.smallest_normal()
 pub type Shortlists {
   keys: List<List<u64>>,
   pub readonly bars: List<F32>,  // A similarity below a word's bar can't get onto its list.
+  last_words: List<u32>,  // One that equals the bar can only get on with an earlier word than this.
   limit: NeighborCount,
 }
 
@@ -29,6 +32,7 @@ pub fn Shortlists.new(word_count: Size, limit: NeighborCount) -> Shortlists {
   Shortlists {
     keys: List.filled(word_count, List<u64>()),
     bars: List.filled(word_count, lowest_bar),
+    last_words: List.filled(word_count, u32.max_value()),
     limit,
   }
 }
@@ -57,9 +61,10 @@ pub fn Shortlists.offer(
   var keys = List.filled(words.size, u64(0)), for_members = List<List<u64>>()
   for lane, member in members {
     var count: Size = 0
+    last = to_key(@last_words[member], @bars[member])
     for index in words.partition_point(word => word <= member)..words.size {
       keys[count] = to_key(words[index], rows[index][lane])
-      count += Int(rows[index][lane] >= @bars[member])
+      count += Int(keys[count] < last)
     }
 
     for_members.push(closest(edit keys[..count], @limit))
@@ -69,20 +74,26 @@ pub fn Shortlists.offer(
 }
 
 // Adds what's offered to the words from `first` on, each of which has a list in `found`.
-simd fn Offer.add_to(self, first: Size, bars: [F32], edit found: [List<u64>]) {
+simd fn Offer.add_to(self, first: Size, bars: [F32], last_words: [u32], edit found: [List<u64>]) {
   end = first + found.size
+  var members = [u32.max_value(); group_size]
   for lane, member in @members {
+    members[lane] = member
     if first <= member < end { found[member - first].extend(@for_members[lane]) }
   }
 
   for index in @words.partition_point(word => word < first)..@words.size {
     (word, row) = (@words[index], @rows[index])
     if word >= end { break }
-    var passed = u64(masks.bitmask_x16(k => row[k] >= bars[word]))
+    (bar, last) = (bars[word], last_words[word])
+    var passed = u64(masks.bitmask_x16(k => {
+      (members[k] < word) & ((row[k] > bar) | ((row[k] == bar) & (members[k] < last)))
+    }))
+
     while passed != 0 {
       lane = masks.first_set_bit(passed)
       passed = masks.clear_first_set_bit(passed)
-      if @members[lane] < word { found[word - first].push(to_key(@members[lane], row[lane])) }
+      found[word - first].push(to_key(members[lane], row[lane]))
     }
   }
 }
@@ -91,10 +102,10 @@ simd fn Offer.add_to(self, first: Size, bars: [F32], edit found: [List<u64>]) {
 const part_count = 32
 
 pub fn Shortlists.accept(edit self, offers: [Offer]) {
-  (bars, limit) = (@bars[..], @limit)
+  (bars, last_words, limit) = (@bars[..], @last_words[..], @limit)
   @keys.parallel_chunks(@keys.size / part_count + 1, (first, edit lists) => {
     var found = List.filled(lists.size, List<u64>())
-    for offer in offers { offer.add_to(first, bars, edit found) }
+    for offer in offers { offer.add_to(first, bars, last_words, edit found) }
     for index, edit keys in found {
       if keys.is_empty() { continue }
       keys.extend(lists[index])
@@ -103,11 +114,13 @@ pub fn Shortlists.accept(edit self, offers: [Offer]) {
   })
 
   for word, list in @keys {
-    if list.size == limit { @bars[word] = from_key(list[limit - 1]).similarity }
+    if list.size < limit { continue }
+    last = from_key(list[limit - 1])
+    (@bars[word], @last_words[word]) = (last.similarity, last.word)
   }
 }
 
 // Each word's list, closest first.
 pub fn Shortlists.lists(self) -> List<List<Neighbor>> {
-  @keys.map(keys => keys.map(key => from_key(key)))
+  parallel.map(@keys, keys => keys.map(key => from_key(key)))
 }
