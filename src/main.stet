@@ -60,17 +60,13 @@ fn list_files(source: cli.File) -> List<Source> {
 // Less text than this isn't worth a core, or a lexicon of its own.
 const min_volume_bytes = 1_000_000
 
-// Divides the files into runs of about the same size, up to one for each core.
-fn share_out(files: [Source]) -> List<List<Source>> {
-  share = max(files.sum(file => file.size) / cores.count() + 1, min_volume_bytes)
-  var runs: List<List<Source>> = [[]], size = 0
+// Divides the files into runs of about `share` bytes. There's always at least one.
+fn share_out(files: [Source], share: Size) -> List<List<Source>> {
+  total = files.sum(file => file.size)
+  count = max((total + share / 2) / share, 1)
+  var runs = List.filled(count, List<Source>()), size = 0
   for file in files {
-    if size >= share {
-      runs.push([])
-      size = 0
-    }
-
-    runs[runs.size - 1].push(file)
+    runs[size * count / (total + 1)].push(file)
     size += file.size
   }
 
@@ -91,8 +87,7 @@ fn read_volume(files: [Source], layout: Layout) -> Reading {
 }
 
 // A file that can't be read fails the run, since counts without it wouldn't be exact.
-fn read_period(source: cli.File, layout: Layout) -> Period {
-  readings = cores.map(share_out(list_files(source)), files => read_volume(files, layout))
+fn require_all(take readings: List<Reading>) -> List<Volume> {
   var volumes = List<Volume>()
   for reading in take readings {
     match take reading {
@@ -101,7 +96,7 @@ fn read_period(source: cli.File, layout: Layout) -> Period {
     }
   }
 
-  Period(volumes)
+  volumes
 }
 
 fn is_overlapping(first: Path, second: Path) -> Bool {
@@ -115,7 +110,20 @@ fn read_periods(options: Options) -> Both<Period> {
   if is_overlapping(options.earlier.path(), options.later.path()) { fail Overlap {} }
 
   layout: Layout = if options.lines { :lines } else { :prose }
-  Both { earlier: read_period(options.earlier, layout), later: read_period(options.later, layout) }
+  earlier_files = list_files(options.earlier)
+  later_files = list_files(options.later) catch e {
+    // A problem with OLD is reported first.
+    _ = require_all([read_volume(earlier_files, layout)])
+    fail e
+  }
+
+  bytes = earlier_files.sum(file => file.size) + later_files.sum(file => file.size)
+  share = max(bytes / cores.count(), min_volume_bytes)
+  earlier_runs = share_out(earlier_files, share)
+  runs = earlier_runs + share_out(later_files, share)
+  var earlier = require_all(cores.map(runs, files => read_volume(files, layout)))
+  later = earlier.split_off(earlier_runs.size)
+  Both { earlier: Period(earlier), later: Period(later) }
 }
 
 fn run(options: Options) {
@@ -128,7 +136,6 @@ fn run(options: Options) {
     examples: options.examples,
   }
 
-  cores.use_huge_pages()
   periods = read_periods(options)
   found = Report(periods, method, selection)
   output = if options.json { "{json.encode(found)}\n" } else { text_report.render(found) }

@@ -145,3 +145,18 @@ test "a reader that goes away ends the tool with 141" with scenarios {
     expect process.wait_for_exit(1m) == 141
   })
 }
+
+test "of several unreadable inputs, the first is reported" with scenarios {
+  with_corpus(() => {
+    for name in ["tree/a", "tree/b", "latin1"] { write_file(name, [u8(0xe9)]) }
+    for later in ["latin1", "missing"] {
+      expect run_command("tree {later}") == refusal(2, `"tree/a": it isn't UTF-8 text`)
+    }
+  })
+}
+
+test "every file is in one run, in order" (sizes: List<u16>) {
+  files = List.filled_by(sizes.size, at => Source { name: "{at}", path: "file", size: sizes[at] })
+  runs = share_out(files, 20_000)
+  expect runs.size > 0 and runs.flatten().map(file => file.name) == files.map(file => file.name)
+}
