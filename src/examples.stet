@@ -10,14 +10,22 @@ import ./sample { Sample }
 // `offset` is where the text starts in its file, in bytes.
 pub data Example { file: Text, line: Size, offset: Size, text: Text }
 
+// The example is a sentence from one of the period's pages, and names that page's file.
 pub spec fn is_quoted_from(example: Example, period: Period) -> Bool {
-  period.files.has(example.file)
+  any index, place in period.places {
+    period.files.get(place.file) == example.file
+      and period.pages.get(index) is some(page)
+      and any sentence in 0..page.sizes.size {
+        page.text_of(sentence, period.forms) == example.text
+      }
+  }
 }
 
 // One use of a word, which has `before` and `after` words around it in its sentence.
 type Use { page: Size, sentence: u8, at: u16, before: u8, after: u8 }
 
 fn quote(period: Period, use: Use) -> Example {
+  require use.page < period.pages.size and use.sentence < period.pages[use.page].sizes.size
   claim is_quoted_from(result, period)
 
   (page, place) = (period.pages[use.page], period.places[use.page])

@@ -38,17 +38,22 @@ pub spec fn is_common(word: Word, periods: Both<Period>, min_count: Int) -> Bool
     and is_counted(word.text, word.counts.later, periods.later, min_count)
 }
 
+fn common_ids(period: Period, min_count: MinCount) -> Map<Text, WordId> {
+  claim every form, id in result { id < period.forms.size and period.forms[id] == form }
+
+  var ids = Map<Text, WordId>()
+  for id in 0..period.common_count(min_count) { ids[period.forms[id]] = WordId(id) }
+  ids
+}
+
 // The words that each period uses at least `min_count` times, commonest first. Only these are
 // ranked, and only these can be neighbors, so a word that merely came into fashion displaces
 // nobody.
 pub fn common_words(periods: Both<Period>, min_count: MinCount) -> List<Word> {
   claim every word in result { is_common(word, periods, min_count) }
 
-  var later_ids = Map<Text, WordId>(), common = List<Word>()
-  for id in 0..periods.later.common_count(min_count) {
-    later_ids[periods.later.forms[id]] = WordId(id)
-  }
-
+  later_ids = common_ids(periods.later, min_count)
+  var common = List<Word>()
   for id in 0..periods.earlier.common_count(min_count) {
     text = periods.earlier.forms[id]
     earlier = WordId(id)
