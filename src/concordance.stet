@@ -3,7 +3,6 @@
 // Jumping from one use of a word to the next would wait for memory every time. So the pages are
 // read in order, and each use's window is copied to the end of its word's list. The lists take
 // several times the memory of the text, so they're made in several passes.
-import hint
 import masks
 import parallel
 import ./context { Context }
@@ -112,7 +111,6 @@ fn Shelf.new(
 
 // Copies the `before` words before `at`, nearest first, and then the `after` words after it.
 fn copy_window<C: Context>(words: [C], at: Size, before: Size, after: Size, edit near: [C]) {
-  hint.no_inline()
   for k in 0..before { near[k] = words[at - 1 - k] }
   near[before..before + after].copy_from(words[at + 1..at + 1 + after])
 }

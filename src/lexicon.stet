@@ -1,5 +1,4 @@
 // Numbers words in the order that they're met. All spellings with one normal form are one word.
-import hint
 import ./words { Span, normal_form }
 
 pub type WordId = u32
@@ -110,7 +109,6 @@ pub fn Lexicon.number(edit self, take form: Text) -> WordId {
 }
 
 fn Lexicon.number_slowly(edit self, spelling: Str) -> Spelled {
-  hint.no_inline()
   is_long = spelling.size > max_key_size
   if is_long and @long_spellings.get(spelling) is some(known) { return known }
 

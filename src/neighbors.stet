@@ -54,9 +54,13 @@ fn Search.measure(edit self, wanted: [List<u32>]) {
   })
 }
 
+// A word with an empty profile never gets a bar, and nothing is close to it.
 fn Search.bar_of(self, lane: Lane) -> F32 {
   var lowest = F32.infinity()
-  for member in lane.members { lowest = min(lowest, @shortlists.bars[member]) }
+  for member in lane.members {
+    if @profiles[member].size() > 0 { lowest = min(lowest, @shortlists.bars[member]) }
+  }
+
   lowest
 }
 

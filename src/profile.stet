@@ -1,5 +1,4 @@
 // Describes each word by the words that appear near it unusually often.
-import hint
 import parallel
 import cpu/simd512
 import sorted/numbers
@@ -65,7 +64,6 @@ fn Tally.new(context_count: Size) -> Tally<C> {
 // Whether a context is new is too hard to predict for a branch, so it's always written to the spare
 // place in `seen`, and only kept if it's new.
 fn Tally.add(edit self, near: [C]) {
-  hint.no_inline()
   edit counts = @counts[..]
   edit seen = @seen[..]
   var seen_count = @seen_count
@@ -83,7 +81,6 @@ fn Tally.add(edit self, near: [C]) {
 // Clears the tally, and keeps the contexts that were seen more often than chance would have it.
 // Returns how many there are. They're at the start of `seen`, `observed` and `expected`.
 fn Tally.keep_unusual(edit self, overall: Overall) -> Size {
-  hint.no_inline()
   not_contexts = replace(edit @counts[overall.counts.size], 1) - 1
   total = F64(replace(edit @added, 0) - not_contexts)
   size = replace(edit @seen_count, 0)

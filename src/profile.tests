@@ -58,3 +58,18 @@ test "so they do with several pages, and long sentences" {
   sentences = sizes.map(size => List.filled_by(size, _ => Animal.all[rng.below(5)]))
   expect_plain_profiles(sentences, seed)
 }
+
+test "contexts are listed by band, and then nearest first before the word and after it" {
+  set_time_limit(120s)
+  filler = List.filled_by(band_size - 2, number => "w{number}").join(" ")
+  period = period_of("one two. {filler}. late one tea later two.")
+  found = profiles<u16>(period, [id_of(period, "tea")], period.common_count(1), 4, Sample.whole())
+  expect found[0].contexts.map(context => period.forms[context]) == ["one", "two", "late", "later"]
+}
+
+test "collocates are the strongest contexts that were met three times" {
+  text = "Hot tea. ".repeat(3) + "Green tea. ".repeat(5) + "Odd tea. " + "Other words. ".repeat(9)
+  period = period_of(text)
+  found = profiles<u16>(period, [id_of(period, "tea")], 6, 4, Sample.whole(), collocate_count: 5)
+  expect found[0].collocates.map(context => period.forms[context]) == ["green", "hot"]
+}
