@@ -33,8 +33,9 @@ The exit code is 1 if there are too few words to compare, and 2 for a bad option
 2. A word's profile weighs the words within `--window` (4) of it, in the same sentence, by positive
    pointwise mutual information: ln(share near the word / share overall). Only words with
    `--min-count` uses in that period are weighed.
-3. Within each period, SIMD code takes the cosine of every pair of profiles, and keeps each word's
-   closest `--neighbors` (25).
+3. Within each period, SIMD code compares every pair of profiles, and keeps each word's closest
+   `--neighbors` (25) by cosine. Each pair gets a quick upper bound, and an exact cosine if it could
+   be among the closest. That gives the same answer as taking every cosine.
 4. A word's *change* is how many of those neighbors were replaced. Words are ranked by it.
 5. Each period is dealt into random halves `--splits` times (5), in passages of `--passage` words
    (500). A word's *noise* is its largest change between two halves. A change that's no larger is
@@ -44,28 +45,32 @@ An unmarked word is a lead, not a finding. With nothing changed, 2 to 5% of word
 in trials, and more splits make that rarer. A change of topic or genre also counts as change, and so
 does losing a neighbor that moved.
 
-On four cores, with made-up text and the defaults:
+On four cores of a busy shared machine, with the defaults and text from `bench/make_corpus.py`:
 
 | Words in each period | Words ranked | Time | Memory |
 |-:|-:|-:|-:|
-| 1 million | 824 | 0.4 s | 65 MB |
-| 10 million | 8,221 | 5 s | 0.8 GB |
-| 50 million | 41,247 | 85 s | 5 GB |
+| 3 million | 2,173 | 1.5 s | 150 MB |
+| 20 million | 14,478 | 9 s | 0.4 GB |
+| 50 million | 36,199 | 35 s | 0.9 GB |
 
-The comparison takes time with the square of the words ranked, so raise `--min-count` for a large corpus.
+The comparison takes time with the square of the words ranked, so raise `--min-count` for a large
+corpus. It takes longer where words don't cluster by topic, or where thousands have the same profile.
 
 ## What's proved, and what's tested
 Proved, of the report's contents before they're laid out as text or JSON:
-- Each count is exactly the number of uses that were recorded for that word in that period. Finding
-  the words in the text, and deciding which spellings are one word, are only tested.
-- No word whose count is below `--min-count` in either period is ranked.
-- Every example is, byte for byte, a piece of the file that it names, in the period that it's listed
-  under. That it's a whole sentence and has the word, and its line number, are only tested.
+- Each count is the one that its period recorded for that word, and no word whose recorded count is
+  below `--min-count` in either period is ranked. Finding the words in the text, deciding which
+  spellings are one word, and counting them exactly are only tested.
+- Every example is a sentence from the compact copy that's kept of the period that it's listed under,
+  with the file name that's recorded there. That the copy gives back the file's text byte for byte,
+  that the sentence has the word, and its line number and offset, are only tested.
 - A word is marked exactly when its change is no larger than its noise, and a larger change is never
   listed below a smaller one. Measuring the change and the noise is only tested.
 
-It's also proved that each word of a period is in exactly one of two halves.
+It's also proved that each word of a period is dealt to exactly one of two halves. That a half's
+profiles use just its own words is only tested.
 
-Only tested: that profiles and similarities match plain versions within 0.0001, that no closer
-neighbor is missed, that every word that's common enough is ranked, that planted shifts are found,
-that the number of cores makes no difference, and the reading of files and printing of the report.
+Only tested: that profiles and similarities match plain versions within 0.0001, that no similarity
+is above its quick bound, that no closer neighbor is missed, that every word that's common enough is
+ranked, that planted shifts are found, that the number of cores makes no difference, and the reading
+of files and printing of the report.
