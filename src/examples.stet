@@ -49,6 +49,13 @@ fn is_printable(text: Str) -> Bool {
 // A word to find examples of, which should show what it has in common with these neighbors.
 pub data Subject { word: WordId, neighbors: List<WordId> }
 
+// A profile's value for every context.
+fn spread_out<C: Context>(profile: Profile<C>, context_count: Size) -> List<F32> {
+  var values = List.filled(context_count, F32(0))
+  for at, context in profile.contexts { values[context.number()] = profile.values[at] }
+  values
+}
+
 // How much each of a subject's contexts adds to its similarities with its neighbors.
 // Profiles take too much memory to keep, so the few that are needed here are made again.
 fn gather_evidence<C: Context>(
@@ -64,9 +71,9 @@ fn gather_evidence<C: Context>(
 
   found = profiles<C>(period, places.keys(), context_count, window, Sample.whole())
   parallel.map(subjects, subject => {
-    var values = List.filled(context_count, F32(0)), sums = List.filled(context_count, F32(0))
     own = found[places.get(subject.word) else panic("it was added above")]
-    for at, context in own.contexts { values[context.number()] = own.values[at] }
+    values = spread_out(own, context_count)
+    var sums = List.filled(context_count, F32(0))
     for word in subject.neighbors {
       neighbor = found[places.get(word) else panic("it was added above")]
       for at, context in neighbor.contexts {
@@ -208,8 +215,6 @@ pub fn choose(
 
   uses = find_uses(period, subjects)
   parallel.filled_by(subjects.size, index => {
-    var worth = List.filled(context_count, F32(0))
-    for at, context in evidence[index].contexts { worth[context] = evidence[index].values[at] }
-    choose_among(period, uses[index], worth, window, count)
+    choose_among(period, uses[index], spread_out(evidence[index], context_count), window, count)
   })
 }
