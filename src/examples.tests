@@ -1,5 +1,4 @@
-import ./fixtures { Animal, id_of, period_of, period_of_files, prose }
-import ./sentences { each_sentence }
+import ./fixtures { Animal, each_sentence, id_of, period_of, period_of_files, prose }
 
 // Examples of "cat" that show what it has in common with "dog".
 fn cat_examples(period: Period, count: Size) -> List<Example> {

@@ -2,7 +2,8 @@
 import random
 import ./lexicon { WordId }
 import ./period { Period, Volume }
-import ./sentences { Layout }
+import ./sentences { Layout, Splitter }
+import ./words { Span }
 
 // The files are named 0, 1, 2 and so on, and each volume has two.
 pub fn period_of_files(texts: [Text], layout: Layout = :prose) -> Period {
@@ -15,6 +16,12 @@ pub fn period_of(text: Str) -> Period { period_of_files([text]) }
 
 pub fn id_of(period: Period, word: Str) -> WordId {
   WordId(period.forms.find(word) else panic("the text has the word"))
+}
+
+// Calls `handle` with each sentence and its words.
+pub fn each_sentence(text: Str, layout: Layout, handle: fn(Span, [Span])) {
+  var splitter = Splitter(text, layout), spans = List<Span>()
+  while splitter.next(edit spans) is some(sentence) { handle(sentence, spans) }
 }
 
 // With so few words, generated sentences often repeat them.

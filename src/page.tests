@@ -1,6 +1,6 @@
-import ./fixtures { any_text }
+import ./fixtures { any_text, each_sentence }
 import ./lexicon { Lexicon }
-import ./sentences { Layout, each_sentence }
+import ./sentences { Layout }
 
 // Makes one page of the whole text, and checks it before and after its words are renumbered.
 fn expect_round_trip(text: Str, layout: Layout, take lexicon: Lexicon) {

@@ -2,7 +2,7 @@
 import parallel
 import ./lexicon { Lexicon, WordId }
 import ./page { Page }
-import ./sentences { Layout, each_sentence }
+import ./sentences { Layout, Splitter }
 import ./words { Span }
 
 // Where a page's first sentence starts. `file` is an index, and `offset` is in bytes.
@@ -55,12 +55,13 @@ fn Volume.add_page(edit self, text: Str, edit draft: Draft, edit place: Place) {
 pub fn Volume.add(edit self, name: Str, text: Str, layout: Layout) {
   var draft = Draft {}, place = Place { file: @files.size, offset: 0, line: 1 }
   @files.push(name)
-  each_sentence(text, layout, (sentence, spans) => {
+  var splitter = Splitter(text, layout), spans = List<Span>()
+  while splitter.next(edit spans) is some(sentence) {
     draft.sentences.push(sentence)
     draft.sizes.push(u8(spans.size))
     draft.spans.extend(spans)
     if draft.sentences.size == page_sentences { @add_page(text, edit draft, edit place) }
-  })
+  }
 
   if not draft.sentences.is_empty() { @add_page(text, edit draft, edit place) }
 }

@@ -1,6 +1,9 @@
 // Divides a text into sentences, by looking at the gap between each word and the next.
 import masks
-import ./words { Span, next_word, word_end }
+import ./words {
+  Span, end_of_word, first_word, is_plain_letter, is_plain_word, is_word, is_word_byte, next_word,
+  starts_at, starts_with_plain_letter, word_end, words_from,
+}
 
 // In prose a line break is only a space. Many prepared corpora have a sentence on each line
 // instead.
@@ -42,6 +45,9 @@ fn find_break(word: Str, gap: Str, layout: Layout) -> Size? {
 }
 
 fn trimmed(text: Str, start: Size, end: Size) -> Span {
+  // No part of a word is trimmed from the end.
+  claim every at in result.end..end { not is_word_byte(text[at]) }
+
   rest = text[start..end].trim_prefix("\u{feff}").trim_start()
   first = end - rest.size
   Span { start: first, end: first + rest.trim_end().size }
@@ -49,18 +55,43 @@ fn trimmed(text: Str, start: Size, end: Size) -> Span {
 
 // Starting with the word at `from`, adds ASCII words that only have one space before the next, as
 // most do. Returns where the first word that it didn't add starts.
-simd fn add_plain_words(text: [u8], from: Size, edit found: List<Span>) -> Size {
+simd fn add_plain_words(text: Str, from: Size, edit found: List<Span>) -> Size {
+  proved require starts_at(text, from)
+  claim starts_at(text, result)
+  claim found + words_from(text, result) == old found + words_from(text, from)
+
   var start = from
   while start + 64 <= text.size and found.size + 32 < max_sentence_words {
+    invariant starts_at(text, start)
+    invariant found + words_from(text, start) == old found + words_from(text, from)
+
     base = start
-    block = text[base..base + 64]
+    block = text.bytes[base..base + 64]
     letters = masks.bitmask_x64(k => ((block[k] | 0x20) -% 'a' < 26) | (block[k] -% '0' < 10))
-    gaps = masks.bitmask_x64(k => block[k] == ' ') & (letters <<% 1) & (letters >> 1)
+    spaces = masks.bitmask_x64(k => block[k] == ' ')
+    gaps = spaces & (letters <<% 1) & (letters >> 1)
     others = ~(letters | gaps)
     var ends = gaps & (others -% 1)
     if ends == 0 { break }
+    prove every k in 0..64 { has_bit(letters, k) == is_plain_letter(text[base + k]) }
+    prove every k in 0..64 { has_bit(spaces, k) == (text[base + k] == ' ') }
     while ends != 0 {
+      invariant starts_at(text, start)
+      invariant found + words_from(text, start) == old found + words_from(text, from)
+      invariant base <= start and (start == base or has_bit(letters, start - base))
+      invariant every k in 0..64 {
+        has_bit(ends, k) == (has_bit(plain_gaps(letters, spaces), k) and k >= start - base)
+      }
+
       end = base + masks.first_set_bit(ends)
+      proof has_plain_gap(letters, spaces, end - base, 0)
+      prove every at in start..end { is_plain_letter(text[at]) } by {
+        has_plain_gap(letters, spaces, end - base, at - base)
+        prove has_bit(letters, at - base)
+      }
+
+      proof is_plain_word(text, start, end)
+      proof starts_with_plain_letter(text, end + 1)
       found.push(Span { start, end })
       start = end + 1
       ends = masks.clear_first_set_bit(ends)
@@ -73,16 +104,51 @@ simd fn add_plain_words(text: [u8], from: Size, edit found: List<Span>) -> Size 
   start
 }
 
-// Calls `handle` with each sentence and its words. Every word is in exactly one sentence.
-pub fn each_sentence(text: Str, layout: Layout, handle: fn(Span, [Span])) {
-  var found = List<Span>(), start: Size = 0, next = next_word(text, 0)
+// Reads a text's sentences in order. Every word is in exactly one of them.
+pub type Splitter { pub readonly text: Str, layout: Layout, start: Size, next_word: Span? }
+  claim if @next_word is some(word) {
+    starts_at(@text, word.start) and word.end == end_of_word(@text, word.start)
+  }
+
+// The words that haven't been read yet.
+pub spec fn Splitter.remaining(self) -> [Span] {
+  if @next_word is some(word) { [word] + words_from(@text, word.end) } else { [] }
+}
+
+pub fn Splitter.new(text: Str, layout: Layout) -> Splitter {
+  claim result.text == text and result.remaining() == words_from(text, 0)
+
+  Splitter { text, layout, start: 0, next_word: next_word(text, 0) }
+}
+
+// Returns the next sentence, and puts its words in `found`.
+pub fn Splitter.next(edit self, edit found: List<Span>) -> Span? {
+  claim @text == old @text and (old self).remaining() == found + @remaining()
+  claim match result {
+    some(sentence) => found.size > 0 and found[found.size - 1].end <= sentence.end
+    none => found.is_empty() and @remaining().is_empty()
+  }
+
+  found.clear()
+  text = @text
+  var next = @next_word
   while next is some(first) {
+    invariant if next is some(word) {
+      starts_at(text, word.start)
+        and word.end == end_of_word(text, word.start)
+        and @remaining() == found + [word] + words_from(text, word.end)
+    } else {
+      found.is_empty() and @next_word is none
+    }
+
+    proof first_word(text, first.start)
     rest = add_plain_words(text, first.start, edit found)
     word = if rest == first.start { first } else { Span { start: rest, end: word_end(text, rest) } }
+    proof first_word(text, rest)
     found.push(word)
     next = next_word(text, word.end)
     gap = text[word.end..(next?.start else text.size)]
-    kept = if find_break(text[word.start..word.end], gap, layout) is some(size) {
+    kept = if find_break(text[word.start..word.end], gap, @layout) is some(size) {
       size
     } else if next is none or found.size == max_sentence_words {
       gap.size
@@ -90,8 +156,23 @@ pub fn each_sentence(text: Str, layout: Layout, handle: fn(Span, [Span])) {
       continue
     }
 
-    handle(trimmed(text, start, word.end + kept), found)
-    start = word.end + kept
-    found.clear()
+    sentence = trimmed(text, @start, word.end + kept)
+    prove is_word_byte(text[word.end - 1])
+    (@start, @next_word) = (word.end + kept, next)
+    return sentence
   }
+
+  none
+}
+
+// The spaces that have a letter on each side, as far as the first byte that's neither.
+spec fn plain_gaps(letters: u64, spaces: u64) -> u64 {
+  gaps = spaces & (letters <<% 1) & (letters >> 1)
+  gaps & (~(letters | gaps) -% 1)
+}
+
+proof fn has_plain_gap(letters: u64, spaces: u64, end: Int, k: Int) {
+  require 0 <= k <= end < 64, has_bit(plain_gaps(letters, spaces), end)
+  claim has_bit(spaces, end) and has_bit(letters, end - 1) and has_bit(letters, end + 1) by bits
+  claim has_bit(letters, k) or has_bit(plain_gaps(letters, spaces), k) by bits
 }

@@ -1,4 +1,4 @@
-import ./fixtures { any_text }
+import ./fixtures { any_text, each_sentence }
 
 fn split(text: Str, layout: Layout = :prose) -> List<Text> {
   var found = List<Text>()

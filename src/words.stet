@@ -1,4 +1,6 @@
 // What counts as a word, and which spellings are the same word.
+part proofs/words
+
 import unicode
 
 // A range of bytes in a text.
@@ -6,7 +8,20 @@ pub data Span { start: Size, end: Size }
 
 const ascii_word_chars = ascii_set_where(c => c is 'a'..='z' | 'A'..='Z' | '0'..='9')
 
-fn char_at(text: Str, at: Size) -> Char? { text.bytes.decode_char(at).map(((c, _)) => c) }
+fn char_at(text: Str, at: Size) -> Char? {
+  claim if result is some(c) {
+    at + c.utf8_size() <= text.size
+      and if Int(c) < 128 {
+        text[at] == Int(c)
+      } else {
+        every k in at..at + c.utf8_size() { text[k] >= 128 }
+      }
+  }
+
+  claim if at < text.size and text[at] < 128 { result is some(c) and Int(c) == text[at] }
+
+  text.bytes.decode_char(at).map(((c, _)) => c)
+}
 
 fn starts_word(c: Char) -> Bool {
   if Int(c) < 128 { return ascii_word_chars.has(u8(Int(c))) }
@@ -20,10 +35,39 @@ fn is_mark(c: Char) -> Bool {
 // Apostrophes, the soft hyphen and the zero-width joiners are part of a word only inside it.
 fn is_joiner(c: Char) -> Bool { c is '\'' | '’' | '\u{ad}' | '\u{200c}' | '\u{200d}' }
 
+// Where a word ends, if it has got as far as `at`.
+pub spec fn end_of_word(text: Str, at: Int) -> Int {
+  decreases text.size - at
+  claim at <= result and (result == at or 0 <= at and result <= text.size)
+
+  if not (0 <= at < text.size) { return at }
+  c = char_at(text, at) else return at
+  after = at + c.utf8_size()
+  joins = is_joiner(c) and char_at(text, after) is some(next) and starts_word(next)
+  if joins or starts_word(c) or is_mark(c) { end_of_word(text, after) } else { at }
+}
+
+// The definition of a text's words: all those that start at the byte `at` or later.
+pub spec fn words_from(text: Str, at: Int) -> [Span] {
+  decreases text.size - at
+
+  if not (0 <= at < text.size) { return [] }
+  c = char_at(text, at) else return []
+  if not starts_word(c) { return words_from(text, at + c.utf8_size()) }
+  end = end_of_word(text, at)
+  [Span { start: at, end }] + words_from(text, end)
+}
+
 pub fn word_end(text: Str, start: Size) -> Size {
+  claim result == end_of_word(text, start)
+
   var at = start
   loop {
+    invariant end_of_word(text, at) == end_of_word(text, start)
+
+    spec from = at
     at = text.bytes.skip(at, ascii_word_chars)
+    proof skips_plain_letters(text, from, at)
     c = char_at(text, at) else return at
     after = at + c.utf8_size()
     joins = is_joiner(c) and char_at(text, after) is some(next) and starts_word(next)
@@ -32,10 +76,25 @@ pub fn word_end(text: Str, start: Size) -> Size {
   }
 }
 
+pub spec fn starts_at(text: Str, at: Size) -> Bool {
+  char_at(text, at) is some(c) and starts_word(c)
+}
+
 // Finds the first word that starts at the byte `from` or later.
 pub fn next_word(text: Str, from: Size) -> Span? {
+  claim words_from(text, from) == match result {
+    some(word) => [word] + words_from(text, word.end)
+    none => []
+  }
+
+  claim if result is some(word) {
+    starts_at(text, word.start) and word.end == end_of_word(text, word.start)
+  }
+
   var at = from
   loop {
+    invariant words_from(text, at) == words_from(text, from)
+
     c = try char_at(text, at)
     if starts_word(c) { return Span { start: at, end: word_end(text, at) } }
     at += c.utf8_size()
@@ -48,4 +107,13 @@ pub fn normal_form(spelling: Str) -> Text {
   if spelling.is_ascii() { return spelling.lower_ascii() }
   plain = spelling.replace("’", "'").replace("\u{ad}", "")
   unicode.nfc(unicode.lower(unicode.nfkc(plain)))
+}
+
+pub spec fn is_plain_letter(byte: u8) -> Bool { byte is 'a'..='z' | 'A'..='Z' | '0'..='9' }
+
+pub spec fn is_word_byte(byte: u8) -> Bool { is_plain_letter(byte) or byte == '\'' or byte >= 128 }
+
+// The lexicon's keys rely on this.
+pub spec fn is_word(text: [u8], span: Span) -> Bool {
+  span.start < span.end <= text.size and every at in span.start..span.end { is_word_byte(text[at]) }
 }
