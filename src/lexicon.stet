@@ -1,87 +1,75 @@
 // Numbers words in the order that they're met. All spellings with one normal form are one word.
-import ./words { Span, normal_form }
+import ./key_table { KeyTable }
+import ./keys { Key, folded, has_one_key, is_short, max_key_size, tells_apart }
+import ./words { Span, form_of, is_ascii, is_word, is_word_byte, normal_form, spelling_at }
 
 pub type WordId = u32
-
-const max_key_size = 16
-
-// The bytes of a short spelling, padded with zeros. No word has a zero byte, or is empty.
-type Key { low: u64 = 0, high: u64 = 0 }
-
-fn low_bytes(count: Int) -> u64 {
-  if count >= 8 { u64.max_value() } else { (u64(1) << (8 * max(count, 0))) - 1 }
-}
-
-const key_masks: List<Key> =
-  List.filled_by(max_key_size + 1, size => Key { low: low_bytes(size), high: low_bytes(size - 8) })
-
-inline fn Key.new(text: [u8], start: Size, size: Size) -> Key {
-  mask = key_masks[size]
-  (low, high) = if start + max_key_size <= text.size {
-    (text.load_le64(start), text.load_le64(start + 8))
-  } else {
-    (text[start..].load_le64_padded(), text[min(start + 8, text.size)..].load_le64_padded())
-  }
-
-  Key { low: low & mask.low, high: high & mask.high }
-}
-
-// Puts an ASCII word in lower case. Its digits and apostrophes already have the bit that's set.
-inline fn Key.folded(self, size: Size) -> Key {
-  if (@low | @high) & 0x8080_8080_8080_8080 != 0 { return self }
-  (mask, case_bits) = (key_masks[size], u64(0x2020_2020_2020_2020))
-  Key { low: @low | (mask.low & case_bits), high: @high | (mask.high & case_bits) }
-}
 
 // A word, and whether it was spelled exactly as its normal form.
 pub data Spelled { word: WordId, is_normal: Bool }
 
-type Slot { key: Key = Key {}, spelled: Spelled = Spelled { word: 0, is_normal: false } }
+// The word has the spelling's normal form. If it's said to be spelled that way, it is.
+pub spec fn is_spelled(spelled: Spelled, spelling: [u8], forms: [Text]) -> Bool {
+  spelled.word < forms.size
+    and forms[spelled.word].bytes == form_of(spelling)
+    and (not spelled.is_normal or forms[spelled.word].bytes == spelling)
+}
+
+// An ASCII spelling is only in the table if it's a form.
+spec fn is_filed(spelled: Spelled, spelling: [u8], forms: [Text]) -> Bool {
+  if is_ascii(spelling) {
+    spelled.word < forms.size and forms[spelled.word].bytes == spelling
+  } else {
+    is_spelled(spelled, spelling, forms)
+  }
+}
+
+pub spec fn are_distinct(forms: [Text]) -> Bool {
+  every j in 0..forms.size {
+    every i in 0..j { forms[i] != forms[j] }
+  }
+}
 
 pub type Lexicon {
   pub readonly forms: List<Text>,  // by WordId
-  // A hash table of the short ASCII forms, and the short spellings that aren't ASCII.
-  slots: List<Slot>,
-  used: Size,
+  // The short ASCII forms, and the short spellings that aren't ASCII.
+  table: KeyTable,
   other_forms: Map<Text, WordId>,
   long_spellings: Map<Text, Spelled>,
 }
-
-pub fn Lexicon.new() -> Lexicon {
-  Lexicon {
-    forms: [],
-    slots: List.filled(64, Slot {}),
-    used: 0,
-    other_forms: Map(),
-    long_spellings: Map(),
-  }
-}
-
-inline fn Lexicon.home(self, key: Key) -> Size {
-  mixed = key.low ^ (key.high *% 0xc2b2_ae3d_27d4_eb4f)
-  Int(((mixed ^ (mixed >> 29)) *% 0x9e37_79b9_7f4a_7c15).mul_high(u64(@slots.size)))
-}
-
-// The slot that has the key, or else the empty one that it would go in.
-inline fn Lexicon.place(self, key: Key) -> Size {
-  var at = @home(key)
-  while @slots[at].key != key and @slots[at].key.low != 0 { at = (at + 1) & (@slots.size - 1) }
-  at
-}
-
-fn Lexicon.insert(edit self, key: Key, spelled: Spelled) {
-  @used += 1
-  if 8 * @used > 5 * @slots.size {
-    larger = List.filled(2 * @slots.size, Slot {})
-    for slot in replace(edit @slots, larger) {
-      if slot.key.low != 0 { @slots[@place(slot.key)] = slot }
+  // No word has two numbers.
+  claim are_distinct(@forms)
+  // Every form can be found.
+  claim every form in @forms {
+    if is_short(form.bytes) and is_ascii(form.bytes) {
+      every key: Key {
+        if key.spells(form.bytes) { @table.entries.get(key) is not none }
+      }
+    } else {
+      @other_forms.has(form)
     }
   }
+  // Whatever is found is right.
+  claim every key: Key {
+    every spelling: List<u8> {
+      if key.spells(spelling) and @table.entries.get(key) is some(spelled) {
+        is_filed(spelled, spelling, @forms)
+      }
+    }
+  }
+  claim every form, word in @other_forms { @forms.get(word) == form }
+  claim every spelling, spelled in @long_spellings { is_spelled(spelled, spelling.bytes, @forms) }
 
-  @slots[@place(key)] = Slot { key, spelled }
+pub fn Lexicon.new() -> Lexicon {
+  claim result.forms.is_empty()
+
+  Lexicon { forms: [], table: KeyTable(), other_forms: Map(), long_spellings: Map() }
 }
 
 fn key_of_form(form: Str) -> Key? {
+  claim (result is not none) == (is_short(form.bytes) and is_ascii(form.bytes))
+  claim if result is some(key) { key.spells(form.bytes) }
+
   if 1 <= form.size <= max_key_size and form.is_ascii() and not form.has(0) {
     Key(form, 0, form.size)
   } else {
@@ -90,16 +78,23 @@ fn key_of_form(form: Str) -> Key? {
 }
 
 pub fn Lexicon.find(self, form: Str) -> WordId? {
+  claim match result {
+    some(word) => @forms.get(word) == form
+    none => every known in @forms { known != form }
+  }
+
   key = key_of_form(form) else return @other_forms.get(form)
-  slot = @slots[@place(key)]
-  if slot.key == key { slot.spelled.word } else { none }
+  @table.get(key)?.word
 }
 
 pub fn Lexicon.number(edit self, take form: Text) -> WordId {
+  claim @forms.get(result) == form and (old @forms).is_prefix_of(@forms)
+
   if @find(form) is some(known) { return known }
   word = WordId(@forms.size)
   if key_of_form(form) is some(key) {
-    @insert(key, Spelled { word, is_normal: true })
+    proof has_one_key(key, form.bytes)
+    @table.insert(key, Spelled { word, is_normal: true })
   } else {
     @other_forms[form] = word
   }
@@ -109,6 +104,9 @@ pub fn Lexicon.number(edit self, take form: Text) -> WordId {
 }
 
 fn Lexicon.number_slowly(edit self, spelling: Str) -> Spelled {
+  proved require spelling.size > 0 and every byte in spelling.bytes { is_word_byte(byte) }
+  claim is_spelled(result, spelling.bytes, @forms) and (old @forms).is_prefix_of(@forms)
+
   is_long = spelling.size > max_key_size
   if is_long and @long_spellings.get(spelling) is some(known) { return known }
 
@@ -118,7 +116,9 @@ fn Lexicon.number_slowly(edit self, spelling: Str) -> Spelled {
   if is_long {
     @long_spellings[spelling] = spelled
   } else if not spelling.is_ascii() {
-    @insert(Key(spelling, 0, spelling.size), spelled)
+    key = Key(spelling, 0, spelling.size)
+    proof has_one_key(key, spelling.bytes)
+    @table.insert(key, spelled)
   }
 
   spelled
@@ -127,27 +127,53 @@ fn Lexicon.number_slowly(edit self, spelling: Str) -> Spelled {
 // A rare word's slot isn't in the cache, so each is fetched this many words ahead.
 const prefetch_distance = 32
 
+// What a spelling is looked up by, and whether that's the spelling itself. A long one has no key.
+spec fn is_keyed(key: Key, is_same: Bool, spelling: [u8]) -> Bool {
+  if spelling.size > max_key_size {
+    key.low == 0
+  } else {
+    key.spells(folded(spelling)) and (not is_same or folded(spelling) == spelling)
+  }
+}
+
 // Numbers the words of `text` that are at `spans`.
 pub fn Lexicon.number_all(edit self, text: Str, spans: [Span]) -> List<Spelled> {
+  proved require every span in spans { is_word(text, span) }
+  claim result.size == spans.size and (old @forms).is_prefix_of(@forms)
+  claim every index, span in spans { is_spelled(result[index], spelling_at(text, span), @forms) }
+
   var keys = List.filled(spans.size, Key {})
   var found = List.filled(spans.size, Spelled { word: 0, is_normal: false })
   for index, span in spans {
+    invariant keys.size == spans.size and found.size == spans.size
+    invariant every i in 0..index {
+      is_keyed(keys[i], found[i].is_normal, spelling_at(text, spans[i]))
+    }
+
+    invariant every i in index..spans.size { keys[i].low == 0 }
+
     size = span.end - span.start
     if size > max_key_size { continue }
     spelling = Key(text, span.start, size)
-    key = spelling.folded(size)
+    key = spelling.folded(size, proof_only(spelling_at(text, span)))
+    proof tells_apart(key, folded(spelling_at(text, span)), spelling, spelling_at(text, span))
     keys[index] = key
     found[index].is_normal = (key.low == spelling.low) & (key.high == spelling.high)
   }
 
   for index, key in keys {
-    if keys.get(index + prefetch_distance) is some(ahead) { @slots.prefetch(@home(ahead)) }
-    slot = @slots[@place(key)]
-    found[index] = if slot.key.low != 0 {
-      Spelled {
-        word: slot.spelled.word,
-        is_normal: slot.spelled.is_normal & found[index].is_normal,
-      }
+    invariant found.size == spans.size and (old @forms).is_prefix_of(@forms)
+    invariant every i in 0..index { is_spelled(found[i], spelling_at(text, spans[i]), @forms) }
+    invariant every i in index..spans.size {
+      is_keyed(keys[i], found[i].is_normal, spelling_at(text, spans[i]))
+    }
+
+    if keys.get(index + prefetch_distance) is some(ahead) { @table.prefetch(ahead) }
+    spec spelling = spelling_at(text, spans[index])
+    prove is_ascii(folded(spelling)) == is_ascii(spelling)
+    found[index] = if @table.get(key) is some(known) {
+      prove is_filed(known, folded(spelling), @forms)
+      Spelled { word: known.word, is_normal: known.is_normal & found[index].is_normal }
     } else {
       @number_slowly(text[spans[index].start..spans[index].end])
     }

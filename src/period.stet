@@ -3,7 +3,7 @@ import parallel
 import ./lexicon { Lexicon, WordId }
 import ./page { Page }
 import ./sentences { Layout, Splitter }
-import ./words { Span }
+import ./words { Span, finds_only_words, is_word }
 
 // Where a page's first sentence starts. `file` is an index, and `offset` is in bytes.
 pub data Place { file: Size, offset: Size, line: Size }
@@ -35,6 +35,9 @@ type Draft { sentences: List<Span> = [], sizes: List<u8> = [], spans: List<Span>
 
 // Empties the draft. `place` is moved on from the file's previous page to this one.
 fn Volume.add_page(edit self, text: Str, edit draft: Draft, edit place: Place) {
+  proved require every span in draft.spans { is_word(text, span) }
+  claim draft.spans.is_empty()
+
   start = draft.sentences[0].start
   place.line += text[place.offset..start].count("\n")
   place.offset = start
@@ -56,7 +59,10 @@ pub fn Volume.add(edit self, name: Str, text: Str, layout: Layout) {
   var draft = Draft {}, place = Place { file: @files.size, offset: 0, line: 1 }
   @files.push(name)
   var splitter = Splitter(text, layout), spans = List<Span>()
+  proof finds_only_words(text, 0)
   while splitter.next(edit spans) is some(sentence) {
+    invariant every span in draft.spans + splitter.remaining() { is_word(text, span) }
+
     draft.sentences.push(sentence)
     draft.sizes.push(u8(spans.size))
     draft.spans.extend(spans)

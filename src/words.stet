@@ -104,9 +104,36 @@ pub fn next_word(text: Str, from: Size) -> Span? {
 // The form under which a spelling is counted. Printers' habits differ between periods, so a long s,
 // a ligature or a curly apostrophe mustn't make a new word.
 pub fn normal_form(spelling: Str) -> Text {
+  claim result.bytes == form_of(spelling.bytes)
+
   if spelling.is_ascii() { return spelling.lower_ascii() }
+  unicode_form(spelling) else panic("there's always a form")
+}
+
+// The result is optional so that claims can use it without a proof that it returns.
+fn unicode_form(spelling: Str) -> Text? {
   plain = spelling.replace("’", "'").replace("\u{ad}", "")
   unicode.nfc(unicode.lower(unicode.nfkc(plain)))
+}
+
+pub spec fn is_ascii(spelling: [u8]) -> Bool {
+  every byte in spelling { byte < 128 }
+}
+
+// `normal_form`, for claims. No text has more than 2^48 bytes.
+pub spec fn form_of(spelling: [u8]) -> [u8] {
+  if is_ascii(spelling) { return spelling.lower_ascii() }
+  if spelling.size <= 1 << 48
+      and spelling.utf8() is some(text)
+      and unicode_form(text) is some(form) {
+    form.bytes
+  } else {
+    []
+  }
+}
+
+pub spec fn spelling_at(text: [u8], span: Span) -> [u8] {
+  if span.start <= span.end <= text.size { text[span.start..span.end] } else { [] }
 }
 
 pub spec fn is_plain_letter(byte: u8) -> Bool { byte is 'a'..='z' | 'A'..='Z' | '0'..='9' }
