@@ -1,4 +1,5 @@
 // Numbers words in the order that they're met. All spellings with one normal form are one word.
+import parallel
 import ./key_table { KeyTable }
 import ./keys { Key, folded, has_one_key, is_short, max_key_size, tells_apart }
 import ./words { Span, form_of, is_ascii, is_word, is_word_byte, normal_form, spelling_at }
@@ -101,6 +102,26 @@ pub fn Lexicon.number(edit self, take form: Text) -> WordId {
 
   @forms.push(form)
   word
+}
+
+// `numbers` gives each word of `from` its number in `to`.
+pub spec fn translates(numbers: [WordId], from: [Text], to: [Text]) -> Bool {
+  numbers.size == from.size and every word, form in from { to.get(numbers[word]) == form }
+}
+
+// Numbers another lexicon's forms. Most are known already, and those are found on all cores.
+pub fn Lexicon.number_forms(edit self, forms: [Text]) -> List<WordId> {
+  claim translates(result, forms, @forms) and (old @forms).is_prefix_of(@forms)
+
+  known = parallel.map(forms, form => @find(form))
+  var numbers = List<WordId>()
+  for word, form in forms {
+    invariant translates(numbers, forms[..word], @forms) and (old @forms).is_prefix_of(@forms)
+
+    numbers.push(known[word] else @number(form))
+  }
+
+  numbers
 }
 
 fn Lexicon.number_slowly(edit self, spelling: Str) -> Spelled {

@@ -1,9 +1,18 @@
 // All the texts of one period, as pages of numbered words.
 import parallel
-import ./lexicon { Lexicon, WordId }
+import ./counter { Counter, are_exact }
+import ./lexicon { WordId, are_distinct, translates }
 import ./page { Page }
 import ./sentences { Layout, Splitter }
-import ./words { Span, finds_only_words, is_word }
+import ./words { Span, finds_only_words, forms_at, is_word, words_from }
+
+// A file as it was read. Only proofs keep its text.
+pub data Document { name: Text, text: Text }
+
+// The normal form of every word in the documents, in order.
+pub spec fn uses_in(documents: [Document]) -> [[u8]] {
+  documents.flat_map(document => forms_at(document.text, words_from(document.text, 0)))
+}
 
 // Where a page's first sentence starts. `file` is an index, and `offset` is in bytes.
 pub data Place { file: Size, offset: Size, line: Size }
@@ -11,7 +20,7 @@ pub data Place { file: Size, offset: Size, line: Size }
 const page_sentences = 64
 
 // A word's count is exactly the number of its uses, and every use has a count.
-spec fn are_exact(counts: [Size], pages: [Page]) -> Bool {
+spec fn are_on_pages(counts: [Size], pages: [Page]) -> Bool {
   uses = pages.flat_map(page => page.words())
   counts.sum() == uses.size
     and every word, count in counts { count == uses.count(used => used == word) }
@@ -20,60 +29,67 @@ spec fn are_exact(counts: [Size], pages: [Page]) -> Bool {
 // Some consecutive files of a period, with their own numbers for words. Several can be read at
 // once.
 pub type Volume {
+  pub readonly documents: ProofOnly<List<Document>> = proof_only([]),
   files: List<Text> = [],
   pages: List<Page> = [],
   places: List<Place> = [],
-  lexicon: Lexicon,
-  counts: List<Size> = [],
+  counter: Counter,
 }
-  tested claim are_exact(@counts, @pages)
+  claim @counter.uses == uses_in(@documents)
+  tested claim are_on_pages(@counter.counts, @pages)
 
-pub fn Volume.new() -> Volume { Volume { lexicon: Lexicon() } }
+pub fn Volume.new() -> Volume {
+  claim result.documents.is_empty()
+
+  Volume { counter: Counter() }
+}
 
 // The sentences that will make the next page, and their words.
 type Draft { sentences: List<Span> = [], sizes: List<u8> = [], spans: List<Span> = [] }
 
-// Empties the draft. `place` is moved on from the file's previous page to this one.
-fn Volume.add_page(edit self, text: Str, edit draft: Draft, edit place: Place) {
-  proved require every span in draft.spans { is_word(text, span) }
-  claim draft.spans.is_empty()
+// Counts the draft's words and empties it. `place` is moved on from the file's previous page.
+fn Draft.finish(edit self, text: Str, edit counter: Counter, edit place: Place) -> Page {
+  proved require every span in @spans { is_word(text, span) }
+  claim @spans.is_empty() and counter.uses == old counter.uses + forms_at(text, old @spans)
 
-  start = draft.sentences[0].start
+  start = @sentences[0].start
   place.line += text[place.offset..start].count("\n")
   place.offset = start
-  words = @lexicon.number_all(text, draft.spans)
-  @counts.grow_to(@lexicon.forms.size, 0)
-  for index, spelled in words {
-    @counts.prefetch(words[min(index + 32, words.size - 1)].word)
-    @counts[spelled.word] += 1
-  }
-
-  @pages.push(Page(text, draft.sentences, draft.sizes, draft.spans, words))
-  @places.push(place)
-  draft.sentences.clear()
-  draft.sizes.clear()
-  draft.spans.clear()
+  page = Page(text, @sentences, @sizes, @spans, counter.add(text, @spans))
+  @sentences.clear()
+  @sizes.clear()
+  @spans.clear()
+  page
 }
 
 pub fn Volume.add(edit self, name: Str, text: Str, layout: Layout) {
+  claim @documents == old @documents + [Document { name, text }]
+
   var draft = Draft {}, place = Place { file: @files.size, offset: 0, line: 1 }
-  @files.push(name)
   var splitter = Splitter(text, layout), spans = List<Span>()
   proof finds_only_words(text, 0)
   while splitter.next(edit spans) is some(sentence) {
     invariant every span in draft.spans + splitter.remaining() { is_word(text, span) }
+    invariant @counter.uses + forms_at(text, draft.spans + splitter.remaining())
+      == old @counter.uses + forms_at(text, words_from(text, 0))
+    invariant splitter.remaining().size > 0 or draft.spans.is_empty()
 
     draft.sentences.push(sentence)
     draft.sizes.push(u8(spans.size))
     draft.spans.extend(spans)
-    if draft.sentences.size == page_sentences { @add_page(text, edit draft, edit place) }
+    if draft.sentences.size == page_sentences or splitter.is_finished() {
+      @pages.push(draft.finish(text, edit @counter, edit place))
+      @places.push(place)
+    }
   }
 
-  if not draft.sentences.is_empty() { @add_page(text, edit draft, edit place) }
+  @files.push(name)
+  @documents = proof_only(@documents + [Document { name, text }])
 }
 
 // Each period numbers its own words, commonest first.
 pub type Period {
+  pub readonly documents: ProofOnly<List<Document>>,
   pub readonly files: List<Text>,
   pub readonly pages: List<Page>,
   pub readonly places: List<Place>,   // for each page
@@ -82,35 +98,83 @@ pub type Period {
   pub readonly counts: List<Size>,    // by WordId
   pub readonly debuts: List<WordId>,  // the words in the order of their first uses
 }
-  tested claim are_exact(@counts, @pages)
+  // Each word has one count, which is exactly the number of its uses in the files.
+  claim are_exact(@forms, @counts, uses_in(@documents))
+  claim is_commonest_first(@counts)
+  tested claim are_on_pages(@counts, @pages)
 
-// For each volume, what its words are numbered in the first one's lexicon, which gains the others'.
-fn merge_lexicons(edit merged: Lexicon, others: [Volume]) -> List<List<WordId>> {
-  var numbers: List<List<WordId>> = [List.filled_by(merged.forms.size, word => WordId(word))]
-  for volume in others {
-    forms = volume.lexicon.forms[..]
-    known = parallel.map(forms, form => merged.find(form))
-    numbers.push(List.filled_by(forms.size, word => known[word] else merged.number(forms[word])))
+spec fn is_commonest_first(counts: [Size]) -> Bool {
+  every j in 0..counts.size {
+    every i in 0..j { counts[i] >= counts[j] }
+  }
+}
+
+// Counts all the volumes' words together. `numbers` says what each volume's are numbered there.
+fn merge_counters(volumes: [Volume]) -> (Counter, List<List<WordId>>) {
+  require volumes.size > 0
+  claim result.0.uses == uses_in(volumes.flat_map(volume => volume.documents))
+  claim result.1.size == volumes.size
+  claim every index, volume in volumes {
+    translates(result.1[index], volume.counter.lexicon.forms, result.0.lexicon.forms)
   }
 
-  numbers
+  var merged = copy volumes[0].counter
+  var numbers: List<List<WordId>> = [List.filled_by(merged.counts.size, word => WordId(word))]
+  for index in 1..volumes.size {
+    invariant merged.uses == uses_in(volumes[..index].flat_map(volume => volume.documents))
+    invariant numbers.size == index
+    invariant every i in 0..index {
+      translates(numbers[i], volumes[i].counter.lexicon.forms, merged.lexicon.forms)
+    }
+
+    numbers.push(merged.merge(volumes[index].counter))
+  }
+
+  (merged, numbers)
+}
+
+// The words again, commonest first, and each one's new number.
+data Ordered { forms: List<Text>, counts: List<Size>, numbers: List<WordId> }
+
+fn order_by_count(counter: Counter) -> Ordered {
+  claim are_exact(result.forms, result.counts, counter.uses) and is_commonest_first(result.counts)
+  claim translates(result.numbers, counter.lexicon.forms, result.forms)
+
+  (forms, counts) = (counter.lexicon.forms[..], counter.counts[..])
+  var order = List.filled_by(counts.size, word => WordId(word))
+  spec unsorted = order
+  order.sort_by_int(word => -counts[word])
+  prove order.all_distinct(word => word)
+  prove every word in order { word < counts.size }
+  prove every word in 0..counts.size {
+    any rank in 0..order.size { order[rank] == word }
+  } by {
+    prove order.has(unsorted[word])
+  }
+
+  var numbers = List.filled(order.size, WordId(0))
+  for rank, word in order {
+    invariant numbers.size == order.size
+      and every earlier in 0..rank { numbers[order[earlier]] == earlier }
+
+    numbers[word] = WordId(rank)
+  }
+
+  prove every word in 0..counts.size { order.get(numbers[word]) == WordId(word) }
+  Ordered {
+    forms: parallel.map(order, word => forms[word]),
+    counts: order.map(word => counts[word]),
+    numbers,
+  }
 }
 
 pub fn Period.new(take volumes: List<Volume>) -> Period {
   require volumes.size > 0
+  claim result.documents == volumes.flat_map(volume => volume.documents)
 
-  var lexicon = replace(edit volumes[0].lexicon, Lexicon())
-  numbers = merge_lexicons(edit lexicon, volumes[1..])
-  var counts = List<Size>.filled(lexicon.forms.size, 0)
-  for index, volume in volumes {
-    for word, count in volume.counts { counts[numbers[index][word]] += count }
-  }
-
-  var order = List.filled_by(counts.size, word => WordId(word))
-  order.sort_by_int(word => -counts[word])
-  var debuts = List.filled(order.size, WordId(0))
-  for rank, word in order { debuts[word] = WordId(rank) }
-
+  spec documents = volumes.flat_map(volume => volume.documents)
+  (counter, numbers) = merge_counters(volumes)
+  Ordered { forms, counts, numbers: debuts } = order_by_count(counter)
   var files = List<Text>(), pages = List<Page>(), places = List<Place>()
   for index, volume in take volumes {
     ranks = numbers[index].map(word => debuts[word])
@@ -126,8 +190,7 @@ pub fn Period.new(take volumes: List<Volume>) -> Period {
 
   var starts: List<Size> = [0]
   for index, page in pages { starts.push(starts[index] + page.codes.size) }
-  forms = parallel.map(order, word => lexicon.forms[word])
-  Period { files, pages, places, starts, forms, counts: order.map(word => counts[word]), debuts }
+  Period { documents: proof_only(documents), files, pages, places, starts, forms, counts, debuts }
 }
 
 // How many words the period has.
@@ -135,10 +198,15 @@ pub fn Period.size(self) -> Size { @starts[@starts.size - 1] }
 
 // How many different words have at least `min_count` uses. They have the lowest numbers.
 pub fn Period.common_count(self, min_count: Int) -> Size {
+  claim result <= @counts.size
+  claim every word, count in @counts { (word < result) == (count >= min_count) }
+
   @counts.partition_point(count => count >= min_count)
 }
 
 // This searches all the words, so it's for looking up a few.
 pub fn Period.count(self, word: Str) -> Size {
+  claim result == uses_in(@documents).count_of(word.bytes)
+
   if @forms.find(word) is some(id) { @counts[id] } else { 0 }
 }

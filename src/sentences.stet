@@ -121,6 +121,12 @@ pub fn Splitter.new(text: Str, layout: Layout) -> Splitter {
   Splitter { text, layout, start: 0, next_word: next_word(text, 0) }
 }
 
+pub fn Splitter.is_finished(self) -> Bool {
+  claim result == @remaining().is_empty()
+
+  @next_word is none
+}
+
 // Returns the next sentence, and puts its words in `found`.
 pub fn Splitter.next(edit self, edit found: List<Span>) -> Span? {
   claim @text == old @text and (old self).remaining() == found + @remaining()

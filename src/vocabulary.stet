@@ -1,6 +1,6 @@
 // Chooses the words that are common enough to compare.
 import ./lexicon { WordId }
-import ./period { Period }
+import ./period { Period, uses_in }
 
 pub type Era = earlier | later
 
@@ -20,6 +20,9 @@ pub data Word { text: Text, ids: Both<WordId>, counts: Both<Size> }
 pub type MinCount = Int where it >= 1
 
 pub fn count_uses(periods: Both<Period>, word: Str) -> Both<Size> {
+  claim result.earlier == uses_in(periods.earlier.documents).count_of(word.bytes)
+  claim result.later == uses_in(periods.later.documents).count_of(word.bytes)
+
   Both { earlier: periods.earlier.count(word), later: periods.later.count(word) }
 }
 
@@ -27,10 +30,9 @@ pub fn is_enough(counts: Both<Size>, min_count: MinCount) -> Bool {
   min(counts.earlier, counts.later) >= min_count
 }
 
-// The period has recorded this count for the word, and it's high enough.
+// The period's files use the word exactly this often, and that's enough.
 pub spec fn is_counted(word: Str, count: Size, period: Period, min_count: Int) -> Bool {
-  count >= min_count
-    and any id, form in period.forms { form == word and period.counts.get(id) == count }
+  count >= min_count and count == uses_in(period.documents).count_of(word.bytes)
 }
 
 pub spec fn is_common(word: Word, periods: Both<Period>, min_count: Int) -> Bool {

@@ -144,3 +144,7 @@ pub spec fn is_word_byte(byte: u8) -> Bool { is_plain_letter(byte) or byte == '\
 pub spec fn is_word(text: [u8], span: Span) -> Bool {
   span.start < span.end <= text.size and every at in span.start..span.end { is_word_byte(text[at]) }
 }
+
+pub spec fn forms_at(text: [u8], spans: [Span]) -> [[u8]] {
+  spans.map(span => form_of(spelling_at(text, span)))
+}
