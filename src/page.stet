@@ -17,6 +17,14 @@ pub type Page {
   pub readonly codes: List<u16>,  // one for each word
   escaped: List<WordId>,
   filler: List<u8>,
+  pub readonly ids: ProofOnly<List<WordId>>,  // the words that `codes` and `escaped` stand for
+}
+  claim are_coded(@ids, @codes, @escaped)
+
+spec fn are_coded(ids: [WordId], codes: [u16], escaped: [WordId]) -> Bool {
+  codes.size == ids.size
+    and (every at, id in ids { codes[at] == min(id, escape) })
+    and escaped == ids.filter(id => id >= escape)
 }
 
 fn add_filler(edit filler: List<u8>, text: [u8], sentence: Span, spans: [Span], words: [Spelled]) {
@@ -54,6 +62,7 @@ pub fn Page.new(
   words: [Spelled],
 ) -> Page {
   require sizes.all(size => size < edge_mark)
+  claim result.ids == words.map(spelled => spelled.word)
 
   var filler = List<u8>(), first: Size = 0
   filler.reserve(spans.size)
@@ -70,44 +79,106 @@ pub fn Page.new(
   }
 
   filler.shrink_to_fit()
-  var page = Page { sizes, codes: List.filled(words.size, escape), escaped: [], filler }
-  page.set_words(words.map(spelled => spelled.word))
-  page
+  var codes = List.filled(words.size, escape)
+  escaped = encode(words.map(spelled => spelled.word), edit codes)
+  Page { sizes, codes, escaped, filler, ids: proof_only(words.map(spelled => spelled.word)) }
 }
 
-fn Page.set_words(edit self, take words: List<WordId>) {
+// Returns the words that don't fit in their codes.
+fn encode(take words: List<WordId>, edit codes: [u16]) -> List<WordId> {
+  proved require codes.size == words.size
+  claim are_coded(words, codes, result)
+
+  spec ids = words
   var count: Size = 0
-  for index, edit code in @codes {
+  for index, edit code in codes {
+    invariant count <= index and words.size == ids.size
+    invariant every at in index..ids.size { words[at] == ids[at] }
+    invariant every at in 0..index { codes[at] == min(ids[at], escape) }
+    invariant words[..count] == ids[..index].filter(id => id >= escape)
+
     word = words[index]
     code = u16(min(word, u32(escape)))
     words[count] = word
     count += Int(word >= escape)
   }
 
-  @escaped = words[..count]
+  words[..count]
+}
+
+spec fn escapes_before(codes: [u16], end: Int) -> Int {
+  require 0 <= end <= codes.size
+
+  codes[..end].count(code => code == escape)
+}
+
+// The nth escape stands for the nth escaped word.
+proof fn finds_escaped(ids: [WordId], codes: [u16], escaped: [WordId], at: Int) {
+  require are_coded(ids, codes, escaped), 0 <= at <= ids.size
+  decreases at
+  claim escapes_before(codes, at) == ids[..at].filter(id => id >= escape).size
+  claim if at < ids.size and codes[at] == escape {
+    escaped.get(escapes_before(codes, at)) == ids[at]
+  }
+
+  if at > 0 { finds_escaped(ids, codes, escaped, at - 1) }
+  prove escaped == ids[..at].filter(id => id >= escape) + ids[at..].filter(id => id >= escape) by {
+    prove ids == ids[..at] + ids[at..]
+  }
 }
 
 pub fn Page.words(self) -> List<WordId> {
+  claim result == @ids
+
   var words = @codes.map(code => WordId(code)), at: Size = 0
-  for word in @escaped {
+  for index, word in @escaped {
+    invariant words.size == @ids.size and at <= words.size and index == escapes_before(@codes, at)
+    invariant every i, id in @ids {
+      words[i] == if i < at { id } else { WordId(@codes[i]) }
+    }
+
+    spec from = at
     at += @codes[at..].find_unit_or_end(escape) + 1
+    prove every i in from..at - 1 { @codes[i] != escape }
+    prove escapes_before(@codes, at - 1) == index by { skips_plain_codes(@codes, from, at - 1) }
+    proof finds_escaped(@ids, @codes, @escaped, at - 1)
     words[at - 1] = word
+  }
+
+  prove every i in at..@ids.size { @codes[i] != escape } by {
+    finds_escaped(@ids, @codes, @escaped, i)
+    prove escapes_before(@codes, at) <= escapes_before(@codes, i)
   }
 
   words
 }
 
+proof fn skips_plain_codes(codes: [u16], from: Int, to: Int) {
+  require 0 <= from <= to <= codes.size, every i in from..to { codes[i] != escape }
+  decreases to - from
+  claim escapes_before(codes, to) == escapes_before(codes, from)
+
+  if from < to { skips_plain_codes(codes, from, to - 1) }
+}
+
 // The word at `index`, if its number is below `limit`.
 pub fn Page.word_below(self, index: Size, limit: Size) -> WordId? {
+  claim index < @ids.size and result == if @ids[index] < limit { some(@ids[index]) } else { none }
+
   code = @codes[index]
   if code >= limit { return none }
   if code != escape { return WordId(code) }
+  proof finds_escaped(@ids, @codes, @escaped, index)
   word = @escaped[@codes[..index].count(earlier => earlier == escape)]
   if word < limit { word } else { none }
 }
 
 pub fn Page.renumber(edit self, numbers: [WordId]) {
-  @set_words(@words().map(word => numbers[word]))
+  claim @ids.size == (old @ids).size and every at, id in old @ids { numbers.get(id) == @ids[at] }
+
+  words = @words().map(word => numbers[word])
+  @ids = proof_only(words)
+  @escaped = encode(words, edit @codes)
 }
 
 // The text for a piece of the filler, which starts after `skipped` words.
