@@ -3,21 +3,21 @@ import parallel
 import ./concordance { Window }
 import ./context { Context, fits_u16 }
 import ./lexicon { WordId }
-import ./period { Period }
+import ./period { Period, count_line_breaks, line_at }
 import ./profile { Profile, profiles }
 import ./sample { Sample }
 
 // `offset` is where the text starts in its file, in bytes.
 pub data Example { file: Text, line: Size, offset: Size, text: Text }
 
-// The example is a sentence from one of the period's pages, and names that page's file.
+// The example is byte for byte a piece of the file that it names, at its offset and on its line.
 pub spec fn is_quoted_from(example: Example, period: Period) -> Bool {
-  any index, place in period.places {
-    period.files.get(place.file) == example.file
-      and period.pages.get(index) is some(page)
-      and any sentence in 0..page.sizes.size {
-        page.text_of(sentence, period.forms) == example.text
-      }
+  end = example.offset + example.text.size
+  any document in period.documents {
+    document.name == example.file
+      and end <= document.text.size
+      and document.text.bytes[example.offset..end] == example.text.bytes
+      and example.line == line_at(document.text, example.offset)
   }
 }
 
@@ -30,9 +30,16 @@ fn quote(period: Period, use: Use) -> Example {
 
   (page, place) = (period.pages[use.page], period.places[use.page])
   before = page.text_before(use.sentence, period.forms)
+  spec document = period.documents[place.file]
+  spec offset = place.offset + before.size
+  prove offset <= document.text.size by {
+    prove before.size == 0 or document.text.bytes.get(offset - 1) == before[before.size - 1]
+  }
+
+  prove document.text.bytes[..offset] == document.text.bytes[..place.offset] + before.bytes
   Example {
     file: period.files[place.file],
-    line: place.line + before.count("\n"),
+    line: place.line + count_line_breaks(before),
     offset: place.offset + before.size,
     text: page.text_of(use.sentence, period.forms),
   }

@@ -1,8 +1,10 @@
 // A few dozen sentences, kept as numbered words and what little else it takes to restore their
 // text.
+part proofs/filler
+
 import masks
 import ./lexicon { Spelled, WordId }
-import ./words { Span }
+import ./words { Span, form_of, spelling_at }
 
 // A word's code is its number, or this if its number is as large or larger.
 pub const escape: u16 = u16.max_value()
@@ -12,14 +14,46 @@ const run_mark: u8 = 0xff   // The next byte counts words in normal form, with o
 const skip_mark: u8 = 0xfe  // The next word is spelled out in the filler.
 const edge_mark: u8 = 0xfd  // A sentence starts or ends.
 
+// What a page was made from: a whole file, some of its sentences, and their words. `sizes` says how
+// many of the `spans` are in each of the `sentences`. Only proofs keep it.
+pub data Origin { text: Text, sentences: List<Span>, sizes: List<u8>, spans: List<Span> }
+
+pub spec fn Origin.start(self) -> Int { @sentences.first()?.start else 0 }
+
+pub spec fn words_before(sizes: [u8], sentence: Int) -> Int {
+  sizes[..sentence.clamp(0, sizes.size)].sum(size => Int(size))
+}
+
 pub type Page {
   pub readonly sizes: List<u8>,   // the number of words in each sentence
   pub readonly codes: List<u16>,  // one for each word
   escaped: List<WordId>,
   filler: List<u8>,
   pub readonly ids: ProofOnly<List<WordId>>,  // the words that `codes` and `escaped` stand for
+  pub readonly origin: ProofOnly<Origin>,
 }
+  claim @sizes == @origin.sizes
+    and @sizes.size == @origin.sentences.size
+    and @ids.size == @origin.spans.size
+  claim follow(@origin, @filler).is_valid and follow(@origin, @filler).edges == 2 * @sizes.size
   claim are_coded(@ids, @codes, @escaped)
+
+// Each word's number is that of its normal form in `forms`.
+pub spec fn Page.is_numbered_by(self, forms: [Text]) -> Bool {
+  every at, span in @origin.spans {
+    @ids.get(at) is some(id)
+      and id < forms.size
+      and forms[id].bytes == form_of(spelling_at(@origin.text, span))
+  }
+}
+
+// The words that are said to be in normal form are.
+spec fn are_flagged(text: Str, spans: [Span], words: [Spelled]) -> Bool {
+  words.size == spans.size and every at, span in spans {
+    span.start < span.end <= text.size
+      and (not words[at].is_normal or form_of(spelling_at(text, span)) == spelling_at(text, span))
+  }
+}
 
 spec fn are_coded(ids: [WordId], codes: [u16], escaped: [WordId]) -> Bool {
   codes.size == ids.size
@@ -27,13 +61,38 @@ spec fn are_coded(ids: [WordId], codes: [u16], escaped: [WordId]) -> Bool {
     and escaped == ids.filter(id => id >= escape)
 }
 
-fn add_filler(edit filler: List<u8>, text: [u8], sentence: Span, spans: [Span], words: [Spelled]) {
-  var at = sentence.start, index: Size = 0
+// Adds a sentence, which has the words from `skipped` on.
+fn add_filler(
+  edit filler: List<u8>,
+  text: [u8],
+  sentence: Span,
+  skipped: Size,
+  spans: [Span],
+  words: [Spelled],
+  origin: ProofOnly<Origin>,
+) {
+  proved require text == origin.text.bytes
+    and spans.is_prefix_of(origin.spans)
+    and are_flagged(origin.text, spans, words)
+  proved require skipped <= spans.size < skipped + edge_mark
+  proved require follow(origin, filler)
+    == cursor_at(sentence.start, skipped, follow(origin, filler).edges)
+  claim follow(origin, filler)
+    == cursor_at(sentence.end, spans.size, follow(origin, old filler).edges)
+
+  spec edges = follow(origin, filler).edges
+  var at = sentence.start, index = skipped
   while index < spans.size {
+    invariant skipped <= index <= spans.size
+      and follow(origin, filler) == cursor_at(at, index, edges)
+
+    spec before = filler
     filler.extend(text[at..spans[index].start])
+    proof adds_text(origin, before, at, spans[index].start, index, edges)
     first = index
     index += 1
     if not words[first].is_normal {
+      proof adds_byte(origin, filler, skip_mark)
       filler.push(skip_mark)
       at = spans[first].start
       continue
@@ -42,15 +101,21 @@ fn add_filler(edit filler: List<u8>, text: [u8], sentence: Span, spans: [Span], 
     at = spans[first].end
     while index < spans.size
         and words[index].is_normal & (spans[index].start == at + 1) & (text[at] == ' ') {
+      invariant index <= spans.size and is_run(origin, first, index) and at == spans[index - 1].end
+
       at = spans[index].end
       index += 1
     }
 
+    proof adds_byte(origin, filler, run_mark)
     filler.push(run_mark)
+    proof adds_byte(origin, filler, u8(index - first))
     filler.push(u8(index - first))
   }
 
+  spec before = filler
   filler.extend(text[at..sentence.end])
+  proof adds_text(origin, before, at, sentence.end, index, edges)
 }
 
 // `sizes` says how many of the `spans` and their `words` are in each of the `sentences`.
@@ -62,18 +127,32 @@ pub fn Page.new(
   words: [Spelled],
 ) -> Page {
   require sizes.all(size => size < edge_mark)
+  proved require sizes.size == sentences.size and are_flagged(text, spans, words)
   claim result.ids == words.map(spelled => spelled.word)
+  claim result.origin == Origin { text, sentences, sizes, spans }
 
+  origin: ProofOnly<Origin> = proof_only(Origin { text, sentences, sizes, spans })
   var filler = List<u8>(), first: Size = 0
   filler.reserve(spans.size)
   for index, sentence in sentences {
+    invariant first == words_before(sizes, index)
+    invariant follow(origin, filler) == cursor_at(
+      if index == 0 { origin.start() } else { sentences[index - 1].end },
+      first,
+      2 * index,
+    )
+
     if index > 0 {
+      spec before = filler
       filler.extend(text.bytes[sentences[index - 1].end..sentence.start])
+      proof adds_text(origin, before, sentences[index - 1].end, sentence.start, first, 2 * index)
     }
 
     end = first + sizes[index]
+    proof adds_byte(origin, filler, edge_mark)
     filler.push(edge_mark)
-    add_filler(edit filler, text, sentence, spans[first..end], words[first..end])
+    add_filler(edit filler, text, sentence, first, spans[..end], words[..end], origin)
+    proof adds_byte(origin, filler, edge_mark)
     filler.push(edge_mark)
     first = end
   }
@@ -81,7 +160,14 @@ pub fn Page.new(
   filler.shrink_to_fit()
   var codes = List.filled(words.size, escape)
   escaped = encode(words.map(spelled => spelled.word), edit codes)
-  Page { sizes, codes, escaped, filler, ids: proof_only(words.map(spelled => spelled.word)) }
+  Page {
+    sizes,
+    codes,
+    escaped,
+    filler,
+    ids: proof_only(words.map(spelled => spelled.word)),
+    origin,
+  }
 }
 
 // Returns the words that don't fit in their codes.
@@ -174,6 +260,7 @@ pub fn Page.word_below(self, index: Size, limit: Size) -> WordId? {
 }
 
 pub fn Page.renumber(edit self, numbers: [WordId]) {
+  claim @origin == old @origin
   claim @ids.size == (old @ids).size and every at, id in old @ids { numbers.get(id) == @ids[at] }
 
   words = @words().map(word => numbers[word])
@@ -181,21 +268,76 @@ pub fn Page.renumber(edit self, numbers: [WordId]) {
   @escaped = encode(words, edit @codes)
 }
 
-// The text for a piece of the filler, which starts after `skipped` words.
-fn Page.restore(self, filler: [u8], skipped: Size, forms: [Text]) -> Text {
-  var text = List<u8>(), at: Size = 0, next = skipped
-  var escapes = @codes[..skipped].count(code => code == escape)
-  while at < filler.size {
-    byte = filler[at]
-    at += 1
-    if byte == run_mark {
-      for index, code in @codes[next..next + filler[at]] {
-        if index > 0 { text.push(' ') }
-        text.extend(forms[if code == escape { @escaped[escapes] } else { WordId(code) }])
-        escapes += Int(code == escape)
+spec fn Page.cursor(self, at: Int) -> Cursor {
+  follow(@origin, @filler[..at.clamp(0, @filler.size)])
+}
+
+// `piece` is the part of the file from `from` up to `to`. An empty one may be anywhere.
+pub spec fn is_piece(piece: [u8], text: [u8], from: Int, to: Int) -> Bool {
+  piece.size == to - from and every at, byte in piece { text.get(from + at) == byte }
+}
+
+// Adds the `count` words from `first` on. `escapes` counts the escaped words that have been passed.
+inline fn Page.add_run(
+  self,
+  edit text: List<u8>,
+  first: Size,
+  count: u8,
+  edit escapes: Size,
+  forms: [Text],
+) {
+  proved require @is_numbered_by(forms) and is_run(@origin, first, first + count)
+  proved require escapes == escapes_before(@codes, first)
+  claim escapes == escapes_before(@codes, first + count)
+  claim @origin.spans[first].start < @origin.spans[first + count - 1].end
+  claim text
+    == old text
+      + @origin.text.bytes[@origin.spans[first].start..@origin.spans[first + count - 1].end]
+
+  spec spans = @origin.spans
+  for index, code in @codes[first..first + count] {
+    invariant escapes == escapes_before(@codes, first + index)
+    invariant index == 0 or spans[first].start < spans[first + index - 1].end
+    invariant text
+      == if index == 0 {
+        old text
+      } else {
+        old text + @origin.text.bytes[spans[first].start..spans[first + index - 1].end]
       }
 
-      next += filler[at]
+    proof finds_escaped(@ids, @codes, @escaped, first + index)
+    if index > 0 { text.push(' ') }
+    word = if code == escape { @escaped[escapes] } else { WordId(code) }
+    prove word == @ids[first + index]
+    prove forms[word].bytes
+      == @origin.text.bytes[spans[first + index].start..spans[first + index].end]
+    text.extend(forms[word])
+    escapes += Int(code == escape)
+  }
+}
+
+// The text for the filler from `from` up to `to`, which starts after `skipped` words.
+fn Page.restore(self, from: Size, to: Size, skipped: Size, forms: [Text]) -> Text {
+  proved require @is_numbered_by(forms)
+    and from <= to <= @filler.size
+    and @cursor(from).word == skipped
+  proved require not @cursor(from).is_after_mark and not @cursor(to).is_after_mark
+  claim is_piece(result.bytes, @origin.text, @cursor(from).offset, @cursor(to).offset)
+
+  var text = List<u8>(), at = from, next = skipped
+  var escapes: Size = @codes[..skipped].count(code => code == escape)
+  while at < to {
+    invariant at <= to and not @cursor(at).is_after_mark and next == @cursor(at).word
+    invariant next <= @codes.size and escapes == escapes_before(@codes, next)
+    invariant is_piece(text, @origin.text, @cursor(from).offset, @cursor(at).offset)
+
+    proof takes_step(@origin, @filler, at)
+    byte = @filler[at]
+    at += 1
+    if byte == run_mark {
+      proof takes_step(@origin, @filler, at)
+      @add_run(edit text, next, @filler[at], edit escapes, forms)
+      next += @filler[at]
       at += 1
     } else if byte == skip_mark {
       escapes += Int(@codes[next] == escape)
@@ -208,28 +350,89 @@ fn Page.restore(self, filler: [u8], skipped: Size, forms: [Text]) -> Text {
   text.into_text() else panic("a page is made from whole characters")
 }
 
-// Where a sentence starts in the filler.
-simd fn Page.start_of(self, sentence: Size) -> Size {
-  var at: Size = 0
-  var marks = 2 * sentence + 1
-  while at + 64 <= @filler.size {
-    block = @filler[at..at + 64]
-    count = masks.bitmask_x64(k => block[k] == edge_mark).count_ones()
-    if count >= marks { break }
-    (at, marks) = (at + 64, marks - count)
+// Where the edge mark that has `count` others before it is.
+simd fn find_edge(filler: [u8], count: Size) -> Size {
+  proved require count < count_edges(filler)
+  claim result < filler.size
+    and filler[result] == edge_mark
+    and count_edges(filler[..result]) == count
+
+  var at: Size = 0, left = count
+  while at + 64 <= filler.size {
+    invariant at <= filler.size and count_edges(filler[..at]) + left == count
+
+    block = filler[at..at + 64]
+    mask = masks.bitmask_x64(k => block[k] == edge_mark)
+    proof counts_bits(mask, block)
+    prove filler[..at + 64] == filler[..at] + block
+    if mask.count_ones() > left { break }
+    (at, left) = (at + 64, left - mask.count_ones())
   }
 
-  for _ in 0..marks { at += @filler[at..].find_or_end(edge_mark) + 1 }
+  for passed in 0..left {
+    invariant at <= filler.size and count_edges(filler[..at]) + left - passed == count
+
+    at = next_edge(filler, at) + 1
+  }
+
+  next_edge(filler, at)
+}
+
+inline fn next_edge(filler: [u8], from: Size) -> Size {
+  proved require from <= filler.size and count_edges(filler[..from]) < count_edges(filler)
+  claim from <= result < filler.size and filler[result] == edge_mark
+  claim count_edges(filler[..result]) == count_edges(filler[..from])
+
+  at = from + filler[from..].find_or_end(edge_mark)
+  proof skips_to_edge(filler, from, at)
+  prove at < filler.size by { prove at < filler.size or filler[..at] == filler }
   at
+}
+
+// Where a sentence starts in the filler.
+fn Page.start_of(self, sentence: Size) -> Size {
+  proved require sentence < @sizes.size
+  claim result <= @filler.size
+  claim @cursor(result) == cursor_at(
+    @origin.sentences[sentence].start,
+    words_before(@sizes, sentence),
+    2 * sentence + 1,
+  )
+
+  proof counts_edges(@origin, @filler, @filler.size)
+  prove @filler[..@filler.size] == @filler
+  at = find_edge(@filler, 2 * sentence)
+  proof counts_edges(@origin, @filler, at)
+  proof takes_step(@origin, @filler, at)
+  at + 1
 }
 
 // `forms` has each word's normal form.
 pub fn Page.text_of(self, sentence: Size, forms: [Text]) -> Text {
-  (filler, _) = @filler[@start_of(sentence)..].cut(edge_mark)
-  @restore(filler, @sizes[..sentence].sum(size => Int(size)), forms)
+  require sentence < @sizes.size
+  proved require @is_numbered_by(forms)
+  claim is_piece(
+    result.bytes,
+    @origin.text,
+    @origin.sentences[sentence].start,
+    @origin.sentences[sentence].end,
+  )
+
+  start = @start_of(sentence)
+  proof counts_edges(@origin, @filler, @filler.size)
+  prove @filler[..@filler.size] == @filler
+  proof counts_edges(@origin, @filler, start)
+  end = next_edge(@filler, start)
+  proof counts_edges(@origin, @filler, end)
+  proof takes_step(@origin, @filler, end)
+  @restore(start, end, @sizes[..sentence].sum(size => Int(size)), forms)
 }
 
 // All the text from the start of the page's first sentence to the start of this one.
 pub fn Page.text_before(self, sentence: Size, forms: [Text]) -> Text {
-  @restore(@filler[..@start_of(sentence)], 0, forms)
+  require sentence < @sizes.size
+  proved require @is_numbered_by(forms)
+  claim is_piece(result.bytes, @origin.text, @origin.start(), @origin.sentences[sentence].start)
+
+  @restore(0, @start_of(sentence), 0, forms)
 }

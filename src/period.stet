@@ -2,7 +2,7 @@
 import parallel
 import ./counter { Counter, are_exact }
 import ./lexicon { WordId, are_distinct, translates }
-import ./page { Page }
+import ./page { Origin, Page }
 import ./sentences { Layout, Splitter }
 import ./words { Span, finds_only_words, forms_at, is_word, words_from }
 
@@ -19,11 +19,62 @@ pub data Place { file: Size, offset: Size, line: Size }
 
 const page_sentences = 64
 
-// A word's count is exactly the number of its uses, and every use has a count.
-spec fn are_on_pages(counts: [Size], pages: [Page]) -> Bool {
-  uses = pages.flat_map(page => page.words())
-  counts.sum() == uses.size
-    and every word, count in counts { count == uses.count(used => used == word) }
+// The line that the byte at `offset` is on, counting from 1.
+pub spec fn line_at(text: [u8], offset: Int) -> Int {
+  1 + text[..offset.clamp(0, text.size)].count(byte => byte == '\n')
+}
+
+pub fn count_line_breaks(text: Str) -> Size {
+  claim result == text.bytes.count(byte => byte == '\n')
+
+  proof counts_line_breaks(text.bytes)
+  text.count("\n")
+}
+
+proof fn counts_line_breaks(text: [u8]) {
+  decreases text.size
+  claim text.count_occurrences("\n".bytes) == text.count(byte => byte == '\n')
+
+  if text.find_bytes("\n".bytes) is some(at) {
+    counts_line_breaks(text[at + 1..])
+    prove every i in 0..at { text[i] != '\n' } by { prove not appears_at(text, "\n".bytes, i) }
+    prove text == text[..at] + [text[at]] + text[at + 1..]
+    prove text[..at].count(byte => byte == '\n') == 0
+  } else {
+    prove every i in 0..text.size { text[i] != '\n' } by {
+      prove not appears_at(text, "\n".bytes, i)
+    }
+  }
+}
+
+spec fn is_place_in(place: Place, text: Str) -> Bool {
+  place.offset <= text.size and place.line == line_at(text, place.offset)
+}
+
+// The page was made from the file that its place names, and starts where that says.
+pub spec fn is_placed(origin: Origin, place: Place, documents: [Document]) -> Bool {
+  place.file < documents.size
+    and documents[place.file].text == origin.text
+    and is_place_in(place, origin.text)
+    and place.offset == origin.start()
+}
+
+spec fn are_placed(pages: [Page], places: [Place], documents: [Document]) -> Bool {
+  places.size == pages.size
+    and every index, page in pages { is_placed(page.origin, places[index], documents) }
+}
+
+spec fn are_numbered_by(pages: [Page], forms: [Text]) -> Bool {
+  every page in pages { page.is_numbered_by(forms) }
+}
+
+// The normal form of every word on the pages, in order.
+spec fn uses_on(pages: [Page]) -> [[u8]] {
+  pages.flat_map(page => forms_at(page.origin.text, page.origin.spans))
+}
+
+spec fn documents_in(volumes: [Volume]) -> [Document] {
+  volumes.flat_map(volume => volume.documents)
 }
 
 // Some consecutive files of a period, with their own numbers for words. Several can be read at
@@ -36,7 +87,9 @@ pub type Volume {
   counter: Counter,
 }
   claim @counter.uses == uses_in(@documents)
-  tested claim are_on_pages(@counter.counts, @pages)
+  claim uses_on(@pages) == @counter.uses and are_numbered_by(@pages, @counter.lexicon.forms)
+  claim @files == @documents.map(document => document.name)
+    and are_placed(@pages, @places, @documents)
 
 pub fn Volume.new() -> Volume {
   claim result.documents.is_empty()
@@ -46,14 +99,24 @@ pub fn Volume.new() -> Volume {
 
 // The sentences that will make the next page, and their words.
 type Draft { sentences: List<Span> = [], sizes: List<u8> = [], spans: List<Span> = [] }
+  claim @sizes.size == @sentences.size
 
 // Counts the draft's words and empties it. `place` is moved on from the file's previous page.
 fn Draft.finish(edit self, text: Str, edit counter: Counter, edit place: Place) -> Page {
   proved require every span in @spans { is_word(text, span) }
+  proved require is_place_in(place, text)
   claim @spans.is_empty() and counter.uses == old counter.uses + forms_at(text, old @spans)
+  claim (old counter.lexicon.forms).is_prefix_of(counter.lexicon.forms)
+  claim result.is_numbered_by(counter.lexicon.forms)
+  claim result.origin
+    == Origin { text, sentences: old @sentences, sizes: old @sizes, spans: old @spans }
+  claim place.file == old place.file
+    and is_place_in(place, text)
+    and place.offset == result.origin.start()
 
   start = @sentences[0].start
-  place.line += text[place.offset..start].count("\n")
+  place.line += count_line_breaks(text[place.offset..start])
+  prove text.bytes[..start] == text.bytes[..place.offset] + text.bytes[place.offset..start]
   place.offset = start
   page = Page(text, @sentences, @sizes, @spans, counter.add(text, @spans))
   @sentences.clear()
@@ -65,6 +128,7 @@ fn Draft.finish(edit self, text: Str, edit counter: Counter, edit place: Place) 
 pub fn Volume.add(edit self, name: Str, text: Str, layout: Layout) {
   claim @documents == old @documents + [Document { name, text }]
 
+  spec documents = @documents + [Document { name, text }]
   var draft = Draft {}, place = Place { file: @files.size, offset: 0, line: 1 }
   var splitter = Splitter(text, layout), spans = List<Span>()
   proof finds_only_words(text, 0)
@@ -73,6 +137,9 @@ pub fn Volume.add(edit self, name: Str, text: Str, layout: Layout) {
     invariant @counter.uses + forms_at(text, draft.spans + splitter.remaining())
       == old @counter.uses + forms_at(text, words_from(text, 0))
     invariant splitter.remaining().size > 0 or draft.spans.is_empty()
+    invariant uses_on(@pages) == @counter.uses and are_numbered_by(@pages, @counter.lexicon.forms)
+    invariant are_placed(@pages, @places, documents)
+    invariant place.file == @documents.size and is_place_in(place, text)
 
     draft.sentences.push(sentence)
     draft.sizes.push(u8(spans.size))
@@ -84,7 +151,7 @@ pub fn Volume.add(edit self, name: Str, text: Str, layout: Layout) {
   }
 
   @files.push(name)
-  @documents = proof_only(@documents + [Document { name, text }])
+  @documents = proof_only(documents)
 }
 
 // Each period numbers its own words, commonest first.
@@ -101,7 +168,10 @@ pub type Period {
   // Each word has one count, which is exactly the number of its uses in the files.
   claim are_exact(@forms, @counts, uses_in(@documents))
   claim is_commonest_first(@counts)
-  tested claim are_on_pages(@counts, @pages)
+  // The pages hold just those uses, in order.
+  claim uses_on(@pages) == uses_in(@documents) and are_numbered_by(@pages, @forms)
+  claim @files == @documents.map(document => document.name)
+    and are_placed(@pages, @places, @documents)
 
 spec fn is_commonest_first(counts: [Size]) -> Bool {
   every j in 0..counts.size {
@@ -112,7 +182,7 @@ spec fn is_commonest_first(counts: [Size]) -> Bool {
 // Counts all the volumes' words together. `numbers` says what each volume's are numbered there.
 fn merge_counters(volumes: [Volume]) -> (Counter, List<List<WordId>>) {
   require volumes.size > 0
-  claim result.0.uses == uses_in(volumes.flat_map(volume => volume.documents))
+  claim result.0.uses == uses_in(documents_in(volumes))
   claim result.1.size == volumes.size
   claim every index, volume in volumes {
     translates(result.1[index], volume.counter.lexicon.forms, result.0.lexicon.forms)
@@ -121,7 +191,7 @@ fn merge_counters(volumes: [Volume]) -> (Counter, List<List<WordId>>) {
   var merged = copy volumes[0].counter
   var numbers: List<List<WordId>> = [List.filled_by(merged.counts.size, word => WordId(word))]
   for index in 1..volumes.size {
-    invariant merged.uses == uses_in(volumes[..index].flat_map(volume => volume.documents))
+    invariant merged.uses == uses_in(documents_in(volumes[..index]))
     invariant numbers.size == index
     invariant every i in 0..index {
       translates(numbers[i], volumes[i].counter.lexicon.forms, merged.lexicon.forms)
@@ -168,24 +238,54 @@ fn order_by_count(counter: Counter) -> Ordered {
   }
 }
 
+fn renumbered(
+  take pages: List<Page>,
+  numbers: [WordId],
+  from: ProofOnly<List<Text>>,
+  to: ProofOnly<List<Text>>,
+) -> List<Page> {
+  proved require are_numbered_by(pages, from) and translates(numbers, from, to)
+  claim are_numbered_by(result, to) and uses_on(result) == uses_on(pages)
+  claim result.size == pages.size
+    and every index, page in pages { result[index].origin == page.origin }
+
+  spec before = pages
+  pages.parallel_each((index, edit page) => {
+    invariant pages.size == before.size
+    invariant every at in 0..index {
+      pages[at].origin == before[at].origin and pages[at].is_numbered_by(to)
+    }
+
+    invariant every at in index..pages.size { identical(pages[at], before[at]) }
+
+    page.renumber(numbers)
+  })
+
+  pages
+}
+
 pub fn Period.new(take volumes: List<Volume>) -> Period {
   require volumes.size > 0
-  claim result.documents == volumes.flat_map(volume => volume.documents)
+  claim result.documents == documents_in(volumes)
 
-  spec documents = volumes.flat_map(volume => volume.documents)
+  spec documents = documents_in(volumes)
   (counter, numbers) = merge_counters(volumes)
   Ordered { forms, counts, numbers: debuts } = order_by_count(counter)
   var files = List<Text>(), pages = List<Page>(), places = List<Place>()
   for index, volume in take volumes {
-    ranks = numbers[index].map(word => debuts[word])
-    var own_pages = take volume.pages
-    own_pages.parallel_each((_, edit page) => page.renumber(ranks))
-    for place in volume.places {
-      places.push(Place { ..place, file: files.size + place.file })
-    }
+    spec done = documents_in((old volumes)[..index])
 
-    pages.append(own_pages)
-    files.extend(volume.files)
+    invariant uses_on(pages) == uses_in(done) and are_numbered_by(pages, forms)
+    invariant files == done.map(document => document.name) and are_placed(pages, places, done)
+
+    prove documents_in((old volumes)[..index + 1]) == done + volume.documents
+    ranks = numbers[index].map(word => debuts[word])
+    prove translates(ranks, volume.counter.lexicon.forms, forms)
+    Volume { files: own_files, pages: own_pages, places: own_places, counter: own, .. } =
+      take volume
+    places.append(own_places.map(place => Place { ..place, file: files.size + place.file }))
+    pages.append(renumbered(own_pages, ranks, proof_only(own.lexicon.forms), proof_only(forms)))
+    files.append(own_files)
   }
 
   var starts: List<Size> = [0]
