@@ -3,34 +3,59 @@ import parallel
 import ./concordance { Window }
 import ./context { Context, fits_u16 }
 import ./lexicon { WordId }
+import ./page { Page, words_before }
 import ./period { Period, count_line_breaks, line_at }
 import ./profile { Profile, profiles }
 import ./sample { Sample }
+import ./words { form_of, spelling_at, words_from }
 
 // `offset` is where the text starts in its file, in bytes.
 pub data Example { file: Text, line: Size, offset: Size, text: Text }
 
-// The example is byte for byte a piece of the file that it names, at its offset and on its line.
-pub spec fn is_quoted_from(example: Example, period: Period) -> Bool {
+// The example is byte for byte a piece of the file that it names, at its offset and on its line,
+// and one of the file's words in that piece has the normal form `word`.
+pub spec fn is_example_of(example: Example, word: Str, period: Period) -> Bool {
+  opaque
+
   end = example.offset + example.text.size
   any document in period.documents {
     document.name == example.file
       and end <= document.text.size
       and document.text.bytes[example.offset..end] == example.text.bytes
       and example.line == line_at(document.text, example.offset)
+      and any span in words_from(document.text, 0) {
+        example.offset <= span.start
+          and span.end <= end
+          and form_of(spelling_at(document.text, span)) == word.bytes
+      }
+  }
+}
+
+pub spec fn are_examples_of(examples: [Example], word: WordId, period: Period) -> Bool {
+  every example in examples {
+    period.forms.get(word) is some(form) and is_example_of(example, form, period)
   }
 }
 
 // One use of a word, which has `before` and `after` words around it in its sentence.
 type Use { page: Size, sentence: u8, at: u16, before: u8, after: u8 }
 
-fn quote(period: Period, use: Use) -> Example {
-  require use.page < period.pages.size and use.sentence < period.pages[use.page].sizes.size
-  claim is_quoted_from(result, period)
+spec fn Use.is_of(self, word: WordId, period: Period) -> Bool {
+  period.pages.get(@page) is some(page)
+    and page.ids.get(@at) == word
+    and @sentence < page.sizes.size
+    and words_before(page.sizes, @sentence) <= @at < words_before(page.sizes, @sentence + 1)
+}
+
+fn quote(period: Period, use: Use, word: ProofOnly<WordId>) -> Example {
+  proved require use.is_of(word, period)
+  claim period.forms.get(word) is some(form) and is_example_of(result, form, period)
 
   (page, place) = (period.pages[use.page], period.places[use.page])
   before = page.text_before(use.sentence, period.forms)
   spec document = period.documents[place.file]
+  spec span = page.origin.spans[use.at]
+  prove page.origin.sentences[use.sentence].has(span) and words_from(document.text, 0).has(span)
   spec offset = place.offset + before.size
   prove offset <= document.text.size by {
     prove before.size == 0 or document.text.bytes.get(offset - 1) == before[before.size - 1]
@@ -93,44 +118,60 @@ fn gather_evidence<C: Context>(
   })
 }
 
+// One page's uses of the words that are wanted.
+fn find_on_page(period: Period, page: Size, is_wanted: [Bool]) -> List<(WordId, Use)> {
+  claim every pair in result { pair.1.is_of(pair.0, period) }
+
+  (words, sizes) = (period.pages[page].words(), period.pages[page].sizes[..])
+  var found = List<(WordId, Use)>(), start: Size = 0
+  for sentence, size in sizes {
+    invariant start == words_before(sizes, sentence)
+    invariant every pair in found { pair.1.is_of(pair.0, period) }
+
+    for before, word in words[start..start + size] {
+      invariant every pair in found { pair.1.is_of(pair.0, period) }
+
+      if not is_wanted[word] { continue }
+      (at, after) = (u16(start + before), u8(size - 1 - before))
+      found.push((word, Use { page, sentence: u8(sentence), at, before: u8(before), after }))
+    }
+
+    start += size
+  }
+
+  found
+}
+
+spec fn are_uses_of(uses: [List<Use>], subjects: [Subject], period: Period) -> Bool {
+  uses.size == subjects.size and every index, subject in subjects {
+    every use in uses[index] { use.is_of(subject.word, period) }
+  }
+}
+
 // Every use of each subject, in the text's order.
 fn find_uses(period: Period, subjects: [Subject]) -> List<List<Use>> {
+  claim are_uses_of(result, subjects, period)
+
   var places = List<u32?>.filled(period.forms.size, none)
   var is_subject = List.filled(period.forms.size, false)  // This is small enough to stay in cache.
   for place, subject in subjects {
+    invariant every word, found in places {
+      if found is some(at) { at < subjects.size and subjects[at].word == word }
+    }
+
     (places[subject.word], is_subject[subject.word]) = (u32(place), true)
   }
 
-  by_page = parallel.filled_by(period.pages.size, page => {
-    words = period.pages[page].words()
-    var found = List<(WordId, Use)>(), start: Size = 0
-    for sentence, size in period.pages[page].sizes {
-      for before, word in words[start..start + size] {
-        if not is_subject[word] { continue }
-        at = u16(start + before)
-        found.push(
-          (
-            word,
-            Use {
-              page,
-              sentence: u8(sentence),
-              at,
-              before: u8(before),
-              after: u8(size - 1 - before),
-            },
-          )
-        )
-      }
-
-      start += size
-    }
-
-    found
-  })
-
+  by_page = parallel.filled_by(period.pages.size, page => find_on_page(period, page, is_subject))
   var uses = List.filled(subjects.size, List<Use>())
   for found in take by_page {
-    for (word, use) in found { uses[places[word] else panic("it's a subject")].push(use) }
+    invariant are_uses_of(uses, subjects, period)
+
+    for (word, use) in found {
+      invariant are_uses_of(uses, subjects, period)
+
+      uses[places[word] else panic("it's a subject")].push(use)
+    }
   }
 
   uses
@@ -162,6 +203,8 @@ fn best_use(
   window: Window,
   chosen: [Example],
 ) -> Use? {
+  claim if result is some(use) { candidates.has(use) }
+
   var best: Use? = none, best_merit = (false, F32(-1))
   for candidate in candidates {
     var score = F32(0)
@@ -181,17 +224,19 @@ fn best_use(
 
 fn choose_among(
   period: Period,
+  word: WordId,
   candidates: [Use],
   take worth: List<F32>,
   window: Window,
   count: Size,
 ) -> List<Example> {
-  claim every example in result { is_quoted_from(example, period) }
+  proved require every use in candidates { use.is_of(word, period) }
+  claim are_examples_of(result, word, period)
 
   var chosen = List<Example>()
   for _ in 0..count {
     best = best_use(period, candidates, worth, window, chosen) else break
-    chosen.push(quote(period, best))
+    chosen.push(quote(period, best, proof_only(word)))
 
     // The next example should show something else.
     each_context(period, best, worth.size, window, context => worth[context] = 0.0)
@@ -208,9 +253,8 @@ pub fn choose(
   window: Window,
   count: Size,
 ) -> List<List<Example>> {
-  claim every examples in result {
-    every example in examples { is_quoted_from(example, period) }
-  }
+  claim result.size == subjects.size
+  claim every index, subject in subjects { are_examples_of(result[index], subject.word, period) }
 
   if count == 0 or subjects.is_empty() { return List.filled(subjects.size, List<Example>()) }
 
@@ -222,6 +266,7 @@ pub fn choose(
 
   uses = find_uses(period, subjects)
   parallel.filled_by(subjects.size, index => {
-    choose_among(period, uses[index], spread_out(evidence[index], context_count), window, count)
+    worth = spread_out(evidence[index], context_count)
+    choose_among(period, subjects[index].word, uses[index], worth, window, count)
   })
 }

@@ -4,7 +4,7 @@ part proofs/filler
 
 import masks
 import ./lexicon { Spelled, WordId }
-import ./words { Span, form_of, spelling_at }
+import ./words { Span, form_of, spelling_at, words_from }
 
 // A word's code is its number, or this if its number is as large or larger.
 pub const escape: u16 = u16.max_value()
@@ -24,6 +24,20 @@ pub spec fn words_before(sizes: [u8], sentence: Int) -> Int {
   sizes[..sentence.clamp(0, sizes.size)].sum(size => Int(size))
 }
 
+// Each sentence has its own words inside it, and they're words of the file.
+pub spec fn Origin.is_divided(self) -> Bool {
+  @sizes.size == @sentences.size
+    and @spans.size == words_before(@sizes, @sizes.size)
+    and (every span in @spans { words_from(@text, 0).has(span) })
+    and every index, sentence in @sentences {
+      every at, span in @spans {
+        if words_before(@sizes, index) <= at < words_before(@sizes, index + 1) {
+          sentence.has(span)
+        }
+      }
+    }
+}
+
 pub type Page {
   pub readonly sizes: List<u8>,   // the number of words in each sentence
   pub readonly codes: List<u16>,  // one for each word
@@ -35,6 +49,7 @@ pub type Page {
   claim @sizes == @origin.sizes
     and @sizes.size == @origin.sentences.size
     and @ids.size == @origin.spans.size
+  claim @origin.is_divided()
   claim follow(@origin, @filler).is_valid and follow(@origin, @filler).edges == 2 * @sizes.size
   claim are_coded(@ids, @codes, @escaped)
 
@@ -127,7 +142,8 @@ pub fn Page.new(
   words: [Spelled],
 ) -> Page {
   require sizes.all(size => size < edge_mark)
-  proved require sizes.size == sentences.size and are_flagged(text, spans, words)
+  proved require Origin { text, sentences, sizes, spans }.is_divided()
+    and are_flagged(text, spans, words)
   claim result.ids == words.map(spelled => spelled.word)
   claim result.origin == Origin { text, sentences, sizes, spans }
 

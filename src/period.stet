@@ -2,7 +2,7 @@
 import parallel
 import ./counter { Counter, are_exact }
 import ./lexicon { WordId, are_distinct, translates }
-import ./page { Origin, Page }
+import ./page { Origin, Page, words_before }
 import ./sentences { Layout, Splitter }
 import ./words { Span, finds_only_words, forms_at, is_word, words_from }
 
@@ -99,17 +99,35 @@ pub fn Volume.new() -> Volume {
 
 // The sentences that will make the next page, and their words.
 type Draft { sentences: List<Span> = [], sizes: List<u8> = [], spans: List<Span> = [] }
-  claim @sizes.size == @sentences.size
+
+spec fn Draft.origin(self, text: Str) -> Origin {
+  Origin { text, sentences: @sentences, sizes: @sizes, spans: @spans }
+}
+
+fn Draft.add(edit self, sentence: Span, spans: [Span], text: ProofOnly<Text>) {
+  proved require @origin(text).is_divided()
+  proved require every span in spans { sentence.has(span) and words_from(text, 0).has(span) }
+  claim @origin(text).is_divided() and @spans == old @spans + spans
+
+  spec sizes = @sizes
+  @sentences.push(sentence)
+  @sizes.push(u8(spans.size))
+  @spans.extend(spans)
+  prove every index in 0..sizes.size + 1 {
+    words_before(@sizes, index) == words_before(sizes, index)
+      and words_before(sizes, index) <= words_before(sizes, sizes.size)
+  }
+}
 
 // Counts the draft's words and empties it. `place` is moved on from the file's previous page.
 fn Draft.finish(edit self, text: Str, edit counter: Counter, edit place: Place) -> Page {
-  proved require every span in @spans { is_word(text, span) }
+  proved require @origin(text).is_divided()
   proved require is_place_in(place, text)
+  claim @origin(text).is_divided()
   claim @spans.is_empty() and counter.uses == old counter.uses + forms_at(text, old @spans)
   claim (old counter.lexicon.forms).is_prefix_of(counter.lexicon.forms)
   claim result.is_numbered_by(counter.lexicon.forms)
-  claim result.origin
-    == Origin { text, sentences: old @sentences, sizes: old @sizes, spans: old @spans }
+  claim result.origin == (old self).origin(text)
   claim place.file == old place.file
     and is_place_in(place, text)
     and place.offset == result.origin.start()
@@ -118,6 +136,7 @@ fn Draft.finish(edit self, text: Str, edit counter: Counter, edit place: Place) 
   place.line += count_line_breaks(text[place.offset..start])
   prove text.bytes[..start] == text.bytes[..place.offset] + text.bytes[place.offset..start]
   place.offset = start
+  proof finds_only_words(text, 0)
   page = Page(text, @sentences, @sizes, @spans, counter.add(text, @spans))
   @sentences.clear()
   @sizes.clear()
@@ -131,9 +150,9 @@ pub fn Volume.add(edit self, name: Str, text: Str, layout: Layout) {
   spec documents = @documents + [Document { name, text }]
   var draft = Draft {}, place = Place { file: @files.size, offset: 0, line: 1 }
   var splitter = Splitter(text, layout), spans = List<Span>()
-  proof finds_only_words(text, 0)
   while splitter.next(edit spans) is some(sentence) {
-    invariant every span in draft.spans + splitter.remaining() { is_word(text, span) }
+    invariant draft.origin(text).is_divided()
+    invariant every span in splitter.remaining() { words_from(text, 0).has(span) }
     invariant @counter.uses + forms_at(text, draft.spans + splitter.remaining())
       == old @counter.uses + forms_at(text, words_from(text, 0))
     invariant splitter.remaining().size > 0 or draft.spans.is_empty()
@@ -141,9 +160,7 @@ pub fn Volume.add(edit self, name: Str, text: Str, layout: Layout) {
     invariant are_placed(@pages, @places, documents)
     invariant place.file == @documents.size and is_place_in(place, text)
 
-    draft.sentences.push(sentence)
-    draft.sizes.push(u8(spans.size))
-    draft.spans.extend(spans)
+    draft.add(sentence, spans, proof_only(text))
     if draft.sentences.size == page_sentences or splitter.is_finished() {
       @pages.push(draft.finish(text, edit @counter, edit place))
       @places.push(place)

@@ -1,10 +1,10 @@
 // What the linguist is told, apart from how it's laid out.
 import json { Json }
-import ./examples { Example, Subject, choose, is_quoted_from }
+import ./examples { Example, Subject, are_examples_of, choose, is_example_of }
 import ./period { Period }
 import ./ranking { Shift, has_word }
 import ./study { Method, Study, compare }
-import ./vocabulary { Both, Era, Word, count_uses, is_counted, is_enough }
+import ./vocabulary { Both, Era, Word, count_uses, is_common, is_counted, is_enough }
 
 pub data Totals { files: Size, sentences: Size, words: Size }
 
@@ -43,6 +43,8 @@ fn Totals.new(period: Period) -> Totals {
 
 // Examples should show what's particular to a period, if anything is.
 fn subject(study: Study, era: Era, word: Size) -> Subject {
+  claim result.word == study.words[word].ids.get(era)
+
   other = study.company.get(era.other()).neighbors[word]
   everyone = study.company.get(era).neighbors[word].map(neighbor => neighbor.word)
   particular = everyone.filter(neighbor => not has_word(other, neighbor))
@@ -62,8 +64,11 @@ fn illustrate(
   method: Method,
   count: Size,
 ) -> List<List<Example>> {
-  claim every examples in result {
-    every example in examples { is_quoted_from(example, period) }
+  claim result.size == places.size
+  claim every at, place in places {
+    study.ranking.get(place) is some(shift)
+      and study.words.get(shift.word) is some(word)
+      and are_examples_of(result[at], word.ids.get(era), period)
   }
 
   subjects = places.map(place => subject(study, era, study.ranking[place].word))
@@ -71,7 +76,7 @@ fn illustrate(
 }
 
 fn Usage.new(study: Study, era: Era, word: Size, examples: [Example]) -> Usage {
-  claim result.count == study.words[word].counts.get(era) and result.examples == examples
+  claim result.count == study.words[word].counts.get(era) and identical(result.examples, examples)
 
   other = study.company.get(era.other()).neighbors[word]
   named = study.company.get(era).neighbors[word].map(neighbor => NamedNeighbor {
@@ -84,6 +89,16 @@ fn Usage.new(study: Study, era: Era, word: Size, examples: [Example]) -> Usage {
 }
 
 fn Entry.new(study: Study, place: Size, earlier: [Example], later: [Example]) -> Entry {
+  claim identical(result.usage.earlier.examples, earlier)
+    and identical(result.usage.later.examples, later)
+  claim study.ranking.get(place) is some(shift)
+    and study.words.get(shift.word) is some(word)
+    and result.word == word.text
+    and result.change == shift.change
+    and result.usage.earlier.count == word.counts.earlier
+    and result.usage.later.count == word.counts.later
+  claim result.within_noise == (result.change <= result.noise)
+
   shift = study.ranking[place]
   Entry {
     rank: place + 1,
@@ -110,6 +125,7 @@ pub data Selection {
 // to fill the top places, so the top words beyond noise are shown wherever they are.
 fn Selection.places(self, ranking: [Shift], words: [Word]) -> List<Size> {
   claim every i in 1..result.size { result[i - 1] < result[i] }
+  claim every place in result { place < ranking.size }
 
   var places = List<Size>(), leads: Size = 0
   for place, shift in ranking {
@@ -126,10 +142,19 @@ fn Selection.places(self, ranking: [Shift], words: [Word]) -> List<Size> {
 // A word that was asked for by name can't be ranked.
 pub data TooRare { word: Text, counts: Both<Size> }
 
-// The count is the period's own and is high enough, and each example is quoted unchanged from it.
+// The count is the period's own and is high enough, and each example is quoted unchanged from it
+// and has the word.
 spec fn is_true_of(usage: Usage, word: Str, period: Period, min_count: Int) -> Bool {
+  opaque
+
   is_counted(word, usage.count, period, min_count)
-    and every example in usage.examples { is_quoted_from(example, period) }
+    and every example in usage.examples { is_example_of(example, word, period) }
+}
+
+proof fn is_true(usage: Usage, word: Word, periods: Both<Period>, era: Era, min_count: Int) {
+  require is_common(word, periods, min_count), usage.count == word.counts.get(era)
+  require are_examples_of(usage.examples, word.ids.get(era), periods.get(era))
+  claim is_true_of(usage, word.text, periods.get(era), min_count)
 }
 
 pub fn Report.new(periods: Both<Period>, method: Method, selection: Selection) -> Report {
@@ -154,7 +179,25 @@ pub fn Report.new(periods: Both<Period>, method: Method, selection: Selection) -
   places = selection.places(study.ranking, study.words)
   earlier = illustrate(periods.earlier, :earlier, study, places, method, selection.examples)
   later = illustrate(periods.later, :later, study, places, method, selection.examples)
-  entries = List.filled_by(places.size, at => Entry(study, places[at], earlier[at], later[at]))
+  var entries = List<Entry>()
+  for at, place in places {
+    invariant entries.size == at
+    invariant every i, entry in entries { entry.change == study.ranking[places[i]].change }
+    invariant every entry in entries {
+      is_true_of(entry.usage.earlier, entry.word, periods.earlier, method.min_count)
+        and is_true_of(entry.usage.later, entry.word, periods.later, method.min_count)
+        and entry.within_noise == (entry.change <= entry.noise)
+    }
+
+    entry = Entry(study, place, earlier[at], later[at])
+    spec word = study.words[study.ranking[place].word]
+    prove are_examples_of(earlier[at], word.ids.earlier, periods.earlier)
+    prove are_examples_of(later[at], word.ids.later, periods.later)
+    proof is_true(entry.usage.earlier, word, periods, :earlier, method.min_count)
+    proof is_true(entry.usage.later, word, periods, :later, method.min_count)
+    entries.push(entry)
+  }
+
   Report {
     method,
     totals: Both { earlier: Totals(periods.earlier), later: Totals(periods.later) },

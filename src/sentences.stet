@@ -1,8 +1,9 @@
 // Divides a text into sentences, by looking at the gap between each word and the next.
 import masks
 import ./words {
-  Span, end_of_word, first_word, is_plain_letter, is_plain_word, is_word, is_word_byte, next_word,
-  starts_at, starts_with_plain_letter, word_end, words_from,
+  Span, end_of_word, finds_words_in_order, first_word, is_plain_letter, is_plain_word, is_word,
+  is_word_byte, next_word, starts_after_blanks, starts_at, starts_with_plain_letter, word_end,
+  words_from,
 }
 
 // In prose a line break is only a space. Many prepared corpora have a sentence on each line
@@ -21,10 +22,14 @@ fn is_abbreviation(word: Str) -> Bool {
 
 // If a sentence ends in the gap after `word`, returns how many of the gap's bytes it keeps.
 fn find_break(word: Str, gap: Str, layout: Layout) -> Size? {
+  claim if result is some(kept) { kept <= gap.size }
+
   if gap == " " { return none }
 
   var at: Size = 0, has_stop = false, is_blank_line = false
   for c in gap.chars {
+    invariant at + _rest.size == gap.size
+
     if c.is_space() {
       if has_stop or (c == '\n' and (is_blank_line or layout is :lines)) { return at }
       if c == '\n' { is_blank_line = true }
@@ -45,7 +50,11 @@ fn find_break(word: Str, gap: Str, layout: Layout) -> Size? {
 }
 
 fn trimmed(text: Str, start: Size, end: Size) -> Span {
-  // No part of a word is trimmed from the end.
+  // No part of a word is trimmed.
+  claim every at in start..result.start { not starts_at(text, at) } by {
+    starts_after_blanks(text, start, at)
+  }
+
   claim every at in result.end..end { not is_word_byte(text[at]) }
 
   rest = text[start..end].trim_prefix("\u{feff}").trim_start()
@@ -107,7 +116,9 @@ simd fn add_plain_words(text: Str, from: Size, edit found: List<Span>) -> Size {
 // Reads a text's sentences in order. Every word is in exactly one of them.
 pub type Splitter { pub readonly text: Str, layout: Layout, start: Size, next_word: Span? }
   claim if @next_word is some(word) {
-    starts_at(@text, word.start) and word.end == end_of_word(@text, word.start)
+    @start <= word.start
+      and starts_at(@text, word.start)
+      and word.end == end_of_word(@text, word.start)
   }
 
 // The words that haven't been read yet.
@@ -131,7 +142,7 @@ pub fn Splitter.is_finished(self) -> Bool {
 pub fn Splitter.next(edit self, edit found: List<Span>) -> Span? {
   claim @text == old @text and (old self).remaining() == found + @remaining()
   claim match result {
-    some(sentence) => found.size > 0 and found[found.size - 1].end <= sentence.end
+    some(sentence) => found.size > 0 and every word in found { sentence.has(word) }
     none => found.is_empty() and @remaining().is_empty()
   }
 
@@ -164,6 +175,11 @@ pub fn Splitter.next(edit self, edit found: List<Span>) -> Span? {
 
     sentence = trimmed(text, @start, word.end + kept)
     prove is_word_byte(text[word.end - 1])
+    spec opening = @next_word else first
+    proof first_word(text, opening.start)
+    proof finds_words_in_order(text, opening.start)
+    prove found.is_prefix_of(words_from(text, opening.start)) and found[found.size - 1] == word
+    prove sentence.start <= opening.start and word.end <= sentence.end
     (@start, @next_word) = (word.end + kept, next)
     return sentence
   }

@@ -36,7 +36,9 @@ pub spec fn is_counted(word: Str, count: Size, period: Period, min_count: Int) -
 }
 
 pub spec fn is_common(word: Word, periods: Both<Period>, min_count: Int) -> Bool {
-  is_counted(word.text, word.counts.earlier, periods.earlier, min_count)
+  periods.earlier.forms.get(word.ids.earlier) == word.text
+    and periods.later.forms.get(word.ids.later) == word.text
+    and is_counted(word.text, word.counts.earlier, periods.earlier, min_count)
     and is_counted(word.text, word.counts.later, periods.later, min_count)
 }
 

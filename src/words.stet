@@ -148,3 +148,11 @@ pub spec fn is_word(text: [u8], span: Span) -> Bool {
 pub spec fn forms_at(text: [u8], spans: [Span]) -> [[u8]] {
   spans.map(span => form_of(spelling_at(text, span)))
 }
+
+pub spec fn are_in_order(spans: [Span]) -> Bool {
+  every j in 0..spans.size {
+    every i in 0..j { spans[i].end <= spans[j].start }
+  }
+}
+
+pub spec fn Span.has(self, part: Span) -> Bool { @start <= part.start <= part.end <= @end }

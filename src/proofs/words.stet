@@ -65,3 +65,32 @@ pub proof fn first_word(text: Str, start: Size) {
   claim words_from(text, start)
     == [Span { start, end: end_of_word(text, start) }] + words_from(text, end_of_word(text, start))
 }
+
+pub proof fn finds_words_in_order(text: Str, from: Int) {
+  decreases text.size - from
+  claim are_in_order(words_from(text, from))
+  claim every span in words_from(text, from) { from <= span.start <= span.end }
+
+  if 0 <= from < text.size and char_at(text, from) is some(c) {
+    finds_words_in_order(
+      text,
+      if starts_word(c) { end_of_word(text, from) } else { from + c.utf8_size() },
+    )
+  }
+}
+
+const is_mark_a_word: Bool = starts_word('\u{feff}')
+
+// No word starts at a space, or in a byte order mark.
+pub proof fn starts_after_blanks(text: Str, start: Size, at: Size) {
+  require starts_at(text, at)
+  claim not text[at].is_space()
+  claim if appears_at(text, "\u{feff}".bytes, start) { not (start <= at < start + 3) }
+
+  prove not is_mark_a_word
+
+  if appears_at(text, "\u{feff}".bytes, start) {
+    prove text[start] == 0xef and text[start + 1] == 0xbb and text[start + 2] == 0xbf
+    prove char_at(text, start) == '\u{feff}'
+  }
+}
