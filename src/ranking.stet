@@ -6,6 +6,11 @@ import ./shortlists { Neighbor }
 pub fn replaced(before: [Neighbor], after: [Neighbor]) -> Size {
   claim result <= max(before.size, after.size)
 
+  // Every neighbor that was lost counts, and so does every place that was gained.
+  claim result
+    == before.count(neighbor => not has_word(after, neighbor.word))
+      + max(after.size - before.size, 0)
+
   // The same neighbors in another order are no change.
   claim if before.size == after.size and before.all(neighbor => has_word(after, neighbor.word)) {
     result == 0
@@ -14,7 +19,11 @@ pub fn replaced(before: [Neighbor], after: [Neighbor]) -> Size {
   max(before.size, after.size) - before.count(neighbor => has_word(after, neighbor.word))
 }
 
-pub fn has_word(list: [Neighbor], word: u32) -> Bool { list.any(neighbor => neighbor.word == word) }
+pub fn has_word(list: [Neighbor], word: u32) -> Bool {
+  claim result == any neighbor in list { neighbor.word == word }
+
+  list.any(neighbor => neighbor.word == word)
+}
 
 pub data Shift {
   word: Size,          // an index into the compared words

@@ -8,10 +8,10 @@ import ./neighbors { Finder }
 import ./period { Period }
 import ./plan { Plan }
 import ./profile { profiles }
-import ./ranking { Shift, is_ranked, rank, replaced }
+import ./ranking { Shift, has_word, is_ranked, rank, replaced }
 import ./sample { PassageSize, Sample, halves }
 import ./shortlists { Neighbor, NeighborCount }
-import ./vocabulary { Both, Era, MinCount, Word, common_words, is_common }
+import ./vocabulary { Both, Era, MinCount, Word, common_words, is_vocabulary }
 
 pub type SplitCount = u32 where it >= 1
 
@@ -57,12 +57,16 @@ fn whole_neighbors<C: Context>(
 
 // Each trial has its own stream of random numbers, so it doesn't matter when it's run.
 fn survey<C: Context>(period: Period, era: Era, ids: [WordId], method: Method) -> Company {
+  claim result.trials.size == method.splits
+
   context_count = period.common_count(method.min_count)
   neighbors = whole_neighbors<C>(period, ids, method)
   plan = Plan(neighbors.map(list => list.map(neighbor => neighbor.word)))
   var finder = Finder(plan, method.neighbors)
   var trials = List<List<Size>>()
   for split in 0..Int(method.splits) {
+    invariant trials.size == split
+
     var rng = random.stream(method.seed, 2 * split + Int(era))
     (first, second) = halves(period.size(), method.passage, edit rng)
     found = [first, second].map(half => {
@@ -76,6 +80,8 @@ fn survey<C: Context>(period: Period, era: Era, ids: [WordId], method: Method) -
 }
 
 fn Company.new(periods: Both<Period>, era: Era, words: [Word], method: Method) -> Company {
+  claim result.trials.size == method.splits
+
   period = periods.get(era)
   ids = words.map(word => word.ids.get(era))
   if fits_u16(period.common_count(method.min_count)) {
@@ -90,26 +96,69 @@ pub data Study { words: List<Word>, company: Both<Company>, ranking: List<Shift>
 // With so few words, each would have all the others as neighbors, and nothing could change.
 pub data TooFewWords { found: Size }
 
+// The shift has its own word's change between the periods, and its changes in all the trials.
+pub spec fn is_measured(shift: Shift, company: Both<Company>) -> Bool {
+  (earlier, later) = (company.earlier, company.later)
+  earlier.neighbors.get(shift.word) is some(before)
+    and later.neighbors.get(shift.word) is some(after)
+    and shift.change
+      == max(before.size, after.size) - before.count(neighbor => has_word(after, neighbor.word))
+    and shift.trials.size == earlier.trials.size + later.trials.size
+    and every at, trial in earlier.trials + later.trials {
+      trial.get(shift.word) == shift.trials[at]
+    }
+}
+
+fn measure(word: Size, company: Both<Company>) -> Shift {
+  claim result.word == word and is_measured(result, company)
+
+  Both { earlier, later } = company
+  var trials = List<Size>()
+  for trial in earlier.trials { trials.push(trial[word]) }
+  for trial in later.trials { trials.push(trial[word]) }
+  Shift { word, change: replaced(earlier.neighbors[word], later.neighbors[word]), trials }
+}
+
+// Each word is ranked once.
+pub spec fn ranks_each(ranking: [Shift], word_count: Int) -> Bool {
+  ranking.size == word_count
+    and ranking.all_distinct(shift => shift.word)
+    and (every shift in ranking { shift.word < word_count })
+    and every word in 0..word_count {
+      any shift in ranking { shift.word == word }
+    }
+}
+
 pub fn compare(periods: Both<Period>, method: Method) -> Study {
+  claim fails == (common_words(periods, method.min_count).size < method.neighbors + 2)
   claim if succeeds {
-    every word in result.words { is_common(word, periods, method.min_count) }
+    is_vocabulary(result.words, periods, method.min_count)
+      and result.words.size >= method.neighbors + 2
   }
 
   claim if succeeds {
-    result.ranking.size == result.words.size and is_ranked(result.ranking)
+    ranks_each(result.ranking, result.words.size) and is_ranked(result.ranking)
+  }
+
+  claim if succeeds {
+    every shift in result.ranking {
+      is_measured(shift, result.company) and shift.trials.size == 2 * method.splits
+    }
   }
 
   words = common_words(periods, method.min_count)
   if words.size - 1 <= method.neighbors { fail TooFewWords { found: words.size } }
 
-  earlier = Company(periods, :earlier, words, method)
-  later = Company(periods, :later, words, method)
-  var shifts = parallel.filled_by(words.size, word => Shift {
-    word,
-    change: replaced(earlier.neighbors[word], later.neighbors[word]),
-    trials: earlier.trials.map(trial => trial[word]) + later.trials.map(trial => trial[word]),
-  })
+  company = Both {
+    earlier: Company(periods, :earlier, words, method),
+    later: Company(periods, :later, words, method),
+  }
 
+  var shifts = parallel.filled_by(words.size, word => measure(word, company))
+  prove every word, shift in shifts { shift.word == word and is_measured(shift, company) }
+  prove shifts.all_distinct(shift => shift.word)
   rank(edit shifts)
-  Study { words, company: Both { earlier, later }, ranking: shifts }
+  prove shifts.all_distinct(shift => shift.word)
+  proof pigeonhole_in_range(shifts, shift => Int(shift.word), 0, words.size)
+  Study { words, company, ranking: shifts }
 }

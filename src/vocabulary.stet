@@ -42,8 +42,26 @@ pub spec fn is_common(word: Word, periods: Both<Period>, min_count: Int) -> Bool
     and is_counted(word.text, word.counts.later, periods.later, min_count)
 }
 
+// Both periods' files use the word often enough.
+pub spec fn is_frequent(word: Str, periods: Both<Period>, min_count: Int) -> Bool {
+  uses_in(periods.earlier.documents).count_of(word.bytes) >= min_count
+    and uses_in(periods.later.documents).count_of(word.bytes) >= min_count
+}
+
+// The list has every word that's frequent enough, once, and no other.
+pub spec fn is_vocabulary(words: [Word], periods: Both<Period>, min_count: Int) -> Bool {
+  (every word in words { is_common(word, periods, min_count) })
+    and words.all_distinct(word => word.text)
+    and every text: Text {
+      if is_frequent(text, periods, min_count) {
+        any word in words { word.text == text }
+      }
+    }
+}
+
 fn common_ids(period: Period, min_count: MinCount) -> Map<Text, WordId> {
   claim every form, id in result { id < period.forms.size and period.forms[id] == form }
+  claim every id, form in period.forms { period.counts[id] < min_count or result.has(form) }
 
   var ids = Map<Text, WordId>()
   for id in 0..period.common_count(min_count) { ids[period.forms[id]] = WordId(id) }
@@ -54,13 +72,25 @@ fn common_ids(period: Period, min_count: MinCount) -> Map<Text, WordId> {
 // ranked, and only these can be neighbors, so a word that merely came into fashion displaces
 // nobody.
 pub fn common_words(periods: Both<Period>, min_count: MinCount) -> List<Word> {
-  claim every word in result { is_common(word, periods, min_count) }
+  claim is_vocabulary(result, periods, min_count)
 
   later_ids = common_ids(periods.later, min_count)
   var common = List<Word>()
   for id in 0..periods.earlier.common_count(min_count) {
+    invariant every word in common {
+      is_common(word, periods, min_count) and word.ids.earlier < id
+    }
+
+    invariant common.all_distinct(word => word.text)
+    invariant every done in 0..id {
+      if is_frequent(periods.earlier.forms[done], periods, min_count) {
+        any word in common { word.text == periods.earlier.forms[done] }
+      }
+    }
+
     text = periods.earlier.forms[id]
     earlier = WordId(id)
+    proof has_form(periods.later, text)
     later = later_ids.get(text) else continue
     counts = Both { earlier: periods.earlier.counts[earlier], later: periods.later.counts[later] }
     if is_enough(counts, min_count) {
@@ -68,6 +98,20 @@ pub fn common_words(periods: Both<Period>, min_count: MinCount) -> List<Word> {
     }
   }
 
+  prove every text: Text {
+    if is_frequent(text, periods, min_count) {
+      any word in common { word.text == text }
+    }
+  } by {
+    has_form(periods.earlier, text)
+  }
+
   common.sort_by(word => (-(word.counts.earlier + word.counts.later), word.text[..]))
   common
+}
+
+proof fn has_form(period: Period, text: Text) {
+  claim uses_in(period.documents).count_of(text.bytes) == 0 or any id, form in period.forms {
+    form == text and period.counts[id] == uses_in(period.documents).count_of(text.bytes)
+  }
 }
