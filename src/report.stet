@@ -1,10 +1,15 @@
 // What the linguist is told, apart from how it's laid out.
+part proofs/report
+
 import json { Json }
 import ./examples { Example, Subject, are_examples_of, choose, is_example_of }
 import ./period { Period }
 import ./ranking { Shift, has_word }
+import ./shortlists { Neighbor }
 import ./study { Method, Study, compare }
-import ./vocabulary { Both, Era, Word, count_uses, is_common, is_counted, is_enough }
+import ./vocabulary {
+  Both, Era, Word, common_words, count_uses, is_common, is_counted, is_enough, is_frequent,
+}
 
 pub data Totals { files: Size, sentences: Size, words: Size }
 
@@ -75,72 +80,38 @@ fn illustrate(
   choose(period, subjects, period.common_count(method.min_count), method.window, count)
 }
 
-fn Usage.new(study: Study, era: Era, word: Size, examples: [Example]) -> Usage {
-  claim result.count == study.words[word].counts.get(era) and identical(result.examples, examples)
+pub spec fn Usage.has_neighbor(self, word: Text) -> Bool {
+  any neighbor in @neighbors { neighbor.word == word }
+}
 
-  other = study.company.get(era.other()).neighbors[word]
-  named = study.company.get(era).neighbors[word].map(neighbor => NamedNeighbor {
-    word: study.words[neighbor.word].text,
+// The usage lists the `own` neighbors by name, and marks those that the `other` list has too.
+spec fn Usage.names(self, own: [Neighbor], other: [Neighbor], words: [Word]) -> Bool {
+  @neighbors.size == own.size and every at, neighbor in own {
+    neighbor.word < words.size
+      and @neighbors[at].word == words[neighbor.word].text
+      and identical(@neighbors[at].similarity, neighbor.similarity)
+      and @neighbors[at].shared == has_word(other, neighbor.word)
+  }
+}
+
+fn Usage.new(
+  word: Word,
+  era: Era,
+  lists: Both<List<Neighbor>>,
+  words: [Word],
+  examples: [Example],
+) -> Usage {
+  claim result.count == word.counts.get(era) and identical(result.examples, examples)
+  claim result.names(lists.get(era), lists.get(era.other()), words)
+
+  named = lists.get(era).map(neighbor => NamedNeighbor {
+    word: words[neighbor.word].text,
     similarity: neighbor.similarity,
-    shared: has_word(other, neighbor.word),
+    shared: has_word(lists.get(era.other()), neighbor.word),
   })
 
-  Usage { count: study.words[word].counts.get(era), neighbors: named, examples }
+  Usage { count: word.counts.get(era), neighbors: named, examples }
 }
-
-fn Entry.new(study: Study, place: Size, earlier: [Example], later: [Example]) -> Entry {
-  claim identical(result.usage.earlier.examples, earlier)
-    and identical(result.usage.later.examples, later)
-  claim study.ranking.get(place) is some(shift)
-    and study.words.get(shift.word) is some(word)
-    and result.word == word.text
-    and result.change == shift.change
-    and result.usage.earlier.count == word.counts.earlier
-    and result.usage.later.count == word.counts.later
-  claim result.within_noise == (result.change <= result.noise)
-
-  shift = study.ranking[place]
-  Entry {
-    rank: place + 1,
-    word: study.words[shift.word].text,
-    change: shift.change,
-    noise: shift.noise(),
-    within_noise: shift.is_within_noise(),
-    usage: Both {
-      earlier: Usage(study, :earlier, shift.word, earlier),
-      later: Usage(study, :later, shift.word, later),
-    },
-  }
-}
-
-// Which part of the ranking to show, and with how many examples from each period.
-pub data Selection {
-  top: Size,
-  words: List<Text>,  // Normal forms. If there are any, they're shown in place of the top ones.
-  hide_noise: Bool,
-  examples: Size,
-}
-
-// The places in the ranking that are shown, in order. A large corpus has enough erratic rare words
-// to fill the top places, so the top words beyond noise are shown wherever they are.
-fn Selection.places(self, ranking: [Shift], words: [Word]) -> List<Size> {
-  claim every i in 1..result.size { result[i - 1] < result[i] }
-  claim every place in result { place < ranking.size }
-
-  var places = List<Size>(), leads: Size = 0
-  for place, shift in ranking {
-    is_lead = not shift.is_within_noise()
-    is_top = if is_lead { leads < @top } else { place < @top }
-    is_wanted = if @words.is_empty() { is_top } else { @words.has(words[shift.word].text) }
-    if is_wanted and (is_lead or not @hide_noise) { places.push(place) }
-    if is_lead { leads += 1 }
-  }
-
-  places
-}
-
-// A word that was asked for by name can't be ranked.
-pub data TooRare { word: Text, counts: Both<Size> }
 
 // The count is the period's own and is high enough, and each example is quoted unchanged from it
 // and has the word.
@@ -151,53 +122,255 @@ spec fn is_true_of(usage: Usage, word: Str, period: Period, min_count: Int) -> B
     and every example in usage.examples { is_example_of(example, word, period) }
 }
 
-proof fn is_true(usage: Usage, word: Word, periods: Both<Period>, era: Era, min_count: Int) {
-  require is_common(word, periods, min_count), usage.count == word.counts.get(era)
-  require are_examples_of(usage.examples, word.ids.get(era), periods.get(era))
-  claim is_true_of(usage, word.text, periods.get(era), min_count)
+// The change is what a reader would count from the two lists, and the shared neighbors are marked.
+spec fn Entry.shows_its_change(self) -> Bool {
+  opaque
+
+  (earlier, later) = (@usage.earlier, @usage.later)
+  @change
+      == max(earlier.neighbors.size, later.neighbors.size)
+        - earlier.neighbors.count(neighbor => later.has_neighbor(neighbor.word))
+    and (every neighbor in earlier.neighbors {
+      neighbor.shared == later.has_neighbor(neighbor.word)
+    })
+    and every neighbor in later.neighbors { neighbor.shared == earlier.has_neighbor(neighbor.word) }
 }
 
-pub fn Report.new(periods: Both<Period>, method: Method, selection: Selection) -> Report {
-  claim if succeeds {
-    every entry in result.entries {
-      is_true_of(entry.usage.earlier, entry.word, periods.earlier, method.min_count)
-        and is_true_of(entry.usage.later, entry.word, periods.later, method.min_count)
-        and entry.within_noise == (entry.change <= entry.noise)
+// What an entry can be checked for without knowing how it was worked out.
+spec fn Entry.is_true(self, periods: Both<Period>, min_count: Int) -> Bool {
+  is_true_of(@usage.earlier, @word, periods.earlier, min_count)
+    and is_true_of(@usage.later, @word, periods.later, min_count)
+    and @shows_its_change()
+    and @within_noise == (@change <= @noise)
+}
+
+// The entry is about the word that has its rank. It has that word's neighbors in each period, and
+// its noise is that word's largest change in any trial of either period.
+spec fn Entry.is_from(self, study: Study) -> Bool {
+  Both { earlier, later } = study.company
+  trials = earlier.trials + later.trials
+  study.ranking.get(@rank - 1) is some(shift)
+    and study.words.get(shift.word)?.text == @word
+    and @change == shift.change
+    and earlier.neighbors.get(shift.word) is some(before)
+    and later.neighbors.get(shift.word) is some(after)
+    and @usage.earlier.names(before, after, study.words)
+    and @usage.later.names(after, before, study.words)
+    and (every trial in trials { trial.get(shift.word) is some(change) and change <= @noise })
+    and any trial in trials { trial.get(shift.word) == @noise }
+}
+
+fn Entry.new(
+  study: Study,
+  place: Size,
+  examples: Both<List<Example>>,
+  periods: ProofOnly<Both<Period>>,
+  method: Method,
+) -> Entry {
+  proved require study.is_of(periods, method) and place < study.ranking.size
+  proved require are_examples_of(
+    examples.earlier,
+    study.words[study.ranking[place].word].ids.earlier,
+    periods.earlier,
+  )
+  proved require are_examples_of(
+    examples.later,
+    study.words[study.ranking[place].word].ids.later,
+    periods.later,
+  )
+  claim result.rank == place + 1
+    and result.is_from(study)
+    and result.is_true(periods, method.min_count)
+
+  shift = study.ranking[place]
+  word = study.words[shift.word]
+  lists = Both {
+    earlier: study.company.earlier.neighbors[shift.word],
+    later: study.company.later.neighbors[shift.word],
+  }
+
+  entry = Entry {
+    rank: place + 1,
+    word: word.text,
+    change: shift.change,
+    noise: shift.noise(),
+    within_noise: shift.is_within_noise(),
+    usage: Both {
+      earlier: Usage(word, :earlier, lists, study.words, examples.earlier),
+      later: Usage(word, :later, lists, study.words, examples.later),
+    },
+  }
+
+  proof is_true_usage(entry.usage.earlier, word, periods, :earlier, method.min_count)
+  proof is_true_usage(entry.usage.later, word, periods, :later, method.min_count)
+  proof has_same_neighbors(
+    entry.usage.earlier, entry.usage.later, lists.earlier, lists.later, study.words,
+  )
+  proof has_same_neighbors(
+    entry.usage.later, entry.usage.earlier, lists.later, lists.earlier, study.words,
+  )
+  prove entry.shows_its_change()
+  prove shift.trials.has(entry.noise) by { prove shift.trials[0] <= entry.noise }
+  entry
+}
+
+// Which part of the ranking to show, and with how many examples from each period.
+pub data Selection {
+  top: Size,
+  words: List<Text>,  // Normal forms. If there are any, they're shown in place of the top ones.
+  hide_noise: Bool,
+  examples: Size,
+}
+
+spec fn is_lead(shift: Shift) -> Bool {
+  shift.change > 0 and every trial in shift.trials { trial < shift.change }
+}
+
+// A large corpus has enough erratic rare words to fill the top places, so the top words beyond
+// noise are shown wherever they are.
+spec fn Selection.shows(self, place: Int, ranking: [Shift], words: [Word]) -> Bool {
+  shift = ranking.get(place) else return false
+  if @hide_noise and not is_lead(shift) { return false }
+  if not @words.is_empty() {
+    return words.get(shift.word) is some(word) and @words.has(word.text)
+  }
+
+  place < @top or is_lead(shift) and ranking[..place].count(above => is_lead(above)) < @top
+}
+
+// The places in the ranking that are shown, in order.
+fn Selection.places(self, ranking: [Shift], words: [Word]) -> List<Size> {
+  claim every j in 0..result.size {
+    every i in 0..j { result[i] < result[j] }
+  }
+
+  claim every place in result { @shows(place, ranking, words) }
+  claim every place in 0..ranking.size { not @shows(place, ranking, words) or result.has(place) }
+
+  var places = List<Size>(), leads: Size = 0
+  for place, shift in ranking {
+    invariant leads == ranking[..place].count(above => is_lead(above))
+    invariant every j in 0..places.size {
+      every i in 0..j { places[i] < places[j] }
     }
+
+    invariant every shown in places { shown < place and @shows(shown, ranking, words) }
+    invariant every above in 0..place { not @shows(above, ranking, words) or places.has(above) }
+
+    is_beyond_noise = not shift.is_within_noise()
+    is_top = if is_beyond_noise { leads < @top } else { place < @top }
+    is_wanted = if @words.is_empty() { is_top } else { @words.has(words[shift.word].text) }
+    if is_wanted and (is_beyond_noise or not @hide_noise) { places.push(place) }
+    if is_beyond_noise { leads += 1 }
   }
 
-  claim if succeeds {
-    every i in 1..result.entries.size { result.entries[i - 1].change >= result.entries[i].change }
-  }
+  places
+}
 
-  for word in selection.words {
-    counts = count_uses(periods, word)
-    if not is_enough(counts, method.min_count) { fail TooRare { word, counts } }
-  }
+// The entries are those that the selection asks for, in the order of the study's ranking.
+spec fn are_selected(entries: [Entry], study: Study, selection: Selection) -> Bool {
+  (every entry in entries {
+    entry.is_from(study) and selection.shows(entry.rank - 1, study.ranking, study.words)
+  })
+    and (every j in 0..entries.size {
+      every i in 0..j { entries[i].rank < entries[j].rank }
+    })
+    and every place in 0..study.ranking.size {
+      if selection.shows(place, study.ranking, study.words) {
+        any entry in entries { entry.rank == place + 1 }
+      }
+    }
+}
 
-  study = compare(periods, method)
+fn list_entries(
+  periods: Both<Period>,
+  study: Study,
+  method: Method,
+  selection: Selection,
+) -> List<Entry> {
+  proved require study.is_of(periods, method)
+  claim are_selected(result, study, selection)
+  claim every entry in result { entry.is_true(periods, method.min_count) }
+
   places = selection.places(study.ranking, study.words)
   earlier = illustrate(periods.earlier, :earlier, study, places, method, selection.examples)
   later = illustrate(periods.later, :later, study, places, method, selection.examples)
   var entries = List<Entry>()
   for at, place in places {
     invariant entries.size == at
-    invariant every i, entry in entries { entry.change == study.ranking[places[i]].change }
-    invariant every entry in entries {
-      is_true_of(entry.usage.earlier, entry.word, periods.earlier, method.min_count)
-        and is_true_of(entry.usage.later, entry.word, periods.later, method.min_count)
-        and entry.within_noise == (entry.change <= entry.noise)
-    }
+    invariant every i, entry in entries { entry.rank == places[i] + 1 }
+    invariant every entry in entries { entry.is_from(study) }
+    invariant every entry in entries { entry.is_true(periods, method.min_count) }
 
-    entry = Entry(study, place, earlier[at], later[at])
-    spec word = study.words[study.ranking[place].word]
-    prove are_examples_of(earlier[at], word.ids.earlier, periods.earlier)
-    prove are_examples_of(later[at], word.ids.later, periods.later)
-    proof is_true(entry.usage.earlier, word, periods, :earlier, method.min_count)
-    proof is_true(entry.usage.later, word, periods, :later, method.min_count)
-    entries.push(entry)
+    examples = Both { earlier: earlier[at], later: later[at] }
+    entries.push(Entry(study, place, examples, proof_only(periods), method))
   }
 
+  entries
+}
+
+spec fn has_ranks(entries: [Entry], count: Int) -> Bool {
+  every place in 0..count {
+    any entry in entries { entry.rank == place + 1 }
+  }
+}
+
+// A word that was asked for by name can't be ranked.
+pub data TooRare { word: Text, counts: Both<Size> }
+
+pub fn Report.new(periods: Both<Period>, method: Method, selection: Selection) -> Report {
+  // Counts, examples, changes and marks are right.
+  claim if succeeds {
+    every entry in result.entries { entry.is_true(periods, method.min_count) }
+  }
+
+  // No word is listed twice, or below one that changed less.
+  claim if succeeds {
+    every j, lower in result.entries {
+      every higher in result.entries[..j] {
+        higher.word != lower.word and higher.change >= lower.change
+      }
+    }
+  }
+
+  // It has all that was selected from the study, and nothing else.
+  claim if succeeds {
+    compare(periods, method) returns study
+      and are_selected(result.entries, study, selection)
+      and result.ranked == study.words.size
+      and result.beyond_noise == study.ranking.count(shift => is_lead(shift))
+  }
+
+  // Unless marked words are hidden, it has each word that was asked for, or else the top ones.
+  claim if succeeds and not selection.hide_noise {
+    every word in selection.words {
+      any entry in result.entries { entry.word == word }
+    }
+  }
+
+  claim if succeeds and not selection.hide_noise and selection.words.is_empty() {
+    result.ranked >= 3 and has_ranks(result.entries, min(selection.top, result.ranked))
+  }
+
+  // It's only refused for a word that's too rare, or if there are too few to compare.
+  claim fails
+    == ((any word in selection.words { not is_frequent(word, periods, method.min_count) })
+      or common_words(periods, method.min_count).size < method.neighbors + 2)
+
+  for index, word in selection.words {
+    invariant every asked in selection.words[..index] {
+      is_frequent(asked, periods, method.min_count)
+    }
+
+    counts = count_uses(periods, word)
+    if not is_enough(counts, method.min_count) { fail TooRare { word, counts } }
+  }
+
+  study = compare(periods, method)
+  entries = list_entries(periods, study, method, selection)
+  proof keeps_ranking(entries, study, selection, periods, method)
+  proof has_top_words(entries, study, selection)
+  proof has_asked_words(entries, study, selection, periods, method)
   Report {
     method,
     totals: Both { earlier: Totals(periods.earlier), later: Totals(periods.later) },

@@ -129,21 +129,20 @@ pub spec fn ranks_each(ranking: [Shift], word_count: Int) -> Bool {
     }
 }
 
+// The study ranks each word that's frequent enough, by that word's own measurements.
+pub spec fn Study.is_of(self, periods: Both<Period>, method: Method) -> Bool {
+  is_vocabulary(@words, periods, method.min_count)
+    and ranks_each(@ranking, @words.size)
+    and is_ranked(@ranking)
+    and every shift in @ranking {
+      is_measured(shift, @company) and shift.trials.size == 2 * method.splits
+    }
+}
+
 pub fn compare(periods: Both<Period>, method: Method) -> Study {
   claim fails == (common_words(periods, method.min_count).size < method.neighbors + 2)
   claim if succeeds {
-    is_vocabulary(result.words, periods, method.min_count)
-      and result.words.size >= method.neighbors + 2
-  }
-
-  claim if succeeds {
-    ranks_each(result.ranking, result.words.size) and is_ranked(result.ranking)
-  }
-
-  claim if succeeds {
-    every shift in result.ranking {
-      is_measured(shift, result.company) and shift.trials.size == 2 * method.splits
-    }
+    result.is_of(periods, method) and result.words.size >= method.neighbors + 2
   }
 
   words = common_words(periods, method.min_count)

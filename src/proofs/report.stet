@@ -1,0 +1,83 @@
+// Lemmas that carry a study's claims over to the report.
+part of report
+
+proof fn is_true_usage(usage: Usage, word: Word, periods: Both<Period>, era: Era, min_count: Int) {
+  require is_common(word, periods, min_count), usage.count == word.counts.get(era)
+  require are_examples_of(usage.examples, word.ids.get(era), periods.get(era))
+  claim is_true_of(usage, word.text, periods.get(era), min_count)
+}
+
+// No two words are spelled alike, so comparing neighbors by name is comparing them by number.
+proof fn has_same_neighbors(
+  usage: Usage,
+  other: Usage,
+  own: [Neighbor],
+  others: [Neighbor],
+  words: [Word],
+) {
+  require usage.names(own, others, words), other.names(others, own, words)
+  require words.all_distinct(word => word.text)
+  claim every neighbor in usage.neighbors { neighbor.shared == other.has_neighbor(neighbor.word) }
+  claim usage.neighbors.count(neighbor => other.has_neighbor(neighbor.word))
+    == own.count(neighbor => has_word(others, neighbor.word))
+
+  prove every at, neighbor in own {
+    other.has_neighbor(usage.neighbors[at].word) == has_word(others, neighbor.word)
+  }
+}
+
+proof fn keeps_ranking(
+  entries: [Entry],
+  study: Study,
+  selection: Selection,
+  periods: Both<Period>,
+  method: Method,
+) {
+  require study.is_of(periods, method), are_selected(entries, study, selection)
+  claim every j, lower in entries {
+    every higher in entries[..j] { higher.word != lower.word and higher.change >= lower.change }
+  }
+}
+
+proof fn has_asked_words(
+  entries: [Entry],
+  study: Study,
+  selection: Selection,
+  periods: Both<Period>,
+  method: Method,
+) {
+  require study.is_of(periods, method), are_selected(entries, study, selection)
+  require every word in selection.words { is_frequent(word, periods, method.min_count) }
+  claim selection.hide_noise or every word in selection.words {
+    any entry in entries { entry.word == word }
+  }
+
+  if not selection.hide_noise {
+    prove every word in selection.words {
+      any entry in entries { entry.word == word }
+    } by {
+      prove any known in study.words { known.text == word }
+      if study.words.find_where(known => known.text == word) is some(index) {
+        prove any shift in study.ranking { shift.word == index }
+        if study.ranking.find_where(shift => shift.word == index) is some(place) {
+          prove selection.shows(place, study.ranking, study.words)
+        }
+      }
+    }
+  }
+}
+
+proof fn has_top_words(entries: [Entry], study: Study, selection: Selection) {
+  require are_selected(entries, study, selection)
+  claim if not selection.hide_noise and selection.words.is_empty() {
+    has_ranks(entries, min(selection.top, study.ranking.size))
+  }
+
+  if not selection.hide_noise and selection.words.is_empty() {
+    prove every place in 0..min(selection.top, study.ranking.size) {
+      any entry in entries { entry.rank == place + 1 }
+    } by {
+      prove selection.shows(place, study.ranking, study.words)
+    }
+  }
+}
