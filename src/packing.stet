@@ -1,13 +1,30 @@
 // Ways to put a plan's words into the screen's lanes.
 import random
-import ./plan { Plan }
+import ./plan { Plan, is_grouped, is_in_order }
 import ./screen { Detail, Hit }
 
 // Members of one group that are screened together, and the later words that may be close to them.
 pub data Lane { group: Size, members: List<u32>, detail: Detail, hits: List<Hit> = [] }
 
+// The lane's members are some of its group's, and it starts with the earliest.
+pub spec fn Lane.is_from(self, plan: Plan) -> Bool {
+  @group < plan.groups.size and every member in @members {
+    @members[0] <= member and plan.groups[@group].members.has(member)
+  }
+}
+
+pub spec fn are_from(lanes: [Lane], plan: Plan) -> Bool {
+  every lane in lanes { lane.is_from(plan) }
+}
+
+pub spec fn has_lane(word: Int, lanes: [Lane]) -> Bool {
+  any lane in lanes {
+    any member in lane.members { member == word }
+  }
+}
+
 // Tighter packings are screened in less time, but have looser bounds, and so more hits.
-pub data Packing { words_per_lane: Size, detail: Detail }
+pub data Packing { words_per_lane: Size where it > 0, detail: Detail }
 
 pub const loosest = Packing { words_per_lane: 1, detail: :fine }
 
@@ -22,18 +39,55 @@ pub const packings: List<Packing> = [
   Packing { words_per_lane: 16, detail: :fine },
 ]
 
+// Divides some members of a group evenly into lanes.
+fn Packing.divide(self, group: Size, members: [u32]) -> List<Lane> {
+  proved require is_in_order(members)
+  claim every member in members { has_lane(member, result) }
+  claim every lane in result {
+    lane.group == group
+      and every member in lane.members { lane.members[0] <= member and members.has(member) }
+  }
+
+  count = members.size.ceil_div(@words_per_lane)
+  var lanes = List<Lane>(), start: Size = 0
+  for index in 0..count {
+    invariant start <= members.size and (index < count or start == members.size)
+    invariant every at in 0..start { has_lane(members[at], lanes) }
+    invariant every lane in lanes {
+      lane.group == group
+        and every member in lane.members { lane.members[0] <= member and members.has(member) }
+    }
+
+    end = members.size * (index + 1) / count
+    lanes.push(Lane { group, members: members[start..end], detail: @detail })
+    prove every at in start..end { lanes[lanes.size - 1].members[at - start] == members[at] }
+    start = end
+  }
+
+  lanes
+}
+
 // The lanes for the words from `first` up to `end`. They're in the order of their first words, so
 // that a panel can skip all the words before it.
 pub fn Packing.lanes(self, plan: Plan, first: Size, end: Size) -> List<Lane> {
+  claim are_from(result, plan)
+  claim every word in first..end { word >= plan.word_count or has_lane(word, result) }
+
   var lanes = List<Lane>()
   for index, group in plan.groups {
+    invariant are_from(lanes, plan)
+    invariant every done in plan.groups[..index] {
+      every word in done.members { not (first <= word < end) or has_lane(word, lanes) }
+    }
+
     from = group.members.partition_point(word => word < first)
     members = group.members[from..group.members.partition_point(word => word < end)]
-    count = members.size.ceil_div(@words_per_lane)
-    for lane in 0..count {
-      part = members[members.size * lane / count..members.size * (lane + 1) / count]
-      lanes.push(Lane { group: index, members: part, detail: @detail })
-    }
+    prove every word in group.members { not (first <= word < end) or members.has(word) }
+    lanes.append(@divide(index, members))
+  }
+
+  prove every word in first..end { word >= plan.word_count or has_lane(word, lanes) } by {
+    prove word >= plan.word_count or is_grouped(word, plan.groups)
   }
 
   lanes.sort_by_int(lane => lane.members[0])

@@ -11,8 +11,22 @@ pub data Group {
   likely: List<u32>,   // later words than the first member that may well be close to one, in order
 }
 
-// Every word is a member of one group.
-pub type Plan { pub readonly groups: List<Group> }
+pub spec fn is_in_order(words: [u32]) -> Bool {
+  every j in 0..words.size {
+    every i in 0..j { words[i] <= words[j] }
+  }
+}
+
+pub spec fn is_grouped(word: Int, groups: [Group]) -> Bool {
+  any group in groups {
+    any member in group.members { member == word }
+  }
+}
+
+pub type Plan { pub readonly groups: List<Group>, pub readonly word_count: Size }
+  // No word is left out.
+  claim every word in 0..@word_count { is_grouped(word, @groups) }
+  claim every group in @groups { is_in_order(group.members) and is_in_order(group.likely) }
 
 // A label loses this many times the votes that its size would get it by chance. Otherwise that of
 // the commonest words, which are near everything, would take over. It falls from round to round,
@@ -21,6 +35,8 @@ const size_penalties: [F64] = [16.0, 16.0, 16.0, 4.0, 2.0, 2.0]
 
 // Gives each word the label that most of its neighbors have, as in "Chinese whispers".
 fn cluster(neighbors: [List<u32>]) -> List<u32> {
+  claim result.size == neighbors.size
+
   var labels = List.filled_by(neighbors.size, word => u32(word))
   var sizes = List.filled(neighbors.size, 1), votes = List.filled(neighbors.size, 0)
   for size_penalty in size_penalties {
@@ -44,21 +60,39 @@ fn cluster(neighbors: [List<u32>]) -> List<u32> {
   labels
 }
 
-// Each word is also taken to be close to the first `leaders` words of its cluster.
-pub fn Plan.new(neighbors: [List<u32>], leaders: Size = 0) -> Plan {
-  labels = cluster(neighbors)
-  var order = List.filled_by(neighbors.size, word => u32(word))
+// Puts each word in a group, and returns the groups and which one each word is in.
+fn form_groups(labels: [u32], leaders: Size) -> (List<Group>, List<Size>) {
+  claim every word in 0..labels.size { is_grouped(word, result.0) }
+
+  var order = List.filled_by(labels.size, word => u32(word))
+  spec unsorted = order
   order.sort_by_int(word => labels[word])
+  prove every word in 0..labels.size {
+    any each in order { each == word }
+  } by {
+    prove order.has(unsorted[word])
+  }
 
   // A cluster starts a new group, unless it's so small that it should share one.
-  var groups = List<Group>(), group_of = List<Size>.filled(neighbors.size, 0), room = 0
-  for words in order.chunks_by(word => labels[word]) {
+  var groups = List<Group>()
+  var group_of = List<Size>.filled(labels.size, 0)
+  var room = 0
+  var start: Size = 0
+  while start < order.size {
+    invariant start <= order.size and every at in 0..start { is_grouped(order[at], groups) }
+
+    rest = order[start..]
+    words = rest[..rest.find_where(word => labels[word] != labels[rest[0]]) else rest.size]
     if words.size > room { room = 0 }
     for index, word in words {
+      invariant every at in 0..start + index { is_grouped(order[at], groups) }
+
+      spec before = groups
       for leader in 0..min(index, leaders) by group_size {
         groups[group_of[words[leader]]].likely.push(word)
       }
 
+      prove have_members(groups, before)
       if room == 0 {
         groups.push(Group { cluster: labels[word], members: [], likely: [] })
         room = group_size
@@ -67,25 +101,60 @@ pub fn Plan.new(neighbors: [List<u32>], leaders: Size = 0) -> Plan {
       group_of[word] = groups.size - 1
       groups[groups.size - 1].members.push(word)
       room -= 1
+      prove have_members(groups, before) and groups[groups.size - 1].members.has(word)
     }
+
+    start += words.size
   }
 
+  (groups, group_of)
+}
+
+spec fn have_members(groups: [Group], before: [Group]) -> Bool {
+  before.size <= groups.size and every at, group in before {
+    every member in group.members { groups[at].members.has(member) }
+  }
+}
+
+fn Group.tidy(edit self) {
+  claim is_in_order(@members) and is_in_order(@likely)
+  claim every member in old @members { @members.has(member) }
+
+  @members.sort()
+  numbers.sort_u32s(edit @likely)
+  @likely.dedup()
+  @likely.shrink_to_fit()
+}
+
+// Each word is also taken to be close to the first `leaders` words of its cluster.
+pub fn Plan.new(neighbors: [List<u32>], leaders: Size = 0) -> Plan {
+  (unlinked, group_of) = form_groups(cluster(neighbors), leaders)
+  var groups = unlinked
+  spec formed = groups
   for word, list in neighbors {
+    invariant have_members(groups, formed)
+
     for other in list {
+      invariant have_members(groups, formed)
+
       groups[group_of[min(word, other)]].likely.push(max(u32(word), other))
     }
   }
 
-  groups.parallel_each((_, edit group) => {
-    group.members.sort()
-    numbers.sort_u32s(edit group.likely)
-    group.likely.dedup()
-    group.likely.shrink_to_fit()
+  groups.parallel_each((at, edit group) => {
+    invariant have_members(groups, formed)
+    invariant every done in 0..at {
+      is_in_order(groups[done].members) and is_in_order(groups[done].likely)
+    }
+
+    group.tidy()
   })
+
+  prove every word in 0..neighbors.size { is_grouped(word, groups) }
 
   // The commonest words take longest, so they should be started first.
   groups.sort_by_int(group => group.members[0])
-  Plan { groups }
+  Plan { groups, word_count: neighbors.size }
 }
 
 // This many of the commonest words turn up everywhere, so they're most like each other.
