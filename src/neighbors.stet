@@ -8,11 +8,11 @@ import parallel
 import sorted/numbers
 import ./context { Context }
 import ./packing { Lane, loosest, packings, spread }
-import ./plan { Plan }
+import ./plan { Plan, is_in_order }
 import ./profile { Profile }
 import ./screen { Detail, Panel, Sketch, lane_count }
-import ./shortlists { Neighbor, NeighborCount, Shortlists }
-import ./similarity { similarities }
+import ./shortlists { Neighbor, NeighborCount, Offer, Shortlists, is_shortlist }
+import ./similarity { Matrix, similarities }
 
 type Search<C: Context> {
   profiles: [Profile<C>],
@@ -21,16 +21,58 @@ type Search<C: Context> {
   shortlists: Shortlists,
   measured: List<List<u32>>,  // for each group, the words that it's been compared with, in order
 }
+  claim identical(@shortlists.matrix, Matrix.of(@profiles))
+    and @shortlists.bars.size == @profiles.size
+  claim @measured.size == @plan.groups.size
+  claim every index, words in @measured {
+    are_settled(@shortlists, @plan.groups[index].members, words)
+  }
+
+// Each member has been settled with each of the later `words`.
+spec fn are_settled(shortlists: Shortlists, members: [u32], words: [u32]) -> Bool {
+  every member in members {
+    every word in words {
+      not (member < word < shortlists.bars.size) or shortlists.has_settled(member, word)
+    }
+  }
+}
+
+// Nothing that was settled has come undone.
+spec fn Search.follows(self, earlier: Search<C>) -> Bool {
+  identical(@profiles, earlier.profiles)
+    and @context_count == earlier.context_count
+    and identical(@plan, earlier.plan)
+    and @shortlists.follows(earlier.shortlists)
+}
 
 // Similarities wait in memory until they're accepted, so they're measured in waves of this many
 // rows.
 const wave_rows = 400_000
 
-// Compares each group exactly with the words that are `wanted` for it, which have to be new to it
-// and in order.
+fn Search.offer(self, group: Size, words: [u32]) -> Offer {
+  proved require is_in_order(words)
+  claim @shortlists.can_accept(result) and group < @plan.groups.size
+  claim result.members == @plan.groups[group].members and result.words == words
+
+  members = @plan.groups[group].members[..]
+  @shortlists.offer(members, words, similarities(@profiles, @context_count, members, words))
+}
+
+// Compares each group exactly with the words that are `wanted` for it.
 fn Search.measure(edit self, wanted: [List<u32>]) {
+  proved require wanted.size == @plan.groups.size and every words in wanted { is_in_order(words) }
+  claim @follows(old self)
+  claim every group, words in wanted {
+    are_settled(@shortlists, @plan.groups[group].members, words)
+  }
+
   var end: Size = 0
   while end < wanted.size {
+    invariant end <= wanted.size and @follows(old self)
+    invariant every group in 0..end {
+      are_settled(@shortlists, @plan.groups[group].members, wanted[group])
+    }
+
     first = end
     var room = wave_rows
     while end < wanted.size and room > 0 {
@@ -38,15 +80,27 @@ fn Search.measure(edit self, wanted: [List<u32>]) {
       end += 1
     }
 
-    offers = parallel.filled_by(end - first, index => {
-      (members, words) = (@plan.groups[first + index].members[..], wanted[first + index][..])
-      @shortlists.offer(members, words, similarities(@profiles, @context_count, members, words))
-    })
+    offers = parallel.filled_by(end - first, index => @offer(first + index, wanted[first + index]))
+    prove every index, offer in offers {
+      @shortlists.can_accept(offer)
+        and offer.members == @plan.groups[first + index].members
+        and offer.words == wanted[first + index]
+    }
 
     @shortlists.accept(offers)
+    prove every group in first..end {
+      are_settled(@shortlists, @plan.groups[group].members, wanted[group])
+    } by {
+      prove are_settled(@shortlists, offers[group - first].members, offers[group - first].words)
+    }
   }
 
   @measured.parallel_each((group, edit words) => {
+    invariant @measured.size == @plan.groups.size
+    invariant every index, known in @measured {
+      are_settled(@shortlists, @plan.groups[index].members, known)
+    }
+
     if not wanted[group].is_empty() {
       words.extend(wanted[group])
       numbers.sort_u32s(edit words)
@@ -136,27 +190,34 @@ fn Search.unpack(self, sketches: [Sketch], edit lanes: List<Lane>) {
   for panel in take panels { lanes.append(panel) }
 }
 
-// For each group, the words of the hits that still reach a bar with their bounds cut to `share`.
+// The words of these lanes' hits that still reach a bar with their bounds cut to `share`.
+fn Search.wanted_by(self, lanes: [Lane], indexes: [Size], share: F32) -> List<u32> {
+  claim is_in_order(result)
+
+  var words = List<u32>()
+  for index in indexes {
+    bar = @bar_of(lanes[index])
+    for hit in lanes[index].hits {
+      if hit.bound * share >= min(bar, @shortlists.bars[hit.word]) { words.push(hit.word) }
+    }
+  }
+
+  numbers.sort_u32s(edit words)
+  words.dedup()
+  words.shrink_to_fit()
+  words
+}
+
+// The same for each group.
 fn Search.wanted(self, lanes: [Lane], share: F32) -> List<List<u32>> {
+  claim result.size == @plan.groups.size and every words in result { is_in_order(words) }
+
   var lanes_of = List.filled(@measured.size, List<Size>())
   for index, lane in lanes {
     if not lane.hits.is_empty() { lanes_of[lane.group].push(index) }
   }
 
-  parallel.map(lanes_of, indexes => {
-    var words = List<u32>()
-    for index in indexes {
-      bar = @bar_of(lanes[index])
-      for hit in lanes[index].hits {
-        if hit.bound * share >= min(bar, @shortlists.bars[hit.word]) { words.push(hit.word) }
-      }
-    }
-
-    numbers.sort_u32s(edit words)
-    words.dedup()
-    words.shrink_to_fit()
-    words
-  })
+  parallel.map(lanes_of, indexes => @wanted_by(lanes, indexes, share))
 }
 
 fn count_hits(lanes: [Lane]) -> Int { lanes.sum(lane => lane.hits.size) }
@@ -243,11 +304,14 @@ pub fn Finder.nearest<C: Context>(
   profiles: [Profile<C>],
   context_count: Size,
 ) -> List<List<Neighbor>> {
+  claim result.size == profiles.size
+  claim every word, list in result { is_shortlist(list, word, Matrix.of(profiles), @limit) }
+
   var search = Search {
     profiles,
     context_count,
     plan: @plan,
-    shortlists: Shortlists(profiles.size, @limit),
+    shortlists: Shortlists(profiles.size, @limit, proof_only(Matrix.of(profiles))),
     measured: List.filled(@plan.groups.size, List<u32>()),
   }
 
