@@ -133,7 +133,7 @@ fn Search.drop_settled(self, edit lane: Lane) {
 // Finds the hits of one panel's lanes among `words`, which are in order.
 fn Search.screen_panel(self, sketches: [Sketch], words: [u32], edit lanes: [Lane]) {
   detail: Detail = if lanes.any(lane => lane.detail is :fine) { :fine } else { :coarse }
-  panel = Panel(@profiles, @context_count, lanes.map(lane => lane.members[..]), detail)
+  panel = Panel(@profiles, @context_count, lanes.map(lane => lane.members), detail)
   later = words[words.partition_point(word => lanes.all(lane => word <= lane.members[0]))..]
   found = panel.scan(lanes.map(lane => @bar_of(lane)), later, sketches, @shortlists.bars)
   for index, hits in take found {

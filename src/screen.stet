@@ -6,7 +6,9 @@
 import masks
 import cpu/simd512
 import ./context { Context }
+import ./plan { is_in_order }
 import ./profile { Profile }
+import ./similarity { Matrix }
 
 pub const lane_count = 128
 
@@ -112,23 +114,32 @@ pub type Panel {
   items: List<u16>,  // the common contexts' rows, and then the rare ones'
   detail: Detail,
   units: [F32; lane_count],  // the similarity that 1 in a lane's sum stands for
+  pub readonly lanes: ProofOnly<List<List<u32>>>,
+  pub readonly matrix: ProofOnly<Matrix>,
 }
 
 // Each lane is a list of words, and its bound holds for every one of them.
 pub fn Panel.new<C: Context>(
   profiles: [Profile<C>],
   context_count: Size,
-  lanes: [[u32]],
+  lanes: [List<u32>],
   detail: Detail,
 ) -> Panel {
   require lanes.size <= lane_count
+  claim result.lanes == lanes and identical(result.matrix, Matrix.of(profiles))
 
   rare_contexts = max(context_count - (common_rows - 1), 0)
 
   // With room for every coarse row, reading one needs no guard.
   rows = if detail is :fine { min(rare_contexts + 1, rare_rows) } else { rare_rows }
   size = rare_start + rows * detail.row_size()
-  var panel = Panel { items: List.filled(size, u16(0)), detail, units: [0.0; lane_count] }
+  var panel = Panel {
+    items: List.filled(size, u16(0)),
+    detail,
+    units: [0.0; lane_count],
+    lanes: proof_only(lanes),
+    matrix: proof_only(Matrix.of(profiles)),
+  }
 
   // An exact similarity may be rounded up once for each context.
   slack = (F32(context_count + 16) * F32.epsilon() / 2.0).exp()
@@ -218,7 +229,7 @@ inline fn add_coarse(edit sums: [FineRow; 4], items: [u16], block: Block) {
 }
 
 // A sum that doesn't fit stays at the largest u16. `next` is fetched meanwhile.
-inline fn Panel.add_up(self, sketch: Sketch, next: [Block], edit totals: [u16; lane_count]) {
+inline fn Panel.add_up(self, sketch: Sketch, next: [Block]) -> [u16; lane_count] {
   var sums = [zeros; 4]
   (blocks, common, rare) = (sketch.blocks[..], @items[..rare_start], @items[rare_start..])
   for index in 0..sketch.common_count {
@@ -242,15 +253,151 @@ inline fn Panel.add_up(self, sketch: Sketch, next: [Block], edit totals: [u16; l
 
   // Each block that added to a sum may have been rounded down by 1.
   lost = u16(min(blocks.size, u16.max_value()))
+  var totals = [u16(0); lane_count]
   for n in 0..4 {
     for k in 0..32 {
       totals[32 * n + k] = sums[n][k].saturating_add(min(sums[n][k], lost))
     }
   }
+
+  totals
 }
 
 // The similarity of `word` to any word in a lane is at most `bound`.
 pub data Hit { word: u32, bound: F32 }
+
+inline fn bound_of(total: u16, unit: F32) -> F32 {
+  (if total == u16.max_value() { F32.infinity() } else { F32(total) }) * unit
+}
+
+// No similarity is above the bound that its lane's total stands for. A lane without a unit has only
+// empty profiles.
+spec fn Panel.are_bounds(self, totals: [u16; lane_count], word: u32) -> Bool {
+  @lanes.size <= lane_count and every lane, members in @lanes {
+    every member in members {
+      similarity = @matrix.between(member, word)
+      word <= member
+        or similarity <= bound_of(totals[lane], @units[lane])
+          and (@units[lane] > 0.0 or similarity == 0.0)
+    }
+  }
+}
+
+// The screen's arithmetic is right for this panel. That's only tested, and `scan` starts from it.
+pub spec fn Panel.is_sound(self, sketches: [Sketch]) -> Bool {
+  every word: u32 {
+    every next: List<Block> {
+      if word < sketches.size and @add_up(sketches[word], next) returns totals {
+        @are_bounds(totals, word)
+      }
+    }
+  }
+}
+
+// The hits have the word, with a bound on its similarity to the member.
+pub spec fn has_hit(hits: [Hit], member: u32, word: u32, matrix: Matrix) -> Bool {
+  any hit in hits {
+    hit.word == word and matrix.between(member, word) <= hit.bound
+  }
+}
+
+// Each member is a hit with each of the later `words`, or else below both their bars.
+pub spec fn misses_none(
+  hits: [Hit],
+  members: [u32],
+  lane_bar: F32,
+  words: [u32],
+  bars: [F32],
+  matrix: Matrix,
+) -> Bool {
+  every member in members {
+    every word in words {
+      word <= member
+        or has_hit(hits, member, word, matrix)
+        or bars.get(word) is some(bar)
+          and matrix.between(member, word) < lane_bar
+          and matrix.between(member, word) < bar
+    }
+  }
+}
+
+pub spec fn are_positive(bars: [F32]) -> Bool {
+  every bar in bars { bar > 0.0 }
+}
+
+pub spec fn are_in_order(hits: [Hit]) -> Bool {
+  every j in 0..hits.size {
+    every i in 0..j { hits[i].word <= hits[j].word }
+  }
+}
+
+// The lowest bound that makes a hit in a lane. A sum that didn't fit has to be one.
+fn limit_of(bar: F32, unit: F32) -> F32 {
+  if unit > 0.0 { min(bar, 65_535.0 * unit) } else { F32.infinity() }
+}
+
+inline fn reaches(total: u16, unit: F32, limit: F32, bar: F32) -> Bool {
+  F32(total) * unit >= if bar < limit { bar } else { limit }
+}
+
+proof fn is_below_bars(similarity: F32, total: u16, unit: F32, lane_bar: F32, bar: F32) {
+  require lane_bar > 0.0,
+    bar > 0.0,
+    similarity <= bound_of(total, unit),
+    unit > 0.0 or similarity == 0.0
+  claim reaches(total, unit, limit_of(lane_bar, unit), bar)
+    or similarity < lane_bar and similarity < bar
+
+  if total == u16.max_value() { prove identical(F32(total), 65_535.0) }
+}
+
+// Adds a word's hits in the 64 lanes from `first` on.
+inline fn Panel.add_hits(
+  self,
+  edit hits: [List<Hit>],
+  word: u32,
+  first: Size,
+  totals: [u16; lane_count],
+  limits: [F32; lane_count],
+  bar: F32,
+) {
+  require first + 64 <= lane_count
+  claim every lane in 0..min(hits.size, lane_count) {
+    identical(
+      hits[lane],
+      if first <= lane < first + 64 and reaches(totals[lane], @units[lane], limits[lane], bar) {
+        (old hits)[lane] + [Hit { word, bound: bound_of(totals[lane], @units[lane]) }]
+      } else {
+        (old hits)[lane]
+      },
+    )
+  }
+
+  mask =
+    masks.bitmask_x64(k => reaches(totals[first + k], @units[first + k], limits[first + k], bar))
+  prove every lane in first..first + 64 {
+    has_bit(mask, lane - first) == reaches(totals[lane], @units[lane], limits[lane], bar)
+  }
+
+  var passed = mask
+  while passed != 0 {
+    invariant every k in 0..64 { has_bit(mask, k) or not has_bit(passed, k) }
+    invariant every lane in 0..min(hits.size, lane_count) {
+      identical(
+        hits[lane],
+        if has_bit(mask, lane - first) and not has_bit(passed, lane - first) {
+          (old hits)[lane] + [Hit { word, bound: bound_of(totals[lane], @units[lane]) }]
+        } else {
+          (old hits)[lane]
+        },
+      )
+    }
+
+    lane = first + masks.first_set_bit(passed)
+    passed = masks.clear_first_set_bit(passed)
+    hits[lane].push(Hit { word, bound: bound_of(totals[lane], @units[lane]) })
+  }
+}
 
 // For each lane, those of `words` whose bound reaches their own bar or the lane's. Every bar has to
 // be above 0.
@@ -261,29 +408,71 @@ pub simd fn Panel.scan(
   sketches: [Sketch],
   bars: [F32],
 ) -> List<List<Hit>> {
-  simd512.enable()
-  var hits = List.filled(lane_bars.size, List<Hit>())
-  var limits = [F32.infinity(); lane_count], totals = [u16(0); lane_count]
-  for lane, bar in lane_bars {
-    // A sum that didn't fit has to be a hit.
-    if @units[lane] > 0.0 { limits[lane] = min(bar, 65_535.0 * @units[lane]) }
+  require lane_bars.size <= lane_count
+  proved require lane_bars.size == @lanes.size
+  claim result.size == lane_bars.size
+  claim if is_in_order(words) {
+    every found in result { are_in_order(found) }
   }
 
-  for index, word in words {
-    @add_up(sketches[word], sketches[words[min(index + 2, words.size - 1)]].blocks, edit totals)
-    bar = bars[word]
-    for first in 0..lane_count by 64 {
-      var passed = masks.bitmask_x64(k => {
-        limit = limits[first + k]
-        F32(totals[first + k]) * @units[first + k] >= if bar < limit { bar } else { limit }
-      })
+  claim if @is_sound(sketches) and are_positive(lane_bars) and are_positive(bars) {
+    every lane, found in result {
+      misses_none(found, @lanes[lane], lane_bars[lane], words, bars, @matrix)
+    }
+  }
 
-      while passed != 0 {
-        lane = first + masks.first_set_bit(passed)
-        passed = masks.clear_first_set_bit(passed)
-        total = if totals[lane] == u16.max_value() { F32.infinity() } else { F32(totals[lane]) }
-        hits[lane].push(Hit { word, bound: total * @units[lane] })
+  simd512.enable()
+  var hits = List.filled(lane_bars.size, List<Hit>()), limits = [F32.infinity(); lane_count]
+  for lane, bar in lane_bars {
+    invariant every done in 0..lane {
+      identical(limits[done], limit_of(lane_bars[done], @units[done]))
+    }
+
+    limits[lane] = limit_of(bar, @units[lane])
+  }
+
+  spec is_sound = @is_sound(sketches) and are_positive(lane_bars) and are_positive(bars)
+  for index, word in words {
+    invariant hits.size == lane_bars.size
+    invariant if is_in_order(words) {
+      every found in hits {
+        are_in_order(found) and every hit in found { index > 0 and hit.word <= words[index - 1] }
       }
+    }
+
+    invariant if is_sound {
+      every lane, found in hits {
+        misses_none(found, @lanes[lane], lane_bars[lane], words[..index], bars, @matrix)
+      }
+    }
+
+    totals = @add_up(sketches[word], sketches[words[min(index + 2, words.size - 1)]].blocks)
+    prove if is_sound { @are_bounds(totals, word) }
+    spec before = hits
+    bar = bars[word]
+    @add_hits(edit hits, word, 0, totals, limits, bar)
+    @add_hits(edit hits, word, 64, totals, limits, bar)
+    prove every lane, found in hits {
+      identical(
+        found,
+        if reaches(totals[lane], @units[lane], limits[lane], bar) {
+          before[lane] + [Hit { word, bound: bound_of(totals[lane], @units[lane]) }]
+        } else {
+          before[lane]
+        },
+      )
+    }
+
+    prove every lane, found in hits {
+      every member in @lanes[lane] {
+        if is_sound and member < word {
+          has_hit(found, member, word, @matrix)
+            or @matrix.between(member, word) < lane_bars[lane]
+              and @matrix.between(member, word) < bar
+        }
+      }
+    } by {
+      is_below_bars(@matrix.between(member, word), totals[lane], @units[lane], lane_bars[lane], bar)
     }
   }
 

@@ -26,7 +26,7 @@ fn similarity(a: Profile<u32>, b: Profile<u32>) -> F32 {
 fn scan_all(
   profiles: [Profile<u32>],
   context_count: Size,
-  lanes: [[u32]],
+  lanes: [List<u32>],
   lane_bar: F32,
   word_bar: F32,
 ) -> List<List<Hit>> {
@@ -39,7 +39,7 @@ fn scan_all(
 }
 
 const lowest_bar = F32.smallest_normal()
-const first_word: [u32] = [0]
+const first_word: List<u32> = [0]
 
 test "no similarity is above its bound" (seed: Int) {
   var rng = random.new(seed)
@@ -55,7 +55,8 @@ test "no similarity is above its bound" (seed: Int) {
   })
 
   words: List<u32> = [0, 1, 2, 3, 4, 5]
-  lanes = List.filled(rng.below(lane_count - 5), words[..0]) + words.chunks(1 + rng.below(3)).list()
+  lanes = List.filled(rng.below(lane_count - 5), List<u32>())
+    + words.chunks(1 + rng.below(3)).map(chunk => chunk.list())
   for lane, hits in scan_all(profiles, first + 80, lanes, lowest_bar, lowest_bar) {
     for word in words {
       bound = hits.first_where(hit => hit.word == word)?.bound else 0.0
