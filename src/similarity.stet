@@ -44,6 +44,13 @@ pub spec fn Matrix.between(self, word: Int, other: Int) -> F32 {
   @rows.get(min(word, other))?.get(max(word, other)) else 0.0
 }
 
+// No similarity is NaN or has a minus sign.
+pub spec fn Matrix.is_nonnegative(self) -> Bool {
+  every word: Size {
+    every other: Size { @between(word, other).bits() <= F32.infinity().bits() }
+  }
+}
+
 pub spec fn Matrix.of<C: Context>(profiles: [Profile<C>]) -> Matrix {
   Matrix {
     rows: profiles.map(earlier => profiles.map(later => dot(earlier, later, later.values.size))),

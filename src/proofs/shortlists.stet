@@ -199,3 +199,46 @@ proof fn decodes_keys(
     orders_keys(list[i].word, list[i].similarity, list[j].word, list[j].similarity)
   }
 }
+
+proof fn has_real_bar(lists: Shortlists, word: Int) {
+  require lists.matrix.is_nonnegative(), 0 <= word < lists.bars.size
+  claim lists.bars[word] >= lowest_bar and lists.bars[word].bits() <= F32.infinity().bits()
+
+  (bar, last) = (lists.bars[word], lists.last_words[word])
+  has_parts(last, bar)
+  has_parts(last, lists.matrix.between(word, last))
+  has_parts(nobody.word, nobody.similarity)
+  orders_keys(last, bar, nobody.word, nobody.similarity)
+  prove to_key(last, bar) == no_key
+    or to_key(last, bar) == key_of(lists.matrix, word, last) and to_key(last, bar) < no_key
+  prove lowest_bar.bits() <= bar.bits() <= F32.infinity().bits()
+}
+
+pub proof fn has_real_bars(lists: Shortlists) {
+  claim if lists.matrix.is_nonnegative() {
+    every bar in lists.bars { bar > 0.0 }
+  }
+
+  if lists.matrix.is_nonnegative() {
+    prove every word, bar in lists.bars { bar > 0.0 } by { has_real_bar(lists, word) }
+  }
+}
+
+// A pair whose similarity is below both its words' bars needn't be measured.
+pub proof fn settles_below_bars(lists: Shortlists, first: u32, second: u32) {
+  require lists.matrix.is_nonnegative(), first < second < lists.bars.size
+  claim if lists.matrix.between(first, second) < lists.bars[first]
+      and lists.matrix.between(first, second) < lists.bars[second] {
+    lists.has_settled(first, second)
+  }
+
+  similarity = lists.matrix.between(first, second)
+  prove identical(lists.matrix.between(second, first), similarity)
+  prove similarity.bits() <= F32.infinity().bits()
+  has_real_bar(lists, first)
+  has_real_bar(lists, second)
+  orders_keys(second, similarity, lists.last_words[first], lists.bars[first])
+  orders_keys(first, similarity, lists.last_words[second], lists.bars[second])
+  prove (similarity < lists.bars[first]) == (similarity.bits() < lists.bars[first].bits())
+  prove (similarity < lists.bars[second]) == (similarity.bits() < lists.bars[second].bits())
+}
