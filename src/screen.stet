@@ -3,6 +3,8 @@
 // A panel has a row for each context, and 128 lanes that each stand for one or more words. Adding
 // up the rows that another word's sketch names bounds its similarity to all of them. Every rounding
 // here is upward, so a pair whose bound is below a bar really is below it.
+part proofs/screen
+
 import masks
 import cpu/simd512
 import ./context { Context }
@@ -47,7 +49,8 @@ fn row_of(context: u32) -> u16 {
 const block_size = 15
 
 // Rows whose weights are about the same, and at most `weight / 65_535`.
-type Block { rows: [u16; block_size] = [0; block_size], weight: u16 = 0 }
+type Block { rows: [u16; block_size] = [0; block_size], weight: u16 = min_block_weight }
+  where weight >= min_block_weight
 
 // With at least this weight, a block that has anything in common with a lane adds to its sum.
 const min_block_weight = 256
@@ -188,7 +191,27 @@ inline fn high_half(a: u16, b: u16) -> u16 { u16((u32(a) * u32(b)) >> 16) }
 // each total * weight / 256 to its lane's sum, or up to 1 less. A low byte adds a little to the
 // high byte's lane too, which is cheaper than masking it off.
 inline fn add_weighted(edit sums: [FineRow; 4], even: FineRow, odd: FineRow, weight: u16) {
+  claim every n in 0..4 {
+    every k in 0..32 {
+      amount = total_in(even[k], odd[k], n) * weight
+      0 < amount < 256 or has_added(sums[n][k], (old sums)[n][k], amount)
+    }
+  }
+
   for k in 0..32 {
+    invariant every n in 0..4 {
+      every i in 0..32 {
+        amount = total_in(even[i], odd[i], n) * weight
+        if i < k {
+          0 < amount < 256 or has_added(sums[n][i], (old sums)[n][i], amount)
+        } else {
+          sums[n][i] == (old sums)[n][i]
+        }
+      }
+    }
+
+    proof weighs_bytes(even[k], weight)
+    proof weighs_bytes(odd[k], weight)
     sums[0][k] = sums[0][k].saturating_add(high_half(even[k] <<% 8, weight))
     sums[1][k] = sums[1][k].saturating_add(high_half(odd[k] <<% 8, weight))
     sums[2][k] = sums[2][k].saturating_add(high_half(even[k], weight))
@@ -198,25 +221,70 @@ inline fn add_weighted(edit sums: [FineRow; 4], even: FineRow, odd: FineRow, wei
 
 // None of the wrapping operations here and below can wrap, given `block_size`.
 inline fn add_fine(edit sums: [FineRow; 4], items: [u16], scale: Size, block: Block) {
+  claim every n in 0..4 {
+    every k in 0..32 {
+      has_added(
+        sums[n][k],
+        (old sums)[n][k],
+        fine_levels(items, scale, block, n, k, block_size) * block.weight,
+      )
+    }
+  }
+
   var even = zeros, odd = zeros
   for at in 0..block_size {
+    invariant every k in 0..32 { holds_levels(even[k], odd[k], items, scale, block, k, at) }
+
     row = items[scale * block.rows[at]..scale * block.rows[at] + 32]
     for k in 0..32 {
+      invariant every i in 0..32 {
+        holds_levels(even[i], odd[i], items, scale, block, i, if i < k { at + 1 } else { at })
+      }
+
+      proof adds_levels(even[k], odd[k], items, scale, block, k, at, row[k])
       even[k] = even[k] +% (row[k] & 0x0f0f)
       odd[k] = odd[k] +% (row[k] >> 4)
     }
   }
 
   // Nibble 2 is taken out of `odd` once here, instead of out of every row.
+  spec mixed = odd
   for k in 0..32 { odd[k] = odd[k] -% ((even[k] >> 4) & 0x0ff0) }
+  prove every n in 0..4 {
+    every k in 0..32 {
+      total_in(even[k], odd[k], n) == fine_levels(items, scale, block, n, k, block_size)
+    }
+  } by {
+    parts_levels(even[k], mixed[k], items, scale, block, k)
+  }
+
   add_weighted(edit sums, even, odd, block.weight)
 }
 
 inline fn add_coarse(edit sums: [FineRow; 4], items: [u16], block: Block) {
+  claim every n in 0..4 {
+    every k in 0..32 {
+      has_added(
+        sums[n][k],
+        (old sums)[n][k],
+        max_nibble * coarse_bits(items, block, n, k, block_size) * block.weight,
+      )
+    }
+  }
+
   var counts = zeros, even = zeros, odd = zeros
   for at in 0..block_size {
+    invariant every k in 0..32 { holds_bits(counts[k], items, block, k, at) }
+
     row = items[8 * Int(block.rows[at])..8 * Int(block.rows[at]) + 8]
-    for k in 0..32 { counts[k] = counts[k] +% ((row[k % 8] >> (k / 8)) & 0x1111) }
+    for k in 0..32 {
+      invariant every i in 0..32 {
+        holds_bits(counts[i], items, block, i, if i < k { at + 1 } else { at })
+      }
+
+      proof adds_bits(counts[k], items, block, k, at, row[k % 8])
+      counts[k] = counts[k] +% ((row[k % 8] >> (k / 8)) & 0x1111)
+    }
   }
 
   // A bit is added as 16 and not 15, which only takes a shift, and the weight makes up for it.
@@ -225,26 +293,71 @@ inline fn add_coarse(edit sums: [FineRow; 4], items: [u16], block: Block) {
     odd[k] = counts[k] & 0xf0f0
   }
 
-  add_weighted(edit sums, even, odd, block.weight - block.weight / 16)
+  weight = block.weight - block.weight / 16
+  prove every n in 0..4 {
+    every k in 0..32 {
+      (amount, bits) =
+        (total_in(even[k], odd[k], n) * weight, coarse_bits(items, block, n, k, block_size))
+      amount >= max_nibble * bits * block.weight and not (0 < amount < 256)
+    }
+  } by {
+    parts_bits(counts[k], items, block, k)
+    makes_up_weight(coarse_bits(items, block, n, k, block_size), block.weight)
+  }
+
+  add_weighted(edit sums, even, odd, weight)
+}
+
+// The plain version of what a lane adds up: the levels in the rows that the sketch's first `count`
+// blocks name, each times its block's weight. A coarse bit stands for the highest level.
+spec fn Panel.weighted_levels(self, sketch: Sketch, n: Int, k: Int, count: Int) -> Int {
+  decreases count
+  claim result >= 0
+
+  if not (0 < count <= sketch.blocks.size and rare_start <= @items.size) { return 0 }
+  (block, rare) = (sketch.blocks[count - 1], @items[rare_start..])
+  @weighted_levels(sketch, n, k, count - 1)
+    + if count <= sketch.common_count {
+      fine_levels(@items[..rare_start], 4, block, n, k, block_size) * block.weight
+    } else if @detail is :fine {
+      fine_levels(rare, 32, block, n, k, block_size) * block.weight
+    } else {
+      max_nibble * coarse_bits(rare.first_items(8 * rare_rows), block, n, k, block_size)
+        * block.weight
+    }
 }
 
 // A sum that doesn't fit stays at the largest u16. `next` is fetched meanwhile.
 inline fn Panel.add_up(self, sketch: Sketch, next: [Block]) -> [u16; lane_count] {
+  // However the lanes are packed and rounded, no total is too low.
+  claim every n in 0..4 {
+    every k in 0..32 {
+      result[32 * n + k] == u16.max_value()
+        or 256 * result[32 * n + k] >= @weighted_levels(sketch, n, k, sketch.blocks.size)
+    }
+  }
+
   var sums = [zeros; 4]
   (blocks, common, rare) = (sketch.blocks[..], @items[..rare_start], @items[rare_start..])
   for index in 0..sketch.common_count {
+    invariant @has_summed(sums, sketch, index)
+
     next.prefetch(index)
     add_fine(edit sums, common, 4, blocks[index])
   }
 
   match @detail {
     :fine => for index in sketch.common_count..blocks.size {
+      invariant @has_summed(sums, sketch, index)
+
       next.prefetch(index)
       add_fine(edit sums, rare, 32, blocks[index])
     }
     :coarse => {
       rows = rare[..8 * rare_rows]
       for index in sketch.common_count..blocks.size {
+        invariant @has_summed(sums, sketch, index)
+
         next.prefetch(index)
         add_coarse(edit sums, rows, blocks[index])
       }
@@ -255,7 +368,20 @@ inline fn Panel.add_up(self, sketch: Sketch, next: [Block]) -> [u16; lane_count]
   lost = u16(min(blocks.size, u16.max_value()))
   var totals = [u16(0); lane_count]
   for n in 0..4 {
+    invariant every m in 0..n {
+      every i in 0..32 {
+        totals[32 * m + i] == sums[m][i].saturating_add(min(sums[m][i], lost))
+      }
+    }
+
     for k in 0..32 {
+      invariant every m in 0..n + 1 {
+        every i in 0..32 {
+          m == n and i >= k
+            or totals[32 * m + i] == sums[m][i].saturating_add(min(sums[m][i], lost))
+        }
+      }
+
       totals[32 * n + k] = sums[n][k].saturating_add(min(sums[n][k], lost))
     }
   }
