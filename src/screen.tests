@@ -1,4 +1,7 @@
 import random
+import ./fixtures { mouse_text, period_of }
+import ./profile as weighing
+import ./sample { halves }
 
 fn unit_profile(values: Map<u32, F64>) -> Profile<u32> {
   length = values.values().sum(value => value * value).sqrt()
@@ -84,4 +87,115 @@ test "reaching either bar makes a hit" {
 test "a sum that doesn't fit is a hit" {
   expect scan_all([even_profile(0, 3000)], 3000, [first_word], 1.0, 1.0)
     == [[Hit { word: 0, bound: F32.infinity() }]]
+}
+
+// Weights that are hard to round: at the edges of a sketch's levels or a panel's, tiny, or
+// anything.
+fn awkward_profile(first: Size, edit rng: random.Rng) -> Profile<u32> {
+  var values = Map<u32, F64>()
+  kind = rng.below(4)
+  for _ in 0..1 + rng.below(120) {
+    values[u32(first + rng.below(200))] = match kind {
+      0 => F64(1 + rng.below(levels))
+      1 => F64(1 + rng.below(max_nibble))
+      2 => (0.01 + rng.float()).powi(4)
+      else => 0.1 + rng.float()
+    }
+  }
+
+  unit_profile(values)
+}
+
+const first_contexts: List<Size> = [0, common_rows - 100, common_rows + rare_rows - 100]
+
+// These two tests are the part of the bound that `Panel.add_up`'s proof leaves out.
+test "a sketch has each context once, and never weighs it too little" (seed: Int) {
+  var rng = random.new(seed)
+  profile = awkward_profile(first_contexts[rng.below(3)], edit rng)
+  sketch = Sketch(profile)
+  var weights = Map<(Bool, u16), u16>()
+  for index, block in sketch.blocks {
+    for row in block.rows {
+      if row != 0 {
+        expect weights.put((index < sketch.common_count, row), block.weight) is none
+      }
+    }
+  }
+
+  expect weights.size == profile.size()
+  for at, context in profile.contexts {
+    expect weights.get((is_common(context), row_of(context))) is some(weight)
+      and F64(weight) / 65_535.0 >= F64(profile.values[at])
+  }
+}
+
+fn Panel.level(self, lane: Size, context: u32) -> Int {
+  (row, n, k) = (Int(row_of(context)), lane / 32, lane % 32)
+  if is_common(context) { return Int(@items[4 * row + k] >> (4 * n)) % 16 }
+  if @detail is :fine {
+    return Int(@items[rare_start + 32 * row + k] >> (4 * n)) % 16
+  }
+
+  max_nibble * (Int(@items[rare_start + 8 * row + k % 8] >> (4 * n + k / 8)) % 2)
+}
+
+test "a lane's levels stand for its members' weights, with room for a cosine's rounding" (
+  seed: Int,
+  detail: Detail,
+) {
+  var rng = random.new(seed)
+  first = first_contexts[rng.below(3)]
+  profiles = List.filled_by(6, _ => awkward_profile(first, edit rng))
+  lanes = List.filled_by(lane_count, _ => List.filled_by(rng.below(3), _ => u32(rng.below(6))))
+  panel = Panel(profiles, first + 200, lanes, detail)
+
+  // A cosine adds up to one product for each context, and each addition may round up.
+  rounding = (1.0 + F64(F32.epsilon()) / 2.0).pow(F64(first + 200))
+  for lane, members in lanes {
+    step = F64(panel.units[lane]) * 65_535.0 / 256.0
+    for member in members {
+      for at, context in profiles[member].contexts {
+        expect F64(panel.level(lane, context)) * step >= F64(profiles[member].values[at]) * rounding
+      }
+    }
+  }
+}
+
+// This is `is_screen_sound`, which the proof of the search starts from.
+fn expect_sound(profiles: [Profile<u32>], context_count: Size, lanes: [List<u32>], detail: Detail) {
+  panel = Panel(profiles, context_count, lanes, detail)
+  for word, profile in profiles {
+    totals = panel.add_up(Sketch(profile), [])
+    for lane, members in lanes {
+      for member in members {
+        exact = similarity(profiles[min(Int(member), word)], profiles[max(Int(member), word)])
+        expect exact.bits() <= F32.infinity().bits()
+        expect exact <= bound_of(totals[lane], panel.units[lane])
+        is_empty = profile.size() == 0 or profiles[member].size() == 0
+        expect exact == 0.0 or (panel.units[lane] > 0.0 and not is_empty)
+      }
+    }
+  }
+}
+
+test "the search's assumption holds for awkward weights" (seed: Int, detail: Detail) {
+  var rng = random.new(seed)
+  first = first_contexts[rng.below(3)]
+  profiles = List.filled_by(4, _ => awkward_profile(first, edit rng)) + [Profile<u32> {}]
+  lanes = List.filled_by(lane_count, _ => List.filled_by(rng.below(8) / 5, _ => u32(rng.below(5))))
+  expect_sound(profiles, first + 200, lanes, detail)
+}
+
+test "and for profiles from a text, some of which are empty" (seed: Int, detail: Detail) {
+  var rng = random.new(seed)
+  period = period_of("Alone. {mouse_text(true, seed).lines().first_items(30).join(" ")}")
+  words = List.filled_by(period.forms.size, word => u32(word))
+  (half, _) = halves(period.size(), 7, edit rng)
+  profiles = weighing.profiles<u32>(period, words, words.size, 2, half)
+  expect_sound(
+    profiles,
+    words.size,
+    words.chunks(1 + rng.below(4)).map(chunk => chunk.list()),
+    detail,
+  )
 }
