@@ -1,5 +1,6 @@
 import random
 import ./plain
+import ./plain_search { plain_nearest }
 
 fn to_profile(vector: [F64]) -> Profile<u32> {
   length = plain.dot(vector, vector).sqrt()
@@ -89,27 +90,6 @@ fn topical_profiles(words: Size, topics: Size, seed: Int) -> List<Profile<u32>> 
     for _ in 0..2 { vector[rng.below(vector.size)] = rng.float() }
     to_profile(vector)
   })
-}
-
-// The slow and obvious search, which rounds just as the real one does.
-fn plain_nearest(profiles: [Profile<u32>], contexts: Size, limit: Size) -> List<List<Neighbor>> {
-  var lists = List.filled(profiles.size, List<Neighbor>())
-  for a, earlier in profiles {
-    var dense = List.filled(contexts, F32(0))
-    for at, context in earlier.contexts { dense[context] = earlier.values[at] }
-    for b in a + 1..profiles.size {
-      var similarity = F32(0)
-      for at, context in profiles[b].contexts {
-        similarity = profiles[b].values[at].mul_add(dense[context], similarity)
-      }
-
-      if similarity == 0.0 { continue }
-      lists[a].push(Neighbor { word: u32(b), similarity })
-      lists[b].push(Neighbor { word: u32(a), similarity })
-    }
-  }
-
-  lists.map(list => list.sorted_by(neighbor => -neighbor.similarity).first_items(limit).list())
 }
 
 test "with trials, batches and unpacking, the answer is still that of measuring every pair" {
