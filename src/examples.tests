@@ -21,6 +21,13 @@ test "a full sentence is preferred to a fragment" {
     == ["The CAT  sat on\r\n\tthe mat."]
 }
 
+test "a comfortable sentence has 6 to 35 words" {
+  (size, is_comfortable) = each((5, false), (6, true), (35, true), (36, false))
+  sentence = "Cat{" la".repeat(size - 1)}."
+  expected = if is_comfortable { sentence } else { "Cat eats." }
+  expect cat_texts("Cat eats. Dog eats. {sentence}", 1) == [expected]
+}
+
 test "a sentence that could take over a terminal isn't quoted" {
   expect cat_texts("Cat \u{1b}[2J eats. Cat\reats. Dog eats. Cat naps.", 3) == ["Cat naps."]
 }

@@ -5,7 +5,7 @@ import io
 import json
 import system
 import ./concordance { Window }
-import ./period { Period, Volume }
+import ./period { Document, Period, Volume }
 import ./report { Report, Selection, TooRare }
 import ./sample { PassageSize }
 import ./sentences { Layout }
@@ -76,9 +76,22 @@ fn share_out(files: [Source], share: Size) -> List<List<Source>> {
 // A failure is returned, so that it doesn't cancel an earlier volume, which may have one too.
 type Reading = finished(Volume) | failed(io.Error)
 
+// Each document is all that was read from its file, under that file's name.
+spec fn were_read(documents: [Document], files: [Source]) -> Bool {
+  documents.size == files.size and every index, file in files {
+    documents[index].name == file.name and any io.read_text(path, _) returned text {
+      path == file.path and text == documents[index].text
+    }
+  }
+}
+
 fn read_volume(files: [Source], layout: Layout) -> Reading {
+  claim if result is :finished(volume) { were_read(volume.documents, files) }
+
   var volume = Volume()
-  for file in files {
+  for index, file in files {
+    invariant were_read(volume.documents, files[..index])
+
     text = io.read_text(file.path) catch e { return :failed(e) }
     volume.add(file.name, text, layout)
   }

@@ -35,3 +35,10 @@ test "no letter is lost or repeated" (text: Text) {
   letters = text.char_list().filter(c => unicode.is_letter(c))
   expect words_of(text).join("").char_list().filter(c => unicode.is_letter(c)) == letters
 }
+
+test "a soft hyphen or a zero-width joiner belongs to a word only inside it" {
+  joiner = each("\u{ad}", "\u{200c}", "\u{200d}")
+  expect words_of("{joiner}a{joiner}b{joiner} c") == ["a{joiner}b", "c"]
+}
+
+test "digits of any script make words" { expect words_of("١٨٥٠ a३") == ["١٨٥٠", "a३"] }
