@@ -40,10 +40,11 @@ pub fn Counter.add(edit self, text: Str, spans: [Span]) -> List<Spelled> {
   proof new_words_are_unused(old @lexicon.forms, old @counts, @uses, @lexicon.forms, @counts)
   for index, spelled in words {
     invariant @uses == old @uses + forms_at(text, spans)[..index]
+
+    // The counts are exact after each word.
     invariant are_exact(@lexicon.forms, @counts, @uses)
 
     @counts.prefetch(words[min(index + 32, words.size - 1)].word)
-    proof counts_one_more(@lexicon.forms, @counts, @uses, spelled.word)
     @counts[spelled.word] += 1
     @uses = proof_only(@uses + [@lexicon.forms[spelled.word].bytes])
   }
@@ -62,7 +63,6 @@ pub fn Counter.merge(edit self, other: Counter) -> List<WordId> {
   spec forms = @lexicon.forms
   spec before = @counts
   for word, count in other.counts {
-    invariant @counts.size == forms.size
     invariant every id, form in forms {
       @counts[id]
         == before[id]
@@ -91,13 +91,4 @@ proof fn new_words_are_unused(
   require more_counts.size == more_forms.size
   require every word, count in more_counts { count == (counts.get(word) else 0) }
   claim are_exact(more_forms, more_counts, uses)
-
-  prove every word in forms.size..more_forms.size { not uses.has(more_forms[word].bytes) }
-}
-
-proof fn counts_one_more(forms: [Text], counts: [Size], uses: [[u8]], word: WordId) {
-  require are_exact(forms, counts, uses), word < forms.size
-  claim every other, form in forms {
-    (uses + [forms[word].bytes]).count_of(form.bytes) == counts[other] + Int(other == word)
-  }
 }

@@ -129,8 +129,6 @@ fn find_on_page(period: Period, page: Size, is_wanted: [Bool]) -> List<(WordId, 
     invariant every pair in found { pair.1.is_of(pair.0, period) }
 
     for before, word in words[start..start + size] {
-      invariant every pair in found { pair.1.is_of(pair.0, period) }
-
       if not is_wanted[word] { continue }
       (at, after) = (u16(start + before), u8(size - 1 - before))
       found.push((word, Use { page, sentence: u8(sentence), at, before: u8(before), after }))

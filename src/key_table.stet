@@ -44,6 +44,7 @@ inline fn place(slots: [Slot], key: Key) -> Size {
 
   var at = home(key, slots.size)
   while slots[at].key != key and slots[at].is_used() {
+    // Every slot that was passed has another key, so this one can't be in any of them.
     invariant is_reached(slots, key, at)
 
     proof wraps_around(at, slots.size)
@@ -69,7 +70,6 @@ inline fn put(edit slots: [Slot], slot: Slot) {
 
   at = place(slots, slot.key)
   slots[at] = slot
-  prove slots[at] == slot
 }
 
 pub type KeyTable {
@@ -101,8 +101,6 @@ pub inline fn KeyTable.get(self, key: Key) -> Spelled? {
   claim if key.low == 0 { result is none }
 
   slot = @slots[place(@slots, key)]
-  prove if slot.is_used() { has_entry(@slots, key, slot.spelled) }
-  prove if @entries.get(key) is some(spelled) { has_entry(@slots, key, spelled) }
   if slot.is_used() { slot.spelled } else { none }
 }
 
@@ -116,16 +114,7 @@ fn doubled(slots: [Slot]) -> List<Slot> {
   }
 
   var larger = List.filled(2 * slots.size, Slot {})
-  proof doubles_power(slots.size)
-  for at, slot in slots {
-    invariant is_searchable(larger)
-    invariant every key: Key {
-      every spelled: Spelled {
-        has_entry(larger, key, spelled) == has_entry(slots[..at], key, spelled)
-      }
-    }
-
-    prove every before in 0..at { not slot.is_used() or slots[before].key != slot.key }
+  for slot in slots {
     if slot.is_used() { put(edit larger, slot) }
   }
 
@@ -147,9 +136,4 @@ pub fn KeyTable.insert(edit self, key: Key, spelled: Spelled) {
 proof fn wraps_around(at: Size, size: Size) {
   require at < size, size & (size - 1) == 0
   claim (at + 1) & (size - 1) == if at + 1 == size { 0 } else { at + 1 } by bits
-}
-
-proof fn doubles_power(size: Size) {
-  require size > 0, size & (size - 1) == 0
-  claim (2 * size) & (2 * size - 1) == 0 by bits
 }

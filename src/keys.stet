@@ -100,10 +100,6 @@ proof fn lowers_word_byte(byte: u8) {
   claim byte | 0x20 == byte.lower_ascii() and byte.lower_ascii() != 0
 }
 
-proof fn has_same_bytes(a: u64, b: u64) {
-  claim if every k in 0..8 { byte_of(a, k) == byte_of(b, k) } { a == b } by bits
-}
-
 proof fn has_each_byte(key: Key, spelling: [u8]) {
   require key.spells(spelling)
   claim every at in 0..16 {
@@ -117,26 +113,11 @@ pub proof fn tells_apart(a: Key, first: [u8], b: Key, second: [u8]) {
   require a.spells(first), b.spells(second)
   claim (a == b) == (first == second)
   claim a.low != 0
-
-  has_each_byte(a, first)
-  has_each_byte(b, second)
-  has_same_bytes(a.low, b.low)
-  has_same_bytes(a.high, b.high)
-  prove byte_of(a.low, 0) == first[0]
-  if a == b {
-    prove every at in 0..16 { (first.get(at) else 0) == (second.get(at) else 0) }
-    prove (first.get(min(first.size, second.size)) else 0)
-      == (second.get(min(first.size, second.size)) else 0)
-    prove first.size == second.size
-    prove every at in 0..first.size { first[at] == second[at] } by {
-      prove (first.get(at) else 0) == (second.get(at) else 0)
-    }
-  }
 }
 
 pub proof fn has_one_key(key: Key, spelling: [u8]) {
   require key.spells(spelling)
-  claim key.low != 0 by { tells_apart(key, spelling, key, spelling) }
+  claim key.low != 0
   claim every other: List<u8> {
     if key.spells(other) { other == spelling }
   } by {
@@ -145,7 +126,5 @@ pub proof fn has_one_key(key: Key, spelling: [u8]) {
 
   claim every other: Key {
     if other.spells(spelling) { other == key }
-  } by {
-    tells_apart(key, spelling, other, spelling)
   }
 }

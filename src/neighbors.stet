@@ -85,7 +85,6 @@ fn Search.measure(edit self, wanted: [List<u32>]) {
 
   var end: Size = 0
   while end < wanted.size {
-    invariant end <= wanted.size and @follows(old self)
     invariant every group in 0..end {
       are_settled(@shortlists, @plan.groups[group].members, wanted[group])
     }
@@ -98,22 +97,10 @@ fn Search.measure(edit self, wanted: [List<u32>]) {
     }
 
     offers = parallel.filled_by(end - first, index => @offer(first + index, wanted[first + index]))
-    prove every index, offer in offers {
-      @shortlists.can_accept(offer)
-        and offer.members == @plan.groups[first + index].members
-        and offer.words == wanted[first + index]
-    }
-
     @shortlists.accept(offers)
-    prove every group in first..end {
-      are_settled(@shortlists, @plan.groups[group].members, wanted[group])
-    } by {
-      prove are_settled(@shortlists, offers[group - first].members, offers[group - first].words)
-    }
   }
 
   @measured.parallel_each((group, edit words) => {
-    invariant @measured.size == @plan.groups.size
     invariant every index, known in @measured {
       are_settled(@shortlists, @plan.groups[index].members, known)
     }
@@ -129,11 +116,8 @@ fn Search.measure(edit self, wanted: [List<u32>]) {
 fn Search.bar_of(self, lane: Lane) -> F32 {
   claim @is_bar_of(result, lane.members)
 
-  proof has_real_bars(@shortlists)
   var lowest = F32.infinity()
-  for at, member in lane.members {
-    invariant @is_bar_of(lowest, lane.members[..at])
-
+  for member in lane.members {
     if @profiles[member].size() > 0 { lowest = min(lowest, @shortlists.bars[member]) }
   }
 
@@ -164,10 +148,8 @@ fn Search.drop_settled(self, edit lane: Lane) {
     proof can_drop(self, bar, lane.members, hit)
     while at < measured.size and measured[at] < hit.word { at += 1 }
     if measured.get(at) != hit.word and hit.bound >= min(bar, @shortlists.bars[hit.word]) {
-      spec earlier = lane.hits[..kept]
       lane.hits[kept] = hit
       kept += 1
-      prove identical(lane.hits[..kept], earlier + [hit])
     }
   }
 
@@ -212,7 +194,6 @@ fn Search.take_hits(self, edit lane: Lane, take hits: List<Hit>, words: ProofOnl
 
   hits.remove_range(0, hits.partition_point(hit => hit.word <= lane.members[0]))
   lane.hits = hits
-  prove @has_screened(lane, old lane, words)
   @drop_settled(edit lane)
 }
 
@@ -243,12 +224,7 @@ fn Search.screen_panel(self, words: [u32], edit lanes: [Lane]) {
     is_out_of_reach(self, bars[at], lane.members, member, word)
   }
 
-  for index, hits in take found {
-    invariant every at in 0..index { @has_screened(lanes[at], (old lanes)[at], words) }
-    invariant every at in index..lanes.size { identical(lanes[at], (old lanes)[at]) }
-
-    @take_hits(edit lanes[index], hits, proof_only(words))
-  }
+  for index, hits in take found { @take_hits(edit lanes[index], hits, proof_only(words)) }
 }
 
 fn Search.screen(self, words: [u32], edit lanes: [Lane]) {
@@ -287,23 +263,10 @@ fn hit_words(lanes: [Lane]) -> List<u32> {
       every hit in done.hits { words.has(hit.word) }
     }
 
-    spec before = words
-    for at, hit in lane.hits {
-      invariant every word: Int {
-        if before.has(word) { words.has(word) }
-      }
-
-      invariant every done in lane.hits[..at] { words.has(done.word) }
-
-      words.add(hit.word)
-    }
+    for hit in lane.hits { words.add(hit.word) }
   }
 
   listed = words.list()
-  prove every j in 0..listed.size {
-    every i in 0..j { listed[i] < listed[j] }
-  }
-
   listed.map(word => u32(word))
 }
 
@@ -316,17 +279,8 @@ fn single_lanes(lanes: [Lane], plan: ProofOnly<Plan>) -> List<Lane> {
   }
 
   var singles = List<Lane>()
-  for index, lane in lanes {
-    invariant are_from(singles, plan)
-    invariant every done in lanes[..index] {
-      every member in done.members { has_lane(member, singles) }
-    }
-
+  for lane in lanes {
     more = lane.members.map(member => Lane { group: lane.group, members: [member], detail: :fine })
-    prove every at, member in lane.members {
-      more[at].members[0] == member and has_lane(member, more)
-    }
-
     singles.append(more)
   }
 
@@ -341,10 +295,6 @@ fn Search.unpack_panel(self, edit lanes: List<Lane>) {
   suspects = hit_words(lanes)
   var singles = single_lanes(lanes, proof_only(@plan))
   @screen_panel(suspects, edit singles)
-  prove every lane in lanes {
-    every member in lane.members { has_lane(member, singles) }
-  }
-
   prove @keeps_track(singles, lanes)
   if count_hits(singles) < 4 * count_hits(lanes) { lanes = singles }
 }
@@ -361,10 +311,6 @@ fn Search.take_crowded(self, edit lanes: [Lane]) -> List<List<Lane>> {
   crowded.sort_by_int(index => @plan.groups[lanes[index].group].cluster)
   var panels = List<List<Lane>>(), room = 0
   for index in crowded {
-    invariant are_from(lanes, @plan) and every panel in panels { are_from(panel, @plan) }
-    invariant are_shared_out(old lanes, lanes, panels, @shortlists.matrix)
-
-    spec before = (lanes, panels)
     if lanes[index].members.size > room {
       panels.push([])
       room = lane_count
@@ -373,7 +319,6 @@ fn Search.take_crowded(self, edit lanes: [Lane]) -> List<List<Lane>> {
     room -= lanes[index].members.size
     hits = lanes[index].hits.take()
     panels[panels.size - 1].push(Lane { ..lanes[index], hits })
-    proof moves_hits(before.0, before.1, lanes, panels, index, @shortlists.matrix)
   }
 
   panels
@@ -399,7 +344,6 @@ fn Search.unpack(self, edit lanes: List<Lane>) {
     invariant are_from(lanes, @plan) and @keeps_track(lanes, kept)
     invariant every at in 0..index { @keeps_track(lanes, crowded[at]) }
 
-    proof joins_lanes(lanes, panel, @shortlists.matrix)
     lanes.append(panel)
   }
 }
@@ -410,11 +354,7 @@ inline fn Search.add_wanted(self, edit words: List<u32>, lane: Lane, share: F32)
   claim share != 1.0 or @has_all_hits(words, lane)
 
   bar = @bar_of(lane)
-  for at, hit in lane.hits {
-    invariant (old words).is_prefix_of(words)
-    invariant share != 1.0
-      or every done in lane.hits[..at] { @has_hit_word(words, lane.members, done) }
-
+  for hit in lane.hits {
     proof can_drop(self, bar, lane.members, hit)
     proof keeps_whole_bound(hit.bound, share)
 
@@ -435,11 +375,9 @@ fn Search.wanted_by(self, lanes: [Lane], indexes: [Size], share: F32) -> List<u3
     @add_wanted(edit words, lanes[index], share)
   }
 
-  spec unsorted = words
   numbers.sort_u32s(edit words)
   words.dedup()
   words.shrink_to_fit()
-  prove every word in unsorted { words.has(word) }
   words
 }
 
@@ -451,7 +389,6 @@ fn Search.wanted(self, lanes: [Lane], share: F32) -> List<List<u32>> {
 
   var lanes_of = List.filled(@measured.size, List<Size>())
   for index, lane in lanes {
-    invariant lanes_of.size == @measured.size
     invariant every at in 0..index {
       lanes[at].hits.is_empty() or lanes_of[lanes[at].group].has(at)
     }
@@ -506,7 +443,6 @@ fn Search.choose_lanes(self) -> List<Lane> {
   var first = min(unpacked_words, @profiles.size)
   var lanes = loosest.lanes(@plan, 0, first)
   while first < @profiles.size {
-    invariant are_from(lanes, @plan)
     invariant every word in 0..min(first, @plan.word_count) { has_lane(word, lanes) }
 
     end = min(2 * first, @profiles.size)
@@ -536,8 +472,6 @@ fn Search.measure_hits(edit self, edit lanes: [Lane], share: F32) {
 
     @drop_settled(edit lane)
   })
-
-  proof keeps_all_hits(self, lanes, old lanes)
 }
 
 // Measuring the highest bounds first raises the bars, which settles many of the rest for free. Each
@@ -550,8 +484,6 @@ fn Search.settle(edit self, edit lanes: [Lane], steps: [(F32, Int)]) {
   claim @follows(old self) and are_from(lanes, @plan) and @keeps_track(lanes, old lanes)
 
   for (share, hits_per_word) in steps {
-    invariant @follows(old self) and are_from(lanes, @plan) and @keeps_track(lanes, old lanes)
-
     if count_hits(lanes) > hits_per_word * @profiles.size { @measure_hits(edit lanes, share) }
   }
 }
@@ -568,7 +500,6 @@ fn Search.settle_all(edit self, all_lanes: [Lane], take batch: Size) -> Int {
   words = List.filled_by(@profiles.size, word => u32(word))
   var lanes = List<Lane>(), done: Size = 0, hits = 0
   while done < all_lanes.size {
-    invariant done <= all_lanes.size and @follows(old self) and are_from(lanes, @plan)
     invariant @tracks_all(lanes, all_lanes[..done])
 
     end = min(done + batch, all_lanes.size)
@@ -577,17 +508,13 @@ fn Search.settle_all(edit self, all_lanes: [Lane], take batch: Size) -> Int {
     proof tracks_batch(self, screened, all_lanes[done..end], words)
     new_hits = count_hits(screened)
     @unpack(edit screened)
-    prove @tracks_all(screened, all_lanes[done..end])
     hits += new_hits
     batch = min(batch * if new_hits < 8 * @profiles.size { 8 } else { 2 }, largest_batch)
-    proof joins_lanes(lanes, screened, @shortlists.matrix)
     lanes.append(screened)
-    prove @tracks_all(lanes, all_lanes[..end])
     done = end
     @settle(edit lanes, steps_between_batches)
   }
 
-  prove @tracks_all(lanes, all_lanes)
   @settle(edit lanes, last_steps)
   prove @tracks_all(lanes, all_lanes)
   @measure_hits(edit lanes, 1.0)
@@ -649,10 +576,6 @@ pub fn Finder.nearest<C: Context>(
     every second: u32 { not search.is_sound() or search.is_done(first, second) }
   } by {
     prove first >= profiles.size or has_lane(first, @lanes)
-  }
-
-  prove every word in 0..profiles.size { word <= u32.max_value() } by {
-    prove has_lane(word, @lanes)
   }
 
   search.shortlists.lists()

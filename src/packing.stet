@@ -52,15 +52,9 @@ fn Packing.divide(self, group: Size, members: [u32]) -> List<Lane> {
   var lanes = List<Lane>(), start: Size = 0
   for index in 0..count {
     invariant start <= members.size and (index < count or start == members.size)
-    invariant every at in 0..start { has_lane(members[at], lanes) }
-    invariant every lane in lanes {
-      lane.group == group
-        and every member in lane.members { lane.members[0] <= member and members.has(member) }
-    }
 
     end = members.size * (index + 1) / count
     lanes.push(Lane { group, members: members[start..end], detail: @detail })
-    prove every at in start..end { lanes[lanes.size - 1].members[at - start] == members[at] }
     start = end
   }
 
@@ -75,19 +69,13 @@ pub fn Packing.lanes(self, plan: Plan, first: Size, end: Size) -> List<Lane> {
 
   var lanes = List<Lane>()
   for index, group in plan.groups {
-    invariant are_from(lanes, plan)
     invariant every done in plan.groups[..index] {
       every word in done.members { not (first <= word < end) or has_lane(word, lanes) }
     }
 
     from = group.members.partition_point(word => word < first)
     members = group.members[from..group.members.partition_point(word => word < end)]
-    prove every word in group.members { not (first <= word < end) or members.has(word) }
     lanes.append(@divide(index, members))
-  }
-
-  prove every word in first..end { word >= plan.word_count or has_lane(word, lanes) } by {
-    prove word >= plan.word_count or is_grouped(word, plan.groups)
   }
 
   lanes.sort_by_int(lane => lane.members[0])

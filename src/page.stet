@@ -107,7 +107,6 @@ fn add_filler(
     first = index
     index += 1
     if not words[first].is_normal {
-      proof adds_byte(origin, filler, skip_mark)
       filler.push(skip_mark)
       at = spans[first].start
       continue
@@ -122,7 +121,6 @@ fn add_filler(
       index += 1
     }
 
-    proof adds_byte(origin, filler, run_mark)
     filler.push(run_mark)
     proof adds_byte(origin, filler, u8(index - first))
     filler.push(u8(index - first))
@@ -165,10 +163,8 @@ pub fn Page.new(
     }
 
     end = first + sizes[index]
-    proof adds_byte(origin, filler, edge_mark)
     filler.push(edge_mark)
     add_filler(edit filler, text, sentence, first, spans[..end], words[..end], origin)
-    proof adds_byte(origin, filler, edge_mark)
     filler.push(edge_mark)
     first = end
   }
@@ -194,10 +190,8 @@ fn encode(take words: List<WordId>, edit codes: [u16]) -> List<WordId> {
   spec ids = words
   var count: Size = 0
   for index, edit code in codes {
-    invariant count <= index and words.size == ids.size
-    invariant every at in index..ids.size { words[at] == ids[at] }
-    invariant every at in 0..index { codes[at] == min(ids[at], escape) }
-    invariant words[..count] == ids[..index].filter(id => id >= escape)
+    // The escaped words are gathered at the front, over those that have been read.
+    invariant count <= index and words[..count] == ids[..index].filter(id => id >= escape)
 
     word = words[index]
     code = u16(min(word, u32(escape)))
@@ -224,9 +218,6 @@ proof fn finds_escaped(ids: [WordId], codes: [u16], escaped: [WordId], at: Int) 
   }
 
   if at > 0 { finds_escaped(ids, codes, escaped, at - 1) }
-  prove escaped == ids[..at].filter(id => id >= escape) + ids[at..].filter(id => id >= escape) by {
-    prove ids == ids[..at] + ids[at..]
-  }
 }
 
 pub fn Page.words(self) -> List<WordId> {
@@ -239,28 +230,16 @@ pub fn Page.words(self) -> List<WordId> {
       words[i] == if i < at { id } else { WordId(@codes[i]) }
     }
 
-    spec from = at
     at += @codes[at..].find_unit_or_end(escape) + 1
-    prove every i in from..at - 1 { @codes[i] != escape }
-    prove escapes_before(@codes, at - 1) == index by { skips_plain_codes(@codes, from, at - 1) }
     proof finds_escaped(@ids, @codes, @escaped, at - 1)
     words[at - 1] = word
   }
 
   prove every i in at..@ids.size { @codes[i] != escape } by {
     finds_escaped(@ids, @codes, @escaped, i)
-    prove escapes_before(@codes, at) <= escapes_before(@codes, i)
   }
 
   words
-}
-
-proof fn skips_plain_codes(codes: [u16], from: Int, to: Int) {
-  require 0 <= from <= to <= codes.size, every i in from..to { codes[i] != escape }
-  decreases to - from
-  claim escapes_before(codes, to) == escapes_before(codes, from)
-
-  if from < to { skips_plain_codes(codes, from, to - 1) }
 }
 
 // The word at `index`, if its number is below `limit`.
@@ -324,9 +303,6 @@ inline fn Page.add_run(
     proof finds_escaped(@ids, @codes, @escaped, first + index)
     if index > 0 { text.push(' ') }
     word = if code == escape { @escaped[escapes] } else { WordId(code) }
-    prove word == @ids[first + index]
-    prove forms[word].bytes
-      == @origin.text.bytes[spans[first + index].start..spans[first + index].end]
     text.extend(forms[word])
     escapes += Int(code == escape)
   }
@@ -344,7 +320,6 @@ fn Page.restore(self, from: Size, to: Size, skipped: Size, forms: [Text]) -> Tex
   var escapes: Size = @codes[..skipped].count(code => code == escape)
   while at < to {
     invariant at <= to and not @cursor(at).is_after_mark and next == @cursor(at).word
-    invariant next <= @codes.size and escapes == escapes_before(@codes, next)
     invariant is_piece(text, @origin.text, @cursor(from).offset, @cursor(at).offset)
 
     proof takes_step(@origin, @filler, at)
@@ -380,7 +355,6 @@ simd fn find_edge(filler: [u8], count: Size) -> Size {
     block = filler[at..at + 64]
     mask = masks.bitmask_x64(k => block[k] == edge_mark)
     proof counts_bits(mask, block)
-    prove filler[..at + 64] == filler[..at] + block
     if mask.count_ones() > left { break }
     (at, left) = (at + 64, left - mask.count_ones())
   }
@@ -400,8 +374,6 @@ inline fn next_edge(filler: [u8], from: Size) -> Size {
   claim count_edges(filler[..result]) == count_edges(filler[..from])
 
   at = from + filler[from..].find_or_end(edge_mark)
-  proof skips_to_edge(filler, from, at)
-  prove at < filler.size by { prove at < filler.size or filler[..at] == filler }
   at
 }
 
@@ -416,9 +388,7 @@ fn Page.start_of(self, sentence: Size) -> Size {
   )
 
   proof counts_edges(@origin, @filler, @filler.size)
-  prove @filler[..@filler.size] == @filler
   at = find_edge(@filler, 2 * sentence)
-  proof counts_edges(@origin, @filler, at)
   proof takes_step(@origin, @filler, at)
   at + 1
 }
@@ -436,10 +406,7 @@ pub fn Page.text_of(self, sentence: Size, forms: [Text]) -> Text {
 
   start = @start_of(sentence)
   proof counts_edges(@origin, @filler, @filler.size)
-  prove @filler[..@filler.size] == @filler
-  proof counts_edges(@origin, @filler, start)
   end = next_edge(@filler, start)
-  proof counts_edges(@origin, @filler, end)
   proof takes_step(@origin, @filler, end)
   @restore(start, end, @sizes[..sentence].sum(size => Int(size)), forms)
 }

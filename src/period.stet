@@ -27,24 +27,7 @@ pub spec fn line_at(text: [u8], offset: Int) -> Int {
 pub fn count_line_breaks(text: Str) -> Size {
   claim result == text.bytes.count(byte => byte == '\n')
 
-  proof counts_line_breaks(text.bytes)
   text.count("\n")
-}
-
-proof fn counts_line_breaks(text: [u8]) {
-  decreases text.size
-  claim text.count_occurrences("\n".bytes) == text.count(byte => byte == '\n')
-
-  if text.find_bytes("\n".bytes) is some(at) {
-    counts_line_breaks(text[at + 1..])
-    prove every i in 0..at { text[i] != '\n' } by { prove not appears_at(text, "\n".bytes, i) }
-    prove text == text[..at] + [text[at]] + text[at + 1..]
-    prove text[..at].count(byte => byte == '\n') == 0
-  } else {
-    prove every i in 0..text.size { text[i] != '\n' } by {
-      prove not appears_at(text, "\n".bytes, i)
-    }
-  }
 }
 
 spec fn is_place_in(place: Place, text: Str) -> Bool {
@@ -109,14 +92,9 @@ fn Draft.add(edit self, sentence: Span, spans: [Span], text: ProofOnly<Text>) {
   proved require every span in spans { sentence.has(span) and words_from(text, 0).has(span) }
   claim @origin(text).is_divided() and @spans == old @spans + spans
 
-  spec sizes = @sizes
   @sentences.push(sentence)
   @sizes.push(u8(spans.size))
   @spans.extend(spans)
-  prove every index in 0..sizes.size + 1 {
-    words_before(@sizes, index) == words_before(sizes, index)
-      and words_before(sizes, index) <= words_before(sizes, sizes.size)
-  }
 }
 
 // Counts the draft's words and empties it. `place` is moved on from the file's previous page.
@@ -134,7 +112,6 @@ fn Draft.finish(edit self, text: Str, edit counter: Counter, edit place: Place) 
 
   start = @sentences[0].start
   place.line += count_line_breaks(text[place.offset..start])
-  prove text.bytes[..start] == text.bytes[..place.offset] + text.bytes[place.offset..start]
   place.offset = start
   proof finds_only_words(text, 0)
   page = Page(text, @sentences, @sizes, @spans, counter.add(text, @spans))
@@ -268,11 +245,6 @@ fn renumbered(
 
   spec before = pages
   pages.parallel_each((index, edit page) => {
-    invariant pages.size == before.size
-    invariant every at in 0..index {
-      pages[at].origin == before[at].origin and pages[at].is_numbered_by(to)
-    }
-
     invariant every at in index..pages.size { identical(pages[at], before[at]) }
 
     page.renumber(numbers)

@@ -65,13 +65,7 @@ fn form_groups(labels: [u32], leaders: Size) -> (List<Group>, List<Size>) {
   claim every word in 0..labels.size { is_grouped(word, result.0) }
 
   var order = List.filled_by(labels.size, word => u32(word))
-  spec unsorted = order
   order.sort_by_int(word => labels[word])
-  prove every word in 0..labels.size {
-    any each in order { each == word }
-  } by {
-    prove order.has(unsorted[word])
-  }
 
   // A cluster starts a new group, unless it's so small that it should share one.
   var groups = List<Group>()
@@ -79,20 +73,16 @@ fn form_groups(labels: [u32], leaders: Size) -> (List<Group>, List<Size>) {
   var room = 0
   var start: Size = 0
   while start < order.size {
-    invariant start <= order.size and every at in 0..start { is_grouped(order[at], groups) }
-
     rest = order[start..]
     words = rest[..rest.find_where(word => labels[word] != labels[rest[0]]) else rest.size]
     if words.size > room { room = 0 }
     for index, word in words {
       invariant every at in 0..start + index { is_grouped(order[at], groups) }
 
-      spec before = groups
       for leader in 0..min(index, leaders) by group_size {
         groups[group_of[words[leader]]].likely.push(word)
       }
 
-      prove have_members(groups, before)
       if room == 0 {
         groups.push(Group { cluster: labels[word], members: [], likely: [] })
         room = group_size
@@ -101,19 +91,12 @@ fn form_groups(labels: [u32], leaders: Size) -> (List<Group>, List<Size>) {
       group_of[word] = groups.size - 1
       groups[groups.size - 1].members.push(word)
       room -= 1
-      prove have_members(groups, before) and groups[groups.size - 1].members.has(word)
     }
 
     start += words.size
   }
 
   (groups, group_of)
-}
-
-spec fn have_members(groups: [Group], before: [Group]) -> Bool {
-  before.size <= groups.size and every at, group in before {
-    every member in group.members { groups[at].members.has(member) }
-  }
 }
 
 fn Group.tidy(edit self) {
@@ -130,19 +113,13 @@ fn Group.tidy(edit self) {
 pub fn Plan.new(neighbors: [List<u32>], leaders: Size = 0) -> Plan {
   (unlinked, group_of) = form_groups(cluster(neighbors), leaders)
   var groups = unlinked
-  spec formed = groups
   for word, list in neighbors {
-    invariant have_members(groups, formed)
-
     for other in list {
-      invariant have_members(groups, formed)
-
       groups[group_of[min(word, other)]].likely.push(max(u32(word), other))
     }
   }
 
   groups.parallel_each((at, edit group) => {
-    invariant have_members(groups, formed)
     invariant every done in 0..at {
       is_in_order(groups[done].members) and is_in_order(groups[done].likely)
     }

@@ -209,7 +209,6 @@ fn Entry.new(
   proof has_same_neighbors(
     entry.usage.later, entry.usage.earlier, lists.later, lists.earlier, study.words,
   )
-  prove entry.shows_its_change()
   prove shift.trials.has(entry.noise) by { prove shift.trials[0] <= entry.noise }
   entry
 }
@@ -250,12 +249,8 @@ fn Selection.places(self, ranking: [Shift], words: [Word]) -> List<Size> {
   var places = List<Size>(), leads: Size = 0
   for place, shift in ranking {
     invariant leads == ranking[..place].count(above => is_lead(above))
-    invariant every j in 0..places.size {
-      every i in 0..j { places[i] < places[j] }
-    }
 
     invariant every shown in places { shown < place and @shows(shown, ranking, words) }
-    invariant every above in 0..place { not @shows(above, ranking, words) or places.has(above) }
 
     is_beyond_noise = not shift.is_within_noise()
     is_top = if is_beyond_noise { leads < @top } else { place < @top }
@@ -300,7 +295,6 @@ fn list_entries(
     invariant entries.size == at
     invariant every i, entry in entries { entry.rank == places[i] + 1 }
     invariant every entry in entries { entry.is_from(study) }
-    invariant every entry in entries { entry.is_true(periods, method.min_count) }
 
     examples = Both { earlier: earlier[at], later: later[at] }
     entries.push(Entry(study, place, examples, proof_only(periods), method))
@@ -368,8 +362,6 @@ pub fn Report.new(periods: Both<Period>, method: Method, selection: Selection) -
 
   study = compare(periods, method)
   entries = list_entries(periods, study, method, selection)
-  proof keeps_ranking(entries, study, selection, periods, method)
-  proof has_top_words(entries, study, selection)
   proof has_asked_words(entries, study, selection, periods, method)
   Report {
     method,

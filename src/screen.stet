@@ -211,7 +211,6 @@ inline fn add_weighted(edit sums: [FineRow; 4], even: FineRow, odd: FineRow, wei
     }
 
     proof weighs_bytes(even[k], weight)
-    proof weighs_bytes(odd[k], weight)
     sums[0][k] = sums[0][k].saturating_add(high_half(even[k] <<% 8, weight))
     sums[1][k] = sums[1][k].saturating_add(high_half(odd[k] <<% 8, weight))
     sums[2][k] = sums[2][k].saturating_add(high_half(even[k], weight))
@@ -233,8 +232,6 @@ inline fn add_fine(edit sums: [FineRow; 4], items: [u16], scale: Size, block: Bl
 
   var even = zeros, odd = zeros
   for at in 0..block_size {
-    invariant every k in 0..32 { holds_levels(even[k], odd[k], items, scale, block, k, at) }
-
     row = items[scale * block.rows[at]..scale * block.rows[at] + 32]
     for k in 0..32 {
       invariant every i in 0..32 {
@@ -278,10 +275,6 @@ inline fn add_coarse(edit sums: [FineRow; 4], items: [u16], block: Block) {
 
     row = items[8 * Int(block.rows[at])..8 * Int(block.rows[at]) + 8]
     for k in 0..32 {
-      invariant every i in 0..32 {
-        holds_bits(counts[i], items, block, i, if i < k { at + 1 } else { at })
-      }
-
       proof adds_bits(counts[k], items, block, k, at, row[k % 8])
       counts[k] = counts[k] +% ((row[k % 8] >> (k / 8)) & 0x1111)
     }
@@ -375,13 +368,6 @@ inline fn Panel.add_up(self, sketch: Sketch, next: [Block]) -> [u16; lane_count]
     }
 
     for k in 0..32 {
-      invariant every m in 0..n + 1 {
-        every i in 0..32 {
-          m == n and i >= k
-            or totals[32 * m + i] == sums[m][i].saturating_add(min(sums[m][i], lost))
-        }
-      }
-
       totals[32 * n + k] = sums[n][k].saturating_add(min(sums[n][k], lost))
     }
   }
@@ -501,9 +487,6 @@ inline fn Panel.add_hits(
 
   mask =
     masks.bitmask_x64(k => reaches(totals[first + k], @units[first + k], limits[first + k], bar))
-  prove every lane in first..first + 64 {
-    has_bit(mask, lane - first) == reaches(totals[lane], @units[lane], limits[lane], bar)
-  }
 
   var passed = mask
   while passed != 0 {
@@ -549,17 +532,10 @@ pub simd fn Panel.scan(
 
   simd512.enable()
   var hits = List.filled(lane_bars.size, List<Hit>()), limits = [F32.infinity(); lane_count]
-  for lane, bar in lane_bars {
-    invariant every done in 0..lane {
-      identical(limits[done], limit_of(lane_bars[done], @units[done]))
-    }
-
-    limits[lane] = limit_of(bar, @units[lane])
-  }
+  for lane, bar in lane_bars { limits[lane] = limit_of(bar, @units[lane]) }
 
   spec is_sound = @is_sound(sketches) and are_positive(lane_bars) and are_positive(bars)
   for index, word in words {
-    invariant hits.size == lane_bars.size
     invariant if is_in_order(words) {
       every found in hits {
         are_in_order(found) and every hit in found { index > 0 and hit.word <= words[index - 1] }

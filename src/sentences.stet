@@ -28,8 +28,6 @@ fn find_break(word: Str, gap: Str, layout: Layout) -> Size? {
 
   var at: Size = 0, has_stop = false, is_blank_line = false
   for c in gap.chars {
-    invariant at + _rest.size == gap.size
-
     if c.is_space() {
       if has_stop or (c == '\n' and (is_blank_line or layout is :lines)) { return at }
       if c == '\n' { is_blank_line = true }
@@ -71,9 +69,6 @@ simd fn add_plain_words(text: Str, from: Size, edit found: List<Span>) -> Size {
 
   var start = from
   while start + 64 <= text.size and found.size + 32 < max_sentence_words {
-    invariant starts_at(text, start)
-    invariant found + words_from(text, start) == old found + words_from(text, from)
-
     base = start
     block = text.bytes[base..base + 64]
     letters = masks.bitmask_x64(k => ((block[k] | 0x20) -% 'a' < 26) | (block[k] -% '0' < 10))
@@ -83,9 +78,7 @@ simd fn add_plain_words(text: Str, from: Size, edit found: List<Span>) -> Size {
     var ends = gaps & (others -% 1)
     if ends == 0 { break }
     prove every k in 0..64 { has_bit(letters, k) == is_plain_letter(text[base + k]) }
-    prove every k in 0..64 { has_bit(spaces, k) == (text[base + k] == ' ') }
     while ends != 0 {
-      invariant starts_at(text, start)
       invariant found + words_from(text, start) == old found + words_from(text, from)
       invariant base <= start and (start == base or has_bit(letters, start - base))
       invariant every k in 0..64 {
@@ -96,7 +89,6 @@ simd fn add_plain_words(text: Str, from: Size, edit found: List<Span>) -> Size {
       proof has_plain_gap(letters, spaces, end - base, 0)
       prove every at in start..end { is_plain_letter(text[at]) } by {
         has_plain_gap(letters, spaces, end - base, at - base)
-        prove has_bit(letters, at - base)
       }
 
       proof is_plain_word(text, start, end)

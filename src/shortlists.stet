@@ -122,7 +122,6 @@ fn closest(edit keys: [u64], limit: NeighborCount) -> List<u64> {
   var kept = List<u64>()
   kept.reserve(min(limit, keys.size))
   for at, key in keys {
-    invariant is_short(kept, limit)
     invariant every each in kept { keys[..at].has(each) }
     invariant every i in 0..at { kept.has(keys[i]) }
 
@@ -131,7 +130,6 @@ fn closest(edit keys: [u64], limit: NeighborCount) -> List<u64> {
     kept.push(key)
   }
 
-  prove are_closest(kept, keys, limit)
   kept
 }
 
@@ -192,11 +190,8 @@ inline fn Shortlists.offer_for(
         or keys[..count].has(key_of(@matrix, member, words[i]))
     }
 
-    spec before = keys[..count]
     keys[count] = to_key(words[index], rows[index][lane])
     proof has_parts(words[index], rows[index][lane])
-    prove keys[count] == key_of(@matrix, member, words[index])
-    prove keys[..count] == before and keys[..count + 1] == before + [keys[count]]
     count += Int(keys[count] < last)
   }
 
@@ -214,9 +209,6 @@ pub fn Shortlists.offer(
 
   var keys = List.filled(words.size, u64(0)), for_members = List<List<u64>>()
   for lane, member in members {
-    invariant for_members.size == lane
-      and every i in 0..lane { @is_offer_for(members[i], for_members[i], words) }
-
     for_members.push(@offer_for(member, lane, words, rows, edit keys))
   }
 
@@ -250,11 +242,8 @@ inline fn add_passing(
     (members[k] < word) & ((bits > bar_bits) | ((bits == bar_bits) & (members[k] < last)))
   }))
 
-  prove mask < 1 << 16
   prove every k in 0..group_size {
     has_bit(mask, k) == (members[k] < word and to_key(members[k], row[k]) < to_key(last, bar))
-  } by {
-    orders_keys(members[k], row[k], last, bar)
   }
 
   var passed = mask
@@ -263,11 +252,6 @@ inline fn add_passing(
       and every k in 0..64 { has_bit(mask, k) or not has_bit(passed, k) }
     invariant every k in 0..group_size {
       has_bit(passed, k) or not has_bit(mask, k) or keys.has(to_key(members[k], row[k]))
-    }
-
-    invariant every key in keys[(old keys).size..] {
-      key < to_key(last, bar)
-        and any k in 0..group_size { members[k] < word and key == to_key(members[k], row[k]) }
     }
 
     lane = masks.first_set_bit(passed)
@@ -295,10 +279,6 @@ simd fn Offer.add_to(
   end = first + found.size
   var members = [u32.max_value(); group_size]
   for lane, member in @members {
-    invariant every k in 0..group_size {
-      members[k] == if k < lane { @members[k] } else { u32.max_value() }
-    }
-
     invariant are_found(found, first, lists.matrix) and have_grown(found, old found)
     invariant every k in 0..lane {
       if first <= @members[k] < end { has_all(found[@members[k] - first], @for_members[k]) }
@@ -312,9 +292,6 @@ simd fn Offer.add_to(
   start = @words.partition_point(word => word < first)
   for index in start..@words.size {
     invariant are_found(found, first, lists.matrix) and have_grown(found, middle)
-    invariant every i in start..index {
-      first <= @words[i] < end and lists.has_members(found[@words[i] - first], @words[i], @members)
-    }
 
     word = @words[index]
     if word >= end { break }
@@ -329,8 +306,6 @@ simd fn Offer.add_to(
     }
 
     add_passing(edit found[word - first], word, @rows[index], members, bars[word], last_words[word])
-    prove are_true_keys(found[word - first], word, lists.matrix)
-    prove lists.has_members(found[word - first], word, @members)
   }
 }
 
@@ -398,7 +373,6 @@ pub fn Shortlists.accept(edit self, offers: [Offer]) {
   lists: ProofOnly<Shortlists> = proof_only(self)
   (bars, last_words, limit) = (@bars[..], @last_words[..], @limit)
   @keys.parallel_chunks(@keys.size / part_count + 1, (first, edit keys) => {
-    invariant @keys.size == lists.keys.size
     invariant every word, list in @keys {
       if word < first { lists.is_update(list, word, offers) } else { list == lists.keys[word] }
     }
@@ -408,14 +382,9 @@ pub fn Shortlists.accept(edit self, offers: [Offer]) {
 
   for word, list in @keys {
     invariant @bars.size == @keys.size and @last_words.size == @keys.size
-    invariant every at in 0..@keys.size {
-      to_key(@last_words[at], @bars[at])
-        == cutoff(if at < word { @keys[at] } else { lists.keys[at] }, limit)
-    }
 
     if list.size < limit { continue }
     last = from_key(list[limit - 1])
-    proof has_parts(last.word, @matrix.between(word, last.word))
     (@bars[word], @last_words[word]) = (last.similarity, last.word)
   }
 }

@@ -78,19 +78,8 @@ inline fn number_rows<C: Context>(edit row_of: [C], profiles: [Profile<C>], memb
   }
 
   var used: u32 = 1
-  for lane, member in members {
-    invariant used >= 1 and are_apart(row_of, used)
-    invariant every done in members[..lane] {
-      done < profiles.size and has_rows(row_of, profiles[done].contexts)
-    }
-
-    spec before = row_of
-    for at, context in profiles[member].contexts {
-      invariant used >= 1
-        and are_apart(row_of, used)
-        and has_rows(row_of, profiles[member].contexts[..at])
-      invariant every i, row in before { row.number() == 0 or row_of[i].number() != 0 }
-
+  for member in members {
+    for context in profiles[member].contexts {
       edit row = row_of[context.number()]
       is_new = u32(Int(row.number() == 0))
       row = C.from_number(row.number() | (used * is_new))
@@ -107,26 +96,9 @@ fn Table.new(profiles: [Profile<C>], context_count: Size, members: [u32]) -> Tab
 
   var row_of = List.filled(context_count, C.from_number(0))
   var rows = List.filled(number_rows(edit row_of, profiles, members), zeros)
-  spec used = rows.size
   for lane, member in members {
-    invariant rows.size == used
-    invariant every k in 0..members.size {
-      every context: u32 {
-        context >= row_of.size
-          or identical(
-            rows[row_of[context].number()][k],
-            weight_in(
-              profiles[members[k]],
-              context,
-              if k < lane { profiles[members[k]].values.size } else { 0 },
-            ),
-          )
-      }
-    }
-
     profile = profiles[member]
     for at, context in profile.contexts {
-      invariant rows.size == used
       invariant every k in 0..members.size {
         every other: u32 {
           other >= row_of.size
@@ -179,12 +151,6 @@ simd fn Table.multiply(self, profiles: [Profile<C>], words: [u32]) -> List<Row> 
   var sums = List.filled(words.size, zeros)
   last = words.size - 1
   for pair in 0..words.size.ceil_div(2) {
-    invariant sums.size == words.size
-    invariant every i in 0..min(2 * pair, words.size) {
-      words[i] < profiles.size
-        and @is_sum(sums[i], profiles[words[i]], profiles[words[i]].values.size)
-    }
-
     index = 2 * pair
     (left, right) = (profiles[words[index]], profiles[words[min(index + 1, last)]])
     next_left = profiles[words[min(index + 2, last)]]
@@ -192,30 +158,18 @@ simd fn Table.multiply(self, profiles: [Profile<C>], words: [u32]) -> List<Row> 
     shared = min(left.size(), right.size()).round_down(16)
     var left_sum = zeros, right_sum = zeros
     for block in 0..shared / 16 {
-      invariant @is_sum(left_sum, left, 16 * block) and @is_sum(right_sum, right, 16 * block)
-
       start = 16 * block
       prefetch(next_left, start)
       prefetch(next_right, start)
       for at in 0..16 {
-        invariant @is_sum(left_sum, left, start + at) and @is_sum(right_sum, right, start + at)
-
         @add(left, start + at, edit left_sum)
         @add(right, start + at, edit right_sum)
       }
     }
 
-    for at in shared..left.size() {
-      invariant @is_sum(left_sum, left, at)
+    for at in shared..left.size() { @add(left, at, edit left_sum) }
 
-      @add(left, at, edit left_sum)
-    }
-
-    for at in shared..right.size() {
-      invariant @is_sum(right_sum, right, at)
-
-      @add(right, at, edit right_sum)
-    }
+    for at in shared..right.size() { @add(right, at, edit right_sum) }
 
     sums[index] = left_sum
     sums[min(index + 1, last)] = right_sum

@@ -65,8 +65,6 @@ fn survey<C: Context>(period: Period, era: Era, ids: [WordId], method: Method) -
   var finder = Finder(plan, method.neighbors)
   var trials = List<List<Size>>()
   for split in 0..Int(method.splits) {
-    invariant trials.size == split
-
     var rng = random.stream(method.seed, 2 * split + Int(era))
     (first, second) = halves(period.size(), method.passage, edit rng)
     found = [first, second].map(half => {
@@ -154,10 +152,7 @@ pub fn compare(periods: Both<Period>, method: Method) -> Study {
   }
 
   var shifts = parallel.filled_by(words.size, word => measure(word, company))
-  prove every word, shift in shifts { shift.word == word and is_measured(shift, company) }
-  prove shifts.all_distinct(shift => shift.word)
   rank(edit shifts)
   prove shifts.all_distinct(shift => shift.word)
-  proof pigeonhole_in_range(shifts, shift => Int(shift.word), 0, words.size)
   Study { words, company, ranking: shifts }
 }

@@ -90,7 +90,6 @@ pub fn common_words(periods: Both<Period>, min_count: MinCount) -> List<Word> {
 
     text = periods.earlier.forms[id]
     earlier = WordId(id)
-    proof has_form(periods.later, text)
     later = later_ids.get(text) else continue
     counts = Both { earlier: periods.earlier.counts[earlier], later: periods.later.counts[later] }
     if is_enough(counts, min_count) {

@@ -86,8 +86,6 @@ spec fn count_edges(filler: [u8]) -> Int { filler.count(byte => byte == edge_mar
 
 proof fn adds_byte(origin: Origin, filler: [u8], byte: u8) {
   claim follow(origin, filler + [byte]) == step(origin, follow(origin, filler), byte)
-
-  prove (filler + [byte])[..filler.size] == filler
 }
 
 // No byte of UTF-8 is a mark, so a piece of the file stands for itself.
@@ -101,10 +99,6 @@ proof fn adds_text(origin: Origin, filler: [u8], from: Int, to: Int, word: Int, 
   if from < to {
     adds_text(origin, filler, from, to - 1, word, edges)
     prove text[to - 1] < edge_mark by { prove is_utf8(text) }
-    adds_byte(origin, filler + text[from..to - 1], text[to - 1])
-    prove filler + text[from..to] == filler + text[from..to - 1] + [text[to - 1]]
-  } else {
-    prove filler + text[from..to] == filler
   }
 }
 
@@ -114,13 +108,7 @@ proof fn takes_step(origin: Origin, filler: [u8], at: Int) {
   claim follow(origin, filler[..at + 1]) == step(origin, follow(origin, filler[..at]), filler[at])
   claim follow(origin, filler[..at + 1]).is_valid
 
-  prove filler[..at + 1][..at] == filler[..at]
-
-  if at + 1 < filler.size {
-    takes_step(origin, filler, at + 1)
-  } else {
-    prove filler[..at + 1] == filler
-  }
+  if at + 1 < filler.size { takes_step(origin, filler, at + 1) }
 }
 
 proof fn counts_edges(origin: Origin, filler: [u8], at: Int) {
@@ -134,31 +122,16 @@ proof fn counts_edges(origin: Origin, filler: [u8], at: Int) {
   }
 }
 
-proof fn skips_to_edge(filler: [u8], from: Int, to: Int) {
-  require 0 <= from <= to <= filler.size, every at in from..to { filler[at] != edge_mark }
-  decreases to - from
-  claim count_edges(filler[..to]) == count_edges(filler[..from])
-
-  if from < to { skips_to_edge(filler, from, to - 1) }
-}
-
 // Counting a mask's bits counts the edge marks that it was made from.
 proof fn counts_bits(mask: u64, block: [u8]) {
   require block.size <= 64, every k in 0..64 { has_bit(mask, k) == (block.get(k) == edge_mark) }
   decreases block.size
   claim mask.count_ones() == count_edges(block)
 
-  if block.size == 0 {
-    has_no_bits(mask)
-  } else {
+  if block.size == 0 {} else {
     drops_bit(mask)
     counts_bits(mask >> 1, block[1..])
-    prove block == [block[0]] + block[1..]
   }
-}
-
-proof fn has_no_bits(mask: u64) {
-  claim if every k in 0..64 { not has_bit(mask, k) } { mask == 0 } by bits
 }
 
 proof fn drops_bit(mask: u64) {

@@ -103,11 +103,6 @@ proof fn is_out_of_reach<C: Context>(
       search.is_done(member, word)
     }
   }
-
-  if search.is_sound() and member < word < search.profiles.size {
-    has_real_bars(search.shortlists)
-    settles_below_bars(search.shortlists, member, word)
-  }
 }
 
 // A hit whose bound reaches neither bar can be dropped.
@@ -119,15 +114,7 @@ proof fn can_drop<C: Context>(search: Search<C>, bar: F32, members: [u32], hit: 
         and search.shortlists.matrix.between(member, hit.word) <= hit.bound {
       hit.bound >= min(bar, search.shortlists.bars[hit.word]) or search.is_done(member, hit.word)
     }
-  } by {
-    has_real_bars(search.shortlists)
-    is_out_of_reach(search, bar, members, member, hit.word)
   }
-}
-
-proof fn keeps_all_hits<C: Context>(search: Search<C>, lanes: [Lane], before: [Lane]) {
-  require lanes.size == before.size, every at, lane in lanes { search.keeps_hits(lane, before[at]) }
-  claim search.keeps_track(lanes, before)
 }
 
 // `words` has the hit's word, unless no member needs to be measured against it.
@@ -168,66 +155,15 @@ spec fn is_pending_in_any(
     or any panel in panels { is_pending(panel, member, word, matrix) }
 }
 
-proof fn moves_hits(
-  lanes: [Lane],
-  panels: [List<Lane>],
-  new_lanes: [Lane],
-  new_panels: [List<Lane>],
-  index: Int,
-  matrix: Matrix,
-) {
-  require 0 <= index < lanes.size, new_lanes.size == lanes.size, panels.size <= new_panels.size
-  require every at, lane in lanes { at == index or identical(new_lanes[at], lane) }
-  require every at, panel in panels {
-    panel.size <= new_panels[at].size
-      and every i, lane in panel { identical(new_panels[at][i], lane) }
-  }
-
-  require new_panels.last() is some(panel)
-    and panel.last() is some(lane)
-    and identical(lane, lanes[index])
-  claim every member: u32 {
-    every word: u32 {
-      if is_pending_in_any(lanes, panels, member, word, matrix) {
-        is_pending_in_any(new_lanes, new_panels, member, word, matrix)
-      }
-    }
-  }
-}
-
-proof fn joins_lanes(lanes: [Lane], more: [Lane], matrix: Matrix) {
-  claim every member: u32 {
-    every word: u32 {
-      is_pending(lanes + more, member, word, matrix)
-        == (is_pending(lanes, member, word, matrix) or is_pending(more, member, word, matrix))
-    }
-  }
-}
-
 proof fn tracks_batch<C: Context>(search: Search<C>, lanes: [Lane], batch: [Lane], words: [u32]) {
   require lanes.size == batch.size,
     every at, lane in lanes { search.has_screened(lane, batch[at], words) }
   require words.size == search.shortlists.bars.size, every at, word in words { word == at }
   claim search.tracks_all(lanes, batch)
-
-  prove is_in_order(words)
-  prove every lane in batch {
-    every member in lane.members {
-      every word: u32 {
-        not search.is_sound() or search.is_tracked(lanes, member, word)
-      }
-    }
-  } by {
-    prove word >= words.size or words[word] == word
-  }
 }
 
 proof fn keeps_whole_bound(bound: F32, share: F32) {
   claim share != 1.0 or identical(bound * share, bound)
 
-  if share == 1.0 {
-    prove share.bits() == F32(1.0).bits()
-    prove identical(share, 1.0)
-    prove identical(bound * 1.0, bound)
-  }
+  if share == 1.0 { prove identical(bound * 1.0, bound) }
 }

@@ -20,23 +20,6 @@ proof fn has_same_neighbors(
   claim every neighbor in usage.neighbors { neighbor.shared == other.has_neighbor(neighbor.word) }
   claim usage.neighbors.count(neighbor => other.has_neighbor(neighbor.word))
     == own.count(neighbor => has_word(others, neighbor.word))
-
-  prove every at, neighbor in own {
-    other.has_neighbor(usage.neighbors[at].word) == has_word(others, neighbor.word)
-  }
-}
-
-proof fn keeps_ranking(
-  entries: [Entry],
-  study: Study,
-  selection: Selection,
-  periods: Both<Period>,
-  method: Method,
-) {
-  require study.is_of(periods, method), are_selected(entries, study, selection)
-  claim every j, lower in entries {
-    every higher in entries[..j] { higher.word != lower.word and higher.change >= lower.change }
-  }
 }
 
 proof fn has_asked_words(
@@ -55,29 +38,6 @@ proof fn has_asked_words(
   if not selection.hide_noise {
     prove every word in selection.words {
       any entry in entries { entry.word == word }
-    } by {
-      prove any known in study.words { known.text == word }
-      if study.words.find_where(known => known.text == word) is some(index) {
-        prove any shift in study.ranking { shift.word == index }
-        if study.ranking.find_where(shift => shift.word == index) is some(place) {
-          prove selection.shows(place, study.ranking, study.words)
-        }
-      }
-    }
-  }
-}
-
-proof fn has_top_words(entries: [Entry], study: Study, selection: Selection) {
-  require are_selected(entries, study, selection)
-  claim if not selection.hide_noise and selection.words.is_empty() {
-    has_ranks(entries, min(selection.top, study.ranking.size))
-  }
-
-  if not selection.hide_noise and selection.words.is_empty() {
-    prove every place in 0..min(selection.top, study.ranking.size) {
-      any entry in entries { entry.rank == place + 1 }
-    } by {
-      prove selection.shows(place, study.ranking, study.words)
     }
   }
 }

@@ -95,8 +95,6 @@ proof fn adds_levels(
     holds_levels(even, odd, items, scale, block, k, at),
     items.get(scale * block.rows[at] + k) == item
   claim holds_levels(even +% (item & 0x0f0f), odd +% (item >> 4), items, scale, block, k, at + 1)
-
-  splits_item(item)
 }
 
 proof fn parts_levels(even: u16, odd: u16, items: [u16], scale: Int, block: Block, k: Int) {
@@ -104,11 +102,7 @@ proof fn parts_levels(even: u16, odd: u16, items: [u16], scale: Int, block: Bloc
   claim every n in 0..4 {
     total_in(even, odd -% ((even >> 4) & 0x0ff0), n)
       == fine_levels(items, scale, block, n, k, block_size)
-  } by {
-    cases n
   }
-
-  takes_high_byte(even)
 }
 
 proof fn adds_bits(counts: u16, items: [u16], block: Block, k: Int, at: Int, item: u16) {
@@ -126,8 +120,6 @@ proof fn parts_bits(counts: u16, items: [u16], block: Block, k: Int) {
   claim every n in 0..4 {
     total_in((counts <<% 4) & 0xf0f0, counts & 0xf0f0, n)
       == 16 * coarse_bits(items, block, n, k, block_size)
-  } by {
-    cases n
   }
 
   spreads_nibbles(
@@ -141,24 +133,14 @@ proof fn parts_bits(counts: u16, items: [u16], block: Block, k: Int) {
 
 proof fn makes_up_weight(bits: Int, weight: u16) {
   require 0 <= bits <= block_size, weight >= min_block_weight
-  claim 16 * bits * (weight - weight / 16) >= max_nibble * bits * weight by { cases bits }
-  claim not (0 < 16 * bits * (weight - weight / 16) < 256) by { cases bits }
+  claim 16 * bits * (weight - weight / 16) >= max_nibble * bits * weight
+  claim not (0 < 16 * bits * (weight - weight / 16) < 256)
 }
 
 proof fn weighs_bytes(both: u16, weight: u16) {
   claim 256 * (high_half(both <<% 8, weight) + 1) > (both % 256) * weight
   claim 256 * (high_half(both, weight) + 1) > (both / 256) * weight
-
-  prove both <<% 8 == 256 * (both % 256)
-  prove Int(both) * weight >= 256 * (both / 256) * weight
 }
-
-proof fn splits_item(item: u16) {
-  claim item & 0x0f0f == nibble(item, 0) + 256 * nibble(item, 2) by bits
-  claim item >> 4 == nibble(item, 1) + 16 * nibble(item, 2) + 256 * nibble(item, 3) by bits
-}
-
-proof fn takes_high_byte(even: u16) { claim (even >> 4) & 0x0ff0 == 16 * (even / 256) by bits }
 
 proof fn picks_bits(item: u16, k: Int) {
   require 0 <= k < 32

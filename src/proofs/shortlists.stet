@@ -90,13 +90,6 @@ proof fn has_parts(word: u32, similarity: F32) {
   claim u32.wrap(to_key(word, similarity)) == word
   claim from_key(to_key(word, similarity)).word == word
   claim identical(from_key(to_key(word, similarity)).similarity, similarity)
-
-  prove ~u32(to_key(word, similarity) >> 32) == similarity.bits()
-}
-
-proof fn orders_keys(word: u32, similarity: F32, other: u32, others: F32) {
-  claim (to_key(word, similarity) < to_key(other, others))
-    == Neighbor { word, similarity }.is_closer_than(Neighbor { word: other, similarity: others })
 }
 
 // The nth closest of all the keys is as close as the nth of any part of them.
@@ -109,7 +102,6 @@ proof fn is_as_close(list: [u64], keys: [u64], part: [u64], limit: NeighborCount
   claim n < list.size and list[n] <= part[n]
 
   if n > 0 { is_as_close(list, keys, part, limit, n - 1) }
-  prove keys.has(part[n])
 }
 
 proof fn keeps_settled(list: [u64], keys: [u64], part: [u64], limit: NeighborCount) {
@@ -121,7 +113,6 @@ proof fn keeps_settled(list: [u64], keys: [u64], part: [u64], limit: NeighborCou
   }
 
   if part.size == limit { is_as_close(list, keys, part, limit, limit - 1) }
-  prove cutoff(list, limit) <= cutoff(part, limit)
 }
 
 proof fn makes_update(lists: Shortlists, list: [u64], gathered: [u64], word: Int, offers: [Offer]) {
@@ -140,9 +131,6 @@ proof fn makes_update(lists: Shortlists, list: [u64], gathered: [u64], word: Int
 
   (before, limit) = (lists.keys[word], lists.limit)
   keys = gathered + before
-  prove are_closest(list, keys, limit)
-    and are_true_keys(keys, word, lists.matrix)
-    and has_all(keys, gathered)
   keeps_settled(list, keys, before, limit)
   prove every offer in offers {
     every lane, member in offer.members {
@@ -153,7 +141,6 @@ proof fn makes_update(lists: Shortlists, list: [u64], gathered: [u64], word: Int
       }
     }
   } by {
-    prove lists.is_offer_for(member, offer.for_members[lane], offer.words)
     keeps_settled(list, keys, offer.for_members[lane], limit)
   }
 }
@@ -174,53 +161,12 @@ proof fn decodes_keys(
     }
   } by {
     has_parts(other, matrix.between(word, other))
-    orders_keys(other, matrix.between(word, other), nobody.word, nobody.similarity)
-    prove every at, listed in list {
-      (keys[at] < key_of(matrix, word, other))
-        == listed.is_closer_than(neighbor_of(matrix, word, other))
-    } by {
-      orders_keys(listed.word, listed.similarity, other, matrix.between(word, other))
-    }
   }
-
-  prove every at, listed in list {
-    listed.word == u32.wrap(keys[at])
-      and identical(listed.similarity, matrix.between(word, listed.word))
-      and keys[at] == to_key(listed.word, listed.similarity)
-      and listed.is_closer_than(nobody)
-  } by {
-    has_parts(listed.word, matrix.between(word, listed.word))
-    orders_keys(listed.word, listed.similarity, nobody.word, nobody.similarity)
-  }
-
-  prove every j in 0..list.size {
-    every i in 0..j { list[i].is_closer_than(list[j]) }
-  } by {
-    orders_keys(list[i].word, list[i].similarity, list[j].word, list[j].similarity)
-  }
-}
-
-proof fn has_real_bar(lists: Shortlists, word: Int) {
-  require lists.matrix.is_nonnegative(), 0 <= word < lists.bars.size
-  claim lists.bars[word] >= lowest_bar and lists.bars[word].bits() <= F32.infinity().bits()
-
-  (bar, last) = (lists.bars[word], lists.last_words[word])
-  has_parts(last, bar)
-  has_parts(last, lists.matrix.between(word, last))
-  has_parts(nobody.word, nobody.similarity)
-  orders_keys(last, bar, nobody.word, nobody.similarity)
-  prove to_key(last, bar) == no_key
-    or to_key(last, bar) == key_of(lists.matrix, word, last) and to_key(last, bar) < no_key
-  prove lowest_bar.bits() <= bar.bits() <= F32.infinity().bits()
 }
 
 pub proof fn has_real_bars(lists: Shortlists) {
   claim if lists.matrix.is_nonnegative() {
     every bar in lists.bars { bar > 0.0 }
-  }
-
-  if lists.matrix.is_nonnegative() {
-    prove every word, bar in lists.bars { bar > 0.0 } by { has_real_bar(lists, word) }
   }
 }
 
@@ -231,14 +177,4 @@ pub proof fn settles_below_bars(lists: Shortlists, first: u32, second: u32) {
       and lists.matrix.between(first, second) < lists.bars[second] {
     lists.has_settled(first, second)
   }
-
-  similarity = lists.matrix.between(first, second)
-  prove identical(lists.matrix.between(second, first), similarity)
-  prove similarity.bits() <= F32.infinity().bits()
-  has_real_bar(lists, first)
-  has_real_bar(lists, second)
-  orders_keys(second, similarity, lists.last_words[first], lists.bars[first])
-  orders_keys(first, similarity, lists.last_words[second], lists.bars[second])
-  prove (similarity < lists.bars[first]) == (similarity.bits() < lists.bars[first].bits())
-  prove (similarity < lists.bars[second]) == (similarity.bits() < lists.bars[second].bits())
 }

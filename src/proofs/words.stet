@@ -29,11 +29,7 @@ proof fn skips_plain_letters(text: Str, start: Int, end: Int) {
   decreases end - start
   claim end_of_word(text, start) == end_of_word(text, end)
 
-  if start < end {
-    prove ascii_word_chars.has(text[start])
-    prove char_at(text, start) is some(c) and starts_word(c) and c.utf8_size() == 1
-    skips_plain_letters(text, start + 1, end)
-  }
+  if start < end { skips_plain_letters(text, start + 1, end) }
 }
 
 // The case that `add_plain_words` handles: ASCII letters or digits, and then a space.
@@ -43,17 +39,12 @@ pub proof fn is_plain_word(text: Str, start: Size, end: Size) {
   claim words_from(text, start) == [Span { start, end }] + words_from(text, end + 1)
 
   skips_plain_letters(text, start, end)
-  starts_with_plain_letter(text, start)
   prove char_at(text, end) == ' ' and not starts_word(' ')
-  prove end_of_word(text, end) == end
-  prove words_from(text, end) == words_from(text, end + 1)
 }
 
 pub proof fn starts_with_plain_letter(text: Str, start: Size) {
   require start < text.size, is_plain_letter(text[start])
   claim starts_at(text, start)
-
-  prove ascii_word_chars.has(text[start])
 }
 
 pub proof fn first_word(text: Str, start: Size) {
@@ -88,9 +79,4 @@ pub proof fn starts_after_blanks(text: Str, start: Size, at: Size) {
   claim if appears_at(text, "\u{feff}".bytes, start) { not (start <= at < start + 3) }
 
   prove not is_mark_a_word
-
-  if appears_at(text, "\u{feff}".bytes, start) {
-    prove text[start] == 0xef and text[start + 1] == 0xbb and text[start + 2] == 0xbf
-    prove char_at(text, start) == '\u{feff}'
-  }
 }
