@@ -163,7 +163,8 @@ test "every file is in one run, in order" (sizes: List<u16>) {
 
 test "lines and offsets count all of a file, and totals all of its pages" with scenarios {
   with_corpus(() => {
-    write_file("padded", "\u{feff}\r\n \r\n{"Pen clicks.\n".repeat(70)}{new_text.repeat(2)}")
+    start = each("\u{feff}", "   ")
+    write_file("padded", "{start}\r\n \r\n{"Pen clicks.\n".repeat(70)}{new_text.repeat(2)}")
     document = json.parse(run_command("old padded {small} --json --word mouse").stdout)
     expect document.at("totals").at("later").json() == `{"files":1,"sentences":80,"words":160}`
     expect document.at("entries").item(0).at("usage").at("later").at("examples").json()

@@ -162,6 +162,7 @@ pub type Period {
   // Each word has one count, which is exactly the number of its uses in the files.
   claim are_exact(@forms, @counts, uses_in(@documents))
   claim is_commonest_first(@counts)
+  claim @starts.last() is some(size) and size == uses_in(@documents).size
   // The pages hold just those uses, in order.
   claim uses_on(@pages) == uses_in(@documents) and are_numbered_by(@pages, @forms)
   claim @files == @documents.map(document => document.name)
@@ -278,12 +279,21 @@ pub fn Period.new(take volumes: List<Volume>) -> Period {
   }
 
   var starts: List<Size> = [0]
-  for index, page in pages { starts.push(starts[index] + page.codes.size) }
+  for index, page in pages {
+    invariant starts.size == index + 1 and starts[index] == uses_on(pages[..index]).size
+
+    starts.push(starts[index] + page.codes.size)
+  }
+
   Period { documents: proof_only(documents), files, pages, places, starts, forms, counts, debuts }
 }
 
 // How many words the period has.
-pub fn Period.size(self) -> Size { @starts[@starts.size - 1] }
+pub fn Period.size(self) -> Size {
+  claim result == uses_in(@documents).size
+
+  @starts[@starts.size - 1]
+}
 
 // How many different words have at least `min_count` uses. They have the lowest numbers.
 pub fn Period.common_count(self, min_count: Int) -> Size {

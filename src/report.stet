@@ -3,7 +3,7 @@ part proofs/report
 
 import json { Json }
 import ./examples { Example, Subject, are_examples_of, choose, is_example_of }
-import ./period { Period }
+import ./period { Period, uses_in }
 import ./ranking { Shift, has_word }
 import ./shortlists { Neighbor }
 import ./study { Method, Study, compare }
@@ -39,6 +39,8 @@ pub data Report {
 Report is Json
 
 fn Totals.new(period: Period) -> Totals {
+  claim result.words == uses_in(period.documents).size
+
   Totals {
     files: period.files.size,
     sentences: period.pages.sum(page => page.sizes.size),
@@ -316,6 +318,11 @@ pub fn Report.new(periods: Both<Period>, method: Method, selection: Selection) -
   // Counts, examples, changes and marks are right.
   claim if succeeds {
     every entry in result.entries { entry.is_true(periods, method.min_count) }
+  }
+
+  claim if succeeds {
+    result.totals.earlier.words == uses_in(periods.earlier.documents).size
+      and result.totals.later.words == uses_in(periods.later.documents).size
   }
 
   // No word is listed twice, or below one that changed less.
