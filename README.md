@@ -57,20 +57,40 @@ The comparison takes time with the square of the words ranked, so raise `--min-c
 corpus. It takes longer where words don't cluster by topic, or where thousands have the same profile.
 
 ## What's proved, and what's tested
-Proved, of the report's contents before they're laid out as text or JSON:
-- Each count is the one that its period recorded for that word, and no word whose recorded count is
-  below `--min-count` in either period is ranked. Finding the words in the text, deciding which
-  spellings are one word, and counting them exactly are only tested.
-- Every example is a sentence from the compact copy that's kept of the period that it's listed under,
-  with the file name that's recorded there. That the copy gives back the file's text byte for byte,
-  that the sentence has the word, and its line number and offset, are only tested.
-- A word is marked exactly when its change is no larger than its noise, and a larger change is never
-  listed below a smaller one. Measuring the change and the noise is only tested.
+The proofs are about runs that finish. They don't rule out a panic.
 
-It's also proved that each word of a period is dealt to exactly one of two halves. That a half's
-profiles use just its own words is only tested.
+**Proved of the report,** from the text that was read to the report's contents:
+- A word's count is exactly the number of its uses in that period's files, and a period's total is
+  exactly the number of its words. Which characters make a word (`words_from`), and the normal form
+  that Unicode gives a spelling, are the definitions that this starts from, and are only tested.
+- Every word with `--min-count` uses in both periods is ranked, once, and no other is.
+- Every example is, byte for byte, a piece of the file that it names, in the period that it's listed
+  under. It's at the offset and on the line that are given, and has the word in it. That it's a whole
+  sentence, and how many examples are chosen and which, are only tested.
+- A word's change is what you'd count from its two lists of neighbors, and its noise is its largest
+  change in any trial of either period. It's marked exactly when its change is no larger than its
+  noise. That a trial compares the neighbors in two random halves is only tested.
+- The report has just the words that the options select. None is listed twice, or below one that
+  changed less. Once the files are read, it's only refused for too few words, or for a `--word` that's
+  too rare. The order of ties is only tested.
 
-Only tested: that profiles and similarities match plain versions within 0.0001, that no similarity
-is above its quick bound, that no closer neighbor is missed, that every word that's common enough is
-ranked, that planted shifts are found, that the number of cores makes no difference, and the reading
-of files and printing of the report.
+Listing a folder's files, giving each to its period, and laying the report out as text or JSON are
+only tested.
+
+**Proved of the search for neighbors,** for whatever profiles it's given:
+- Each list has up to `--neighbors` other words, closest first and none twice. Each similarity is the
+  plain dot product of the two profiles in 32-bit floats, bit for bit.
+- No closer neighbor is passed over, **provided** that no similarity is negative or above its quick
+  bound, and that an empty profile's are 0 (`is_screen_sound`). That condition is only tested. Of the
+  bound, it's proved that the packed whole-number sums are never too low. Rounding the weights up into
+  those numbers, and the room that's left for a cosine's own rounding, are only tested.
+
+It's also proved that each word of a period is dealt to exactly one of two halves.
+
+**Only tested:** that profiles and similarities match 64-bit plain versions within 0.0001, that a
+half's profiles use just its own words, that the report's neighbors come from searching the right
+profiles, that planted shifts are found, and that the number of cores makes no difference. The proofs
+assume that parallel work gives a plain loop's result.
+
+`stet prove --list-claims` lists the claims. The longer proofs' definitions and lemmas are in
+src/proofs/.
