@@ -32,6 +32,8 @@ pub spec fn is_example_of(example: Example, word: Str, period: Period) -> Bool {
 }
 
 pub spec fn are_examples_of(examples: [Example], word: WordId, period: Period) -> Bool {
+  opaque
+
   every example in examples {
     period.forms.get(word) is some(form) and is_example_of(example, form, period)
   }

@@ -174,28 +174,38 @@ spec fn is_commonest_first(counts: [Size]) -> Bool {
   }
 }
 
-// Counts all the volumes' words together. `numbers` says what each volume's are numbered there.
-fn merge_counters(volumes: [Volume]) -> (Counter, List<List<WordId>>) {
-  require volumes.size > 0
-  claim result.0.uses == uses_in(documents_in(volumes))
-  claim result.1.size == volumes.size
-  claim every index, volume in volumes {
-    translates(result.1[index], volume.counter.lexicon.forms, result.0.lexicon.forms)
+// A volume whose counter has been merged with the others. `numbers` says what the words on its
+// pages are numbered there.
+type Merged {
+  documents: ProofOnly<List<Document>>,
+  files: List<Text>,
+  pages: List<Page>,
+  places: List<Place>,
+  forms: ProofOnly<List<Text>>,
+  numbers: List<WordId>,
+}
+  claim uses_on(@pages) == uses_in(@documents) and are_numbered_by(@pages, @forms)
+  claim @files == @documents.map(document => document.name)
+    and are_placed(@pages, @places, @documents)
+
+// Adds a volume's counts to `total`. The first one's counter is moved there, to save copying it.
+fn merge(take volume: Volume, edit total: Counter) -> Merged {
+  claim total.uses == old total.uses + uses_in(volume.documents)
+    and result.documents == volume.documents
+  claim (old total.lexicon.forms).is_prefix_of(total.lexicon.forms)
+  claim translates(result.numbers, result.forms, total.lexicon.forms)
+
+  Volume { documents, files, pages, places, counter } = take volume
+  forms: ProofOnly<List<Text>> = proof_only(counter.lexicon.forms)
+  numbers = if total.counts.is_empty() {
+    prove total.uses.is_empty() by { prove total.uses.size == 0 or total.uses.has(total.uses[0]) }
+    total = counter
+    List.filled_by(total.counts.size, word => WordId(word))
+  } else {
+    total.merge(counter)
   }
 
-  var merged = copy volumes[0].counter
-  var numbers: List<List<WordId>> = [List.filled_by(merged.counts.size, word => WordId(word))]
-  for index in 1..volumes.size {
-    invariant merged.uses == uses_in(documents_in(volumes[..index]))
-    invariant numbers.size == index
-    invariant every i in 0..index {
-      translates(numbers[i], volumes[i].counter.lexicon.forms, merged.lexicon.forms)
-    }
-
-    numbers.push(merged.merge(volumes[index].counter))
-  }
-
-  (merged, numbers)
+  Merged { documents, files, pages, places, forms, numbers }
 }
 
 // The words again, commonest first, and each one's new number.
@@ -255,26 +265,35 @@ fn renumbered(
 }
 
 pub fn Period.new(take volumes: List<Volume>) -> Period {
-  require volumes.size > 0
   claim result.documents == documents_in(volumes)
 
-  spec documents = documents_in(volumes)
-  (counter, numbers) = merge_counters(volumes)
-  Ordered { forms, counts, numbers: debuts } = order_by_count(counter)
-  var files = List<Text>(), pages = List<Page>(), places = List<Place>()
+  spec given = volumes
+  var total = Counter(), merged = List<Merged>()
   for index, volume in take volumes {
-    spec done = documents_in((old volumes)[..index])
+    invariant merged.size == index and total.uses == uses_in(documents_in(given[..index]))
+    invariant every at, done in merged {
+      done.documents == given[at].documents
+        and translates(done.numbers, done.forms, total.lexicon.forms)
+    }
+
+    merged.push(merge(volume, edit total))
+  }
+
+  Ordered { forms, counts, numbers: debuts } = order_by_count(total)
+  var files = List<Text>(), pages = List<Page>(), places = List<Place>()
+  for index, volume in take merged {
+    spec done = documents_in(given[..index])
 
     invariant uses_on(pages) == uses_in(done) and are_numbered_by(pages, forms)
     invariant files == done.map(document => document.name) and are_placed(pages, places, done)
 
-    prove documents_in((old volumes)[..index + 1]) == done + volume.documents
-    ranks = numbers[index].map(word => debuts[word])
-    prove translates(ranks, volume.counter.lexicon.forms, forms)
-    Volume { files: own_files, pages: own_pages, places: own_places, counter: own, .. } =
+    prove documents_in(given[..index + 1]) == done + volume.documents
+    ranks = volume.numbers.map(word => debuts[word])
+    prove translates(ranks, volume.forms, forms)
+    Merged { files: own_files, pages: own_pages, places: own_places, forms: own_forms, .. } =
       take volume
     places.append(own_places.map(place => Place { ..place, file: files.size + place.file }))
-    pages.append(renumbered(own_pages, ranks, proof_only(own.lexicon.forms), proof_only(forms)))
+    pages.append(renumbered(own_pages, ranks, own_forms, proof_only(forms)))
     files.append(own_files)
   }
 
@@ -285,7 +304,8 @@ pub fn Period.new(take volumes: List<Volume>) -> Period {
     starts.push(starts[index] + page.codes.size)
   }
 
-  Period { documents: proof_only(documents), files, pages, places, starts, forms, counts, debuts }
+  documents: ProofOnly<List<Document>> = proof_only(documents_in(given))
+  Period { documents, files, pages, places, starts, forms, counts, debuts }
 }
 
 // How many words the period has.
