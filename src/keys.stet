@@ -120,8 +120,6 @@ pub proof fn has_one_key(key: Key, spelling: [u8]) {
   claim key.low != 0
   claim every other: List<u8> {
     if key.spells(other) { other == spelling }
-  } by {
-    tells_apart(key, spelling, key, other)
   }
 
   claim every other: Key {

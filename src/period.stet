@@ -198,7 +198,6 @@ fn merge(take volume: Volume, edit total: Counter) -> Merged {
   Volume { documents, files, pages, places, counter } = take volume
   forms: ProofOnly<List<Text>> = proof_only(counter.lexicon.forms)
   numbers = if total.counts.is_empty() {
-    prove total.uses.is_empty() by { prove total.uses.size == 0 or total.uses.has(total.uses[0]) }
     total = counter
     List.filled_by(total.counts.size, word => WordId(word))
   } else {
@@ -254,12 +253,7 @@ fn renumbered(
   claim result.size == pages.size
     and every index, page in pages { result[index].origin == page.origin }
 
-  spec before = pages
-  pages.parallel_each((index, edit page) => {
-    invariant every at in index..pages.size { identical(pages[at], before[at]) }
-
-    page.renumber(numbers)
-  })
+  pages.parallel_each((_, edit page) => page.renumber(numbers))
 
   pages
 }

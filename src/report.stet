@@ -358,11 +358,7 @@ pub fn Report.new(periods: Both<Period>, method: Method, selection: Selection) -
     == ((any word in selection.words { not is_frequent(word, periods, method.min_count) })
       or common_words(periods, method.min_count).size < method.neighbors + 2)
 
-  for index, word in selection.words {
-    invariant every asked in selection.words[..index] {
-      is_frequent(asked, periods, method.min_count)
-    }
-
+  for word in selection.words {
     counts = count_uses(periods, word)
     if not is_enough(counts, method.min_count) { fail TooRare { word, counts } }
   }

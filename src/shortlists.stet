@@ -279,7 +279,6 @@ simd fn Offer.add_to(
   end = first + found.size
   var members = [u32.max_value(); group_size]
   for lane, member in @members {
-    invariant are_found(found, first, lists.matrix) and have_grown(found, old found)
     invariant every k in 0..lane {
       if first <= @members[k] < end { has_all(found[@members[k] - first], @for_members[k]) }
     }

@@ -101,16 +101,8 @@ pub fn common_words(periods: Both<Period>, min_count: MinCount) -> List<Word> {
     if is_frequent(text, periods, min_count) {
       any word in common { word.text == text }
     }
-  } by {
-    has_form(periods.earlier, text)
   }
 
   common.sort_by(word => (-(word.counts.earlier + word.counts.later), word.text[..]))
   common
-}
-
-proof fn has_form(period: Period, text: Text) {
-  claim uses_in(period.documents).count_of(text.bytes) == 0 or any id, form in period.forms {
-    form == text and period.counts[id] == uses_in(period.documents).count_of(text.bytes)
-  }
 }
