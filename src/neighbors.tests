@@ -72,6 +72,11 @@ test "rounding stays within the tolerance for very long profiles" {
   expect_plain_answers(3, 100_000, 2, 1)
 }
 
+test "two words with the same 30,000 contexts have a similarity of 1" {
+  profile = to_profile(List.filled(30_000, 1.0))
+  expect F64(nearest([profile, profile], 30_000, 1)[0][0].similarity).is_near(1.0, plain.tolerance)
+}
+
 test "a tie goes to the earlier word" {
   found = nearest(List.filled(70, to_profile([1.0, 2.0])), 2, 2)
   expect [0, 1, 69].map(word => found[word].map(neighbor => neighbor.word))
