@@ -77,6 +77,19 @@ test "two words with the same 30,000 contexts have a similarity of 1" {
   expect F64(nearest([profile, profile], 30_000, 1)[0][0].similarity).is_near(1.0, plain.tolerance)
 }
 
+// A text's weights come from small counts, so they repeat, and their rounding errors don't cancel.
+test "similarities are within the tolerance, however long and even the profiles are" (seed: Int) {
+  var rng = random.new(seed)
+  contexts = 1 + rng.below(100_000)
+  vectors = List.filled_by(2, _ => {
+    weights = List.filled_by(1 + rng.below(3), _ => 0.01 + rng.float())
+    List.filled_by(contexts, _ => weights[rng.below(weights.size)])
+  })
+
+  found = nearest(vectors.map(vector => to_profile(vector)), contexts, 1)
+  expect F64(found[0][0].similarity).is_near(plain.cosine(vectors[0], vectors[1]), plain.tolerance)
+}
+
 test "a tie goes to the earlier word" {
   found = nearest(List.filled(70, to_profile([1.0, 2.0])), 2, 2)
   expect [0, 1, 69].map(word => found[word].map(neighbor => neighbor.word))

@@ -26,13 +26,13 @@ spec fn weight_in<C: Context>(profile: Profile<C>, context: u32, count: Int) -> 
   }
 }
 
-// The plain dot product, over the first `count` contexts of `later` and in their order.
-spec fn dot<C: Context>(earlier: Profile<C>, later: Profile<C>, count: Int) -> F32 {
+// The plain dot product in 64 bits, over the first `count` contexts of `later` and in their order.
+spec fn dot<C: Context>(earlier: Profile<C>, later: Profile<C>, count: Int) -> F64 {
   decreases count
 
   if not (0 < count <= later.values.size) { return 0.0 }
   weight = weight_in(earlier, later.contexts[count - 1].number(), earlier.values.size)
-  later.values[count - 1].mul_add(weight, dot(earlier, later, count - 1))
+  F64(later.values[count - 1]).mul_add(F64(weight), dot(earlier, later, count - 1))
 }
 
 // The similarity of every pair of words. Only proofs have one.
@@ -53,7 +53,7 @@ pub spec fn Matrix.is_nonnegative(self) -> Bool {
 
 pub spec fn Matrix.of<C: Context>(profiles: [Profile<C>]) -> Matrix {
   Matrix {
-    rows: profiles.map(earlier => profiles.map(later => dot(earlier, later, later.values.size))),
+    rows: profiles.map(earlier => profiles.map(later => F32(dot(earlier, later, later.values.size)))),
   }
 }
 

@@ -66,7 +66,7 @@ proof fn sums_to_dot<C: Context>(
   require table.has(profiles, members), 0 <= lane < members.size, 0 <= count <= profile.values.size
   require every at in 0..count { profile.contexts[at].number() < table.row_of.size }
   decreases count
-  claim identical(table.sum(profile, lane, count), dot(profiles[members[lane]], profile, count))
+  claim identical(table.sum(profile, lane, count), F32(dot(profiles[members[lane]], profile, count)))
 
   if count > 0 {
     sums_to_dot(table, profiles, members, lane, profile, count - 1)
