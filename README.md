@@ -78,8 +78,8 @@ Listing a folder's files, giving each to its period, and laying the report out a
 only tested.
 
 **Proved of the search for neighbors,** for whatever profiles it's given:
-- Each list has up to `--neighbors` other words, closest first and none twice. Each similarity is the
-  plain dot product of the two profiles in 32-bit floats, bit for bit.
+- Each list has up to `--neighbors` other words, closest first and none twice. Each similarity is,
+  bit for bit, the plain dot product of the two profiles in 64-bit floats, rounded to 32 bits.
 - No closer neighbor is passed over, **provided** that no similarity is negative or above its quick
   bound, and that an empty profile's are 0 (`is_screen_sound`). That condition is only tested. Of the
   bound, it's proved that the packed whole-number sums are never too low. Rounding the weights up into

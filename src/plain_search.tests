@@ -12,11 +12,12 @@ pub fn plain_nearest(
     var dense = List.filled(contexts, F32(0))
     for at, context in earlier.contexts { dense[context] = earlier.values[at] }
     for b in a + 1..profiles.size {
-      var similarity = F32(0)
+      var sum = 0.0
       for at, context in profiles[b].contexts {
-        similarity = profiles[b].values[at].mul_add(dense[context], similarity)
+        sum += F64(profiles[b].values[at]) * F64(dense[context])
       }
 
+      similarity = F32(sum)
       if similarity == 0.0 { continue }
       lists[a].push(Neighbor { word: u32(b), similarity })
       lists[b].push(Neighbor { word: u32(a), similarity })

@@ -12,7 +12,7 @@ import ./sample { Sample }
 // twice. It's empty if the sample shows nothing unusual near the word.
 //
 // Contexts are listed by band, and then in the order that they're met near the word. Similarities
-// are added up in that order, so any other would change their last digits, and turn some near ties.
+// are added up in that order, so any other could change a last digit, and turn a near tie.
 pub data Profile<C: Context> {
   contexts: List<C> = [],
   values: List<F32> = [],

@@ -144,7 +144,7 @@ pub fn Panel.new<C: Context>(
     matrix: proof_only(Matrix.of(profiles)),
   }
 
-  // An exact similarity may be rounded up once for each context.
+  // Room for an exact similarity's rounding, which is less than an F32's for each context.
   slack = (F32(context_count + 16) * F32.epsilon() / 2.0).exp()
   for lane, words in lanes {
     var most = F32(0)

@@ -18,12 +18,9 @@ fn even_profile(first: Size, end: Size) -> Profile<u32> {
 
 fn similarity(a: Profile<u32>, b: Profile<u32>) -> F32 {
   values = Map.of_pairs(List.filled_by(a.size(), at => (a.contexts[at], a.values[at])))
-  var sum = F32(0)
-  for at, context in b.contexts {
-    sum = b.values[at].mul_add(values.get(context) else 0.0, sum)
-  }
-
-  sum
+  var sum = 0.0
+  for at, context in b.contexts { sum += F64(b.values[at]) * F64(values.get(context) else 0.0) }
+  F32(sum)
 }
 
 fn scan_all(

@@ -14,6 +14,11 @@ pub type Row = [F32; group_size]
 
 const zeros: Row = [F32(0); group_size]
 
+// In 32 bits, a sum of thousands of equal products would drift by more than the tolerance.
+type Sums = [F64; group_size]
+
+const no_sums: Sums = [0.0; group_size]
+
 // A profile's weight for a context, among its first `count`.
 spec fn weight_in<C: Context>(profile: Profile<C>, context: u32, count: Int) -> F32 {
   decreases count
@@ -53,7 +58,9 @@ pub spec fn Matrix.is_nonnegative(self) -> Bool {
 
 pub spec fn Matrix.of<C: Context>(profiles: [Profile<C>]) -> Matrix {
   Matrix {
-    rows: profiles.map(earlier => profiles.map(later => F32(dot(earlier, later, later.values.size)))),
+    rows: profiles.map(
+      earlier => profiles.map(later => F32(dot(earlier, later, later.values.size)))
+    ),
   }
 }
 
@@ -126,13 +133,21 @@ fn Table.new(profiles: [Profile<C>], context_count: Size, members: [u32]) -> Tab
   Table { row_of, rows }
 }
 
-inline fn Table.add(self, profile: Profile<C>, at: Size, edit sum: Row) {
+inline fn Table.add(self, profile: Profile<C>, at: Size, edit sum: Sums) {
   proved require @is_sum(sum, profile, at)
   claim @is_sum(sum, profile, at + 1)
 
   row = @rows[@row_of[profile.contexts[at].number()].number()]
-  value = profile.values[at]
-  for k in 0..group_size { sum[k] = value.mul_add(row[k], sum[k]) }
+  value = F64(profile.values[at])
+  for k in 0..group_size { sum[k] = value.mul_add(F64(row[k]), sum[k]) }
+}
+
+inline fn rounded(sums: Sums) -> Row {
+  claim every k in 0..group_size { identical(result[k], F32(sums[k])) }
+
+  var row = zeros
+  for k in 0..group_size { row[k] = F32(sums[k]) }
+  row
 }
 
 inline fn prefetch<C: Context>(profile: Profile<C>, at: Size) {
@@ -144,7 +159,7 @@ inline fn prefetch<C: Context>(profile: Profile<C>, at: Size) {
 simd fn Table.multiply(self, profiles: [Profile<C>], words: [u32]) -> List<Row> {
   claim result.size == words.size
   claim every index, word in words {
-    word < profiles.size and @is_sum(result[index], profiles[word], profiles[word].values.size)
+    word < profiles.size and @is_product(result[index], profiles[word])
   }
 
   simd512.enable()
@@ -156,7 +171,7 @@ simd fn Table.multiply(self, profiles: [Profile<C>], words: [u32]) -> List<Row> 
     next_left = profiles[words[min(index + 2, last)]]
     next_right = profiles[words[min(index + 3, last)]]
     shared = min(left.size(), right.size()).round_down(16)
-    var left_sum = zeros, right_sum = zeros
+    var left_sum = no_sums, right_sum = no_sums
     for block in 0..shared / 16 {
       start = 16 * block
       prefetch(next_left, start)
@@ -171,8 +186,8 @@ simd fn Table.multiply(self, profiles: [Profile<C>], words: [u32]) -> List<Row> 
 
     for at in shared..right.size() { @add(right, at, edit right_sum) }
 
-    sums[index] = left_sum
-    sums[min(index + 1, last)] = right_sum
+    sums[index] = rounded(left_sum)
+    sums[min(index + 1, last)] = rounded(right_sum)
   }
 
   sums

@@ -39,20 +39,28 @@ spec fn has_rows<C: Context>(row_of: [C], contexts: [C]) -> Bool {
 }
 
 // What `Table.add` has added up in a lane, after `count` of the profile's contexts.
-spec fn Table.sum(self, profile: Profile<C>, lane: Int, count: Int) -> F32 {
+spec fn Table.sum(self, profile: Profile<C>, lane: Int, count: Int) -> F64 {
   decreases count
 
   if not (0 < count <= profile.values.size) { return 0.0 }
-  profile.values[count - 1].mul_add(
-    @weight(profile.contexts[count - 1].number(), lane),
+  F64(profile.values[count - 1]).mul_add(
+    F64(@weight(profile.contexts[count - 1].number(), lane)),
     @sum(profile, lane, count - 1),
   )
 }
 
-spec fn Table.is_sum(self, sum: Row, profile: Profile<C>, count: Int) -> Bool {
+spec fn Table.is_sum(self, sum: Sums, profile: Profile<C>, count: Int) -> Bool {
   0 <= count <= profile.values.size
     and (every at in 0..count { profile.contexts[at].number() < @row_of.size })
     and every lane in 0..group_size { identical(sum[lane], @sum(profile, lane, count)) }
+}
+
+// The row has each lane's sum over the whole profile, rounded once.
+spec fn Table.is_product(self, row: Row, profile: Profile<C>) -> Bool {
+  (every context in profile.contexts { context.number() < @row_of.size })
+    and every lane in 0..group_size {
+      identical(row[lane], F32(@sum(profile, lane, profile.values.size)))
+    }
 }
 
 proof fn sums_to_dot<C: Context>(
@@ -66,7 +74,7 @@ proof fn sums_to_dot<C: Context>(
   require table.has(profiles, members), 0 <= lane < members.size, 0 <= count <= profile.values.size
   require every at in 0..count { profile.contexts[at].number() < table.row_of.size }
   decreases count
-  claim identical(table.sum(profile, lane, count), F32(dot(profiles[members[lane]], profile, count)))
+  claim identical(table.sum(profile, lane, count), dot(profiles[members[lane]], profile, count))
 
   if count > 0 {
     sums_to_dot(table, profiles, members, lane, profile, count - 1)
