@@ -22,3 +22,16 @@ code=0
 compare old new 2> err || code=$?
 test $code = 2
 grep -q old/link err
+
+# One source can't be both periods, whatever it's called.
+expect_overlap() {
+  code=0
+  compare "$@" 2> err || code=$?
+  test $code = 2
+  grep -q overlap err
+}
+
+cat new | expect_overlap /dev/stdin /dev/stdin
+expect_overlap /dev/fd/3 /dev/fd/4 3< <(cat new) 4<&3
+ln new twin
+expect_overlap new twin
