@@ -113,6 +113,8 @@ fn require_all(take readings: List<Reading>) -> List<Volume> {
 }
 
 fn is_overlapping(first: Path, second: Path) -> Bool {
+  if io.is_same_file(first, second) { return true }
+
   // A pipe, as from `<(zcat old.gz)`, isn't in any folder, and `is_within` refuses it.
   is_stored =
     io.stat(first)?.kind is some(:file | :folder) and io.stat(second)?.kind is some(:file | :folder)
