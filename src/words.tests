@@ -42,3 +42,8 @@ test "a soft hyphen or a zero-width joiner belongs to a word only inside it" {
 }
 
 test "digits of any script make words" { expect words_of("١٨٥٠ a३") == ["١٨٥٠", "a३"] }
+
+// Bengali writes "RAB" with a joiner before its virama. The part after that is "will go".
+test "a zero-width joiner before a mark doesn't split a word" {
+  expect words_of("র\u{200d}\u{9cd}যাব") == ["র\u{200d}\u{9cd}যাব"]
+}
