@@ -47,3 +47,33 @@ test "digits of any script make words" { expect words_of("١٨٥٠ a३") == ["�
 test "a zero-width joiner before a mark doesn't split a word" {
   expect words_of("র\u{200d}\u{9cd}যাব") == ["র\u{200d}\u{9cd}যাব"]
 }
+
+type Visible = letter | accented | digit | mark | apostrophe | curly_apostrophe | space | hyphen
+type Invisible = soft_hyphen | non_joiner | joiner
+
+test "invisible characters never split a word, join two, or begin or end one" (
+  pieces: List<(Visible, List<Invisible>)>,
+) {
+  invisibles = ["\u{ad}", "\u{200c}", "\u{200d}"]
+  var plain = "", sprinkled = ""
+  for (visible, after) in pieces {
+    shown = ["a", "é", "7", "\u{301}", "'", "’", " ", "-"][Int(visible)]
+    plain.add(shown)
+    sprinkled.add(shown + after.map(each => invisibles[Int(each)]).join(""))
+  }
+
+  var stripped = words_of(sprinkled)
+  for edit word in stripped {
+    expect not invisibles.any(each => word.starts_with(each) or word.ends_with(each))
+    for each in invisibles { word = word.replace(each, "") }
+  }
+
+  expect stripped == words_of(plain)
+}
+
+test "every combining mark stays in its word" {
+  for code in 0..0x1_0000 {
+    c = Char.of(u32(code)) else continue
+    if unicode.category(c).label.starts_with("M") { expect words_of("a{c}b") == ["a{c}b"] }
+  }
+}
