@@ -29,11 +29,36 @@ fn starts_word(c: Char) -> Bool {
 }
 
 fn is_mark(c: Char) -> Bool {
-  Int(c) >= 128 and unicode.category(c) is :nonspacing_mark | :spacing_mark
+  Int(c) >= 128 and unicode.category(c) is :nonspacing_mark | :spacing_mark | :enclosing_mark
 }
 
-// Apostrophes, the soft hyphen and the zero-width joiners are part of a word only inside it.
-fn is_joiner(c: Char) -> Bool { c is '\'' | '’' | '\u{ad}' | '\u{200c}' | '\u{200d}' }
+// An apostrophe is part of a word only inside it.
+fn is_apostrophe(c: Char) -> Bool { c is '\'' | '’' }
+
+// The soft hyphen and the zero-width joiners have no say in where a word starts or ends.
+fn is_invisible(c: Char) -> Bool { c is '\u{ad}' | '\u{200c}' | '\u{200d}' }
+
+// Where the first character from `at` on that isn't invisible is.
+spec fn visible_from(text: Str, at: Size) -> Size {
+  decreases text.size - at
+  claim at <= result and every k in at..result { k < text.size and text[k] >= 128 }
+
+  c = char_at(text, at) else return at
+  if is_invisible(c) { visible_from(text, at + c.utf8_size()) } else { at }
+}
+
+fn skip_invisible(text: Str, from: Size) -> Size {
+  claim result == visible_from(text, from)
+
+  var at = from
+  while char_at(text, at) is some(c) and is_invisible(c) {
+    invariant visible_from(text, at) == visible_from(text, from)
+
+    at += c.utf8_size()
+  }
+
+  at
+}
 
 // Where a word ends, if it has got as far as `at`.
 pub spec fn end_of_word(text: Str, at: Int) -> Int {
@@ -41,9 +66,10 @@ pub spec fn end_of_word(text: Str, at: Int) -> Int {
   claim at <= result and (result == at or 0 <= at and result <= text.size)
 
   if not (0 <= at < text.size) { return at }
-  c = char_at(text, at) else return at
-  after = at + c.utf8_size()
-  joins = is_joiner(c) and char_at(text, after) is some(next) and starts_word(next)
+  visible = visible_from(text, at)
+  c = char_at(text, visible) else return at
+  after = visible + c.utf8_size()
+  joins = is_apostrophe(c) and starts_at(text, visible_from(text, after))
   if joins or starts_word(c) or is_mark(c) { end_of_word(text, after) } else { at }
 }
 
@@ -68,9 +94,12 @@ pub fn word_end(text: Str, start: Size) -> Size {
     spec from = at
     at = text.bytes.skip(at, ascii_word_chars)
     proof skips_plain_letters(text, from, at)
-    c = char_at(text, at) else return at
-    after = at + c.utf8_size()
-    joins = is_joiner(c) and char_at(text, after) is some(next) and starts_word(next)
+    visible = skip_invisible(text, at)
+    c = char_at(text, visible) else return at
+    after = visible + c.utf8_size()
+    joins = is_apostrophe(c)
+      and char_at(text, skip_invisible(text, after)) is some(next)
+      and starts_word(next)
     if not (joins or starts_word(c) or is_mark(c)) { return at }
     at = after
   }

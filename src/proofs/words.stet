@@ -6,8 +6,8 @@ proof fn has_word_bytes(text: Str, start: Int) {
   decreases text.size - start
   claim every at in start..end_of_word(text, start) { is_word_byte(text[at]) }
 
-  if start < text.size and char_at(text, start) is some(c) {
-    has_word_bytes(text, start + c.utf8_size())
+  if start < text.size and char_at(text, visible_from(text, start)) is some(c) {
+    has_word_bytes(text, visible_from(text, start) + c.utf8_size())
   }
 }
 
