@@ -32,6 +32,11 @@ test "a sentence that could take over a terminal isn't quoted" {
   expect cat_texts("Cat \u{1b}[2J eats. Cat\reats. Dog eats. Cat naps.", 3) == ["Cat naps."]
 }
 
+test "an example leaves out what stands between it and the sentence before" {
+  between = each("\n\n* * *\n\n", " . . ", "\u{a0}", "\u{2028}", "\u{85}", "\n\u{1a}\n\n")
+  expect cat_texts("Dog eats.{between}Cat eats.", 1) == ["Cat eats."]
+}
+
 test "each sentence with the word can be quoted once, with its place" (
   texts: List<List<List<Animal>>>,
 ) {
