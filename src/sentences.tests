@@ -1,3 +1,4 @@
+import random
 import ./fixtures { any_text, each_sentence }
 
 fn split(text: Str, layout: Layout = :prose) -> List<Text> {
@@ -27,6 +28,46 @@ test "a corpus may have a sentence on each line" {
 
 test "text without punctuation is cut into pieces" {
   expect split("la ".repeat(450)).map(piece => piece.words().count()) == [200, 200, 50]
+}
+
+const samples: List<Text> = ["Go.", "“Go home!”", "— Été?", "¿Y tú?", "(1) Mr. Li, 3.5…", "* Item."]
+
+const blanks: List<Text> = [
+  " ",
+  "\n",
+  "\r\n",
+  "\t",
+  "\u{b}",
+  "\u{85}",
+  "\u{a0}",
+  "\u{2029}",
+  "\u{3000}",
+]
+
+// These have no words, and each ends as a sentence would.
+const asides: List<Text> = ["* * *\n\n", ". ", "?!” ", "\u{1a}\r\n \r\n", "\u{feff}"]
+
+test "the sentences are those that were written, whatever is put between them" (
+  seed: Int,
+  layout: Layout,
+) {
+  var rng = random.new(seed), text = "", written = List<Text>()
+  for _ in 0..rng.below(20) {
+    match rng.below(4) {
+      0 => text.add(asides[rng.below(asides.size)])
+      1 => text.add(if layout is :lines { "---\n" } else { "" })
+      else => {
+        written.push(samples[rng.below(samples.size)])
+        text.add(written[written.size - 1])
+      }
+    }
+
+    text.add(blanks[rng.below(blanks.size)])
+  }
+
+  // The last one needs no stop.
+  ending = blanks[rng.below(blanks.size)]
+  expect split("{text}The end{ending}", layout) == written + ["The end"]
 }
 
 test "every word is inside exactly one sentence" (text: Text, layout: Layout) {
