@@ -17,6 +17,7 @@
 - A word is a run of letters, digits and combining marks. An apostrophe may be inside it, before a letter or a digit. Soft hyphens and zero-width joiners never split a word, or begin or end one. A hyphen separates words, even at the end of a line.
 - Words are counted in lower case and Unicode's NFKC, so "ﬁrſt" is "first". ’ counts as ', and soft hyphens are dropped. Inflected forms are separate words.
 - A sentence ends at a stop (. ! ? … and their like in some other scripts) before a space, at a blank line, at the end of a file, or after 200 words. A period after a single ASCII letter other than I, or after an English title such as Mr, isn't a stop.
+- A sentence has no spaces around it. What has no word and ends as a sentence would, such as a row of stars before a blank line, is part of none.
 - Every file below a folder is read, except where its name or a folder's begins with a dot. A file that can't be read or isn't UTF-8, or a link to a folder or out of the period's folder, fails the run.
 - OLD and NEW can't be the same, and neither can be inside the other.
 - Only ranked words can be neighbors, and there have to be at least two more of them than `--neighbors`.

@@ -1,9 +1,9 @@
 // Divides a text into sentences, by looking at the gap between each word and the next.
 import masks
+import unicode
 import ./words {
   Span, end_of_word, finds_words_in_order, first_word, is_plain_letter, is_plain_word, is_word,
-  is_word_byte, next_word, starts_after_blanks, starts_at, starts_with_plain_letter, word_end,
-  words_from,
+  next_word, starts_at, starts_with_plain_letter, word_end, words_from,
 }
 
 // In prose a line break is only a space. Many prepared corpora have a sentence on each line
@@ -47,17 +47,29 @@ fn find_break(word: Str, gap: Str, layout: Layout) -> Size? {
   none
 }
 
-fn trimmed(text: Str, start: Size, end: Size) -> Span {
-  // No part of a word is trimmed.
-  claim every at in start..result.start { not starts_at(text, at) } by {
-    starts_after_blanks(text, start, at)
+// A byte order mark may be anywhere in files that were joined.
+fn is_blank(c: Char) -> Bool { c.is_space() or c == '\u{feff}' }
+
+// What a sentence takes from the gap before its first word, such as an opening quote. The gap may
+// have breaks of its own, as a row of stars does, and all before the last is left out.
+fn opening(gap: Str, layout: Layout) -> Str {
+  var rest = gap
+  loop {
+    rest = unicode.split_prefix_where(rest, c => is_blank(c)).1
+    skipped = find_break("", rest, layout) else return rest
+    rest = rest[skipped..]
   }
+}
 
-  claim every at in result.end..end { not is_word_byte(text[at]) }
+// The sentence that has these `words`, and is somewhere between `start` and `end`.
+fn trimmed(text: Str, start: Size, words: Span, end: Size, layout: Layout) -> Span {
+  claim result.start <= words.start and words.end <= result.end
 
-  rest = text[start..end].trim_prefix("\u{feff}").trim_start()
-  first = end - rest.size
-  Span { start: first, end: first + rest.trim_end().size }
+  closing = unicode.split_suffix_where(text[words.end..end], c => is_blank(c)).0
+  Span {
+    start: words.start - opening(text[start..words.start], layout).size,
+    end: words.end + closing.size,
+  }
 }
 
 // Starting with the word at `from`, adds ASCII words that only have one space before the next, as
@@ -165,13 +177,12 @@ pub fn Splitter.next(edit self, edit found: List<Span>) -> Span? {
       continue
     }
 
-    sentence = trimmed(text, @start, word.end + kept)
-    prove is_word_byte(text[word.end - 1])
-    spec opening = @next_word else first
-    proof first_word(text, opening.start)
-    proof finds_words_in_order(text, opening.start)
-    prove found.is_prefix_of(words_from(text, opening.start)) and found[found.size - 1] == word
-    prove sentence.start <= opening.start and word.end <= sentence.end
+    words = Span { start: found[0].start, end: word.end }
+    sentence = trimmed(text, @start, words, word.end + kept, @layout)
+    spec earliest = @next_word else first
+    proof first_word(text, earliest.start)
+    proof finds_words_in_order(text, earliest.start)
+    prove found.is_prefix_of(words_from(text, earliest.start)) and found[found.size - 1] == word
     (@start, @next_word) = (word.end + kept, next)
     return sentence
   }

@@ -99,7 +99,8 @@ fn plain_each_sentence(text: Str, layout: Layout, handle: fn(Span, [Span])) {
       continue
     }
 
-    handle(trimmed(text, start, word.end + kept), found)
+    words = Span { start: found[0].start, end: word.end }
+    handle(trimmed(text, start, words, word.end + kept, layout), found)
     start = word.end + kept
     found.clear()
   }

@@ -69,14 +69,3 @@ pub proof fn finds_words_in_order(text: Str, from: Int) {
     )
   }
 }
-
-const is_mark_a_word: Bool = starts_word('\u{feff}')
-
-// No word starts at a space, or in a byte order mark.
-pub proof fn starts_after_blanks(text: Str, start: Size, at: Size) {
-  require starts_at(text, at)
-  claim not text[at].is_space()
-  claim if appears_at(text, "\u{feff}".bytes, start) { not (start <= at < start + 3) }
-
-  prove not is_mark_a_word
-}
