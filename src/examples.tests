@@ -1,3 +1,4 @@
+import random
 import ./fixtures { Animal, each_sentence, id_of, period_of, period_of_files, prose }
 
 // Examples of "cat" that show what it has in common with "dog".
@@ -56,4 +57,41 @@ test "each sentence with the word can be quoted once, with its place" (
     expect source[example.offset..].starts_with(example.text)
     expect source[..example.offset].count("\n") == example.line - 1
   }
+}
+
+// Looks through all the sentences again for each example.
+fn plain_choice(sentences: [List<Animal>], take worth: List<F32>, window: Int) -> List<Text> {
+  var chosen = List<Text>()
+  loop {
+    var options = List<(Text, Bool, List<Animal>)>()
+    for sentence in sentences {
+      text = prose([sentence])
+      for at, word in sentence {
+        if word is not :cat or chosen.has(text.trim()) { continue }
+        near = sentence[..at].last_items(window) + sentence[at + 1..].first_items(window)
+        options.push((text.trim(), 6 <= sentence.size <= 35, near))
+      }
+    }
+
+    options.sort_by(((_, fits, near)) => (not fits, -near.sum(word => F64(worth[Int(word)]))))
+    (text, _, near) = options.first() else return chosen
+    chosen.push(text)
+    for word in near { worth[Int(word)] = 0.0 }
+  }
+}
+
+test "each example is the best that's left, and the first of those that tie" (seed: Int) {
+  var rng = random.new(seed)
+  sentences: List<List<Animal>> = [Animal.all.list()] + List.filled_by(
+    rng.below(20),
+    _ => List.filled_by(1 + rng.below(8), _ => Animal.all[rng.below(5)]),
+  )
+  (period, window) = (period_of(prose(sentences)), 1 + rng.below(3))
+  worth = Animal.all.map(_ => F32(rng.below(4)))
+  var by_id = List.filled(worth.size, F32(0))
+  for animal in Animal.all { by_id[id_of(period, animal.name)] = worth[Int(animal)] }
+  cat = id_of(period, "cat")
+  uses = find_uses(period, [Subject { word: cat, neighbors: [] }])[0]
+  expect choose_among(period, cat, uses, by_id, window, 99).map(example => example.text)
+    == plain_choice(sentences, worth, window)
 }
