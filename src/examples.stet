@@ -195,51 +195,56 @@ inline fn each_context(
   }
 }
 
-// Prefers a sentence of a comfortable length, and then the most evidence near the word.
-fn best_use(
-  period: Period,
-  candidates: [Use],
-  worth: [F32],
-  window: Window,
-  chosen: [Example],
-) -> Use? {
-  claim if result is some(use) { candidates.has(use) }
+// Whether a use's sentence has a comfortable length, and then how much evidence is near the word.
+type Merit = (Bool, F32)
 
-  var best: Use? = none, best_merit = (false, F32(-1))
-  for candidate in candidates {
-    var score = F32(0)
-    each_context(period, candidate, worth.size, window, context => score += worth[context])
-    merit = (6 <= candidate.before + 1 + candidate.after <= 35, score)
-    if merit <= best_merit { continue }
-
-    text = period.pages[candidate.page].text_of(candidate.sentence, period.forms)
-    if not chosen.any(example => example.text == text) and is_printable(text) {
-      best = candidate
-      best_merit = merit
-    }
-  }
-
-  best
+fn merit_of(period: Period, use: Use, worth: [F32], window: Window) -> Merit {
+  var evidence = F32(0)
+  each_context(period, use, worth.size, window, context => evidence += worth[context])
+  (6 <= use.before + 1 + use.after <= 35, evidence)
 }
 
+// A use, by its index, and the merit that it had when it was last looked at.
+type Candidate { index: Size, merit: Merit }
+
+fn is_better(a: Candidate, b: Candidate) -> Bool {
+  a.merit > b.merit or a.merit == b.merit and a.index < b.index
+}
+
+// Merits only fall, so the first candidate in the heap is the best if it still has its own.
 fn choose_among(
   period: Period,
   word: WordId,
-  candidates: [Use],
+  uses: [Use],
   take worth: List<F32>,
   window: Window,
   count: Size,
 ) -> List<Example> {
-  proved require every use in candidates { use.is_of(word, period) }
+  proved require every use in uses { use.is_of(word, period) }
   claim are_examples_of(result, word, period)
 
-  var chosen = List<Example>()
-  for _ in 0..count {
-    best = best_use(period, candidates, worth, window, chosen) else break
-    chosen.push(quote(period, best, proof_only(word)))
+  candidates = List.filled_by(uses.size, index => Candidate {
+    index,
+    merit: merit_of(period, uses[index], worth, window),
+  })
+
+  var waiting = Heap.of(candidates, is_better)
+  var chosen = List<Example>(), quoted = Set<Text>()
+  while chosen.size < count and waiting.pop(is_better) is some(first) {
+    use = uses[first.index]
+    merit = merit_of(period, use, worth, window)
+    if merit < first.merit {
+      waiting.push(Candidate { ..first, merit }, is_better)
+      continue
+    }
+
+    text = period.pages[use.page].text_of(use.sentence, period.forms)
+    if quoted.has(text) or not is_printable(text) { continue }
+    quoted.add(text)
+    chosen.push(quote(period, use, proof_only(word)))
 
     // The next example should show something else.
-    each_context(period, best, worth.size, window, context => worth[context] = 0.0)
+    each_context(period, use, worth.size, window, context => worth[context] = 0.0)
   }
 
   chosen
