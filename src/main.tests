@@ -99,6 +99,14 @@ test "--json has the same findings, with similarities and offsets" with scenario
   })
 }
 
+test "each option reaches the method" with scenarios {
+  with_corpus(() => {
+    printed = run_command("old new {small} --window 9 --splits 7 --seed -3 --json").stdout
+    expect json.parse(printed).at("method").json()
+      == `{"min_count":2,"window":9,"neighbors":2,"splits":7,"passage":10,"seed":-3}`
+  })
+}
+
 test "a period may be a tree of files, and hidden ones are left out" with scenarios {
   with_corpus(() => {
     for name in ["a", "deep/b", ".notes", "deep/.c", ".git/d"] {

@@ -1,3 +1,4 @@
+import ./fixtures { period_of }
 import ./study { Company }
 
 test "marked words don't crowd out the leads" {
@@ -24,4 +25,13 @@ test "examples are chosen for the neighbors that only their period has, if there
   study = Study { words, company: Both { earlier, later }, ranking: [] }
   expect subject(study, :earlier, 0) == Subject { word: 10, neighbors: [12] }
   expect subject(study, :later, 0) == Subject { word: 20, neighbors: [21] }
+}
+
+test "examples are chosen by all the company that's within the window" {
+  text = "Cat often naps. Cat often eats. Dog often eats.{" Something else.".repeat(9)}"
+  periods = Both { earlier: period_of(text), later: period_of(text) }
+  method = Method { min_count: 1, window: 2, neighbors: 1, splits: 1, passage: 5, seed: 1 }
+  selection = Selection { top: 0, words: ["cat"], hide_noise: false, examples: 1 }
+  usage = Report(periods, method, selection).entries[0].usage.earlier
+  expect usage.examples.map(example => example.text) == ["Cat often eats."]
 }

@@ -35,3 +35,14 @@ cat new | expect_overlap /dev/stdin /dev/stdin
 expect_overlap /dev/fd/3 /dev/fd/4 3< <(cat new) 4<&3
 ln new twin
 expect_overlap new twin
+
+# Both periods are large enough to be read in several volumes, and each keeps just its own files.
+mkdir many few
+for file in 1 2 3 4 5 6; do
+  yes "$(cat old/1)" | head -10000 > many/$file
+  if [ $file -le 4 ]; then yes "$(head -1 new)" | head -16000 > few/$file; fi
+done
+
+STET_CORES=4 compare many few
+grep -qx 'Old period: 600,000 words, 300,000 sentences, 6 files' out
+grep -qx 'New period: 640,000 words, 320,000 sentences, 4 files' out
