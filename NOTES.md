@@ -3,6 +3,9 @@
 ## Open questions
 - SPEC.md doesn't say what a corpus looks like. Each period is taken to be a plain UTF-8 text file, or a folder of them, in a language that puts spaces between its words. Chinese, Japanese or Thai has to be segmented first.
 - SPEC.md ranks words by change and only marks the noise, so a marked word can outrank a real lead. Would the owner rather rank by how far the change exceeds the noise?
+- A line ends at LF or CR LF. A lone CR, as in old Mac files, or Unicode's line separator is only a space, even with `--lines`, and a sentence with one inside it is never quoted. Should they end a line too?
+- A text is counted once for each name that it has: a link to another file of the same period doubles it, and a file that's hard-linked into both folders is in both periods, as a copy would be. Should these be refused, or counted once?
+- The rules for case and stops are the same for every language. So Turkish "Işık" and "ışık" are two words, and the » of French "« Oui ! »" opens the next sentence. Should there be an option for the language?
 
 ## Rules that must always hold
 1. Every word count is exact.
@@ -19,7 +22,7 @@
 - A sentence ends at a stop (. ! ? … and their like in some other scripts) before a space, at a blank line, at the end of a file, or after 200 words. A period after a single ASCII letter other than I, or after an English title such as Mr, isn't a stop.
 - A sentence has no spaces around it. What has no word and ends as a sentence would, such as a row of stars before a blank line, is part of none.
 - Every file below a folder is read, except where its name or a folder's begins with a dot. A file that can't be read or isn't UTF-8, or a link to a folder or out of the period's folder, fails the run.
-- OLD and NEW can't be the same, and neither can be inside the other.
+- OLD and NEW can't be the same file, folder or pipe, under any names, and neither can be inside the other.
 - Only ranked words can be neighbors, and there have to be at least two more of them than `--neighbors`.
 - Words whose profiles have nothing in common aren't neighbors, so a list may be short. The places that one list has and the other lacks count as changed.
 - Equal changes are ranked by less noise. Remaining ties, there and among neighbors, go to the commoner word, and then by spelling.

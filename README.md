@@ -26,7 +26,8 @@ After the periods' sizes, it prints:
 
 `--word mouse` looks up a word, `--hide-noise` leaves out the marked ones, `--lines` reads a corpus
 with a sentence on each line, and `--json` adds similarities and byte offsets. `--help` has the rest.
-The exit code is 1 if there are too few words to compare, and 2 for a bad option or unreadable input.
+The exit code is 1 if there are too few words to compare, and 2 for a bad option, unreadable input
+or output that can't be written.
 
 ## The method
 1. Words with at least `--min-count` uses (100) in **both** periods are compared.
