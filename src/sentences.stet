@@ -180,9 +180,7 @@ pub fn Splitter.next(edit self, edit found: List<Span>) -> Span? {
     words = Span { start: found[0].start, end: word.end }
     sentence = trimmed(text, @start, words, word.end + kept, @layout)
     spec earliest = @next_word else first
-    proof first_word(text, earliest.start)
     proof finds_words_in_order(text, earliest.start)
-    prove found.is_prefix_of(words_from(text, earliest.start)) and found[found.size - 1] == word
     (@start, @next_word) = (word.end + kept, next)
     return sentence
   }

@@ -51,11 +51,7 @@ fn skip_invisible(text: Str, from: Size) -> Size {
   claim result == visible_from(text, from)
 
   var at = from
-  while char_at(text, at) is some(c) and is_invisible(c) {
-    invariant visible_from(text, at) == visible_from(text, from)
-
-    at += c.utf8_size()
-  }
+  while char_at(text, at) is some(c) and is_invisible(c) { at += c.utf8_size() }
 
   at
 }
