@@ -16,6 +16,13 @@ grep -qx '1. mouse' out
 compare <(cat old/*) <(cat new)
 grep -qx '1. mouse' out
 
+# A file that has been deleted can still be read while it's open.
+cat old/* > gone
+compare /dev/fd/3 new 3< gone
+mv out expected
+{ rm gone; compare /dev/fd/3 new; } 3< gone
+cmp expected out
+
 # A link mustn't bring one period's text into the other.
 ln -s ../new old/link
 code=0
