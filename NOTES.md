@@ -22,7 +22,7 @@
 - A sentence ends at a stop (. ! ? … and their like in some other scripts) before a space, at a blank line, at the end of a file, or after 200 words. A period after a single ASCII letter other than I, or after an English title such as Mr, isn't a stop.
 - A sentence has no spaces around it. What has no word and ends as a sentence would, such as a row of stars before a blank line, is part of none.
 - Every file below a folder is read, except where its name or a folder's begins with a dot. A file that can't be read or isn't UTF-8, or a link to a folder or out of the period's folder, fails the run.
-- OLD and NEW can't be the same file, folder or pipe, under any names, and neither can be inside the other.
+- OLD and NEW can't be the same file, folder or pipe, under any names, and neither can be inside the other. An open file that has no name left, given as /dev/fd/N, is read like any other, and isn't inside any folder.
 - Only ranked words can be neighbors, and there have to be at least two more of them than `--neighbors`.
 - Words whose profiles have nothing in common aren't neighbors, so a list may be short. The places that one list has and the other lacks count as changed.
 - Equal changes are ranked by less noise. Remaining ties, there and among neighbors, go to the commoner word, and then by spelling.

@@ -112,13 +112,18 @@ fn require_all(take readings: List<Reading>) -> List<Volume> {
   volumes
 }
 
+// A pipe, as from `<(zcat old.gz)`, isn't in any folder, and nor is an open file that has been
+// deleted. `is_within` refuses both.
+fn is_stored(path: Path) -> Bool {
+  if io.stat(path)?.kind is not some(:file | :folder) { return false }
+  _ = io.real_path(path) catch io.Error { reason: :missing, .. } { return false }
+  true
+}
+
 fn is_overlapping(first: Path, second: Path) -> Bool {
   if io.is_same_file(first, second) { return true }
-
-  // A pipe, as from `<(zcat old.gz)`, isn't in any folder, and `is_within` refuses it.
-  is_stored =
-    io.stat(first)?.kind is some(:file | :folder) and io.stat(second)?.kind is some(:file | :folder)
-  is_stored and (io.is_within(first, second) or io.is_within(second, first))
+  if not (is_stored(first) and is_stored(second)) { return false }
+  io.is_within(first, second) or io.is_within(second, first)
 }
 
 fn read_periods(options: Options) -> Both<Period> {
