@@ -179,3 +179,97 @@ test "lines and offsets count all of a file, and totals all of its pages" with s
       == `[{"file":"padded","line":74,"offset":892,"text":"MOUSE clicks!"}]`
   })
 }
+
+const toy_command = "old.txt new.txt --min-count 20 --neighbors 2 --passage 10 --top 1"
+
+// A hundred sentences, with `ending` after each.
+fn toy_text(mouse: Str, ending: Str) -> Text {
+  ["Cat eats", "Owl eats", mouse, "Key clicks", "Pen clicks", ""].join(ending).repeat(20)
+}
+
+fn run_toy(earlier: Str, later: Str, options: Str = "") -> CommandResult {
+  write_file("old.txt", earlier)
+  write_file("new.txt", later)
+  run_command("{toy_command} {options}")
+}
+
+fn toy_report(
+  old_line: Int,
+  new_line: Int,
+  old_quote: Str = "Mouse eats",
+  new_quote: Str = "Mouse clicks",
+) -> CommandResult {
+  stdout = """
+    Old period: 200 words, 100 sentences, 1 file
+    New period: 200 words, 100 sentences, 1 file
+    Ranked: 7 words with 20 or more uses in each period
+    Beyond noise: 5 words
+
+    Noise is the most neighbors that changed between random halves of one period.
+    A neighbor in (parentheses) is one in both periods.
+
+    1. mouse
+      2 of 2 neighbors changed, noise 0; uses: 20 old, 20 new
+      old: cat, owl
+           old.txt:{old_line}
+           > {old_quote}
+      new: key, pen
+           new.txt:{new_line}
+           > {new_quote}
+
+    """
+  CommandResult { stdout }
+}
+
+test "--lines ends a sentence at a lone CR, and at Unicode's separators" with scenarios {
+  with_corpus(() => {
+    (first, second) = each(("\r", "\r"), ("\u{2028}", "\u{2029}"))
+    expect run_toy(toy_text("Mouse eats", first), toy_text("Mouse clicks", second), "--lines")
+      == toy_report(3, 3)
+  })
+}
+
+test "a blank line of any kind ends a sentence, and so does a paragraph's end" with scenarios {
+  with_corpus(() => {
+    expect run_toy(toy_text("Mouse eats", "\r\r"), toy_text("Mouse clicks", "\r\n\r\n"))
+      == toy_report(5, 5)
+    expect run_toy(
+      toy_text("Mouse eats", "\u{2029}"),
+      toy_text("Mouse clicks", "\u{2028} \u{2028}"),
+    ) == toy_report(3, 5)
+  })
+}
+
+test "a quote goes on to a new line at a lone CR or a line separator" with scenarios {
+  with_corpus(() => {
+    expect run_toy(toy_text("Mouse\reats", ". "), toy_text("Mouse\u{2028}clicks", ". "))
+      == toy_report(1, 1, "Mouse\n       > eats.", "Mouse\n       > clicks.")
+  })
+}
+
+test "--json keeps a quote's lone CR" with scenarios {
+  expected = [
+    `{"method":{"min_count":20,"window":4,"neighbors":2,"splits":5,"passage":10,"seed":1},`,
+    `"totals":{"earlier":{"files":1,"sentences":100,"words":200},`,
+    `"later":{"files":1,"sentences":100,"words":200}},"ranked":7,"beyond_noise":5,`,
+    `"entries":[{"rank":1,"word":"mouse","change":2,"noise":0,"within_noise":false,"usage":{`,
+    `"earlier":{"count":20,"neighbors":[{"word":"cat","similarity":1,"shared":false},`,
+    `{"word":"owl","similarity":1,"shared":false}],`,
+    `"examples":[{"file":"old.txt","line":3,"offset":20,"text":"Mouse\reats."}]},`,
+    `"later":{"count":20,"neighbors":[{"word":"key","similarity":1,"shared":false},`,
+    `{"word":"pen","similarity":1,"shared":false}],`,
+    `"examples":[{"file":"new.txt","line":3,"offset":20,"text":"Mouse\rclicks."}]}}}]}`,
+  ].join("")
+  with_corpus(() => {
+    expect run_toy(toy_text("Mouse\reats", ".\r"), toy_text("Mouse\rclicks", ".\r"), "--json")
+      == CommandResult { stdout: "{expected}\n" }
+  })
+}
+
+test "in a file that has an LF, line numbers count only LFs" with scenarios {
+  with_corpus(() => {
+    earlier = toy_text("Mouse eats", "\n").replace("\nOwl", "\rOwl")
+    later = toy_text("Mouse clicks", "\n").replace("\nOwl", "\u{2028}Owl")
+    expect run_toy(earlier, later, "--lines") == toy_report(2, 2)
+  })
+}
