@@ -1,5 +1,5 @@
 import random
-import ./fixtures { Animal, each_sentence, id_of, period_of, period_of_files, prose }
+import ./fixtures { Animal, each_sentence, id_of, line_endings, period_of, period_of_files, prose }
 
 // Examples of "cat" that show what it has in common with "dog".
 fn cat_examples(period: Period, count: Size) -> List<Example> {
@@ -94,4 +94,30 @@ test "each example is the best that's left, and the first of those that tie" (se
   uses = find_uses(period, [Subject { word: cat, neighbors: [] }])[0]
   expect choose_among(period, cat, uses, by_id, window, 99).map(example => example.text)
     == plain_choice(sentences, worth, window)
+}
+
+test "sentences with any line breaks are quoted, on the right line of each file" (seed: Int) {
+  var rng = random.new(seed), files = List<Text>(), expected = List<Example>()
+  for file in 0..3 {
+    kinds = rng.sample(line_endings, 1 + rng.below(2))
+    between = kinds + ["\u{2029}", "\u{85}", "\u{c}", " "]
+    var text = "Dog eats…", written = List<(Size, Text)>()
+    for number in 0..=rng.below(140) {
+      text.add(between[rng.below(between.size)])
+      sentence = "Cat{kinds[rng.below(kinds.size)]}{file} {number}."
+      written.push((text.size, sentence))
+      text.add(sentence)
+    }
+
+    counted = if text.has('\n') { "\n" } else { "\r\u{2028}\u{2029}" }
+    for (offset, sentence) in written {
+      line = 1 + counted.char_list().sum(c => text[..offset].count("{c}"))
+      expected.push(Example { file: "{file}", line, offset, text: sentence })
+    }
+
+    files.push(text)
+  }
+
+  found = cat_examples(period_of_files(files), expected.size + 1)
+  expect found.sorted_by(example => (example.file[..], example.offset)) == expected
 }

@@ -97,3 +97,6 @@ pub fn any_text(seed: Int) -> Text {
 
   text
 }
+
+// Every kind of line break but U+2029, which also ends a paragraph.
+pub const line_endings: List<Text> = ["\n", "\r\n", "\r", "\u{2028}"]

@@ -19,9 +19,15 @@ pub data Place { file: Size, offset: Size, line: Size }
 
 const page_sentences = 64
 
-// The line that the byte at `offset` is on, counting from 1.
+// The line that the byte at `offset` is on, counting from 1. If the text has an LF, only those
+// count, so that the number agrees with `grep -n`.
 pub spec fn line_at(text: [u8], offset: Int) -> Int {
-  1 + text[..offset.clamp(0, text.size)].count(byte => byte == '\n')
+  before = text[..offset.clamp(0, text.size)]
+  if text.has('\n') { return 1 + before.count(byte => byte == '\n') }
+  1
+    + before.count_occurrences("\r")
+    + before.count_occurrences("\u{2028}")
+    + before.count_occurrences("\u{2029}")
 }
 
 pub fn count_line_breaks(text: Str) -> Size {

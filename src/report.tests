@@ -1,4 +1,5 @@
-import ./fixtures { period_of }
+import ./fixtures { any_text, line_endings, period_of, period_of_files }
+import ./sentences { Layout }
 import ./study { Company }
 
 test "marked words don't crowd out the leads" {
@@ -34,4 +35,45 @@ test "examples are chosen by all the company that's within the window" {
   selection = Selection { top: 0, words: ["cat"], hide_noise: false, examples: 1 }
   usage = Report(periods, method, selection).entries[0].usage.earlier
   expect usage.examples.map(example => example.text) == ["Cat often eats."]
+}
+
+// The report on these texts with `ending` for each LF. Its quotes and offsets are then put back as
+// they'd be with LFs.
+fn report_with(texts: Both<Text>, ending: Str, layout: Layout) -> Report {
+  files = Both {
+    earlier: texts.earlier.replace("\n", ending),
+    later: texts.later.replace("\n", ending),
+  }
+
+  periods = Both {
+    earlier: period_of_files([files.earlier], layout),
+    later: period_of_files([files.later], layout),
+  }
+
+  method = Method { min_count: 1, window: 3, neighbors: 2, splits: 1, passage: 9, seed: 1 }
+  selection = Selection { top: 99, words: [], hide_noise: false, examples: 3 }
+  var report = Report(periods, method, selection)
+  for edit entry in report.entries {
+    restore_line_feeds(edit entry.usage.earlier, files.earlier, ending)
+    restore_line_feeds(edit entry.usage.later, files.later, ending)
+  }
+
+  report
+}
+
+fn restore_line_feeds(edit usage: Usage, file: Str, ending: Str) {
+  for edit example in usage.examples {
+    example.offset = file[..example.offset].replace(ending, "\n").size
+    example.text = example.text.replace(ending, "\n")
+  }
+}
+
+fn text_with_line_feeds(seed: Int) -> Text {
+  "{any_text(seed).replace("\r", "")} enough words\nto compare"
+}
+
+test "the kind of line break makes no difference to the report" (seed: Int, layout: Layout) {
+  texts = Both { earlier: text_with_line_feeds(seed), later: text_with_line_feeds(seed +% 1) }
+  reports = line_endings.map(ending => report_with(texts, ending, layout))
+  for report in reports { expect report == reports[0] }
 }

@@ -1,5 +1,5 @@
 import random
-import ./fixtures { any_text, each_sentence }
+import ./fixtures { any_text, each_sentence, line_endings }
 
 fn split(text: Str, layout: Layout = :prose) -> List<Text> {
   var found = List<Text>()
@@ -125,4 +125,23 @@ test "anything may follow plain words, at any place in a block" {
   }
 
   expect_plain_sentences("a ".repeat(each(199, 200, 201, 450)), :prose)
+}
+
+test "any mix of line breaks ends a sentence by the same rules" (seed: Int, layout: Layout) {
+  breaks = line_endings + ["\u{2029}"]
+  spaces: List<Text> = [" ", "\t", "\u{b}", "\u{c}", "\u{85}", "\u{a0}"]
+  var rng = random.new(seed), gap = "", count = 0
+  for _ in 0..=rng.below(4) {
+    if rng.chance(0.5) {
+      gap.add(spaces[rng.below(spaces.size)])
+    } else {
+      ending = breaks[rng.below(breaks.size)]
+      if not (gap.ends_with("\r") and ending == "\n") { count += 1 }
+      gap.add(ending)
+    }
+  }
+
+  ends = gap.contains("\u{2029}") or count >= if layout is :lines { 1 } else { 2 }
+  expected: List<Text> = if ends { ["one", "two"] } else { ["one{gap}two"] }
+  expect split("one{gap}two", layout) == expected
 }

@@ -1,4 +1,6 @@
+import random
 import ./examples { Example }
+import ./fixtures { line_endings }
 import ./report { NamedNeighbor }
 
 fn usage_with(example: Example) -> Usage {
@@ -44,6 +46,25 @@ test "a quote can be read back from its lines unchanged" (pieces: List<Piece>) {
   text = pieces.map(piece => ["é", " ", "\t", "\n", "\r\n"][Int(piece)]).join("")
   lines = printed(Example { ..plain_example, text }, 1, 0).split('\n').list()
   expect lines.filter_map(line => line.strip_prefix("{indent}> ")).join("\n") == text
+}
+
+test "each of a quote's lines is printed on its own, and can't overwrite another" (seed: Int) {
+  pieces = line_endings + ["\u{2029}", "é", " "]
+  var rng = random.new(seed), text = "", expected = ""
+  for _ in 0..rng.below(12) {
+    piece = pieces[rng.below(pieces.size)]
+    if text.ends_with("\r") and piece == "\n" { continue }  // CR LF is a piece of its own.
+    text.add(piece)
+    expected.add(match piece {
+      "é" | " " => piece
+      "\r\n" => "\r\n{indent}> "
+      else => "\n{indent}> "
+    })
+  }
+
+  shown = printed(Example { ..plain_example, text }, 1, 0)
+  expect shown.contains("a:4\n{indent}> {expected}\n  new:")
+  expect shown.replace("\r\n", "\n").char_list().all(c => c == '\n' or not c.is_unsafe_to_print())
 }
 
 test "a file's name can't take over the terminal, or start a line" {
