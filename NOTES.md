@@ -3,7 +3,6 @@
 ## Open questions
 - SPEC.md doesn't say what a corpus looks like. Each period is taken to be a plain UTF-8 text file, or a folder of them, in a language that puts spaces between its words. Chinese, Japanese or Thai has to be segmented first.
 - SPEC.md ranks words by change and only marks the noise, so a marked word can outrank a real lead. Would the owner rather rank by how far the change exceeds the noise?
-- A line ends at LF or CR LF. A lone CR, as in old Mac files, or Unicode's line separator is only a space, even with `--lines`, and a sentence with one inside it is never quoted. Should they end a line too?
 - A text is counted once for each name that it has: a link to another file of the same period doubles it, and a file that's hard-linked into both folders is in both periods, as a copy would be. Should these be refused, or counted once?
 - The rules for case and stops are the same for every language. So Turkish "Işık" and "ışık" are two words, and the » of French "« Oui ! »" opens the next sentence. Should there be an option for the language?
 
@@ -19,7 +18,8 @@
 ## Other rules
 - A word is a run of letters, digits and combining marks. An apostrophe may be inside it, before a letter or a digit. Soft hyphens and zero-width joiners never split a word, or begin or end one. A hyphen separates words, even at the end of a line.
 - Words are counted in lower case and Unicode's NFKC, so "ﬁrſt" is "first". ’ counts as ', and soft hyphens are dropped. Inflected forms are separate words.
-- A sentence ends at a stop (. ! ? … and their like in some other scripts) before a space, at a blank line, at the end of a file, or after 200 words. A period after a single ASCII letter other than I, or after an English title such as Mr, isn't a stop.
+- A line break is LF, CR LF (one break), a lone CR, U+2028 or U+2029. Two of any kinds with only spaces between them are a blank line. U+0085, a form feed and a vertical tab are only spaces.
+- A sentence ends at a stop (. ! ? … and their like in some other scripts) before a space, at a blank line, at U+2029, at the end of a file, or after 200 words. With `--lines`, it also ends at every line break. A period after a single ASCII letter other than I, or after an English title such as Mr, isn't a stop.
 - A sentence has no spaces around it. What has no word and ends as a sentence would, such as a row of stars before a blank line, is part of none.
 - Every file below a folder is read, except where its name or a folder's begins with a dot. A file that can't be read or isn't UTF-8, or a link to a folder or out of the period's folder, fails the run.
 - OLD and NEW can't be the same file, folder or pipe, under any names, and neither can be inside the other. An open file that has no name left, given as /dev/fd/N, is read like any other, and isn't inside any folder.

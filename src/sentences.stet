@@ -1,6 +1,7 @@
 // Divides a text into sentences, by looking at the gap between each word and the next.
 import masks
 import unicode
+import ./line_breaks { ends_line, paragraph_separator }
 import ./words {
   Span, end_of_word, finds_words_in_order, first_word, is_plain_letter, is_plain_word, is_word,
   next_word, starts_at, starts_with_plain_letter, word_end, words_from,
@@ -29,8 +30,11 @@ fn find_break(word: Str, gap: Str, layout: Layout) -> Size? {
   var at: Size = 0, has_stop = false, is_blank_line = false
   for c in gap.chars {
     if c.is_space() {
-      if has_stop or (c == '\n' and (is_blank_line or layout is :lines)) { return at }
-      if c == '\n' { is_blank_line = true }
+      if has_stop or c == paragraph_separator { return at }
+      if ends_line(c, gap, at) {
+        if is_blank_line or layout is :lines { return at }
+        is_blank_line = true
+      }
     } else {
       is_blank_line = false
       match c {

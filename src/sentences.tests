@@ -45,7 +45,15 @@ const blanks: List<Text> = [
 ]
 
 // These have no words, and each ends as a sentence would.
-const asides: List<Text> = ["* * *\n\n", ". ", "?!” ", "\u{1a}\r\n \r\n", "\u{feff}"]
+const asides: List<Text> = [
+  "* * *\n\n",
+  ". ",
+  "?!” ",
+  "\u{1a}\r\n \r\n",
+  "*\r\u{2028}",
+  "§\u{2029}",
+  "\u{feff}",
+]
 
 test "the sentences are those that were written, whatever is put between them" (
   seed: Int,
