@@ -14,6 +14,7 @@
 5. Similarities match a plain version's within 0.0001, and no closer neighbor is passed over.
 6. A word whose neighbors changed more is never ranked below one whose neighbors changed less.
 7. The same texts and options give the same report, on any number of cores.
+8. No quote can overwrite what's on a terminal.
 
 ## Other rules
 - A word is a run of letters, digits and combining marks. An apostrophe may be inside it, before a letter or a digit. Soft hyphens and zero-width joiners never split a word, or begin or end one. A hyphen separates words, even at the end of a line.
@@ -31,4 +32,4 @@
 - A window stops where a half breaks off. So a `--passage` of only a few words overstates the noise, as does one that's nearly as long as the period.
 - Examples of 6 to 35 words are preferred, and then those that best show what the word shares with the neighbors it has only in that period. No sentence is quoted twice for a word in one period.
 - A sentence with control characters that could take over a terminal is counted but never quoted, so a word may have fewer examples than were asked for.
-- A quote keeps its line breaks. The text report puts `> ` before each of its lines.
+- A quote keeps its line breaks. JSON has its exact bytes. The text report puts `> ` before each of its lines, and writes LF for a lone CR or U+2028, but CR LF as it is.

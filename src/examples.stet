@@ -3,6 +3,7 @@ import parallel
 import ./concordance { Window }
 import ./context { Context, fits_u16 }
 import ./lexicon { WordId }
+import ./line_breaks { is_break_char }
 import ./page { Page, words_before }
 import ./period { Period, count_line_breaks, line_at }
 import ./profile { Profile, profiles }
@@ -73,11 +74,14 @@ fn quote(period: Period, use: Use, word: ProofOnly<WordId>) -> Example {
 }
 
 // A quote can't be cleaned up, so a sentence that could take over a terminal is passed over. Tabs,
-// form feeds and the direction marks of Arabic and Hebrew text are harmless.
+// form feeds and the direction marks of Arabic and Hebrew text are harmless, and the text report
+// starts a new line at each line break.
 fn is_printable(text: Str) -> Bool {
-  text.lines().all(line => line.char_list().all(c => {
-    not c.is_unsafe_to_print() or c is '\t' | '\u{c}' | '\u{61c}' | '\u{200e}' | '\u{200f}'
-  }))
+  text.chars.all(c => {
+    not c.is_unsafe_to_print()
+      or is_break_char(c)
+      or c is '\t' | '\u{c}' | '\u{61c}' | '\u{200e}' | '\u{200f}'
+  })
 }
 
 // A word to find examples of, which should show what it has in common with these neighbors.

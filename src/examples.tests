@@ -30,7 +30,8 @@ test "a comfortable sentence has 6 to 35 words" {
 }
 
 test "a sentence that could take over a terminal isn't quoted" {
-  expect cat_texts("Cat \u{1b}[2J eats. Cat\reats. Dog eats. Cat naps.", 3) == ["Cat naps."]
+  control = each("\u{1b}[2J", "\u{8}", "\u{b}", "\u{85}", "\u{9b}", "\u{202e}")
+  expect cat_texts("Cat {control} eats. Dog eats. Cat naps.", 3) == ["Cat naps."]
 }
 
 test "an example leaves out what stands between it and the sentence before" {

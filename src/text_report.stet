@@ -2,6 +2,7 @@
 import printf
 import unicode
 import unicode/wrapping
+import ./line_breaks { split_lines }
 import ./report { Entry, Report, Totals, Usage }
 import ./vocabulary { Both }
 
@@ -24,7 +25,7 @@ fn add_usage(edit out: Text, label: Str, usage: Usage) {
   out.add("  {label}: {lines.join("\n{indent}")}\n")
   for example in usage.examples {
     out.add("{indent}{printf.replace_control_chars(example.file)}:{example.line}\n")
-    for line in example.text.split('\n') { out.add("{indent}> {line}\n") }
+    for line in split_lines(example.text) { out.add("{indent}> {line}\n") }
   }
 }
 
