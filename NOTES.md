@@ -15,6 +15,7 @@
 6. A word whose neighbors changed more is never ranked below one whose neighbors changed less.
 7. The same texts and options give the same report, on any number of cores.
 8. No quote can overwrite what's on a terminal.
+9. Replacing every LF of a corpus that has no other line breaks with CR LF, a lone CR or U+2028 changes no count, neighbor, noise, rank, choice of example or line number.
 
 ## Other rules
 - A word is a run of letters, digits and combining marks. An apostrophe may be inside it, before a letter or a digit. Soft hyphens and zero-width joiners never split a word, or begin or end one. A hyphen separates words, even at the end of a line.
@@ -33,3 +34,4 @@
 - Examples of 6 to 35 words are preferred, and then those that best show what the word shares with the neighbors it has only in that period. No sentence is quoted twice for a word in one period.
 - A sentence with control characters that could take over a terminal is counted but never quoted, so a word may have fewer examples than were asked for.
 - A quote keeps its line breaks. JSON has its exact bytes. The text report puts `> ` before each of its lines, and writes LF for a lone CR or U+2028, but CR LF as it is.
+- In a file that has any LF, line numbers count only LFs, as `grep -n` does. In a file with no LF, every line break counts as one.

@@ -3,9 +3,9 @@ import parallel
 import ./concordance { Window }
 import ./context { Context, fits_u16 }
 import ./lexicon { WordId }
-import ./line_breaks { is_break_char }
+import ./line_breaks { breaks_add_up, count_line_breaks, is_break_char, line_at }
 import ./page { Page, words_before }
-import ./period { Period, count_line_breaks, line_at }
+import ./period { Period }
 import ./profile { Profile, profiles }
 import ./sample { Sample }
 import ./words { form_of, spelling_at, words_from }
@@ -65,9 +65,10 @@ fn quote(period: Period, use: Use, word: ProofOnly<WordId>) -> Example {
   }
 
   prove document.text.bytes[..offset] == document.text.bytes[..place.offset] + before.bytes
+  proof breaks_add_up(document.text.bytes[..place.offset], before, place.numbering)
   Example {
     file: period.files[place.file],
-    line: place.line + count_line_breaks(before),
+    line: place.line + count_line_breaks(before, place.numbering),
     offset: place.offset + before.size,
     text: page.text_of(use.sentence, period.forms),
   }

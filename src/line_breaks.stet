@@ -22,3 +22,73 @@ pub fn split_lines(text: Str) -> List<Str> {
   lines.push(text[start..])
   lines
 }
+
+// Which breaks a file's line numbers count.
+pub type Numbering = line_feeds | all_breaks
+
+// If a file has any LF, its line numbers agree with `grep -n`.
+pub fn Numbering.new(file: [u8]) -> Numbering {
+  if file.has('\n') { :line_feeds } else { :all_breaks }
+}
+
+pub spec fn breaks_in(text: [u8], numbering: Numbering) -> Int {
+  match numbering {
+    :line_feeds => text.count(byte => byte == '\n')
+    :all_breaks => text.count_occurrences("\r")
+      + text.count_occurrences("\u{2028}")
+      + text.count_occurrences("\u{2029}")
+  }
+}
+
+// The line that the byte at `offset` is on, counting from 1.
+pub spec fn line_at(text: [u8], offset: Int) -> Int {
+  before = text[..offset.clamp(0, text.size)]
+  1 + breaks_in(before, if text.has('\n') { :line_feeds } else { :all_breaks })
+}
+
+pub fn count_line_breaks(text: Str, numbering: Numbering) -> Size {
+  claim result == breaks_in(text, numbering)
+
+  match numbering {
+    :line_feeds => text.count("\n")
+    :all_breaks => text.count("\r") + text.count("\u{2028}") + text.count("\u{2029}")
+  }
+}
+
+// A file's breaks can be counted a piece at a time.
+pub proof fn breaks_add_up(first: [u8], second: Str, numbering: Numbering) {
+  claim breaks_in(first + second.bytes, numbering)
+    == breaks_in(first, numbering) + breaks_in(second, numbering)
+
+  occurrences_add_up(first, second, "\r")
+  occurrences_add_up(first, second, "\u{2028}")
+  occurrences_add_up(first, second, "\u{2029}")
+}
+
+// A single character can't lie across the start of a text.
+proof fn occurrences_add_up(first: [u8], second: [u8], char: [u8]) {
+  require second.is_boundary(0),
+    char.size > 0,
+    every at in 1..char.size { not char.is_boundary(at) }
+  decreases first.size
+  claim (first + second).count_occurrences(char)
+    == first.count_occurrences(char) + second.count_occurrences(char)
+
+  prove every at: Int {
+    appears_at(first + second, char, at)
+      == (appears_at(first, char, at) or appears_at(second, char, at - first.size))
+  }
+
+  if first.find_bytes(char) is some(at) {
+    prove appears_at(first + second, char, at)
+    prove (first + second).find_bytes(char) == at
+    prove (first + second)[at + char.size..] == first[at + char.size..] + second
+    occurrences_add_up(first[at + char.size..], second, char)
+  } else if second.find_bytes(char) is some(at) {
+    prove appears_at(first + second, char, first.size + at)
+    prove (first + second).find_bytes(char) == first.size + at
+    prove (first + second)[first.size + at + char.size..] == second[at + char.size..]
+  } else {
+    prove (first + second).find_bytes(char) is none
+  }
+}

@@ -2,6 +2,7 @@
 import parallel
 import ./counter { Counter, are_exact }
 import ./lexicon { WordId, are_distinct, translates }
+import ./line_breaks { Numbering, breaks_add_up, count_line_breaks, line_at }
 import ./page { Origin, Page, words_before }
 import ./sentences { Layout, Splitter }
 import ./words { Span, finds_only_words, forms_at, is_word, words_from }
@@ -15,29 +16,14 @@ pub spec fn uses_in(documents: [Document]) -> [[u8]] {
 }
 
 // Where a page's first sentence starts. `file` is an index, and `offset` is in bytes.
-pub data Place { file: Size, offset: Size, line: Size }
+pub data Place { file: Size, offset: Size, line: Size, numbering: Numbering }
 
 const page_sentences = 64
 
-// The line that the byte at `offset` is on, counting from 1. If the text has an LF, only those
-// count, so that the number agrees with `grep -n`.
-pub spec fn line_at(text: [u8], offset: Int) -> Int {
-  before = text[..offset.clamp(0, text.size)]
-  if text.has('\n') { return 1 + before.count(byte => byte == '\n') }
-  1
-    + before.count_occurrences("\r")
-    + before.count_occurrences("\u{2028}")
-    + before.count_occurrences("\u{2029}")
-}
-
-pub fn count_line_breaks(text: Str) -> Size {
-  claim result == text.bytes.count(byte => byte == '\n')
-
-  text.count("\n")
-}
-
 spec fn is_place_in(place: Place, text: Str) -> Bool {
-  place.offset <= text.size and place.line == line_at(text, place.offset)
+  place.offset <= text.size
+    and place.line == line_at(text, place.offset)
+    and place.numbering == Numbering(text)
 }
 
 // The page was made from the file that its place names, and starts where that says.
@@ -117,7 +103,9 @@ fn Draft.finish(edit self, text: Str, edit counter: Counter, edit place: Place) 
     and place.offset == result.origin.start()
 
   start = @sentences[0].start
-  place.line += count_line_breaks(text[place.offset..start])
+  passed = text[place.offset..start]
+  proof breaks_add_up(text.bytes[..place.offset], passed, place.numbering)
+  place.line += count_line_breaks(passed, place.numbering)
   place.offset = start
   proof finds_only_words(text, 0)
   page = Page(text, @sentences, @sizes, @spans, counter.add(text, @spans))
@@ -131,7 +119,8 @@ pub fn Volume.add(edit self, name: Str, text: Str, layout: Layout) {
   claim @documents == old @documents + [Document { name, text }]
 
   spec documents = @documents + [Document { name, text }]
-  var draft = Draft {}, place = Place { file: @files.size, offset: 0, line: 1 }
+  var draft = Draft {}
+  var place = Place { file: @files.size, offset: 0, line: 1, numbering: Numbering(text) }
   var splitter = Splitter(text, layout), spans = List<Span>()
   while splitter.next(edit spans) is some(sentence) {
     invariant draft.origin(text).is_divided()
