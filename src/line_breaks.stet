@@ -60,12 +60,13 @@ pub proof fn breaks_add_up(first: [u8], second: Str, numbering: Numbering) {
   claim breaks_in(first + second.bytes, numbering)
     == breaks_in(first, numbering) + breaks_in(second, numbering)
 
+  // Each kind of break adds up by itself.
   occurrences_add_up(first, second, "\r")
   occurrences_add_up(first, second, "\u{2028}")
   occurrences_add_up(first, second, "\u{2029}")
 }
 
-// A single character can't lie across the start of a text.
+// No character is cut in two where the pieces meet, so none is missed there.
 proof fn occurrences_add_up(first: [u8], second: [u8], char: [u8]) {
   require second.is_boundary(0),
     char.size > 0,
@@ -82,13 +83,8 @@ proof fn occurrences_add_up(first: [u8], second: [u8], char: [u8]) {
   if first.find_bytes(char) is some(at) {
     prove appears_at(first + second, char, at)
     prove (first + second).find_bytes(char) == at
-    prove (first + second)[at + char.size..] == first[at + char.size..] + second
     occurrences_add_up(first[at + char.size..], second, char)
   } else if second.find_bytes(char) is some(at) {
     prove appears_at(first + second, char, first.size + at)
-    prove (first + second).find_bytes(char) == first.size + at
-    prove (first + second)[first.size + at + char.size..] == second[at + char.size..]
-  } else {
-    prove (first + second).find_bytes(char) is none
   }
 }
