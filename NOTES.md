@@ -1,10 +1,7 @@
 # Notes
 
 ## Open questions
-- SPEC.md doesn't say what a corpus looks like. Each period is taken to be a plain UTF-8 text file, or a folder of them, in a language that puts spaces between its words. Chinese, Japanese or Thai has to be segmented first.
-- SPEC.md ranks words by change and only marks the noise, so a marked word can outrank a real lead. Would the owner rather rank by how far the change exceeds the noise?
-- A text is counted once for each name that it has: a link to another file of the same period doubles it, and a file that's hard-linked into both folders is in both periods, as a copy would be. Should these be refused, or counted once?
-- The rules for case and stops are the same for every language. So Turkish "Işık" and "ışık" are two words, and the » of French "« Oui ! »" opens the next sentence. Should there be an option for the language?
+None.
 
 ## Rules that must always hold
 1. Every word count is exact.

@@ -57,6 +57,16 @@ On four cores of a busy shared machine, with the defaults and text from `bench/m
 The comparison takes time with the square of the words ranked, so raise `--min-count` for a large
 corpus. It takes longer where words don't cluster by topic, or where thousands have the same profile.
 
+## Limits
+- A corpus is plain UTF-8 text with spaces between its words, so other text, such as Chinese or Thai,
+  has to be segmented first.
+- Words are ranked by change, so one that's marked as within noise can outrank a real lead.
+- A text is counted once for each name that it has, as a copy would be, so duplicates are yours to
+  remove.
+- There's no option for the language: case and stops follow the same rules for all, so Turkish "Işık"
+  and "ışık" are two words.
+- A file name that isn't UTF-8 is shown with stand-in characters.
+
 ## What's proved, and what's tested
 The proofs are about runs that finish. They don't rule out a panic.
 
