@@ -100,8 +100,9 @@ It's also proved that each word of a period is dealt to exactly one of two halve
 
 **Only tested:** that profiles and similarities match 64-bit plain versions within 0.0001, that a
 half's profiles use just its own words, that the report's neighbors come from searching the right
-profiles, that planted shifts are found, and that the number of cores makes no difference. The proofs
-assume that parallel work gives a plain loop's result.
+profiles, that planted shifts are found, that no quote can overwrite what's on a terminal, and that
+it makes no difference how many cores there are, or whether lines end in LF, CR LF, CR or U+2028. The
+proofs assume that parallel work gives a plain loop's result.
 
 `stet prove --list-claims` lists the claims. The longer proofs' definitions and lemmas are in
 src/proofs/.

@@ -86,6 +86,11 @@ def main():
     output = run(cores=4)
     assert output == run(cores=1), "the report depends on the number of cores"
 
+    for era, text in texts.items():
+        with open(era, "w", newline="\r") as file:
+            file.write(text)
+    assert output == run(cores=4), "the report depends on the kind of line break"
+
     entries = json.loads(output)["entries"]
     ranked = [word for word in WORDS if min(counts[era][word] for era in periods) >= MIN_COUNT]
     assert sorted(entry["word"] for entry in entries) == sorted(ranked)
