@@ -4,21 +4,22 @@
 None.
 
 ## Rules that must always hold
-1. Every word count is exact.
-2. Every example is quoted unchanged, from the period that it's listed under, and has the word in it.
-3. A word that's too rare in either period is never ranked.
+1. Every word count is exact. So is each form's, and a word's forms add up to its count.
+2. Every example is quoted unchanged, from the period that it's listed under, and has the word or one of its variants in it.
+3. A word that's too rare in either period is never ranked. An ignored word is never ranked, and is never a neighbor.
 4. A change that's no larger than the measured noise is always marked.
 5. Similarities match a plain version's within 0.0001, and no closer neighbor is passed over.
 6. A word whose neighbors changed more is never ranked below one whose neighbors changed less.
 7. The same texts and options give the same report, on any number of cores.
 8. No quote can overwrite what's on a terminal.
 9. Replacing every LF of a corpus that has no other line breaks with CR LF, a lone CR or U+2028 changes no count, neighbor, noise, rank, choice of example or line number.
+10. Merging gives the same counts, neighbors, noise and ranks as the same sentences would with each variant written as its head.
 
 ## Other rules
 - A word is a run of letters, digits and combining marks. An apostrophe may be inside it, before a letter or a digit. Soft hyphens and zero-width joiners never split a word, or begin or end one. A hyphen separates words, even at the end of a line.
-- Words are counted in lower case and Unicode's NFKC, so "ﬁrſt" is "first". ’ counts as ', and soft hyphens are dropped. Inflected forms are separate words.
+- Words are counted in lower case and Unicode's NFKC, so "ﬁrſt" is "first". ’ counts as ', and soft hyphens are dropped. Inflected forms are separate words, unless `--variants` merges them.
 - A line break is LF, CR LF (one break), a lone CR, U+2028 or U+2029. Two of any kinds with only spaces between them are a blank line. U+0085, a form feed and a vertical tab are only spaces.
-- A sentence ends at a stop (. ! ? … and their like in some other scripts) before a space, at a blank line, at U+2029, at the end of a file, or after 200 words. With `--lines`, it also ends at every line break. A period after a single ASCII letter other than I, or after an English title such as Mr, isn't a stop.
+- A sentence ends at a stop (. ! ? … and their like in some other scripts) before a space, at a blank line, at U+2029, at the end of a file, or after 200 words. With `--lines`, it also ends at every line break. A period after a single ASCII letter other than I, or after an English title such as Mr, isn't a stop. All this goes by the text as written, whatever is merged.
 - A sentence has no spaces around it. What has no word and ends as a sentence would, such as a row of stars before a blank line, is part of none.
 - Every file below a folder is read, except where its name or a folder's begins with a dot. A file that can't be read or isn't UTF-8, or a link to a folder or out of the period's folder, fails the run.
 - OLD and NEW can't be the same file, folder or pipe, under any names, and neither can be inside the other. An open file that has no name left, given as /dev/fd/N, is read like any other, and isn't inside any folder.
@@ -26,9 +27,16 @@ None.
 - Words whose profiles have nothing in common aren't neighbors, so a list may be short. The places that one list has and the other lacks count as changed.
 - Equal changes are ranked by less noise. Remaining ties, there and among neighbors, go to the commoner word, and then by spelling.
 - The report shows the first `--top` words, and also the first `--top` that are beyond noise, each with its rank.
-- `--word` for a word that's too rare prints its counts and exits with 1.
+- `--word` for a word that's too rare prints its counts and exits with 1. For an ignored word, however rare, it says so and exits with 1. A variant stands for its head, in those messages too.
 - A window stops where a half breaks off. So a `--passage` of only a few words overstates the noise, as does one that's nearly as long as the period.
 - Examples of 6 to 35 words are preferred, and then those that best show what the word shares with the neighbors it has only in that period. No sentence is quoted twice for a word in one period.
 - A sentence with control characters that could take over a terminal is counted but never quoted, so a word may have fewer examples than were asked for.
 - A quote keeps its line breaks. JSON has its exact bytes. The text report puts `> ` before each of its lines, and writes LF for a lone CR or U+2028, but CR LF as it is.
-- In a file that has any LF, line numbers count only LFs, as `grep -n` does. In a file with no LF, every line break counts as one.
+- In a file that has any LF, line numbers count only LFs, as `grep -n` does. In a file with no LF, every line break counts as one. That goes for a list too.
+- A list is a UTF-8 file or pipe with any line breaks. A leading byte order mark, blank lines, and lines whose very first character is `#` are skipped. Only U+0020 and tabs separate entries.
+- Each entry is exactly one word, with nothing around it, so `Mr.` and `'tis` are refused. It's normalized as a corpus's words are. A bad entry or an unreadable list exits with 2, before the periods are read.
+- Lines of variants add up, in any order and across lists, and chains are followed to their end. Repeats, and a word listed as its own variant, are harmless. A word that would end at two heads, or any circle, exits with 2, even if the corpus lacks those words.
+- Ignoring a head or any of its variants ignores them all. `--ignore-numbers` goes by the head, so `two 2` keeps "2", and `2 two` ignores "two".
+- An ignored word isn't weighed in profiles, but keeps its place in windows, passages, totals and quotes.
+- The text report gives a word's forms if either period uses a variant of it, and writes their counts as it does others: `mous 1,200, mouse 8`. Forms go commonest first, and then by spelling.
+- With `--variants`, JSON always has "forms". With either option for ignoring, the report counts the ignored words that would otherwise have been ranked. Both hold even if the lists are empty.
