@@ -3,7 +3,11 @@ import random
 import ./lexicon { WordId }
 import ./period { Period, Volume }
 import ./sentences { Layout, Splitter }
+import ./variants { Variants, resolve }
+import ./word_list
 import ./words { Span }
+
+pub fn variants_of(list: Str) -> Variants { resolve(word_list.parse("list", list)) }
 
 // The files are named 0, 1, 2 and so on, and each volume has two.
 pub fn period_of_files(texts: [Text], layout: Layout = :prose) -> Period {
