@@ -1,5 +1,6 @@
 // Numbers words and counts their uses.
 import ./lexicon { Lexicon, Spelled, WordId, are_distinct, is_spelled, translates }
+import ./variants { Variants }
 import ./words { Span, forms_at, is_word, spelling_at }
 
 // `uses` has the normal form of each use of a word. Every word that's used has one count, which is
@@ -78,6 +79,19 @@ pub fn Counter.merge(edit self, other: Counter) -> List<WordId> {
 
   @uses = proof_only(@uses + other.uses)
   numbers
+}
+
+// Moves each variant's uses to its head. Returns each form's head, by number.
+pub fn Counter.merge_variants(edit self, variants: Variants) -> List<WordId> {
+  claim @uses == variants.words_of(old @uses)
+  claim translates(result, variants.heads_of(old @lexicon.forms), @lexicon.forms)
+
+  heads = @lexicon.number_heads(variants)
+  var counts = List<Size>.filled(@lexicon.forms.size, 0)
+  for word, head in heads { counts[head] += @counts[word] }
+  @counts = counts
+  @uses = proof_only(variants.words_of(@uses))
+  heads
 }
 
 proof fn new_words_are_unused(

@@ -8,13 +8,13 @@ import ./page { Page, words_before }
 import ./period { Period }
 import ./profile { Profile, profiles }
 import ./sample { Sample }
-import ./words { form_of, spelling_at, words_from }
+import ./words { words_from }
 
 // `offset` is where the text starts in its file, in bytes.
 pub data Example { file: Text, line: Size, offset: Size, text: Text }
 
 // The example is byte for byte a piece of the file that it names, at its offset and on its line,
-// and one of the file's words in that piece has the normal form `word`.
+// and one of the file's words in that piece is `word` or a variant of it.
 pub spec fn is_example_of(example: Example, word: Str, period: Period) -> Bool {
   opaque
 
@@ -27,7 +27,7 @@ pub spec fn is_example_of(example: Example, word: Str, period: Period) -> Bool {
       and any span in words_from(document.text, 0) {
         example.offset <= span.start
           and span.end <= end
-          and form_of(spelling_at(document.text, span)) == word.bytes
+          and period.variants.word_at(document.text, span) == word.bytes
       }
   }
 }

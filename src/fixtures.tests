@@ -10,10 +10,14 @@ import ./words { Span }
 pub fn variants_of(list: Str) -> Variants { resolve(word_list.parse("list", list)) }
 
 // The files are named 0, 1, 2 and so on, and each volume has two.
-pub fn period_of_files(texts: [Text], layout: Layout = :prose) -> Period {
-  var volumes = List.filled(texts.size / 2 + 1, Volume())
-  for index, text in texts { volumes[index / 2].add("{index}", text, layout) }
-  Period(volumes)
+pub fn period_of_files(
+  texts: [Text],
+  layout: Layout = :prose,
+  variants: Variants = Variants(),
+) -> Period {
+  var volumes = List.filled(texts.size / 2 + 1, Volume(variants))
+  for index, text in texts { volumes[index / 2].add("{index}", text, layout, variants) }
+  Period(volumes, variants)
 }
 
 pub fn period_of(text: Str) -> Period { period_of_files([text]) }

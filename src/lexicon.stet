@@ -2,6 +2,7 @@
 import parallel
 import ./key_table { KeyTable }
 import ./keys { Key, folded, has_one_key, is_short, max_key_size, tells_apart }
+import ./variants { Variants }
 import ./words { Span, form_of, is_ascii, is_word, is_word_byte, normal_form, spelling_at }
 
 pub type WordId = u32
@@ -119,6 +120,19 @@ pub fn Lexicon.number_forms(edit self, forms: [Text]) -> List<WordId> {
     invariant translates(numbers, forms[..word], @forms) and (old @forms).is_prefix_of(@forms)
 
     numbers.push(known[word] else @number(form))
+  }
+
+  numbers
+}
+
+// Numbers each form's head, which the text may never have used.
+pub fn Lexicon.number_heads(edit self, variants: Variants) -> List<WordId> {
+  claim translates(result, variants.heads_of(old @forms), @forms)
+
+  var numbers = List<WordId>()
+  for word in 0..@forms.size {
+    head = variants.head(@forms[word])
+    numbers.push(if head == @forms[word] { WordId(word) } else { @number(head) })
   }
 
   numbers

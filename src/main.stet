@@ -12,7 +12,9 @@ import ./sentences { Layout }
 import ./shortlists { NeighborCount }
 import ./study { Method, SplitCount, TooFewWords }
 import ./text_report
+import ./variants { Conflict, Variants, resolve }
 import ./vocabulary { Both, MinCount }
+import ./word_list { BadEntry, Line }
 import ./words { normal_form }
 
 // Shows which words changed their nearest neighbors between two periods of a corpus.
@@ -20,6 +22,7 @@ data Options {
   earlier: cli.File,              // the earlier period: a UTF-8 text file, or a folder of them
   later: cli.File,                // the later period
   lines: Bool,                    // end a sentence at every line break
+  variants: List<cli.File>,       // merge words, by a list of lines such as "love loue loved"
   top: Size = 20,                 // show the top N words, and the top N beyond noise
   word: List<Text>,               // show this word in place of the top ones
   hide_noise: Bool,               // leave out changes that are within the noise
@@ -85,15 +88,17 @@ spec fn were_read(documents: [Document], files: [Source]) -> Bool {
   }
 }
 
-fn read_volume(files: [Source], layout: Layout) -> Reading {
-  claim if result is :finished(volume) { were_read(volume.documents, files) }
+fn read_volume(files: [Source], layout: Layout, variants: Variants) -> Reading {
+  claim if result is :finished(volume) {
+    were_read(volume.documents, files) and identical(volume.variants, variants)
+  }
 
-  var volume = Volume()
+  var volume = Volume(variants)
   for index, file in files {
     invariant were_read(volume.documents, files[..index])
 
     text = io.read_text(file.path) catch e { return :failed(e) }
-    volume.add(file.name, text, layout)
+    volume.add(file.name, text, layout, variants)
   }
 
   :finished(volume)
@@ -126,14 +131,14 @@ fn is_overlapping(first: Path, second: Path) -> Bool {
   io.is_within(first, second) or io.is_within(second, first)
 }
 
-fn read_periods(options: Options) -> Both<Period> {
+fn read_periods(options: Options, variants: Variants) -> Both<Period> {
   if is_overlapping(options.earlier.path(), options.later.path()) { fail Overlap {} }
 
   layout: Layout = if options.lines { :lines } else { :prose }
   earlier_files = list_files(options.earlier)
   later_files = list_files(options.later) catch e {
     // A problem with OLD is reported first.
-    _ = require_all([read_volume(earlier_files, layout)])
+    _ = require_all([read_volume(earlier_files, layout, variants)])
     fail e
   }
 
@@ -141,22 +146,32 @@ fn read_periods(options: Options) -> Both<Period> {
   share = max(bytes / cores.count(), min_volume_bytes)
   earlier_runs = share_out(earlier_files, share)
   runs = earlier_runs + share_out(later_files, share)
-  var earlier = require_all(cores.map(runs, files => read_volume(files, layout)))
+  var earlier = require_all(cores.map(runs, files => read_volume(files, layout, variants)))
   later = earlier.split_off(earlier_runs.size)
-  Both { earlier: Period(earlier), later: Period(later) }
+  Both { earlier: Period(earlier, variants), later: Period(later, variants) }
+}
+
+fn read_lists(files: [cli.File]) -> List<Line> {
+  var lines = List<Line>()
+  for file in files {
+    lines.append(word_list.parse(file.text(), io.read_text(file.path())))
+  }
+
+  lines
 }
 
 fn run(options: Options) {
+  variants = resolve(read_lists(options.variants))
   Options { min_count, window, neighbors, splits, passage, seed, .. } = options
   method = Method { min_count, window, neighbors, splits, passage, seed }
   selection = Selection {
     top: options.top,
-    words: options.word.map(word => normal_form(word)),
+    words: options.word.map(word => variants.head(normal_form(word))),
     hide_noise: options.hide_noise,
     examples: options.examples,
   }
 
-  periods = read_periods(options)
+  periods = read_periods(options, variants)
   found = Report(periods, method, selection)
   output = if options.json { "{json.encode(found)}\n" } else { text_report.render(found) }
   io.with_stdout(add => add(output))
@@ -179,6 +194,10 @@ fn main() -> u8 {
         "\"{rare.word}\" is too rare to rank: {rare.counts.earlier} old and {rare.counts.later} new uses, and --min-count is {options.min_count}",
       )
       Overlap(_) => complain(2, "OLD and NEW overlap, so some text would be in both periods")
+      BadEntry(bad) => complain(2, "{bad.file}:{bad.line}: \"{bad.entry}\" isn't exactly one word")
+      Conflict(:two_heads(word, first, second)) =>
+        complain(2, "\"{word}\" is a variant of both \"{first}\" and \"{second}\"")
+      Conflict(:circle(word)) => complain(2, "\"{word}\" is in a circle of variants")
       io.Error(problem) => complain(2, "{problem}")
     }
   }

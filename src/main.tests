@@ -273,3 +273,43 @@ test "in a file that has an LF, line numbers count only LFs" with scenarios {
     expect run_toy(earlier, later, "--lines") == toy_report(2, 2)
   })
 }
+
+test "--word with a variant stands for its head, which is shown once" with scenarios {
+  with_corpus(() => {
+    write_file("spelling", "mice myce")
+    write_file("lemmas", "mouse mice")
+    lists = each("--variants spelling --variants lemmas", "--variants lemmas --variants spelling")
+    expect headings("{lists} --word Myce --word mouse") == ["1. mouse"]
+    expect run_command("old new --min-count 3 {lists} --word myce")
+      == refusal(1, `"mouse" is too rare to rank: 2 old and 4 new uses, and --min-count is 3`)
+  })
+}
+
+const toy_old = toy_text("Mouse eats", ".\n")
+const toy_new = toy_text("Mouse clicks", ".\n")
+
+test "variants that don't have one head are refused" with scenarios {
+  (list, message) = each(
+    ("leaf leaves\nleave leaves\n", `"leaves" is a variant of both "leaf" and "leave"`),
+    ("mouse mouses\nmouses mouse\n", `"mouse" is in a circle of variants`),
+  )
+  with_corpus(() => {
+    write_file("list.txt", list)
+    expect run_toy(toy_old, toy_new, "--variants list.txt") == refusal(2, message)
+  })
+}
+
+test "a list that can't be read, or has a bad entry, is refused" with scenarios {
+  option = "--variants"
+  with_corpus(() => {
+    write_file("list.txt", "# spellings\nmouse mous\ntoday to-day\n")
+    write_file("latin1", [u8(0xe9)])
+    write_file("hostile", "a\u{1b}[2J")
+    expect run_toy(toy_old, toy_new, "{option} list.txt")
+      == refusal(2, `list.txt:3: "to-day" isn't exactly one word`)
+    expect run_command("old new {option} x") == refusal(2, `"x": no such file or folder`)
+    expect run_command("old new {option} latin1") == refusal(2, `"latin1": it isn't UTF-8 text`)
+    complaint = run_command("old new {option} hostile").stderr
+    expect complaint.contains("hostile:1") and not complaint.has(0x1b)
+  })
+}

@@ -4,19 +4,26 @@ part proofs/filler
 
 import masks
 import ./lexicon { Spelled, WordId }
-import ./words { Span, form_of, spelling_at, words_from }
+import ./variants { Variants }
+import ./words { Span, spelling_at, words_from }
 
 // A word's code is its number, or this if its number is as large or larger.
 pub const escape: u16 = u16.max_value()
 
 // The filler is the text, with marks that are never part of UTF-8 in place of most of its words.
-const run_mark: u8 = 0xff   // The next byte counts words in normal form, with one space between.
+const run_mark: u8 = 0xff   // The next byte counts heads in normal form, with one space between.
 const skip_mark: u8 = 0xfe  // The next word is spelled out in the filler.
 const edge_mark: u8 = 0xfd  // A sentence starts or ends.
 
 // What a page was made from: a whole file, some of its sentences, and their words. `sizes` says how
 // many of the `spans` are in each of the `sentences`. Only proofs keep it.
-pub data Origin { text: Text, sentences: List<Span>, sizes: List<u8>, spans: List<Span> }
+pub data Origin {
+  text: Text,
+  sentences: List<Span>,
+  sizes: List<u8>,
+  spans: List<Span>,
+  variants: Variants,
+}
 
 pub spec fn Origin.start(self) -> Int { @sentences.first()?.start else 0 }
 
@@ -53,20 +60,20 @@ pub type Page {
   claim follow(@origin, @filler).is_valid and follow(@origin, @filler).edges == 2 * @sizes.size
   claim are_coded(@ids, @codes, @escaped)
 
-// Each word's number is that of its normal form in `forms`.
+// Each word's number is that of its head in `forms`.
 pub spec fn Page.is_numbered_by(self, forms: [Text]) -> Bool {
   every at, span in @origin.spans {
     @ids.get(at) is some(id)
       and id < forms.size
-      and forms[id].bytes == form_of(spelling_at(@origin.text, span))
+      and forms[id].bytes == @origin.variants.word_at(@origin.text, span)
   }
 }
 
-// The words that are said to be in normal form are.
-spec fn are_flagged(text: Str, spans: [Span], words: [Spelled]) -> Bool {
+// The words that are said to be in normal form are spelled just as their heads.
+spec fn are_flagged(text: Str, spans: [Span], words: [Spelled], variants: Variants) -> Bool {
   words.size == spans.size and every at, span in spans {
     span.start < span.end <= text.size
-      and (not words[at].is_normal or form_of(spelling_at(text, span)) == spelling_at(text, span))
+      and (not words[at].is_normal or variants.word_at(text, span) == spelling_at(text, span))
   }
 }
 
@@ -88,7 +95,7 @@ fn add_filler(
 ) {
   proved require text == origin.text.bytes
     and spans.is_prefix_of(origin.spans)
-    and are_flagged(origin.text, spans, words)
+    and are_flagged(origin.text, spans, words, origin.variants)
   proved require skipped <= spans.size < skipped + edge_mark
   proved require follow(origin, filler)
     == cursor_at(sentence.start, skipped, follow(origin, filler).edges)
@@ -138,14 +145,15 @@ pub fn Page.new(
   sizes: [u8],
   spans: [Span],
   words: [Spelled],
+  variants: ProofOnly<Variants>,
 ) -> Page {
   require sizes.all(size => size < edge_mark)
-  proved require Origin { text, sentences, sizes, spans }.is_divided()
-    and are_flagged(text, spans, words)
+  proved require Origin { text, sentences, sizes, spans, variants }.is_divided()
+    and are_flagged(text, spans, words, variants)
   claim result.ids == words.map(spelled => spelled.word)
-  claim result.origin == Origin { text, sentences, sizes, spans }
+  claim identical(result.origin, Origin { text, sentences, sizes, spans, variants })
 
-  origin: ProofOnly<Origin> = proof_only(Origin { text, sentences, sizes, spans })
+  origin: ProofOnly<Origin> = proof_only(Origin { text, sentences, sizes, spans, variants })
   var filler = List<u8>(), first: Size = 0
   filler.reserve(spans.size)
   for index, sentence in sentences {
@@ -255,7 +263,7 @@ pub fn Page.word_below(self, index: Size, limit: Size) -> WordId? {
 }
 
 pub fn Page.renumber(edit self, numbers: [WordId]) {
-  claim @origin == old @origin
+  claim identical(@origin, old @origin)
   claim @ids.size == (old @ids).size and every at, id in old @ids { numbers.get(id) == @ids[at] }
 
   words = @words().map(word => numbers[word])

@@ -1,10 +1,11 @@
 // All the texts of one period, as pages of numbered words.
 import parallel
 import ./counter { Counter, are_exact }
-import ./lexicon { WordId, are_distinct, translates }
+import ./lexicon { Spelled, WordId, are_distinct, translates }
 import ./line_breaks { Numbering, breaks_add_up, count_line_breaks, line_at }
 import ./page { Origin, Page, words_before }
 import ./sentences { Layout, Splitter }
+import ./variants { Variants }
 import ./words { Span, finds_only_words, forms_at, is_word, words_from }
 
 // A file as it was read. Only proofs keep its text.
@@ -39,8 +40,10 @@ spec fn are_placed(pages: [Page], places: [Place], documents: [Document]) -> Boo
     and every index, page in pages { is_placed(page.origin, places[index], documents) }
 }
 
-spec fn are_numbered_by(pages: [Page], forms: [Text]) -> Bool {
-  every page in pages { page.is_numbered_by(forms) }
+spec fn are_numbered_by(pages: [Page], forms: [Text], variants: Variants) -> Bool {
+  every page in pages {
+    page.is_numbered_by(forms) and identical(page.origin.variants, variants)
+  }
 }
 
 // The normal form of every word on the pages, in order.
@@ -52,37 +55,63 @@ spec fn documents_in(volumes: [Volume]) -> [Document] {
   volumes.flat_map(volume => volume.documents)
 }
 
-// Some consecutive files of a period, with their own numbers for words. Several can be read at
-// once.
+// Some consecutive files of a period, with their own numbers for forms, which aren't merged yet.
+// Several can be read at once.
 pub type Volume {
   pub readonly documents: ProofOnly<List<Document>> = proof_only([]),
+  pub readonly variants: ProofOnly<Variants>,
   files: List<Text> = [],
   pages: List<Page> = [],
   places: List<Place> = [],
   counter: Counter,
+  is_head: List<Bool> = [],  // by WordId
 }
+  claim marks_heads(@is_head, @counter.lexicon.forms, @variants)
   claim @counter.uses == uses_in(@documents)
-  claim uses_on(@pages) == @counter.uses and are_numbered_by(@pages, @counter.lexicon.forms)
+  claim uses_on(@pages) == @counter.uses
+    and are_numbered_by(@pages, @variants.heads_of(@counter.lexicon.forms), @variants)
   claim @files == @documents.map(document => document.name)
     and are_placed(@pages, @places, @documents)
 
-pub fn Volume.new() -> Volume {
-  claim result.documents.is_empty()
+pub fn Volume.new(variants: Variants) -> Volume {
+  claim result.documents.is_empty() and identical(result.variants, variants)
 
-  Volume { counter: Counter() }
+  Volume { variants: proof_only(variants), counter: Counter() }
+}
+
+spec fn marks_heads(is_head: [Bool], forms: [Text], variants: Variants) -> Bool {
+  is_head.size == forms.size
+    and every word, form in forms { is_head[word] == (variants.word_of(form) == form.bytes) }
+}
+
+// A variant will get its head's number, so to be quoted it has to be spelled out on its page.
+fn spell_out_variants(
+  edit words: [Spelled],
+  edit is_head: List<Bool>,
+  forms: [Text],
+  variants: Variants,
+) {
+  for form in forms[is_head.size..] { is_head.push(variants.head(form) == form) }
+  for edit spelled in words { spelled.is_normal &= is_head[spelled.word] }
 }
 
 // The sentences that will make the next page, and their words.
 type Draft { sentences: List<Span> = [], sizes: List<u8> = [], spans: List<Span> = [] }
 
-spec fn Draft.origin(self, text: Str) -> Origin {
-  Origin { text, sentences: @sentences, sizes: @sizes, spans: @spans }
+spec fn Draft.origin(self, text: Str, variants: Variants) -> Origin {
+  Origin { text, sentences: @sentences, sizes: @sizes, spans: @spans, variants }
 }
 
-fn Draft.add(edit self, sentence: Span, spans: [Span], text: ProofOnly<Text>) {
-  proved require @origin(text).is_divided()
+fn Draft.add(
+  edit self,
+  sentence: Span,
+  spans: [Span],
+  text: ProofOnly<Text>,
+  variants: ProofOnly<Variants>,
+) {
+  proved require @origin(text, variants).is_divided()
   proved require every span in spans { sentence.has(span) and words_from(text, 0).has(span) }
-  claim @origin(text).is_divided() and @spans == old @spans + spans
+  claim @origin(text, variants).is_divided() and @spans == old @spans + spans
 
   @sentences.push(sentence)
   @sizes.push(u8(spans.size))
@@ -90,14 +119,23 @@ fn Draft.add(edit self, sentence: Span, spans: [Span], text: ProofOnly<Text>) {
 }
 
 // Counts the draft's words and empties it. `place` is moved on from the file's previous page.
-fn Draft.finish(edit self, text: Str, edit counter: Counter, edit place: Place) -> Page {
-  proved require @origin(text).is_divided()
+fn Draft.finish(
+  edit self,
+  text: Str,
+  variants: Variants,
+  edit counter: Counter,
+  edit is_head: List<Bool>,
+  edit place: Place,
+) -> Page {
+  proved require @origin(text, variants).is_divided()
   proved require is_place_in(place, text)
-  claim @origin(text).is_divided()
+  proved require marks_heads(is_head, counter.lexicon.forms, variants)
+  claim marks_heads(is_head, counter.lexicon.forms, variants)
+  claim @origin(text, variants).is_divided()
   claim @spans.is_empty() and counter.uses == old counter.uses + forms_at(text, old @spans)
   claim (old counter.lexicon.forms).is_prefix_of(counter.lexicon.forms)
-  claim result.is_numbered_by(counter.lexicon.forms)
-  claim result.origin == (old self).origin(text)
+  claim result.is_numbered_by(variants.heads_of(counter.lexicon.forms))
+  claim identical(result.origin, (old self).origin(text, variants))
   claim place.file == old place.file
     and is_place_in(place, text)
     and place.offset == result.origin.start()
@@ -108,14 +146,18 @@ fn Draft.finish(edit self, text: Str, edit counter: Counter, edit place: Place) 
   place.line += count_line_breaks(passed, place.numbering)
   place.offset = start
   proof finds_only_words(text, 0)
-  page = Page(text, @sentences, @sizes, @spans, counter.add(text, @spans))
+  var words = counter.add(text, @spans)
+  spell_out_variants(edit words, edit is_head, counter.lexicon.forms, variants)
+  page = Page(text, @sentences, @sizes, @spans, words, proof_only(variants))
   @sentences.clear()
   @sizes.clear()
   @spans.clear()
   page
 }
 
-pub fn Volume.add(edit self, name: Str, text: Str, layout: Layout) {
+pub fn Volume.add(edit self, name: Str, text: Str, layout: Layout, variants: Variants) {
+  proved require identical(variants, @variants)
+  claim identical(@variants, variants)
   claim @documents == old @documents + [Document { name, text }]
 
   spec documents = @documents + [Document { name, text }]
@@ -123,18 +165,19 @@ pub fn Volume.add(edit self, name: Str, text: Str, layout: Layout) {
   var place = Place { file: @files.size, offset: 0, line: 1, numbering: Numbering(text) }
   var splitter = Splitter(text, layout), spans = List<Span>()
   while splitter.next(edit spans) is some(sentence) {
-    invariant draft.origin(text).is_divided()
+    invariant draft.origin(text, variants).is_divided()
     invariant every span in splitter.remaining() { words_from(text, 0).has(span) }
     invariant @counter.uses + forms_at(text, draft.spans + splitter.remaining())
       == old @counter.uses + forms_at(text, words_from(text, 0))
     invariant splitter.remaining().size > 0 or draft.spans.is_empty()
-    invariant uses_on(@pages) == @counter.uses and are_numbered_by(@pages, @counter.lexicon.forms)
+    invariant uses_on(@pages) == @counter.uses
+      and are_numbered_by(@pages, @variants.heads_of(@counter.lexicon.forms), @variants)
     invariant are_placed(@pages, @places, documents)
     invariant place.file == @documents.size and is_place_in(place, text)
 
-    draft.add(sentence, spans, proof_only(text))
+    draft.add(sentence, spans, proof_only(text), proof_only(variants))
     if draft.sentences.size == page_sentences or splitter.is_finished() {
-      @pages.push(draft.finish(text, edit @counter, edit place))
+      @pages.push(draft.finish(text, variants, edit @counter, edit @is_head, edit place))
       @places.push(place)
     }
   }
@@ -143,9 +186,10 @@ pub fn Volume.add(edit self, name: Str, text: Str, layout: Layout) {
   @documents = proof_only(documents)
 }
 
-// Each period numbers its own words, commonest first.
+// Each period numbers its own words, commonest first. A variant's uses all have its head's number.
 pub type Period {
   pub readonly documents: ProofOnly<List<Document>>,
+  pub readonly variants: ProofOnly<Variants>,
   pub readonly files: List<Text>,
   pub readonly pages: List<Page>,
   pub readonly places: List<Place>,   // for each page
@@ -155,13 +199,18 @@ pub type Period {
   pub readonly debuts: List<WordId>,  // the words in the order of their first uses
 }
   // Each word has one count, which is exactly the number of its uses in the files.
-  claim are_exact(@forms, @counts, uses_in(@documents))
+  claim are_exact(@forms, @counts, @variants.words_of(uses_in(@documents)))
   claim is_commonest_first(@counts)
   claim @starts.last() is some(size) and size == uses_in(@documents).size
   // The pages hold just those uses, in order.
-  claim uses_on(@pages) == uses_in(@documents) and are_numbered_by(@pages, @forms)
+  claim uses_on(@pages) == uses_in(@documents) and are_numbered_by(@pages, @forms, @variants)
   claim @files == @documents.map(document => document.name)
     and are_placed(@pages, @places, @documents)
+
+// How often the files use the word or a variant of it.
+pub spec fn Period.uses_of(self, word: [u8]) -> Int {
+  @variants.words_of(uses_in(@documents)).count_of(word)
+}
 
 spec fn is_commonest_first(counts: [Size]) -> Bool {
   every j in 0..counts.size {
@@ -173,13 +222,15 @@ spec fn is_commonest_first(counts: [Size]) -> Bool {
 // pages are numbered there.
 type Merged {
   documents: ProofOnly<List<Document>>,
+  variants: ProofOnly<Variants>,
   files: List<Text>,
   pages: List<Page>,
   places: List<Place>,
   forms: ProofOnly<List<Text>>,
   numbers: List<WordId>,
 }
-  claim uses_on(@pages) == uses_in(@documents) and are_numbered_by(@pages, @forms)
+  claim uses_on(@pages) == uses_in(@documents)
+    and are_numbered_by(@pages, @variants.heads_of(@forms), @variants)
   claim @files == @documents.map(document => document.name)
     and are_placed(@pages, @places, @documents)
 
@@ -187,10 +238,11 @@ type Merged {
 fn merge(take volume: Volume, edit total: Counter) -> Merged {
   claim total.uses == old total.uses + uses_in(volume.documents)
     and result.documents == volume.documents
+    and identical(result.variants, volume.variants)
   claim (old total.lexicon.forms).is_prefix_of(total.lexicon.forms)
   claim translates(result.numbers, result.forms, total.lexicon.forms)
 
-  Volume { documents, files, pages, places, counter } = take volume
+  Volume { documents, variants, files, pages, places, counter, .. } = take volume
   forms: ProofOnly<List<Text>> = proof_only(counter.lexicon.forms)
   numbers = if total.counts.is_empty() {
     total = counter
@@ -199,7 +251,7 @@ fn merge(take volume: Volume, edit total: Counter) -> Merged {
     total.merge(counter)
   }
 
-  Merged { documents, files, pages, places, forms, numbers }
+  Merged { documents, variants, files, pages, places, forms, numbers }
 }
 
 // The words again, commonest first, and each one's new number.
@@ -242,19 +294,26 @@ fn renumbered(
   numbers: [WordId],
   from: ProofOnly<List<Text>>,
   to: ProofOnly<List<Text>>,
+  variants: ProofOnly<Variants>,
 ) -> List<Page> {
-  proved require are_numbered_by(pages, from) and translates(numbers, from, to)
-  claim are_numbered_by(result, to) and uses_on(result) == uses_on(pages)
+  proved require are_numbered_by(pages, from, variants) and translates(numbers, from, to)
+  claim are_numbered_by(result, to, variants) and uses_on(result) == uses_on(pages)
   claim result.size == pages.size
-    and every index, page in pages { result[index].origin == page.origin }
+    and every index, page in pages { identical(result[index].origin, page.origin) }
 
   pages.parallel_each((_, edit page) => page.renumber(numbers))
 
   pages
 }
 
-pub fn Period.new(take volumes: List<Volume>) -> Period {
-  claim result.documents == documents_in(volumes)
+fn without_repeats(words: [WordId], word_count: Size) -> List<WordId> {
+  var is_met = List.filled(word_count, false)
+  words.filter(word => not replace(edit is_met[word], true))
+}
+
+pub fn Period.new(take volumes: List<Volume>, variants: Variants) -> Period {
+  proved require every volume in volumes { identical(volume.variants, variants) }
+  claim result.documents == documents_in(volumes) and identical(result.variants, variants)
 
   spec given = volumes
   var total = Counter(), merged = List<Merged>()
@@ -262,27 +321,30 @@ pub fn Period.new(take volumes: List<Volume>) -> Period {
     invariant merged.size == index and total.uses == uses_in(documents_in(given[..index]))
     invariant every at, done in merged {
       done.documents == given[at].documents
+        and identical(done.variants, variants)
         and translates(done.numbers, done.forms, total.lexicon.forms)
     }
 
     merged.push(merge(volume, edit total))
   }
 
-  Ordered { forms, counts, numbers: debuts } = order_by_count(total)
+  heads = total.merge_variants(variants)
+  Ordered { forms, counts, numbers } = order_by_count(total)
+  words = heads.map(head => numbers[head])  // for each form, in the order of their first uses
   var files = List<Text>(), pages = List<Page>(), places = List<Place>()
   for index, volume in take merged {
     spec done = documents_in(given[..index])
 
-    invariant uses_on(pages) == uses_in(done) and are_numbered_by(pages, forms)
+    invariant uses_on(pages) == uses_in(done) and are_numbered_by(pages, forms, variants)
     invariant files == done.map(document => document.name) and are_placed(pages, places, done)
 
     prove documents_in(given[..index + 1]) == done + volume.documents
-    ranks = volume.numbers.map(word => debuts[word])
-    prove translates(ranks, volume.forms, forms)
-    Merged { files: own_files, pages: own_pages, places: own_places, forms: own_forms, .. } =
-      take volume
+    ranks = volume.numbers.map(form => words[form])
+    own_heads: ProofOnly<List<Text>> = proof_only(variants.heads_of(volume.forms))
+    prove translates(ranks, own_heads, forms)
+    Merged { files: own_files, pages: own_pages, places: own_places, .. } = take volume
     places.append(own_places.map(place => Place { ..place, file: files.size + place.file }))
-    pages.append(renumbered(own_pages, ranks, own_forms, proof_only(forms)))
+    pages.append(renumbered(own_pages, ranks, own_heads, proof_only(forms), proof_only(variants)))
     files.append(own_files)
   }
 
@@ -294,7 +356,18 @@ pub fn Period.new(take volumes: List<Volume>) -> Period {
   }
 
   documents: ProofOnly<List<Document>> = proof_only(documents_in(given))
-  Period { documents, files, pages, places, starts, forms, counts, debuts }
+  debuts = without_repeats(words, forms.size)
+  Period {
+    documents,
+    variants: proof_only(variants),
+    files,
+    pages,
+    places,
+    starts,
+    forms,
+    counts,
+    debuts,
+  }
 }
 
 // How many words the period has.
@@ -314,7 +387,7 @@ pub fn Period.common_count(self, min_count: Int) -> Size {
 
 // This searches all the words, so it's for looking up a few.
 pub fn Period.count(self, word: Str) -> Size {
-  claim result == uses_in(@documents).count_of(word.bytes)
+  claim result == @uses_of(word)
 
   if @forms.find(word) is some(id) { @counts[id] } else { 0 }
 }

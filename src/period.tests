@@ -1,4 +1,4 @@
-import ./fixtures { Animal, period_of, period_of_files, prose }
+import ./fixtures { Animal, period_of, period_of_files, prose, variants_of }
 
 test "spellings of one word are counted together" {
   period = period_of("The cat, THE Café; the cafe\u{301}’s cafe\u{301}.")
@@ -33,4 +33,12 @@ test "words are numbered commonest first, over all the volumes" {
 test "a long file is divided into pages" {
   period = period_of("Go on.\n".repeat(2 * page_sentences + 1))
   expect period.places.map(place => (place.offset, place.line)) == [(0, 1), (448, 65), (896, 129)]
+}
+
+test "a variant is counted and numbered as its head, which the text may lack" {
+  variants = variants_of("love loue loved\nhave haue hath")
+  period = period_of_files(["Loue a", "haue", "love HATH loved"], variants: variants)
+  expect ["love", "have", "a", "loue"].map(word => period.count(word)) == [3, 2, 1, 0]
+  expect period.pages.map(page => page.words()) == [[0, 2], [1], [0, 1, 0]]
+  expect period.debuts == [0, 2, 1] and period.common_count(1) == 3
 }

@@ -218,7 +218,7 @@ fn Entry.new(
 // Which part of the ranking to show, and with how many examples from each period.
 pub data Selection {
   top: Size,
-  words: List<Text>,  // Normal forms. If there are any, they're shown in place of the top ones.
+  words: List<Text>,  // Heads. If there are any, they're shown in place of the top ones.
   hide_noise: Bool,
   examples: Size,
 }

@@ -1,4 +1,5 @@
-import ./fixtures { any_text, line_endings, period_of, period_of_files }
+import random
+import ./fixtures { any_text, line_endings, mouse_text, period_of, period_of_files, variants_of }
 import ./sentences { Layout }
 import ./study { Company }
 
@@ -76,4 +77,83 @@ test "the kind of line break makes no difference to the report" (seed: Int, layo
   texts = Both { earlier: text_with_line_feeds(seed), later: text_with_line_feeds(seed +% 1) }
   reports = line_endings.map(ending => report_with(texts, ending, layout))
   for report in reports { expect report == reports[0] }
+}
+
+const drawn_method = Method {
+  min_count: 4,
+  window: 2,
+  neighbors: 3,
+  splits: 2,
+  passage: 9,
+  seed: 1,
+}
+
+const everything = Selection { top: 99, words: [], hide_noise: false, examples: 0 }
+
+// A period's three files. `spell` may write each use of a word in another way.
+fn drawn_files(era: Era, seed: Int, spell: fn(Str) -> Text) -> List<Text> {
+  text = mouse_text(era is :earlier, seed +% Int(era))
+  var files = List<Text>.filled(3, "")
+  for index, line in text.lines().first_items(21) {
+    files[index / 7].add("{line.trim_suffix(".").words().map(word => spell(word)).join(" ")}.\n")
+  }
+
+  files
+}
+
+fn drawn_corpus(seed: Int, spell: fn(Str) -> Text) -> Both<List<Text>> {
+  Both { earlier: drawn_files(:earlier, seed, spell), later: drawn_files(:later, seed, spell) }
+}
+
+fn report_on(corpus: Both<List<Text>>, selection: Selection, list: Str = "") -> Report {
+  variants = variants_of(list)
+  periods = Both {
+    earlier: period_of_files(corpus.earlier, :prose, variants),
+    later: period_of_files(corpus.later, :prose, variants),
+  }
+
+  Report(periods, drawn_method, selection)
+}
+
+const drawn_list = "mice myce\nmouse mice\ncat zat\nwave awave vvavé\nship shippe"
+
+// The ways that `drawn_list` lets a word be written. Some leave out the head, or sort far from it.
+fn spellings(word: Str) -> List<Text> {
+  match word {
+    "mouse" => ["mouse", "mice", "MYCE", "mouſe"]
+    "cat" => ["zat"]
+    "wave" => ["wave", "awave", "vvavé"]
+    else => [word]
+  }
+}
+
+fn varied_corpus(seed: Int) -> Both<List<Text>> {
+  var rng = random.new(seed)
+  drawn_corpus(seed, word => spellings(word)[rng.below(spellings(word).size)])
+}
+
+test "merging gives the report that writing each variant as its head would" (seed: Int) {
+  expect report_on(varied_corpus(seed), everything, drawn_list)
+    == report_on(drawn_corpus(seed, word => word), everything)
+}
+
+test "every sentence with a variant can be quoted, as it was written" (seed: Int) {
+  corpus = varied_corpus(seed)
+  for entry in report_on(corpus, Selection { ..everything, examples: 99 }, drawn_list).entries {
+    for era in Era.all {
+      text = corpus.get(era).join("")
+      wanted: List<Text> = text.lines()
+        .filter(line => {
+          line.trim_suffix(".").words().any(word => spellings(entry.word).has(word))
+        })
+        .map(line => line)
+
+      examples = entry.usage.get(era).examples
+      expect Set.of(examples.map(example => example.text)) == Set.of(wanted)
+      for example in examples {
+        source = corpus.get(era)[example.file.to_int() else panic("no such file")]
+        expect source[example.offset..].starts_with(example.text)
+      }
+    }
+  }
 }

@@ -1,5 +1,6 @@
 // Which forms count as one word.
 import ./word_list { Line }
+import ./words { Span, form_of, spelling_at }
 
 pub type Variants { heads: Map<List<u8>, Text> }  // for every form that's merged, heads included
   // Chains have been followed to their end.
@@ -10,6 +11,19 @@ pub fn Variants.new() -> Variants { Variants { heads: Map() } }
 // The word that a normal form counts as.
 pub spec fn Variants.word_of(self, form: [u8]) -> [u8] {
   if @heads.get(form) is some(head) { head.bytes } else { form }
+}
+
+pub spec fn Variants.word_at(self, text: [u8], span: Span) -> [u8] {
+  @word_of(form_of(spelling_at(text, span)))
+}
+
+pub spec fn Variants.words_of(self, uses: [[u8]]) -> [[u8]] { uses.map(form => @word_of(form)) }
+
+// `words_of`, for a lexicon's forms.
+pub spec fn Variants.heads_of(self, forms: [Text]) -> [Text] {
+  claim result.size == forms.size and every at, form in forms { result[at].bytes == @word_of(form) }
+
+  forms.map(form => @heads.get(form) else form)
 }
 
 pub fn Variants.head(self, form: Str) -> Str {

@@ -1,6 +1,6 @@
 // Chooses the words that are common enough to compare.
 import ./lexicon { WordId }
-import ./period { Period, uses_in }
+import ./period { Period }
 
 pub type Era = earlier | later
 
@@ -20,8 +20,8 @@ pub data Word { text: Text, ids: Both<WordId>, counts: Both<Size> }
 pub type MinCount = Int where it >= 1
 
 pub fn count_uses(periods: Both<Period>, word: Str) -> Both<Size> {
-  claim result.earlier == uses_in(periods.earlier.documents).count_of(word.bytes)
-  claim result.later == uses_in(periods.later.documents).count_of(word.bytes)
+  claim result.earlier == periods.earlier.uses_of(word)
+  claim result.later == periods.later.uses_of(word)
 
   Both { earlier: periods.earlier.count(word), later: periods.later.count(word) }
 }
@@ -32,7 +32,7 @@ pub fn is_enough(counts: Both<Size>, min_count: MinCount) -> Bool {
 
 // The period's files use the word exactly this often, and that's enough.
 pub spec fn is_counted(word: Str, count: Size, period: Period, min_count: Int) -> Bool {
-  count >= min_count and count == uses_in(period.documents).count_of(word.bytes)
+  count >= min_count and count == period.uses_of(word)
 }
 
 pub spec fn is_common(word: Word, periods: Both<Period>, min_count: Int) -> Bool {
@@ -44,8 +44,7 @@ pub spec fn is_common(word: Word, periods: Both<Period>, min_count: Int) -> Bool
 
 // Both periods' files use the word often enough.
 pub spec fn is_frequent(word: Str, periods: Both<Period>, min_count: Int) -> Bool {
-  uses_in(periods.earlier.documents).count_of(word.bytes) >= min_count
-    and uses_in(periods.later.documents).count_of(word.bytes) >= min_count
+  periods.earlier.uses_of(word) >= min_count and periods.later.uses_of(word) >= min_count
 }
 
 // The list has every word that's frequent enough, once, and no other.

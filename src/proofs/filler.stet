@@ -11,13 +11,13 @@ spec data Cursor {
   is_valid: Bool,       // Every step so far agreed with the file.
 }
 
-// The words from `first` up to `end` are in normal form, with one space between.
+// The words from `first` up to `end` are heads in normal form, with one space between.
 spec fn is_run(origin: Origin, first: Int, end: Int) -> Bool {
   (text, spans) = (origin.text.bytes, origin.spans)
   0 <= first < end <= spans.size
     and (every at in first..end {
       spans[at].start < spans[at].end <= text.size
-        and form_of(spelling_at(text, spans[at])) == spelling_at(text, spans[at])
+        and origin.variants.word_at(text, spans[at]) == spelling_at(text, spans[at])
     })
     and every at in first + 1..end {
       spans[at].start == spans[at - 1].end + 1 and text.get(spans[at - 1].end) == ' '
