@@ -169,6 +169,7 @@ fn run(options: Options) {
     words: options.word.map(word => variants.head(normal_form(word))),
     hide_noise: options.hide_noise,
     examples: options.examples,
+    show_forms: not options.variants.is_empty(),
   }
 
   periods = read_periods(options, variants)

@@ -313,3 +313,43 @@ test "a list that can't be read, or has a bad entry, is refused" with scenarios 
     expect complaint.contains("hostile:1") and not complaint.has(0x1b)
   })
 }
+
+// The toy text, with each of these for that many of its twenty sentences about the mouse.
+fn varied_toy(parts: [(Text, Int)]) -> Text {
+  parts
+    .map(
+      ((mouse, times)) => "Cat eats.\nOwl eats.\n{mouse}.\nKey clicks.\nPen clicks.\n".repeat(times)
+    )
+    .join("")
+}
+
+test "the report gives a merged word's forms, and quotes them as they were written" with scenarios {
+  quotes = "Mous eateth.\n       old.txt:63\n       > Mouse eats."
+  forms = "  old forms: mous 12, mouse 8\n  new forms: mouse 20\n"
+  stdout = toy_report(3, 3, quotes, "Mouse clicks.").stdout.replace("  old: ", "{forms}  old: ")
+  with_corpus(() => {
+    write_file("list.txt", "mouse mous\neats eateth\n")
+    earlier = varied_toy([("Mous eateth", 12), ("Mouse eats", 8)])
+    expect run_toy(earlier, toy_new, "--variants list.txt") == CommandResult { stdout }
+  })
+}
+
+test "the lines of forms aren't wrapped, and are there if only a variant is used" with scenarios {
+  forms = List.filled_by(20, number => "mouse{number + 10}")
+  with_corpus(() => {
+    write_file("list", "rodent mouse {forms.join(" ")}\nfeline cat")
+    write_file("new", new_text.repeat(2) + "Mouse. ".repeat(998) + forms.join(" "))
+    printed = run_command("old new {small} --variants list").stdout
+    expect printed.contains("\n  new forms: mouse 1,000, {forms.join(" 1, ")} 1\n")
+    expect printed.contains("\n  old forms: cat 2\n  new forms: cat 2\n")
+  })
+}
+
+test "variants that aren't used only show in JSON" with scenarios {
+  with_corpus(() => {
+    write_file("list", each("", "mouse mice"))
+    expect run_command("old new {small} --variants list") == run_command("old new {small}")
+    expect run_command("old new {small} --variants list --json").stdout
+      .contains(`{"count":4,"forms":[{"form":"mouse","count":4}],"neighbors":`)
+  })
+}

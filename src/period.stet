@@ -1,6 +1,7 @@
 // All the texts of one period, as pages of numbered words.
 import parallel
 import ./counter { Counter, are_exact }
+import ./form_counts { FormTable }
 import ./lexicon { Spelled, WordId, are_distinct, translates }
 import ./line_breaks { Numbering, breaks_add_up, count_line_breaks, line_at }
 import ./page { Origin, Page, words_before }
@@ -197,9 +198,11 @@ pub type Period {
   pub readonly forms: List<Text>,     // by WordId
   pub readonly counts: List<Size>,    // by WordId
   pub readonly debuts: List<WordId>,  // the words in the order of their first uses
+  pub readonly form_table: FormTable,
 }
   // Each word has one count, which is exactly the number of its uses in the files.
   claim are_exact(@forms, @counts, @variants.words_of(uses_in(@documents)))
+  claim @form_table.uses == uses_in(@documents) and identical(@form_table.variants, @variants)
   claim is_commonest_first(@counts)
   claim @starts.last() is some(size) and size == uses_in(@documents).size
   // The pages hold just those uses, in order.
@@ -328,6 +331,7 @@ pub fn Period.new(take volumes: List<Volume>, variants: Variants) -> Period {
     merged.push(merge(volume, edit total))
   }
 
+  form_table = FormTable(total, variants)
   heads = total.merge_variants(variants)
   Ordered { forms, counts, numbers } = order_by_count(total)
   words = heads.map(head => numbers[head])  // for each form, in the order of their first uses
@@ -367,6 +371,7 @@ pub fn Period.new(take volumes: List<Volume>, variants: Variants) -> Period {
     forms,
     counts,
     debuts,
+    form_table,
   }
 }
 

@@ -3,6 +3,7 @@ part proofs/report
 
 import json { Json }
 import ./examples { Example, Subject, are_examples_of, choose, is_example_of }
+import ./form_counts { FormCount, are_forms_of }
 import ./period { Period, uses_in }
 import ./ranking { Shift, has_word }
 import ./shortlists { Neighbor }
@@ -17,7 +18,12 @@ pub data Totals { files: Size, sentences: Size, words: Size }
 pub data NamedNeighbor { word: Text, similarity: F32, shared: Bool }
 
 // How one period uses a word.
-pub data Usage { count: Size, neighbors: List<NamedNeighbor>, examples: List<Example> }
+pub data Usage {
+  count: Size,
+  forms: List<FormCount>? = none,
+  neighbors: List<NamedNeighbor>,
+  examples: List<Example>,
+}
 
 pub data Entry {
   rank: Size,
@@ -96,14 +102,23 @@ spec fn Usage.names(self, own: [Neighbor], other: [Neighbor], words: [Word]) -> 
   }
 }
 
+// Each form that the period uses is listed with its exact count, and those add up to the word's.
+spec fn Usage.has_true_forms(self, word: Str, period: Period) -> Bool {
+  forms = @forms else return true
+  are_forms_of(forms, word, uses_in(period.documents), period.variants)
+    and forms.sum(each => each.count) == @count
+}
+
 fn Usage.new(
   word: Word,
   era: Era,
+  forms: List<FormCount>?,
   lists: Both<List<Neighbor>>,
   words: [Word],
   examples: [Example],
 ) -> Usage {
   claim result.count == word.counts.get(era) and identical(result.examples, examples)
+  claim result.forms == forms
   claim result.names(lists.get(era), lists.get(era.other()), words)
 
   named = lists.get(era).map(neighbor => NamedNeighbor {
@@ -112,15 +127,16 @@ fn Usage.new(
     shared: has_word(lists.get(era.other()), neighbor.word),
   })
 
-  Usage { count: word.counts.get(era), neighbors: named, examples }
+  Usage { count: word.counts.get(era), forms, neighbors: named, examples }
 }
 
 // The count is the period's own and is high enough, and each example is quoted unchanged from it
-// and has the word.
+// and has the word or a variant.
 spec fn is_true_of(usage: Usage, word: Str, period: Period, min_count: Int) -> Bool {
   opaque
 
   is_counted(word, usage.count, period, min_count)
+    and usage.has_true_forms(word, period)
     and every example in usage.examples { is_example_of(example, word, period) }
 }
 
@@ -166,8 +182,9 @@ fn Entry.new(
   study: Study,
   place: Size,
   examples: Both<List<Example>>,
-  periods: ProofOnly<Both<Period>>,
+  periods: Both<Period>,
   method: Method,
+  show_forms: Bool,
 ) -> Entry {
   proved require study.is_of(periods, method) and place < study.ranking.size
   proved require are_examples_of(
@@ -191,6 +208,12 @@ fn Entry.new(
     later: study.company.later.neighbors[shift.word],
   }
 
+  var forms = Both<List<FormCount>?> { earlier: none, later: none }
+  if show_forms {
+    forms.earlier = periods.earlier.form_table.get(word.text, word.counts.earlier)
+    forms.later = periods.later.form_table.get(word.text, word.counts.later)
+  }
+
   entry = Entry {
     rank: place + 1,
     word: word.text,
@@ -198,8 +221,8 @@ fn Entry.new(
     noise: shift.noise(),
     within_noise: shift.is_within_noise(),
     usage: Both {
-      earlier: Usage(word, :earlier, lists, study.words, examples.earlier),
-      later: Usage(word, :later, lists, study.words, examples.later),
+      earlier: Usage(word, :earlier, forms.earlier, lists, study.words, examples.earlier),
+      later: Usage(word, :later, forms.later, lists, study.words, examples.later),
     },
   }
 
@@ -221,6 +244,7 @@ pub data Selection {
   words: List<Text>,  // Heads. If there are any, they're shown in place of the top ones.
   hide_noise: Bool,
   examples: Size,
+  show_forms: Bool = false,
 }
 
 spec fn is_lead(shift: Shift) -> Bool {
@@ -299,7 +323,7 @@ fn list_entries(
     invariant every entry in entries { entry.is_from(study) }
 
     examples = Both { earlier: earlier[at], later: later[at] }
-    entries.push(Entry(study, place, examples, proof_only(periods), method))
+    entries.push(Entry(study, place, examples, periods, method, selection.show_forms))
   }
 
   entries

@@ -157,3 +157,22 @@ test "every sentence with a variant can be quoted, as it was written" (seed: Int
     }
   }
 }
+
+test "each form's count is exact, commonest first and then by spelling" (seed: Int) {
+  corpus = varied_corpus(seed)
+  for entry in report_on(corpus, Selection { ..everything, show_forms: true }, drawn_list).entries {
+    for era in Era.all {
+      var counts = Map<Text, Int>()
+      for written in corpus.get(era).join("").replace(".", "").words() {
+        if spellings(entry.word).has(written) {
+          counts.increment(written.lower_ascii().replace("ſ", "s"))
+        }
+      }
+
+      var expected = counts.map((form, count) => FormCount { form, count })
+      expected.sort_with((a, b) => a.count > b.count or a.count == b.count and a.form < b.form)
+      expect entry.usage.get(era).forms == expected
+      expect entry.usage.get(era).count == counts.values().sum()
+    }
+  }
+}

@@ -2,6 +2,7 @@
 import printf
 import unicode
 import unicode/wrapping
+import ./form_counts { FormCount }
 import ./line_breaks { split_lines }
 import ./report { Entry, Report, Totals, Usage }
 import ./vocabulary { Both }
@@ -29,6 +30,10 @@ fn add_usage(edit out: Text, label: Str, usage: Usage) {
   }
 }
 
+fn list_forms(forms: [FormCount]) -> Text {
+  forms.map(each => "{each.form} {each.count.with_commas()}").join(", ")
+}
+
 fn add_entry(edit out: Text, entry: Entry) {
   Both { earlier, later } = entry.usage
   places = max(earlier.neighbors.size, later.neighbors.size)
@@ -37,6 +42,12 @@ fn add_entry(edit out: Text, entry: Entry) {
   )
   out.add("  {entry.change} of {counted(places, "neighbor")} changed, noise {entry.noise}; ")
   out.add("uses: {earlier.count.with_commas()} old, {later.count.with_commas()} new\n")
+  if earlier.forms is some(before)
+      and later.forms is some(after)
+      and (before + after).any(each => each.form != entry.word) {
+    out.add("  old forms: {list_forms(before)}\n  new forms: {list_forms(after)}\n")
+  }
+
   add_usage(edit out, "old", earlier)
   add_usage(edit out, "new", later)
 }

@@ -32,6 +32,9 @@ pub fn Variants.head(self, form: Str) -> Str {
   if @heads.get(form) is some(head) { head } else { form }
 }
 
+// Whether the form is a variant, or has one.
+pub fn Variants.has(self, form: Str) -> Bool { @heads.has(form) }
+
 // Why some lines don't give each form one head.
 pub type Conflict = two_heads(word: Text, first: Text, second: Text) | circle(word: Text)
 
@@ -58,9 +61,9 @@ pub fn resolve(lines: [Line]) -> Variants {
   // under are settled, so meeting it again in that time closes a circle.
   var waiting = links.keys(), met = Set<Text>()
   while waiting.pop() is some(word) {
-    if variants.heads.has(word) { continue }
+    if variants.has(word) { continue }
     above = links.get(word) else []
-    unsettled = above.filter(other => not variants.heads.has(other))
+    unsettled = above.filter(other => not variants.has(other))
     if unsettled.is_empty() {
       variants.settle(word, above)
     } else {
