@@ -1,5 +1,6 @@
 // Corpora that several modules' tests use.
 import random
+import ./ignored { Ignored }
 import ./lexicon { WordId }
 import ./period { Period, Volume }
 import ./sentences { Layout, Splitter }
@@ -14,10 +15,11 @@ pub fn period_of_files(
   texts: [Text],
   layout: Layout = :prose,
   variants: Variants = Variants(),
+  ignored: Ignored = Ignored.nothing(),
 ) -> Period {
   var volumes = List.filled(texts.size / 2 + 1, Volume(variants))
   for index, text in texts { volumes[index / 2].add("{index}", text, layout, variants) }
-  Period(volumes, variants)
+  Period(volumes, variants, ignored)
 }
 
 pub fn period_of(text: Str) -> Period { period_of_files([text]) }

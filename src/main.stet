@@ -5,8 +5,9 @@ import io
 import json
 import system
 import ./concordance { Window }
+import ./ignored { Ignored }
 import ./period { Document, Period, Volume }
-import ./report { Report, Selection, TooRare }
+import ./report { IsIgnored, Report, Selection, TooRare }
 import ./sample { PassageSize }
 import ./sentences { Layout }
 import ./shortlists { NeighborCount }
@@ -23,6 +24,8 @@ data Options {
   later: cli.File,                // the later period
   lines: Bool,                    // end a sentence at every line break
   variants: List<cli.File>,       // merge words, by a list of lines such as "love loue loved"
+  ignore: List<cli.File>,         // leave out the words in this list, with their variants
+  ignore_numbers: Bool,           // leave out words that are only digits
   top: Size = 20,                 // show the top N words, and the top N beyond noise
   word: List<Text>,               // show this word in place of the top ones
   hide_noise: Bool,               // leave out changes that are within the noise
@@ -37,6 +40,8 @@ data Options {
 }
 
 Options is cli.Cli { earlier as "OLD", later as "NEW" }
+
+fn Options.is_ignoring(self) -> Bool { @ignore_numbers or not @ignore.is_empty() }
 
 type Overlap {}
 
@@ -131,7 +136,7 @@ fn is_overlapping(first: Path, second: Path) -> Bool {
   io.is_within(first, second) or io.is_within(second, first)
 }
 
-fn read_periods(options: Options, variants: Variants) -> Both<Period> {
+fn read_periods(options: Options, variants: Variants, ignored: Ignored) -> Both<Period> {
   if is_overlapping(options.earlier.path(), options.later.path()) { fail Overlap {} }
 
   layout: Layout = if options.lines { :lines } else { :prose }
@@ -148,7 +153,7 @@ fn read_periods(options: Options, variants: Variants) -> Both<Period> {
   runs = earlier_runs + share_out(later_files, share)
   var earlier = require_all(cores.map(runs, files => read_volume(files, layout, variants)))
   later = earlier.split_off(earlier_runs.size)
-  Both { earlier: Period(earlier, variants), later: Period(later, variants) }
+  Both { earlier: Period(earlier, variants, ignored), later: Period(later, variants, ignored) }
 }
 
 fn read_lists(files: [cli.File]) -> List<Line> {
@@ -162,6 +167,7 @@ fn read_lists(files: [cli.File]) -> List<Line> {
 
 fn run(options: Options) {
   variants = resolve(read_lists(options.variants))
+  ignored = Ignored(read_lists(options.ignore).flatten(), options.ignore_numbers, variants)
   Options { min_count, window, neighbors, splits, passage, seed, .. } = options
   method = Method { min_count, window, neighbors, splits, passage, seed }
   selection = Selection {
@@ -170,9 +176,10 @@ fn run(options: Options) {
     hide_noise: options.hide_noise,
     examples: options.examples,
     show_forms: not options.variants.is_empty(),
+    show_ignored: options.is_ignoring(),
   }
 
-  periods = read_periods(options, variants)
+  periods = read_periods(options, variants, ignored)
   found = Report(periods, method, selection)
   output = if options.json { "{json.encode(found)}\n" } else { text_report.render(found) }
   io.with_stdout(add => add(output))
@@ -185,15 +192,17 @@ fn complain(exit_code: u8, message: Str) -> u8 {
 fn main() -> u8 {
   options = cli.read<Options>("company") catch e { return cli.report(e) }
   run(options) catch e {
+    aside = if options.is_ignoring() { ", apart from ignored ones" } else { "" }
     return match e {
       TooFewWords(few) => complain(
         1,
-        "too few words to compare: {few.found} with {options.min_count} or more uses in each period. Add text, or lower --min-count or --neighbors",
+        "too few words to compare: {few.found} with {options.min_count} or more uses in each period{aside}. Add text, or lower --min-count or --neighbors",
       )
       TooRare(rare) => complain(
         1,
         "\"{rare.word}\" is too rare to rank: {rare.counts.earlier} old and {rare.counts.later} new uses, and --min-count is {options.min_count}",
       )
+      IsIgnored(asked) => complain(1, "\"{asked.word}\" is ignored, so it isn't ranked")
       Overlap(_) => complain(2, "OLD and NEW overlap, so some text would be in both periods")
       BadEntry(bad) => complain(2, "{bad.file}:{bad.line}: \"{bad.entry}\" isn't exactly one word")
       Conflict(:two_heads(word, first, second)) =>

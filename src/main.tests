@@ -300,7 +300,7 @@ test "variants that don't have one head are refused" with scenarios {
 }
 
 test "a list that can't be read, or has a bad entry, is refused" with scenarios {
-  option = "--variants"
+  option = each("--variants", "--ignore")
   with_corpus(() => {
     write_file("list.txt", "# spellings\nmouse mous\ntoday to-day\n")
     write_file("latin1", [u8(0xe9)])
@@ -351,5 +351,90 @@ test "variants that aren't used only show in JSON" with scenarios {
     expect run_command("old new {small} --variants list") == run_command("old new {small}")
     expect run_command("old new {small} --variants list --json").stdout
       .contains(`{"count":4,"forms":[{"form":"mouse","count":4}],"neighbors":`)
+  })
+}
+
+test "--json has the forms from several lists, and the number of ignored words" with scenarios {
+  expected = [
+    `{"method":{"min_count":20,"window":4,"neighbors":2,"splits":5,"passage":10,"seed":1},`,
+    `"totals":{"earlier":{"files":1,"sentences":100,"words":200},`,
+    `"later":{"files":1,"sentences":100,"words":200}},"ranked":7,"ignored":0,"beyond_noise":5,`,
+    `"entries":[{"rank":1,"word":"mouse","change":2,"noise":0,"within_noise":false,"usage":{`,
+    `"earlier":{"count":20,"forms":[{"form":"mouse","count":8},{"form":"mice","count":6},`,
+    `{"form":"myce","count":6}],"neighbors":[{"word":"cat","similarity":1,"shared":false},`,
+    `{"word":"owl","similarity":1,"shared":false}],`,
+    `"examples":[{"file":"old.txt","line":3,"offset":20,"text":"Myce eat."},`,
+    `{"file":"old.txt","line":33,"offset":344,"text":"Mouſe eats."}]},`,
+    `"later":{"count":20,"forms":[{"form":"mouse","count":20}],`,
+    `"neighbors":[{"word":"key","similarity":1,"shared":false},`,
+    `{"word":"pen","similarity":1,"shared":false}],`,
+    `"examples":[{"file":"new.txt","line":3,"offset":20,"text":"Mouse clicks."}]}}}]}`,
+  ].join("")
+  with_corpus(() => {
+    write_file(
+      "spelling.txt",
+      "\u{feff}# old spellings, by hand\r\n\r\nMice\tMYCE\r\nhave haue\r\n",
+    )
+    write_file("lemmas.txt", "mouse mouse mice\neats eat\nmouſe  myce")
+    earlier = varied_toy([("Myce eat", 6), ("Mouſe eats", 8), ("Mice eat", 6)])
+    lists = "--variants spelling.txt --variants lemmas.txt --ignore-numbers"
+    expect run_toy(earlier, toy_new, "{lists} --word Myce --word mouse --json")
+      == CommandResult { stdout: "{expected}\n" }
+  })
+}
+
+// The report on a toy in which two words are ignored, and the mouse has lost the owl as a neighbor.
+fn ignoring_report(totals: Str, ranked: Int, old_quote: Str, new_quote: Str) -> CommandResult {
+  stdout = toy_report(3, 3, old_quote, new_quote).stdout
+    .replace("200 words, 100 sentences", totals)
+    .replace("Ranked: 7", "Ranked: {ranked}")
+    .replace("Beyond noise: 5", "Ignored: 2 words\nBeyond noise: 4")
+    .replace("cat, owl", "cat")
+  CommandResult { stdout }
+}
+
+test "--ignore leaves out the words of several lists, with their variants" with scenarios {
+  earlier = "The cat eats.\nOwl eats.\nYe mouse eats.\nThe key clicks.\nPen clicks.\n".repeat(20)
+  later = earlier.replace("Ye mouse eats", "The mouse clicks")
+  with_corpus(() => {
+    write_file("list.txt", "the ye\nmouse mice\n")
+    write_file("stop.txt", "YE unicorn\n")
+    write_file("names.txt", "owl\n")
+    expect run_toy(earlier, later, "--variants list.txt --ignore stop.txt --ignore names.txt")
+      == ignoring_report("260 words, 100 sentences", 6, "Ye mouse eats.", "The mouse clicks.")
+    expect run_toy(earlier, later, "--ignore names.txt").stdout.contains("\nIgnored: 1 word\n")
+    expect run_toy(earlier, later, "--ignore stop.txt").stdout.contains("\nIgnored: 0 words\n")
+  })
+}
+
+test "an ignored number keeps its place, and a merged title still isn't a stop" with scenarios {
+  earlier =
+    "Cat eats 1.\nOwl ١٢ eats.\nMouse eats.\nKey clicks.\nPen clicks.\nMr. 2 b52.\n".repeat(20)
+  later = earlier.replace("Mouse eats", "Mouse clicks")
+  with_corpus(() => {
+    write_file("list.txt", "two 2\nmister mr\n")
+    expect run_toy(earlier, later, "--window 1 --variants list.txt --ignore-numbers --word mouse")
+      == ignoring_report("300 words, 120 sentences", 10, "Mouse eats.", "Mouse clicks.")
+  })
+}
+
+test "--word says that a word is ignored, however rare it is" with scenarios {
+  (asked, head) = each(("mouse", "mouse"), ("Mice", "mouse"), ("elf", "elf"), ("two", "2"))
+  with_corpus(() => {
+    write_file("list.txt", "mouse mice\n2 two\n")
+    write_file("stop.txt", "mice elf\n")
+    lists = "--variants list.txt --ignore stop.txt --ignore-numbers"
+    expect run_toy(toy_old, toy_new, "{lists} --word {asked}")
+      == refusal(1, "\"{head}\" is ignored, so it isn't ranked")
+  })
+}
+
+test "ignoring can leave too few words" with scenarios {
+  with_corpus(() => {
+    write_file("stop", "cat owl key pen")
+    too_few =
+      "too few words to compare: 3 with 2 or more uses in each period, apart from ignored ones"
+    expect run_command("old new {small} --ignore stop")
+      == refusal(1, "{too_few}. Add text, or lower --min-count or --neighbors")
   })
 }

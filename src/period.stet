@@ -2,6 +2,7 @@
 import parallel
 import ./counter { Counter, are_exact }
 import ./form_counts { FormTable }
+import ./ignored { Ignored }
 import ./lexicon { Spelled, WordId, are_distinct, translates }
 import ./line_breaks { Numbering, breaks_add_up, count_line_breaks, line_at }
 import ./page { Origin, Page, words_before }
@@ -187,10 +188,12 @@ pub fn Volume.add(edit self, name: Str, text: Str, layout: Layout, variants: Var
   @documents = proof_only(documents)
 }
 
-// Each period numbers its own words, commonest first. A variant's uses all have its head's number.
+// Each period numbers its own words, commonest first, but with the ignored ones last. A variant's
+// uses all have its head's number.
 pub type Period {
   pub readonly documents: ProofOnly<List<Document>>,
   pub readonly variants: ProofOnly<Variants>,
+  pub readonly ignored: Ignored,
   pub readonly files: List<Text>,
   pub readonly pages: List<Page>,
   pub readonly places: List<Place>,   // for each page
@@ -203,7 +206,7 @@ pub type Period {
   // Each word has one count, which is exactly the number of its uses in the files.
   claim are_exact(@forms, @counts, @variants.words_of(uses_in(@documents)))
   claim @form_table.uses == uses_in(@documents) and identical(@form_table.variants, @variants)
-  claim is_commonest_first(@counts)
+  claim is_commonest_first(@forms, @counts, @ignored)
   claim @starts.last() is some(size) and size == uses_in(@documents).size
   // The pages hold just those uses, in order.
   claim uses_on(@pages) == uses_in(@documents) and are_numbered_by(@pages, @forms, @variants)
@@ -215,9 +218,11 @@ pub spec fn Period.uses_of(self, word: [u8]) -> Int {
   @variants.words_of(uses_in(@documents)).count_of(word)
 }
 
-spec fn is_commonest_first(counts: [Size]) -> Bool {
-  every j in 0..counts.size {
-    every i in 0..j { counts[i] >= counts[j] }
+spec fn is_commonest_first(forms: [Text], counts: [Size], ignored: Ignored) -> Bool {
+  forms.size == counts.size and every j in 0..counts.size {
+    every i in 0..j {
+      ignored.has(forms[j]) or not ignored.has(forms[i]) and counts[i] >= counts[j]
+    }
   }
 }
 
@@ -257,17 +262,18 @@ fn merge(take volume: Volume, edit total: Counter) -> Merged {
   Merged { documents, variants, files, pages, places, forms, numbers }
 }
 
-// The words again, commonest first, and each one's new number.
+// The words again, in a period's order, and each one's new number.
 data Ordered { forms: List<Text>, counts: List<Size>, numbers: List<WordId> }
 
-fn order_by_count(counter: Counter) -> Ordered {
-  claim are_exact(result.forms, result.counts, counter.uses) and is_commonest_first(result.counts)
+fn order_by_count(counter: Counter, ignored: Ignored) -> Ordered {
+  claim are_exact(result.forms, result.counts, counter.uses)
+    and is_commonest_first(result.forms, result.counts, ignored)
   claim translates(result.numbers, counter.lexicon.forms, result.forms)
 
   (forms, counts) = (counter.lexicon.forms[..], counter.counts[..])
   var order = List.filled_by(counts.size, word => WordId(word))
   spec unsorted = order
-  order.sort_by_int(word => -counts[word])
+  order.sort_by_int(word => if ignored.has(forms[word]) { 1 } else { -counts[word] })
   prove order.all_distinct(word => word)
   prove every word in order { word < counts.size }
   prove every word in 0..counts.size {
@@ -314,9 +320,10 @@ fn without_repeats(words: [WordId], word_count: Size) -> List<WordId> {
   words.filter(word => not replace(edit is_met[word], true))
 }
 
-pub fn Period.new(take volumes: List<Volume>, variants: Variants) -> Period {
+pub fn Period.new(take volumes: List<Volume>, variants: Variants, ignored: Ignored) -> Period {
   proved require every volume in volumes { identical(volume.variants, variants) }
-  claim result.documents == documents_in(volumes) and identical(result.variants, variants)
+  claim result.documents == documents_in(volumes)
+  claim identical(result.variants, variants) and identical(result.ignored, ignored)
 
   spec given = volumes
   var total = Counter(), merged = List<Merged>()
@@ -333,7 +340,7 @@ pub fn Period.new(take volumes: List<Volume>, variants: Variants) -> Period {
 
   form_table = FormTable(total, variants)
   heads = total.merge_variants(variants)
-  Ordered { forms, counts, numbers } = order_by_count(total)
+  Ordered { forms, counts, numbers } = order_by_count(total, ignored)
   words = heads.map(head => numbers[head])  // for each form, in the order of their first uses
   var files = List<Text>(), pages = List<Page>(), places = List<Place>()
   for index, volume in take merged {
@@ -364,6 +371,7 @@ pub fn Period.new(take volumes: List<Volume>, variants: Variants) -> Period {
   Period {
     documents,
     variants: proof_only(variants),
+    ignored,
     files,
     pages,
     places,
@@ -382,12 +390,16 @@ pub fn Period.size(self) -> Size {
   @starts[@starts.size - 1]
 }
 
-// How many different words have at least `min_count` uses. They have the lowest numbers.
+// How many different words have at least `min_count` uses and aren't ignored. They have the lowest
+// numbers.
 pub fn Period.common_count(self, min_count: Int) -> Size {
   claim result <= @counts.size
-  claim every word, count in @counts { (word < result) == (count >= min_count) }
+  claim every word, count in @counts {
+    (word < result) == (count >= min_count and not @ignored.has(@forms[word]))
+  }
 
-  @counts.partition_point(count => count >= min_count)
+  kept = @forms.partition_point(form => not @ignored.has(form))
+  @counts[..kept].partition_point(count => count >= min_count)
 }
 
 // This searches all the words, so it's for looking up a few.

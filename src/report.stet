@@ -9,7 +9,8 @@ import ./ranking { Shift, has_word }
 import ./shortlists { Neighbor }
 import ./study { Method, Study, compare }
 import ./vocabulary {
-  Both, Era, Word, common_words, count_uses, is_common, is_counted, is_enough, is_frequent,
+  Both, Era, Word, common_words, count_ignored, count_uses, is_common, is_counted, is_eligible,
+  is_enough, is_ignored,
 }
 
 pub data Totals { files: Size, sentences: Size, words: Size }
@@ -38,6 +39,7 @@ pub data Report {
   method: Method,
   totals: Both<Totals>,
   ranked: Size,
+  ignored: Size?,
   beyond_noise: Size,
   entries: List<Entry>,
 }
@@ -154,10 +156,19 @@ spec fn Entry.shows_its_change(self) -> Bool {
     and every neighbor in later.neighbors { neighbor.shared == earlier.has_neighbor(neighbor.word) }
 }
 
+spec fn Entry.has_no_ignored_word(self, periods: Both<Period>) -> Bool {
+  opaque
+
+  not is_ignored(@word, periods)
+    and (every neighbor in @usage.earlier.neighbors { not is_ignored(neighbor.word, periods) })
+    and every neighbor in @usage.later.neighbors { not is_ignored(neighbor.word, periods) }
+}
+
 // What an entry can be checked for without knowing how it was worked out.
 spec fn Entry.is_true(self, periods: Both<Period>, min_count: Int) -> Bool {
   is_true_of(@usage.earlier, @word, periods.earlier, min_count)
     and is_true_of(@usage.later, @word, periods.later, min_count)
+    and @has_no_ignored_word(periods)
     and @shows_its_change()
     and @within_noise == (@change <= @noise)
 }
@@ -245,6 +256,7 @@ pub data Selection {
   hide_noise: Bool,
   examples: Size,
   show_forms: Bool = false,
+  show_ignored: Bool = false,  // how many there are
 }
 
 spec fn is_lead(shift: Shift) -> Bool {
@@ -337,6 +349,7 @@ spec fn has_ranks(entries: [Entry], count: Int) -> Bool {
 
 // A word that was asked for by name can't be ranked.
 pub data TooRare { word: Text, counts: Both<Size> }
+pub data IsIgnored { word: Text }
 
 pub fn Report.new(periods: Both<Period>, method: Method, selection: Selection) -> Report {
   // Counts, examples, changes and marks are right.
@@ -347,6 +360,11 @@ pub fn Report.new(periods: Both<Period>, method: Method, selection: Selection) -
   claim if succeeds {
     result.totals.earlier.words == uses_in(periods.earlier.documents).size
       and result.totals.later.words == uses_in(periods.later.documents).size
+  }
+
+  // No ignored word is ranked, or is a neighbor.
+  claim if succeeds {
+    every entry in result.entries { entry.has_no_ignored_word(periods) }
   }
 
   // No word is listed twice, or below one that changed less.
@@ -377,12 +395,13 @@ pub fn Report.new(periods: Both<Period>, method: Method, selection: Selection) -
     result.ranked >= 3 and has_ranks(result.entries, min(selection.top, result.ranked))
   }
 
-  // It's only refused for a word that's too rare, or if there are too few to compare.
+  // It's only refused for a word that's ignored or too rare, or if there are too few to compare.
   claim fails
-    == ((any word in selection.words { not is_frequent(word, periods, method.min_count) })
+    == ((any word in selection.words { not is_eligible(word, periods, method.min_count) })
       or common_words(periods, method.min_count).size < method.neighbors + 2)
 
   for word in selection.words {
+    if is_ignored(word, periods) { fail IsIgnored { word } }
     counts = count_uses(periods, word)
     if not is_enough(counts, method.min_count) { fail TooRare { word, counts } }
   }
@@ -394,6 +413,7 @@ pub fn Report.new(periods: Both<Period>, method: Method, selection: Selection) -
     method,
     totals: Both { earlier: Totals(periods.earlier), later: Totals(periods.later) },
     ranked: study.ranking.size,
+    ignored: if selection.show_ignored { count_ignored(periods, method.min_count) } else { none },
     beyond_noise: study.ranking.count(shift => not shift.is_within_noise()),
     entries,
   }

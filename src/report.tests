@@ -1,5 +1,6 @@
 import random
 import ./fixtures { any_text, line_endings, mouse_text, period_of, period_of_files, variants_of }
+import ./ignored { Ignored }
 import ./sentences { Layout }
 import ./study { Company }
 
@@ -105,11 +106,17 @@ fn drawn_corpus(seed: Int, spell: fn(Str) -> Text) -> Both<List<Text>> {
   Both { earlier: drawn_files(:earlier, seed, spell), later: drawn_files(:later, seed, spell) }
 }
 
-fn report_on(corpus: Both<List<Text>>, selection: Selection, list: Str = "") -> Report {
+fn report_on(
+  corpus: Both<List<Text>>,
+  selection: Selection,
+  list: Str = "",
+  unwanted: [Text] = [],
+) -> Report {
   variants = variants_of(list)
+  ignored = Ignored(unwanted, false, variants)
   periods = Both {
-    earlier: period_of_files(corpus.earlier, :prose, variants),
-    later: period_of_files(corpus.later, :prose, variants),
+    earlier: period_of_files(corpus.earlier, :prose, variants, ignored),
+    later: period_of_files(corpus.later, :prose, variants, ignored),
   }
 
   Report(periods, drawn_method, selection)
@@ -175,4 +182,19 @@ test "each form's count is exact, commonest first and then by spelling" (seed: I
       expect entry.usage.get(era).count == counts.values().sum()
     }
   }
+}
+
+test "ignoring a word gives the report that making it too rare would" (seed: Int) {
+  unwanted: List<Text> = ["mouse", "key", "salt"]
+  var written = 0
+  thinned = drawn_corpus(seed, word => {
+    written += 1
+    if unwanted.has(word) { "rare{written}" } else { word }
+  })
+
+  expected = report_on(thinned, everything)
+  lost = report_on(varied_corpus(seed), everything, drawn_list).ranked - expected.ranked
+  selection = Selection { ..everything, show_ignored: true }
+  expect report_on(varied_corpus(seed), selection, drawn_list, ["myce", "key", "salt", "unicorn"])
+    == Report { ..expected, ignored: lost }
 }

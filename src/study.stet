@@ -127,7 +127,7 @@ pub spec fn ranks_each(ranking: [Shift], word_count: Int) -> Bool {
     }
 }
 
-// The study ranks each word that's frequent enough, by that word's own measurements.
+// The study ranks each word that's eligible, by that word's own measurements.
 pub spec fn Study.is_of(self, periods: Both<Period>, method: Method) -> Bool {
   is_vocabulary(@words, periods, method.min_count)
     and ranks_each(@ranking, @words.size)

@@ -53,11 +53,12 @@ fn add_entry(edit out: Text, entry: Entry) {
 }
 
 pub fn render(report: Report) -> Text {
+  ignored = if report.ignored is some(count) { "Ignored: {counted(count, "word")}\n" } else { "" }
   var out = """
     Old period: {describe(report.totals.earlier)}
     New period: {describe(report.totals.later)}
     Ranked: {counted(report.ranked, "word")} with {report.method.min_count} or more uses in each period
-    Beyond noise: {counted(report.beyond_noise, "word")}
+    {ignored}Beyond noise: {counted(report.beyond_noise, "word")}
 
     Noise is the most neighbors that changed between random halves of one period.
     A neighbor in (parentheses) is one in both periods.

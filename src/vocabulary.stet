@@ -30,6 +30,10 @@ pub fn is_enough(counts: Both<Size>, min_count: MinCount) -> Bool {
   min(counts.earlier, counts.later) >= min_count
 }
 
+pub fn is_ignored(word: Str, periods: Both<Period>) -> Bool {
+  periods.earlier.ignored.has(word) or periods.later.ignored.has(word)
+}
+
 // The period's files use the word exactly this often, and that's enough.
 pub spec fn is_counted(word: Str, count: Size, period: Period, min_count: Int) -> Bool {
   count >= min_count and count == period.uses_of(word)
@@ -38,21 +42,24 @@ pub spec fn is_counted(word: Str, count: Size, period: Period, min_count: Int) -
 pub spec fn is_common(word: Word, periods: Both<Period>, min_count: Int) -> Bool {
   periods.earlier.forms.get(word.ids.earlier) == word.text
     and periods.later.forms.get(word.ids.later) == word.text
+    and not is_ignored(word.text, periods)
     and is_counted(word.text, word.counts.earlier, periods.earlier, min_count)
     and is_counted(word.text, word.counts.later, periods.later, min_count)
 }
 
-// Both periods' files use the word often enough.
-pub spec fn is_frequent(word: Str, periods: Both<Period>, min_count: Int) -> Bool {
-  periods.earlier.uses_of(word) >= min_count and periods.later.uses_of(word) >= min_count
+// Both periods' files use the word often enough, and it isn't ignored.
+pub spec fn is_eligible(word: Str, periods: Both<Period>, min_count: Int) -> Bool {
+  periods.earlier.uses_of(word) >= min_count
+    and periods.later.uses_of(word) >= min_count
+    and not is_ignored(word, periods)
 }
 
-// The list has every word that's frequent enough, once, and no other.
+// The list has every word that's eligible, once, and no other.
 pub spec fn is_vocabulary(words: [Word], periods: Both<Period>, min_count: Int) -> Bool {
   (every word in words { is_common(word, periods, min_count) })
     and words.all_distinct(word => word.text)
     and every text: Text {
-      if is_frequent(text, periods, min_count) {
+      if is_eligible(text, periods, min_count) {
         any word in words { word.text == text }
       }
     }
@@ -60,16 +67,18 @@ pub spec fn is_vocabulary(words: [Word], periods: Both<Period>, min_count: Int) 
 
 fn common_ids(period: Period, min_count: MinCount) -> Map<Text, WordId> {
   claim every form, id in result { id < period.forms.size and period.forms[id] == form }
-  claim every id, form in period.forms { period.counts[id] < min_count or result.has(form) }
+  claim every id, form in period.forms {
+    period.counts[id] < min_count or period.ignored.has(form) or result.has(form)
+  }
 
   var ids = Map<Text, WordId>()
   for id in 0..period.common_count(min_count) { ids[period.forms[id]] = WordId(id) }
   ids
 }
 
-// The words that each period uses at least `min_count` times, commonest first. Only these are
-// ranked, and only these can be neighbors, so a word that merely came into fashion displaces
-// nobody.
+// The words that each period uses at least `min_count` times and that aren't ignored, commonest
+// first. Only these are ranked, and only these can be neighbors, so a word that merely came into
+// fashion displaces nobody.
 pub fn common_words(periods: Both<Period>, min_count: MinCount) -> List<Word> {
   claim is_vocabulary(result, periods, min_count)
 
@@ -82,7 +91,7 @@ pub fn common_words(periods: Both<Period>, min_count: MinCount) -> List<Word> {
 
     invariant common.all_distinct(word => word.text)
     invariant every done in 0..id {
-      if is_frequent(periods.earlier.forms[done], periods, min_count) {
+      if is_eligible(periods.earlier.forms[done], periods, min_count) {
         any word in common { word.text == periods.earlier.forms[done] }
       }
     }
@@ -97,11 +106,26 @@ pub fn common_words(periods: Both<Period>, min_count: MinCount) -> List<Word> {
   }
 
   prove every text: Text {
-    if is_frequent(text, periods, min_count) {
+    if is_eligible(text, periods, min_count) {
       any word in common { word.text == text }
     }
   }
 
   common.sort_by(word => (-(word.counts.earlier + word.counts.later), word.text[..]))
   common
+}
+
+fn common_but_ignored(period: Period, min_count: MinCount) -> Set<Text> {
+  var words = Set<Text>()
+  for id in period.common_count(min_count)..period.forms.size {
+    if period.counts[id] >= min_count { words.add(period.forms[id]) }
+  }
+
+  words
+}
+
+// How many more words would be ranked if none were ignored.
+pub fn count_ignored(periods: Both<Period>, min_count: MinCount) -> Size {
+  later = common_but_ignored(periods.later, min_count)
+  common_but_ignored(periods.earlier, min_count).count(word => later.has(word))
 }

@@ -30,7 +30,7 @@ proof fn has_asked_words(
   method: Method,
 ) {
   require study.is_of(periods, method), are_selected(entries, study, selection)
-  require every word in selection.words { is_frequent(word, periods, method.min_count) }
+  require every word in selection.words { is_eligible(word, periods, method.min_count) }
   claim selection.hide_noise or every word in selection.words {
     any entry in entries { entry.word == word }
   }
