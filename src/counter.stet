@@ -88,7 +88,30 @@ pub fn Counter.merge_variants(edit self, variants: Variants) -> List<WordId> {
 
   heads = @lexicon.number_heads(variants)
   var counts = List<Size>.filled(@lexicon.forms.size, 0)
-  for word, head in heads { counts[head] += @counts[word] }
+  spec forms = old @lexicon.forms
+  for word, head in heads {
+    invariant counts.size == @lexicon.forms.size
+    invariant every id, form in @lexicon.forms {
+      counts[id] == uses_among(@uses, forms[..word], form, variants)
+    }
+
+    prove every form in @lexicon.forms {
+      uses_among(@uses, forms[..word + 1], form, variants)
+        == uses_among(@uses, forms[..word], form, variants)
+          + if variants.word_of(forms[word]) == form.bytes { @counts[word] } else { 0 }
+    } by {
+      adds_form(@uses, forms, word, form, variants)
+    }
+
+    counts[head] += @counts[word]
+  }
+
+  prove every form in @lexicon.forms {
+    uses_among(@uses, forms, form, variants) == variants.words_of(@uses).count_of(form.bytes)
+  } by {
+    has_all_forms(@uses, forms, form, variants)
+  }
+
   @counts = counts
   @uses = proof_only(variants.words_of(@uses))
   heads
@@ -105,4 +128,32 @@ proof fn new_words_are_unused(
   require more_counts.size == more_forms.size
   require every word, count in more_counts { count == (counts.get(word) else 0) }
   claim are_exact(more_forms, more_counts, uses)
+}
+
+// How many of a word's uses have one of these forms.
+pub spec fn uses_among(uses: [[u8]], forms: [Text], word: [u8], variants: Variants) -> Int {
+  uses.count(use => variants.word_of(use) == word and any form in forms { form.bytes == use })
+}
+
+pub proof fn adds_form(uses: [[u8]], forms: [Text], at: Int, word: [u8], variants: Variants) {
+  require 0 <= at < forms.size, are_distinct(forms)
+  decreases uses.size
+  claim uses_among(uses, forms[..at + 1], word, variants)
+    == uses_among(uses, forms[..at], word, variants)
+      + if variants.word_of(forms[at]) == word { uses.count_of(forms[at].bytes) } else { 0 }
+
+  if uses.size > 0 { adds_form(uses[..uses.size - 1], forms, at, word, variants) }
+}
+
+pub proof fn has_all_forms(uses: [[u8]], forms: [Text], word: [u8], variants: Variants) {
+  require every use in uses {
+    if variants.word_of(use) == word {
+      any form in forms { form.bytes == use }
+    }
+  }
+
+  decreases uses.size
+  claim uses_among(uses, forms, word, variants) == variants.words_of(uses).count_of(word)
+
+  if uses.size > 0 { has_all_forms(uses[..uses.size - 1], forms, word, variants) }
 }

@@ -109,10 +109,21 @@ fn read_volume(files: [Source], layout: Layout, variants: Variants) -> Reading {
   :finished(volume)
 }
 
+spec fn are_finished(readings: [Reading], volumes: [Volume]) -> Bool {
+  volumes.size == readings.size and every index, volume in volumes {
+    readings[index] is :finished(found) and identical(found, volume)
+  }
+}
+
 // A file that can't be read fails the run, since counts without it wouldn't be exact.
 fn require_all(take readings: List<Reading>) -> List<Volume> {
+  claim if succeeds { are_finished(readings, result) }
+
+  spec given = readings
   var volumes = List<Volume>()
-  for reading in take readings {
+  for index, reading in take readings {
+    invariant are_finished(given[..index], volumes)
+
     match take reading {
       :finished(volume) => volumes.push(volume)
       :failed(problem) => fail problem

@@ -93,6 +93,14 @@ fn spell_out_variants(
   forms: [Text],
   variants: Variants,
 ) {
+  proved require is_head.size <= forms.size
+    and marks_heads(is_head, forms[..is_head.size], variants)
+  claim marks_heads(is_head, forms, variants)
+  claim every at, was in old words {
+    words[at].word == was.word
+      and words[at].is_normal == (was.is_normal and is_head.get(was.word) == true)
+  }
+
   for form in forms[is_head.size..] { is_head.push(variants.head(form) == form) }
   for edit spelled in words { spelled.is_normal &= is_head[spelled.word] }
 }

@@ -41,10 +41,37 @@ pub type Conflict = two_heads(word: Text, first: Text, second: Text) | circle(wo
 // The words that each variant is listed under.
 type Links = Map<Text, List<Text>>
 
+spec fn is_linked(links: Links, variant: Text, head: Text) -> Bool {
+  links.get(variant) is some(above) and above.has(head)
+}
+
+// Some line lists the word under another.
+pub spec fn is_variant(word: Text, lines: [Line]) -> Bool {
+  any line in lines { line.has(word) and line[0] != word }
+}
+
 fn links_of(lines: [Line]) -> Links {
+  claim every line in lines {
+    every form in line { form == line[0] or is_linked(result, form, line[0]) }
+  }
+
+  claim every word, _ in result { is_variant(word, lines) }
+
   var links = Links()
-  for line in lines {
-    for variant in line {
+  for index, line in lines {
+    invariant every word, _ in links { is_variant(word, lines) }
+    invariant every done in lines[..index] {
+      every form in done { form == done[0] or is_linked(links, form, done[0]) }
+    }
+
+    for at, variant in line {
+      invariant every word, _ in links { is_variant(word, lines) }
+      invariant every done in lines[..index] {
+        every form in done { form == done[0] or is_linked(links, form, done[0]) }
+      }
+
+      invariant every form in line[..at] { form == line[0] or is_linked(links, form, line[0]) }
+
       if variant != line[0] { links.get_or_insert(variant, []).push(line[0]) }
     }
   }
@@ -52,8 +79,36 @@ fn links_of(lines: [Line]) -> Links {
   links
 }
 
+// Each form so far has the head of all that it's listed under, or is a head if there are none.
+spec fn Variants.follows(self, links: Links) -> Bool {
+  every word: Text {
+    if @heads.get(word.bytes) is some(head) {
+      (links.has(word) or head == word) and every other: Text {
+        if is_linked(links, word, other) { @heads.get(other.bytes) == head and head != word }
+      }
+    }
+  }
+}
+
 // Each line has a head and then its variants.
 pub fn resolve(lines: [Line]) -> Variants {
+  // All the forms on a line count as one word, and none of its variants is that word.
+  claim if succeeds {
+    every line in lines {
+      every form in line {
+        result.word_of(form) == result.word_of(line[0])
+          and (form == line[0] or result.word_of(form) != form.bytes)
+      }
+    }
+  }
+
+  // No other form is merged into anything.
+  claim if succeeds {
+    every form: Text {
+      is_variant(form, lines) or result.word_of(form) == form.bytes
+    }
+  }
+
   links = links_of(lines)
   var variants = Variants()
 
@@ -61,6 +116,11 @@ pub fn resolve(lines: [Line]) -> Variants {
   // under are settled, so meeting it again in that time closes a circle.
   var waiting = links.keys(), met = Set<Text>()
   while waiting.pop() is some(word) {
+    invariant variants.follows(links)
+    invariant every variant, _ in links {
+      variants.heads.has(variant.bytes) or waiting.has(variant)
+    }
+
     if variants.has(word) { continue }
     above = links.get(word) else []
     unsettled = above.filter(other => not variants.has(other))
@@ -78,6 +138,15 @@ pub fn resolve(lines: [Line]) -> Variants {
 
 // Gives `word` the head of the words that it's listed under. With none, it's a head itself.
 fn Variants.settle(edit self, word: Str, above: [Text]) {
+  proved require not @has(word) and every other in above { @has(other) }
+  claim fails
+    or @heads.get(word.bytes) is some(head)
+      and (above.size > 0 or head == word)
+      and every other in above { @heads.get(other.bytes) == head and head != word }
+  claim every other: Text {
+    other == word or @heads.get(other.bytes) == (old @heads).get(other.bytes)
+  }
+
   head: Text = if above.first() is some(first) { @head(first) } else { word }
   for other in above {
     if @head(other) != head { fail Conflict.two_heads(word, head, @head(other)) }

@@ -66,7 +66,10 @@ pub spec fn is_vocabulary(words: [Word], periods: Both<Period>, min_count: Int) 
 }
 
 fn common_ids(period: Period, min_count: MinCount) -> Map<Text, WordId> {
-  claim every form, id in result { id < period.forms.size and period.forms[id] == form }
+  claim every form, id in result {
+    id < period.forms.size and period.forms[id] == form and not period.ignored.has(form)
+  }
+
   claim every id, form in period.forms {
     period.counts[id] < min_count or period.ignored.has(form) or result.has(form)
   }

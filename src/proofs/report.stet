@@ -4,6 +4,7 @@ part of report
 proof fn is_true_usage(usage: Usage, word: Word, periods: Both<Period>, era: Era, min_count: Int) {
   require is_common(word, periods, min_count), usage.count == word.counts.get(era)
   require are_examples_of(usage.examples, word.ids.get(era), periods.get(era))
+  require usage.has_true_forms(word.text, periods.get(era))
   claim is_true_of(usage, word.text, periods.get(era), min_count)
 }
 
