@@ -26,14 +26,42 @@ After the periods' sizes, it prints:
 
 `--word mouse` looks up a word, `--hide-noise` leaves out the marked ones, `--lines` reads a corpus
 with a sentence on each line, and `--json` adds similarities and byte offsets. `--help` has the rest.
-The exit code is 1 if there are too few words to compare, and 2 for a bad option, unreadable input
-or output that can't be written.
+The exit code is 1 if there are too few words to compare or a `--word` is too rare or ignored, and 2
+for a bad option or list, unreadable input or output that can't be written.
+
+## Merging and ignoring words
+`--variants FILE` counts several forms as one word, and leaves the quotes as they were written. Each
+line has a head and then its variants, as in `love loue loved`. Chains are followed, so adding
+`loved loued` makes "loued" count as "love" too. `--word` takes any of a word's forms.
+
+`--ignore FILE` leaves out the words that it lists, with their heads and variants, and
+`--ignore-numbers` those that are only digits once merged. An ignored word isn't ranked, isn't a
+neighbor and isn't weighed in profiles, but keeps its place in windows, passages, totals and quotes.
+
+    sed '1,300s/Mouse/Mous/' tmp/old.txt > tmp/older.txt
+    echo 'mouse mous mice' > tmp/variants.txt
+    echo 'owl unicorn' > tmp/names.txt
+    tmp/company tmp/older.txt tmp/new.txt --neighbors 2 --top 1 \
+      --variants tmp/variants.txt --ignore tmp/names.txt --ignore-numbers
+
+The report now says `Ignored: 1 word`, which counts those that would otherwise have been ranked, and
+gives a merged word's forms:
+
+    1. mouse
+      2 of 2 neighbors changed, noise 0; uses: 500 old, 500 new
+      old forms: mous 300, mouse 200
+      new forms: mouse 500
+
+All three options apply to both periods, and the two that take a list can be repeated. A list is a
+UTF-8 file or pipe, with spaces or tabs between its entries, each of which is exactly one word. Blank
+lines, and lines that begin with `#`, are skipped.
 
 ## The method
-1. Words with at least `--min-count` uses (100) in **both** periods are compared.
+1. Words with at least `--min-count` uses (100) in **both** periods are compared, unless they're
+   ignored. A variant's uses count as its head's, here and below.
 2. A word's profile weighs the words within `--window` (4) of it, in the same sentence, by positive
    pointwise mutual information: ln(share near the word / share overall). Only words with
-   `--min-count` uses in that period are weighed.
+   `--min-count` uses in that period are weighed, and no ignored ones.
 3. Within each period, SIMD code compares every pair of profiles, and keeps each word's closest
    `--neighbors` (25) by cosine. Each pair gets a quick upper bound, and an exact cosine if it could
    be among the closest. That gives the same answer as taking every cosine.
@@ -65,28 +93,39 @@ corpus. It takes longer where words don't cluster by topic, or where thousands h
   remove.
 - There's no option for the language: case and stops follow the same rules for all, so Turkish "Işık"
   and "ışık" are two words.
+- A form has one head, whatever its sense, so "leaves" goes with "leaf" or with "leave", never both.
 - A file name that isn't UTF-8 is shown with stand-in characters.
 
 ## What's proved, and what's tested
 The proofs are about runs that finish. They don't rule out a panic.
 
 **Proved of the report,** from the text that was read to the report's contents:
-- A word's count is exactly the number of its uses in that period's files, and a period's total is
-  exactly the number of its words. Which characters make a word (`words_from`), and the normal form
-  that Unicode gives a spelling, are the definitions that this starts from, and are only tested.
-- Every word with `--min-count` uses in both periods is ranked, once, and no other is.
+- A word's count is exactly the number of uses of it and its variants in that period's files, and a
+  period's total is exactly the number of its words. Which characters make a word (`words_from`), and
+  the normal form that Unicode gives a spelling, are the definitions that this starts from, and are
+  only tested.
+- A list of forms has just those of the word that its period uses, each with its exact count, and they
+  add up to the word's. When it's shown, and in what order, are only tested.
+- Every word with `--min-count` uses in both periods is ranked, once, unless it's ignored, and no other
+  is. No ignored word is ranked or is a neighbor. The number after `Ignored:` is only tested.
 - Every example is, byte for byte, a piece of the file that it names, in the period that it's listed
-  under. It's at the offset and on the line that are given, and has the word in it. That it's a whole
-  sentence, and how many examples are chosen and which, are only tested.
+  under. It's at the offset and on the line that are given, and has the word or one of its variants in
+  it. That it's a whole sentence, and how many examples are chosen and which, are only tested.
 - A word's change is what you'd count from its two lists of neighbors, and its noise is its largest
   change in any trial of either period. It's marked exactly when its change is no larger than its
   noise. That a trial compares the neighbors in two random halves is only tested.
 - The report has just the words that the options select. None is listed twice, or below one that
   changed less. Once the files are read, it's only refused for too few words, or for a `--word` that's
-  too rare. The order of ties is only tested.
+  too rare or ignored. The order of ties, and finding a `--word`'s head, are only tested.
 
 Listing a folder's files, giving each to its period, and laying the report out as text or JSON are
 only tested.
+
+**Proved of the lists,** once their entries are read and accepted: all the forms on a line of variants
+count as one word, which isn't itself a variant, and no form is merged into another unless it's listed
+as a variant. The words that are ignored are just those with a listed form, and numbers if that's asked
+for. Reading the entries, refusing two heads or a circle, which words are numbers, and handing each
+option's lists to both periods are only tested.
 
 **Proved of the search for neighbors,** for whatever profiles it's given:
 - Each list has up to `--neighbors` other words, closest first and none twice. Each similarity is,
@@ -100,9 +139,11 @@ It's also proved that each word of a period is dealt to exactly one of two halve
 
 **Only tested:** that profiles and similarities match 64-bit plain versions within 0.0001, that a
 half's profiles use just its own words, that the report's neighbors come from searching the right
-profiles, that planted shifts are found, that no quote can overwrite what's on a terminal, and that
-it makes no difference how many cores there are, or whether lines end in LF, CR LF, CR or U+2028. The
-proofs assume that parallel work gives a plain loop's result.
+profiles, that planted shifts are found, that merging gives the neighbors, noise and ranks that
+rewriting the sentences would, that ignoring a word gives those that making it rare would, that no
+quote can overwrite what's on a terminal, and that it makes no difference how many cores there are,
+or whether lines end in LF, CR LF, CR or U+2028. The proofs assume that parallel work gives a plain
+loop's result.
 
 `stet prove --list-claims` lists the claims. The longer proofs' definitions and lemmas are in
 src/proofs/.
