@@ -90,7 +90,6 @@ pub fn Counter.merge_variants(edit self, variants: Variants) -> List<WordId> {
   var counts = List<Size>.filled(@lexicon.forms.size, 0)
   spec forms = old @lexicon.forms
   for word, head in heads {
-    invariant counts.size == @lexicon.forms.size
     invariant every id, form in @lexicon.forms {
       counts[id] == uses_among(@uses, forms[..word], form, variants)
     }
@@ -108,8 +107,6 @@ pub fn Counter.merge_variants(edit self, variants: Variants) -> List<WordId> {
 
   prove every form in @lexicon.forms {
     uses_among(@uses, forms, form, variants) == variants.words_of(@uses).count_of(form.bytes)
-  } by {
-    has_all_forms(@uses, forms, form, variants)
   }
 
   @counts = counts

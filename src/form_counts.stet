@@ -80,6 +80,8 @@ proof fn forms_add_up(list: [FormCount], word: [u8], uses: [[u8]], variants: Var
 
   if end > 0 {
     forms_add_up(list, word, uses, variants, end - 1)
+
+    // The last form adds just its own uses.
     adds_form(uses, list.map(each => each.form), end - 1, word, variants)
   }
 }

@@ -132,9 +132,6 @@ pub fn Lexicon.number_heads(edit self, variants: Variants) -> List<WordId> {
   var numbers = List<WordId>()
   for word in 0..@forms.size {
     invariant numbers.size == word and (old @forms).is_prefix_of(@forms)
-    invariant every done, number in numbers {
-      @forms.get(number) == variants.heads_of(old @forms)[done]
-    }
 
     head = variants.head(@forms[word])
     numbers.push(if head == @forms[word] { WordId(word) } else { @number(head) })

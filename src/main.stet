@@ -119,11 +119,8 @@ spec fn are_finished(readings: [Reading], volumes: [Volume]) -> Bool {
 fn require_all(take readings: List<Reading>) -> List<Volume> {
   claim if succeeds { are_finished(readings, result) }
 
-  spec given = readings
   var volumes = List<Volume>()
-  for index, reading in take readings {
-    invariant are_finished(given[..index], volumes)
-
+  for reading in take readings {
     match take reading {
       :finished(volume) => volumes.push(volume)
       :failed(problem) => fail problem

@@ -175,7 +175,6 @@ pub fn Volume.add(edit self, name: Str, text: Str, layout: Layout, variants: Var
   var place = Place { file: @files.size, offset: 0, line: 1, numbering: Numbering(text) }
   var splitter = Splitter(text, layout), spans = List<Span>()
   while splitter.next(edit spans) is some(sentence) {
-    invariant draft.origin(text, variants).is_divided()
     invariant every span in splitter.remaining() { words_from(text, 0).has(span) }
     invariant @counter.uses + forms_at(text, draft.spans + splitter.remaining())
       == old @counter.uses + forms_at(text, words_from(text, 0))
