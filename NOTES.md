@@ -1,7 +1,7 @@
 # Notes
 
 ## Open questions
-None.
+- Which words should `--quote-words N` keep when a sentence's first N lack the word? The ticket says only "normally its first N", and rule 2 needs the word there. For now they're the N around its first use, to show its company on both sides. The N that end with it would also do.
 
 ## Rules that must always hold
 1. Every word count is exact. So is each form's, and a word's forms add up to its count.
@@ -14,6 +14,8 @@ None.
 8. No quote can overwrite what's on a terminal.
 9. Replacing every LF of a corpus that has no other line breaks with CR LF, a lone CR or U+2028 changes no count, neighbor, noise, rank, choice of example or line number.
 10. Merging gives the same counts, neighbors, noise and ranks as the same sentences would with each variant written as its head.
+11. With `--quote-words N`, no example has more than N words, and it's marked as shortened exactly when words of its sentence were left out.
+12. `--quote-words` changes no count, neighbor, noise or rank, nor which sentences are chosen, nor their order. Without it, no example is shortened or has a mark, even in JSON.
 
 ## Other rules
 - A word is a run of letters, digits and combining marks. An apostrophe may be inside it, before a letter or a digit. Soft hyphens and zero-width joiners never split a word, or begin or end one. A hyphen separates words, even at the end of a line.
@@ -29,8 +31,10 @@ None.
 - The report shows the first `--top` words, and also the first `--top` that are beyond noise, each with its rank.
 - `--word` for a word that's too rare prints its counts and exits with 1. For an ignored word, however rare, it says so and exits with 1. A variant stands for its head, in those messages too.
 - A window stops where a half breaks off. So a `--passage` of only a few words overstates the noise, as does one that's nearly as long as the period.
-- Examples of 6 to 35 words are preferred, and then those that best show what the word shares with the neighbors it has only in that period. No sentence is quoted twice for a word in one period.
-- A sentence with control characters that could take over a terminal is counted but never quoted, so a word may have fewer examples than were asked for.
+- Examples of 6 to 35 words are preferred, and then those that best show what the word shares with the neighbors it has only in that period. No sentence is quoted twice for a word in one period, but different ones may read the same once they're shortened.
+- A sentence with control characters that could take over a terminal is counted but never quoted, even in part, so a word may have fewer examples than were asked for.
+- With `--quote-words N`, a sentence of more than N words is cut to N in a row, counted as for the totals. They're its first N if those have any use of the word or a variant. Otherwise its first use has N/2 words before it, rounded down, or more if the sentence ends too soon.
+- A shortened quote keeps the sentence's opening punctuation if it keeps the first word, and otherwise starts right at a word. It always stops right after a word, even the sentence's last, and gets no dots. Its line and offset are those of its own start.
 - A quote keeps its line breaks. JSON has its exact bytes. The text report puts `> ` before each of its lines, and writes LF for a lone CR or U+2028, but CR LF as it is.
 - In a file that has any LF, line numbers count only LFs, as `grep -n` does. In a file with no LF, every line break counts as one. That goes for a list too.
 - A list is a UTF-8 file or pipe with any line breaks. A leading byte order mark, blank lines, and lines whose very first character is `#` are skipped. Only U+0020 and tabs separate entries.
