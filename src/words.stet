@@ -126,6 +126,16 @@ pub fn next_word(text: Str, from: Size) -> Span? {
   }
 }
 
+pub fn find_words(text: Str) -> List<Span> {
+  var found = List<Span>(), at: Size = 0
+  while next_word(text, at) is some(word) {
+    found.push(word)
+    at = word.end
+  }
+
+  found
+}
+
 // The form under which a spelling is counted. Printers' habits differ between periods, so a long s,
 // a ligature or a curly apostrophe mustn't make a new word.
 pub fn normal_form(spelling: Str) -> Text {
