@@ -2,16 +2,18 @@
 import parallel
 import ./concordance { Window }
 import ./context { Context, fits_u16 }
+import ./excerpt { WordLimit, excerpt_of }
 import ./lexicon { WordId }
 import ./line_breaks { breaks_add_up, count_line_breaks, is_break_char, line_at }
 import ./page { Page, words_before }
 import ./period { Period }
 import ./profile { Profile, profiles }
 import ./sample { Sample }
-import ./words { words_from }
+import ./words { Span, words_from }
 
-// `offset` is where the text starts in its file, in bytes.
-pub data Example { file: Text, line: Size, offset: Size, text: Text }
+// `offset` is where the text starts in its file, in bytes. `shortened` is none if there's no limit
+// on its words.
+pub data Example { file: Text, line: Size, offset: Size, text: Text, shortened: Bool? = none }
 
 // The example is byte for byte a piece of the file that it names, at its offset and on its line,
 // and one of the file's words in that piece is `word` or a variant of it.
@@ -50,12 +52,21 @@ spec fn Use.is_of(self, word: WordId, period: Period) -> Bool {
     and words_before(page.sizes, @sentence) <= @at < words_before(page.sizes, @sentence + 1)
 }
 
-fn quote(period: Period, use: Use, word: ProofOnly<WordId>) -> Example {
+// How many words the use's sentence has before it first has that word, in any of its forms.
+fn Use.first_in_sentence(self, page: Page) -> Size {
+  words = page.words()
+  words[@at - @before..@at].find(words[@at]) else @before
+}
+
+fn quote(period: Period, use: Use, limit: WordLimit?, word: ProofOnly<WordId>) -> Example {
   proved require use.is_of(word, period)
   claim period.forms.get(word) is some(form) and is_example_of(result, form, period)
 
   (page, place) = (period.pages[use.page], period.places[use.page])
-  before = page.text_before(use.sentence, period.forms)
+  sentence = page.text_of(use.sentence, period.forms)
+  whole = Span { start: 0, end: sentence.size }
+  kept = limit.map(most => excerpt_of(sentence, use.first_in_sentence(page), most)) else whole
+  before = page.text_before(use.sentence, period.forms) + sentence[..kept.start]
   spec document = period.documents[place.file]
   spec span = page.origin.spans[use.at]
   prove page.origin.sentences[use.sentence].has(span) and words_from(document.text, 0).has(span)
@@ -70,7 +81,8 @@ fn quote(period: Period, use: Use, word: ProofOnly<WordId>) -> Example {
     file: period.files[place.file],
     line: place.line + count_line_breaks(before, place.numbering),
     offset: place.offset + before.size,
-    text: page.text_of(use.sentence, period.forms),
+    text: sentence[kept.start..kept.end],
+    shortened: limit.map(_ => kept != whole),
   }
 }
 
@@ -224,6 +236,7 @@ fn choose_among(
   take worth: List<F32>,
   window: Window,
   count: Size,
+  limit: WordLimit? = none,
 ) -> List<Example> {
   proved require every use in uses { use.is_of(word, period) }
   claim are_examples_of(result, word, period)
@@ -246,7 +259,7 @@ fn choose_among(
     text = period.pages[use.page].text_of(use.sentence, period.forms)
     if quoted.has(text) or not is_printable(text) { continue }
     quoted.add(text)
-    chosen.push(quote(period, use, proof_only(word)))
+    chosen.push(quote(period, use, limit, proof_only(word)))
 
     // The next example should show something else.
     each_context(period, use, worth.size, window, context => worth[context] = 0.0)
@@ -255,13 +268,15 @@ fn choose_among(
   chosen
 }
 
-// For each subject, up to `count` different sentences that have its word.
+// For each subject, up to `count` different sentences that have its word. They're chosen whole, and
+// only then cut down to any `limit`.
 pub fn choose(
   period: Period,
   subjects: [Subject],
   context_count: Size,
   window: Window,
   count: Size,
+  limit: WordLimit? = none,
 ) -> List<List<Example>> {
   claim result.size == subjects.size
   claim every index, subject in subjects { are_examples_of(result[index], subject.word, period) }
@@ -277,6 +292,6 @@ pub fn choose(
   uses = find_uses(period, subjects)
   parallel.filled_by(subjects.size, index => {
     worth = spread_out(evidence[index], context_count)
-    choose_among(period, subjects[index].word, uses[index], worth, window, count)
+    choose_among(period, subjects[index].word, uses[index], worth, window, count, limit)
   })
 }

@@ -5,6 +5,7 @@ import io
 import json
 import system
 import ./concordance { Window }
+import ./excerpt { WordLimit }
 import ./ignored { Ignored }
 import ./period { Document, Period, Volume }
 import ./report { IsIgnored, Report, Selection, TooRare }
@@ -30,6 +31,7 @@ data Options {
   word: List<Text>,               // show this word in place of the top ones
   hide_noise: Bool,               // leave out changes that are within the noise
   examples: Size = 2,             // sentences to quote for each word, from each period
+  quote_words: WordLimit?,        // cut longer examples down to N words
   json: Bool,                     // print JSON, with similarities and byte offsets
   min_count: MinCount = 100,      // uses that a word needs in each period
   window: Window = 4,             // words on each side that count as near
@@ -183,6 +185,7 @@ fn run(options: Options) {
     words: options.word.map(word => variants.head(normal_form(word))),
     hide_noise: options.hide_noise,
     examples: options.examples,
+    quote_words: options.quote_words,
     show_forms: not options.variants.is_empty(),
     show_ignored: options.is_ignoring(),
   }

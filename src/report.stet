@@ -3,6 +3,7 @@ part proofs/report
 
 import json { Json }
 import ./examples { Example, Subject, are_examples_of, choose, is_example_of }
+import ./excerpt { WordLimit }
 import ./form_counts { FormCount, are_forms_of }
 import ./period { Period, uses_in }
 import ./ranking { Shift, has_word }
@@ -77,7 +78,7 @@ fn illustrate(
   study: Study,
   places: [Size],
   method: Method,
-  count: Size,
+  selection: Selection,
 ) -> List<List<Example>> {
   claim result.size == places.size
   claim every at, place in places {
@@ -87,7 +88,8 @@ fn illustrate(
   }
 
   subjects = places.map(place => subject(study, era, study.ranking[place].word))
-  choose(period, subjects, period.common_count(method.min_count), method.window, count)
+  context_count = period.common_count(method.min_count)
+  choose(period, subjects, context_count, method.window, selection.examples, selection.quote_words)
 }
 
 pub spec fn Usage.has_neighbor(self, word: Text) -> Bool {
@@ -255,6 +257,7 @@ pub data Selection {
   words: List<Text>,  // Heads. If there are any, they're shown in place of the top ones.
   hide_noise: Bool,
   examples: Size,
+  quote_words: WordLimit? = none,
   show_forms: Bool = false,
   show_ignored: Bool = false,  // how many there are
 }
@@ -326,8 +329,8 @@ fn list_entries(
   claim every entry in result { entry.is_true(periods, method.min_count) }
 
   places = selection.places(study.ranking, study.words)
-  earlier = illustrate(periods.earlier, :earlier, study, places, method, selection.examples)
-  later = illustrate(periods.later, :later, study, places, method, selection.examples)
+  earlier = illustrate(periods.earlier, :earlier, study, places, method, selection)
+  later = illustrate(periods.later, :later, study, places, method, selection)
   var entries = List<Entry>()
   for at, place in places {
     invariant entries.size == at

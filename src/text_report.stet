@@ -25,7 +25,8 @@ fn add_usage(edit out: Text, label: Str, usage: Usage) {
   lines = wrapping.at_spaces(list, list_width, text => F64(unicode.display_width(text)))
   out.add("  {label}: {lines.join("\n{indent}")}\n")
   for example in usage.examples {
-    out.add("{indent}{printf.replace_control_chars(example.file)}:{example.line}\n")
+    mark = if example.shortened == true { " (shortened)" } else { "" }
+    out.add("{indent}{printf.replace_control_chars(example.file)}:{example.line}{mark}\n")
     for line in split_lines(example.text) { out.add("{indent}> {line}\n") }
   }
 }
