@@ -2,9 +2,9 @@ import random
 import ./fixtures { Animal, each_sentence, id_of, line_endings, period_of, period_of_files, prose }
 
 // Examples of "cat" that show what it has in common with "dog".
-fn cat_examples(period: Period, count: Size) -> List<Example> {
+fn cat_examples(period: Period, count: Size, limit: WordLimit? = none) -> List<Example> {
   subject = Subject { word: id_of(period, "cat"), neighbors: [id_of(period, "dog")] }
-  choose(period, [subject], period.common_count(1), 2, count)[0]
+  choose(period, [subject], period.common_count(1), 2, count, limit)[0]
 }
 
 fn cat_texts(text: Str, count: Size) -> List<Text> {
@@ -32,6 +32,11 @@ test "a comfortable sentence has 6 to 35 words" {
 test "a sentence that could take over a terminal isn't quoted" {
   control = each("\u{1b}[2J", "\u{8}", "\u{b}", "\u{85}", "\u{9b}", "\u{202e}")
   expect cat_texts("Cat {control} eats. Dog eats. Cat naps.", 3) == ["Cat naps."]
+}
+
+test "a sentence is passed over for a control character even in the part that would be cut" {
+  period = period_of("Cat eats \u{1b}[2J fish. Dog eats. Cat naps here.")
+  expect cat_examples(period, 3, limit: 2).map(example => example.text) == ["Cat naps"]
 }
 
 test "an example leaves out what stands between it and the sentence before" {

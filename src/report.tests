@@ -1,8 +1,12 @@
 import random
-import ./fixtures { any_text, line_endings, mouse_text, period_of, period_of_files, variants_of }
+import ./fixtures {
+  any_text, each_sentence, line_endings, mouse_text, period_of, period_of_files, variants_of,
+}
 import ./ignored { Ignored }
 import ./sentences { Layout }
 import ./study { Company }
+import ./variants { Variants }
+import ./words { Span, normal_form }
 
 test "marked words don't crowd out the leads" {
   noises: List<Size> = [9, 0, 9, 9, 0, 0]
@@ -41,7 +45,7 @@ test "examples are chosen by all the company that's within the window" {
 
 // The report on these texts with `ending` for each LF. Its quotes and offsets are then put back as
 // they'd be with LFs.
-fn report_with(texts: Both<Text>, ending: Str, layout: Layout) -> Report {
+fn report_with(texts: Both<Text>, ending: Str, layout: Layout, limit: WordLimit? = none) -> Report {
   files = Both {
     earlier: texts.earlier.replace("\n", ending),
     later: texts.later.replace("\n", ending),
@@ -53,7 +57,7 @@ fn report_with(texts: Both<Text>, ending: Str, layout: Layout) -> Report {
   }
 
   method = Method { min_count: 1, window: 3, neighbors: 2, splits: 1, passage: 9, seed: 1 }
-  selection = Selection { top: 99, words: [], hide_noise: false, examples: 3 }
+  selection = Selection { top: 99, words: [], hide_noise: false, examples: 3, quote_words: limit }
   var report = Report(periods, method, selection)
   for edit entry in report.entries {
     restore_line_feeds(edit entry.usage.earlier, files.earlier, ending)
@@ -77,6 +81,12 @@ fn text_with_line_feeds(seed: Int) -> Text {
 test "the kind of line break makes no difference to the report" (seed: Int, layout: Layout) {
   texts = Both { earlier: text_with_line_feeds(seed), later: text_with_line_feeds(seed +% 1) }
   reports = line_endings.map(ending => report_with(texts, ending, layout))
+  for report in reports { expect report == reports[0] }
+}
+
+test "the kind of line break makes no difference to shortened examples" (seed: Int) {
+  texts = Both { earlier: text_with_line_feeds(seed), later: text_with_line_feeds(seed +% 1) }
+  reports = line_endings.map(ending => report_with(texts, ending, :prose, limit: 3))
   for report in reports { expect report == reports[0] }
 }
 
@@ -197,4 +207,56 @@ test "ignoring a word gives the report that making it too rare would" (seed: Int
   selection = Selection { ..everything, show_ignored: true }
   expect report_on(varied_corpus(seed), selection, drawn_list, ["myce", "key", "salt", "unicorn"])
     == Report { ..expected, ignored: lost }
+}
+
+// Shortens a whole example by going back to its file, and sliding along its words one at a time.
+fn plainly_shortened(
+  whole: Example,
+  file: Str,
+  word: Str,
+  variants: Variants,
+  limit: Int,
+) -> Example {
+  var spans = List<Span>()
+  each_sentence(file, :prose, (sentence, found) => {
+    if sentence.start == whole.offset { spans.extend(found) }
+  })
+
+  if spans.size <= limit { return Example { ..whole, shortened: false } }
+
+  is_use = spans.map(span => variants.head(normal_form(file[span.start..span.end])) == word)
+  var first = 0
+  if not is_use[..limit].has(true) {
+    while not is_use[first + limit / 2] and first + limit < spans.size { first += 1 }
+  }
+
+  offset = if first == 0 { whole.offset } else { spans[first].start }
+  text = file[offset..spans[first + limit - 1].end]
+  Example { file: whole.file, line: 1 + file[..offset].count("\n"), offset, text, shortened: true }
+}
+
+test "a limit on words cuts each example as a plain version does, and changes nothing else" (
+  seed: Int,
+) {
+  (variants, limit) = (variants_of("cat café\nmat first"), 1 + seed.floor_mod(9))
+  texts = Both { earlier: text_with_line_feeds(seed), later: text_with_line_feeds(seed +% 1) }
+  periods = Both {
+    earlier: period_of_files([texts.earlier], :prose, variants),
+    later: period_of_files([texts.later], :prose, variants),
+  }
+
+  method = Method { ..drawn_method, min_count: 1, neighbors: 2 }
+  selection = Selection { ..everything, examples: 3 }
+  var expected = Report(periods, method, selection)
+  for edit entry in expected.entries {
+    for edit example in entry.usage.earlier.examples {
+      example = plainly_shortened(example, texts.earlier, entry.word, variants, limit)
+    }
+
+    for edit example in entry.usage.later.examples {
+      example = plainly_shortened(example, texts.later, entry.word, variants, limit)
+    }
+  }
+
+  expect Report(periods, method, Selection { ..selection, quote_words: limit }) == expected
 }
