@@ -5,7 +5,7 @@ part proofs/filler
 import masks
 import ./lexicon { Spelled, WordId }
 import ./variants { Variants }
-import ./words { Span, spelling_at, words_from }
+import ./words { Span, reads_as, spelling_at, words_from }
 
 // A word's code is its number, or this if its number is as large or larger.
 pub const escape: u16 = u16.max_value()
@@ -31,11 +31,16 @@ pub spec fn words_before(sizes: [u8], sentence: Int) -> Int {
   sizes[..sentence.clamp(0, sizes.size)].sum(size => Int(size))
 }
 
-// Each sentence has its own words inside it, and they're words of the file.
+pub spec fn Origin.words_of(self, sentence: Int) -> [Span] {
+  @spans.slice(words_before(@sizes, sentence), words_before(@sizes, sentence + 1)) else []
+}
+
+// Each sentence has its own words inside it, and they're words of the file. It has no others.
 pub spec fn Origin.is_divided(self) -> Bool {
   @sizes.size == @sentences.size
     and @spans.size == words_before(@sizes, @sizes.size)
     and (every span in @spans { words_from(@text, 0).has(span) })
+    and (every index, sentence in @sentences { reads_as(@text, sentence, @words_of(index)) })
     and every index, sentence in @sentences {
       every at, span in @spans {
         if words_before(@sizes, index) <= at < words_before(@sizes, index + 1) {

@@ -8,7 +8,7 @@ import ./line_breaks { Numbering, breaks_add_up, count_line_breaks, line_at }
 import ./page { Origin, Page, words_before }
 import ./sentences { Layout, Splitter }
 import ./variants { Variants }
-import ./words { Span, finds_only_words, forms_at, is_word, words_from }
+import ./words { Span, finds_only_words, forms_at, is_word, reads_as, words_from }
 
 // A file as it was read. Only proofs keep its text.
 pub data Document { name: Text, text: Text }
@@ -112,20 +112,19 @@ spec fn Draft.origin(self, text: Str, variants: Variants) -> Origin {
   Origin { text, sentences: @sentences, sizes: @sizes, spans: @spans, variants }
 }
 
-fn Draft.add(
-  edit self,
-  sentence: Span,
-  spans: [Span],
-  text: ProofOnly<Text>,
-  variants: ProofOnly<Variants>,
-) {
+fn Draft.add(edit self, sentence: Span, spans: [Span], text: Str, variants: ProofOnly<Variants>) {
   proved require @origin(text, variants).is_divided()
   proved require every span in spans { sentence.has(span) and words_from(text, 0).has(span) }
+  proved require reads_as(text, sentence, spans)
   claim @origin(text, variants).is_divided() and @spans == old @spans + spans
 
+  spec before = @origin(text, variants)
   @sentences.push(sentence)
   @sizes.push(u8(spans.size))
   @spans.extend(spans)
+  spec after = @origin(text, variants)
+  prove after.words_of(before.sizes.size) == spans
+  prove every index in 0..before.sizes.size { after.words_of(index) == before.words_of(index) }
 }
 
 // Counts the draft's words and empties it. `place` is moved on from the file's previous page.
@@ -184,7 +183,7 @@ pub fn Volume.add(edit self, name: Str, text: Str, layout: Layout, variants: Var
     invariant are_placed(@pages, @places, documents)
     invariant place.file == @documents.size and is_place_in(place, text)
 
-    draft.add(sentence, spans, proof_only(text), proof_only(variants))
+    draft.add(sentence, spans, text, proof_only(variants))
     if draft.sentences.size == page_sentences or splitter.is_finished() {
       @pages.push(draft.finish(text, variants, edit @counter, edit @is_head, edit place))
       @places.push(place)

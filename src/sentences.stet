@@ -3,8 +3,9 @@ import masks
 import unicode
 import ./line_breaks { ends_line, paragraph_separator }
 import ./words {
-  Span, end_of_word, finds_words_in_order, first_word, is_plain_letter, is_plain_word, is_word,
-  next_word, starts_at, starts_with_plain_letter, word_end, words_from,
+  Span, cuts_between_words, end_of_word, finds_words_in_order, first_word, is_plain_letter,
+  is_plain_word, is_word, next_word, reads_as, skips_gap, starts_at, starts_with_plain_letter,
+  word_end, words_from,
 }
 
 // In prose a line break is only a space. Many prepared corpora have a sentence on each line
@@ -57,8 +58,12 @@ fn is_blank(c: Char) -> Bool { c.is_space() or c == '\u{feff}' }
 // What a sentence takes from the gap before its first word, such as an opening quote. The gap may
 // have breaks of its own, as a row of stars does, and all before the last is left out.
 fn opening(gap: Str, layout: Layout) -> Str {
+  claim result.size <= gap.size
+
   var rest = gap
   loop {
+    invariant rest.size <= gap.size
+
     rest = unicode.split_prefix_where(rest, c => is_blank(c)).1
     skipped = find_break("", rest, layout) else return rest
     rest = rest[skipped..]
@@ -67,7 +72,7 @@ fn opening(gap: Str, layout: Layout) -> Str {
 
 // The sentence that has these `words`, and is somewhere between `start` and `end`.
 fn trimmed(text: Str, start: Size, words: Span, end: Size, layout: Layout) -> Span {
-  claim result.start <= words.start and words.end <= result.end
+  claim start <= result.start <= words.start and words.end <= result.end <= end
 
   closing = unicode.split_suffix_where(text[words.end..end], c => is_blank(c)).0
   Span {
@@ -127,6 +132,7 @@ pub type Splitter { pub readonly text: Str, layout: Layout, start: Size, next_wo
     @start <= word.start
       and starts_at(@text, word.start)
       and word.end == end_of_word(@text, word.start)
+      and words_from(@text, @start) == [word] + words_from(@text, word.end)
   }
 
 // The words that haven't been read yet.
@@ -153,6 +159,8 @@ pub fn Splitter.next(edit self, edit found: List<Span>) -> Span? {
     some(sentence) => found.size > 0 and every word in found { sentence.has(word) }
     none => found.is_empty() and @remaining().is_empty()
   }
+
+  claim if result is some(sentence) { reads_as(@text, sentence, found) }
 
   found.clear()
   text = @text
@@ -185,6 +193,8 @@ pub fn Splitter.next(edit self, edit found: List<Span>) -> Span? {
     sentence = trimmed(text, @start, words, word.end + kept, @layout)
     spec earliest = @next_word else first
     proof finds_words_in_order(text, earliest.start)
+    proof cuts_between_words(text, @start, sentence, found, words_from(text, word.end))
+    proof skips_gap(text, word.end, word.end + kept)
     (@start, @next_word) = (word.end + kept, next)
     return sentence
   }

@@ -1,5 +1,5 @@
 // What counts as a word, and which spellings are the same word.
-part proofs/words
+part proofs/pieces, proofs/words
 
 import unicode
 
@@ -127,8 +127,12 @@ pub fn next_word(text: Str, from: Size) -> Span? {
 }
 
 pub fn find_words(text: Str) -> List<Span> {
+  claim result == words_from(text, 0)
+
   var found = List<Span>(), at: Size = 0
   while next_word(text, at) is some(word) {
+    invariant found + words_from(text, at) == words_from(text, 0)
+
     found.push(word)
     at = word.end
   }
@@ -191,3 +195,20 @@ pub spec fn are_in_order(spans: [Span]) -> Bool {
 }
 
 pub spec fn Span.has(self, part: Span) -> Bool { @start <= part.start <= part.end <= @end }
+
+pub spec fn are_moved(spans: [Span], distance: Int, moved: [Span]) -> Bool {
+  moved.size == spans.size and every at, span in spans {
+    moved[at].start == span.start + distance and moved[at].end == span.end + distance
+  }
+}
+
+// If the piece is cut out of the text and read by itself, its words are just those at `spans`.
+pub spec fn reads_as(text: Str, piece: Span, spans: [Span]) -> Bool {
+  opaque
+
+  if text.slice(piece.start, piece.end) is some(cut) {
+    are_moved(words_from(cut, 0), piece.start, spans)
+  } else {
+    true
+  }
+}
