@@ -5,7 +5,7 @@ import ./context { Context, fits_u16 }
 import ./excerpt { WordLimit, excerpt_of }
 import ./lexicon { WordId }
 import ./line_breaks { breaks_add_up, count_line_breaks, is_break_char, line_at }
-import ./page { Page, words_before }
+import ./page { Page, has_own_words, is_piece, words_before }
 import ./period { Period }
 import ./profile { Profile, profiles }
 import ./sample { Sample }
@@ -34,6 +34,37 @@ pub spec fn is_example_of(example: Example, word: Str, period: Period) -> Bool {
   }
 }
 
+// The example is the whole of a sentence that has `size` words, or if that's over the limit, a part
+// with as many as are allowed. With a limit, it's marked just if some were left out.
+spec fn Example.is_cut_from(self, sentence: Span, size: Int, limit: WordLimit?) -> Bool {
+  (end, kept) = (@offset + @text.size, words_from(@text, 0).size)
+  sentence.start <= @offset
+    and end <= sentence.end
+    and (kept < size or @offset == sentence.start and end == sentence.end)
+    and match limit {
+      some(most) => kept == min(size, most) and @shortened == (kept < size)
+      none => kept == size and @shortened is none
+    }
+}
+
+pub spec fn is_cut_to(example: Example, limit: WordLimit?, period: Period) -> Bool {
+  opaque
+
+  any index, page in period.pages {
+    period.places.get(index) is some(place)
+      and period.files.get(place.file) == example.file
+      and any at, sentence in page.origin.sentences {
+        page.sizes.get(at) is some(size) and example.is_cut_from(sentence, size, limit)
+      }
+  }
+}
+
+pub spec fn are_cut_to(examples: [Example], limit: WordLimit?, period: Period) -> Bool {
+  opaque
+
+  every example in examples { is_cut_to(example, limit, period) }
+}
+
 pub spec fn are_examples_of(examples: [Example], word: WordId, period: Period) -> Bool {
   opaque
 
@@ -49,11 +80,15 @@ spec fn Use.is_of(self, word: WordId, period: Period) -> Bool {
   period.pages.get(@page) is some(page)
     and page.ids.get(@at) == word
     and @sentence < page.sizes.size
-    and words_before(page.sizes, @sentence) <= @at < words_before(page.sizes, @sentence + 1)
+    and @at == words_before(page.sizes, @sentence) + @before
+    and @at < words_before(page.sizes, @sentence + 1)
 }
 
 // How many words the use's sentence has before it first has that word, in any of its forms.
 fn Use.first_in_sentence(self, page: Page) -> Size {
+  claim result <= @before <= @at < page.ids.size
+  claim page.ids[@at - @before + result] == page.ids[@at]
+
   words = page.words()
   words[@at - @before..@at].find(words[@at]) else @before
 }
@@ -61,6 +96,7 @@ fn Use.first_in_sentence(self, page: Page) -> Size {
 fn quote(period: Period, use: Use, limit: WordLimit?, word: ProofOnly<WordId>) -> Example {
   proved require use.is_of(word, period)
   claim period.forms.get(word) is some(form) and is_example_of(result, form, period)
+  claim is_cut_to(result, limit, period)
 
   (page, place) = (period.pages[use.page], period.places[use.page])
   sentence = page.text_of(use.sentence, period.forms)
@@ -68,8 +104,16 @@ fn quote(period: Period, use: Use, limit: WordLimit?, word: ProofOnly<WordId>) -
   kept = limit.map(most => excerpt_of(sentence, use.first_in_sentence(page), most)) else whole
   before = page.text_before(use.sentence, period.forms) + sentence[..kept.start]
   spec document = period.documents[place.file]
-  spec span = page.origin.spans[use.at]
-  prove page.origin.sentences[use.sentence].has(span) and words_from(document.text, 0).has(span)
+  spec source = page.origin.sentences[use.sentence]
+  spec at = use.at - use.before + use.first_in_sentence(page)
+  spec span = page.origin.spans[at]
+  proof has_own_words(page.origin, use.sentence, sentence)
+  prove source.has(span) and words_from(document.text, 0).has(span)
+  prove span == page.origin.words_of(use.sentence)[use.first_in_sentence(page)]
+  prove source.start + kept.start <= span.start and span.end <= source.start + kept.end
+  prove is_piece(before.bytes, document.text, place.offset, source.start + kept.start)
+  prove document.text.bytes[source.start + kept.start..source.start + kept.end]
+    == sentence.bytes[kept.start..kept.end]
   spec offset = place.offset + before.size
   prove offset <= document.text.size by {
     prove before.size == 0 or document.text.bytes.get(offset - 1) == before[before.size - 1]
@@ -240,6 +284,7 @@ fn choose_among(
 ) -> List<Example> {
   proved require every use in uses { use.is_of(word, period) }
   claim are_examples_of(result, word, period)
+  claim are_cut_to(result, limit, period)
 
   candidates = List.filled_by(uses.size, index => Candidate {
     index,
@@ -280,6 +325,7 @@ pub fn choose(
 ) -> List<List<Example>> {
   claim result.size == subjects.size
   claim every index, subject in subjects { are_examples_of(result[index], subject.word, period) }
+  claim every examples in result { are_cut_to(examples, limit, period) }
 
   if count == 0 or subjects.is_empty() { return List.filled(subjects.size, List<Example>()) }
 

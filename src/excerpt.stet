@@ -1,5 +1,7 @@
 // Which part of a long sentence is quoted.
-import ./words { Span, find_words }
+import ./words {
+  Span, find_words, finds_only_words, finds_words_in_order, is_word, keeps_run, words_from,
+}
 
 // The most words that a quote may have.
 pub type WordLimit = Int where it >= 1
@@ -12,9 +14,23 @@ fn words_skipped(size: Size, wanted: Size, limit: WordLimit) -> Size {
 
 // `wanted` is the number of words before the one that has to be kept.
 pub fn excerpt_of(sentence: Str, wanted: Size, limit: WordLimit) -> Span {
+  claim result.start <= result.end <= sentence.size
+  claim if words_from(sentence, 0).get(wanted) is some(span) { result.has(span) }
+  claim (result == Span { start: 0, end: sentence.size }) == (words_from(sentence, 0).size <= limit)
+  claim if wanted < limit { result.start == 0 }
+  claim if sentence.slice(result.start, result.end) is some(kept) {
+    words_from(kept, 0).size == min(words_from(sentence, 0).size, limit)
+  }
+
   spans = find_words(sentence)
+  proof finds_only_words(sentence, 0)
+  proof finds_words_in_order(sentence, 0)
   if spans.size <= limit { return Span { start: 0, end: sentence.size } }
 
   first = words_skipped(spans.size, wanted, limit)
-  Span { start: if first == 0 { 0 } else { spans[first].start }, end: spans[first + limit - 1].end }
+  start = if first == 0 { 0 } else { spans[first].start }
+  end = spans[first + limit - 1].end
+  proof keeps_run(sentence, Span { start, end }, first, first + limit)
+  prove is_word(sentence, spans[0]) and is_word(sentence, spans[spans.size - 1])
+  Span { start, end }
 }

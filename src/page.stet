@@ -5,7 +5,7 @@ part proofs/filler
 import masks
 import ./lexicon { Spelled, WordId }
 import ./variants { Variants }
-import ./words { Span, reads_as, spelling_at, words_from }
+import ./words { Span, are_moved, finds_only_words, reads_as, spelling_at, words_from }
 
 // A word's code is its number, or this if its number is as large or larger.
 pub const escape: u16 = u16.max_value()
@@ -422,6 +422,29 @@ pub fn Page.text_of(self, sentence: Size, forms: [Text]) -> Text {
   end = next_edge(@filler, start)
   proof takes_step(@origin, @filler, end)
   @restore(start, end, @sizes[..sentence].sum(size => Int(size)), forms)
+}
+
+// A sentence's words can be found again in its `text`.
+pub proof fn has_own_words(origin: Origin, sentence: Size, text: Str) {
+  require origin.is_divided(), sentence < origin.sizes.size, origin.sizes[sentence] > 0
+  require is_piece(
+    text,
+    origin.text,
+    origin.sentences[sentence].start,
+    origin.sentences[sentence].end,
+  )
+  claim origin.words_of(sentence).size == origin.sizes[sentence]
+  claim origin.sentences[sentence].end <= origin.text.size
+  claim are_moved(words_from(text, 0), origin.sentences[sentence].start, origin.words_of(sentence))
+
+  source = origin.sentences[sentence]
+  finds_only_words(origin.text, 0)
+  prove source.has(origin.spans[words_before(origin.sizes, sentence)])
+  prove text.size > 0
+  prove origin.text.bytes.get(source.end - 1) == text[text.size - 1]
+  prove origin.text.bytes[source.start..source.end] == text.bytes
+  utf8_match(origin.text, text, source.start)
+  prove origin.text.slice(source.start, source.end) == text
 }
 
 // All the text from the start of the page's first sentence to the start of this one.

@@ -2,7 +2,7 @@
 part proofs/report
 
 import json { Json }
-import ./examples { Example, Subject, are_examples_of, choose, is_example_of }
+import ./examples { Example, Subject, are_cut_to, are_examples_of, choose, is_example_of }
 import ./excerpt { WordLimit }
 import ./form_counts { FormCount, are_forms_of }
 import ./period { Period, uses_in }
@@ -86,6 +86,8 @@ fn illustrate(
       and study.words.get(shift.word) is some(word)
       and are_examples_of(result[at], word.ids.get(era), period)
   }
+
+  claim every examples in result { are_cut_to(examples, selection.quote_words, period) }
 
   subjects = places.map(place => subject(study, era, study.ranking[place].word))
   context_count = period.common_count(method.min_count)
@@ -175,6 +177,11 @@ spec fn Entry.is_true(self, periods: Both<Period>, min_count: Int) -> Bool {
     and @within_noise == (@change <= @noise)
 }
 
+spec fn Entry.is_cut_to(self, limit: WordLimit?, periods: Both<Period>) -> Bool {
+  are_cut_to(@usage.earlier.examples, limit, periods.earlier)
+    and are_cut_to(@usage.later.examples, limit, periods.later)
+}
+
 // The entry is about the word that has its rank. It has that word's neighbors in each period, and
 // its noise is that word's largest change in any trial of either period.
 spec fn Entry.is_from(self, study: Study) -> Bool {
@@ -213,6 +220,8 @@ fn Entry.new(
   claim result.rank == place + 1
     and result.is_from(study)
     and result.is_true(periods, method.min_count)
+  claim result.usage.earlier.examples == examples.earlier
+    and result.usage.later.examples == examples.later
 
   shift = study.ranking[place]
   word = study.words[shift.word]
@@ -327,6 +336,7 @@ fn list_entries(
   proved require study.is_of(periods, method)
   claim are_selected(result, study, selection)
   claim every entry in result { entry.is_true(periods, method.min_count) }
+  claim every entry in result { entry.is_cut_to(selection.quote_words, periods) }
 
   places = selection.places(study.ranking, study.words)
   earlier = illustrate(periods.earlier, :earlier, study, places, method, selection)
@@ -336,6 +346,7 @@ fn list_entries(
     invariant entries.size == at
     invariant every i, entry in entries { entry.rank == places[i] + 1 }
     invariant every entry in entries { entry.is_from(study) }
+    invariant every entry in entries { entry.is_cut_to(selection.quote_words, periods) }
 
     examples = Both { earlier: earlier[at], later: later[at] }
     entries.push(Entry(study, place, examples, periods, method, selection.show_forms))
@@ -363,6 +374,11 @@ pub fn Report.new(periods: Both<Period>, method: Method, selection: Selection) -
   claim if succeeds {
     result.totals.earlier.words == uses_in(periods.earlier.documents).size
       and result.totals.later.words == uses_in(periods.later.documents).size
+  }
+
+  // No example has more words than were asked for, and just those that lost some are marked.
+  claim if succeeds {
+    every entry in result.entries { entry.is_cut_to(selection.quote_words, periods) }
   }
 
   // No ignored word is ranked, or is a neighbor.

@@ -76,7 +76,7 @@ pub proof fn skips_gap(text: Str, from: Size, to: Size) {
   if from < to and char_at(text, from) is some(c) { skips_gap(text, from + c.utf8_size(), to) }
 }
 
-pub proof fn skips_words(text: Str, from: Size, count: Int) {
+proof fn skips_words(text: Str, from: Size, count: Int) {
   require 0 <= count < words_from(text, from).size
   decreases text.size - from
   claim words_from(text, words_from(text, from)[count].start) == words_from(text, from)[count..]
@@ -106,4 +106,17 @@ pub proof fn cuts_between_words(text: Str, from: Size, piece: Span, inside: [Spa
 
     has_same_words(text, cut, piece.start, 0, inside, rest)
   }
+}
+
+// The piece has the words from `first` up to `end`.
+pub proof fn keeps_run(text: Str, piece: Span, first: Int, end: Int) {
+  require 0 <= first < end <= words_from(text, 0).size
+  require piece.start == if first == 0 { 0 } else { words_from(text, 0)[first].start }
+  require piece.end == words_from(text, 0)[end - 1].end
+  claim reads_as(text, piece, words_from(text, 0)[first..end])
+
+  spans = words_from(text, 0)
+  finds_words_in_order(text, 0)
+  skips_words(text, 0, first)
+  cuts_between_words(text, piece.start, piece, spans[first..end], spans[end..])
 }
