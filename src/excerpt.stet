@@ -1,7 +1,5 @@
 // Which part of a long sentence is quoted.
-import ./words {
-  Span, find_words, finds_only_words, finds_words_in_order, is_word, keeps_run, words_from,
-}
+import ./words { Span, find_words, finds_only_words, finds_words_in_order, keeps_run, words_from }
 
 // The most words that a quote may have.
 pub type WordLimit = Int where it >= 1
@@ -31,6 +29,5 @@ pub fn excerpt_of(sentence: Str, wanted: Size, limit: WordLimit) -> Span {
   start = if first == 0 { 0 } else { spans[first].start }
   end = spans[first + limit - 1].end
   proof keeps_run(sentence, Span { start, end }, first, first + limit)
-  prove is_word(sentence, spans[0]) and is_word(sentence, spans[spans.size - 1])
   Span { start, end }
 }

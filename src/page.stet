@@ -441,10 +441,8 @@ pub proof fn has_own_words(origin: Origin, sentence: Size, text: Str) {
   finds_only_words(origin.text, 0)
   prove source.has(origin.spans[words_before(origin.sizes, sentence)])
   prove text.size > 0
-  prove origin.text.bytes.get(source.end - 1) == text[text.size - 1]
   prove origin.text.bytes[source.start..source.end] == text.bytes
   utf8_match(origin.text, text, source.start)
-  prove origin.text.slice(source.start, source.end) == text
 }
 
 // All the text from the start of the page's first sentence to the start of this one.

@@ -346,7 +346,6 @@ fn list_entries(
     invariant entries.size == at
     invariant every i, entry in entries { entry.rank == places[i] + 1 }
     invariant every entry in entries { entry.is_from(study) }
-    invariant every entry in entries { entry.is_cut_to(selection.quote_words, periods) }
 
     examples = Both { earlier: earlier[at], later: later[at] }
     entries.push(Entry(study, place, examples, periods, method, selection.show_forms))

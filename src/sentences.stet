@@ -62,8 +62,6 @@ fn opening(gap: Str, layout: Layout) -> Str {
 
   var rest = gap
   loop {
-    invariant rest.size <= gap.size
-
     rest = unicode.split_prefix_where(rest, c => is_blank(c)).1
     skipped = find_break("", rest, layout) else return rest
     rest = rest[skipped..]

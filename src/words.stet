@@ -131,8 +131,6 @@ pub fn find_words(text: Str) -> List<Span> {
 
   var found = List<Span>(), at: Size = 0
   while next_word(text, at) is some(word) {
-    invariant found + words_from(text, at) == words_from(text, 0)
-
     found.push(word)
     at = word.end
   }

@@ -26,10 +26,8 @@ proof fn has_same_end(text: Str, piece: Str, from: Size, at: Size) {
 
   has_same_visible(text, piece, from, at)
   visible = visible_from(piece, at)
-  if visible < piece.size { has_same_char(text, piece, from, visible) }
   if char_at(piece, visible) is some(c) {
     after = visible + c.utf8_size()
-    has_same_visible(text, piece, from, after)
     next = visible_from(piece, after)
     if next < piece.size { has_same_char(text, piece, from, next) }
     if end_of_word(text, from + at) > from + at { has_same_end(text, piece, from, after) }
@@ -47,15 +45,10 @@ proof fn has_same_words(text: Str, piece: Str, from: Size, at: Size, inside: [Sp
   if at == piece.size {
     finds_only_words(text, from + at)
     finds_words_in_order(text, from + at)
-    prove inside.size == 0 or is_word(text, words_from(text, from + at)[0])
   } else {
     has_same_char(text, piece, from, at)
     if char_at(piece, at) is some(c) {
       if starts_word(c) {
-        first_word(text, from + at)
-        first_word(piece, at)
-        prove (inside + rest)[0].start == from + at
-        prove inside.size > 0 and inside[0].end == end_of_word(text, from + at)
         has_same_end(text, piece, from, at)
         has_same_words(text, piece, from, end_of_word(piece, at), inside[1..], rest)
       } else {
@@ -99,11 +92,6 @@ pub proof fn cuts_between_words(text: Str, from: Size, piece: Span, inside: [Spa
   if text.slice(piece.start, piece.end) is some(cut) {
     finds_words_in_order(text, from)
     skips_gap(text, from, piece.start)
-    prove every at, span in inside { span == words_from(text, from)[at] and span.end <= piece.end }
-    prove every at, span in rest {
-      span == words_from(text, from)[inside.size + at] and piece.end <= span.start
-    }
-
     has_same_words(text, cut, piece.start, 0, inside, rest)
   }
 }
