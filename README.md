@@ -29,6 +29,17 @@ with a sentence on each line, and `--json` adds similarities and byte offsets. `
 The exit code is 1 if there are too few words to compare or a `--word` is too rare or ignored, and 2
 for a bad option or list, unreadable input or output that can't be written.
 
+## Shortening examples
+`--quote-words N`, where N is at least 1, cuts each longer example down to N words in a row, counted as
+they are for the totals. With `--quote-words 4`, "The mouse eats cheese, bread and seeds." becomes:
+
+           old.txt:21 (shortened)
+           > The mouse eats cheese
+
+The first N are kept, unless they lack the word and its variants. Then the N around its first use are
+kept, and the line and offset say where those start. With this option, every example in JSON has
+`"shortened"`, which is true or false. The same sentences are chosen as without it, in the same order.
+
 ## Merging and ignoring words
 `--variants FILE` counts several forms as one word, and leaves the quotes as they were written. Each
 line has a head and then its variants, as in `love loue loved`. Chains are followed, so adding
@@ -110,7 +121,11 @@ The proofs are about runs that finish. They don't rule out a panic.
   is. No ignored word is ranked or is a neighbor. The number after `Ignored:` is only tested.
 - Every example is, byte for byte, a piece of the file that it names, in the period that it's listed
   under. It's at the offset and on the line that are given, and has the word or one of its variants in
-  it. That it's a whole sentence, and how many examples are chosen and which, are only tested.
+  it, even if it's shortened. How many examples are chosen, and which, are only tested.
+- With `--quote-words N`, an example has exactly N of its sentence's words if that has more, and is
+  marked as shortened just then. Every other example is its whole sentence. Where sentences end, which
+  N words are kept and with what punctuation, and that the option doesn't change the choice or order
+  of sentences, are only tested.
 - A word's change is what you'd count from its two lists of neighbors, and its noise is its largest
   change in any trial of either period. It's marked exactly when its change is no larger than its
   noise. That a trial compares the neighbors in two random halves is only tested.
