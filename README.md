@@ -108,57 +108,62 @@ corpus. It takes longer where words don't cluster by topic, or where thousands h
 - A file name that isn't UTF-8 is shown with stand-in characters.
 
 ## What's proved, and what's tested
-The proofs are about runs that finish. They don't rule out a panic.
+The proofs are about runs that finish, so they don't rule out a panic. They assume that work on several
+cores gives a plain loop's result.
 
-**Proved of the report,** from the text that was read to the report's contents:
+These jobs come before or after all the proved ones, and are only tested:
+- reading the options, and handing each option and list to the code that uses it
+- listing a folder's files, and giving each to its period
+- deciding which characters make a word, which spellings are the same, and where sentences end
+- laying the report out as text or JSON.
+
+**Proved of the report:**
 - A word's count is exactly the number of uses of it and its variants in that period's files, and a
-  period's total is exactly the number of its words. Which characters make a word (`words_from`), and
-  the normal form that Unicode gives a spelling, are the definitions that this starts from, and are
-  only tested.
-- A list of forms has just those of the word that its period uses, each with its exact count, and they
-  add up to the word's. When it's shown, and in what order, are only tested.
-- Every word with `--min-count` uses in both periods is ranked, once, unless it's ignored, and no other
-  is. No ignored word is ranked or is a neighbor. The number after `Ignored:` is only tested.
+  period's total of words is exact too.
+- A word's list of forms has just those that the period uses, each with its exact count, and they add
+  up to the word's count. When the list is shown, and its order, are only tested.
+- Every word with at least `--min-count` uses in both periods is ranked, once, unless it's ignored, and
+  no other is. No ignored word is a neighbor. The number after `Ignored:` is only tested.
 - Every example is, byte for byte, a piece of the file that it names, in the period that it's listed
   under. It's at the offset and on the line that are given, and has the word or one of its variants in
   it, even if it's shortened. How many examples are chosen, and which, are only tested.
-- With `--quote-words N`, an example has exactly N of its sentence's words if that has more, and is
-  marked as shortened just then. Every other example is its whole sentence. Where sentences end, which
-  N words are kept and with what punctuation, and that the option doesn't change the choice or order
-  of sentences, are only tested.
-- A word's change is what you'd count from its two lists of neighbors, and its noise is its largest
-  change in any trial of either period. It's marked exactly when its change is no larger than its
-  noise. That a trial compares the neighbors in two random halves is only tested.
-- The report has just the words that the options select. None is listed twice, or below one that
-  changed less. Once the files are read, it's only refused for too few words, or for a `--word` that's
-  too rare or ignored. The order of ties, and finding a `--word`'s head, are only tested.
+- With `--quote-words N`, a sentence of more than N words is cut to exactly N, and marked as shortened.
+  Every other example is its whole sentence, and isn't marked. Which N words are kept and with what
+  punctuation, and that the option changes nothing else in the report, are only tested.
+- A word's change is what you'd count from its two lists of neighbors. Its noise is the largest of the
+  changes measured for it in the splits of both periods. It's marked `[within noise]` exactly when its
+  change is no larger than its noise. Measuring a split's change is only tested.
+- A split puts each word of the text in exactly one half. That the halves are random and about the same
+  size is only tested.
+- The report has just the words that `--top`, `--word` and `--hide-noise` select. None is listed twice,
+  or below one that changed less. The order of ties, and finding a `--word`'s head, are only tested.
+- Once the files are read, a report is only refused for too few words, or for a `--word` that's too rare
+  or ignored.
 
-Listing a folder's files, giving each to its period, and laying the report out as text or JSON are
-only tested.
+**Proved of the lists,** once they're read and accepted:
+- All the forms on a line of variants count as one word, which isn't itself a variant. No form is merged
+  into another unless it's listed as a variant.
+- A word is ignored exactly when `--ignore` lists one of its forms, or it's a number and
+  `--ignore-numbers` is given.
 
-**Proved of the lists,** once their entries are read and accepted: all the forms on a line of variants
-count as one word, which isn't itself a variant, and no form is merged into another unless it's listed
-as a variant. The words that are ignored are just those with a listed form, and numbers if that's asked
-for. Reading the entries, refusing two heads or a circle, which words are numbers, and handing each
-option's lists to both periods are only tested.
+Reading the entries, refusing two heads or a circle, and which words are numbers are only tested.
 
-**Proved of the search for neighbors,** for whatever profiles it's given:
-- Each list has up to `--neighbors` other words, closest first and none twice. Each similarity is,
+**Proved of the search for neighbors, by itself.** That it's given the right profiles, and that the
+report's neighbors are the ones that it found, are only tested.
+- Each word gets at most `--neighbors` other words, closest first and none twice. Each similarity is,
   bit for bit, the plain dot product of the two profiles in 64-bit floats, rounded to 32 bits.
 - No closer neighbor is passed over, **provided** that no similarity is negative or above its quick
-  bound, and that an empty profile's are 0 (`is_screen_sound`). That condition is only tested. Of the
-  bound, it's proved that the packed whole-number sums are never too low. Rounding the weights up into
-  those numbers, and the room that's left for a cosine's own rounding, are only tested.
+  bound (step 3 of the method), and that an empty profile is similar to nothing. That condition is only
+  tested: the bound's sums are proved never to be too low, but the rounding before and after them isn't.
 
-It's also proved that each word of a period is dealt to exactly one of two halves.
-
-**Only tested:** that profiles and similarities match 64-bit plain versions within 0.0001, that a
-half's profiles use just its own words, that the report's neighbors come from searching the right
-profiles, that planted shifts are found, that merging gives the neighbors, noise and ranks that
-rewriting the sentences would, that ignoring a word gives those that making it rare would, that no
-quote can overwrite what's on a terminal, and that it makes no difference how many cores there are,
-or whether lines end in LF, CR LF, CR or U+2028. The proofs assume that parallel work gives a plain
-loop's result.
+**Only tested:**
+- Profiles and similarities match plain 64-bit versions within 0.0001, and a half's profiles use just
+  its own words.
+- Shifts that are planted in made-up text are found.
+- Merging gives the neighbors, noise and ranks that rewriting the sentences would. Ignoring a word gives
+  those that making it rare would.
+- No quote can overwrite what's on a terminal.
+- It makes no difference how many cores there are, or whether lines end in LF, CR LF, CR or U+2028.
 
 `stet prove --list-claims` lists the claims. The longer proofs' definitions and lemmas are in
 src/proofs/.
