@@ -1,7 +1,7 @@
 # Notes
 
 ## Open questions
-- Which words should `--quote-words N` keep when a sentence's first N lack the word? The ticket says only "normally its first N", and rule 2 needs the word there. For now they're the N around its first use, to show its company on both sides. The N that end with it would also do.
+None.
 
 ## Rules that must always hold
 1. Every word count is exact. So is each form's, and a word's forms add up to its count.
