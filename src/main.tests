@@ -586,3 +586,65 @@ test "--quote-words takes a whole number of at least 1, and --help gives it" wit
     expect run_command("--help").stdout.contains("--quote-words N")
   })
 }
+
+// A line of README.md's toy.
+const toy_line = "Cat eats. Owl eats. Mouse eats. Key clicks. Pen clicks.\n"
+const moved_line = toy_line.replace("Mouse eats", "Mouse clicks")
+
+test "a word that's broken at a soft hyphen is counted whole, and quoted as written"
+    with scenarios {
+  broken = toy_line.replace("eats. Mouse", "ea\u{ad}\nts. Mou\u{ad}\nse")
+  earlier = broken.repeat(12) + toy_line.repeat(8)
+  with_corpus(() => {
+    expect run_toy(earlier, moved_line.repeat(20), "--word mouse --examples 1")
+      == toy_report(2, 1, "Mou\u{ad}\n       > se eats.", "Mouse clicks.")
+  })
+}
+
+test "--lines and --quote-words take a broken word as one" with scenarios {
+  earlier = toy_text("Mou\u{ad} \r\n\t se eats", "\r\n")
+  later = toy_text("Mou\u{ad}\u{2028}se clicks", "\u{2028}")
+  expected = [
+    `{"method":{"min_count":20,"window":4,"neighbors":2,"splits":5,"passage":10,"seed":1},`,
+    `"totals":{"earlier":{"files":1,"sentences":100,"words":200},`,
+    `"later":{"files":1,"sentences":100,"words":200}},"ranked":7,"beyond_noise":5,`,
+    `"entries":[{"rank":1,"word":"mouse","change":2,"noise":0,"within_noise":false,"usage":{`,
+    `"earlier":{"count":20,"neighbors":[{"word":"cat","similarity":1,"shared":false},`,
+    `{"word":"owl","similarity":1,"shared":false}],`,
+    `"examples":[{"file":"old.txt","line":3,"offset":20,`,
+    `"text":"Mou~ \r\n\t se","shortened":true}]},`,
+    `"later":{"count":20,"neighbors":[{"word":"key","similarity":1,"shared":false},`,
+    `{"word":"pen","similarity":1,"shared":false}],`,
+    `"examples":[{"file":"new.txt","line":3,"offset":22,"text":"Mou~|se","shortened":true}]}}}]}`,
+  ].join("")
+    .replace("~", "\u{ad}")
+    .replace("|", "\u{2028}")
+  with_corpus(() => {
+    expect run_toy(earlier, later, "--lines --word mouse --quote-words 1 --json")
+      == CommandResult { stdout: "{expected}\n" }
+  })
+}
+
+test "a hyphen, a blank line, a paragraph's end or a space still separates words" with scenarios {
+  gaps = ["-\n", "\u{ad}\n\n", "\u{ad}\u{2029}", "\u{ad} ", "\u{ad}\r"]  // Only the last joins.
+  earlier = "{toy_line.repeat(20)}{gaps.map(gap => "Mou{gap}se eats.").join(" ")}\n"
+  stdout = """
+    Old period: 214 words, 107 sentences, 1 file
+    New period: 200 words, 100 sentences, 1 file
+    Ranked: 7 words with 20 or more uses in each period
+    Beyond noise: 5 words
+
+    Noise is the most neighbors that changed between random halves of one period.
+    A neighbor in (parentheses) is one in both periods.
+
+    1. mouse
+      2 of 2 neighbors changed, noise 0; uses: 21 old, 20 new
+      old: cat, owl
+      new: key, pen
+
+    """
+  with_corpus(() => {
+    expect run_toy(earlier, moved_line.repeat(20), "--word mouse --examples 0")
+      == CommandResult { stdout }
+  })
+}
