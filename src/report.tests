@@ -1,4 +1,5 @@
 import random
+import unicode
 import ./fixtures {
   any_text, each_sentence, line_endings, mouse_text, period_of, period_of_files, variants_of,
 }
@@ -6,7 +7,7 @@ import ./ignored { Ignored }
 import ./sentences { Layout }
 import ./study { Company }
 import ./variants { Variants }
-import ./words { Span, normal_form }
+import ./words { Span, find_words, normal_form }
 
 test "marked words don't crowd out the leads" {
   noises: List<Size> = [9, 0, 9, 9, 0, 0]
@@ -100,6 +101,42 @@ const drawn_method = Method {
 }
 
 const everything = Selection { top: 99, words: [], hide_noise: false, examples: 0 }
+
+// Puts one of the `gaps` before about a third of the letters and digits that are inside words.
+fn hyphenated(text: Str, gaps: [Text], seed: Int) -> Text {
+  var rng = random.new(seed), out = "", end: Size = 0
+  for word in find_words(text) {
+    out.add(text[end..word.start])
+    for (at, c) in unicode.char_indices(text[word.start..word.end]) {
+      if at > 0 and (unicode.is_letter(c) or unicode.is_digit(c)) and rng.chance(0.3) {
+        out.add(gaps[rng.below(gaps.size)])
+      }
+
+      out.push_char(c)
+    }
+
+    end = word.end
+  }
+
+  out + text[end..]
+}
+
+test "words that are broken across lines give the report that they would on one line" (
+  seed: Int,
+  layout: Layout,
+) {
+  awkward = "Prof. O'Neil and Messrs. Day met cafe\u{301}s in 1850, auf\u{200c}lage"
+  text = "{any_text(seed).replace("\u{ad}", "")} {awkward}"
+  breaks = line_endings.flat_map(ending => ["\u{ad}{ending}", "\u{ad} \t{ending}\t "])
+  method = Method { ..drawn_method, min_count: 1 }
+  texts = [text, hyphenated(text, ["\u{ad}"], seed), hyphenated(text, breaks, seed)]
+  reports = texts.map(earlier => {
+    periods = Both { earlier: period_of_files([earlier], layout), later: period_of(text) }
+    Report(periods, method, everything)
+  })
+
+  expect reports[2] == reports[0] and reports[2] == reports[1]
+}
 
 // A period's three files. `spell` may write each use of a word in another way.
 fn drawn_files(era: Era, seed: Int, spell: fn(Str) -> Text) -> List<Text> {

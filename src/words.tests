@@ -1,3 +1,5 @@
+import ./fixtures { line_endings }
+
 fn words_of(text: Str) -> List<Text> {
   var found = List<Text>(), at: Size = 0
   while next_word(text, at) is some(word) {
@@ -75,5 +77,31 @@ test "every combining mark stays in its word" {
   for code in 0..0x1_0000 {
     c = Char.of(u32(code)) else continue
     if unicode.category(c).label.starts_with("M") { expect words_of("a{c}b") == ["a{c}b"] }
+  }
+}
+
+// What may stand between the two parts of a word, written out from the rule.
+fn joining_gaps() -> Set<Text> {
+  paddings: List<Text> = ["", " ", "\t", "  ", " \t", "\t ", "\t\t"]
+  var gaps = Set<Text>()
+  for ending in line_endings {
+    for before in paddings {
+      for after in paddings { gaps.add("{before}{ending}{after}") }
+    }
+  }
+
+  gaps
+}
+
+test "of all short gaps after a soft hyphen, just one line break and its spaces join a word" {
+  parts: List<Text> = ["", " ", "\t", "\n", "\r", "\u{2028}", "\u{2029}", "\u{a0}", "\u{c}", "-"]
+  var gaps: List<Text> = [""]
+  for _ in 0..4 { gaps = gaps.flat_map(gap => parts.map(part => gap + part)) }
+
+  joining = joining_gaps()
+  for gap in gaps[1..] {
+    expected: List<Text> = if joining.has(gap) { ["mouse"] } else { ["mou", "se"] }
+    expect words_of("Mou\u{ad}{gap}se").map(word => normal_form(word)) == expected
+    expect words_of("Mou{gap}se") == ["Mou", "se"]
   }
 }
