@@ -16,12 +16,15 @@ None.
 10. Merging gives the same counts, neighbors, noise and ranks as the same sentences would with each variant written as its head.
 11. With `--quote-words N`, no example has more than N words, and it's marked as shortened exactly when words of its sentence were left out.
 12. `--quote-words` changes no count, neighbor, noise or rank, nor which sentences are chosen, nor their order. Without it, no example is shortened or has a mark, even in JSON.
+13. A word that's broken across lines at a soft hyphen gives the same counts, neighbors, noise and ranks as it would on one line.
 
 ## Other rules
-- A word is a run of letters, digits and combining marks. An apostrophe may be inside it, before a letter or a digit. Soft hyphens and zero-width joiners never split a word, or begin or end one. A hyphen separates words, even at the end of a line.
+- A word is a run of letters, digits and combining marks. An apostrophe may be inside it, before a letter or a digit. Soft hyphens and zero-width joiners never split a word, or begin or end one. An ordinary hyphen separates words, even at the end of a line.
+- A word goes on across a soft hyphen and one line break other than U+2029, if a letter or a digit comes next. U+0020 and tabs may surround the break. Joiners and more soft hyphens may stand beside the hyphen or before that letter. The word is counted without the hyphen, the break and those spaces.
+- A break inside a word ends no sentence, even with `--lines`. It counts for line numbers, a quote keeps it, and `--quote-words` takes both parts as one word. In a list, it still ends the line.
 - Words are counted in lower case and Unicode's NFKC, so "ﬁrſt" is "first". ’ counts as ', and soft hyphens are dropped. Inflected forms are separate words, unless `--variants` merges them.
 - A line break is LF, CR LF (one break), a lone CR, U+2028 or U+2029. Two of any kinds with only spaces between them are a blank line. U+0085, a form feed and a vertical tab are only spaces.
-- A sentence ends at a stop (. ! ? … and their like in some other scripts) before a space, at a blank line, at U+2029, at the end of a file, or after 200 words. With `--lines`, it also ends at every line break. A period after a single ASCII letter other than I, or after an English title such as Mr, isn't a stop. All this goes by the text as written, whatever is merged.
+- A sentence ends at a stop (. ! ? … and their like in some other scripts) before a space, at a blank line, at U+2029, at the end of a file, or after 200 words. With `--lines`, it also ends at every line break between words. A period after a single ASCII letter other than I, or after an English title such as Mr, isn't a stop, even if the title has a soft hyphen or is broken at one. All this goes by the text as written, whatever is merged.
 - A sentence has no spaces around it. What has no word and ends as a sentence would, such as a row of stars before a blank line, is part of none.
 - Every file below a folder is read, except where its name or a folder's begins with a dot. A file that can't be read or isn't UTF-8, or a link to a folder or out of the period's folder, fails the run.
 - OLD and NEW can't be the same file, folder or pipe, under any names, and neither can be inside the other. An open file that has no name left, given as /dev/fd/N, is read like any other, and isn't inside any folder.

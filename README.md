@@ -99,6 +99,8 @@ corpus. It takes longer where words don't cluster by topic, or where thousands h
 ## Limits
 - A corpus is plain UTF-8 text with spaces between its words, so other text, such as Chinese or Thai,
   has to be segmented first.
+- A word that's broken across lines is one word if it's broken at a soft hyphen (U+00AD), but two at an
+  ordinary hyphen.
 - Words are ranked by change, so one that's marked as within noise can outrank a real lead.
 - A text is counted once for each name that it has, as a copy would be, so duplicates are yours to
   remove.
@@ -162,6 +164,8 @@ report's neighbors are the ones that it found, are only tested.
 - Shifts that are planted in made-up text are found.
 - Merging gives the neighbors, noise and ranks that rewriting the sentences would. Ignoring a word gives
   those that making it rare would.
+- Words that are broken at a soft hyphen give the counts, neighbors, noise and ranks that they would on
+  one line.
 - No quote can overwrite what's on a terminal.
 - It makes no difference how many cores there are, or whether lines end in LF, CR LF, CR or U+2028.
 

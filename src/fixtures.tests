@@ -78,6 +78,8 @@ const pieces: List<Text> = [
   "'",
   "’",
   "\u{ad}",
+  "\u{ad}\n",
+  "ca\u{ad} \n\tt",
   ".",
   ". ",
   ", ",

@@ -1,5 +1,5 @@
 // A short spelling as two numbers, which are quick to hash and compare.
-import ./words { is_ascii, is_word_byte }
+import ./words { is_ascii, is_spelling, is_word_byte }
 
 pub const max_key_size = 16
 
@@ -50,7 +50,7 @@ pub inline fn Key.new(text: [u8], start: Size, size: Size) -> Key {
 // Puts an ASCII word in lower case. Its digits and apostrophes already have the bit that's set.
 pub inline fn Key.folded(self, size: Size, spelling: ProofOnly<List<u8>>) -> Key {
   proved require @spells(spelling) and spelling.size == size
-  proved require every byte in spelling { is_word_byte(byte) }
+  proved require is_spelling(spelling)
   claim result.spells(folded(spelling))
 
   proof tests_high_bits(@low, @high)

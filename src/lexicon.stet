@@ -3,7 +3,7 @@ import parallel
 import ./key_table { KeyTable }
 import ./keys { Key, folded, has_one_key, is_short, max_key_size, tells_apart }
 import ./variants { Variants }
-import ./words { Span, form_of, is_ascii, is_word, is_word_byte, normal_form, spelling_at }
+import ./words { Span, form_of, is_ascii, is_spelling, is_word, normal_form, spelling_at }
 
 pub type WordId = u32
 
@@ -141,7 +141,7 @@ pub fn Lexicon.number_heads(edit self, variants: Variants) -> List<WordId> {
 }
 
 fn Lexicon.number_slowly(edit self, spelling: Str) -> Spelled {
-  proved require spelling.size > 0 and every byte in spelling.bytes { is_word_byte(byte) }
+  proved require spelling.size > 0 and is_spelling(spelling.bytes)
   claim is_spelled(result, spelling.bytes, @forms) and (old @forms).is_prefix_of(@forms)
 
   is_long = spelling.size > max_key_size

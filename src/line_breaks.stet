@@ -10,6 +10,21 @@ pub fn ends_line(c: Char, text: Str, at: Size) -> Bool {
   is_break_char(c) and not (c == '\r' and text.get(at + 1) == '\n')
 }
 
+const padding = ascii_set(" \t")
+
+// Skips one line break that doesn't end a paragraph, and the spaces and tabs around it.
+pub fn skip_line_wrap(text: Str, from: Size) -> Size? {
+  require from <= text.size
+  claim if result is some(end) {
+    from < end <= text.size and every k in from..end { text[k] != 0 }
+  }
+
+  at = text.bytes.skip(from, padding)
+  (c, size) = try text.bytes.decode_char(at)
+  if not is_break_char(c) or c == paragraph_separator { return none }
+  text.bytes.skip(at + if ends_line(c, text, at) { size } else { "\r\n".size }, padding)
+}
+
 // The pieces between the text's line breaks. One that's before a CR LF keeps the CR.
 pub fn split_lines(text: Str) -> List<Str> {
   var lines = List<Str>(), start: Size = 0
@@ -87,4 +102,27 @@ proof fn occurrences_add_up(first: [u8], second: [u8], char: [u8]) {
   } else if second.find_bytes(char) is some(at) {
     prove appears_at(first + second, char, first.size + at)
   }
+}
+
+// A piece of a text has the same wraps, apart from one that reaches its end.
+pub proof fn has_same_wrap(text: Str, piece: Str, from: Size, at: Size) {
+  require appears_at(text, piece, from), at <= piece.size
+  claim (skip_line_wrap(piece, at) else piece.size)
+    == min((skip_line_wrap(text, from + at) else text.size) - from, piece.size)
+
+  has_same_padding(text, piece, from, at)
+  start = piece.bytes.skip(at, padding)
+  if start < piece.size {
+    if piece.bytes.is_boundary(start) { utf8_chars_cut(piece, start) }
+    prove piece.bytes.decode_char(start) == text.bytes.decode_char(from + start)
+    if piece.bytes.decode_char(start) is some((_, size)) {
+      has_same_padding(text, piece, from, start + size)
+      if start + 2 <= piece.size { has_same_padding(text, piece, from, start + 2) }
+    }
+  }
+}
+
+proof fn has_same_padding(text: Str, piece: Str, from: Size, at: Size) {
+  require appears_at(text, piece, from), at <= piece.size
+  claim piece.bytes.skip(at, padding) == min(text.bytes.skip(from + at, padding) - from, piece.size)
 }

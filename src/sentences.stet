@@ -4,8 +4,8 @@ import unicode
 import ./line_breaks { ends_line, paragraph_separator }
 import ./words {
   Span, cuts_between_words, end_of_word, finds_words_in_order, first_word, is_plain_letter,
-  is_plain_word, is_word, next_word, reads_as, skips_gap, starts_at, starts_with_plain_letter,
-  word_end, words_from,
+  is_plain_word, is_word, next_word, reads_as, skips_gap, soft_hyphen, starts_at,
+  starts_with_plain_letter, unbroken, word_end, words_from,
 }
 
 // In prose a line break is only a space. Many prepared corpora have a sentence on each line
@@ -19,7 +19,8 @@ const titles: List<Text> = ["Mr", "Mrs", "Ms", "Messrs", "Dr", "St", "Prof", "Re
 
 // Whether a period after this word probably marks an abbreviation, as in "Mr." or "e.g.".
 fn is_abbreviation(word: Str) -> Bool {
-  if word.size == 1 { word[0].is_letter() and word != "I" } else { titles.has(word) }
+  if word.size == 1 { return word[0].is_letter() and word != "I" }
+  titles.has(word) or word.contains(soft_hyphen) and titles.has(unbroken(word))
 }
 
 // If a sentence ends in the gap after `word`, returns how many of the gap's bytes it keeps.

@@ -1,7 +1,7 @@
 // Reads the lists of words that the linguist gives, to merge or to ignore.
 import unicode
 import ./line_breaks { Numbering, count_line_breaks, is_break_char }
-import ./words { Span, next_word, normal_form }
+import ./words { is_one_word, normal_form }
 
 // The normal forms of one line's entries.
 pub type Line = List<Text>
@@ -9,8 +9,6 @@ pub type Line = List<Text>
 pub data BadEntry { file: Text, line: Size, entry: Text }
 
 const separators = ascii_set(" \t")
-
-fn is_one_word(entry: Str) -> Bool { next_word(entry, 0) == Span { start: 0, end: entry.size } }
 
 fn parse_line(text: Str, file: Str, line: Size) -> Line {
   var forms = List<Text>()

@@ -1,4 +1,5 @@
 import ./fixtures { any_text, line_endings, period_of }
+import ./words { next_word }
 
 const breaks: List<Text> = line_endings + ["\u{2029}"]
 
@@ -20,12 +21,21 @@ test "in a list that has an LF, other breaks end a line but aren't counted" {
   expect parse("a", "a\rb\u{2028}c\r\nd!") fails BadEntry { line: 2, .. }
 }
 
-test "any word of a corpus can be listed as it's written" (text: Text, seed: Int) {
+test "any word of a corpus can be listed as it's written, on one line" (text: Text, seed: Int) {
   corpus = any_text(seed) + text
   period = period_of(corpus)
   var at: Size = 0
   while next_word(corpus, at) is some(span) {
-    expect parse("a", corpus[span.start..span.end]) is [[form]] and period.count(form) > 0
+    entry = corpus[span.start..span.end].replace("\u{2028}", "").words().list().join("")
+    expect parse("a", entry) is [[form]] and period.count(form) > 0
     at = span.end
+  }
+}
+
+test "an entry doesn't go on to the next line after a soft hyphen" {
+  expect parse("a", "mou\u{ad}{each(breaks)}se") fails BadEntry {
+    file: "a",
+    line: 1,
+    entry: "mou\u{ad}",
   }
 }

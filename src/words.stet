@@ -2,11 +2,14 @@
 part proofs/pieces, proofs/words
 
 import unicode
+import ./line_breaks { has_same_wrap, skip_line_wrap }
 
 // A range of bytes in a text.
 pub data Span { start: Size, end: Size }
 
 const ascii_word_chars = ascii_set_where(c => c is 'a'..='z' | 'A'..='Z' | '0'..='9')
+
+pub const soft_hyphen = "\u{ad}"
 
 fn char_at(text: Str, at: Size) -> Char? {
   claim if result is some(c) {
@@ -56,16 +59,49 @@ fn skip_invisible(text: Str, from: Size) -> Size {
   at
 }
 
+// If the invisible characters from `start` to `end` have a soft hyphen, and the line is wrapped
+// after them, returns where the next line's text starts.
+fn wrap_after(text: Str, start: Size, end: Size) -> Size? {
+  require start <= end <= text.size
+
+  if text.bytes[start..end].contains(soft_hyphen) { skip_line_wrap(text, end) } else { none }
+}
+
+// Where the next character of a word would be, if it has got as far as `at`. After a soft hyphen,
+// that may be a letter or a digit on the next line.
+spec fn next_from(text: Str, at: Size) -> Size {
+  claim result == at or at < result <= text.size and text[at] >= 128
+  claim every k in at..result { k < text.size and text[k] != 0 }
+
+  visible = visible_from(text, at)
+  if visible > at and wrap_after(text, at, visible) is some(line) {
+    next = visible_from(text, line)
+    if starts_at(text, next) { return next }
+  }
+
+  visible
+}
+
+fn find_next(text: Str, at: Size) -> Size {
+  claim result == next_from(text, at)
+
+  visible = skip_invisible(text, at)
+  if visible == at { return at }
+  line = wrap_after(text, at, visible) else return visible
+  next = skip_invisible(text, line)
+  if char_at(text, next) is some(c) and starts_word(c) { next } else { visible }
+}
+
 // Where a word ends, if it has got as far as `at`.
 pub spec fn end_of_word(text: Str, at: Int) -> Int {
   decreases text.size - at
   claim at <= result and (result == at or 0 <= at and result <= text.size)
 
   if not (0 <= at < text.size) { return at }
-  visible = visible_from(text, at)
-  c = char_at(text, visible) else return at
-  after = visible + c.utf8_size()
-  joins = is_apostrophe(c) and starts_at(text, visible_from(text, after))
+  next = next_from(text, at)
+  c = char_at(text, next) else return at
+  after = next + c.utf8_size()
+  joins = is_apostrophe(c) and starts_at(text, next_from(text, after))
   if joins or starts_word(c) or is_mark(c) { end_of_word(text, after) } else { at }
 }
 
@@ -90,12 +126,12 @@ pub fn word_end(text: Str, start: Size) -> Size {
     spec from = at
     at = text.bytes.skip(at, ascii_word_chars)
     proof skips_plain_letters(text, from, at)
-    visible = skip_invisible(text, at)
-    c = char_at(text, visible) else return at
-    after = visible + c.utf8_size()
+    next = find_next(text, at)
+    c = char_at(text, next) else return at
+    after = next + c.utf8_size()
     joins = is_apostrophe(c)
-      and char_at(text, skip_invisible(text, after)) is some(next)
-      and starts_word(next)
+      and char_at(text, find_next(text, after)) is some(following)
+      and starts_word(following)
     if not (joins or starts_word(c) or is_mark(c)) { return at }
     at = after
   }
@@ -138,6 +174,21 @@ pub fn find_words(text: Str) -> List<Span> {
   found
 }
 
+pub fn is_one_word(text: Str) -> Bool { next_word(text, 0) == Span { start: 0, end: text.size } }
+
+// Drops soft hyphens, and any line breaks and spaces that a word goes on across.
+pub fn unbroken(spelling: Str) -> Text {
+  plain = spelling.replace(soft_hyphen, "")
+  if plain.size == spelling.size or not is_one_word(spelling) { return plain }
+
+  var joined = ""
+  for c in plain.chars {
+    if not c.is_space() { joined.push_char(c) }
+  }
+
+  joined
+}
+
 // The form under which a spelling is counted. Printers' habits differ between periods, so a long s,
 // a ligature or a curly apostrophe mustn't make a new word.
 pub fn normal_form(spelling: Str) -> Text {
@@ -149,7 +200,7 @@ pub fn normal_form(spelling: Str) -> Text {
 
 // The result is optional so that claims can use it without a proof that it returns.
 fn unicode_form(spelling: Str) -> Text? {
-  plain = spelling.replace("’", "'").replace("\u{ad}", "")
+  plain = unbroken(spelling).replace("’", "'")
   unicode.nfc(unicode.lower(unicode.nfkc(plain)))
 }
 
@@ -177,9 +228,13 @@ pub spec fn is_plain_letter(byte: u8) -> Bool { byte is 'a'..='z' | 'A'..='Z' | 
 
 pub spec fn is_word_byte(byte: u8) -> Bool { is_plain_letter(byte) or byte == '\'' or byte >= 128 }
 
-// The lexicon's keys rely on this.
+// The lexicon's keys rely on this. Only a word with a soft hyphen has spaces or a line break.
+pub spec fn is_spelling(bytes: [u8]) -> Bool {
+  every byte in bytes { is_word_byte(byte) or byte != 0 and not is_ascii(bytes) }
+}
+
 pub spec fn is_word(text: [u8], span: Span) -> Bool {
-  span.start < span.end <= text.size and every at in span.start..span.end { is_word_byte(text[at]) }
+  span.start < span.end <= text.size and is_spelling(text[span.start..span.end])
 }
 
 pub spec fn forms_at(text: [u8], spans: [Span]) -> [[u8]] {

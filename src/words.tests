@@ -80,28 +80,27 @@ test "every combining mark stays in its word" {
   }
 }
 
-// What may stand between the two parts of a word, written out from the rule.
-fn joining_gaps() -> Set<Text> {
-  paddings: List<Text> = ["", " ", "\t", "  ", " \t", "\t ", "\t\t"]
-  var gaps = Set<Text>()
-  for ending in line_endings {
-    for before in paddings {
-      for after in paddings { gaps.add("{before}{ending}{after}") }
-    }
-  }
-
-  gaps
-}
-
 test "of all short gaps after a soft hyphen, just one line break and its spaces join a word" {
   parts: List<Text> = ["", " ", "\t", "\n", "\r", "\u{2028}", "\u{2029}", "\u{a0}", "\u{c}", "-"]
   var gaps: List<Text> = [""]
   for _ in 0..4 { gaps = gaps.flat_map(gap => parts.map(part => gap + part)) }
 
-  joining = joining_gaps()
   for gap in gaps[1..] {
-    expected: List<Text> = if joining.has(gap) { ["mouse"] } else { ["mou", "se"] }
+    joins = line_endings.has(gap.trim_chars(ascii_set(" \t")))
+    expected: List<Text> = if joins { ["mouse"] } else { ["mou", "se"] }
     expect words_of("Mou\u{ad}{gap}se").map(word => normal_form(word)) == expected
     expect words_of("Mou{gap}se") == ["Mou", "se"]
   }
+}
+
+test "a word only goes on to the next line if a letter or a digit comes next" {
+  expect words_of("o'\u{ad}\nclock 18\u{ad}\n50") == ["o'\u{ad}\nclock", "18\u{ad}\n50"]
+  expect words_of("a\u{ad}\n{each("'", "\u{301}", "(", "\u{ad}\n")}b\u{ad}\r\n") == ["a", "b"]
+  expect words_of("a{each(" \u{ad}", "-\u{ad}", "\u{200d}")}\nb") == ["a", "b"]
+}
+
+test "invisible characters don't split a word where it's broken either" {
+  joiner = each("\u{ad}", "\u{200c}", "\u{200d}")
+  expect words_of("a{joiner}\u{ad}{joiner}\n{joiner}b").map(word => normal_form(word))
+    == [normal_form("a{joiner.repeat(3)}b")]
 }

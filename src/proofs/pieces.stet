@@ -19,16 +19,41 @@ proof fn has_same_visible(text: Str, piece: Str, from: Size, at: Size) {
   }
 }
 
+proof fn has_same_next(text: Str, piece: Str, from: Size, at: Size) {
+  require appears_at(text, piece, from), at <= piece.size
+  claim if next_from(text, from + at) < from + piece.size {
+    from + next_from(piece, at) == next_from(text, from + at)
+  } else {
+    next_from(piece, at) == visible_from(piece, at)
+  }
+
+  has_same_visible(text, piece, from, at)
+  visible = visible_from(piece, at)
+  if at < visible < piece.size {
+    prove piece.bytes[at..visible] == text.bytes[from + at..from + visible]
+    has_same_wrap(text, piece, from, visible)
+    if skip_line_wrap(piece, visible) is some(line) {
+      has_same_visible(text, piece, from, line)
+      next = visible_from(piece, line)
+      if next < piece.size { has_same_char(text, piece, from, next) }
+    }
+  }
+}
+
 proof fn has_same_end(text: Str, piece: Str, from: Size, at: Size) {
   require appears_at(text, piece, from), end_of_word(text, from + at) <= from + piece.size
   decreases piece.size - at
   claim from + end_of_word(piece, at) == end_of_word(text, from + at)
 
   has_same_visible(text, piece, from, at)
-  visible = visible_from(piece, at)
+  has_same_next(text, piece, from, at)
+  visible = next_from(piece, at)
+  if visible < piece.size { has_same_char(text, piece, from, visible) }
   if char_at(piece, visible) is some(c) {
     after = visible + c.utf8_size()
-    next = visible_from(piece, after)
+    has_same_visible(text, piece, from, after)
+    has_same_next(text, piece, from, after)
+    next = next_from(piece, after)
     if next < piece.size { has_same_char(text, piece, from, next) }
     if end_of_word(text, from + at) > from + at { has_same_end(text, piece, from, after) }
   }

@@ -4,10 +4,12 @@ part of words
 proof fn has_word_bytes(text: Str, start: Int) {
   require 0 <= start
   decreases text.size - start
-  claim every at in start..end_of_word(text, start) { is_word_byte(text[at]) }
+  claim every at in start..end_of_word(text, start) {
+    is_word_byte(text[at]) or text[at] != 0 and any k in start..at { text[k] >= 128 }
+  }
 
-  if start < text.size and char_at(text, visible_from(text, start)) is some(c) {
-    has_word_bytes(text, visible_from(text, start) + c.utf8_size())
+  if start < text.size and char_at(text, next_from(text, start)) is some(c) {
+    has_word_bytes(text, next_from(text, start) + c.utf8_size())
   }
 }
 
