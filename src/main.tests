@@ -648,3 +648,57 @@ test "a hyphen, a blank line, a paragraph's end or a space still separates words
       == CommandResult { stdout }
   })
 }
+
+fn warning(cause: Str) -> Text { "company: warning: {cause}, so the noise may be misjudged\n" }
+
+const many_neighbors = warning("--neighbors is over 25")
+const short_passage = warning("--passage is under 500")
+const long_passage = warning("--passage is half a period or more")
+
+// Thirty words in a ring, each used twice.
+const ring = List.filled_by(30, at => "w{at} w{(at + 1) % 30}.\n").join("")
+
+test "more than 25 neighbors get a warning" with scenarios {
+  stdout = """
+    Old period: 1,200 words, 600 sentences, 1 file
+    New period: 1,200 words, 600 sentences, 1 file
+    Ranked: 30 words with 20 or more uses in each period
+    Beyond noise: 0 words
+
+    Noise is the most neighbors that changed between random halves of one period.
+    A neighbor in (parentheses) is one in both periods.
+
+    """
+  with_corpus(() => {
+    for name in ["old.txt", "new.txt"] { write_file(name, ring.repeat(20)) }
+    expect run_command("old.txt new.txt --min-count 20 --neighbors 26 --top 0")
+      == CommandResult { stdout, stderr: many_neighbors }
+  })
+}
+
+// Compares README.md's toys, with these numbers of lines.
+fn expect_toy_warning(earlier: Int, later: Int, options: Str, stderr: Str) {
+  stdout = toy_report(1, 1, "Mouse eats.", "Mouse clicks.").stdout
+    .replace(
+      "Old period: 200 words, 100",
+      "Old period: {(10 * earlier).with_commas()} words, {5 * earlier}",
+    )
+    .replace(
+      "New period: 200 words, 100",
+      "New period: {(10 * later).with_commas()} words, {5 * later}",
+    )
+    .replace("20 or more", "100 or more")
+    .replace("20 old, 20 new", "{earlier} old, {later} new")
+  write_file("old.txt", toy_line.repeat(earlier))
+  write_file("new.txt", moved_line.repeat(later))
+  expect run_command("old.txt new.txt --neighbors 2 --top 1 {options}")
+    == CommandResult { stdout, stderr }
+}
+
+test "a passage of under 500 words gets a warning" with scenarios {
+  with_corpus(() => expect_toy_warning(101, 101, "--passage 499", short_passage))
+}
+
+test "a passage of half a period gets a warning, even if it's the default" with scenarios {
+  with_corpus(() => expect_toy_warning(150, 100, "", long_passage))
+}
