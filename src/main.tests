@@ -702,3 +702,34 @@ test "a passage of under 500 words gets a warning" with scenarios {
 test "a passage of half a period gets a warning, even if it's the default" with scenarios {
   with_corpus(() => expect_toy_warning(150, 100, "", long_passage))
 }
+
+test "on each side of every limit, just the warnings that apply are given, in order"
+    with scenarios {
+  (earlier, later) = each((1000, 1000), (1000, 1200), (1200, 1000), (1001, 1001), (998, 1200))
+  format = each("", "--json")
+  with_corpus(() => {
+    write_file("old", ring + "w0. ".repeat(earlier - 60))
+    write_file("new", ring + "w0. ".repeat(later - 60))
+    for neighbors in [25, 26] {
+      for passage in [499, 500, 501, Int.max_value()] {
+        var expected = ""
+        if neighbors == 26 { expected.add(many_neighbors) }
+        if passage == 499 { expected.add(short_passage) }
+        if 2 * i128(passage) >= min(earlier, later) { expected.add(long_passage) }
+
+        options = "--neighbors {neighbors} --passage {passage} {format}"
+        ran = run_command("old new --min-count 1 --splits 1 --top 0 {options}")
+        expect ran.stderr == expected
+        expect ran.exit_code == 0 and ran.stdout.contains("noise")
+        expect not ran.stdout.contains("warning")
+      }
+    }
+  })
+}
+
+test "a run that fails gives no warning" with scenarios {
+  with_corpus(() => {
+    ran = run_command("old {each("new", "new --word elf", "x")} --neighbors 26 --passage 499")
+    expect ran.exit_code != 0 and not ran.stderr.contains("warning")
+  })
+}

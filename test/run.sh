@@ -53,3 +53,29 @@ done
 STET_CORES=4 compare many few
 grep -qx 'Old period: 600,000 words, 300,000 sentences, 6 files' out
 grep -qx 'New period: 640,000 words, 320,000 sentences, 4 files' out
+
+# Warnings follow the report, even in one stream.
+rm old/link
+warn() { "$PROGRAM" old new --min-count 2 --neighbors 2 --passage 10 "$@"; }
+
+for format in --top=20 --json; do
+  warn $format > expected 2> err
+  test "$(grep -c '^company: warning: ' err)" = 2
+  warn $format 2>&1 | cmp - <(cat expected err)
+done
+
+# One that can't be written changes neither the report nor the exit code.
+exec 5> >(true)
+wait $!
+warn --json > out 2>&5
+cmp expected out
+warn --json > out 2> /dev/full
+cmp expected out
+warn --json > out 2>&-
+cmp expected out
+
+# A report that can't be written gets none.
+exec 6> /dev/full
+for descriptor in 5 6; do
+  if warn >&$descriptor 2> err || grep -q warning err; then exit 1; fi
+done
