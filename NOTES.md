@@ -17,6 +17,7 @@ None.
 11. With `--quote-words N`, no example has more than N words, and it's marked as shortened exactly when words of its sentence were left out.
 12. `--quote-words` changes no count, neighbor, noise or rank, nor which sentences are chosen, nor their order. Without it, no example is shortened or has a mark, even in JSON.
 13. A word that's broken across lines at a soft hyphen gives the same counts, neighbors, noise and ranks as it would on one line.
+14. A warning changes neither the report nor the exit code.
 
 ## Other rules
 - A word is a run of letters, digits and combining marks. An apostrophe may be inside it, before a letter or a digit. Soft hyphens and zero-width joiners never split a word, or begin or end one. An ordinary hyphen separates words, even at the end of a line.
@@ -33,7 +34,8 @@ None.
 - Equal changes are ranked by less noise. Remaining ties, there and among neighbors, go to the commoner word, and then by spelling.
 - The report shows the first `--top` words, and also the first `--top` that are beyond noise, each with its rank.
 - `--word` for a word that's too rare prints its counts and exits with 1. For an ignored word, however rare, it says so and exits with 1. A variant stands for its head, in those messages too.
-- A window stops where a half breaks off. So a `--passage` of only a few words overstates the noise, as does one that's nearly as long as the period.
+- A window stops where a half breaks off. A short `--passage` can understate the noise, and so give false leads, as can one of half a period or more.
+- Each warning that applies is given once, in README.md's order. A run that fails gives none, even if only writing the report failed.
 - Examples of 6 to 35 words are preferred, and then those that best show what the word shares with the neighbors it has only in that period. No sentence is quoted twice for a word in one period, but different ones may read the same once they're shortened.
 - A sentence with control characters that could take over a terminal is counted but never quoted, even in part, so a word may have fewer examples than were asked for.
 - With `--quote-words N`, a sentence of more than N words is cut to N in a row, counted as for the totals. They're its first N if those have any use of the word or a variant. Otherwise its first use has N/2 words before it, rounded down, or more if the sentence ends too soon.

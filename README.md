@@ -81,9 +81,19 @@ lines, and lines that begin with `#`, are skipped.
    (500). A word's *noise* is its largest change between two halves. A change that's no larger is
    marked `[within noise]`.
 
-An unmarked word is a lead, not a finding. With nothing changed, 2 to 5% of words got past the noise
-in trials, and more splits make that rarer. A change of topic or genre also counts as change, and so
+An unmarked word is a lead, not a finding. When one set of real documents was dealt to the two periods,
+so that nothing had changed, 12 to 21% of words got past the noise with the defaults, and 2 to 9% with
+`--passage 20000`. More splits make that rarer. A change of topic or genre also counts as change, and so
 does losing a neighbor that moved.
+
+Past any of these three limits, there can be many more false leads, and real ones can be lost:
+- `--neighbors` is over 25.
+- `--passage` is under 500.
+- `--passage` is half a period or more: twice it is at least either period's total of words.
+
+Each that applies gets a line on standard error, after the report, and the exit code is still 0:
+
+    company: warning: --neighbors is over 25, so the noise may be misjudged
 
 On four cores of a busy shared machine, with the defaults and text from `bench/make_corpus.py`:
 
@@ -117,7 +127,7 @@ These jobs come before or after all the proved ones, and are only tested:
 - reading the options, and handing each option and list to the code that uses it
 - listing a folder's files, and giving each to its period
 - deciding which characters make a word, which spellings are the same, and where sentences end
-- laying the report out as text or JSON.
+- laying the report out as text or JSON, and giving the warnings.
 
 **Proved of the report:**
 - A word's count is exactly the number of uses of it and its variants in that period's files, and a

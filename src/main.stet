@@ -16,6 +16,7 @@ import ./study { Method, SplitCount, TooFewWords }
 import ./text_report
 import ./variants { Conflict, Variants, resolve }
 import ./vocabulary { Both, MinCount }
+import ./warnings { Warning }
 import ./word_list { BadEntry, Line }
 import ./words { normal_form }
 
@@ -175,6 +176,15 @@ fn read_lists(files: [cli.File]) -> List<Line> {
   lines
 }
 
+fn warn(found: Report) {
+  fewest_words = min(found.totals.earlier.words, found.totals.later.words)
+  for warning in Warning.all {
+    if warning.applies(found.method, fewest_words) {
+      io.print_error("company: warning: {warning.cause}, so the noise may be misjudged")
+    }
+  }
+}
+
 fn run(options: Options) {
   variants = resolve(read_lists(options.variants))
   ignored = Ignored(read_lists(options.ignore).flatten(), options.ignore_numbers, variants)
@@ -194,6 +204,7 @@ fn run(options: Options) {
   found = Report(periods, method, selection)
   output = if options.json { "{json.encode(found)}\n" } else { text_report.render(found) }
   io.with_stdout(add => add(output))
+  warn(found)
 }
 
 fn complain(exit_code: u8, message: Str) -> u8 {

@@ -17,6 +17,12 @@ fn refusal(exit_code: u8, message: Str) -> CommandResult {
   CommandResult { exit_code, stderr: "company: {message}\n" }
 }
 
+fn warning(cause: Str) -> Text { "company: warning: {cause}, so the noise may be misjudged\n" }
+
+const many_neighbors = warning("--neighbors is over 25")
+const short_passage = warning("--passage is under 500")
+const long_passage = warning("--passage is half a period or more")
+
 test "the report" with scenarios {
   expected = """
     Old period: 20 words, 10 sentences, 1 file
@@ -39,7 +45,8 @@ test "the report" with scenarios {
 
     """
   with_corpus(() => {
-    expect run_command("old new {small} --top 2 --examples 0") == CommandResult { stdout: expected }
+    expect run_command("old new {small} --top 2 --examples 0")
+      == CommandResult { stdout: expected, stderr: short_passage + long_passage }
     expect run_command("old new {small}").stdout.contains("\n6. clicks  [within noise]\n")
   })
 }
@@ -218,7 +225,7 @@ fn toy_report(
            > {new_quote}
 
     """
-  CommandResult { stdout }
+  CommandResult { stdout, stderr: short_passage }
 }
 
 test "--lines ends a sentence at a lone CR, and at Unicode's separators" with scenarios {
@@ -262,7 +269,7 @@ test "--json keeps a quote's lone CR" with scenarios {
   ].join("")
   with_corpus(() => {
     expect run_toy(toy_text("Mouse\reats", ".\r"), toy_text("Mouse\rclicks", ".\r"), "--json")
-      == CommandResult { stdout: "{expected}\n" }
+      == CommandResult { stdout: "{expected}\n", stderr: short_passage }
   })
 }
 
@@ -330,7 +337,8 @@ test "the report gives a merged word's forms, and quotes them as they were writt
   with_corpus(() => {
     write_file("list.txt", "mouse mous\neats eateth\n")
     earlier = varied_toy([("Mous eateth", 12), ("Mouse eats", 8)])
-    expect run_toy(earlier, toy_new, "--variants list.txt") == CommandResult { stdout }
+    expect run_toy(earlier, toy_new, "--variants list.txt")
+      == CommandResult { stdout, stderr: short_passage }
   })
 }
 
@@ -379,7 +387,7 @@ test "--json has the forms from several lists, and the number of ignored words" 
     earlier = varied_toy([("Myce eat", 6), ("Mouſe eats", 8), ("Mice eat", 6)])
     lists = "--variants spelling.txt --variants lemmas.txt --ignore-numbers"
     expect run_toy(earlier, toy_new, "{lists} --word Myce --word mouse --json")
-      == CommandResult { stdout: "{expected}\n" }
+      == CommandResult { stdout: "{expected}\n", stderr: short_passage }
   })
 }
 
@@ -390,7 +398,7 @@ fn ignoring_report(totals: Str, ranked: Int, old_quote: Str, new_quote: Str) -> 
     .replace("Ranked: 7", "Ranked: {ranked}")
     .replace("Beyond noise: 5", "Ignored: 2 words\nBeyond noise: 4")
     .replace("cat, owl", "cat")
-  CommandResult { stdout }
+  CommandResult { stdout, stderr: short_passage }
 }
 
 test "--ignore leaves out the words of several lists, with their variants" with scenarios {
@@ -477,7 +485,8 @@ test "--quote-words shortens and marks just the long examples" with scenarios {
     ["new.txt:21 (shortened)", "> A mouse clicks twice", "new.txt:1", "> Mouse clicks."],
   )
   with_corpus(() => {
-    expect run_quoting(earlier, later, "--quote-words 4") == CommandResult { stdout }
+    expect run_quoting(earlier, later, "--quote-words 4")
+      == CommandResult { stdout, stderr: short_passage }
   })
 }
 
@@ -499,7 +508,7 @@ test "with --quote-words, --json says of every example whether it's shortened" w
   ].join("")
   with_corpus(() => {
     expect run_quoting(earlier, later, "--json --quote-words 6")
-      == CommandResult { stdout: "{expected}\n" }
+      == CommandResult { stdout: "{expected}\n", stderr: short_passage }
   })
 }
 
@@ -512,7 +521,8 @@ test "--quote-words counts words as the totals do, and keeps opening punctuation
     ["new.txt:21 (shortened)", "> (My mouse clicks: 3.14 times"],
   )
   with_corpus(() => {
-    expect run_quoting(earlier, later, "--examples 1 --quote-words 6") == CommandResult { stdout }
+    expect run_quoting(earlier, later, "--examples 1 --quote-words 6")
+      == CommandResult { stdout, stderr: short_passage }
   })
 }
 
@@ -525,7 +535,8 @@ test "a shortened quote keeps its line breaks" with scenarios {
     ["new.txt:21 (shortened)", "> A mouse", "> clicks", "> twice on"],
   )
   with_corpus(() => {
-    expect run_quoting(earlier, later, "--examples 1 --quote-words 5") == CommandResult { stdout }
+    expect run_quoting(earlier, later, "--examples 1 --quote-words 5")
+      == CommandResult { stdout, stderr: short_passage }
   })
 }
 
@@ -544,7 +555,7 @@ test "--quote-words counts rare and ignored words, and takes a variant for the w
     write_file("names.txt", "ann tom's\n")
     lists = "--variants variants.txt --ignore names.txt --ignore-numbers"
     expect run_quoting(earlier, later, "--examples 1 {lists} --quote-words 5")
-      == CommandResult { stdout }
+      == CommandResult { stdout, stderr: short_passage }
   })
 }
 
@@ -557,7 +568,8 @@ test "sentences that read the same once they're shortened are separate examples"
     ["new.txt:21 (shortened)", "> Mouse", "new.txt:1 (shortened)", "> Mouse"],
   )
   with_corpus(() => {
-    expect run_quoting(earlier, later, "--quote-words 1") == CommandResult { stdout }
+    expect run_quoting(earlier, later, "--quote-words 1")
+      == CommandResult { stdout, stderr: short_passage }
   })
 }
 
@@ -571,7 +583,8 @@ test "a word that's late in its sentence is still quoted, under the quote's own 
     ["new.txt:22 (shortened)", "> it with her mouse"],
   )
   with_corpus(() => {
-    expect run_quoting(earlier, later, "--examples 1 --quote-words 4") == CommandResult { stdout }
+    expect run_quoting(earlier, later, "--examples 1 --quote-words 4")
+      == CommandResult { stdout, stderr: short_passage }
   })
 }
 
@@ -621,7 +634,7 @@ test "--lines and --quote-words take a broken word as one" with scenarios {
     .replace("|", "\u{2028}")
   with_corpus(() => {
     expect run_toy(earlier, later, "--lines --word mouse --quote-words 1 --json")
-      == CommandResult { stdout: "{expected}\n" }
+      == CommandResult { stdout: "{expected}\n", stderr: short_passage }
   })
 }
 
@@ -645,15 +658,9 @@ test "a hyphen, a blank line, a paragraph's end or a space still separates words
     """
   with_corpus(() => {
     expect run_toy(earlier, moved_line.repeat(20), "--word mouse --examples 0")
-      == CommandResult { stdout }
+      == CommandResult { stdout, stderr: short_passage }
   })
 }
-
-fn warning(cause: Str) -> Text { "company: warning: {cause}, so the noise may be misjudged\n" }
-
-const many_neighbors = warning("--neighbors is over 25")
-const short_passage = warning("--passage is under 500")
-const long_passage = warning("--passage is half a period or more")
 
 // Thirty words in a ring, each used twice.
 const ring = List.filled_by(30, at => "w{at} w{(at + 1) % 30}.\n").join("")
