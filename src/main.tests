@@ -740,3 +740,11 @@ test "a run that fails gives no warning" with scenarios {
     expect ran.exit_code != 0 and not ran.stderr.contains("warning")
   })
 }
+
+test "--word refuses a hyphenated word, and doesn't say that it has no uses" with scenarios {
+  texts = [toy_line, moved_line].map(line => line.replace("Mouse", "Field-mouse").repeat(20))
+  with_corpus(() => {
+    expect run_toy(texts[0], texts[1], "--word field-mouse")
+      == refusal(2, `--word "field-mouse" isn't exactly one word`)
+  })
+}
