@@ -1,4 +1,5 @@
 // These tests run the real main on a simulated machine.
+import shlex
 import server/scenarios { CommandResult, run_command, start_command, write_file }
 
 const old_text = "Cat eats. Owl eats. Mouse eats.\nKey clicks. Pen clicks.\n"
@@ -746,5 +747,44 @@ test "--word refuses a hyphenated word, and doesn't say that it has no uses" wit
   with_corpus(() => {
     expect run_toy(texts[0], texts[1], "--word field-mouse")
       == refusal(2, `--word "field-mouse" isn't exactly one word`)
+  })
+}
+
+fn look_up(words: [Text], options: Str = "") -> CommandResult {
+  asked = words.map(word => "--word {shlex.join([word])}")
+  run_command("old new {small} {options} {asked.join(" ")}")
+}
+
+fn not_one_word(value: Str) -> CommandResult {
+  refusal(2, "--word \"{value}\" isn't exactly one word")
+}
+
+test "--word only reports no uses of a single word" with scenarios {
+  gap = each("-", ".", ",", " ", "''", "—", "\u{ad} ", "*")
+  with_corpus(() => {
+    for value in ["", gap, "Cat{gap}", "{gap}cat", "Cat{gap}eats", "mou{gap}se", "é{gap}é"] {
+      expect look_up(["cat", value, "elf"]) == not_one_word(value)
+      expect look_up(["Elf’s", value])
+        == refusal(1, `"elf's" is too rare to rank: 0 old and 0 new uses, and --min-count is 2`)
+    }
+  })
+}
+
+test "--word takes what isn't one word, if it stands for one that's used or ignored"
+    with scenarios {
+  (written, asked) =
+    each(("coŀlegi", "col·legi"), ("ﷻ", "جل جلاله"), ("7", "⑦"), ("elf", "elf\u{ad}"))
+  form = normal_form(written)
+  with_corpus(() => {
+    write_file("list", written)
+    expect look_up([asked], "--ignore list")
+      == refusal(1, "\"{form}\" is ignored, so it isn't ranked")
+
+    write_file("new", "{new_text}{written} eats.\n".repeat(2))
+    expect look_up([asked])
+      == refusal(1, "\"{form}\" is too rare to rank: 0 old and 2 new uses, and --min-count is 2")
+
+    write_file("old", "{old_text}{written} eats.\n".repeat(2))
+    expect look_up([asked]).stdout.contains(". {form}")
   })
 }
