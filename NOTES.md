@@ -34,6 +34,7 @@ None.
 - Equal changes are ranked by less noise. Remaining ties, there and among neighbors, go to the commoner word, and then by spelling.
 - The report shows the first `--top` words, and also the first `--top` that are beyond noise, each with its rank.
 - `--word` for a word that's too rare prints its counts and exits with 1. For an ignored word, however rare, it says so and exits with 1. A variant stands for its head, in those messages too.
+- A `--word` that isn't ignored, has no uses in either period and isn't exactly one word exits with 2, and is quoted as it was typed. Of several `--word`s that can't be shown, the first decides the message.
 - A window stops where a half breaks off. A short `--passage` can understate the noise, and so give false leads, as can one of half a period or more.
 - Each warning that applies is given once, in README.md's order. A run that fails gives none, even if only writing the report failed.
 - Examples of 6 to 35 words are preferred, and then those that best show what the word shares with the neighbors it has only in that period. No sentence is quoted twice for a word in one period, but different ones may read the same once they're shortened.

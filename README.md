@@ -27,7 +27,8 @@ After the periods' sizes, it prints:
 `--word mouse` looks up a word, `--hide-noise` leaves out the marked ones, `--lines` reads a corpus
 with a sentence on each line, and `--json` adds similarities and byte offsets. `--help` has the rest.
 The exit code is 1 if there are too few words to compare or a `--word` is too rare or ignored, and 2
-for a bad option or list, unreadable input or output that can't be written.
+for a bad option or list, unreadable input or output that can't be written. A `--word` that finds no
+uses and isn't exactly one word, such as `field-mouse`, is a bad option.
 
 ## Shortening examples
 `--quote-words N`, where N is at least 1, cuts each longer example down to N words in a row, counted as

@@ -18,7 +18,7 @@ import ./variants { Conflict, Variants, resolve }
 import ./vocabulary { Both, MinCount }
 import ./warnings { Warning }
 import ./word_list { BadEntry, Line }
-import ./words { normal_form }
+import ./words { is_one_word, normal_form }
 
 // Shows which words changed their nearest neighbors between two periods of a corpus.
 data Options {
@@ -185,6 +185,8 @@ fn warn(found: Report) {
   }
 }
 
+type NotOneWord { value: Text }
+
 fn run(options: Options) {
   variants = resolve(read_lists(options.variants))
   ignored = Ignored(read_lists(options.ignore).flatten(), options.ignore_numbers, variants)
@@ -201,7 +203,14 @@ fn run(options: Options) {
   }
 
   periods = read_periods(options, variants, ignored)
-  found = Report(periods, method, selection)
+  found = Report(periods, method, selection) catch TooRare(rare) {
+    // This can't be refused sooner, since what isn't one word may still have a word's normal form.
+    value = options.word[selection.words.find(rare.word) else panic("it was asked for")]
+    is_unused = rare.counts.earlier == 0 and rare.counts.later == 0
+    if is_unused and not is_one_word(value) { fail NotOneWord { value } }
+    fail rare
+  }
+
   output = if options.json { "{json.encode(found)}\n" } else { text_report.render(found) }
   io.with_stdout(add => add(output))
   warn(found)
@@ -224,6 +233,7 @@ fn main() -> u8 {
         1,
         "\"{rare.word}\" is too rare to rank: {rare.counts.earlier} old and {rare.counts.later} new uses, and --min-count is {options.min_count}",
       )
+      NotOneWord(asked) => complain(2, "--word \"{asked.value}\" isn't exactly one word")
       IsIgnored(asked) => complain(1, "\"{asked.word}\" is ignored, so it isn't ranked")
       Overlap(_) => complain(2, "OLD and NEW overlap, so some text would be in both periods")
       BadEntry(bad) => complain(2, "{bad.file}:{bad.line}: \"{bad.entry}\" isn't exactly one word")

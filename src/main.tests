@@ -751,7 +751,7 @@ test "--word refuses a hyphenated word, and doesn't say that it has no uses" wit
 }
 
 fn look_up(words: [Text], options: Str = "") -> CommandResult {
-  asked = words.map(word => "--word {shlex.join([word])}")
+  asked = words.map(word => "--word={shlex.join([word])}")
   run_command("old new {small} {options} {asked.join(" ")}")
 }
 
