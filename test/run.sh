@@ -79,3 +79,10 @@ exec 6> /dev/full
 for descriptor in 5 6; do
   if warn >&$descriptor 2> err || grep -q warning err; then exit 1; fi
 done
+
+# One pipe can't be two lists.
+code=0
+echo owl | compare old new --variants /dev/stdin --ignore /dev/stdin 2> err || code=$?
+test $code = 2
+test ! -s out
+grep -q '"/dev/stdin".*a pipe can only be read once' err
