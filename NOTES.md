@@ -18,6 +18,7 @@ None.
 12. `--quote-words` changes no count, neighbor, noise or rank, nor which sentences are chosen, nor their order. Without it, no example is shortened or has a mark, even in JSON.
 13. A word that's broken across lines at a soft hyphen gives the same counts, neighbors, noise and ranks as it would on one line.
 14. A warning changes neither the report nor the exit code.
+15. No pipe is read twice.
 
 ## Other rules
 - A word is a run of letters, digits and combining marks. An apostrophe may be inside it, before a letter or a digit. Soft hyphens and zero-width joiners never split a word, or begin or end one. An ordinary hyphen separates words, even at the end of a line.
@@ -29,6 +30,7 @@ None.
 - A sentence has no spaces around it. What has no word and ends as a sentence would, such as a row of stars before a blank line, is part of none.
 - Every file below a folder is read, except where its name or a folder's begins with a dot. A file that can't be read or isn't UTF-8, or a link to a folder or out of the period's folder, fails the run.
 - OLD and NEW can't be the same file, folder or pipe, under any names, and neither can be inside the other. An open file that has no name left, given as /dev/fd/N, is read like any other, and isn't inside any folder.
+- One pipe given as two lists, or as a list and a period, under any names, exits with 2 before anything is read. The message has both names. A file or a device, such as /dev/null, may be several lists.
 - Only ranked words can be neighbors, and there have to be at least two more of them than `--neighbors`.
 - Words whose profiles have nothing in common aren't neighbors, so a list may be short. The places that one list has and the other lacks count as changed.
 - Equal changes are ranked by less noise. Remaining ties, there and among neighbors, go to the commoner word, and then by spelling.

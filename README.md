@@ -66,7 +66,8 @@ gives a merged word's forms:
 
 All three options apply to both periods, and the two that take a list can be repeated. A list is a
 UTF-8 file or pipe, with spaces or tabs between its entries, each of which is exactly one word. Blank
-lines, and lines that begin with `#`, are skipped.
+lines, and lines that begin with `#`, are skipped. A file may be given as several lists, but a pipe can
+only be given once.
 
 ## The method
 1. Words with at least `--min-count` uses (100) in **both** periods are compared, unless they're
@@ -151,7 +152,7 @@ These jobs come before or after all the proved ones, and are only tested:
 - The report has just the words that `--top`, `--word` and `--hide-noise` select. None is listed twice,
   or below one that changed less. The order of ties, and finding a `--word`'s head, are only tested.
 - Once the files are read, a report is only refused for too few words, or for a `--word` that's too rare
-  or ignored.
+  or ignored. Telling an unused word from something that isn't one word is only tested.
 
 **Proved of the lists,** once they're read and accepted:
 - All the forms on a line of variants count as one word, which isn't itself a variant. No form is merged
@@ -178,6 +179,7 @@ report's neighbors are the ones that it found, are only tested.
 - Words that are broken at a soft hyphen give the counts, neighbors, noise and ranks that they would on
   one line.
 - No quote can overwrite what's on a terminal.
+- No pipe is read twice.
 - It makes no difference how many cores there are, or whether lines end in LF, CR LF, CR or U+2028.
 
 `stet prove --list-claims` lists the claims. The longer proofs' definitions and lemmas are in

@@ -167,6 +167,28 @@ fn read_periods(options: Options, variants: Variants, ignored: Ignored) -> Both<
   Both { earlier: Period(earlier, variants, ignored), later: Period(later, variants, ignored) }
 }
 
+type SharedPipe { first: Text, second: Text }
+
+// A source that can't be looked at can't be read either, and is reported in its turn.
+fn stat_of_pipe(source: cli.File) -> io.Stat? {
+  stat = try (io.stat(source.path()) catch _ { none })
+  if stat.kind is :pipe { stat } else { none }
+}
+
+// A pipe that's only given as both periods is refused later, as an overlap.
+fn refuse_shared_pipes(options: Options) {
+  lists = options.variants + options.ignore
+  sources = lists + [options.earlier, options.later]
+  for at, list in lists {
+    pipe = stat_of_pipe(list) else continue
+    for other in sources[at + 1..] {
+      if stat_of_pipe(other) is some(stat) and stat.is_same_file(pipe) {
+        fail SharedPipe { first: list.text(), second: other.text() }
+      }
+    }
+  }
+}
+
 fn read_lists(files: [cli.File]) -> List<Line> {
   var lines = List<Line>()
   for file in files {
@@ -188,6 +210,7 @@ fn warn(found: Report) {
 type NotOneWord { value: Text }
 
 fn run(options: Options) {
+  refuse_shared_pipes(options)
   variants = resolve(read_lists(options.variants))
   ignored = Ignored(read_lists(options.ignore).flatten(), options.ignore_numbers, variants)
   Options { min_count, window, neighbors, splits, passage, seed, .. } = options
@@ -236,6 +259,10 @@ fn main() -> u8 {
       NotOneWord(asked) => complain(2, "--word \"{asked.value}\" isn't exactly one word")
       IsIgnored(asked) => complain(1, "\"{asked.word}\" is ignored, so it isn't ranked")
       Overlap(_) => complain(2, "OLD and NEW overlap, so some text would be in both periods")
+      SharedPipe(pipe) => complain(
+        2,
+        "\"{pipe.first}\" is also given as \"{pipe.second}\", but a pipe can only be read once",
+      )
       BadEntry(bad) => complain(2, "{bad.file}:{bad.line}: \"{bad.entry}\" isn't exactly one word")
       Conflict(:two_heads(word, first, second)) =>
         complain(2, "\"{word}\" is a variant of both \"{first}\" and \"{second}\"")
