@@ -54,8 +54,6 @@ pub inline fn Key.folded(self, size: Size, spelling: ProofOnly<List<u8>>) -> Key
   claim result.spells(folded(spelling))
 
   proof tests_high_bits(@low, @high)
-  proof has_each_byte(self, spelling)
-  prove is_ascii(spelling) == ((@low | @high) & 0x8080_8080_8080_8080 == 0)
   if (@low | @high) & 0x8080_8080_8080_8080 != 0 { return self }
   (mask, case_bits) = (key_masks[size], u64(0x2020_2020_2020_2020))
   prove mask.low == low_bytes(size) and mask.high == low_bytes(size - 8)
@@ -98,14 +96,6 @@ proof fn tests_high_bits(low: u64, high: u64) {
 proof fn lowers_word_byte(byte: u8) {
   require byte < 128, is_word_byte(byte)
   claim byte | 0x20 == byte.lower_ascii() and byte.lower_ascii() != 0
-}
-
-proof fn has_each_byte(key: Key, spelling: [u8]) {
-  require key.spells(spelling)
-  claim every at in 0..16 {
-    (spelling.get(at) else 0)
-      == if at < 8 { byte_of(key.low, at) } else { byte_of(key.high, at - 8) }
-  }
 }
 
 // Two spellings have the same key only if they're the same.

@@ -30,10 +30,8 @@ proof fn has_same_next(text: Str, piece: Str, from: Size, at: Size) {
   has_same_visible(text, piece, from, at)
   visible = visible_from(piece, at)
   if at < visible < piece.size {
-    prove piece.bytes[at..visible] == text.bytes[from + at..from + visible]
     has_same_wrap(text, piece, from, visible)
     if skip_line_wrap(piece, visible) is some(line) {
-      has_same_visible(text, piece, from, line)
       next = visible_from(piece, line)
       if next < piece.size { has_same_char(text, piece, from, next) }
     }
