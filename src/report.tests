@@ -75,8 +75,9 @@ fn restore_line_feeds(edit usage: Usage, file: Str, ending: Str) {
   }
 }
 
+// If the drawn text ends in a broken word, that takes the next one as its second part.
 fn text_with_line_feeds(seed: Int) -> Text {
-  "{any_text(seed).replace("\r", "")} enough words\nto compare"
+  "{any_text(seed).replace("\r", "")} and enough words\nto compare"
 }
 
 test "the kind of line break makes no difference to the report" (seed: Int, layout: Layout) {
