@@ -57,6 +57,12 @@ os.link("fifo", "twin")
 os.symlink("fifo", "link")
 expect_refusals(["fifo", "./fifo", "twin", "link"])
 
+# A pipe in a period's folder isn't read at all.
+os.mkdir("folder")
+os.link("fifo", "folder/inside")
+result = run([("old", "folder")])
+assert result.returncode == 2 and "folder/inside" in result.stderr, result
+
 for places in itertools.product(LISTS, LISTS):
     for name in "list", "/dev/null", name_of(os.open("list", os.O_RDONLY)):
         result = run([(place, name) for place in places])
