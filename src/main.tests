@@ -1,28 +1,21 @@
 // These tests run the real main on a simulated machine.
 import shlex
 import server/scenarios { CommandResult, run_command, start_command, write_file }
+import ./end_to_end/outputs { long_passage, many_neighbors, refusal, short_passage }
 
 const old_text = "Cat eats. Owl eats. Mouse eats.\nKey clicks. Pen clicks.\n"
 const new_text = "Cat eats. Owl eats.\nKey clicks. Pen clicks. MOUSE clicks!\n"
 const small = "--min-count 2 --neighbors 2 --passage 10"
 
+pub fn with_command(scene: fn()) { scenarios.run(main, autostart: false, scene) }
+
 fn with_corpus(scene: fn()) {
-  scenarios.run(main, autostart: false, () => {
+  with_command(() => {
     write_file("old", old_text.repeat(2))
     write_file("new", new_text.repeat(4))
     scene()
   })
 }
-
-fn refusal(exit_code: u8, message: Str) -> CommandResult {
-  CommandResult { exit_code, stderr: "company: {message}\n" }
-}
-
-fn warning(cause: Str) -> Text { "company: warning: {cause}, so the noise may be misjudged\n" }
-
-const many_neighbors = warning("--neighbors is over 25")
-const short_passage = warning("--passage is under 500")
-const long_passage = warning("--passage is half a period or more")
 
 test "the report" with scenarios {
   expected = """
@@ -126,14 +119,6 @@ test "a period may be a tree of files, and hidden ones are left out" with scenar
   })
 }
 
-test "--lines ends a sentence at each line break" with scenarios {
-  with_corpus(() => {
-    write_file("bare", old_text.replace(".", "").repeat(2))
-    expect run_command("bare new {small}").stdout.contains("20 words, 1 sentence,")
-    expect run_command("bare new {small} --lines").stdout.contains("20 words, 4 sentences,")
-  })
-}
-
 test "input that can't be compared is refused" with scenarios {
   with_corpus(() => {
     write_file("tree/latin1", [u8(0xe9)])
@@ -227,59 +212,6 @@ fn toy_report(
 
     """
   CommandResult { stdout, stderr: short_passage }
-}
-
-test "--lines ends a sentence at a lone CR, and at Unicode's separators" with scenarios {
-  with_corpus(() => {
-    (first, second) = each(("\r", "\r"), ("\u{2028}", "\u{2029}"))
-    expect run_toy(toy_text("Mouse eats", first), toy_text("Mouse clicks", second), "--lines")
-      == toy_report(3, 3)
-  })
-}
-
-test "a blank line of any kind ends a sentence, and so does a paragraph's end" with scenarios {
-  with_corpus(() => {
-    expect run_toy(toy_text("Mouse eats", "\r\r"), toy_text("Mouse clicks", "\r\n\r\n"))
-      == toy_report(5, 5)
-    expect run_toy(
-      toy_text("Mouse eats", "\u{2029}"),
-      toy_text("Mouse clicks", "\u{2028} \u{2028}"),
-    ) == toy_report(3, 5)
-  })
-}
-
-test "a quote goes on to a new line at a lone CR or a line separator" with scenarios {
-  with_corpus(() => {
-    expect run_toy(toy_text("Mouse\reats", ". "), toy_text("Mouse\u{2028}clicks", ". "))
-      == toy_report(1, 1, "Mouse\n       > eats.", "Mouse\n       > clicks.")
-  })
-}
-
-test "--json keeps a quote's lone CR" with scenarios {
-  expected = [
-    `{"method":{"min_count":20,"window":4,"neighbors":2,"splits":5,"passage":10,"seed":1},`,
-    `"totals":{"earlier":{"files":1,"sentences":100,"words":200},`,
-    `"later":{"files":1,"sentences":100,"words":200}},"ranked":7,"beyond_noise":5,`,
-    `"entries":[{"rank":1,"word":"mouse","change":2,"noise":0,"within_noise":false,"usage":{`,
-    `"earlier":{"count":20,"neighbors":[{"word":"cat","similarity":1,"shared":false},`,
-    `{"word":"owl","similarity":1,"shared":false}],`,
-    `"examples":[{"file":"old.txt","line":3,"offset":20,"text":"Mouse\reats."}]},`,
-    `"later":{"count":20,"neighbors":[{"word":"key","similarity":1,"shared":false},`,
-    `{"word":"pen","similarity":1,"shared":false}],`,
-    `"examples":[{"file":"new.txt","line":3,"offset":20,"text":"Mouse\rclicks."}]}}}]}`,
-  ].join("")
-  with_corpus(() => {
-    expect run_toy(toy_text("Mouse\reats", ".\r"), toy_text("Mouse\rclicks", ".\r"), "--json")
-      == CommandResult { stdout: "{expected}\n", stderr: short_passage }
-  })
-}
-
-test "in a file that has an LF, line numbers count only LFs" with scenarios {
-  with_corpus(() => {
-    earlier = toy_text("Mouse eats", "\n").replace("\nOwl", "\rOwl")
-    later = toy_text("Mouse clicks", "\n").replace("\nOwl", "\u{2028}Owl")
-    expect run_toy(earlier, later, "--lines") == toy_report(2, 2)
-  })
 }
 
 test "--word with a variant stands for its head, which is shown once" with scenarios {
@@ -604,64 +536,6 @@ test "--quote-words takes a whole number of at least 1, and --help gives it" wit
 // A line of README.md's toy.
 const toy_line = "Cat eats. Owl eats. Mouse eats. Key clicks. Pen clicks.\n"
 const moved_line = toy_line.replace("Mouse eats", "Mouse clicks")
-
-test "a word that's broken at a soft hyphen is counted whole, and quoted as written"
-    with scenarios {
-  broken = toy_line.replace("eats. Mouse", "ea\u{ad}\nts. Mou\u{ad}\nse")
-  earlier = broken.repeat(12) + toy_line.repeat(8)
-  with_corpus(() => {
-    expect run_toy(earlier, moved_line.repeat(20), "--word mouse --examples 1")
-      == toy_report(2, 1, "Mou\u{ad}\n       > se eats.", "Mouse clicks.")
-  })
-}
-
-test "--lines and --quote-words take a broken word as one" with scenarios {
-  earlier = toy_text("Mou\u{ad} \r\n\t se eats", "\r\n")
-  later = toy_text("Mou\u{ad}\u{2028}se clicks", "\u{2028}")
-  expected = [
-    `{"method":{"min_count":20,"window":4,"neighbors":2,"splits":5,"passage":10,"seed":1},`,
-    `"totals":{"earlier":{"files":1,"sentences":100,"words":200},`,
-    `"later":{"files":1,"sentences":100,"words":200}},"ranked":7,"beyond_noise":5,`,
-    `"entries":[{"rank":1,"word":"mouse","change":2,"noise":0,"within_noise":false,"usage":{`,
-    `"earlier":{"count":20,"neighbors":[{"word":"cat","similarity":1,"shared":false},`,
-    `{"word":"owl","similarity":1,"shared":false}],`,
-    `"examples":[{"file":"old.txt","line":3,"offset":20,`,
-    `"text":"Mou~ \r\n\t se","shortened":true}]},`,
-    `"later":{"count":20,"neighbors":[{"word":"key","similarity":1,"shared":false},`,
-    `{"word":"pen","similarity":1,"shared":false}],`,
-    `"examples":[{"file":"new.txt","line":3,"offset":22,"text":"Mou~|se","shortened":true}]}}}]}`,
-  ].join("")
-    .replace("~", "\u{ad}")
-    .replace("|", "\u{2028}")
-  with_corpus(() => {
-    expect run_toy(earlier, later, "--lines --word mouse --quote-words 1 --json")
-      == CommandResult { stdout: "{expected}\n", stderr: short_passage }
-  })
-}
-
-test "a hyphen, a blank line, a paragraph's end or a space still separates words" with scenarios {
-  gaps = ["-\n", "\u{ad}\n\n", "\u{ad}\u{2029}", "\u{ad} ", "\u{ad}\r"]  // Only the last joins.
-  earlier = "{toy_line.repeat(20)}{gaps.map(gap => "Mou{gap}se eats.").join(" ")}\n"
-  stdout = """
-    Old period: 214 words, 107 sentences, 1 file
-    New period: 200 words, 100 sentences, 1 file
-    Ranked: 7 words with 20 or more uses in each period
-    Beyond noise: 5 words
-
-    Noise is the most neighbors that changed between random halves of one period.
-    A neighbor in (parentheses) is one in both periods.
-
-    1. mouse
-      2 of 2 neighbors changed, noise 0; uses: 21 old, 20 new
-      old: cat, owl
-      new: key, pen
-
-    """
-  with_corpus(() => {
-    expect run_toy(earlier, moved_line.repeat(20), "--word mouse --examples 0")
-      == CommandResult { stdout, stderr: short_passage }
-  })
-}
 
 // Thirty words in a ring, each used twice.
 const ring = List.filled_by(30, at => "w{at} w{(at + 1) % 30}.\n").join("")
