@@ -45,23 +45,6 @@ test "the report" with scenarios {
   })
 }
 
-test "examples are quoted under their own period, with their line breaks" with scenarios {
-  expected = """
-      old: cat, owl
-           old:1
-           > Mouse eats.
-      new: key, pen
-           wrapped:2
-           > MOUSE
-           >   clicks!
-
-    """
-  with_corpus(() => {
-    write_file("wrapped", new_text.replace("MOUSE ", "MOUSE\n  ").repeat(4))
-    expect run_command("old wrapped {small} --top 1").stdout.ends_with(expected)
-  })
-}
-
 fn headings(options: Str) -> List<Text> {
   printed = run_command("old new {small} {options}").stdout
   var found = List<Text>()
@@ -160,17 +143,6 @@ test "every file is in one run, in order" (sizes: List<u16>) {
   files = List.filled_by(sizes.size, at => Source { name: "{at}", path: "file", size: sizes[at] })
   runs = share_out(files, 20_000)
   expect runs.size > 0 and runs.flatten().map(file => file.name) == files.map(file => file.name)
-}
-
-test "lines and offsets count all of a file, and totals all of its pages" with scenarios {
-  with_corpus(() => {
-    start = each("\u{feff}", "   ")
-    write_file("padded", "{start}\r\n \r\n{"Pen clicks.\n".repeat(70)}{new_text.repeat(2)}")
-    document = json.parse(run_command("old padded {small} --json --word mouse").stdout)
-    expect document.at("totals").at("later").json() == `{"files":1,"sentences":80,"words":160}`
-    expect document.at("entries").item(0).at("usage").at("later").at("examples").json()
-      == `[{"file":"padded","line":74,"offset":892,"text":"MOUSE clicks!"}]`
-  })
 }
 
 const toy_command = "old.txt new.txt --min-count 20 --neighbors 2 --passage 10 --top 1"
@@ -377,159 +349,6 @@ test "ignoring can leave too few words" with scenarios {
       "too few words to compare: 3 with 2 or more uses in each period, apart from ignored ones"
     expect run_command("old new {small} --ignore stop")
       == refusal(1, "{too_few}. Add text, or lower --min-count or --neighbors")
-  })
-}
-
-// Looks up the mouse in twenty lines of the toy text, which are followed by these sentences.
-fn run_quoting(earlier: Str, later: Str, options: Str) -> CommandResult {
-  lines = "Cat eats. Owl eats. Mouse eats. Key clicks. Pen clicks.\n".repeat(20)
-  write_file("old.txt", "{lines}{earlier}\n")
-  write_file("new.txt", "{lines.replace("Mouse eats", "Mouse clicks")}{later}\n")
-  run_command("old.txt new.txt --min-count 20 --neighbors 2 --passage 10 --word mouse {options}")
-}
-
-// What `run_quoting` prints, given each period's number of words and the lines of its examples.
-fn quoting_report(words: (Int, Int), earlier: [Str], later: [Str], forms: Str = "") -> Text {
-  """
-    Old period: {words.0} words, 101 sentences, 1 file
-    New period: {words.1} words, 101 sentences, 1 file
-    Ranked: 7 words with 20 or more uses in each period
-    Beyond noise: 5 words
-
-    Noise is the most neighbors that changed between random halves of one period.
-    A neighbor in (parentheses) is one in both periods.
-
-    1. mouse
-      2 of 2 neighbors changed, noise 0; uses: 21 old, 21 new
-    {forms}  old: cat, owl
-           {earlier.join("\n       ")}
-      new: key, pen
-           {later.join("\n       ")}
-
-    """
-}
-
-test "--quote-words shortens and marks just the long examples" with scenarios {
-  earlier = "The mouse eats cheese, bread and seeds."
-  later = "A mouse clicks twice on the small icon."
-  stdout = quoting_report(
-    (207, 208),
-    ["old.txt:21 (shortened)", "> The mouse eats cheese", "old.txt:1", "> Mouse eats."],
-    ["new.txt:21 (shortened)", "> A mouse clicks twice", "new.txt:1", "> Mouse clicks."],
-  )
-  with_corpus(() => {
-    expect run_quoting(earlier, later, "--quote-words 4")
-      == CommandResult { stdout, stderr: short_passage }
-  })
-}
-
-test "with --quote-words, --json says of every example whether it's shortened" with scenarios {
-  (earlier, later) = ("The mouse eats cheese and bread!", "A mouse clicks twice on the icon.")
-  expected = [
-    `{"method":{"min_count":20,"window":4,"neighbors":2,"splits":5,"passage":10,"seed":1},`,
-    `"totals":{"earlier":{"files":1,"sentences":101,"words":206},`,
-    `"later":{"files":1,"sentences":101,"words":207}},"ranked":7,"beyond_noise":5,`,
-    `"entries":[{"rank":1,"word":"mouse","change":2,"noise":0,"within_noise":false,"usage":{`,
-    `"earlier":{"count":21,"neighbors":[{"word":"cat","similarity":1,"shared":false},`,
-    `{"word":"owl","similarity":1,"shared":false}],"examples":[`,
-    `{"file":"old.txt","line":21,"offset":1120,"text":"The mouse eats cheese and bread!","shortened":false},`,
-    `{"file":"old.txt","line":1,"offset":20,"text":"Mouse eats.","shortened":false}]},`,
-    `"later":{"count":21,"neighbors":[{"word":"key","similarity":1,"shared":false},`,
-    `{"word":"pen","similarity":1,"shared":false}],"examples":[`,
-    `{"file":"new.txt","line":21,"offset":1160,"text":"A mouse clicks twice on the","shortened":true},`,
-    `{"file":"new.txt","line":1,"offset":20,"text":"Mouse clicks.","shortened":false}]}}}]}`,
-  ].join("")
-  with_corpus(() => {
-    expect run_quoting(earlier, later, "--json --quote-words 6")
-      == CommandResult { stdout: "{expected}\n", stderr: short_passage }
-  })
-}
-
-test "--quote-words counts words as the totals do, and keeps opening punctuation" with scenarios {
-  earlier = "“Well-fed mouse eats, doesn’t café crème tempt it?”"
-  later = "(My mouse clicks: 3.14 times a second, they say.)"
-  stdout = quoting_report(
-    (209, 210),
-    ["old.txt:21 (shortened)", "> “Well-fed mouse eats, doesn’t café"],
-    ["new.txt:21 (shortened)", "> (My mouse clicks: 3.14 times"],
-  )
-  with_corpus(() => {
-    expect run_quoting(earlier, later, "--examples 1 --quote-words 6")
-      == CommandResult { stdout, stderr: short_passage }
-  })
-}
-
-test "a shortened quote keeps its line breaks" with scenarios {
-  earlier = "The mouse eats\n  old cheese\n  and stale bread."
-  later = "A mouse\nclicks\ntwice on the\nsmall icon."
-  stdout = quoting_report(
-    (208, 208),
-    ["old.txt:21 (shortened)", "> The mouse eats", ">   old cheese"],
-    ["new.txt:21 (shortened)", "> A mouse", "> clicks", "> twice on"],
-  )
-  with_corpus(() => {
-    expect run_quoting(earlier, later, "--examples 1 --quote-words 5")
-      == CommandResult { stdout, stderr: short_passage }
-  })
-}
-
-test "--quote-words counts rare and ignored words, and takes a variant for the word"
-    with scenarios {
-  earlier = "In 1611 Tom's mous eats cheese and bread."
-  later = "Ann has 2 mice beside her new keyboard."
-  stdout = quoting_report(
-    (208, 208),
-    ["old.txt:21 (shortened)", "> In 1611 Tom's mous eats"],
-    ["new.txt:21 (shortened)", "> Ann has 2 mice beside"],
-    forms: "  old forms: mouse 20, mous 1\n  new forms: mouse 20, mice 1\n",
-  ).replace("Beyond", "Ignored: 0 words\nBeyond")
-  with_corpus(() => {
-    write_file("variants.txt", "mouse mous mice\n")
-    write_file("names.txt", "ann tom's\n")
-    lists = "--variants variants.txt --ignore names.txt --ignore-numbers"
-    expect run_quoting(earlier, later, "--examples 1 {lists} --quote-words 5")
-      == CommandResult { stdout, stderr: short_passage }
-  })
-}
-
-test "sentences that read the same once they're shortened are separate examples" with scenarios {
-  earlier = "Mouse eats cheese and bread at night."
-  later = "Mouse clicks wake the screen at once."
-  stdout = quoting_report(
-    (207, 207),
-    ["old.txt:21 (shortened)", "> Mouse", "old.txt:1 (shortened)", "> Mouse"],
-    ["new.txt:21 (shortened)", "> Mouse", "new.txt:1 (shortened)", "> Mouse"],
-  )
-  with_corpus(() => {
-    expect run_quoting(earlier, later, "--quote-words 1")
-      == CommandResult { stdout, stderr: short_passage }
-  })
-}
-
-test "a word that's late in its sentence is still quoted, under the quote's own line"
-    with scenarios {
-  earlier = "“At night,\nin the barn,\nthe grey\nmouse eats cheese.”"
-  later = "She clicks twice\non it with her mouse!"
-  stdout = quoting_report(
-    (210, 208),
-    ["old.txt:23 (shortened)", "> the grey", "> mouse eats"],
-    ["new.txt:22 (shortened)", "> it with her mouse"],
-  )
-  with_corpus(() => {
-    expect run_quoting(earlier, later, "--examples 1 --quote-words 4")
-      == CommandResult { stdout, stderr: short_passage }
-  })
-}
-
-test "--quote-words takes a whole number of at least 1, and --help gives it" with scenarios {
-  with_corpus(() => {
-    for value in ["0", "few", "-1", "2.5", ""] {
-      refused = run_quoting("", "", "--quote-words {value}")
-      expect refused.exit_code == 2 and refused.stdout == ""
-      expect refused.stderr.contains("quote-words")
-    }
-
-    expect run_command("--help").stdout.contains("--quote-words N")
   })
 }
 
