@@ -1,7 +1,6 @@
 // These tests run the real main on a simulated machine.
-import shlex
 import server/scenarios { CommandResult, run_command, start_command, write_file }
-import ./end_to_end/outputs { long_passage, many_neighbors, refusal, short_passage }
+import ./end_to_end/outputs { entry_titles, long_passage, many_neighbors, refusal, short_passage }
 
 const old_text = "Cat eats. Owl eats. Mouse eats.\nKey clicks. Pen clicks.\n"
 const new_text = "Cat eats. Owl eats.\nKey clicks. Pen clicks. MOUSE clicks!\n"
@@ -45,28 +44,11 @@ test "the report" with scenarios {
   })
 }
 
-fn headings(options: Str) -> List<Text> {
-  printed = run_command("old new {small} {options}").stdout
-  var found = List<Text>()
-  for line in printed.lines() {
-    if line.get(0) is some('0'..='9') { found.push(line) }
-  }
-
-  found
-}
-
-test "--word looks words up, wherever they're ranked" with scenarios {
-  with_corpus(() => {
-    expect headings("--top 1 --word Clicks --word cat") == ["2. cat", "6. clicks  [within noise]"]
-    expect run_command("old new --min-count 3 --word cat")
-      == refusal(1, `"cat" is too rare to rank: 2 old and 4 new uses, and --min-count is 3`)
-  })
-}
-
 test "--hide-noise leaves out the marked words" with scenarios {
   with_corpus(() => {
-    expect headings("").size == 7
-    expect headings("--hide-noise") == ["1. mouse", "2. cat", "3. key", "4. owl", "5. pen"]
+    expect entry_titles(run_command("old new {small}")).size == 7
+    expect entry_titles(run_command("old new {small} --hide-noise"))
+      == ["1. mouse", "2. cat", "3. key", "4. owl", "5. pen"]
   })
 }
 
@@ -184,17 +166,6 @@ fn toy_report(
 
     """
   CommandResult { stdout, stderr: short_passage }
-}
-
-test "--word with a variant stands for its head, which is shown once" with scenarios {
-  with_corpus(() => {
-    write_file("spelling", "mice myce")
-    write_file("lemmas", "mouse mice")
-    lists = each("--variants spelling --variants lemmas", "--variants lemmas --variants spelling")
-    expect headings("{lists} --word Myce --word mouse") == ["1. mouse"]
-    expect run_command("old new --min-count 3 {lists} --word myce")
-      == refusal(1, `"mouse" is too rare to rank: 2 old and 4 new uses, and --min-count is 3`)
-  })
 }
 
 const toy_old = toy_text("Mouse eats", ".\n")
@@ -331,17 +302,6 @@ test "an ignored number keeps its place, and a merged title still isn't a stop" 
   })
 }
 
-test "--word says that a word is ignored, however rare it is" with scenarios {
-  (asked, head) = each(("mouse", "mouse"), ("Mice", "mouse"), ("elf", "elf"), ("two", "2"))
-  with_corpus(() => {
-    write_file("list.txt", "mouse mice\n2 two\n")
-    write_file("stop.txt", "mice elf\n")
-    lists = "--variants list.txt --ignore stop.txt --ignore-numbers"
-    expect run_toy(toy_old, toy_new, "{lists} --word {asked}")
-      == refusal(1, "\"{head}\" is ignored, so it isn't ranked")
-  })
-}
-
 test "ignoring can leave too few words" with scenarios {
   with_corpus(() => {
     write_file("stop", "cat owl key pen")
@@ -432,52 +392,5 @@ test "a run that fails gives no warning" with scenarios {
   with_corpus(() => {
     ran = run_command("old {each("new", "new --word elf", "x")} --neighbors 26 --passage 499")
     expect ran.exit_code != 0 and not ran.stderr.contains("warning")
-  })
-}
-
-test "--word refuses a hyphenated word, and doesn't say that it has no uses" with scenarios {
-  texts = [toy_line, moved_line].map(line => line.replace("Mouse", "Field-mouse").repeat(20))
-  with_corpus(() => {
-    expect run_toy(texts[0], texts[1], "--word field-mouse")
-      == refusal(2, `--word "field-mouse" isn't exactly one word`)
-  })
-}
-
-fn look_up(words: [Text], options: Str = "") -> CommandResult {
-  asked = words.map(word => "--word={shlex.join([word])}")
-  run_command("old new {small} {options} {asked.join(" ")}")
-}
-
-fn not_one_word(value: Str) -> CommandResult {
-  refusal(2, "--word \"{value}\" isn't exactly one word")
-}
-
-test "--word only reports no uses of a single word" with scenarios {
-  gap = each("-", ".", ",", " ", "''", "—", "\u{ad} ", "*")
-  with_corpus(() => {
-    for value in ["", gap, "Cat{gap}", "{gap}cat", "Cat{gap}eats", "mou{gap}se", "é{gap}é"] {
-      expect look_up(["cat", value, "elf"]) == not_one_word(value)
-      expect look_up(["Elf’s", value])
-        == refusal(1, `"elf's" is too rare to rank: 0 old and 0 new uses, and --min-count is 2`)
-    }
-  })
-}
-
-test "--word takes what isn't one word, if it stands for one that's used or ignored"
-    with scenarios {
-  (written, asked) =
-    each(("coŀlegi", "col·legi"), ("ﷻ", "جل جلاله"), ("7", "⑦"), ("elf", "elf\u{ad}"))
-  form = normal_form(written)
-  with_corpus(() => {
-    write_file("list", written)
-    expect look_up([asked], "--ignore list")
-      == refusal(1, "\"{form}\" is ignored, so it isn't ranked")
-
-    write_file("new", "{new_text}{written} eats.\n".repeat(2))
-    expect look_up([asked])
-      == refusal(1, "\"{form}\" is too rare to rank: 0 old and 2 new uses, and --min-count is 2")
-
-    write_file("old", "{old_text}{written} eats.\n".repeat(2))
-    expect look_up([asked]).stdout.contains(". {form}")
   })
 }

@@ -53,6 +53,11 @@ pub fn mouse_entry(earlier: [Str], later: [Str], uses: (Int, Int) = (20, 20)) ->
 
 fn indented(lines: [Str]) -> Text { lines.map(line => "\n       {line}").join("") }
 
+// The first line of each entry that a run printed.
+pub fn entry_titles(ran: CommandResult) -> List<Text> {
+  ran.stdout.lines().filter(line => line.get(0) is some('0'..='9')).map(line => line)
+}
+
 // How one period uses the mouse. Each of the `forms` and `examples` is a JSON object.
 pub data JsonUsage { count: Int = 20, forms: List<Text> = [], examples: List<Text> }
 
