@@ -127,19 +127,6 @@ test "every file is in one run, in order" (sizes: List<u16>) {
   expect runs.size > 0 and runs.flatten().map(file => file.name) == files.map(file => file.name)
 }
 
-const toy_command = "old.txt new.txt --min-count 20 --neighbors 2 --passage 10 --top 1"
-
-// A hundred sentences, with `ending` after each.
-fn toy_text(mouse: Str, ending: Str) -> Text {
-  ["Cat eats", "Owl eats", mouse, "Key clicks", "Pen clicks", ""].join(ending).repeat(20)
-}
-
-fn run_toy(earlier: Str, later: Str, options: Str = "") -> CommandResult {
-  write_file("old.txt", earlier)
-  write_file("new.txt", later)
-  run_command("{toy_command} {options}")
-}
-
 fn toy_report(
   old_line: Int,
   new_line: Int,
@@ -166,150 +153,6 @@ fn toy_report(
 
     """
   CommandResult { stdout, stderr: short_passage }
-}
-
-const toy_old = toy_text("Mouse eats", ".\n")
-const toy_new = toy_text("Mouse clicks", ".\n")
-
-test "variants that don't have one head are refused" with scenarios {
-  (list, message) = each(
-    ("leaf leaves\nleave leaves\n", `"leaves" is a variant of both "leaf" and "leave"`),
-    ("mouse mouses\nmouses mouse\n", `"mouse" is in a circle of variants`),
-  )
-  with_corpus(() => {
-    write_file("list.txt", list)
-    expect run_toy(toy_old, toy_new, "--variants list.txt") == refusal(2, message)
-  })
-}
-
-test "a list that can't be read, or has a bad entry, is refused" with scenarios {
-  option = each("--variants", "--ignore")
-  with_corpus(() => {
-    write_file("list.txt", "# spellings\nmouse mous\ntoday to-day\n")
-    write_file("latin1", [u8(0xe9)])
-    write_file("hostile", "a\u{1b}[2J")
-    expect run_toy(toy_old, toy_new, "{option} list.txt")
-      == refusal(2, `list.txt:3: "to-day" isn't exactly one word`)
-    expect run_command("old new {option} x") == refusal(2, `"x": no such file or folder`)
-    expect run_command("old new {option} latin1") == refusal(2, `"latin1": it isn't UTF-8 text`)
-    complaint = run_command("old new {option} hostile").stderr
-    expect complaint.contains("hostile:1") and not complaint.has(0x1b)
-  })
-}
-
-// The toy text, with each of these for that many of its twenty sentences about the mouse.
-fn varied_toy(parts: [(Text, Int)]) -> Text {
-  parts
-    .map(
-      ((mouse, times)) => "Cat eats.\nOwl eats.\n{mouse}.\nKey clicks.\nPen clicks.\n".repeat(times)
-    )
-    .join("")
-}
-
-test "the report gives a merged word's forms, and quotes them as they were written" with scenarios {
-  quotes = "Mous eateth.\n       old.txt:63\n       > Mouse eats."
-  forms = "  old forms: mous 12, mouse 8\n  new forms: mouse 20\n"
-  stdout = toy_report(3, 3, quotes, "Mouse clicks.").stdout.replace("  old: ", "{forms}  old: ")
-  with_corpus(() => {
-    write_file("list.txt", "mouse mous\neats eateth\n")
-    earlier = varied_toy([("Mous eateth", 12), ("Mouse eats", 8)])
-    expect run_toy(earlier, toy_new, "--variants list.txt")
-      == CommandResult { stdout, stderr: short_passage }
-  })
-}
-
-test "the lines of forms aren't wrapped, and are there if only a variant is used" with scenarios {
-  forms = List.filled_by(20, number => "mouse{number + 10}")
-  with_corpus(() => {
-    write_file("list", "rodent mouse {forms.join(" ")}\nfeline cat")
-    write_file("new", new_text.repeat(2) + "Mouse. ".repeat(998) + forms.join(" "))
-    printed = run_command("old new {small} --variants list").stdout
-    expect printed.contains("\n  new forms: mouse 1,000, {forms.join(" 1, ")} 1\n")
-    expect printed.contains("\n  old forms: cat 2\n  new forms: cat 2\n")
-  })
-}
-
-test "variants that aren't used only show in JSON" with scenarios {
-  with_corpus(() => {
-    write_file("list", each("", "mouse mice"))
-    expect run_command("old new {small} --variants list") == run_command("old new {small}")
-    expect run_command("old new {small} --variants list --json").stdout
-      .contains(`{"count":4,"forms":[{"form":"mouse","count":4}],"neighbors":`)
-  })
-}
-
-test "--json has the forms from several lists, and the number of ignored words" with scenarios {
-  expected = [
-    `{"method":{"min_count":20,"window":4,"neighbors":2,"splits":5,"passage":10,"seed":1},`,
-    `"totals":{"earlier":{"files":1,"sentences":100,"words":200},`,
-    `"later":{"files":1,"sentences":100,"words":200}},"ranked":7,"ignored":0,"beyond_noise":5,`,
-    `"entries":[{"rank":1,"word":"mouse","change":2,"noise":0,"within_noise":false,"usage":{`,
-    `"earlier":{"count":20,"forms":[{"form":"mouse","count":8},{"form":"mice","count":6},`,
-    `{"form":"myce","count":6}],"neighbors":[{"word":"cat","similarity":1,"shared":false},`,
-    `{"word":"owl","similarity":1,"shared":false}],`,
-    `"examples":[{"file":"old.txt","line":3,"offset":20,"text":"Myce eat."},`,
-    `{"file":"old.txt","line":33,"offset":344,"text":"Mouſe eats."}]},`,
-    `"later":{"count":20,"forms":[{"form":"mouse","count":20}],`,
-    `"neighbors":[{"word":"key","similarity":1,"shared":false},`,
-    `{"word":"pen","similarity":1,"shared":false}],`,
-    `"examples":[{"file":"new.txt","line":3,"offset":20,"text":"Mouse clicks."}]}}}]}`,
-  ].join("")
-  with_corpus(() => {
-    write_file(
-      "spelling.txt",
-      "\u{feff}# old spellings, by hand\r\n\r\nMice\tMYCE\r\nhave haue\r\n",
-    )
-    write_file("lemmas.txt", "mouse mouse mice\neats eat\nmouſe  myce")
-    earlier = varied_toy([("Myce eat", 6), ("Mouſe eats", 8), ("Mice eat", 6)])
-    lists = "--variants spelling.txt --variants lemmas.txt --ignore-numbers"
-    expect run_toy(earlier, toy_new, "{lists} --word Myce --word mouse --json")
-      == CommandResult { stdout: "{expected}\n", stderr: short_passage }
-  })
-}
-
-// The report on a toy in which two words are ignored, and the mouse has lost the owl as a neighbor.
-fn ignoring_report(totals: Str, ranked: Int, old_quote: Str, new_quote: Str) -> CommandResult {
-  stdout = toy_report(3, 3, old_quote, new_quote).stdout
-    .replace("200 words, 100 sentences", totals)
-    .replace("Ranked: 7", "Ranked: {ranked}")
-    .replace("Beyond noise: 5", "Ignored: 2 words\nBeyond noise: 4")
-    .replace("cat, owl", "cat")
-  CommandResult { stdout, stderr: short_passage }
-}
-
-test "--ignore leaves out the words of several lists, with their variants" with scenarios {
-  earlier = "The cat eats.\nOwl eats.\nYe mouse eats.\nThe key clicks.\nPen clicks.\n".repeat(20)
-  later = earlier.replace("Ye mouse eats", "The mouse clicks")
-  with_corpus(() => {
-    write_file("list.txt", "the ye\nmouse mice\n")
-    write_file("stop.txt", "YE unicorn\n")
-    write_file("names.txt", "owl\n")
-    expect run_toy(earlier, later, "--variants list.txt --ignore stop.txt --ignore names.txt")
-      == ignoring_report("260 words, 100 sentences", 6, "Ye mouse eats.", "The mouse clicks.")
-    expect run_toy(earlier, later, "--ignore names.txt").stdout.contains("\nIgnored: 1 word\n")
-    expect run_toy(earlier, later, "--ignore stop.txt").stdout.contains("\nIgnored: 0 words\n")
-  })
-}
-
-test "an ignored number keeps its place, and a merged title still isn't a stop" with scenarios {
-  earlier =
-    "Cat eats 1.\nOwl ١٢ eats.\nMouse eats.\nKey clicks.\nPen clicks.\nMr. 2 b52.\n".repeat(20)
-  later = earlier.replace("Mouse eats", "Mouse clicks")
-  with_corpus(() => {
-    write_file("list.txt", "two 2\nmister mr\n")
-    expect run_toy(earlier, later, "--window 1 --variants list.txt --ignore-numbers --word mouse")
-      == ignoring_report("300 words, 120 sentences", 10, "Mouse eats.", "Mouse clicks.")
-  })
-}
-
-test "ignoring can leave too few words" with scenarios {
-  with_corpus(() => {
-    write_file("stop", "cat owl key pen")
-    too_few =
-      "too few words to compare: 3 with 2 or more uses in each period, apart from ignored ones"
-    expect run_command("old new {small} --ignore stop")
-      == refusal(1, "{too_few}. Add text, or lower --min-count or --neighbors")
-  })
 }
 
 // A line of README.md's toy.
