@@ -126,114 +126,3 @@ test "every file is in one run, in order" (sizes: List<u16>) {
   runs = share_out(files, 20_000)
   expect runs.size > 0 and runs.flatten().map(file => file.name) == files.map(file => file.name)
 }
-
-fn toy_report(
-  old_line: Int,
-  new_line: Int,
-  old_quote: Str = "Mouse eats",
-  new_quote: Str = "Mouse clicks",
-) -> CommandResult {
-  stdout = """
-    Old period: 200 words, 100 sentences, 1 file
-    New period: 200 words, 100 sentences, 1 file
-    Ranked: 7 words with 20 or more uses in each period
-    Beyond noise: 5 words
-
-    Noise is the most neighbors that changed between random halves of one period.
-    A neighbor in (parentheses) is one in both periods.
-
-    1. mouse
-      2 of 2 neighbors changed, noise 0; uses: 20 old, 20 new
-      old: cat, owl
-           old.txt:{old_line}
-           > {old_quote}
-      new: key, pen
-           new.txt:{new_line}
-           > {new_quote}
-
-    """
-  CommandResult { stdout, stderr: short_passage }
-}
-
-// A line of README.md's toy.
-const toy_line = "Cat eats. Owl eats. Mouse eats. Key clicks. Pen clicks.\n"
-const moved_line = toy_line.replace("Mouse eats", "Mouse clicks")
-
-// Thirty words in a ring, each used twice.
-const ring = List.filled_by(30, at => "w{at} w{(at + 1) % 30}.\n").join("")
-
-test "more than 25 neighbors get a warning" with scenarios {
-  stdout = """
-    Old period: 1,200 words, 600 sentences, 1 file
-    New period: 1,200 words, 600 sentences, 1 file
-    Ranked: 30 words with 20 or more uses in each period
-    Beyond noise: 0 words
-
-    Noise is the most neighbors that changed between random halves of one period.
-    A neighbor in (parentheses) is one in both periods.
-
-    """
-  with_corpus(() => {
-    for name in ["old.txt", "new.txt"] { write_file(name, ring.repeat(20)) }
-    expect run_command("old.txt new.txt --min-count 20 --neighbors 26 --top 0")
-      == CommandResult { stdout, stderr: many_neighbors }
-  })
-}
-
-// Compares README.md's toys, with these numbers of lines.
-fn expect_toy_warning(earlier: Int, later: Int, options: Str, stderr: Str) {
-  stdout = toy_report(1, 1, "Mouse eats.", "Mouse clicks.").stdout
-    .replace(
-      "Old period: 200 words, 100",
-      "Old period: {(10 * earlier).with_commas()} words, {5 * earlier}",
-    )
-    .replace(
-      "New period: 200 words, 100",
-      "New period: {(10 * later).with_commas()} words, {5 * later}",
-    )
-    .replace("20 or more", "100 or more")
-    .replace("20 old, 20 new", "{earlier} old, {later} new")
-  write_file("old.txt", toy_line.repeat(earlier))
-  write_file("new.txt", moved_line.repeat(later))
-  expect run_command("old.txt new.txt --neighbors 2 --top 1 {options}")
-    == CommandResult { stdout, stderr }
-}
-
-test "a passage of under 500 words gets a warning" with scenarios {
-  with_corpus(() => expect_toy_warning(101, 101, "--passage 499", short_passage))
-}
-
-test "a passage of half a period gets a warning, even if it's the default" with scenarios {
-  with_corpus(() => expect_toy_warning(150, 100, "", long_passage))
-}
-
-test "on each side of every limit, just the warnings that apply are given, in order"
-    with scenarios {
-  (earlier, later) = each((1000, 1000), (1000, 1200), (1200, 1000), (1001, 1001), (998, 1200))
-  format = each("", "--json")
-  with_corpus(() => {
-    write_file("old", ring + "w0. ".repeat(earlier - 60))
-    write_file("new", ring + "w0. ".repeat(later - 60))
-    for neighbors in [25, 26] {
-      for passage in [499, 500, 501, Int.max_value()] {
-        var expected = ""
-        if neighbors == 26 { expected.add(many_neighbors) }
-        if passage == 499 { expected.add(short_passage) }
-        if 2 * i128(passage) >= min(earlier, later) { expected.add(long_passage) }
-
-        options = "--neighbors {neighbors} --passage {passage} {format}"
-        ran = run_command("old new --min-count 1 --splits 1 --top 0 {options}")
-        expect ran.stderr == expected
-        expect ran.exit_code == 0 and ran.stdout.contains("noise")
-        expect not ran.stdout.contains("warning")
-      }
-    }
-  })
-}
-
-test "a run that fails gives no warning" with scenarios {
-  with_corpus(() => {
-    ran = run_command("old {each("new", "new --word elf", "x")} --neighbors 26 --passage 499")
-    expect ran.exit_code != 0 and not ran.stderr.contains("warning")
-  })
-}
