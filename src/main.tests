@@ -1,31 +1,15 @@
-// These tests run the real main on a simulated machine.
-import server/scenarios { CommandResult, run_command, start_command, write_file }
-import ./end_to_end/outputs { entry_titles, long_passage, many_neighbors, refusal, short_passage }
-
-const old_text = "Cat eats. Owl eats. Mouse eats.\nKey clicks. Pen clicks.\n"
-const new_text = "Cat eats. Owl eats.\nKey clicks. Pen clicks. MOUSE clicks!\n"
-const small = "--min-count 2 --neighbors 2 --passage 10"
+// These tests run the real main on a simulated machine. end_to_end/ has a file for each other
+// subject.
+import server/scenarios { run_command, start_command }
+import ./end_to_end/outputs { Heading, entry_titles, long_passage, short_passage, text_output }
+import ./end_to_end/toy_corpus { compare, old_toy, small, toy, with_periods, with_toy }
 
 pub fn with_command(scene: fn()) { scenarios.run(main, autostart: false, scene) }
 
-fn with_corpus(scene: fn()) {
-  with_command(() => {
-    write_file("old", old_text.repeat(2))
-    write_file("new", new_text.repeat(4))
-    scene()
-  })
-}
-
 test "the report" with scenarios {
-  expected = """
-    Old period: 20 words, 10 sentences, 1 file
-    New period: 40 words, 20 sentences, 1 file
-    Ranked: 7 words with 2 or more uses in each period
-    Beyond noise: 5 words
-
-    Noise is the most neighbors that changed between random halves of one period.
-    A neighbor in (parentheses) is one in both periods.
-
+  command = "old.txt new.txt --min-count 2 --neighbors 2 --passage 10"
+  heading = Heading { words: (20, 40), sentences: (10, 20), min_count: 2 }
+  entries = """
     1. mouse
       2 of 2 neighbors changed, noise 0; uses: 2 old, 4 new
       old: cat, owl
@@ -35,89 +19,48 @@ test "the report" with scenarios {
       1 of 2 neighbors changed, noise 0; uses: 2 old, 4 new
       old: mouse, (owl)
       new: (owl)
-
     """
-  with_corpus(() => {
-    expect run_command("old new {small} --top 2 --examples 0")
-      == CommandResult { stdout: expected, stderr: short_passage + long_passage }
-    expect run_command("old new {small}").stdout.contains("\n6. clicks  [within noise]\n")
+  with_periods(toy("Mouse eats", 2), toy("MOUSE clicks", 4), () => {
+    expect run_command("{command} --top 2 --examples 0")
+      == text_output(heading, entries, stderr: short_passage + long_passage)
+    expect run_command(command).stdout.contains("\n6. clicks  [within noise]\n")
   })
 }
 
 test "--hide-noise leaves out the marked words" with scenarios {
-  with_corpus(() => {
-    expect entry_titles(run_command("old new {small}")).size == 7
-    expect entry_titles(run_command("old new {small} --hide-noise"))
+  with_toy(() => {
+    expect entry_titles(compare()).size == 7
+    expect entry_titles(compare("--hide-noise"))
       == ["1. mouse", "2. cat", "3. key", "4. owl", "5. pen"]
   })
 }
 
 test "--json has the same findings, with similarities and offsets" with scenarios {
-  with_corpus(() => {
-    document = json.parse(run_command("old new {small} --json").stdout)
+  with_periods(old_toy, toy("MOUSE clicks", 40, "!\n"), () => {
+    document = json.parse(compare("--json").stdout)
     entry = document.at("entries").item(0)
     expect entry.at("word").text() == "mouse" and not entry.at("within_noise").bool()
     later = entry.at("usage").at("later")
-    expect later.at("count").int() == 4
+    expect later.at("count").int() == 40
     expect later.at("neighbors").item(0).json() == `{"word":"key","similarity":1,"shared":false}`
     expect later.at("examples").json()
-      == `[{"file":"new","line":2,"offset":44,"text":"MOUSE clicks!"}]`
+      == `[{"file":"new.txt","line":3,"offset":20,"text":"MOUSE clicks!"}]`
   })
 }
 
 test "each option reaches the method" with scenarios {
-  with_corpus(() => {
-    printed = run_command("old new {small} --window 9 --splits 7 --seed -3 --json").stdout
+  with_toy(() => {
+    printed = compare("--window 9 --splits 7 --seed -3 --json").stdout
     expect json.parse(printed).at("method").json()
-      == `{"min_count":2,"window":9,"neighbors":2,"splits":7,"passage":10,"seed":-3}`
-  })
-}
-
-test "a period may be a tree of files, and hidden ones are left out" with scenarios {
-  with_corpus(() => {
-    for name in ["a", "deep/b", ".notes", "deep/.c", ".git/d"] {
-      write_file("tree/{name}", old_text)
-    }
-
-    expect run_command("tree new {small}").stdout
-      .starts_with("Old period: 20 words, 10 sentences, 2 files\n")
-  })
-}
-
-test "input that can't be compared is refused" with scenarios {
-  with_corpus(() => {
-    write_file("tree/latin1", [u8(0xe9)])
-    write_file("empty", "")
-    expect run_command("old x") == refusal(2, `"x": no such file or folder`)
-    expect run_command("old tree") == refusal(2, `"tree/latin1": it isn't UTF-8 text`)
-    for both in ["old old", "tree tree/latin1", "tree/latin1 tree"] {
-      expect run_command(both)
-        == refusal(2, "OLD and NEW overlap, so some text would be in both periods")
-    }
-
-    too_few = "too few words to compare: 0 with 2 or more uses in each period"
-    expect run_command("old empty {small}")
-      == refusal(1, "{too_few}. Add text, or lower --min-count or --neighbors")
-    for option in ["min-count", "window", "neighbors", "splits", "passage"] {
-      expect run_command("old new --{option} 0").exit_code == 2
-    }
+      == `{"min_count":20,"window":9,"neighbors":2,"splits":7,"passage":10,"seed":-3}`
   })
 }
 
 test "a reader that goes away ends the tool with 141" with scenarios {
-  with_corpus(() => {
-    process = start_command("old new {small}")
+  with_toy(() => {
+    process = start_command("old.txt new.txt {small}")
     process.close_output()
     expect process.wait_for_exit(1m) == 141
-  })
-}
-
-test "of several unreadable inputs, the first is reported" with scenarios {
-  with_corpus(() => {
-    for name in ["tree/a", "tree/b", "latin1"] { write_file(name, [u8(0xe9)]) }
-    for later in ["latin1", "missing"] {
-      expect run_command("tree {later}") == refusal(2, `"tree/a": it isn't UTF-8 text`)
-    }
   })
 }
 
