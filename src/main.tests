@@ -28,10 +28,35 @@ test "the report" with scenarios {
 }
 
 test "--hide-noise leaves out the marked words" with scenarios {
+  entries = """
+    1. mouse
+      2 of 2 neighbors changed, noise 0; uses: 20 old, 20 new
+      old: cat, owl
+      new: key, pen
+
+    2. cat
+      1 of 2 neighbors changed, noise 0; uses: 20 old, 20 new
+      old: mouse, (owl)
+      new: (owl)
+
+    3. key
+      1 of 2 neighbors changed, noise 0; uses: 20 old, 20 new
+      old: (pen)
+      new: mouse, (pen)
+
+    4. owl
+      1 of 2 neighbors changed, noise 0; uses: 20 old, 20 new
+      old: (cat), mouse
+      new: (cat)
+
+    5. pen
+      1 of 2 neighbors changed, noise 0; uses: 20 old, 20 new
+      old: (key)
+      new: (key), mouse
+    """
   with_toy(() => {
     expect entry_titles(compare()).size == 7
-    expect entry_titles(compare("--hide-noise"))
-      == ["1. mouse", "2. cat", "3. key", "4. owl", "5. pen"]
+    expect compare("--hide-noise --examples 0") == text_output(Heading {}, entries)
   })
 }
 

@@ -64,6 +64,21 @@ test "a word that's broken at a soft hyphen is counted whole, and quoted as writ
   })
 }
 
+test "a title's period isn't a stop, even if the title has a soft hyphen or is broken at one"
+    with scenarios {
+  earlier = "{old_toy}Old Pro\u{ad}\nf. Lee says the mouse eats.\n"
+  later = "{new_toy}Young Pro\u{ad}f. Day says the mouse clicks.\n"
+  entry = mouse_entry(
+    ["old.txt:21", "> Old Pro\u{ad}", "> f. Lee says the mouse eats."],
+    ["new.txt:21", "> Young Pro\u{ad}f. Day says the mouse clicks."],
+    uses: (21, 21),
+  )
+  with_periods(earlier, later, () => {
+    expect compare("--word mouse --examples 1")
+      == text_output(Heading { words: (207, 207), sentences: (101, 101) }, entry)
+  })
+}
+
 test "--lines and --quote-words take a broken word as one" with scenarios {
   (hyphen, separator) = ("\u{ad}", "\u{2028}")
   earlier = toy("Mou{hyphen} \r\n\t se eats", ending: "\r\n")

@@ -2,7 +2,7 @@
 import shlex
 import server/scenarios { CommandResult, run_command, write_file }
 import ../words { normal_form }
-import ./outputs { entry_titles, refusal }
+import ./outputs { Heading, entry_titles, refusal, text_output }
 import ./toy_corpus { compare, new_toy, old_toy, toy, with_periods, with_toy }
 
 fn look_up(words: [Text], options: Str = "") -> CommandResult {
@@ -26,6 +26,29 @@ test "--word looks words up, wherever they're ranked" with scenarios {
     expect entry_titles(compare("--top 1 --word Clicks --word cat"))
       == ["2. cat", "6. clicks  [within noise]"]
     expect run_command("old.txt new.txt --min-count 21 --word cat") == too_rare("cat", 20, 40, 21)
+  })
+}
+
+test "--word gives each word's whole entry" with scenarios {
+  entries = """
+    2. cat
+      1 of 2 neighbors changed, noise 0; uses: 20 old, 20 new
+      old: mouse, (owl)
+      new: (owl)
+
+    6. clicks  [within noise]
+      0 of 0 neighbors changed, noise 0; uses: 40 old, 60 new
+      old: [no neighbors]
+      new: [no neighbors]
+    """
+  with_toy(() => {
+    expect compare("--word Clicks --word cat --examples 0") == text_output(Heading {}, entries)
+  })
+}
+
+test "--word says that a word is too rare, if one period lacks a single use" with scenarios {
+  with_periods(old_toy + "Rat eats.\n".repeat(20), new_toy + "Rat eats.\n".repeat(19), () => {
+    expect compare("--word Rat") == too_rare("rat", 20, 19)
   })
 }
 

@@ -22,6 +22,20 @@ test "lines and offsets count all of a file, and totals all of its pages" with s
   })
 }
 
+test "a sentence with a vertical tab, U+0085 or an escape is counted, but not quoted"
+    with scenarios {
+  earlier = "{old_toy}Mouse\u{b}eats. Mouse\u{85}eats. Mouse \u{1b} eats. Mouse\teats.\n"
+  entry = mouse_entry(
+    ["old.txt:1", "> Mouse eats.", "old.txt:21", "> Mouse\teats."],
+    ["new.txt:1", "> Mouse clicks."],
+    uses: (24, 20),
+  )
+  with_periods(earlier, new_toy, () => {
+    expect compare("--word mouse --examples 5")
+      == text_output(Heading { words: (208, 200), sentences: (104, 100) }, entry)
+  })
+}
+
 // The toy, with one more sentence on line 21 of each period.
 fn with_sentences(earlier: Str, later: Str, scene: fn()) {
   with_periods("{old_toy}{earlier}\n", "{new_toy}{later}\n", scene)
