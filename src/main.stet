@@ -16,7 +16,7 @@ import ./study { Method, SplitCount, TooFewWords }
 import ./text_report
 import ./variants { Conflict, resolve }
 import ./vocabulary { Both, MinCount }
-import ./warnings { Warning }
+import ./warnings { warnings_about }
 import ./word_list { BadEntry }
 import ./words { is_one_word, normal_form }
 
@@ -49,15 +49,6 @@ fn Options.layout(self) -> Layout {
 }
 
 fn Options.is_ignoring(self) -> Bool { @ignore_numbers or not @ignore.is_empty() }
-
-fn warn(found: Report) {
-  fewest_words = min(found.totals.earlier.words, found.totals.later.words)
-  for warning in Warning.all {
-    if warning.applies(found.method, fewest_words) {
-      io.print_error("company: warning: {warning.cause}, so the noise may be misjudged")
-    }
-  }
-}
 
 type NotOneWord { value: Text }
 
@@ -92,7 +83,7 @@ fn run(options: Options) {
 
   output = if options.json { "{json.encode(found)}\n" } else { text_report.render(found) }
   io.with_stdout(add => add(output))
-  warn(found)
+  for warning in warnings_about(found) { io.print_error("company: {warning}") }
 }
 
 fn complain(exit_code: u8, message: Str) -> u8 {
