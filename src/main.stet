@@ -6,19 +6,19 @@ import system
 import ./concordance { Window }
 import ./excerpt { WordLimit }
 import ./ignored { Ignored }
+import ./lookup { IsIgnored, Lookup, NotOneWord, TooRare }
 import ./reading { read_lists, read_periods }
-import ./report { IsIgnored, Report, Selection, TooRare }
+import ./report { Report, Selection }
 import ./sample { PassageSize }
 import ./sentences { Layout }
 import ./shortlists { NeighborCount }
 import ./sources { Overlap, SharedPipe, refuse_overlap, refuse_shared_pipes }
 import ./study { Method, SplitCount, TooFewWords }
 import ./text_report
-import ./variants { Conflict, resolve }
+import ./variants { Conflict, Variants, resolve }
 import ./vocabulary { Both, MinCount }
 import ./warnings { warnings_about }
 import ./word_list { BadEntry }
-import ./words { is_one_word, normal_form }
 
 // Shows which words changed their nearest neighbors between two periods of a corpus.
 data Options {
@@ -50,7 +50,22 @@ fn Options.layout(self) -> Layout {
 
 fn Options.is_ignoring(self) -> Bool { @ignore_numbers or not @ignore.is_empty() }
 
-type NotOneWord { value: Text }
+fn Options.method(self) -> Method {
+  Options { min_count, window, neighbors, splits, passage, seed, .. } = self
+  Method { min_count, window, neighbors, splits, passage, seed }
+}
+
+fn Options.selection(self, variants: Variants) -> Selection {
+  Selection {
+    top: @top,
+    lookups: @word.map(typed => Lookup(typed, variants)),
+    hide_noise: @hide_noise,
+    examples: @examples,
+    quote_words: @quote_words,
+    show_forms: not @variants.is_empty(),
+    show_ignored: @is_ignoring(),
+  }
+}
 
 fn run(options: Options) {
   // The order of these steps decides which of several problems is reported.
@@ -60,26 +75,7 @@ fn run(options: Options) {
   ignored = Ignored(read_lists(options.ignore).flatten(), options.ignore_numbers, variants)
   refuse_overlap(sources)
   periods = read_periods(sources, options.layout(), variants, ignored)
-
-  Options { min_count, window, neighbors, splits, passage, seed, .. } = options
-  method = Method { min_count, window, neighbors, splits, passage, seed }
-  selection = Selection {
-    top: options.top,
-    words: options.word.map(word => variants.head(normal_form(word))),
-    hide_noise: options.hide_noise,
-    examples: options.examples,
-    quote_words: options.quote_words,
-    show_forms: not options.variants.is_empty(),
-    show_ignored: options.is_ignoring(),
-  }
-
-  found = Report(periods, method, selection) catch TooRare(rare) {
-    // This can't be refused sooner, since what isn't one word may still have a word's normal form.
-    value = options.word[selection.words.find(rare.word) else panic("it was asked for")]
-    is_unused = rare.counts.earlier == 0 and rare.counts.later == 0
-    if is_unused and not is_one_word(value) { fail NotOneWord { value } }
-    fail rare
-  }
+  found = Report(periods, options.method(), options.selection(variants))
 
   output = if options.json { "{json.encode(found)}\n" } else { text_report.render(found) }
   io.with_stdout(add => add(output))
@@ -103,7 +99,7 @@ fn main() -> u8 {
         1,
         "\"{rare.word}\" is too rare to rank: {rare.counts.earlier} old and {rare.counts.later} new uses, and --min-count is {options.min_count}",
       )
-      NotOneWord(asked) => complain(2, "--word \"{asked.value}\" isn't exactly one word")
+      NotOneWord(asked) => complain(2, "--word \"{asked.typed}\" isn't exactly one word")
       IsIgnored(asked) => complain(1, "\"{asked.word}\" is ignored, so it isn't ranked")
       Overlap(_) => complain(2, "OLD and NEW overlap, so some text would be in both periods")
       SharedPipe(pipe) => complain(

@@ -5,13 +5,13 @@ import json { Json }
 import ./examples { Example, Subject, are_cut_to, are_examples_of, choose, is_example_of }
 import ./excerpt { WordLimit }
 import ./form_counts { FormCount, are_forms_of }
+import ./lookup { Lookup }
 import ./period { Period, uses_in }
 import ./ranking { Shift, has_word }
 import ./shortlists { Neighbor }
 import ./study { Method, Study, compare }
 import ./vocabulary {
-  Both, Era, Word, common_words, count_ignored, count_uses, is_common, is_counted, is_eligible,
-  is_enough, is_ignored,
+  Both, Era, Word, common_words, count_ignored, is_common, is_counted, is_eligible, is_ignored,
 }
 
 pub data Totals { files: Size, sentences: Size, words: Size }
@@ -263,7 +263,7 @@ fn Entry.new(
 // Which part of the ranking to show, and with how many examples from each period.
 pub data Selection {
   top: Size,
-  words: List<Text>,  // Heads. If there are any, they're shown in place of the top ones.
+  lookups: List<Lookup>,  // If there are any, they're shown in place of the top words.
   hide_noise: Bool,
   examples: Size,
   quote_words: WordLimit? = none,
@@ -280,8 +280,9 @@ spec fn is_lead(shift: Shift) -> Bool {
 spec fn Selection.shows(self, place: Int, ranking: [Shift], words: [Word]) -> Bool {
   shift = ranking.get(place) else return false
   if @hide_noise and not is_lead(shift) { return false }
-  if not @words.is_empty() {
-    return words.get(shift.word) is some(word) and @words.has(word.text)
+  if not @lookups.is_empty() {
+    return words.get(shift.word) is some(word)
+      and any lookup in @lookups { lookup.head == word.text }
   }
 
   place < @top or is_lead(shift) and ranking[..place].count(above => is_lead(above)) < @top
@@ -304,7 +305,12 @@ fn Selection.places(self, ranking: [Shift], words: [Word]) -> List<Size> {
 
     is_beyond_noise = not shift.is_within_noise()
     is_top = if is_beyond_noise { leads < @top } else { place < @top }
-    is_wanted = if @words.is_empty() { is_top } else { @words.has(words[shift.word].text) }
+    is_wanted = if @lookups.is_empty() {
+      is_top
+    } else {
+      @lookups.any(lookup => lookup.head == words[shift.word].text)
+    }
+
     if is_wanted and (is_beyond_noise or not @hide_noise) { places.push(place) }
     if is_beyond_noise { leads += 1 }
   }
@@ -360,10 +366,6 @@ spec fn has_ranks(entries: [Entry], count: Int) -> Bool {
   }
 }
 
-// A word that was asked for by name can't be ranked.
-pub data TooRare { word: Text, counts: Both<Size> }
-pub data IsIgnored { word: Text }
-
 pub fn Report.new(periods: Both<Period>, method: Method, selection: Selection) -> Report {
   // Counts, examples, changes and marks are right.
   claim if succeeds {
@@ -404,25 +406,22 @@ pub fn Report.new(periods: Both<Period>, method: Method, selection: Selection) -
 
   // Unless marked words are hidden, it has each word that was asked for, or else the top ones.
   claim if succeeds and not selection.hide_noise {
-    every word in selection.words {
-      any entry in result.entries { entry.word == word }
+    every lookup in selection.lookups {
+      any entry in result.entries { entry.word == lookup.head }
     }
   }
 
-  claim if succeeds and not selection.hide_noise and selection.words.is_empty() {
+  claim if succeeds and not selection.hide_noise and selection.lookups.is_empty() {
     result.ranked >= 3 and has_ranks(result.entries, min(selection.top, result.ranked))
   }
 
   // It's only refused for a word that's ignored or too rare, or if there are too few to compare.
   claim fails
-    == ((any word in selection.words { not is_eligible(word, periods, method.min_count) })
-      or common_words(periods, method.min_count).size < method.neighbors + 2)
+    == ((any lookup in selection.lookups {
+      not is_eligible(lookup.head, periods, method.min_count)
+    }) or common_words(periods, method.min_count).size < method.neighbors + 2)
 
-  for word in selection.words {
-    if is_ignored(word, periods) { fail IsIgnored { word } }
-    counts = count_uses(periods, word)
-    if not is_enough(counts, method.min_count) { fail TooRare { word, counts } }
-  }
+  for lookup in selection.lookups { lookup.require_ranked(periods, method.min_count) }
 
   study = compare(periods, method)
   entries = list_entries(periods, study, method, selection)

@@ -12,7 +12,7 @@ import ./words { Span, find_words, normal_form }
 test "marked words don't crowd out the leads" {
   noises: List<Size> = [9, 0, 9, 9, 0, 0]
   ranking = noises.map(noise => Shift { word: 0, change: 5, trials: [noise] })
-  selection = Selection { top: 2, words: [], hide_noise: false, examples: 0 }
+  selection = Selection { top: 2, lookups: [], hide_noise: false, examples: 0 }
   expect selection.places(ranking, []) == [0, 1, 4]
   expect Selection { ..selection, hide_noise: true }.places(ranking, []) == [1, 4]
 }
@@ -39,7 +39,13 @@ test "examples are chosen by all the company that's within the window" {
   text = "Cat often naps. Cat often eats. Dog often eats.{" Something else.".repeat(9)}"
   periods = Both { earlier: period_of(text), later: period_of(text) }
   method = Method { min_count: 1, window: 2, neighbors: 1, splits: 1, passage: 5, seed: 1 }
-  selection = Selection { top: 0, words: ["cat"], hide_noise: false, examples: 1 }
+  selection = Selection {
+    top: 0,
+    lookups: [Lookup("cat", Variants())],
+    hide_noise: false,
+    examples: 1,
+  }
+
   usage = Report(periods, method, selection).entries[0].usage.earlier
   expect usage.examples.map(example => example.text) == ["Cat often eats."]
 }
@@ -58,7 +64,7 @@ fn report_with(texts: Both<Text>, ending: Str, layout: Layout, limit: WordLimit?
   }
 
   method = Method { min_count: 1, window: 3, neighbors: 2, splits: 1, passage: 9, seed: 1 }
-  selection = Selection { top: 99, words: [], hide_noise: false, examples: 3, quote_words: limit }
+  selection = Selection { top: 99, lookups: [], hide_noise: false, examples: 3, quote_words: limit }
   var report = Report(periods, method, selection)
   for edit entry in report.entries {
     restore_line_feeds(edit entry.usage.earlier, files.earlier, ending)
@@ -101,7 +107,7 @@ const drawn_method = Method {
   seed: 1,
 }
 
-const everything = Selection { top: 99, words: [], hide_noise: false, examples: 0 }
+const everything = Selection { top: 99, lookups: [], hide_noise: false, examples: 0 }
 
 // Puts one of the `gaps` before about a third of the letters and digits that are inside words.
 fn hyphenated(text: Str, gaps: [Text], seed: Int) -> Text {

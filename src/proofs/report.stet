@@ -31,14 +31,14 @@ proof fn has_asked_words(
   method: Method,
 ) {
   require study.is_of(periods, method), are_selected(entries, study, selection)
-  require every word in selection.words { is_eligible(word, periods, method.min_count) }
-  claim selection.hide_noise or every word in selection.words {
-    any entry in entries { entry.word == word }
+  require every lookup in selection.lookups { is_eligible(lookup.head, periods, method.min_count) }
+  claim selection.hide_noise or every lookup in selection.lookups {
+    any entry in entries { entry.word == lookup.head }
   }
 
   if not selection.hide_noise {
-    prove every word in selection.words {
-      any entry in entries { entry.word == word }
+    prove every lookup in selection.lookups {
+      any entry in entries { entry.word == lookup.head }
     }
   }
 }
