@@ -54,7 +54,7 @@ pub fn Counter.add(edit self, text: Str, spans: [Span]) -> List<Spelled> {
 }
 
 // Adds another counter's words and their counts. Returns what those words are numbered here.
-pub fn Counter.merge(edit self, other: Counter) -> List<WordId> {
+pub fn Counter.join(edit self, other: Counter) -> List<WordId> {
   claim @uses == old @uses + other.uses and (old @lexicon.forms).is_prefix_of(@lexicon.forms)
   claim translates(result, other.lexicon.forms, @lexicon.forms)
 

@@ -69,7 +69,7 @@ pub spec fn are_examples_of(examples: [Example], word: WordId, period: Period) -
   opaque
 
   every example in examples {
-    period.forms.get(word) is some(form) and is_example_of(example, form, period)
+    period.heads.get(word) is some(head) and is_example_of(example, head, period)
   }
 }
 
@@ -95,14 +95,14 @@ fn Use.first_in_sentence(self, page: Page) -> Size {
 
 fn quote(period: Period, use: Use, limit: WordLimit?, word: ProofOnly<WordId>) -> Example {
   proved require use.is_of(word, period)
-  claim period.forms.get(word) is some(form) and is_example_of(result, form, period)
+  claim period.heads.get(word) is some(head) and is_example_of(result, head, period)
   claim is_cut_to(result, limit, period)
 
   (page, place) = (period.pages[use.page], period.places[use.page])
-  sentence = page.text_of(use.sentence, period.forms)
+  sentence = page.text_of(use.sentence, period.heads)
   whole = Span { start: 0, end: sentence.size }
   kept = limit.map(most => excerpt_of(sentence, use.first_in_sentence(page), most)) else whole
-  before = page.text_before(use.sentence, period.forms) + sentence[..kept.start]
+  before = page.text_before(use.sentence, period.heads) + sentence[..kept.start]
   spec document = period.documents[place.file]
   spec source = page.origin.sentences[use.sentence]
   spec at = use.at - use.before + use.first_in_sentence(page)
@@ -213,8 +213,8 @@ spec fn are_uses_of(uses: [List<Use>], subjects: [Subject], period: Period) -> B
 fn find_uses(period: Period, subjects: [Subject]) -> List<List<Use>> {
   claim are_uses_of(result, subjects, period)
 
-  var places = List<u32?>.filled(period.forms.size, none)
-  var is_subject = List.filled(period.forms.size, false)  // This is small enough to stay in cache.
+  var places = List<u32?>.filled(period.heads.size, none)
+  var is_subject = List.filled(period.heads.size, false)  // This is small enough to stay in cache.
   for place, subject in subjects {
     invariant every word, found in places {
       if found is some(at) { at < subjects.size and subjects[at].word == word }
@@ -301,7 +301,7 @@ fn choose_among(
       continue
     }
 
-    text = period.pages[use.page].text_of(use.sentence, period.forms)
+    text = period.pages[use.page].text_of(use.sentence, period.heads)
     if quoted.has(text) or not is_printable(text) { continue }
     quoted.add(text)
     chosen.push(quote(period, use, limit, proof_only(word)))

@@ -25,7 +25,7 @@ pub fn period_of_files(
 pub fn period_of(text: Str) -> Period { period_of_files([text]) }
 
 pub fn id_of(period: Period, word: Str) -> WordId {
-  WordId(period.forms.find(word) else panic("the text has the word"))
+  WordId(period.heads.find(word) else panic("the text has the word"))
 }
 
 // Calls `handle` with each sentence and its words.

@@ -65,12 +65,12 @@ pub type Page {
   claim follow(@origin, @filler).is_valid and follow(@origin, @filler).edges == 2 * @sizes.size
   claim are_coded(@ids, @codes, @escaped)
 
-// Each word's number is that of its head in `forms`.
-pub spec fn Page.is_numbered_by(self, forms: [Text]) -> Bool {
+// Each word's number is that of its head in `heads`.
+pub spec fn Page.is_numbered_by(self, heads: [Text]) -> Bool {
   every at, span in @origin.spans {
     @ids.get(at) is some(id)
-      and id < forms.size
-      and forms[id].bytes == @origin.variants.word_at(@origin.text, span)
+      and id < heads.size
+      and heads[id].bytes == @origin.variants.word_at(@origin.text, span)
   }
 }
 
@@ -292,9 +292,9 @@ inline fn Page.add_run(
   first: Size,
   count: u8,
   edit escapes: Size,
-  forms: [Text],
+  heads: [Text],
 ) {
-  proved require @is_numbered_by(forms) and is_run(@origin, first, first + count)
+  proved require @is_numbered_by(heads) and is_run(@origin, first, first + count)
   proved require escapes == escapes_before(@codes, first)
   claim escapes == escapes_before(@codes, first + count)
   claim @origin.spans[first].start < @origin.spans[first + count - 1].end
@@ -316,14 +316,14 @@ inline fn Page.add_run(
     proof finds_escaped(@ids, @codes, @escaped, first + index)
     if index > 0 { text.push(' ') }
     word = if code == escape { @escaped[escapes] } else { WordId(code) }
-    text.extend(forms[word])
+    text.extend(heads[word])
     escapes += Int(code == escape)
   }
 }
 
 // The text for the filler from `from` up to `to`, which starts after `skipped` words.
-fn Page.restore(self, from: Size, to: Size, skipped: Size, forms: [Text]) -> Text {
-  proved require @is_numbered_by(forms)
+fn Page.restore(self, from: Size, to: Size, skipped: Size, heads: [Text]) -> Text {
+  proved require @is_numbered_by(heads)
     and from <= to <= @filler.size
     and @cursor(from).word == skipped
   proved require not @cursor(from).is_after_mark and not @cursor(to).is_after_mark
@@ -340,7 +340,7 @@ fn Page.restore(self, from: Size, to: Size, skipped: Size, forms: [Text]) -> Tex
     at += 1
     if byte == run_mark {
       proof takes_step(@origin, @filler, at)
-      @add_run(edit text, next, @filler[at], edit escapes, forms)
+      @add_run(edit text, next, @filler[at], edit escapes, heads)
       next += @filler[at]
       at += 1
     } else if byte == skip_mark {
@@ -406,10 +406,10 @@ fn Page.start_of(self, sentence: Size) -> Size {
   at + 1
 }
 
-// `forms` has each word's normal form.
-pub fn Page.text_of(self, sentence: Size, forms: [Text]) -> Text {
+// `heads` has each word's spelling, by its number.
+pub fn Page.text_of(self, sentence: Size, heads: [Text]) -> Text {
   require sentence < @sizes.size
-  proved require @is_numbered_by(forms)
+  proved require @is_numbered_by(heads)
   claim is_piece(
     result.bytes,
     @origin.text,
@@ -421,7 +421,7 @@ pub fn Page.text_of(self, sentence: Size, forms: [Text]) -> Text {
   proof counts_edges(@origin, @filler, @filler.size)
   end = next_edge(@filler, start)
   proof takes_step(@origin, @filler, end)
-  @restore(start, end, @sizes[..sentence].sum(size => Int(size)), forms)
+  @restore(start, end, @sizes[..sentence].sum(size => Int(size)), heads)
 }
 
 // A sentence's words can be found again in its `text`.
@@ -446,10 +446,10 @@ pub proof fn has_own_words(origin: Origin, sentence: Size, text: Str) {
 }
 
 // All the text from the start of the page's first sentence to the start of this one.
-pub fn Page.text_before(self, sentence: Size, forms: [Text]) -> Text {
+pub fn Page.text_before(self, sentence: Size, heads: [Text]) -> Text {
   require sentence < @sizes.size
-  proved require @is_numbered_by(forms)
+  proved require @is_numbered_by(heads)
   claim is_piece(result.bytes, @origin.text, @origin.start(), @origin.sentences[sentence].start)
 
-  @restore(0, @start_of(sentence), 0, forms)
+  @restore(0, @start_of(sentence), 0, heads)
 }

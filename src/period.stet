@@ -42,9 +42,9 @@ spec fn are_placed(pages: [Page], places: [Place], documents: [Document]) -> Boo
     and every index, page in pages { is_placed(page.origin, places[index], documents) }
 }
 
-spec fn are_numbered_by(pages: [Page], forms: [Text], variants: Variants) -> Bool {
+spec fn are_numbered_by(pages: [Page], heads: [Text], variants: Variants) -> Bool {
   every page in pages {
-    page.is_numbered_by(forms) and identical(page.origin.variants, variants)
+    page.is_numbered_by(heads) and identical(page.origin.variants, variants)
   }
 }
 
@@ -195,27 +195,27 @@ pub fn Volume.add(edit self, name: Str, text: Str, layout: Layout, variants: Var
 }
 
 // Each period numbers its own words, commonest first, but with the ignored ones last. A variant's
-// uses all have its head's number.
+// uses all have its head's number, and any other form is its own head.
 pub type Period {
   pub readonly documents: ProofOnly<List<Document>>,
   pub readonly variants: ProofOnly<Variants>,
   pub readonly ignored: Ignored,
   pub readonly files: List<Text>,
   pub readonly pages: List<Page>,
-  pub readonly places: List<Place>,   // for each page
-  pub readonly starts: List<Size>,    // the words before each page, and last the words in all
-  pub readonly forms: List<Text>,     // by WordId
-  pub readonly counts: List<Size>,    // by WordId
-  pub readonly debuts: List<WordId>,  // the words in the order of their first uses
-  pub readonly form_table: FormTable,
+  pub readonly places: List<Place>,    // for each page
+  pub readonly starts: List<Size>,     // the words before each page, and last the words in all
+  pub readonly heads: List<Text>,      // by WordId
+  pub readonly counts: List<Size>,     // by WordId
+  pub readonly debuts: List<WordId>,   // the words in the order of their first uses
+  pub readonly form_table: FormTable,  // the forms that were merged into each head
 }
   // Each word has one count, which is exactly the number of its uses in the files.
-  claim are_exact(@forms, @counts, @variants.words_of(uses_in(@documents)))
+  claim are_exact(@heads, @counts, @variants.words_of(uses_in(@documents)))
   claim @form_table.uses == uses_in(@documents) and identical(@form_table.variants, @variants)
-  claim is_commonest_first(@forms, @counts, @ignored)
+  claim is_commonest_first(@heads, @counts, @ignored)
   claim @starts.last() is some(size) and size == uses_in(@documents).size
   // The pages hold just those uses, in order.
-  claim uses_on(@pages) == uses_in(@documents) and are_numbered_by(@pages, @forms, @variants)
+  claim uses_on(@pages) == uses_in(@documents) and are_numbered_by(@pages, @heads, @variants)
   claim @files == @documents.map(document => document.name)
     and are_placed(@pages, @places, @documents)
 
@@ -224,17 +224,17 @@ pub spec fn Period.uses_of(self, word: [u8]) -> Int {
   @variants.words_of(uses_in(@documents)).count_of(word)
 }
 
-spec fn is_commonest_first(forms: [Text], counts: [Size], ignored: Ignored) -> Bool {
-  forms.size == counts.size and every j in 0..counts.size {
+spec fn is_commonest_first(heads: [Text], counts: [Size], ignored: Ignored) -> Bool {
+  heads.size == counts.size and every j in 0..counts.size {
     every i in 0..j {
-      ignored.has(forms[j]) or not ignored.has(forms[i]) and counts[i] >= counts[j]
+      ignored.has(heads[j]) or not ignored.has(heads[i]) and counts[i] >= counts[j]
     }
   }
 }
 
-// A volume whose counter has been merged with the others. `numbers` says what the words on its
+// A volume whose counter has been joined to the others. `numbers` says what the words on its
 // pages are numbered there.
-type Merged {
+type Joined {
   documents: ProofOnly<List<Document>>,
   variants: ProofOnly<Variants>,
   files: List<Text>,
@@ -249,7 +249,7 @@ type Merged {
     and are_placed(@pages, @places, @documents)
 
 // Adds a volume's counts to `total`. The first one's counter is moved there, to save copying it.
-fn merge(take volume: Volume, edit total: Counter) -> Merged {
+fn join(take volume: Volume, edit total: Counter) -> Joined {
   claim total.uses == old total.uses + uses_in(volume.documents)
     and result.documents == volume.documents
     and identical(result.variants, volume.variants)
@@ -262,19 +262,19 @@ fn merge(take volume: Volume, edit total: Counter) -> Merged {
     total = counter
     List.filled_by(total.counts.size, word => WordId(word))
   } else {
-    total.merge(counter)
+    total.join(counter)
   }
 
-  Merged { documents, variants, files, pages, places, forms, numbers }
+  Joined { documents, variants, files, pages, places, forms, numbers }
 }
 
 // The words again, in a period's order, and each one's new number.
-data Ordered { forms: List<Text>, counts: List<Size>, numbers: List<WordId> }
+data Ordered { heads: List<Text>, counts: List<Size>, numbers: List<WordId> }
 
 fn order_by_count(counter: Counter, ignored: Ignored) -> Ordered {
-  claim are_exact(result.forms, result.counts, counter.uses)
-    and is_commonest_first(result.forms, result.counts, ignored)
-  claim translates(result.numbers, counter.lexicon.forms, result.forms)
+  claim are_exact(result.heads, result.counts, counter.uses)
+    and is_commonest_first(result.heads, result.counts, ignored)
+  claim translates(result.numbers, counter.lexicon.forms, result.heads)
 
   (forms, counts) = (counter.lexicon.forms[..], counter.counts[..])
   var order = List.filled_by(counts.size, word => WordId(word))
@@ -298,7 +298,7 @@ fn order_by_count(counter: Counter, ignored: Ignored) -> Ordered {
 
   prove every word in 0..counts.size { order.get(numbers[word]) == WordId(word) }
   Ordered {
-    forms: parallel.map(order, word => forms[word]),
+    heads: parallel.map(order, word => forms[word]),
     counts: order.map(word => counts[word]),
     numbers,
   }
@@ -332,24 +332,24 @@ pub fn Period.new(take volumes: List<Volume>, variants: Variants, ignored: Ignor
   claim identical(result.variants, variants) and identical(result.ignored, ignored)
 
   spec given = volumes
-  var total = Counter(), merged = List<Merged>()
+  var total = Counter(), joined = List<Joined>()
   for index, volume in take volumes {
-    invariant merged.size == index and total.uses == uses_in(documents_in(given[..index]))
-    invariant every at, done in merged {
+    invariant joined.size == index and total.uses == uses_in(documents_in(given[..index]))
+    invariant every at, done in joined {
       done.documents == given[at].documents
         and identical(done.variants, variants)
         and translates(done.numbers, done.forms, total.lexicon.forms)
     }
 
-    merged.push(merge(volume, edit total))
+    joined.push(join(volume, edit total))
   }
 
   form_table = FormTable(total, variants)
   heads = total.merge_variants(variants)
-  Ordered { forms, counts, numbers } = order_by_count(total, ignored)
+  Ordered { heads: forms, counts, numbers } = order_by_count(total, ignored)
   words = heads.map(head => numbers[head])  // for each form, in the order of their first uses
   var files = List<Text>(), pages = List<Page>(), places = List<Place>()
-  for index, volume in take merged {
+  for index, volume in take joined {
     spec done = documents_in(given[..index])
 
     invariant uses_on(pages) == uses_in(done) and are_numbered_by(pages, forms, variants)
@@ -359,7 +359,7 @@ pub fn Period.new(take volumes: List<Volume>, variants: Variants, ignored: Ignor
     ranks = volume.numbers.map(form => words[form])
     own_heads: ProofOnly<List<Text>> = proof_only(variants.heads_of(volume.forms))
     prove translates(ranks, own_heads, forms)
-    Merged { files: own_files, pages: own_pages, places: own_places, .. } = take volume
+    Joined { files: own_files, pages: own_pages, places: own_places, .. } = take volume
     places.append(own_places.map(place => Place { ..place, file: files.size + place.file }))
     pages.append(renumbered(own_pages, ranks, own_heads, proof_only(forms), proof_only(variants)))
     files.append(own_files)
@@ -382,7 +382,7 @@ pub fn Period.new(take volumes: List<Volume>, variants: Variants, ignored: Ignor
     pages,
     places,
     starts,
-    forms,
+    heads: forms,
     counts,
     debuts,
     form_table,
@@ -401,10 +401,10 @@ pub fn Period.size(self) -> Size {
 pub fn Period.common_count(self, min_count: Int) -> Size {
   claim result <= @counts.size
   claim every word, count in @counts {
-    (word < result) == (count >= min_count and not @ignored.has(@forms[word]))
+    (word < result) == (count >= min_count and not @ignored.has(@heads[word]))
   }
 
-  kept = @forms.partition_point(form => not @ignored.has(form))
+  kept = @heads.partition_point(head => not @ignored.has(head))
   @counts[..kept].partition_point(count => count >= min_count)
 }
 
@@ -412,5 +412,5 @@ pub fn Period.common_count(self, min_count: Int) -> Size {
 pub fn Period.count(self, word: Str) -> Size {
   claim result == @uses_of(word)
 
-  if @forms.find(word) is some(id) { @counts[id] } else { 0 }
+  if @heads.find(word) is some(id) { @counts[id] } else { 0 }
 }

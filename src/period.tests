@@ -25,7 +25,7 @@ test "neither a word nor a sentence runs on into the next document" {
 
 test "words are numbered commonest first, over all the volumes" {
   period = period_of_files(["a b", "c", "d c D", "c"])
-  expect period.forms == ["c", "d", "a", "b"] and period.debuts == [2, 3, 0, 1]
+  expect period.heads == ["c", "d", "a", "b"] and period.debuts == [2, 3, 0, 1]
   expect period.pages.map(page => page.words()) == [[2, 3], [0], [1, 0, 1], [0]]
   expect [1, 2, 3, 4].map(min_count => period.common_count(min_count)) == [4, 2, 1, 0]
 }

@@ -39,7 +39,7 @@ fn expect_plain_profiles(sentences: [List<Animal>], seed: Int) {
       expect profile.contexts.map(context => u32(context)) == wide[index].contexts
       expect Set.of(profile.contexts).size == profile.size()
       for at, context in profile.contexts {
-        animal = Animal.from_name(period.forms[context]) else panic("the text has only animals")
+        animal = Animal.from_name(period.heads[context]) else panic("the text has only animals")
         unit_value = row[Int(animal)] / plain.dot(row, row).sqrt()
         expect F64(profile.values[at]).is_near(unit_value, plain.tolerance)
       }
@@ -64,12 +64,12 @@ test "contexts are listed by band, and then nearest first before the word and af
   filler = List.filled_by(band_size - 2, number => "w{number}").join(" ")
   period = period_of("one two. {filler}. late one tea later two.")
   found = profiles<u16>(period, [id_of(period, "tea")], period.common_count(1), 4, Sample.whole())
-  expect found[0].contexts.map(context => period.forms[context]) == ["one", "two", "late", "later"]
+  expect found[0].contexts.map(context => period.heads[context]) == ["one", "two", "late", "later"]
 }
 
 test "collocates are the strongest contexts that were met three times" {
   text = "Hot tea. ".repeat(3) + "Green tea. ".repeat(5) + "Odd tea. " + "Other words. ".repeat(9)
   period = period_of(text)
   found = profiles<u16>(period, [id_of(period, "tea")], 6, 4, Sample.whole(), collocate_count: 5)
-  expect found[0].collocates.map(context => period.forms[context]) == ["green", "hot"]
+  expect found[0].collocates.map(context => period.heads[context]) == ["green", "hot"]
 }

@@ -186,7 +186,7 @@ test "the search's assumption holds for awkward weights" (seed: Int, detail: Det
 test "and for profiles from a text, some of which are empty" (seed: Int, detail: Detail) {
   var rng = random.new(seed)
   period = period_of("Alone. {mouse_text(true, seed).lines().first_items(30).join(" ")}")
-  words = List.filled_by(period.forms.size, word => u32(word))
+  words = List.filled_by(period.heads.size, word => u32(word))
   (half, _) = halves(period.size(), 7, edit rng)
   profiles = weighing.profiles<u32>(period, words, words.size, 2, half)
   expect_sound(

@@ -40,8 +40,8 @@ pub spec fn is_counted(word: Str, count: Size, period: Period, min_count: Int) -
 }
 
 pub spec fn is_common(word: Word, periods: Both<Period>, min_count: Int) -> Bool {
-  periods.earlier.forms.get(word.ids.earlier) == word.text
-    and periods.later.forms.get(word.ids.later) == word.text
+  periods.earlier.heads.get(word.ids.earlier) == word.text
+    and periods.later.heads.get(word.ids.later) == word.text
     and not is_ignored(word.text, periods)
     and is_counted(word.text, word.counts.earlier, periods.earlier, min_count)
     and is_counted(word.text, word.counts.later, periods.later, min_count)
@@ -66,16 +66,16 @@ pub spec fn is_vocabulary(words: [Word], periods: Both<Period>, min_count: Int) 
 }
 
 fn common_ids(period: Period, min_count: MinCount) -> Map<Text, WordId> {
-  claim every form, id in result {
-    id < period.forms.size and period.forms[id] == form and not period.ignored.has(form)
+  claim every head, id in result {
+    id < period.heads.size and period.heads[id] == head and not period.ignored.has(head)
   }
 
-  claim every id, form in period.forms {
-    period.counts[id] < min_count or period.ignored.has(form) or result.has(form)
+  claim every id, head in period.heads {
+    period.counts[id] < min_count or period.ignored.has(head) or result.has(head)
   }
 
   var ids = Map<Text, WordId>()
-  for id in 0..period.common_count(min_count) { ids[period.forms[id]] = WordId(id) }
+  for id in 0..period.common_count(min_count) { ids[period.heads[id]] = WordId(id) }
   ids
 }
 
@@ -94,12 +94,12 @@ pub fn common_words(periods: Both<Period>, min_count: MinCount) -> List<Word> {
 
     invariant common.all_distinct(word => word.text)
     invariant every done in 0..id {
-      if is_eligible(periods.earlier.forms[done], periods, min_count) {
-        any word in common { word.text == periods.earlier.forms[done] }
+      if is_eligible(periods.earlier.heads[done], periods, min_count) {
+        any word in common { word.text == periods.earlier.heads[done] }
       }
     }
 
-    text = periods.earlier.forms[id]
+    text = periods.earlier.heads[id]
     earlier = WordId(id)
     later = later_ids.get(text) else continue
     counts = Both { earlier: periods.earlier.counts[earlier], later: periods.later.counts[later] }
@@ -120,8 +120,8 @@ pub fn common_words(periods: Both<Period>, min_count: MinCount) -> List<Word> {
 
 fn common_but_ignored(period: Period, min_count: MinCount) -> Set<Text> {
   var words = Set<Text>()
-  for id in period.common_count(min_count)..period.forms.size {
-    if period.counts[id] >= min_count { words.add(period.forms[id]) }
+  for id in period.common_count(min_count)..period.heads.size {
+    if period.counts[id] >= min_count { words.add(period.heads[id]) }
   }
 
   words

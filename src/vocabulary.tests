@@ -20,8 +20,8 @@ test "exactly the common words are chosen" (earlier: List<Animal>, later: List<A
     }
 
     for word in chosen {
-      expect periods.earlier.forms[word.ids.earlier] == word.text
-      expect periods.later.forms[word.ids.later] == word.text
+      expect periods.earlier.heads[word.ids.earlier] == word.text
+      expect periods.later.heads[word.ids.later] == word.text
     }
   }
 }
