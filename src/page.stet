@@ -74,12 +74,27 @@ pub spec fn Page.is_numbered_by(self, heads: [Text]) -> Bool {
   }
 }
 
-// The words that are said to be in normal form are spelled just as their heads.
-spec fn are_flagged(text: Str, spans: [Span], words: [Spelled], variants: Variants) -> Bool {
+// A word that's in normal form, where `is_head` marks that form, is spelled just as its head.
+spec fn are_flagged(
+  text: Str,
+  spans: [Span],
+  words: [Spelled],
+  is_head: [Bool],
+  variants: Variants,
+) -> Bool {
   words.size == spans.size and every at, span in spans {
     span.start < span.end <= text.size
-      and (not words[at].is_normal or variants.word_at(text, span) == spelling_at(text, span))
+      and if words[at].is_normal and is_head.get(words[at].word) == true {
+        variants.word_at(text, span) == spelling_at(text, span)
+      }
   }
+}
+
+// Only such a word can be restored from its number, since a variant will get its head's.
+inline fn is_spelled_as_head(spelled: Spelled, is_head: [Bool]) -> Bool {
+  claim result == (spelled.is_normal and is_head.get(spelled.word) == true)
+
+  spelled.is_normal & is_head[spelled.word]
 }
 
 spec fn are_coded(ids: [WordId], codes: [u16], escaped: [WordId]) -> Bool {
@@ -96,11 +111,12 @@ fn add_filler(
   skipped: Size,
   spans: [Span],
   words: [Spelled],
+  is_head: [Bool],
   origin: ProofOnly<Origin>,
 ) {
   proved require text == origin.text.bytes
     and spans.is_prefix_of(origin.spans)
-    and are_flagged(origin.text, spans, words, origin.variants)
+    and are_flagged(origin.text, spans, words, is_head, origin.variants)
   proved require skipped <= spans.size < skipped + edge_mark
   proved require follow(origin, filler)
     == cursor_at(sentence.start, skipped, follow(origin, filler).edges)
@@ -118,7 +134,7 @@ fn add_filler(
     proof adds_text(origin, before, at, spans[index].start, index, edges)
     first = index
     index += 1
-    if not words[first].is_normal {
+    if not is_spelled_as_head(words[first], is_head) {
       filler.push(skip_mark)
       at = spans[first].start
       continue
@@ -126,7 +142,9 @@ fn add_filler(
 
     at = spans[first].end
     while index < spans.size
-        and words[index].is_normal & (spans[index].start == at + 1) & (text[at] == ' ') {
+        and is_spelled_as_head(words[index], is_head)
+          & (spans[index].start == at + 1)
+          & (text[at] == ' ') {
       invariant index <= spans.size and is_run(origin, first, index) and at == spans[index - 1].end
 
       at = spans[index].end
@@ -143,18 +161,20 @@ fn add_filler(
   proof adds_text(origin, before, at, sentence.end, index, edges)
 }
 
-// `sizes` says how many of the `spans` and their `words` are in each of the `sentences`.
+// `sizes` says how many of the `spans` and their `words` are in each of the `sentences`. The words
+// are still numbered by their own forms, and `is_head` says which of those are heads.
 pub fn Page.new(
   text: Str,
   sentences: [Span],
   sizes: [u8],
   spans: [Span],
   words: [Spelled],
+  is_head: [Bool],
   variants: ProofOnly<Variants>,
 ) -> Page {
   require sizes.all(size => size < edge_mark)
   proved require Origin { text, sentences, sizes, spans, variants }.is_divided()
-    and are_flagged(text, spans, words, variants)
+    and are_flagged(text, spans, words, is_head, variants)
   claim result.ids == words.map(spelled => spelled.word)
   claim identical(result.origin, Origin { text, sentences, sizes, spans, variants })
 
@@ -177,7 +197,7 @@ pub fn Page.new(
 
     end = first + sizes[index]
     filler.push(edge_mark)
-    add_filler(edit filler, text, sentence, first, spans[..end], words[..end], origin)
+    add_filler(edit filler, text, sentence, first, spans[..end], words[..end], is_head, origin)
     filler.push(edge_mark)
     first = end
   }

@@ -12,7 +12,8 @@ fn expect_round_trip(text: Str, layout: Layout, take lexicon: Lexicon) {
   })
 
   words = lexicon.number_all(text, spans)
-  var page = Page(text, sentences, sizes, spans, words, proof_only(Variants()))
+  is_head = List.filled(lexicon.forms.size, true)
+  var page = Page(text, sentences, sizes, spans, words, is_head, proof_only(Variants()))
   var forms = copy lexicon.forms
   for _ in 0..2 {
     expect page.words().map(word => forms[word])

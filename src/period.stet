@@ -86,23 +86,12 @@ spec fn marks_heads(is_head: [Bool], forms: [Text], variants: Variants) -> Bool 
     and every word, form in forms { is_head[word] == (variants.word_of(form) == form.bytes) }
 }
 
-// A variant will get its head's number, so to be quoted it has to be spelled out on its page.
-fn spell_out_variants(
-  edit words: [Spelled],
-  edit is_head: List<Bool>,
-  forms: [Text],
-  variants: Variants,
-) {
+fn mark_new_heads(edit is_head: List<Bool>, forms: [Text], variants: Variants) {
   proved require is_head.size <= forms.size
     and marks_heads(is_head, forms[..is_head.size], variants)
   claim marks_heads(is_head, forms, variants)
-  claim every at, was in old words {
-    words[at].word == was.word
-      and words[at].is_normal == (was.is_normal and is_head.get(was.word) == true)
-  }
 
   for form in forms[is_head.size..] { is_head.push(variants.head(form) == form) }
-  for edit spelled in words { spelled.is_normal &= is_head[spelled.word] }
 }
 
 // The sentences that will make the next page, and their words.
@@ -155,9 +144,9 @@ fn Draft.finish(
   place.line += count_line_breaks(passed, place.numbering)
   place.offset = start
   proof finds_only_words(text, 0)
-  var words = counter.add(text, @spans)
-  spell_out_variants(edit words, edit is_head, counter.lexicon.forms, variants)
-  page = Page(text, @sentences, @sizes, @spans, words, proof_only(variants))
+  words = counter.add(text, @spans)
+  mark_new_heads(edit is_head, counter.lexicon.forms, variants)
+  page = Page(text, @sentences, @sizes, @spans, words, is_head, proof_only(variants))
   @sentences.clear()
   @sizes.clear()
   @spans.clear()
