@@ -221,7 +221,7 @@ spec fn is_commonest_first(heads: [Text], counts: [Size], ignored: Ignored) -> B
   }
 }
 
-// A volume whose counter has been joined to the others. `numbers` says what the words on its
+// A volume whose counter has been joined to the others. `form_ids` says what the forms on its
 // pages are numbered there.
 type Joined {
   documents: ProofOnly<List<Document>>,
@@ -230,7 +230,7 @@ type Joined {
   pages: List<Page>,
   places: List<Place>,
   forms: ProofOnly<List<Text>>,
-  numbers: List<WordId>,
+  form_ids: List<WordId>,
 }
   claim uses_on(@pages) == uses_in(@documents)
     and are_numbered_by(@pages, @variants.heads_of(@forms), @variants)
@@ -243,27 +243,58 @@ fn join(take volume: Volume, edit total: Counter) -> Joined {
     and result.documents == volume.documents
     and identical(result.variants, volume.variants)
   claim (old total.lexicon.forms).is_prefix_of(total.lexicon.forms)
-  claim translates(result.numbers, result.forms, total.lexicon.forms)
+  claim translates(result.form_ids, result.forms, total.lexicon.forms)
 
   Volume { documents, variants, files, pages, places, counter, .. } = take volume
   forms: ProofOnly<List<Text>> = proof_only(counter.lexicon.forms)
-  numbers = if total.counts.is_empty() {
+  form_ids = if total.counts.is_empty() {
     total = counter
     List.filled_by(total.counts.size, word => WordId(word))
   } else {
     total.join(counter)
   }
 
-  Joined { documents, variants, files, pages, places, forms, numbers }
+  Joined { documents, variants, files, pages, places, forms, form_ids }
 }
 
-// The words again, in a period's order, and each one's new number.
-data Ordered { heads: List<Text>, counts: List<Size>, numbers: List<WordId> }
+// The volumes were made with these variants, and their `form_ids` are numbers in `forms`.
+spec fn are_joined(volumes: [Joined], forms: [Text], variants: Variants) -> Bool {
+  every volume in volumes {
+    identical(volume.variants, variants) and translates(volume.form_ids, volume.forms, forms)
+  }
+}
+
+spec fn have_same_documents(joined: [Joined], volumes: [Volume]) -> Bool {
+  joined.size == volumes.size
+    and every at, done in joined { done.documents == volumes[at].documents }
+}
+
+// Also returns the counts of all the volumes' forms.
+fn join_all(take volumes: List<Volume>, variants: ProofOnly<Variants>) -> (List<Joined>, Counter) {
+  proved require every volume in volumes { identical(volume.variants, variants) }
+  claim have_same_documents(result.0, volumes) and result.1.uses == uses_in(documents_in(volumes))
+  claim are_joined(result.0, result.1.lexicon.forms, variants)
+
+  spec given = volumes
+  var joined = List<Joined>(), total = Counter()
+  for index, volume in take volumes {
+    invariant total.uses == uses_in(documents_in(given[..index]))
+    invariant have_same_documents(joined, given[..index])
+    invariant are_joined(joined, total.lexicon.forms, variants)
+
+    joined.push(join(volume, edit total))
+  }
+
+  (joined, total)
+}
+
+// A period's words in its own order. `word_ids` has the word that each of a counter's forms became.
+data Ordered { heads: List<Text>, counts: List<Size>, word_ids: List<WordId> }
 
 fn order_by_count(counter: Counter, ignored: Ignored) -> Ordered {
   claim are_exact(result.heads, result.counts, counter.uses)
     and is_commonest_first(result.heads, result.counts, ignored)
-  claim translates(result.numbers, counter.lexicon.forms, result.heads)
+  claim translates(result.word_ids, counter.lexicon.forms, result.heads)
 
   (forms, counts) = (counter.lexicon.forms[..], counter.counts[..])
   var order = List.filled_by(counts.size, word => WordId(word))
@@ -277,20 +308,31 @@ fn order_by_count(counter: Counter, ignored: Ignored) -> Ordered {
     prove order.has(unsorted[word])
   }
 
-  var numbers = List.filled(order.size, WordId(0))
+  var word_ids = List.filled(order.size, WordId(0))
   for rank, word in order {
-    invariant numbers.size == order.size
-      and every earlier in 0..rank { numbers[order[earlier]] == earlier }
+    invariant word_ids.size == order.size
+      and every earlier in 0..rank { word_ids[order[earlier]] == earlier }
 
-    numbers[word] = WordId(rank)
+    word_ids[word] = WordId(rank)
   }
 
-  prove every word in 0..counts.size { order.get(numbers[word]) == WordId(word) }
+  prove every word in 0..counts.size { order.get(word_ids[word]) == WordId(word) }
   Ordered {
     heads: parallel.map(order, word => forms[word]),
     counts: order.map(word => counts[word]),
-    numbers,
+    word_ids,
   }
+}
+
+fn merge_and_order(take counter: Counter, variants: Variants, ignored: Ignored) -> Ordered {
+  claim are_exact(result.heads, result.counts, variants.words_of(counter.uses))
+    and is_commonest_first(result.heads, result.counts, ignored)
+  claim translates(result.word_ids, variants.heads_of(counter.lexicon.forms), result.heads)
+
+  head_ids = counter.merge_variants(variants)
+  var ordered = order_by_count(counter, ignored)
+  ordered.word_ids = head_ids.map(head => ordered.word_ids[head])
+  ordered
 }
 
 fn renumbered(
@@ -310,6 +352,58 @@ fn renumbered(
   pages
 }
 
+// The files and pages of all the volumes, as one sequence.
+data Gathered { files: List<Text>, pages: List<Page>, places: List<Place> }
+
+// `word_ids` gives each of the joined `forms` its head's number, which its uses get on the pages.
+fn gather_pages(
+  take volumes: List<Joined>,
+  word_ids: [WordId],
+  given: ProofOnly<List<Volume>>,
+  forms: ProofOnly<List<Text>>,
+  heads: ProofOnly<List<Text>>,
+  variants: ProofOnly<Variants>,
+) -> Gathered {
+  proved require have_same_documents(volumes, given) and are_joined(volumes, forms, variants)
+  proved require translates(word_ids, variants.heads_of(forms), heads)
+  claim uses_on(result.pages) == uses_in(documents_in(given))
+    and are_numbered_by(result.pages, heads, variants)
+  claim result.files == documents_in(given).map(document => document.name)
+    and are_placed(result.pages, result.places, documents_in(given))
+
+  var files = List<Text>(), pages = List<Page>(), places = List<Place>()
+  for index, volume in take volumes {
+    spec done = documents_in(given[..index])
+
+    invariant uses_on(pages) == uses_in(done) and are_numbered_by(pages, heads, variants)
+    invariant files == done.map(document => document.name) and are_placed(pages, places, done)
+
+    prove documents_in(given[..index + 1]) == done + volume.documents
+    own_ids = volume.form_ids.map(form => word_ids[form])
+    own_heads: ProofOnly<List<Text>> = proof_only(variants.heads_of(volume.forms))
+    prove translates(own_ids, own_heads, heads)
+    Joined { files: own_files, pages: own_pages, places: own_places, .. } = take volume
+    places.append(own_places.map(place => Place { ..place, file: files.size + place.file }))
+    pages.append(renumbered(own_pages, own_ids, own_heads, heads, variants))
+    files.append(own_files)
+  }
+
+  Gathered { files, pages, places }
+}
+
+fn starts_of(pages: [Page]) -> List<Size> {
+  claim result.last() is some(size) and size == uses_on(pages).size
+
+  var starts: List<Size> = [0]
+  for index, page in pages {
+    invariant starts.size == index + 1 and starts[index] == uses_on(pages[..index]).size
+
+    starts.push(starts[index] + page.codes.size)
+  }
+
+  starts
+}
+
 fn without_repeats(words: [WordId], word_count: Size) -> List<WordId> {
   var is_met = List.filled(word_count, false)
   words.filter(word => not replace(edit is_met[word], true))
@@ -320,58 +414,24 @@ pub fn Period.new(take volumes: List<Volume>, variants: Variants, ignored: Ignor
   claim result.documents == documents_in(volumes)
   claim identical(result.variants, variants) and identical(result.ignored, ignored)
 
-  spec given = volumes
-  var total = Counter(), joined = List<Joined>()
-  for index, volume in take volumes {
-    invariant joined.size == index and total.uses == uses_in(documents_in(given[..index]))
-    invariant every at, done in joined {
-      done.documents == given[at].documents
-        and identical(done.variants, variants)
-        and translates(done.numbers, done.forms, total.lexicon.forms)
-    }
-
-    joined.push(join(volume, edit total))
-  }
-
+  given: ProofOnly<List<Volume>> = proof_only(volumes)
+  (joined, total) = join_all(volumes, proof_only(variants))
+  forms: ProofOnly<List<Text>> = proof_only(total.lexicon.forms)
   form_table = FormTable(total, variants)
-  heads = total.merge_variants(variants)
-  Ordered { heads: forms, counts, numbers } = order_by_count(total, ignored)
-  words = heads.map(head => numbers[head])  // for each form, in the order of their first uses
-  var files = List<Text>(), pages = List<Page>(), places = List<Place>()
-  for index, volume in take joined {
-    spec done = documents_in(given[..index])
-
-    invariant uses_on(pages) == uses_in(done) and are_numbered_by(pages, forms, variants)
-    invariant files == done.map(document => document.name) and are_placed(pages, places, done)
-
-    prove documents_in(given[..index + 1]) == done + volume.documents
-    ranks = volume.numbers.map(form => words[form])
-    own_heads: ProofOnly<List<Text>> = proof_only(variants.heads_of(volume.forms))
-    prove translates(ranks, own_heads, forms)
-    Joined { files: own_files, pages: own_pages, places: own_places, .. } = take volume
-    places.append(own_places.map(place => Place { ..place, file: files.size + place.file }))
-    pages.append(renumbered(own_pages, ranks, own_heads, proof_only(forms), proof_only(variants)))
-    files.append(own_files)
-  }
-
-  var starts: List<Size> = [0]
-  for index, page in pages {
-    invariant starts.size == index + 1 and starts[index] == uses_on(pages[..index]).size
-
-    starts.push(starts[index] + page.codes.size)
-  }
-
-  documents: ProofOnly<List<Document>> = proof_only(documents_in(given))
-  debuts = without_repeats(words, forms.size)
+  Ordered { heads, counts, word_ids } = merge_and_order(total, variants, ignored)
+  debuts = without_repeats(word_ids, heads.size)  // Forms are numbered as they're met.
+  Gathered { files, pages, places } =
+    gather_pages(joined, word_ids, given, forms, proof_only(heads), proof_only(variants))
+  starts = starts_of(pages)
   Period {
-    documents,
+    documents: proof_only(documents_in(given)),
     variants: proof_only(variants),
     ignored,
     files,
     pages,
     places,
     starts,
-    heads: forms,
+    heads,
     counts,
     debuts,
     form_table,
