@@ -38,7 +38,8 @@ fn is_mark(c: Char) -> Bool {
 // An apostrophe is part of a word only inside it.
 fn is_apostrophe(c: Char) -> Bool { c is '\'' | '’' }
 
-// The soft hyphen and the zero-width joiners have no say in where a word starts or ends.
+// The soft hyphen and the zero-width joiners never split a word, or begin or end one. A soft hyphen
+// can also carry a word on to the next line, as `wrap_after` says.
 fn is_invisible(c: Char) -> Bool { c is '\u{ad}' | '\u{200c}' | '\u{200d}' }
 
 // Where the first character from `at` on that isn't invisible is.
@@ -69,7 +70,7 @@ fn wrap_after(text: Str, start: Size, end: Size) -> Size? {
 
 // Where the next character of a word would be, if it has got as far as `at`. After a soft hyphen,
 // that may be a letter or a digit on the next line.
-spec fn next_from(text: Str, at: Size) -> Size {
+spec fn next_char_from(text: Str, at: Size) -> Size {
   claim result == at or at < result <= text.size and text[at] >= 128
   claim every k in at..result { k < text.size and text[k] != 0 }
 
@@ -82,8 +83,8 @@ spec fn next_from(text: Str, at: Size) -> Size {
   visible
 }
 
-fn find_next(text: Str, at: Size) -> Size {
-  claim result == next_from(text, at)
+fn skip_to_next_char(text: Str, at: Size) -> Size {
+  claim result == next_char_from(text, at)
 
   visible = skip_invisible(text, at)
   if visible == at { return at }
@@ -98,10 +99,10 @@ pub spec fn end_of_word(text: Str, at: Int) -> Int {
   claim at <= result and (result == at or 0 <= at and result <= text.size)
 
   if not (0 <= at < text.size) { return at }
-  next = next_from(text, at)
+  next = next_char_from(text, at)
   c = char_at(text, next) else return at
   after = next + c.utf8_size()
-  joins = is_apostrophe(c) and starts_at(text, next_from(text, after))
+  joins = is_apostrophe(c) and starts_at(text, next_char_from(text, after))
   if joins or starts_word(c) or is_mark(c) { end_of_word(text, after) } else { at }
 }
 
@@ -126,11 +127,11 @@ pub fn word_end(text: Str, start: Size) -> Size {
     spec from = at
     at = text.bytes.skip(at, ascii_word_chars)
     proof skips_plain_letters(text, from, at)
-    next = find_next(text, at)
+    next = skip_to_next_char(text, at)
     c = char_at(text, next) else return at
     after = next + c.utf8_size()
     joins = is_apostrophe(c)
-      and char_at(text, find_next(text, after)) is some(following)
+      and char_at(text, skip_to_next_char(text, after)) is some(following)
       and starts_word(following)
     if not (joins or starts_word(c) or is_mark(c)) { return at }
     at = after
@@ -179,6 +180,8 @@ pub fn is_one_word(text: Str) -> Bool { next_word(text, 0) == Span { start: 0, e
 // Drops soft hyphens, and any line breaks and spaces that a word goes on across.
 pub fn unbroken(spelling: Str) -> Text {
   plain = spelling.replace(soft_hyphen, "")
+
+  // A value of --word may be several words, and dropping their spaces would make them one.
   if plain.size == spelling.size or not is_one_word(spelling) { return plain }
 
   var joined = ""

@@ -19,12 +19,12 @@ proof fn has_same_visible(text: Str, piece: Str, from: Size, at: Size) {
   }
 }
 
-proof fn has_same_next(text: Str, piece: Str, from: Size, at: Size) {
+proof fn has_same_next_char(text: Str, piece: Str, from: Size, at: Size) {
   require appears_at(text, piece, from), at <= piece.size
-  claim if next_from(text, from + at) < from + piece.size {
-    from + next_from(piece, at) == next_from(text, from + at)
+  claim if next_char_from(text, from + at) < from + piece.size {
+    from + next_char_from(piece, at) == next_char_from(text, from + at)
   } else {
-    next_from(piece, at) == visible_from(piece, at)
+    next_char_from(piece, at) == visible_from(piece, at)
   }
 
   has_same_visible(text, piece, from, at)
@@ -44,15 +44,15 @@ proof fn has_same_end(text: Str, piece: Str, from: Size, at: Size) {
   claim from + end_of_word(piece, at) == end_of_word(text, from + at)
 
   has_same_visible(text, piece, from, at)
-  has_same_next(text, piece, from, at)
-  visible = next_from(piece, at)
-  if visible < piece.size { has_same_char(text, piece, from, visible) }
-  if char_at(piece, visible) is some(c) {
-    after = visible + c.utf8_size()
+  has_same_next_char(text, piece, from, at)
+  next = next_char_from(piece, at)
+  if next < piece.size { has_same_char(text, piece, from, next) }
+  if char_at(piece, next) is some(c) {
+    after = next + c.utf8_size()
     has_same_visible(text, piece, from, after)
-    has_same_next(text, piece, from, after)
-    next = next_from(piece, after)
-    if next < piece.size { has_same_char(text, piece, from, next) }
+    has_same_next_char(text, piece, from, after)
+    following = next_char_from(piece, after)
+    if following < piece.size { has_same_char(text, piece, from, following) }
     if end_of_word(text, from + at) > from + at { has_same_end(text, piece, from, after) }
   }
 }

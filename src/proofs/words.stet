@@ -8,8 +8,8 @@ proof fn has_word_bytes(text: Str, start: Int) {
     is_word_byte(text[at]) or text[at] != 0 and any k in start..at { text[k] >= 128 }
   }
 
-  if start < text.size and char_at(text, next_from(text, start)) is some(c) {
-    has_word_bytes(text, next_from(text, start) + c.utf8_size())
+  if start < text.size and char_at(text, next_char_from(text, start)) is some(c) {
+    has_word_bytes(text, next_char_from(text, start) + c.utf8_size())
   }
 }
 
