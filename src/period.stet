@@ -195,7 +195,7 @@ pub type Period {
   pub readonly starts: List<Size>,     // the words before each page, and last the words in all
   pub readonly heads: List<Text>,      // by WordId
   pub readonly counts: List<Size>,     // by WordId
-  pub readonly debuts: List<WordId>,   // the words in the order of their first uses
+  pub readonly debuts: List<WordId>,   // the words in order of first use, for a profile's bands
   pub readonly form_table: FormTable,  // the forms that were merged into each head
 }
   // Each word has one count, which is exactly the number of its uses in the files.

@@ -21,7 +21,10 @@ pub data Profile<C: Context> {
 
 pub fn Profile.size(self) -> Size { @values.size }
 
-// Contexts are put in bands of this many, in the order that the period first uses them.
+// Contexts are put in bands of this many, in the order that the period first uses them. All that
+// bands do is fix the order in which a similarity is added up. An earlier search took one band at a
+// time, to stay in cache, and its order is kept so that a corpus still gets the same report, to the
+// last digit. If that may change, the bands can go, and `Period.debuts` with them.
 const band_size = 4096
 
 fn bands_of(period: Period, context_count: Size) -> List<u32> {

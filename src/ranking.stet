@@ -4,17 +4,10 @@ import ./shortlists { Neighbor }
 // How many of a word's neighbors were replaced between two lists. If one list is shorter, its
 // missing places count as replaced too.
 pub fn replaced(before: [Neighbor], after: [Neighbor]) -> Size {
-  claim result <= max(before.size, after.size)
-
   // Every neighbor that was lost counts, and so does every place that was gained.
   claim result
     == before.count(neighbor => not has_word(after, neighbor.word))
       + max(after.size - before.size, 0)
-
-  // The same neighbors in another order are no change.
-  claim if before.size == after.size and before.all(neighbor => has_word(after, neighbor.word)) {
-    result == 0
-  }
 
   max(before.size, after.size) - before.count(neighbor => has_word(after, neighbor.word))
 }

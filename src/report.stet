@@ -367,7 +367,7 @@ spec fn has_ranks(entries: [Entry], count: Int) -> Bool {
 }
 
 pub fn Report.new(periods: Both<Period>, method: Method, selection: Selection) -> Report {
-  // Counts, examples, changes and marks are right.
+  // Counts, examples, changes and marks are right, and no ignored word is ranked or is a neighbor.
   claim if succeeds {
     every entry in result.entries { entry.is_true(periods, method.min_count) }
   }
@@ -380,11 +380,6 @@ pub fn Report.new(periods: Both<Period>, method: Method, selection: Selection) -
   // No example has more words than were asked for, and just those that lost some are marked.
   claim if succeeds {
     every entry in result.entries { entry.is_cut_to(selection.quote_words, periods) }
-  }
-
-  // No ignored word is ranked, or is a neighbor.
-  claim if succeeds {
-    every entry in result.entries { entry.has_no_ignored_word(periods) }
   }
 
   // No word is listed twice, or below one that changed less.
