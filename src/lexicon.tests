@@ -1,11 +1,9 @@
 import random
 import ./fixtures { any_text }
-import ./words { next_word }
+import ./words { find_words }
 
 fn expect_plain_numbers(text: Str) {
-  var spans = List<Span>()
-  while next_word(text, spans.last()?.end else 0) is some(span) { spans.push(span) }
-
+  spans = find_words(text)
   var lexicon = Lexicon(), plain = Map<Text, WordId>()
   for index, spelled in lexicon.number_all(text, spans) {
     spelling = text[spans[index].start..spans[index].end]

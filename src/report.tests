@@ -1,7 +1,7 @@
 import random
 import unicode
 import ./fixtures {
-  any_text, each_sentence, line_endings, mouse_text, period_of, period_of_files, variants_of,
+  any_text, each_sentence, line_endings, mouse_text, period_of_files, variants_of,
 }
 import ./ignored { Ignored }
 import ./sentences { Layout }
@@ -35,9 +35,22 @@ test "examples are chosen for the neighbors that only their period has, if there
   expect subject(study, :later, 0) == Subject { word: 20, neighbors: [21] }
 }
 
+fn periods_of(
+  earlier: [Text],
+  later: [Text],
+  layout: Layout = :prose,
+  variants: Variants = Variants(),
+  ignored: Ignored = Ignored.nothing(),
+) -> Both<Period> {
+  Both {
+    earlier: period_of_files(earlier, layout, variants, ignored),
+    later: period_of_files(later, layout, variants, ignored),
+  }
+}
+
 test "examples are chosen by all the company that's within the window" {
   text = "Cat often naps. Cat often eats. Dog often eats.{" Something else.".repeat(9)}"
-  periods = Both { earlier: period_of(text), later: period_of(text) }
+  periods = periods_of([text], [text])
   method = Method { min_count: 1, window: 2, neighbors: 1, splits: 1, passage: 5, seed: 1 }
   selection = Selection {
     top: 0,
@@ -58,11 +71,7 @@ fn report_with(texts: Both<Text>, ending: Str, layout: Layout, limit: WordLimit?
     later: texts.later.replace("\n", ending),
   }
 
-  periods = Both {
-    earlier: period_of_files([files.earlier], layout),
-    later: period_of_files([files.later], layout),
-  }
-
+  periods = periods_of([files.earlier], [files.later], layout)
   method = Method { min_count: 1, window: 3, neighbors: 2, splits: 1, passage: 9, seed: 1 }
   selection = Selection { top: 99, lookups: [], hide_noise: false, examples: 3, quote_words: limit }
   var report = Report(periods, method, selection)
@@ -137,11 +146,7 @@ test "words that are broken across lines give the report that they would on one 
   breaks = line_endings.flat_map(ending => ["\u{ad}{ending}", "\u{ad} \t{ending}\t "])
   method = Method { ..drawn_method, min_count: 1 }
   texts = [text, hyphenated(text, ["\u{ad}"], seed), hyphenated(text, breaks, seed)]
-  reports = texts.map(earlier => {
-    periods = Both { earlier: period_of_files([earlier], layout), later: period_of(text) }
-    Report(periods, method, everything)
-  })
-
+  reports = texts.map(earlier => Report(periods_of([earlier], [text], layout), method, everything))
   expect reports[2] == reports[0] and reports[2] == reports[1]
 }
 
@@ -168,11 +173,7 @@ fn report_on(
 ) -> Report {
   variants = variants_of(list)
   ignored = Ignored(unwanted, false, variants)
-  periods = Both {
-    earlier: period_of_files(corpus.earlier, :prose, variants, ignored),
-    later: period_of_files(corpus.later, :prose, variants, ignored),
-  }
-
+  periods = periods_of(corpus.earlier, corpus.later, :prose, variants, ignored)
   Report(periods, drawn_method, selection)
 }
 
@@ -284,11 +285,7 @@ test "a limit on words cuts each example as a plain version does, and changes no
 ) {
   (variants, limit) = (variants_of("cat café\nmat first"), 1 + seed.floor_mod(9))
   texts = Both { earlier: text_with_line_feeds(seed), later: text_with_line_feeds(seed +% 1) }
-  periods = Both {
-    earlier: period_of_files([texts.earlier], :prose, variants),
-    later: period_of_files([texts.later], :prose, variants),
-  }
-
+  periods = periods_of([texts.earlier], [texts.later], :prose, variants)
   method = Method { ..drawn_method, min_count: 1, neighbors: 2 }
   selection = Selection { ..everything, examples: 3 }
   var expected = Report(periods, method, selection)

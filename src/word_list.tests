@@ -1,5 +1,5 @@
 import ./fixtures { any_text, line_endings, period_of }
-import ./words { next_word }
+import ./words { find_words }
 
 const breaks: List<Text> = line_endings + ["\u{2029}"]
 
@@ -24,11 +24,9 @@ test "in a list that has an LF, other breaks end a line but aren't counted" {
 test "any word of a corpus can be listed as it's written, on one line" (text: Text, seed: Int) {
   corpus = any_text(seed) + text
   period = period_of(corpus)
-  var at: Size = 0
-  while next_word(corpus, at) is some(span) {
+  for span in find_words(corpus) {
     entry = corpus[span.start..span.end].replace("\u{2028}", "").words().list().join("")
     expect parse("a", entry) is [[form]] and period.count(form) > 0
-    at = span.end
   }
 }
 

@@ -1,14 +1,6 @@
 import ./fixtures { line_endings }
 
-fn words_of(text: Str) -> List<Text> {
-  var found = List<Text>(), at: Size = 0
-  while next_word(text, at) is some(word) {
-    found.push(text[word.start..word.end])
-    at = word.end
-  }
-
-  found
-}
+fn words_of(text: Str) -> List<Text> { find_words(text).map(word => text[word.start..word.end]) }
 
 test "punctuation and spaces separate words" {
   expect words_of("") == [] and words_of(" … ") == []
