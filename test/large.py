@@ -6,18 +6,19 @@ The report is checked against the files. Give a number of words per period to tr
 import collections
 import itertools
 import json
-import math
 import os
 import random
 import subprocess
 import sys
+
+from plain import check_neighbors, profile_of
 
 SIZE = int(sys.argv[1]) if len(sys.argv) > 1 else 1_000_000
 WORDS = [f"w{rank}" for rank in range(60_000)]
 TOPICS = 20
 MOVE = 7  # how many topics along a mover goes
 MOVERS = set(WORDS[200:300:10])
-MIN_COUNT, WINDOW, NEIGHBORS, TOLERANCE = 100, 4, 25, 0.0001
+MIN_COUNT, WINDOW, NEIGHBORS = 100, 4, 25
 
 
 def make_sentences(has_moved, rng):
@@ -50,22 +51,8 @@ def plain_profiles(sentences, counts, ranked):
     profiles = {}
     for word, seen in near.items():
         seen = {other: n for other, n in seen.items() if counts[other] >= MIN_COUNT}
-        pairs = sum(seen.values())
-        weights = {other: max(math.log(n * total / (pairs * counts[other])), 0) for other, n in seen.items()}
-        length = math.hypot(*weights.values())
-        profiles[word] = {other: weight / length for other, weight in weights.items() if weight}
+        profiles[word] = profile_of(seen, counts, total)
     return profiles
-
-
-def check_neighbors(word, listed, profiles):
-    cosines = {
-        other: sum(weight * profiles[word].get(context, 0) for context, weight in profile.items())
-        for other, profile in profiles.items() if other != word
-    }
-    assert len(listed) == NEIGHBORS
-    for neighbor, best in zip(listed, sorted(cosines.values(), reverse=True)):
-        assert abs(neighbor["similarity"] - cosines[neighbor["word"]]) <= TOLERANCE, neighbor
-        assert abs(neighbor["similarity"] - best) <= TOLERANCE, neighbor
 
 
 def run(cores):
@@ -117,7 +104,7 @@ def main():
 
         profiles = plain_profiles(sentences, counts[era], ranked)
         for entry in entries[::len(entries) // 10]:
-            check_neighbors(entry["word"], entry["usage"][era]["neighbors"], profiles)
+            check_neighbors(entry["word"], entry["usage"][era]["neighbors"], profiles, NEIGHBORS)
 
 
 main()

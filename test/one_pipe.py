@@ -7,22 +7,12 @@ import itertools
 import os
 import subprocess
 
+from descriptors import filled_pipe, pass_on
+
 TEXT = b"cat cats\n"  # This will do as a list or as a period.
 PERIOD = b"Cat eats. Owl eats. Key clicks. Pen clicks.\n"
 LISTS = ["--variants", "--ignore"]
 PLACES = list(itertools.product(LISTS, LISTS + ["old", "new"]))
-
-
-def filled_pipe(text=TEXT):
-    reading, writing = os.pipe()
-    os.write(writing, text)
-    os.close(writing)
-    return reading
-
-
-def name_of(descriptor):
-    os.set_inheritable(descriptor, True)
-    return f"/dev/fd/{descriptor}"
 
 
 def run(given, stdin=None):
@@ -34,9 +24,9 @@ def run(given, stdin=None):
 
 
 def expect_refusals(names, stdin=None):
-    bystander = filled_pipe()
+    bystander = filled_pipe(TEXT)
     for places, pair in itertools.product(PLACES, itertools.product(names, names)):
-        result = run([("--variants", name_of(bystander)), *zip(places, pair)], stdin)
+        result = run([("--variants", pass_on(bystander)), *zip(places, pair)], stdin)
         assert (result.returncode, result.stdout) == (2, ""), result
         assert "a pipe can only be read once" in result.stderr, result
         assert all(f'"{name}"' in result.stderr for name in pair), result
@@ -47,8 +37,8 @@ for name, text in ("old", PERIOD), ("new", PERIOD), ("list", TEXT):
     with open(name, "wb") as file:
         file.write(text)
 
-pipe = filled_pipe()
-expect_refusals(["/dev/stdin", name_of(pipe), name_of(os.dup(pipe))], stdin=pipe)
+pipe = filled_pipe(TEXT)
+expect_refusals(["/dev/stdin", pass_on(pipe), pass_on(os.dup(pipe))], stdin=pipe)
 assert os.read(pipe, 99) == TEXT, "the pipe was read"
 
 # Nothing writes to this one, so opening it would hang.
@@ -64,10 +54,10 @@ result = run([("old", "folder")])
 assert result.returncode == 2 and "folder/inside" in result.stderr, result
 
 for places in itertools.product(LISTS, LISTS):
-    for name in "list", "/dev/null", name_of(os.open("list", os.O_RDONLY)):
+    for name in "list", "/dev/null", pass_on(os.open("list", os.O_RDONLY)):
         result = run([(place, name) for place in places])
         assert result.returncode == 0, result
         assert ("Ignored: 1 word" in result.stdout) == ("--ignore" in places and name != "/dev/null"), result
 
-separate = [(place, name_of(filled_pipe(TEXT if place in LISTS else PERIOD))) for place in LISTS + ["old", "new"]]
+separate = [(place, pass_on(filled_pipe(TEXT if place in LISTS else PERIOD))) for place in LISTS + ["old", "new"]]
 assert "Ignored: 1 word" in run(separate).stdout

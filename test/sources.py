@@ -11,13 +11,10 @@ import shutil
 import subprocess
 import tempfile
 
+from descriptors import filled_pipe, pass_on
+
 OLD = b"Cat eats. Owl eats. Mouse eats. Key clicks. Pen clicks.\n" * 2
 NEW = b"Cat eats. Owl eats. Mouse clicks. Key clicks. Pen clicks.\n" * 3
-
-
-def pass_on(descriptor):
-    os.set_inheritable(descriptor, True)
-    return f"/dev/fd/{descriptor}"
 
 
 def opened(path):
@@ -36,10 +33,7 @@ def folder(text):
 
 
 def pipe(text):
-    reading, writing = os.pipe()
-    os.write(writing, text)
-    os.close(writing)
-    return pass_on(reading)
+    return pass_on(filled_pipe(text))
 
 
 def open_file(text):

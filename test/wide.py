@@ -5,14 +5,15 @@ It's a folder that's large enough to be read in several volumes. The report is c
 """
 import collections
 import json
-import math
 import os
 import random
 import subprocess
 
+from plain import check_neighbors, profile_of
+
 RANKED = [f"w{number}" for number in range(40)]
 OTHERS = [f"context{number}é" for number in range(80_000)]
-FILES, NEIGHBORS, TOLERANCE = 8, 5, 0.0001
+FILES, NEIGHBORS = 8, 5
 
 
 def plain_profiles(sentences):
@@ -22,13 +23,8 @@ def plain_profiles(sentences):
     for word, *others in sentences:
         near[word].update(others)
 
-    profiles, total = {}, counts.total()
-    for word, seen in near.items():
-        pairs = seen.total()
-        weights = {other: max(math.log(n * total / (pairs * counts[other])), 0) for other, n in seen.items()}
-        length = math.hypot(*weights.values())
-        profiles[word] = {other: weight / length for other, weight in weights.items()}
-    return counts, profiles
+    total = counts.total()
+    return counts, {word: profile_of(seen, counts, total) for word, seen in near.items()}
 
 
 def run(cores):
@@ -59,15 +55,7 @@ def main():
     for entry in entries:
         word, usage = entry["word"], entry["usage"]["earlier"]
         assert usage["count"] == counts[word], entry
-
-        cosines = {
-            other: sum(weight * profiles[word].get(context, 0) for context, weight in profile.items())
-            for other, profile in profiles.items() if other != word
-        }
-        assert len(usage["neighbors"]) == NEIGHBORS
-        for neighbor, best in zip(usage["neighbors"], sorted(cosines.values(), reverse=True)):
-            assert abs(neighbor["similarity"] - cosines[neighbor["word"]]) <= TOLERANCE, neighbor
-            assert abs(neighbor["similarity"] - best) <= TOLERANCE, neighbor
+        check_neighbors(word, usage["neighbors"], profiles, NEIGHBORS)
 
         assert len(usage["examples"]) == 2
         for example in usage["examples"]:
