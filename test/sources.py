@@ -36,6 +36,11 @@ def pipe(text):
     return pass_on(filled_pipe(text))
 
 
+def running_command(text):
+    writer = subprocess.Popen(["cat", file(text)], stdout=subprocess.PIPE)
+    return pass_on(os.dup(writer.stdout.fileno()))
+
+
 def open_file(text):
     return opened(file(text))
 
@@ -62,10 +67,10 @@ def deleted_under_one_of_two_names(text):
     return source
 
 
-def run(earlier, later):
+def run(earlier, later, stdin=None):
     options = ["--json", "--min-count", "2", "--neighbors", "2", "--passage", "10"]
     command = [os.environ["PROGRAM"], earlier, later, *options]
-    return subprocess.run(command, capture_output=True, close_fds=False, timeout=60)
+    return subprocess.run(command, stdin=stdin, capture_output=True, close_fds=False, timeout=60)
 
 
 def report(earlier, later):
@@ -76,12 +81,15 @@ def report(earlier, later):
     return json.loads(result.stdout, object_hook=lambda fields: {**fields, "file": None})
 
 
-def is_overlap(earlier, later):
-    result = run(earlier, later)
+def is_overlap(earlier, later, stdin=None):
+    result = run(earlier, later, stdin)
     return result.returncode == 2 and b"OLD and NEW overlap" in result.stderr
 
 
-WAYS = [file, folder, pipe, open_file, deleted_file, deleted_with_its_folder, deleted_under_one_of_two_names]
+WAYS = [
+    file, folder, pipe, running_command, open_file,
+    deleted_file, deleted_with_its_folder, deleted_under_one_of_two_names,
+]
 
 expected = report(file(OLD), file(NEW))
 assert expected["entries"][0]["word"] == "mouse"
@@ -92,11 +100,23 @@ wrong = [
 ]
 assert not wrong, f"{len(wrong)} pairs differ: {wrong}"
 
+# Deleting an open file doesn't even change the name that it's quoted under.
+path, later = file(OLD), file(NEW)
+earlier = opened(path)
+before = run(earlier, later)
+os.remove(path)
+assert before.returncode == 0 and run(earlier, later).stdout == before.stdout
+
 for way in WAYS:
     source = way(OLD)
     assert is_overlap(source, source), way.__name__
     if source.startswith("/dev/fd/"):
         assert is_overlap(source, pass_on(os.dup(int(os.path.basename(source))))), way.__name__
+
+assert is_overlap("/dev/stdin", "/dev/stdin", stdin=filled_pipe(OLD))
+path = file(OLD)
+os.link(path, "twin")
+assert is_overlap(path, "twin")
 
 # An open file overlaps the folder that it's in, until it's deleted from there.
 later = folder(NEW)
