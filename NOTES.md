@@ -40,7 +40,6 @@ The report:
 - Only ranked words can be neighbors, and there have to be at least two more of them than `--neighbors`.
 - Words whose profiles have nothing in common aren't neighbors, so a list may be short. The places that one list has and the other lacks count as changed.
 - Equal changes are ranked by less noise. Remaining ties, there and among neighbors, go to the commoner word, and then by spelling.
-- The report shows the first `--top` words, and also the first `--top` that are beyond noise, each with its rank.
 - The first `--word` that can't be shown decides the message. An ignored word is said to be ignored, however rare it is, and one that's too rare gets its counts. Both are named by their heads. Any other value that finds no uses and isn't exactly one word is quoted as it was typed.
 - The text report gives a word's forms if either period uses a variant of it, and writes their counts as it does others: `mous 1,200, mouse 8`. Forms go commonest first, and then by spelling.
 - With `--variants`, JSON always has "forms", and with either option for ignoring, the report counts the ignored words. Both hold even if the lists are empty.
