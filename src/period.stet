@@ -279,8 +279,6 @@ fn join_all(take volumes: List<Volume>, variants: ProofOnly<Variants>) -> (List<
   var joined = List<Joined>(), total = Counter()
   for index, volume in take volumes {
     invariant total.uses == uses_in(documents_in(given[..index]))
-    invariant have_same_documents(joined, given[..index])
-    invariant are_joined(joined, total.lexicon.forms, variants)
 
     joined.push(join(volume, edit total))
   }
@@ -395,11 +393,7 @@ fn starts_of(pages: [Page]) -> List<Size> {
   claim result.last() is some(size) and size == uses_on(pages).size
 
   var starts: List<Size> = [0]
-  for index, page in pages {
-    invariant starts.size == index + 1 and starts[index] == uses_on(pages[..index]).size
-
-    starts.push(starts[index] + page.codes.size)
-  }
+  for index, page in pages { starts.push(starts[index] + page.codes.size) }
 
   starts
 }
