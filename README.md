@@ -46,10 +46,8 @@ that it shows there. A word whose change is no larger than its noise is *marked*
 the others are *beyond noise*. "Mouse" has a noise of 0, so it's beyond noise. So are the four words
 that lost or gained it as a neighbor.
 
-An unmarked word is a lead, not a finding. When one set of real documents was dealt to the two periods,
-so that nothing had changed, 12 to 21% of words got past the noise with the defaults, and 2 to 9% with
-`--passage 20000`. More splits make that rarer. A change of topic or genre also counts as change, and so
-does losing a neighbor that moved.
+An unmarked word is a lead, not a finding. A change of topic or genre also counts as change, and so does
+losing a neighbor that moved. Even the luck of which documents a period has gives some false leads.
 
 ## Options
 - `--top N` shows the first N words (20 by default), and also the first N that are beyond noise, each
@@ -120,6 +118,10 @@ false, to every example in JSON. The same sentences are chosen as without it, in
 5. Each period is dealt into random halves `--splits` times (5), in passages of `--passage` words
    (500). A word's noise is its largest change between two halves. A change that's no larger is
    marked `[within noise]`.
+
+When one set of real documents was dealt to the two periods, so that nothing had changed, 12 to 21% of
+words got past the noise with the defaults, and 2 to 9% with `--passage 20000`. More splits make that
+rarer.
 
 Past any of these three limits, there can be many more false leads, and real ones can be lost:
 - `--neighbors` is over 25.
